@@ -1,0 +1,31 @@
+test "an index may have comments, blank lines, tabs, CR LF and a byte-order mark" {
+  expect parse("\u{feff}# 1998\r\n\r\nCBF43926 9 letters/to ann.txt\r\n 00000000\t0  ./empty") == [
+    Entry { name: "letters/to ann.txt", size: 9, checksum: 0xcbf4_3926 },
+    Entry { name: "empty", size: 0, checksum: 0 },
+  ]
+  expect parse("").is_empty()
+}
+
+test "a bad line is refused, with its number" {
+  (line, problem) = each(
+    ("cbf4392 9 b", Problem.bad_checksum),
+    ("3421780262 9 b", :bad_checksum),
+    ("cbf4392g 9 b", :bad_checksum),
+    ("cbf43926", :bad_size),
+    ("cbf43926 -9 b", :bad_size),
+    ("cbf43926 99999999999999999999 b", :bad_size),
+    ("cbf43926 9 ", :no_name),
+    ("cbf43926 9 ./a", :repeated_name),
+  )
+  expect parse("00000000 0 a\n\n{line}\n") fails Error { line_number: 3, problem }
+}
+
+test "a name can't lead out of its folder" {
+  name = each("/etc/passwd", "../a", "a/../../b", "a//b", "a/", ".", "./", "a\u{0}b")
+  expect parse("00000000 0 {name}") fails Error { line_number: 1, problem: :unsafe_name }
+}
+
+test "a name keeps bytes that aren't UTF-8" {
+  entries = parse(concat(["00000000 0 caf", [0xe9]]))
+  expect system.raw_name_bytes(entries[0].name) == concat(["caf", [0xe9]])
+}
