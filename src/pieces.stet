@@ -1,0 +1,48 @@
+// What the search knows about each piece, all of which comes from one pass over its bytes.
+import crc
+
+// Two strings of bytes count as the same contents if their summaries are equal. The fingerprint is
+// a CRC-64, since the contents that have to be told apart are those that share a CRC-32.
+pub data Summary { size: Size = 0, checksum: u32 = 0, fingerprint: u64 = 0 }
+
+pub type Piece { pub name: Text, pub readonly summary: Summary }
+
+// A block stands for all the pieces that have the same contents, and has the name of each.
+pub data Block { summary: Summary, names: List<Text> }
+
+// A position in the backup's list of blocks.
+pub type BlockId = u32
+
+const crc64 = crc.Crc64.of(0xc96c_5795_d787_0f42)
+
+pub fn Piece.new(name: Str) -> Piece { Piece { name, summary: Summary {} } }
+
+// Takes in the next bytes of the piece.
+pub fn Piece.add(edit self, bytes: [u8]) {
+  @summary = Summary {
+    size: @summary.size + bytes.size,
+    checksum: crc.crc32(@summary.checksum, bytes),
+    fingerprint: crc.crc64(@summary.fingerprint, bytes),
+  }
+}
+
+// Returns the blocks, largest first and then by checksum. Empty pieces add nothing to any file, so
+// they're left out.
+pub fn into_blocks(take pieces: List<Piece>) -> List<Block> {
+  pieces.sort_by(piece => (-piece.summary.size, piece.summary.checksum, piece.summary.fingerprint))
+  pieces.retain(piece => piece.summary.size > 0)
+  pieces
+    .chunks_by(piece => piece.summary)
+    .map(copies => Block { summary: copies[0].summary, names: copies.map(piece => piece.name) })
+}
+
+// Returns the fingerprint that these blocks would have if they were joined.
+pub fn joined_fingerprint(blocks: [Block], order: [BlockId]) -> u64 {
+  var fingerprint: u64 = 0
+  for id in order {
+    summary = blocks[id].summary
+    fingerprint = crc64.combine(fingerprint, summary.fingerprint, summary.size)
+  }
+
+  fingerprint
+}

@@ -1,0 +1,24 @@
+import ./samples { as_bytes, blocks_of, twins }
+
+test "a summary doesn't depend on how the bytes arrive" (chunks: List<List<u8>>) {
+  var piece = Piece.new("a")
+  for chunk in chunks { piece.add(chunk) }
+  whole = chunks.flatten()
+  expect piece.summary
+    == Summary { size: whole.size, checksum: crc.crc32(0, whole), fingerprint: crc.crc64(0, whole) }
+}
+
+test "copies share a block, larger blocks come first, and empty pieces are left out" {
+  blocks = blocks_of(as_bytes(["a", "bcd", "", "a", "ef"]))
+  expect blocks.map(block => block.names.join(" ")) == ["1", "4", "0 3"]
+}
+
+test "pieces that only share a CRC-32 aren't copies" {
+  [first, second] = blocks_of(as_bytes(twins)) else panic("expected two blocks")
+  expect first.summary.checksum == second.summary.checksum
+}
+
+test "a joined fingerprint is that of the joined bytes" {
+  expect joined_fingerprint(blocks_of(as_bytes(["a", "bcd", "ef"])), [2, 0, 1, 2])
+    == crc.crc64(0, "abcdefa")
+}
