@@ -1,0 +1,12 @@
+import ./samples { as_bytes, blocks_of }
+
+test "a pool has a shelf for each size, and counts its sequences" {
+  pool = Pool.of_all(blocks_of(as_bytes(["a", "bc", "a", "d"])))
+  expect pool.shelves.map(shelf => (shelf.size, shelf.piece_count())) == [(2, 1), (1, 3)]
+  expect pool.shelves[1].sequences == [1.0, 2.0, 3.0, 3.0]
+}
+
+test "a block with no copies left isn't in the pool" {
+  pool = Pool.new(blocks_of(as_bytes(["a", "bc", "a"])), [0, 1])
+  expect pool.shelves.map(shelf => (shelf.size, shelf.piece_count())) == [(1, 1)]
+}
