@@ -1,0 +1,144 @@
+// The state of one entry's search: the work that it has done, what it has found, and its verdict.
+// A search is a series of attempts, each with its own method and its own allowance.
+import ./index { Entry }
+import ./pieces { Block, BlockId }
+
+// An attempt that has tested no more orders than this has under 0.1% risk of a chance match.
+pub const safe_orders = 4_194_304.0
+
+// After a convincing match, an attempt looks for rivals for at most this many more steps.
+const rival_steps = 1 << 20
+
+// Where more contents than this fit, the checksum tells the user next to nothing.
+pub const max_matches = 4
+
+const checksum_values = 4_294_967_296.0
+const fingerprint_steps_per_piece = 64
+
+// What one attempt may do. A step is a few nanoseconds of work.
+pub data Effort { steps: Size, orders: F64 }
+
+// Why an attempt ended early. It's `paused` if it needs more than its own effort allows.
+pub type Stop = paused | out_of_work | enough_matches
+
+// An order of blocks that has the entry's size and checksum. `orders_tested` is how many orders of
+// that size its attempt had tested by then.
+pub data Match { order: List<BlockId>, fingerprint: u64, orders_tested: F64 }
+
+pub type Progress = open | all_orders_tried | convinced | too_ambiguous | out_of_work
+
+pub type Verdict = assembled | probable | ambiguous | missing | unfinished
+
+pub type Search {
+  pub readonly entry: Entry,
+  pub readonly work_limit: Size,
+  pub readonly steps_spent: Size = 0,
+  pub readonly matches: List<Match> = [],
+  pub readonly progress: Progress = :open,
+  attempt_steps_left: Size = 0,
+  attempt_orders_allowed: F64 = 0.0,
+  attempt_orders_tested: F64 = 0.0,
+}
+  claim @steps_spent <= @work_limit
+  // The same contents are never counted twice.
+  claim every i in 0..@matches.size {
+    every j in 0..i { @matches[i].fingerprint != @matches[j].fingerprint }
+  }
+
+pub fn Search.new(entry: Entry, work_limit: Size) -> Search { Search { entry, work_limit } }
+
+// Runs one attempt. `is_exhaustive` says that if `method` returns, it has offered every order of
+// the backup's pieces that fits.
+pub fn Search.attempt(
+  edit self,
+  effort: Effort,
+  is_exhaustive: Bool,
+  method: fn(edit Search) fails Stop,
+) {
+  @attempt_steps_left = effort.steps
+  @attempt_orders_allowed = effort.orders
+  @attempt_orders_tested = 0.0
+
+  var stop: Stop? = none
+  method(edit self) catch reason { stop = reason }
+  @progress = progress_after(stop, is_exhaustive, @is_convinced())
+}
+
+fn progress_after(stop: Stop?, is_exhaustive: Bool, is_convinced: Bool) -> Progress {
+  claim (result == :all_orders_tried) == (stop is none and is_exhaustive)
+  claim if stop == :out_of_work { result is :open | :out_of_work }
+
+  match stop {
+    none if is_exhaustive => :all_orders_tried
+    none | some(:paused) => if is_convinced { :convinced } else { :open }
+    // A cheaper method may still succeed with the work that's left.
+    some(:out_of_work) => if is_convinced { :out_of_work } else { :open }
+    some(:enough_matches) => :too_ambiguous
+  }
+}
+
+// Pays for work that's about to be done.
+pub inline fn Search.spend(edit self, steps: Size) {
+  claim if steps > @work_limit - old @steps_spent { fails Stop.out_of_work }
+  claim @steps_spent == old @steps_spent + if succeeds { steps } else { 0 }
+
+  if steps > @work_limit - @steps_spent { fail Stop.out_of_work }
+  if steps > @attempt_steps_left { fail Stop.paused }
+  @steps_spent += steps
+  @attempt_steps_left -= steps
+}
+
+// Counts orders of the right size whose checksums are about to be tested.
+pub fn Search.count_orders(edit self, orders: F64) {
+  if @attempt_orders_tested + orders > @attempt_orders_allowed { fail Stop.paused }
+  @attempt_orders_tested += orders
+}
+
+// Takes an order that has the entry's size and checksum.
+pub fn Search.offer(edit self, blocks: [Block], take order: List<BlockId>) {
+  @spend(order.size * fingerprint_steps_per_piece)
+  fingerprint = pieces.joined_fingerprint(blocks, order)
+  @record(Match { order, fingerprint, orders_tested: @attempt_orders_tested })
+  if @matches.size >= max_matches { fail Stop.enough_matches }
+
+  // To go on for long would only bury this match among chance ones.
+  if @is_convinced() {
+    @attempt_steps_left = min(@attempt_steps_left, rival_steps)
+    @attempt_orders_allowed = min(@attempt_orders_allowed, safe_orders)
+  }
+}
+
+fn Search.record(edit self, take found: Match) {
+  // No contents that were found are forgotten.
+  claim @matches.any(kept => kept.fingerprint == old found.fingerprint)
+  claim @matches.size >= old @matches.size
+  claim every i in 0..old @matches.size { @matches[i].fingerprint == (old @matches)[i].fingerprint }
+
+  if @matches.find_where(kept => kept.fingerprint == found.fingerprint) is some(at) {
+    if found.orders_tested < @matches[at].orders_tested { @matches[at] = found }
+  } else {
+    @matches.push(found)
+  }
+}
+
+pub fn Search.is_convinced(self) -> Bool {
+  @matches.any(found => found.orders_tested <= safe_orders)
+}
+
+pub fn Search.verdict(self) -> Verdict {
+  claim (result == :ambiguous) == (@matches.size > 1)
+  claim (result == :assembled) == (@progress == :all_orders_tried and @matches.size == 1)
+  claim (result == :missing) == (@progress == :all_orders_tried and @matches.is_empty())
+  claim if @progress is :open | :out_of_work { result is :unfinished | :ambiguous }
+
+  match (@matches.size, @progress) {
+    (0, :all_orders_tried) => :missing
+    (1, :all_orders_tried) => :assembled
+    (1, :convinced) => :probable
+    (0 | 1, _) => :unfinished
+    else => :ambiguous
+  }
+}
+
+// Returns the probability that, among that many wrong orders, at least one has the right checksum.
+pub fn Match.risk(self) -> F64 { -(-@orders_tested / checksum_values).expm1() }
