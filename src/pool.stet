@@ -53,3 +53,8 @@ fn Shelf.new(size: Size, stock: [Stock]) -> Shelf {
 }
 
 pub fn Shelf.piece_count(self) -> Size { @stock.sum(item => item.copies) }
+
+pub fn Shelf.with_checksum(self, checksum: u32) -> [Stock] {
+  from = @stock.partition_point(item => item.checksum < checksum)
+  @stock[from..@stock.partition_point(item => item.checksum <= checksum)]
+}

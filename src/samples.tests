@@ -1,7 +1,8 @@
 // Helpers that make backups for the other tests.
 import crc
+import random
 import ./index { Entry }
-import ./pieces { Block, Piece }
+import ./pieces { Block, BlockId, Piece }
 import ./search { Effort }
 
 // Each piece is named for its position in the list.
@@ -23,3 +24,43 @@ pub fn entry_for(contents: [u8]) -> Entry {
 }
 
 pub const ample = Effort { steps: 1 << 40, orders: 1e20 }
+
+pub fn noise(seed: Int, sizes: [Int]) -> List<List<u8>> {
+  var rng = random.new(seed)
+  sizes.map(size => rng.bytes(size))
+}
+
+// Returns the bytes of an order. `blocks` came from `blocks_of(contents)`.
+pub fn joined(contents: [List<u8>], blocks: [Block], order: [BlockId]) -> List<u8> {
+  order.flat_map(id => contents[blocks[id].names[0].to_int() else panic("it's a position")])
+}
+
+// The plain version of the search. It joins the bytes of every order, and returns the different
+// contents that fit, sorted.
+pub fn all_that_fit(contents: [List<u8>], entry: Entry) -> List<List<u8>> {
+  var found = Set<List<u8>>()
+  extend_in_every_way([], contents, entry, edit found)
+  found.keys().sorted()
+}
+
+fn extend_in_every_way(start: [u8], unused: [List<u8>], entry: Entry, edit found: Set<List<u8>>) {
+  if start.size == entry.size and crc.crc32(0, start) == entry.checksum { found.add(copy start) }
+  if start.size >= entry.size { return }
+  for i, piece in unused {
+    extend_in_every_way(concat([start, piece]), unused[..i] + unused[i + 1..], entry, edit found)
+  }
+}
+
+// Parts that often repeat, make up one another or share a checksum.
+pub table Part | text: Str {
+  plumless     | "plumless"
+  buckeroo     | "buckeroo"
+  plum         | "plum"
+  less         | "less"
+  one          | "a"
+  two          | "aa"
+  other        | "b"
+  empty        | ""
+}
+
+pub type Parts = List<Part> where it.size <= 6

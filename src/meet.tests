@@ -1,0 +1,77 @@
+import crc
+import ./index { Entry }
+import ./samples { Parts, all_that_fit, ample, as_bytes, blocks_of, entry_for, joined, noise }
+import ./search { max_matches }
+
+fn searched(contents: [List<u8>], entry: Entry, work_limit: Size = 1 << 40) -> Search {
+  blocks = blocks_of(contents)
+  pool = Pool.of_all(blocks)
+  var search = Search.new(entry, work_limit)
+  search.attempt(ample, true, (edit it) => try_all_orders(blocks, pool, Slots.new(pool), edit it))
+  search
+}
+
+fn contents_found(contents: [List<u8>], search: Search) -> List<List<u8>> {
+  search.matches.map(found => joined(contents, blocks_of(contents), found.order)).sorted()
+}
+
+test "it finds what joining every order finds" (parts: Parts, used: u8, lost: Bool) {
+  all_parts = as_bytes(parts.map(part => part.text))
+  entry = entry_for(all_parts.first_items(Int(used) % 7).flatten())
+  contents = if lost { all_parts.last_items(max(parts.size - 1, 0)) } else { all_parts[..] }
+
+  search = searched(contents, entry)
+  found = contents_found(contents, search)
+  expected = all_that_fit(contents, entry)
+  if expected.size < max_matches {
+    expect found == expected and search.progress == :all_orders_tried
+  } else {
+    expect found.size == max_matches and found.all(bytes => expected.has(bytes))
+  }
+}
+
+test "it finds a file among other pieces, of equal or mixed sizes" {
+  contents = noise(1, each(List.filled(9, 16), [5, 9, 16, 16, 2, 31, 16, 7, 9]))
+  file = contents[..each(0..=7)].flatten()
+  search = searched(contents, entry_for(file))
+  expect contents_found(contents, search) == [file] and search.verdict() == :assembled
+}
+
+test "ten pieces have 10! orders, which take far fewer steps" {
+  contents = noise(2, List.filled(10, 16))
+  search = searched(contents, entry_for(contents.flatten()))
+  expect search.matches.map(found => found.orders_tested) == [3_628_800.0]
+  expect search.steps_spent < 100_000
+}
+
+test "one piece can't be on both sides of the middle" {
+  expect searched(as_bytes(["ab", "cd"]), entry_for("abab")).verdict() == :missing
+  expect searched(as_bytes(["ab", "cd", "ab"]), entry_for("abab")).verdict() == :assembled
+}
+
+test "an empty file only fits the checksum 0" {
+  expect searched([], Entry { name: "a", size: 0, checksum: 1 }).verdict() == :missing
+}
+
+test "a file may have thousands of identical pieces" {
+  contents = List.filled(5000, List.filled(4, u8(0)))
+  expect searched(contents, entry_for(contents.flatten())).verdict() == :assembled
+}
+
+test "pieces that end in their own checksums fit in any order" {
+  contents = noise(3, List.filled(8, 16)).map(body => concat([body, crc.crc32(0, body).le_bytes()]))
+  search = searched(contents, entry_for(contents.flatten()))
+  expect search.verdict() == :ambiguous and search.progress == :too_ambiguous
+}
+
+test "less work than a search needs leaves it unfinished" {
+  contents = noise(4, [3, 4, 5, 6, 7, 8])
+  entry = entry_for(contents[..3].flatten())
+  needed = searched(contents, entry).steps_spent
+  expect searched(contents, entry, needed).verdict() == :assembled
+  expect searched(contents, entry, each(0, 1, needed / 2, needed - 1)).verdict() == :unfinished
+}
+
+test "a table that would be too large gets shorter endings" {
+  expect best_ending_length([1.0, 1e3, 1e6, 1e9, 1e12, 1e15, 1e18], 6) == 2
+}
