@@ -17,14 +17,14 @@ const crc64 = crc.Crc64.of(0xc96c_5795_d787_0f42)
 
 pub fn Piece.new(name: Str) -> Piece { Piece { name, summary: Summary {} } }
 
-// Takes in the next bytes of the piece.
-pub fn Piece.add(edit self, bytes: [u8]) {
-  @summary = Summary {
-    size: @summary.size + bytes.size,
-    checksum: crc.crc32(@summary.checksum, bytes),
-    fingerprint: crc.crc64(@summary.fingerprint, bytes),
-  }
+pub fn Summary.add(edit self, bytes: [u8]) {
+  @size += bytes.size
+  @checksum = crc.crc32(@checksum, bytes)
+  @fingerprint = crc.crc64(@fingerprint, bytes)
 }
+
+// Takes in the next bytes of the piece.
+pub fn Piece.add(edit self, bytes: [u8]) { @summary.add(bytes) }
 
 // Returns the blocks, largest first and then by checksum. Empty pieces add nothing to any file, so
 // they're left out.
@@ -45,4 +45,16 @@ pub fn joined_fingerprint(blocks: [Block], order: [BlockId]) -> u64 {
   }
 
   fingerprint
+}
+
+// Returns the name of a piece for each block of an order, with a different copy for each repeat.
+pub fn names_in(blocks: [Block], order: [BlockId]) -> List<Text> {
+  var names = List<Text>(), uses = Map<BlockId, Int>()
+  for id in order {
+    edit used = uses.get_or_insert(id, 0)
+    names.push(blocks[id].names[used])
+    used += 1
+  }
+
+  names
 }

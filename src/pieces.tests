@@ -22,3 +22,7 @@ test "a joined fingerprint is that of the joined bytes" {
   expect joined_fingerprint(blocks_of(as_bytes(["a", "bcd", "ef"])), [2, 0, 1, 2])
     == crc.crc64(0, "abcdefa")
 }
+
+test "an order names each copy once" {
+  expect names_in(blocks_of(as_bytes(["a", "bcd", "a"])), [1, 0, 1]) == ["0", "1", "2"]
+}
