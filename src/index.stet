@@ -6,7 +6,7 @@ import system
 // The name is a relative path that stays inside whatever folder it's put in.
 pub data Entry { name: Text, size: Size, checksum: u32 }
 
-pub table Problem | message: LogLine {
+pub table Problem | message: Str {
   bad_checksum    | "expected a CRC-32 of 8 hex digits"
   bad_size        | "expected a size in bytes after the checksum"
   no_name         | "expected a name after the size"

@@ -6,9 +6,16 @@ import ./pieces { Piece, Summary }
 // The pieces that could be read, and a message for each thing that couldn't.
 pub data Scan { pieces: List<Piece> = [], problems: List<Text> = [] }
 
-pub type Refusal = inside_pieces | not_empty | in_use
+pub table Refusal | message: Str {
+  inside_pieces   | "the output folder can't be inside the folder of pieces"
+  not_empty       | "the output folder has to be new or empty"
+  in_use          | "another run is using the output folder"
+}
 
-pub type WriteError = pieces_changed | name_taken
+pub table WriteError | message: Str {
+  pieces_changed     | "its pieces have changed since they were read"
+  name_taken         | "another entry has taken that name"
+}
 
 // An output folder that was empty, isn't among the pieces, and is locked against other runs.
 pub type Output { folder: Path, lock: io.Lock }

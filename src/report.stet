@@ -1,0 +1,54 @@
+// Says where each match is written, and words what the user is told.
+import printf
+import ./search { Match, Search, Verdict }
+
+const verdict_width = 12
+
+pub fn is_recovered(verdict: Verdict) -> Bool { verdict is :assembled | :probable }
+
+// Returns the folder below the output for a search's match. Doubtful contents are kept apart.
+pub fn folder_for(search: Search, position: Size) -> Text {
+  if is_recovered(search.verdict()) { "recovered" } else { "candidates/{position + 1}" }
+}
+
+pub fn verdict_line(search: Search) -> Text {
+  name = printf.replace_control_chars(search.entry.name)
+  "{search.verdict().name.pad_end(verdict_width)}{name}: {explanation(search)}"
+}
+
+fn explanation(search: Search) -> Text {
+  count = search.matches.size
+  match search.verdict() {
+    :assembled => "no other contents fit"
+    :probable => "it fits, but not every other order was tried"
+    :missing => "no order of the pieces fits"
+    :unfinished => "the search needs more than its work limit"
+    :ambiguous => match search.progress {
+      :all_orders_tried => "{count} different contents fit"
+      :convinced | :too_ambiguous => "at least {count} different contents fit"
+      :open | :out_of_work =>
+        "at least {count} different contents fit, and the search is unfinished"
+    }
+  }
+}
+
+pub fn match_line(folder: Str, found: Match) -> Text {
+  pieces = found.order.size.with_noun("piece", "pieces")
+  detail_line("in {folder}/, from {pieces}, with a chance-match risk of {odds(found.risk())}")
+}
+
+pub fn detail_line(text: Str) -> Text {
+  " ".repeat(verdict_width) + printf.replace_control_chars(text)
+}
+
+// Shows two digits at most, rounded toward the greater risk.
+fn odds(risk: F64) -> Text {
+  if risk >= 0.1 { return "{(risk * 100.0).ceil()}%" }
+  var one_in = (1.0 / risk).to_int() else panic("a match's own order was tested"), scale = 1
+  while one_in >= 100 {
+    one_in /= 10
+    scale *= 10
+  }
+
+  "1 in {(one_in * scale).with_commas()}"
+}
