@@ -1,21 +1,23 @@
 // What the search knows about each piece, all of which comes from one pass over its bytes.
 import crc
+import ./excerpt { Excerpt }
 
 // Two strings of bytes count as the same contents if their summaries are equal. The fingerprint is
 // a CRC-64, since the contents that have to be told apart are those that share a CRC-32.
 pub data Summary { size: Size = 0, checksum: u32 = 0, fingerprint: u64 = 0 }
 
-pub type Piece { pub name: Text, pub readonly summary: Summary }
+// A piece only keeps its excerpt for as long as it looks like text.
+pub type Piece { pub name: Text, pub readonly summary: Summary, excerpt: Excerpt? }
 
 // A block stands for all the pieces that have the same contents, and has the name of each.
-pub data Block { summary: Summary, names: List<Text> }
+pub data Block { summary: Summary, names: List<Text>, excerpt: Excerpt? }
 
 // A position in the backup's list of blocks.
 pub type BlockId = u32
 
 const crc64 = crc.Crc64.of(0xc96c_5795_d787_0f42)
 
-pub fn Piece.new(name: Str) -> Piece { Piece { name, summary: Summary {} } }
+pub fn Piece.new(name: Str) -> Piece { Piece { name, summary: Summary {}, excerpt: Excerpt.new() } }
 
 pub fn Summary.add(edit self, bytes: [u8]) {
   @size += bytes.size
@@ -24,16 +26,24 @@ pub fn Summary.add(edit self, bytes: [u8]) {
 }
 
 // Takes in the next bytes of the piece.
-pub fn Piece.add(edit self, bytes: [u8]) { @summary.add(bytes) }
+pub fn Piece.add(edit self, bytes: [u8]) {
+  @summary.add(bytes)
+  if edit @excerpt is some(excerpt) {
+    excerpt.add(bytes)
+    if not excerpt.is_text() { @excerpt = none }
+  }
+}
 
 // Returns the blocks, largest first and then by checksum. Empty pieces add nothing to any file, so
 // they're left out.
 pub fn into_blocks(take pieces: List<Piece>) -> List<Block> {
   pieces.sort_by(piece => (-piece.summary.size, piece.summary.checksum, piece.summary.fingerprint))
   pieces.retain(piece => piece.summary.size > 0)
-  pieces
-    .chunks_by(piece => piece.summary)
-    .map(copies => Block { summary: copies[0].summary, names: copies.map(piece => piece.name) })
+  pieces.chunks_by(piece => piece.summary).map(copies => Block {
+    summary: copies[0].summary,
+    names: copies.map(piece => piece.name),
+    excerpt: copies[0].excerpt,
+  })
 }
 
 // Returns the fingerprint that these blocks would have if they were joined.

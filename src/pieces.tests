@@ -26,3 +26,8 @@ test "a joined fingerprint is that of the joined bytes" {
 test "an order names each copy once" {
   expect names_in(blocks_of(as_bytes(["a", "bcd", "a"])), [1, 0, 1]) == ["0", "1", "2"]
 }
+
+test "only text keeps an excerpt" {
+  blocks = blocks_of(as_bytes(["\u{0}\u{1}\u{2}", "ab"]))
+  expect blocks.map(block => block.excerpt is not none) == [false, true]
+}
