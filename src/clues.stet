@@ -21,6 +21,8 @@ fn pack(bytes: [u8]) -> u64 {
 
 inline fn appended(run: u64, byte: u8) -> u64 { (run << 8) | u64(byte) }
 
+pub fn Spelling.new() -> Spelling { Spelling {} }
+
 pub fn Spelling.learn(edit self, text: [u8]) {
   for start in 0..text.size {
     var run = empty_run

@@ -64,3 +64,23 @@ pub table Part | text: Str {
 }
 
 pub type Parts = List<Part> where it.size <= 6
+
+// Returns made-up prose, in wrapped lines, whose subject drifts as a diary's does.
+pub fn diary(seed: Int, size: Size) -> List<u8> {
+  var rng = random.new(seed), text = List<u8>(), column = 0
+  words = List.filled_by(size / 20 + 60, _ => {
+    List.filled_by(rng.between(2, 8), _ => u8('a') + u8(rng.below(26)))
+  })
+
+  while text.size < size {
+    word = words[if rng.chance(0.5) { rng.below(30) } else { 30 + text.size / 20 + rng.below(30) }]
+    column += word.size + 1
+    text.extend(word)
+    text.push(if column > 64 { '\n' } else { ' ' })
+    if column > 64 { column = 0 }
+  }
+
+  copy text[..size]
+}
+
+pub fn cut(bytes: [u8], size: Size) -> List<List<u8>> { bytes.chunks(size).map(part => copy part) }

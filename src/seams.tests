@@ -1,0 +1,27 @@
+import ./samples { as_bytes, blocks_of, cut, diary, noise }
+
+fn seams_of(blocks: [Block]) -> Seams {
+  Seams.new(blocks, text_nodes(blocks, Pool.of_all(blocks)), Style.of(blocks), 1)
+}
+
+test "a piece's first link is nearly always to its real successor" {
+  blocks = blocks_of(cut(diary(1, 12_000), 300))
+  nodes = seams_of(blocks).nodes
+  positions = nodes.map(node => blocks[node.stock.block].names[0].to_int() else panic("a position"))
+  var right = 0
+  for at, node in nodes {
+    right += Int(positions[node.links[0].to] == positions[at] + 1)
+  }
+
+  expect right >= 37
+}
+
+test "only text is linked, and a piece only follows itself if it has copies" {
+  nodes = seams_of(blocks_of(as_bytes(["tick ", "tick ", "tock"]) + noise(1, [500]))).nodes
+  expect nodes.map(node => node.links.map(link => link.to).sorted()) == [[0, 1], [0]]
+}
+
+test "any pieces can be weighed, and any text may start a file" (contents: List<List<u8>>) {
+  seams = seams_of(blocks_of(contents))
+  expect seams.starts.size == seams.nodes.size
+}
