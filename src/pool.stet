@@ -36,6 +36,11 @@ pub fn Pool.new(blocks: [Block], copies: [Int]) -> Pool {
   Pool { shelves: same_sizes.map(run => Shelf.new(blocks[run[0].block].summary.size, run)) }
 }
 
+pub fn Pool.shelf_of(self, size: Int) -> read Shelf? {
+  shelf = try @shelves.get(@shelves.partition_point(shelf => shelf.size > size))
+  if shelf.size == size { shelf } else { none }
+}
+
 fn Shelf.new(size: Size, stock: [Stock]) -> Shelf {
   // With the most copies first, the list of counts shrinks quickly.
   var sequences = counting.of_nothing()

@@ -77,6 +77,9 @@ fn progress_after(stop: Stop?, is_exhaustive: Bool, is_convinced: Bool) -> Progr
   }
 }
 
+// Returns how many more steps the current attempt may take.
+pub fn Search.steps_left(self) -> Int { min(@attempt_steps_left, @work_limit - @steps_spent) }
+
 // Pays for work that's about to be done.
 pub inline fn Search.spend(edit self, steps: Size) {
   claim if steps > @work_limit - old @steps_spent { fails Stop.out_of_work }
