@@ -6,7 +6,7 @@ import ./algebra
 import ./pieces { Block, BlockId }
 import ./pool { Pool }
 import ./search { Search }
-import ./seams { Link, Node, Seams }
+import ./seams { Link, Node, Seams, total_size }
 
 const first_width = 16
 const steps_per_beginning = 16
@@ -18,7 +18,7 @@ const max_beam_words = 1 << 23
 // Widens the beam until it finds a convincing match, or a wider one wouldn't help or fit.
 pub fn try_likely_orders(blocks: [Block], pool: Pool, seams: Seams, edit search: Search) {
   search.spend(seams.nodes.size)
-  if seams.nodes.sum(node => node.size * node.stock.copies) < search.entry.size { return }
+  if total_size(seams.nodes) < search.entry.size { return }
 
   layout = Layout.new(seams.nodes)
   max_width = max_beam_words / (layout.words + steps_per_beginning)

@@ -53,6 +53,8 @@ pub fn text_nodes(blocks: [Block], pool: Pool) -> List<Node> {
   })
 }
 
+pub fn total_size(nodes: [Node]) -> Int { nodes.sum(node => node.size * node.stock.copies) }
+
 // Links the nodes, which are thought to make up about `file_count` files.
 pub fn Seams.new(blocks: [Block], take nodes: List<Node>, style: Style, file_count: Size) -> Seams {
   excerpts = nodes.map(node => blocks[node.stock.block].excerpt else panic("a node is text"))

@@ -1,0 +1,65 @@
+import ./samples { Parts, all_that_fit, as_bytes, blocks_of, cut, diary, entry_for, joined, noise }
+import ./search { Verdict }
+
+const default_limit = 250_000_000
+
+// Also checks that each recovered file has the right bytes.
+fn verdicts(files: [List<u8>], contents: [List<u8>], limit: Size = default_limit) -> List<Verdict> {
+  blocks = blocks_of(contents)
+  searches = search_all(files.map(file => entry_for(file)), blocks, limit)
+  for at, search in searches {
+    if search.verdict() is :assembled | :probable {
+      expect joined(contents, blocks, search.matches[0].order) == files[at]
+    }
+  }
+
+  searches.map(search => search.verdict())
+}
+
+type Run { from: u8, count: u8 }
+type Runs = List<Run> where it.size <= 3
+
+test "small backups get the plain version's verdicts, or none" (
+  parts: Parts,
+  runs: Runs,
+  lost: Bool,
+  limit: u16?,
+) {
+  all_parts = as_bytes(parts.map(part => part.text))
+  contents = if lost { all_parts.last_items(max(parts.size - 1, 0)) } else { all_parts[..] }
+  entries = runs.map(run => {
+    entry_for(all_parts.last_items(Int(run.from) % 7).first_items(Int(run.count) % 7).flatten())
+  })
+
+  work_limit = if limit is some(steps) { Int(steps) } else { default_limit }
+  for search in search_all(entries, blocks_of(contents), work_limit) {
+    fitting = all_that_fit(contents, search.entry).size
+    expected: Verdict = if fitting == 0 {
+      :missing
+    } else if fitting == 1 {
+      :assembled
+    } else {
+      :ambiguous
+    }
+
+    is_cut_short = limit is not none and search.verdict() is :unfinished | :probable
+    expect search.verdict() == expected or is_cut_short
+  }
+}
+
+test "a text with too many orders is still found" {
+  file = diary(1, 6000)
+  expect verdicts([file], cut(file, 200)) == [:probable]
+}
+
+test "a later round tries a group that was too large for the first" {
+  contents = noise(1, List.filled(11, 8))
+  expect verdicts([contents.flatten()], contents) == [:assembled]
+  expect verdicts([contents.flatten()], contents, limit: 100_000) == [:unfinished]
+}
+
+test "noise with far too many orders is unfinished, and nothing is guessed" {
+  contents = noise(1, List.filled(40, 300))
+  searches = search_all([entry_for(contents.flatten())], blocks_of(contents), default_limit)
+  expect searches[0].verdict() == :unfinished and searches[0].matches.is_empty()
+}
