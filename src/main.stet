@@ -66,7 +66,7 @@ fn run(options: Options) -> Exit {
     Console.print(report.verdict_line(search))
     is_written = write_matches(search, blocks, pieces_folder, output, options.verbose)
     if not is_written { had_trouble = true }
-    if is_written and report.is_recovered(search.verdict()) { recovered += 1 }
+    if is_written and search.is_recovered() { recovered += 1 }
   }
 
   Console.print("recovered {recovered} of {entries.size.with_noun("file", "files")}")

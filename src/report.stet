@@ -1,14 +1,12 @@
 // Says where each match is written, and words what the user is told.
 import printf
-import ./search { Match, Search, Verdict }
+import ./search { Match, Search }
 
 const verdict_width = 12
 
-pub fn is_recovered(verdict: Verdict) -> Bool { verdict is :assembled | :probable }
-
 // Returns the folder below the output for a search's match. Doubtful contents are kept apart.
 pub fn folder_for(search: Search, position: Size) -> Text {
-  if is_recovered(search.verdict()) { "recovered" } else { "candidates/{position + 1}" }
+  if search.is_recovered() { "recovered" } else { "candidates/{position + 1}" }
 }
 
 pub fn verdict_line(search: Search) -> Text {

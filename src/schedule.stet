@@ -30,9 +30,52 @@ pub fn search_all(entries: [Entry], blocks: [Block], work_limit: Size) -> List<S
   if not searches.any(is_open) { return searches }
 
   style = Style.of(blocks)
-  for effort in efforts(work_limit) { whole.try_on_open(blocks, style, effort, edit searches) }
+  for effort in efforts(work_limit) {
+    spare_count = try_spare_pieces(blocks, style, effort, edit searches)
+    whole.try_on_open(blocks, style, effort, edit searches)
+    if is_much_less(spare_copies(blocks, searches).sum(), spare_count) {
+      _ = try_spare_pieces(blocks, style, effort, edit searches)
+    }
+  }
 
   searches
+}
+
+// Searches the pieces that no recovered file uses, again and again while that makes them fewer.
+// Files may share pieces, so this rules nothing out. Returns how many it searched last.
+fn try_spare_pieces(
+  blocks: [Block],
+  style: Style,
+  effort: Effort,
+  edit searches: List<Search>,
+) -> Int {
+  var copies = spare_copies(blocks, searches)
+  if copies.sum() == blocks.sum(block => block.names.size) { return copies.sum() }
+  while searches.any(is_open) {
+    var spare = Supply.new(Pool.new(blocks, copies), has_every_piece: false)
+    spare.try_on_open(blocks, style, effort, edit searches)
+
+    left = spare_copies(blocks, searches)
+    if not is_much_less(left.sum(), copies.sum()) { break }
+    copies = left
+  }
+
+  copies.sum()
+}
+
+// Searching nearly the same pieces again would only use up the entries' work.
+fn is_much_less(count: Int, earlier_count: Int) -> Bool { count * 8 < earlier_count * 7 }
+
+fn spare_copies(blocks: [Block], searches: [Search]) -> List<Int> {
+  var copies = blocks.map(block => Int(block.names.size))
+  for search in searches {
+    if not search.is_recovered() { continue }
+    for id in search.matches[0].order {
+      if copies[id] > 0 { copies[id] -= 1 }
+    }
+  }
+
+  copies
 }
 
 // Meeting in the middle tests sixteen times the orders in four times the steps.

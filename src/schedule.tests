@@ -63,3 +63,18 @@ test "noise with far too many orders is unfinished, and nothing is guessed" {
   searches = search_all([entry_for(contents.flatten())], blocks_of(contents), default_limit)
   expect searches[0].verdict() == :unfinished and searches[0].matches.is_empty()
 }
+
+test "recovering the small files leaves few enough pieces for a large one" {
+  contents = noise(1, List.filled(60, 300))
+  large = contents[..9].flatten()
+  expect verdicts([large], contents) == [:unfinished]
+
+  small = contents[9..].chunks(3).map(part => part.flatten())
+  expect verdicts([large] + small, contents) == [:probable] + List.filled(17, Verdict.assembled)
+}
+
+test "a file that shares pieces with a recovered one is still found" {
+  contents = noise(1, List.filled(11, 8))
+  expect verdicts([contents[..4].flatten(), contents.flatten()], contents)
+    == [:assembled, :assembled]
+}

@@ -143,5 +143,14 @@ pub fn Search.verdict(self) -> Verdict {
   }
 }
 
+pub fn Search.is_recovered(self) -> Bool {
+  // Nothing is passed off as the file while it has a rival, or when its search was cut short.
+  claim if result {
+    @matches.size == 1 and @progress is :all_orders_tried | :convinced
+  }
+
+  @verdict() is :assembled | :probable
+}
+
 // Returns the probability that, among that many wrong orders, at least one has the right checksum.
 pub fn Match.risk(self) -> F64 { -(-@orders_tested / checksum_values).expm1() }
