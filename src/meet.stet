@@ -11,6 +11,7 @@ import ./search { Search, Stop }
 
 // This keeps a table to about 100 MB. The beginnings are made longer to make up for it.
 const max_endings = 4_194_304.0
+const batch_size = 512
 const steps_to_set_up = 200
 
 // Offers the search every order of the pool's pieces that fits its entry, or else fails.
@@ -62,27 +63,40 @@ fn best_ending_length(counts: [F64], length: Int) -> Int {
   ending_length
 }
 
-fn meet(
+// Looking up a batch at a time lets the cache misses overlap.
+fn meet(blocks: [Block], take forward: Walk, length: Int, endings: Endings, edit search: Search) {
+  var beginnings = Halves { length }, checker = copy forward
+  forward.each_stem(length - 1, 0, (walk, checksum) => {
+    beginnings.add_each_next(walk, checksum)
+    if beginnings.halves.size < batch_size { return }
+    offer_pairs(blocks, beginnings, endings, edit checker, edit search)
+    beginnings.clear()
+  })
+
+  offer_pairs(blocks, beginnings, endings, edit checker, edit search)
+}
+
+// Offers the pairs whose checksums agree, unless the two halves need the same pieces.
+fn offer_pairs(
   blocks: [Block],
-  take beginnings: Walk,
-  length: Int,
+  beginnings: Halves,
   endings: Endings,
+  edit checker: Walk,
   edit search: Search,
 ) {
-  var hits = List<(u32, u32)>()
-  beginnings.each_stem(length - 1, 0, (edit walk, stem_checksum) => {
-    hits.clear()
-    walk.each_next(stem_checksum, (choice, checksum) => {
-      if endings.may_have(checksum) { hits.push((choice, checksum)) }
+  var path = List<u32>()
+  for beginning in endings.filter(beginnings.halves) {
+    endings.each_with(beginning.checksum, ending => {
+      search.spend(beginnings.length + endings.table.length)
+      path.clear()
+      beginnings.append_path(beginning, edit path)
+      endings.table.append_path(ending, edit path)
+      path[beginnings.length..].reverse()
+      if checker.can_follow(path) {
+        search.offer(blocks, path.map(at => checker.choices[at].block))
+      }
     })
-
-    for (choice, checksum) in hits {
-      endings.each_with(checksum, ending => {
-        search.spend(1 + ending.size)
-        if walk.completed_by(choice, ending) is some(order) { search.offer(blocks, order) }
-      })
-    }
-  })
+  }
 }
 
 type Direction = forward | backward
@@ -128,12 +142,12 @@ fn Walk.new(pool: Pool, group: [Share], direction: Direction) -> Walk {
 }
 
 // Visits each sequence of this length, with the checksum that it turns `start` into.
-inline fn Walk.each_stem<E>(edit self, length: Int, start: u32, visit: fn(edit Walk, u32) fails E) {
+inline fn Walk.each_stem<E>(edit self, length: Int, start: u32, visit: fn(Walk, u32) fails E) {
   var checksums = List.filled(length + 1, start), next = 0
   loop {
     depth = @path.size
     if depth == length {
-      visit(edit self, checksums[depth])
+      visit(self, checksums[depth])
     } else if @first_free(next) is some(at) {
       choice = @choices[at]
       checksums[depth + 1] =
@@ -145,17 +159,6 @@ inline fn Walk.each_stem<E>(edit self, length: Int, start: u32, visit: fn(edit W
 
     if depth == 0 { return }
     next = Int(@retreat()) + 1
-  }
-}
-
-// Visits each way to add one more piece. It takes just one product for all the pieces of a size.
-inline fn Walk.each_next(self, checksum: u32, visit: fn(u32, u32)) {
-  for quota in @quotas {
-    if quota.left == 0 { continue }
-    shifted = algebra.multiply(checksum, quota.factor)
-    for at in quota.first_choice..quota.end_choice {
-      if @choices[at].copies_left > 0 { visit(u32(at), shifted ^ @choices[at].term) }
-    }
   }
 }
 
@@ -183,78 +186,99 @@ inline fn Walk.retreat(edit self) -> u32 {
   at
 }
 
-// Returns the whole order, unless the ending needs pieces that the beginning has used up. Either
-// way, the walk is left as it was.
-fn Walk.completed_by(edit self, choice: u32, ending: [u32]) -> List<BlockId>? {
-  depth = @path.size
-  @advance(choice)
-  for at in ending {
+// Returns whether the group has the pieces for this path. The walk starts and ends with no path.
+fn Walk.can_follow(edit self, path: [u32]) -> Bool {
+  for at in path {
     if @choices[at].copies_left == 0 or @quotas[@choices[at].quota].left == 0 { break }
     @advance(at)
   }
 
-  is_complete = @path.size == depth + 1 + ending.size
-  order: List<BlockId>? = if is_complete { @path.map(at => @choices[at].block) } else { none }
-  while @path.size > depth { _ = @retreat() }
-  order
+  is_complete = @path.size == path.size
+  while not @path.is_empty() { _ = @retreat() }
+  is_complete
 }
 
-// An ending is one piece followed by a stem, which it shares with other endings. `needs` is the
-// checksum that its beginning must have, and `next` links it to the rest of its bucket.
-type Ending { needs: u32, first: u32, stem: u32, next: u32 = end_of_bucket }
+// A beginning or an ending. It's a stem, which it shares with others, and one last choice. For an
+// ending, the checksum is the one that its beginning must have.
+type Half { checksum: u32, stem: u32, last: u32 }
+type Halves { length: Int, halves: List<Half> = [], stems: List<u32> = [] }
+
+// Adds each way to extend the walk by a piece. That takes one product for all the pieces of a size.
+inline fn Halves.add_each_next(edit self, walk: Walk, checksum: u32) {
+  stem = u32(@stems.size)
+  for at in walk.path { @stems.push(at) }
+  for quota in walk.quotas {
+    if quota.left == 0 { continue }
+    shifted = algebra.multiply(checksum, quota.factor)
+    for at in quota.first_choice..quota.end_choice {
+      choice = walk.choices[at]
+      if choice.copies_left == 0 { continue }
+      @halves.push(Half { checksum: shifted ^ choice.term, stem, last: u32(at) })
+    }
+  }
+}
+
+fn Halves.append_path(self, half: Half, edit path: List<u32>) {
+  path.extend(@stems[half.stem..][..@length - 1])
+  path.push(half.last)
+}
+
+fn Halves.clear(edit self) {
+  @halves.clear()
+  @stems.clear()
+}
+
+// A hash table with chains, so that even pieces whose checksums are all the same go in quickly.
+// Each bucket has a Bloom filter, which turns away most misses without a look at an ending.
+type Endings { table: Halves, heads: List<u32>, next: List<u32>, filters: List<u16> }
 
 const end_of_bucket = u32.max_value()
 
-// A hash table with chains, so that even pieces whose checksums are all the same go in quickly.
-// Each bucket has a filter of 16 bits, which turns away most misses without a look at an ending.
-type Endings {
-  endings: List<Ending>,
-  stem_length: Int,
-  stems: List<u32>,
-  heads: List<u32>,
-  filters: List<u16>,
-}
-
 fn Endings.new(take backward: Walk, checksum: u32, length: Int) -> Endings {
-  var endings = List<Ending>(), stems = List<u32>()
-  backward.each_stem(length - 1, checksum, (edit walk, stem_needs) => {
-    stem = u32(stems.size)
-    for at in reverse walk.path { stems.push(at) }
-    walk.each_next(stem_needs, (first, needs) => endings.push(Ending { needs, first, stem }))
-  })
+  var table = Halves { length }
+  backward.each_stem(length - 1, checksum, (walk, needs) => table.add_each_next(walk, needs))
 
-  var heads = List.filled(endings.size, end_of_bucket), filters = List.filled(endings.size, u16(0))
-  for at, edit ending in endings {
-    (bucket, bit) = place_of(ending.needs, heads.size)
-    ending.next = replace(edit heads[bucket], u32(at))
-    filters[bucket] |= bit
+  count = table.halves.size
+  var heads = List.filled(count, end_of_bucket), next = List.filled(count, end_of_bucket)
+  var filters = List.filled(count, u16(0))
+  for at, ending in table.halves {
+    (bucket, bits) = place_of(ending.checksum, count)
+    next[at] = replace(edit heads[bucket], u32(at))
+    filters[bucket] |= bits
   }
 
-  Endings { endings, stem_length: length - 1, stems, heads, filters }
+  Endings { table, heads, next, filters }
 }
 
-// Returns a checksum's bucket, and its bit in that bucket's filter.
+// Returns a checksum's bucket, and its bits in that bucket's filter.
 inline fn place_of(checksum: u32, bucket_count: Size) -> (Int, u16) {
   hash = u64(checksum) *% 0x9e37_79b9_7f4a_7c15
-  (Int(hash.mul_high(u64(bucket_count))), u16(1) << Int((hash >> 32) & 15))
+  var bits: u16 = 0
+  for shift in [28, 32, 36] { bits |= u16(1) << Int((hash >> shift) & 15) }
+  (Int(hash.mul_high(u64(bucket_count))), bits)
 }
 
-inline fn Endings.may_have(self, needs: u32) -> Bool {
-  (bucket, bit) = place_of(needs, @filters.size)
-  @filters[bucket] & bit != 0
+// Returns the beginnings that may have an ending.
+fn Endings.filter(self, beginnings: [Half]) -> List<Half> {
+  for beginning in beginnings {
+    @filters.prefetch(place_of(beginning.checksum, @filters.size).0)
+  }
+
+  var passed = List<Half>()
+  for beginning in beginnings {
+    (bucket, bits) = place_of(beginning.checksum, @filters.size)
+    if @filters[bucket] & bits != bits { continue }
+    @heads.prefetch(bucket)
+    passed.push(beginning)
+  }
+
+  passed
 }
 
-// Visits the choices of each ending that needs this checksum.
-fn Endings.each_with<E>(self, needs: u32, visit: fn([u32]) fails E) {
-  var choices = List<u32>(), at = @heads[place_of(needs, @heads.size).0]
+fn Endings.each_with<E>(self, checksum: u32, visit: fn(Half) fails E) {
+  var at = @heads[place_of(checksum, @heads.size).0]
   while at != end_of_bucket {
-    ending = @endings[at]
-    at = ending.next
-    if ending.needs != needs { continue }
-
-    choices.clear()
-    choices.push(ending.first)
-    choices.extend(@stems[ending.stem..][..@stem_length])
-    visit(choices)
+    if @table.halves[at].checksum == checksum { visit(@table.halves[at]) }
+    at = @next[at]
   }
 }
