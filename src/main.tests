@@ -1,5 +1,6 @@
 // These tests run the real main on a simulated machine.
 import crc
+import tasks
 import server/scenarios { CommandResult, read_file, run_command, write_file }
 
 const letter = "Dear Ann, the key is under the pot."
@@ -8,17 +9,18 @@ fn line_for(name: Str, contents: [u8]) -> Text {
   "{crc.crc32(0, contents).hex(8)} {contents.size} {name}\n"
 }
 
+const loose_pieces: [(Str, Str); 5] = [
+  ("pieces/1", " under the pot."),
+  ("pieces/2", "plumless"),
+  ("pieces/3", "Dear Ann,"),
+  ("pieces/box/4", " the key is"),
+  ("pieces/box/5", "buckeroo"),
+]
+
 fn with_backup(scene: fn()) {
   listed = line_for("letters/to ann.txt", letter)
-  files: [(Str, [u8])] = [
-    ("index", listed.bytes),
-    ("pieces/1", " under the pot."),
-    ("pieces/2", "plumless"),
-    ("pieces/3", "Dear Ann,"),
-    ("pieces/box/4", " the key is"),
-    ("pieces/box/5", "buckeroo"),
-  ]
-
+  var files = loose_pieces.map(((path, text)) => (path, text.bytes))
+  files.push(("index", listed.bytes))
   scenarios.run(main, autostart: false, files: files, scene)
 }
 
@@ -94,5 +96,22 @@ test "a file that can't be written doesn't stop the others" with scenarios {
     expect result.stderr
       == "reassemble: couldn't write recovered/a: another entry has taken that name\n"
     expect read_file("out/recovered/c") == letter
+  })
+}
+
+test "whatever fails, a file is whole or absent, and the pieces are unchanged" with scenarios {
+  with_backup(() => {
+    result = simulate(() => run_command("index pieces out"))
+    written = read_file("out/recovered/letters/to ann.txt")
+    expect written == letter or (written is none and result.exit_code != 0)
+    for (path, text) in loose_pieces { expect read_file(path) == text }
+  })
+}
+
+test "of two runs into one folder at once, just one goes ahead" with scenarios {
+  with_backup(() => {
+    results = simulate(only: [], () => tasks.map([1, 2], _ => run_command("index pieces out")))
+    expect results.map(result => result.exit_code).sorted() == [0, 2]
+    expect read_file("out/recovered/letters/to ann.txt") == letter
   })
 }

@@ -1,0 +1,95 @@
+#!/usr/bin/env python3
+"""Runs the built program, $PROGRAM, on large backups whose checksums come from zlib."""
+import datetime
+import os
+import random
+import re
+import subprocess
+import zlib
+from pathlib import Path
+
+rng = random.Random(1)
+
+
+def cut(contents, next_size):
+    pieces, at = [], 0
+    while at < len(contents):
+        pieces.append(contents[at:at + next_size()])
+        at += len(pieces[-1])
+    return pieces
+
+
+def reassemble(label, files, pieces):
+    """Returns each file's verdict and the report, once it has checked all that was written."""
+    folder = Path(label)
+    (folder / "pieces").mkdir(parents=True)
+    pieces = rng.sample(pieces, len(pieces))
+    for number, piece in enumerate(pieces):
+        (folder / f"pieces/{number}").write_bytes(piece)
+    (folder / "index").write_text(
+        "".join(f"{zlib.crc32(file):08x} {len(file)} {number}\n" for number, file in enumerate(files)))
+
+    run = subprocess.run([os.environ["PROGRAM"], "index", "pieces", "out"],
+                         cwd=folder, capture_output=True, text=True)
+    verdicts = re.findall(r"^(\w+) +\d+:", run.stdout, re.MULTILINE)
+    is_recovered = [verdict in ("assembled", "probable") for verdict in verdicts]
+    assert len(verdicts) == len(files) and run.stderr == "", run
+    assert run.returncode == (0 if all(is_recovered) else 1), run
+
+    for number, file in enumerate(files):
+        assert (folder / f"out/recovered/{number}").exists() == is_recovered[number]
+        for path in (folder / "out").glob(f"**/{number}"):
+            if path.is_file():
+                written = path.read_bytes()
+                assert (len(written), zlib.crc32(written)) == (len(file), zlib.crc32(file)), path
+    for number, piece in enumerate(pieces):
+        assert (folder / f"pieces/{number}").read_bytes() == piece
+    return verdicts, run.stdout
+
+
+def expect_all_recovered(label, files, next_size):
+    reassemble(label, files, [piece for file in files for piece in cut(file, next_size)])
+    for number, file in enumerate(files):
+        assert Path(f"{label}/out/recovered/{number}").read_bytes() == file
+
+
+def ledger(year):
+    day, lines = datetime.date(year, 1, 1), []
+    for _ in range(700):
+        day += datetime.timedelta(rng.randrange(3))
+        payee = rng.choice(["rent", "grocer", "fuel", "school fees", "gift"])
+        lines.append(f"{day},{payee},{rng.randrange(20000) / 100:.2f}\n")
+    return "".join(lines).encode()
+
+
+def test_photos_in_uneven_pieces():
+    files = [rng.randbytes(rng.randint(10_000, 800_000)) for _ in range(100)]
+    expect_all_recovered("photos", files, lambda: rng.randint(50_000, 300_000))
+
+
+def test_text_in_equal_pieces():
+    expect_all_recovered("ledgers", [ledger(1960 + 5 * i) for i in range(6)], lambda: 1024)
+
+
+def test_a_file_of_many_identical_pieces():
+    verdicts, _ = reassemble("zeros", [bytes(8 * 30_000)], [bytes(8)] * 30_000)
+    assert verdicts == ["assembled"], verdicts
+
+
+def test_fourteen_equal_pieces_are_too_many_for_the_checksum():
+    file = rng.randbytes(14 * 512)
+    verdicts, _ = reassemble("fourteen", [file], cut(file, lambda: 512))
+    assert verdicts == ["ambiguous"], verdicts
+
+
+def test_the_risk_is_how_often_unrelated_pieces_match():
+    # 12! orders match by chance 10.6% of the time. That's 32 in 300, give or take 5.
+    files = [rng.randbytes(12 * 512) for _ in range(300)]
+    verdicts, report = reassemble("chance", files, cut(rng.randbytes(12 * 512), lambda: 512))
+    assert set(re.findall(r"risk of (.*)", report)) == {"11%"}, report
+    assert "unfinished" not in verdicts and 17 <= 300 - verdicts.count("missing") <= 47, verdicts
+
+
+for name, test in list(globals().items()):
+    if name.startswith("test_"):
+        test()
