@@ -11,3 +11,14 @@
 3. If different contents are found to fit an entry, I'm told that it's ambiguous. The same contents, made in two ways, aren't ambiguous.
 4. A search that reaches its work limit is reported as unfinished. I'm only told that nothing fits, or that nothing else fits, if every order was ruled out.
 5. Each file comes with an estimate of the risk that it matched by chance.
+
+## Other rules
+- The index may have blank lines, `#` comments, tabs, CR LF and a byte-order mark, and a name may start with `./`. Any bad line, repeated name, or name that's absolute or has a `..` part refuses the whole index.
+- A link, a pipe or an unreadable file among the pieces is reported and left out, and the verdicts are about the rest. Empty pieces are ignored.
+- Two pieces, or two orders, count as the same contents if they have the same length, CRC-32 and CRC-64.
+- An entry that's ambiguous and also reaches its work limit is marked ambiguous, and its line says that the search is unfinished.
+- A search stops at a group with more orders than its work limit allows, and doesn't go on to groups of more pieces. At the default limit, that's about 270 billion orders.
+- The risk counts the orders that were tested in the attempt that found the match, and not those of earlier attempts.
+- Text only guides a search if the pool has at most about 5,800 different text pieces, at the default limit. A higher limit allows more. UTF-16 doesn't count as text.
+- The verdicts don't depend on the number of cores, or on how fast the machine is.
+- A file that can't be written doesn't stop the others.

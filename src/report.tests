@@ -1,3 +1,5 @@
+import ./samples { ample, as_bytes, blocks_of, entry_for, twins }
+
 test odds {
   2.3283e-10 => "1 in 4,200,000,000"
   0.000_845  => "1 in 1,100"
@@ -8,4 +10,15 @@ test odds {
 
 test "a name can't send control codes to the terminal" {
   expect detail_line("a\u{1b}[2J\n").trim() == "a\u{fffd}[2J\u{fffd}"
+}
+
+test "a search that's both ambiguous and out of work says both" {
+  var search = Search.new(entry_for("plumless"), 1000)
+  search.attempt(ample, true, (edit active) => {
+    for id in 0..2 { active.offer(blocks_of(as_bytes(twins)), [u32(id)]) }
+    active.spend(1000)
+  })
+
+  expect verdict_line(search)
+    == "ambiguous   file: at least 2 different contents fit, and the search is unfinished"
 }
