@@ -1,9 +1,10 @@
 // Helpers that make backups for the other tests.
 import crc
 import random
+import sim { Sim }
 import ./index { Entry }
 import ./pieces { Block, BlockId, Piece }
-import ./search { Effort }
+import ./search { Effort, Match, Progress, Search }
 
 // Each piece is named for its position in the list.
 pub fn blocks_of(contents: [List<u8>]) -> List<Block> {
@@ -84,3 +85,17 @@ pub fn diary(seed: Int, size: Size) -> List<u8> {
 }
 
 pub fn cut(bytes: [u8], size: Size) -> List<List<u8>> { bytes.chunks(size).map(part => copy part) }
+
+// Returns prose, noise, or text that keeps repeating itself.
+pub fn any_file(size: Size) -> List<u8> {
+  match Sim.below(4) {
+    0 => noise(Sim.below(1000), [size])[0]
+    1 => copy "tick tock\n".repeat(size).bytes[..size]
+    else => diary(Sim.below(1000), size)
+  }
+}
+
+// All that a search reports, or carries to its next attempt.
+pub fn outcome(search: Search) -> (Size, Progress, List<Match>) {
+  (search.steps_spent, search.progress, search.matches)
+}

@@ -1,3 +1,5 @@
+import sim
+import ./plain/schedule as plain_schedule
 import ./samples { Parts, all_that_fit, as_bytes, blocks_of, cut, diary, entry_for, joined, noise }
 import ./search { Verdict }
 
@@ -77,4 +79,29 @@ test "a file that shares pieces with a recovered one is still found" {
   contents = noise(1, List.filled(11, 8))
   expect verdicts([contents[..4].flatten(), contents.flatten()], contents)
     == [:assembled, :assembled]
+}
+
+// Expects the same matches, risks and progress as the plain search, after the same number of steps.
+fn expect_plain_answers(files: [List<u8>], contents: [List<u8>], limit: Size) {
+  blocks = blocks_of(contents)
+  entries = files.map(file => entry_for(file))
+  expected = plain_schedule.search_all(entries, blocks, limit)
+  for at, search in search_all(entries, blocks, limit) {
+    expect samples.outcome(search) == samples.outcome(expected[at])
+  }
+}
+
+test "generated backups get the plain search's answers" (scale: u8) {
+  piece_size = sim.one_of([8, 30, 100])
+  files = List.filled_by(Sim.below(6) + 1, _ => samples.any_file(Sim.below(12 * piece_size)))
+  contents = files.flat_map(file => cut(file, piece_size)).filter(_ => Sim.below(20) > 0)
+  expect_plain_answers(files, contents, Sim.below(1 + Int(scale) * 500))
+}
+
+test "a family backup gets the plain search's answers, over several rounds" {
+  set_time_limit(120s)
+  letters = List.filled_by(8, seed => diary(seed, 150 + 170 * seed))
+  files = letters + noise(1, [130, 250, 333, 470, 1250])
+  contents = files.flat_map(file => cut(file, 100))
+  expect_plain_answers(files, contents[1..20] + contents[21..], 6_000_000)
 }
