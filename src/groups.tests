@@ -1,20 +1,56 @@
+import ./plain/groups as plain
 import ./samples { ample, blocks_of, entry_for }
+import ./search { Search }
 
 type SmallSize = Int where 1 <= it <= 9
 type Sizes = List<SmallSize> where it.size <= 9
 type Total = Int where 0 <= it <= 40
 
+fn pool_of(sizes: [Int]) -> Pool {
+  Pool.of_all(blocks_of(sizes.map(size => List.filled(size, u8(0)))))
+}
+
+// Returns each group, with the steps that it took to get that far, and then the steps in all.
+fn listed(pool: Pool, total: Size, max_choices: Int) -> (List<(List<(Int, Int)>, Int)>, Int) {
+  slots = Slots.new(pool)
+  var listing = Listing.new(slots, total), found = List<(List<(Int, Int)>, Int)>(), steps = 0
+  loop {
+    var shares = List<Share>()
+    (outcome, choices) = listing.next(pool, slots, max_choices, edit shares)
+    steps += choices * steps_per_choice
+    if outcome == :ended { return (found, steps) }
+    if outcome == :group {
+      found.push((shares.map(it => (Int(it.shelf), Int(it.count))), steps))
+    }
+  }
+}
+
 // Returns each group as a list of sizes, largest first.
 fn groups_of(sizes: [Int], total: Size) -> List<List<Int>> {
-  pool = Pool.of_all(blocks_of(sizes.map(size => List.filled(size, u8(0)))))
-  var search = Search.new(entry_for(List.filled(total, u8(0))), 1 << 40), found = List<List<Int>>()
+  pool = pool_of(sizes)
+  listed(pool, total, 1000).0.map(((shares, _)) => {
+    shares.flat_map(((shelf, count)) => List<Int>.filled(count, pool.shelves[shelf].size))
+  })
+}
+
+type LargerSize = Int where 1 <= it <= 60
+type MoreSizes = List<LargerSize> where it.size <= 14
+
+test "each group takes the plain listing's steps, wherever it pauses" (
+  sizes: MoreSizes,
+  total: u8,
+  max_choices: u8,
+) {
+  pool = pool_of(sizes.map(size => Int(size)))
+  var search = Search.new(entry_for(List.filled(total, u8(0))), 1 << 40)
+  var expected = List<(List<(Int, Int)>, Int)>()
   search.attempt(ample, false, (edit active) => {
-    Slots.new(pool).each_group(edit active, (edit _, shares) => {
-      found.push(shares.flat_map(it => List<Int>.filled(it.count, pool.shelves[it.shelf].size)))
+    plain.Slots.new(pool).each_group(edit active, (edit it, shares) => {
+      expected.push((shares.map(share => (Int(share.shelf), Int(share.count))), it.steps_spent))
     })
   })
 
-  found
+  expect listed(pool, total, max_choices) == (expected, search.steps_spent)
 }
 
 test "the groups are the subsets with the right total, each once" (sizes: Sizes, total: Total) {

@@ -89,7 +89,7 @@ fn run_beam(
 // The last piece needs no guess, since the size and checksum that it must have are known.
 fn Beam.try_to_finish(self, blocks: [Block], pool: Pool, nodes: [Node], edit search: Search) {
   for at, beginning in @beginnings {
-    shelf = pool.shelf_of(beginning.remaining) else continue
+    shelf = pool.shelves[pool.find_shelf(beginning.remaining) else continue]
     search.count_orders(F64(shelf.stock.size))
     needed = algebra.join(beginning.checksum, search.entry.checksum, shelf.append_factor)
     for last in shelf.with_checksum(needed) {

@@ -4,7 +4,7 @@
 // table of endings, and one pass over the beginnings, test every pair of them.
 import ./algebra { Polynomial }
 import ./counting
-import ./groups { Share, Slots }
+import ./groups { Listing, Share, Slots, steps_per_choice }
 import ./pieces { Block, BlockId }
 import ./pool { Pool }
 import ./search { Search, Stop }
@@ -16,7 +16,15 @@ const steps_to_set_up = 200
 
 // Offers the search every order of the pool's pieces that fits its entry, or else fails.
 pub fn try_all_orders(blocks: [Block], pool: Pool, slots: Slots, edit search: Search) {
-  slots.each_group(edit search, (edit active, group) => try_group(blocks, pool, group, edit active))
+  var listing = Listing.new(slots, search.entry.size), group = List<Share>()
+  loop {
+    group.clear()
+    (listed, choices) =
+      listing.next(pool, slots, search.steps_left() / steps_per_choice, edit group)
+    search.spend_each(choices, steps_per_choice)
+    if listed == :ended { return }
+    if listed == :group { try_group(blocks, pool, group, edit search) }
+  }
 }
 
 fn try_group(blocks: [Block], pool: Pool, group: [Share], edit search: Search) {

@@ -15,8 +15,11 @@ pub data Shelf {
   remove_factor: Polynomial,
 }
 
-// The shelves go from the largest size to the smallest.
-pub type Pool { pub readonly shelves: List<Shelf> }
+// The shelves go from the largest size to the smallest. `by_size` is a hash table of their
+// positions. It's kept nearly empty, since most sizes that are looked up aren't there.
+pub type Pool { pub readonly shelves: List<Shelf>, by_size: List<u32> }
+
+const vacant = u32.max_value()
 
 pub fn Pool.of_all(blocks: [Block]) -> Pool {
   Pool.new(blocks, blocks.map(block => block.names.size))
@@ -33,12 +36,35 @@ pub fn Pool.new(blocks: [Block], copies: [Int]) -> Pool {
   }
 
   same_sizes = stock.chunks_by(item => blocks[item.block].summary.size)
-  Pool { shelves: same_sizes.map(run => Shelf.new(blocks[run[0].block].summary.size, run)) }
+  shelves = same_sizes.map(run => Shelf.new(blocks[run[0].block].summary.size, run))
+
+  var by_size = List.filled(32 * shelves.size + 1, vacant)
+  for position, shelf in shelves {
+    var at = home_of(shelf.size, by_size.size)
+    while by_size[at] != vacant { at = (at + 1) % by_size.size }
+    by_size[at] = u32(position)
+  }
+
+  Pool { shelves, by_size }
 }
 
-pub fn Pool.shelf_of(self, size: Int) -> read Shelf? {
-  shelf = try @shelves.get(@shelves.partition_point(shelf => shelf.size > size))
-  if shelf.size == size { shelf } else { none }
+inline fn home_of(size: Int, table_size: Size) -> Int {
+  Int((u64.wrap(size) *% 0x9e37_79b9_7f4a_7c15).mul_high(u64(table_size)))
+}
+
+// Returns true for the size of every shelf, and for about one in 32 of other sizes.
+pub inline fn Pool.may_have_shelf(self, size: Int) -> Bool {
+  @by_size[home_of(size, @by_size.size)] != vacant
+}
+
+pub inline fn Pool.find_shelf(self, size: Int) -> Int? {
+  var at = home_of(size, @by_size.size)
+  while @by_size[at] != vacant {
+    if @shelves[@by_size[at]].size == size { return Int(@by_size[at]) }
+    at = (at + 1) % @by_size.size
+  }
+
+  none
 }
 
 fn Shelf.new(size: Size, stock: [Stock]) -> Shelf {

@@ -91,6 +91,15 @@ pub inline fn Search.spend(edit self, steps: Size) {
   @attempt_steps_left -= steps
 }
 
+// Pays for `count` pieces of work in turn, so it pays for as many as it can before it fails.
+pub inline fn Search.spend_each(edit self, count: Size, steps: Size) {
+  require steps > 0
+
+  if count * steps <= @steps_left() { return @spend(count * steps) }
+  @spend(@steps_left() / steps * steps)
+  @spend(steps)
+}
+
 // Counts orders of the right size whose checksums are about to be tested.
 pub fn Search.count_orders(edit self, orders: F64) {
   if @attempt_orders_tested + orders > @attempt_orders_allowed { fail Stop.paused }

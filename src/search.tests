@@ -63,3 +63,18 @@ test "the risk grows with the orders that were tested" {
   expect (Match { order: [], fingerprint: 0, orders_tested }.risk() - expected).abs()
     <= expected / 1000.0
 }
+
+test "paying for many pieces of work is like paying for each" (count: u8, limit: u8, allowed: u8) {
+  effort = Effort { steps: allowed, orders: 1.0 }
+  var at_once = new_search(limit), in_turn = new_search(limit), stops = List<Stop>()
+  at_once.attempt(effort, true, (edit it) => it.spend_each(count, 3) catch e { stops.push(e) })
+  in_turn.attempt(effort, true, (edit it) => {
+    {
+      for _ in 0..count { it.spend(3) }
+    } catch e {
+      stops.push(e)
+    }
+  })
+
+  expect at_once == in_turn and (stops.is_empty() or stops == [stops[0], stops[0]])
+}
