@@ -29,6 +29,10 @@ pub inline fn join(first: u32, second: u32, factor: Polynomial) -> u32 {
   multiply(first, factor) ^ second
 }
 
+pub inline fn times_x(a: Polynomial) -> Polynomial {
+  (a >> 1) ^ if a & 1 == 1 { modulus } else { 0 }
+}
+
 pub inline fn multiply(a: Polynomial, b: Polynomial) -> Polynomial {
   tested claim result == plain_multiply(a, b)
 

@@ -6,8 +6,9 @@ import ./algebra { Polynomial }
 import ./counting
 import ./groups { Listing, Share, Slots, steps_per_choice }
 import ./pieces { Block, BlockId }
-import ./pool { Pool }
+import ./pool { Direction, Pool }
 import ./search { Search, Stop }
+import ./sweep { Cut, Sweeper }
 
 // This keeps a table to about 100 MB. The beginnings are made longer to make up for it.
 const max_endings = 4_194_304.0
@@ -17,17 +18,24 @@ const steps_to_set_up = 200
 // Offers the search every order of the pool's pieces that fits its entry, or else fails.
 pub fn try_all_orders(blocks: [Block], pool: Pool, slots: Slots, edit search: Search) {
   var listing = Listing.new(slots, search.entry.size), group = List<Share>()
+  var sweeper = Sweeper.new()
   loop {
     group.clear()
     (listed, choices) =
       listing.next(pool, slots, search.steps_left() / steps_per_choice, edit group)
     search.spend_each(choices, steps_per_choice)
     if listed == :ended { return }
-    if listed == :group { try_group(blocks, pool, group, edit search) }
+    if listed == :group { try_group(blocks, pool, group, edit sweeper, edit search) }
   }
 }
 
-fn try_group(blocks: [Block], pool: Pool, group: [Share], edit search: Search) {
+fn try_group(
+  blocks: [Block],
+  pool: Pool,
+  group: [Share],
+  edit sweeper: Sweeper,
+  edit search: Search,
+) {
   search.spend(steps_to_set_up)
   length = group.sum(share => share.count)
   if length == 0 {
@@ -43,6 +51,24 @@ fn try_group(blocks: [Block], pool: Pool, group: [Share], edit search: Search) {
     ending_length = best_ending_length(counts, length)
     steps = counts[..=ending_length].sum() + counts[..=length - ending_length].sum()
     search.spend(steps.to_int(0, search.work_limit) else fail Stop.out_of_work)
+
+    cut = Cut {
+      ending_length,
+      beginning_length: length - ending_length,
+      endings: counts[ending_length].to_int() else panic("they were paid for"),
+      beginnings: counts[length - ending_length].to_int() else panic("they were paid for"),
+    }
+
+    if sweeper.meetings(pool, group, cut, search.entry.checksum) is some(meetings) {
+      for meeting in meetings {
+        search.spend_each(meeting.clashes, length)
+        order = meeting.order else break
+        search.spend(length)
+        search.offer(blocks, order)
+      }
+
+      return
+    }
 
     endings = Endings.new(Walk.new(pool, group, :backward), search.entry.checksum, ending_length)
     meet(blocks, Walk.new(pool, group, :forward), length - ending_length, endings, edit search)
@@ -106,8 +132,6 @@ fn offer_pairs(
     })
   }
 }
-
-type Direction = forward | backward
 
 // In either direction, a piece multiplies the checksum by a factor for its size and adds a term.
 type Choice { block: BlockId, term: u32, quota: u32, copies_left: Int }

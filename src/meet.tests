@@ -1,4 +1,7 @@
 import crc
+import sim
+import ./plain/groups as plain_groups
+import ./plain/meet as plain
 import ./index { Entry }
 import ./samples { Parts, all_that_fit, ample, as_bytes, blocks_of, entry_for, joined, noise }
 import ./search { max_matches }
@@ -74,4 +77,47 @@ test "less work than a search needs leaves it unfinished" {
 
 test "a table that would be too large gets shorter endings" {
   expect best_ending_length([1.0, 1e3, 1e6, 1e9, 1e12, 1e15, 1e18], 6) == 2
+}
+
+// Returns the search, once it has checked that the plain one ends in the same state.
+fn compared(contents: [List<u8>], entry: Entry, work_limit: Size = 1 << 40) -> Search {
+  blocks = blocks_of(contents)
+  pool = Pool.of_all(blocks)
+  var expected = Search.new(entry, work_limit)
+  expected.attempt(ample, true, (edit it) => {
+    plain.try_all_orders(blocks, pool, plain_groups.Slots.new(pool), edit it)
+  })
+
+  search = searched(contents, entry, work_limit)
+  expect samples.outcome(search) == samples.outcome(expected)
+  search
+}
+
+test "repeats and twins cost the plain search's steps" (parts: Parts, used: u8, limit: u16) {
+  contents = as_bytes(parts.map(part => part.text))
+  _ = compared(contents, entry_for(contents.first_items(Int(used) % 7).flatten()), limit)
+}
+
+test "long and short shelves cost the plain search's steps" (scale: u8) {
+  // Pieces of few different bytes repeat one another, so their halves often clash.
+  letters = sim.one_of([2, 3, 256])
+  sizes = List.filled(Sim.below(40), 4) + List.filled_by(Sim.below(9), _ => Sim.below(7) + 1)
+  contents = sizes.map(size => List.filled_by(size, _ => u8(Sim.below(letters))))
+  file = List.filled_by(Sim.below(6), _ => sim.one_of(contents + [[]])).flatten()
+  _ = compared(contents, entry_for(file), Int(scale) * 400)
+}
+
+test "chance clashes among millions of halves cost the plain search's steps" {
+  contents = noise(5, List.filled(330, 8) + [3, 5])
+  file = concat([contents[7], contents[330], contents[200], contents[331]])
+  expect compared(contents, entry_for(file)).matches.size >= 1
+}
+
+test "a group that's too long or too wide for a sweep costs the plain search's steps" {
+  contents = each(
+    List.filled(40, List.filled(2, u8(0))) + noise(6, [2, 3]),
+    List.filled_by(7, i => List.filled(2, List.filled(i + 1, u8(i)))).flatten()[1..].list(),
+  )
+
+  _ = compared(contents, entry_for(contents.flatten()), 2_000_000)
 }

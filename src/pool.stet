@@ -2,6 +2,7 @@
 import ./algebra { Polynomial }
 import ./counting { Counts }
 import ./pieces { Block, BlockId }
+import ./rows { Multiplier, lanes }
 
 // The copies of one block that are in the pool.
 pub data Stock { block: BlockId, checksum: u32, copies: Size }
@@ -13,7 +14,16 @@ pub data Shelf {
   sequences: Counts,
   append_factor: Polynomial,
   remove_factor: Polynomial,
+  forward: Step,
+  backward: Step,
 }
+
+// Going forward adds a piece to a beginning. Going backward takes it off the listed checksum.
+pub type Direction = forward | backward
+
+// In either direction, a piece multiplies a checksum by a factor for its size and adds a term.
+// There is a term for each item of the stock, and a long shelf's are padded to whole rows.
+pub data Step { multiplier: Multiplier, terms: List<u32> }
 
 // The shelves go from the largest size to the smallest. `by_size` is a hash table of their
 // positions. It's kept nearly empty, since most sizes that are looked up aren't there.
@@ -74,13 +84,29 @@ fn Shelf.new(size: Size, stock: [Stock]) -> Shelf {
     sequences = counting.interleave(sequences, counting.of_copies(item.copies))
   }
 
+  append_factor = algebra.append_factor(size)
+  remove_factor = algebra.remove_factor(size)
   Shelf {
     size,
     stock: copy stock,
     sequences,
-    append_factor: algebra.append_factor(size),
-    remove_factor: algebra.remove_factor(size),
+    append_factor,
+    remove_factor,
+    forward: Step.new(append_factor, stock.map(item => item.checksum)),
+    backward: Step.new(
+      remove_factor,
+      stock.map(item => algebra.multiply(item.checksum, remove_factor)),
+    ),
   }
+}
+
+fn Step.new(factor: Polynomial, take terms: List<u32>) -> Step {
+  if terms.size > lanes { terms.grow_to(terms.size.round_up(lanes), 0) }
+  Step { multiplier: Multiplier.new(factor), terms }
+}
+
+pub inline fn Shelf.step(self, direction: Direction) -> read Step {
+  if direction == :forward { @forward } else { @backward }
 }
 
 pub fn Shelf.piece_count(self) -> Size { @stock.sum(item => item.copies) }
