@@ -7,7 +7,7 @@
 pub type Polynomial = u32
 
 const modulus: Polynomial = 0xedb8_8320  // This leaves out the term x^32.
-const one: Polynomial = 0x8000_0000
+pub const one: Polynomial = 0x8000_0000
 const x: Polynomial = one >> 1
 const inverse_of_x: Polynomial = (modulus <<% 1) | 1
 

@@ -1,177 +1,158 @@
-// Searches the orders that read best, for a text file with too many orders to try them all.
+// Searches the orders that read best, for text files with too many orders to try them all.
 //
 // It's a beam search: it extends a fixed number of the cheapest beginnings by one piece at a time.
 // The text only chooses which orders are tested, and the checksum still decides.
-import ./algebra
-import ./pieces { Block, BlockId }
+import parallel
+import ./beam { Grower, Level, Network, Origin }
+import ./index { Entry }
+import ./pieces { Block }
 import ./pool { Pool }
-import ./search { Search }
-import ./seams { Link, Node, Seams, total_size }
+import ./search { Effort, Search, Stop }
+import ./seams { Seams }
+import ./survey { Cost, Request, Survey, steps_per_beginning, steps_per_link }
 
 const first_width = 16
-const steps_per_beginning = 16
-const steps_per_link = 4
 
 // This keeps a beam to about 64 MB.
 const max_beam_words = 1 << 23
 
-// Widens the beam until it finds a convincing match, or a wider one wouldn't help or fit.
-pub fn try_likely_orders(blocks: [Block], pool: Pool, seams: Seams, edit search: Search) {
-  search.spend(seams.nodes.size)
-  if total_size(seams.nodes) < search.entry.size { return }
+// A pool's seams, and the beams that have been run on them, by width, size and checksum. A later
+// attempt starts with the same beams as an earlier one. It pays for them again, but needn't run
+// them.
+pub type Guide { network: Network, surveys: Map<(Size, Size, u32), Survey> = Map() }
 
-  layout = Layout.new(seams.nodes)
-  max_width = max_beam_words / (layout.words + steps_per_beginning)
-  var width = first_width
-  loop {
-    spent_before = search.steps_spent
-    was_full = run_beam(blocks, pool, seams, layout, width, edit search)
-    if search.is_convinced() or not was_full { return }
+pub fn Guide.new(linked: Seams) -> Guide { Guide { network: Network.new(linked) } }
 
-    // A beam finds most of its matches at its end, so only start one that can get there.
-    growth = min(8, search.steps_left() / (search.steps_spent - spent_before + 1) - 1)
-    if growth < 2 or width >= max_width { return }
-    width = min(width * growth, max_width)
+// Makes an attempt for each open search. It widens the beam until it finds a convincing match, or a
+// wider one wouldn't help or fit.
+pub fn Guide.try_likely_orders(
+  edit self,
+  blocks: [Block],
+  pool: Pool,
+  effort: Effort,
+  edit searches: [Search],
+) {
+  var widths = List<Size?>()
+  for edit search in searches {
+    widths.push(if search.is_open() { @begin(effort, edit search) } else { none })
+  }
+
+  while widths.any(width => width is not none) {
+    @survey_all(pool, searches, widths)
+    parallel.each_index(searches.size, at => {
+      width = widths[at] else return
+      edit search = searches[at]
+      widths[at] = @try_width(blocks, pool, width, edit search)
+    })
   }
 }
 
-// Each beginning counts the copies that it has used of each node, in bit fields packed into words.
-type Field { word: Int, unit: u64, mask: u64, full: u64 }
-type Layout { fields: List<Field>, words: Size }
-
-fn Layout.new(nodes: [Node]) -> Layout {
-  var fields = List<Field>(), bit = 0
-  for node in nodes {
-    width = node.stock.copies.bit_width()
-    if bit % 64 + width > 64 { bit = bit.round_up(64) }
-    unit = u64(1) << (bit % 64)
-    mask = ((u64(1) << width) - 1) * unit
-    fields.push(Field { word: bit / 64, unit, mask, full: u64(node.stock.copies) * unit })
-    bit += width
-  }
-
-  Layout { fields, words: bit.ceil_div(64) }
+// This and `try_width` return the next width to try, or else end the attempt.
+fn Guide.begin(self, effort: Effort, edit search: Search) -> Size? {
+  search.begin_attempt(effort)
+  search.spend(@network.node_count()) catch stop { return ended(edit search, stop) }
+  if @network.total_size < search.entry.size { return ended(edit search, none) }
+  first_width
 }
 
-type Beginning { cost: Int, remaining: Int, checksum: u32 }
+fn Guide.try_width(self, blocks: [Block], pool: Pool, width: Size, edit search: Search) -> Size? {
+  spent_before = search.steps_spent
+  survey = @surveys.get((width, search.entry.size, search.entry.checksum)) else panic("it was run")
+  was_full = (if survey.end == :may_match {
+    run_beam(blocks, pool, @network, width, edit search)
+  } else {
+    pay_for(survey, @network, width, edit search)
+  }) catch stop {
+    return ended(edit search, stop)
+  }
 
-// A beginning of the previous length, and the node that's added to it.
-type Step { parent: u32, node: u32 }
-type Proposal { cost: Int, step: Step }
+  if search.is_convinced() or not was_full { return ended(edit search, none) }
 
-// The beginnings are sorted by cost, and `uses` has a layout's words for each. `history` has the
-// steps that made the beginnings of each length.
-type Beam { beginnings: List<Beginning>, uses: List<u64>, history: List<List<Step>> = [] }
+  // A beam finds most of its matches at its end, so only start one that can get there.
+  max_width = max_beam_words / (@network.words + steps_per_beginning)
+  growth = min(8, search.steps_left() / (search.steps_spent - spent_before + 1) - 1)
+  if growth < 2 or width >= max_width { return ended(edit search, none) }
+  min(width * growth, max_width)
+}
 
-// Returns whether the beam was ever full, so that a wider one might test more.
+fn ended(edit search: Search, stop: Stop?) -> Size? {
+  search.end_attempt(stop, is_exhaustive: false)
+  none
+}
+
+fn Guide.survey_all(edit self, pool: Pool, searches: [Search], widths: [Size?]) {
+  var requests = Map<(Size, Size, u32), Request>()
+  for at, search in searches {
+    width = widths[at] else continue
+    Entry { size, checksum, .. } = search.entry
+    request = Request {
+      width,
+      size,
+      checksum,
+      steps: search.steps_left(),
+      orders: search.orders_left(),
+    }
+
+    key = (width, size, checksum)
+    if @surveys.get(key) is some(known) and known.answers(request) { continue }
+
+    // Two entries may be listed with the same contents, and yet have different work left.
+    edit joint = requests.get_or_insert(key, request)
+    (joint.steps, joint.orders) =
+      (max(joint.steps, request.steps), max(joint.orders, request.orders))
+  }
+
+  keys = requests.keys()
+  for at, result in take survey.run_all(@network, pool, requests.values()) {
+    @surveys[keys[at]] = result
+  }
+}
+
+// This and `run_beam` return whether the beam was ever full, so that a wider one might test more.
+fn pay_for(survey: Survey, network: Network, width: Size, edit search: Search) -> Bool {
+  for cost in survey.costs {
+    search.count_orders(F64(cost.orders))
+    pay_to_grow(network, cost.links, cost.beginnings, edit search)
+  }
+
+  if survey.end != :ran_out { panic("a survey goes as far as its search can pay") }
+  survey.costs.any(cost => cost.beginnings == width)
+}
+
+fn pay_to_grow(network: Network, links: Size, beginnings: Size, edit search: Search) {
+  search.spend_each(links, steps_per_link)
+  search.spend(beginnings * (steps_per_beginning + network.words))
+}
+
+// Runs a beam for one search, and keeps the history that its orders can be read from.
 fn run_beam(
   blocks: [Block],
   pool: Pool,
-  seams: Seams,
-  layout: Layout,
+  network: Network,
   width: Size,
   edit search: Search,
 ) -> Bool {
-  start = Beginning { cost: 0, remaining: search.entry.size, checksum: 0 }
-  var beam = Beam { beginnings: [start], uses: List.filled(layout.words, u64(0)) }
-  var was_full = false
-  while not beam.beginnings.is_empty() {
-    beam.try_to_finish(blocks, pool, seams.nodes, edit search)
-    proposals = beam.cheapest_proposals(seams, layout, width, edit search)
-    if proposals.size == width { was_full = true }
-    search.spend(proposals.size * (steps_per_beginning + layout.words))
-    beam.advance(seams.nodes, layout, proposals)
+  var level = Level.first(network), next = Level.new(), grower = Grower.new()
+  var history = List<List<Origin>>(), was_full = false
+  Entry { size, checksum, .. } = search.entry
+  while level.width() > 0 {
+    // The last piece needs no guess, since the size and checksum that it must have are known.
+    level.each_finish(network, pool, size, checksum, (at, shelf, needed) => {
+      search.count_orders(F64(shelf.stock.size))
+      for last in shelf.with_checksum(needed) {
+        search.spend(history.size)
+        var order = level.order_of(network, at, history)
+        order.push(last.block)
+        if order.count(id => id == last.block) <= last.copies { search.offer(blocks, order) }
+      }
+    })
+
+    links = grower.grow(network, level, size, width, edit next)
+    pay_to_grow(network, links, next.width(), edit search)
+    if next.width() == width { was_full = true }
+    history.push(copy next.origins)
+    swap(edit level, edit next)
   }
 
   was_full
-}
-
-// The last piece needs no guess, since the size and checksum that it must have are known.
-fn Beam.try_to_finish(self, blocks: [Block], pool: Pool, nodes: [Node], edit search: Search) {
-  for at, beginning in @beginnings {
-    shelf = pool.shelves[pool.find_shelf(beginning.remaining) else continue]
-    search.count_orders(F64(shelf.stock.size))
-    needed = algebra.join(beginning.checksum, search.entry.checksum, shelf.append_factor)
-    for last in shelf.with_checksum(needed) {
-      search.spend(@history.size)
-      var order = @order_of(at, nodes)
-      order.push(last.block)
-      if order.count(id => id == last.block) <= last.copies { search.offer(blocks, order) }
-    }
-  }
-}
-
-fn Beam.order_of(self, beginning: Int, nodes: [Node]) -> List<BlockId> {
-  var order = List<BlockId>(), at = beginning
-  for steps in reverse @history {
-    order.push(nodes[steps[at].node].stock.block)
-    at = steps[at].parent
-  }
-
-  order.reverse()
-  order
-}
-
-fn Beam.cheapest_proposals(
-  self,
-  seams: Seams,
-  layout: Layout,
-  width: Size,
-  edit search: Search,
-) -> List<Proposal> {
-  var proposals = List<Proposal>(), too_costly = Int.max_value()
-  for at, beginning in @beginnings {
-    links: [Link] = if @history.last() is some(steps) {
-      seams.nodes[steps[at].node].links
-    } else {
-      seams.starts
-    }
-
-    uses = @uses[at * layout.words..][..layout.words]
-    for link in links {
-      cost = beginning.cost + link.cost
-      if cost >= too_costly { break }
-      search.spend(steps_per_link)
-      field = layout.fields[link.to]
-      if uses[field.word] & field.mask == field.full { continue }
-      if seams.nodes[link.to].size >= beginning.remaining { continue }
-
-      proposals.push(Proposal { cost, step: Step { parent: u32(at), node: link.to } })
-      if proposals.size == 2 * width {
-        keep_cheapest(edit proposals, width)
-        too_costly = proposals[width - 1].cost
-      }
-    }
-  }
-
-  keep_cheapest(edit proposals, width)
-  proposals
-}
-
-fn keep_cheapest(edit proposals: List<Proposal>, width: Size) {
-  proposals.sort_by_int(proposal => proposal.cost)
-  proposals.truncate(width)
-}
-
-fn Beam.advance(edit self, nodes: [Node], layout: Layout, proposals: [Proposal]) {
-  var beginnings = List<Beginning>(), uses = List<u64>()
-  uses.reserve(proposals.size * layout.words)
-  for proposal in proposals {
-    parent = @beginnings[proposal.step.parent]
-    node = nodes[proposal.step.node]
-    beginnings.push(Beginning {
-      cost: proposal.cost,
-      remaining: parent.remaining - node.size,
-      checksum: algebra.join(parent.checksum, node.stock.checksum, node.append_factor),
-    })
-
-    field = layout.fields[proposal.step.node]
-    own_start = uses.size
-    uses.extend(@uses[Int(proposal.step.parent) * layout.words..][..layout.words])
-    uses[own_start + field.word] += field.unit
-  }
-
-  @beginnings = beginnings
-  @uses = uses
-  @history.push(proposals.map(proposal => proposal.step))
 }

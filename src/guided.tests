@@ -1,3 +1,5 @@
+import sim
+import ./plain/guided as plain
 import ./samples { Parts, all_that_fit, ample, as_bytes, blocks_of, cut, diary, entry_for, joined }
 import ./search { Effort, max_matches }
 import ./seams { Style }
@@ -7,8 +9,9 @@ fn searched(contents: [List<u8>], file: [u8], effort: Effort = ample) -> (Search
   blocks = blocks_of(contents)
   pool = Pool.of_all(blocks)
   linked = Seams.new(blocks, seams.text_nodes(blocks, pool), Style.of(blocks), 2)
-  var search = Search.new(entry_for(file), 1 << 40)
-  search.attempt(effort, false, (edit it) => try_likely_orders(blocks, pool, linked, edit it))
+  var searches = [Search.new(entry_for(file), 1 << 40)], guide = Guide.new(linked)
+  guide.try_likely_orders(blocks, pool, effort, edit searches)
+  search = searches[0]
   (search, search.matches.map(found => joined(contents, blocks, found.order)))
 }
 
@@ -40,9 +43,27 @@ test "a text with a lost piece is left open, within the effort" {
   expect found.is_empty() and search.progress == :open and search.steps_spent <= 100_000
 }
 
-test "a field never straddles two words" {
-  blocks = blocks_of(List.filled_by(22 * 5, i => copy "{i / 5 + 10}".bytes))
-  layout = Layout.new(seams.text_nodes(blocks, Pool.of_all(blocks)))
-  expect layout.words == 2 and layout.fields[20].mask == u64(7) << 60
-  expect layout.fields[21].word == 1 and layout.fields[21].full == 5
+test "beams that share their levels cost each search what the plain one does" (scale: u8) {
+  piece_size = sim.one_of([5, 40, 300])
+  files = List.filled_by(Sim.below(5) + 1, _ => samples.any_file(Sim.below(20 * piece_size)))
+  blocks = blocks_of(files.flat_map(file => cut(file, piece_size)).filter(_ => Sim.below(20) > 0))
+  pool = Pool.of_all(blocks)
+  linked = Seams.new(blocks, seams.text_nodes(blocks, pool), Style.of(blocks), files.size)
+
+  // The first file is listed twice, and the second attempt reuses the beams of the first.
+  var searches = (files + [files[0]]).map(file => Search.new(entry_for(file), Sim.below(300_000)))
+  var expected = copy searches, guide = Guide.new(linked)
+  for steps in [Int(scale) * 100, Int(scale) * 600] {
+    effort = Effort { steps, orders: sim.one_of([30.0, 1e9]) }
+    guide.try_likely_orders(blocks, pool, effort, edit searches)
+    for at, edit search in expected {
+      if search.is_open() {
+        search.attempt(effort, false, (edit it) => {
+          plain.try_likely_orders(blocks, pool, linked, edit it)
+        })
+      }
+
+      expect samples.outcome(searches[at]) == samples.outcome(search)
+    }
+  }
 }

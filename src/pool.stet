@@ -2,7 +2,7 @@
 import ./algebra { Polynomial }
 import ./counting { Counts }
 import ./pieces { Block, BlockId }
-import ./rows { Multiplier, lanes }
+import ./rows { Filter, Multiplier, lanes }
 
 // The copies of one block that are in the pool.
 pub data Stock { block: BlockId, checksum: u32, copies: Size }
@@ -27,7 +27,7 @@ pub data Step { multiplier: Multiplier, terms: List<u32> }
 
 // The shelves go from the largest size to the smallest. `by_size` is a hash table of their
 // positions. It's kept nearly empty, since most sizes that are looked up aren't there.
-pub type Pool { pub readonly shelves: List<Shelf>, by_size: List<u32> }
+pub type Pool { pub readonly shelves: List<Shelf>, by_size: List<u32>, checksums: Filter }
 
 const vacant = u32.max_value()
 
@@ -55,8 +55,15 @@ pub fn Pool.new(blocks: [Block], copies: [Int]) -> Pool {
     by_size[at] = u32(position)
   }
 
-  Pool { shelves, by_size }
+  var checksums = Filter.new()
+  checksums.reset(stock.size)
+  for item in stock { checksums.add(item.checksum) }
+  Pool { shelves, by_size, checksums }
 }
+
+pub fn Pool.largest_size(self) -> Size { @shelves.first()?.size else 0 }
+
+pub inline fn Pool.may_have_checksum(self, checksum: u32) -> Bool { @checksums.may_have(checksum) }
 
 inline fn home_of(size: Int, table_size: Size) -> Int {
   Int((u64.wrap(size) *% 0x9e37_79b9_7f4a_7c15).mul_high(u64(table_size)))

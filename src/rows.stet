@@ -69,14 +69,13 @@ pub inline fn Filter.reset(edit self, word_count: Size) {
   @words.grow_to(1 << max(word_count - 1, 0).bit_width(), 0)
 }
 
-inline fn Filter.word_of(self, checksum: u32) -> u32 {
-  checksum.rotate_right(15) & u32(@words.size - 1)
-}
+inline fn Filter.word_of(self, checksum: u32) -> u32 { checksum & u32(@words.size - 1) }
 
 inline fn bits_of(checksum: u32) -> u32 {
-  (u32(1) << Int(checksum & 31))
-    | (u32(1) << Int((checksum >> 5) & 31))
-    | (u32(1) << Int((checksum >> 10) & 31))
+  hash = checksum.rotate_left(16) *% 0x9e37_79b1  // The low bits have chosen the word.
+  (u32(1) << Int(hash >> 27))
+    | (u32(1) << Int((hash >> 22) & 31))
+    | (u32(1) << Int((hash >> 17) & 31))
 }
 
 pub inline fn Filter.add(edit self, checksum: u32) {

@@ -3,7 +3,7 @@
 // The entries go through rounds of growing effort together. Cheap attempts come first because they
 // test few orders, so what they find is unlikely to be chance.
 import ./groups { Slots }
-import ./guided
+import ./guided { Guide }
 import ./index { Entry }
 import ./meet
 import ./pieces { Block }
@@ -18,7 +18,7 @@ const first_effort = Effort { steps: 1 << 20, orders: safe_orders }
 const steps_per_pair = 8
 
 // A pool, with what each method needs to search it.
-type Supply { pool: Pool, slots: Slots, has_every_piece: Bool, seams: Seams? = none }
+type Supply { pool: Pool, slots: Slots, has_every_piece: Bool, guide: Guide? = none }
 
 // Returns the finished search for each entry.
 pub fn search_all(entries: [Entry], blocks: [Block], work_limit: Size) -> List<Search> {
@@ -89,7 +89,7 @@ fn efforts(work_limit: Size) -> List<Effort> {
   rounds
 }
 
-fn is_open(search: Search) -> Bool { search.progress == :open }
+fn is_open(search: Search) -> Bool { search.is_open() }
 
 fn Supply.new(take pool: Pool, has_every_piece: Bool) -> Supply {
   Supply { slots: Slots.new(pool), pool, has_every_piece }
@@ -103,19 +103,16 @@ fn Supply.try_on_open(
   effort: Effort,
   edit searches: List<Search>,
 ) {
-  if @seams is none {
-    @seams = affordable_seams(blocks, @pool, style, effort, searches)
+  if @guide is none {
+    @guide =
+      affordable_seams(blocks, @pool, style, effort, searches).map(linked => Guide.new(linked))
+  }
+
+  if edit @guide is some(guide) {
+    guide.try_likely_orders(blocks, @pool, effort, edit searches)
   }
 
   searches.parallel_each((_, edit search) => {
-    if is_open(search) and @seams is some(linked) {
-      search.attempt(
-        effort,
-        false,
-        (edit it) => guided.try_likely_orders(blocks, @pool, linked, edit it),
-      )
-    }
-
     if is_open(search) { @try_all_orders(blocks, effort, edit search) }
   })
 }

@@ -6,7 +6,7 @@ import ./excerpt { Excerpt }
 import ./pieces { Block }
 import ./pool { Pool, Stock }
 
-const max_links = 64
+pub const max_links = 64
 const max_learned_bytes = 2_000_000
 const balancing_rounds = 30
 

@@ -55,14 +55,24 @@ pub fn Search.attempt(
   is_exhaustive: Bool,
   method: fn(edit Search) fails Stop,
 ) {
+  @begin_attempt(effort)
+  var stop: Stop? = none
+  method(edit self) catch reason { stop = reason }
+  @end_attempt(stop, is_exhaustive)
+}
+
+// These two are for a method that takes many searches through an attempt together.
+pub fn Search.begin_attempt(edit self, effort: Effort) {
   @attempt_steps_left = effort.steps
   @attempt_orders_allowed = effort.orders
   @attempt_orders_tested = 0.0
+}
 
-  var stop: Stop? = none
-  method(edit self) catch reason { stop = reason }
+pub fn Search.end_attempt(edit self, stop: Stop?, is_exhaustive: Bool) {
   @progress = progress_after(stop, is_exhaustive, @is_convinced())
 }
+
+pub fn Search.is_open(self) -> Bool { @progress == :open }
 
 fn progress_after(stop: Stop?, is_exhaustive: Bool, is_convinced: Bool) -> Progress {
   claim (result == :all_orders_tried) == (stop is none and is_exhaustive)
@@ -79,6 +89,8 @@ fn progress_after(stop: Stop?, is_exhaustive: Bool, is_convinced: Bool) -> Progr
 
 // Returns how many more steps the current attempt may take.
 pub fn Search.steps_left(self) -> Int { min(@attempt_steps_left, @work_limit - @steps_spent) }
+
+pub fn Search.orders_left(self) -> F64 { @attempt_orders_allowed - @attempt_orders_tested }
 
 // Pays for work that's about to be done.
 pub inline fn Search.spend(edit self, steps: Size) {

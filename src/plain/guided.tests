@@ -6,7 +6,7 @@ import /src/algebra
 import /src/pieces { Block, BlockId }
 import /src/pool { Pool }
 import /src/search { Search }
-import ./seams { Link, Node, Seams, total_size }
+import /src/seams { Link, Node, Seams, total_size }
 
 const first_width = 16
 const steps_per_beginning = 16

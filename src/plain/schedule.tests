@@ -11,7 +11,8 @@ import ./meet
 import /src/pieces { Block }
 import /src/pool { Pool }
 import /src/search { Effort, Search, safe_orders }
-import ./seams { Seams, Style }
+import /src/seams { Seams, text_nodes, total_size }
+import ./seams as plain_seams { Style }
 
 const first_effort = Effort { steps: 1 << 20, orders: safe_orders }
 
@@ -138,9 +139,9 @@ fn affordable_seams(
   effort: Effort,
   searches: [Search],
 ) -> Seams? {
-  nodes = seams.text_nodes(blocks, pool)
-  text_size = seams.total_size(nodes)
+  nodes = text_nodes(blocks, pool)
+  text_size = total_size(nodes)
   file_count = searches.count(search => is_open(search) and search.entry.size <= text_size)
   if file_count == 0 or nodes.size * nodes.size * steps_per_pair > effort.steps { return none }
-  Seams.new(blocks, nodes, style, file_count)
+  plain_seams.link(blocks, nodes, style, file_count)
 }

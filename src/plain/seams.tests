@@ -1,10 +1,9 @@
 // Weighs every pair of a pool's text pieces, and keeps the likeliest successors of each.
 import parallel
-import /src/algebra { Polynomial }
 import ./clues { Echoes, LineLengths, Opening, Spelling }
 import /src/excerpt { Excerpt }
 import /src/pieces { Block }
-import /src/pool { Pool, Stock }
+import /src/seams { Link, Node, Seams, text_nodes, total_size }
 
 const max_links = 64
 const max_learned_bytes = 2_000_000
@@ -17,15 +16,6 @@ const far_weight = 0.6
 
 // The clues are sometimes confidently wrong, so no link counts as less likely than this.
 const least_probability = 1e-4
-
-// A cost is the negative logarithm of a probability, so the costs along an order add up.
-pub data Link { to: u32, cost: Int }
-
-// A block of text. Its links lead to what may follow it, cheapest first.
-pub data Node { stock: Stock, size: Size, append_factor: Polynomial, links: List<Link> = [] }
-
-// `starts` links to every node, by how likely it is to begin a file.
-pub data Seams { nodes: List<Node>, starts: List<Link> }
 
 // What the text of the whole backup is like.
 pub type Style { spelling: Spelling, line_lengths: LineLengths }
@@ -44,19 +34,8 @@ pub fn Style.of(blocks: [Block]) -> Style {
   Style { spelling, line_lengths: LineLengths.of(texts) }
 }
 
-// Returns the pool's blocks of text, with no links yet.
-pub fn text_nodes(blocks: [Block], pool: Pool) -> List<Node> {
-  pool.shelves.flat_map(shelf => {
-    shelf.stock
-      .filter(stock => blocks[stock.block].excerpt is not none)
-      .map(stock => Node { stock, size: shelf.size, append_factor: shelf.append_factor })
-  })
-}
-
-pub fn total_size(nodes: [Node]) -> Int { nodes.sum(node => node.size * node.stock.copies) }
-
 // Links the nodes, which are thought to make up about `file_count` files.
-pub fn Seams.new(blocks: [Block], take nodes: List<Node>, style: Style, file_count: Size) -> Seams {
+pub fn link(blocks: [Block], take nodes: List<Node>, style: Style, file_count: Size) -> Seams {
   excerpts = nodes.map(node => blocks[node.stock.block].excerpt else panic("a node is text"))
   weigher = Weigher.new(style, excerpts)
   gap = u32(nodes.size)
