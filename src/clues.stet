@@ -1,90 +1,5 @@
-// Three clues to whether one piece of text follows another. They're all learned from the pieces
-// themselves, so they suit any language, and tables and code as well as prose.
-
-// Predicts a byte from the few before it, so it can tell whether a cut word carries on.
-pub type Spelling { grams: Map<u64, Gram> = Map() }
-
-// How often a run of bytes came after its own prefix, how often it was followed by another byte,
-// and by how many different ones.
-type Gram { count: u32 = 0, followed: u32 = 0, followers: u32 = 0 }
-
-const context_size = 5
-
-// A run of up to seven bytes, packed below a marker bit.
-const empty_run: u64 = 1
-
-fn pack(bytes: [u8]) -> u64 {
-  var run = empty_run
-  for byte in bytes { run = appended(run, byte) }
-  run
-}
-
-inline fn appended(run: u64, byte: u8) -> u64 { (run << 8) | u64(byte) }
-
-pub fn Spelling.new() -> Spelling { Spelling {} }
-
-pub fn Spelling.learn(edit self, text: [u8]) {
-  for start in 0..text.size {
-    var run = empty_run
-    for byte in text[start..].first_items(context_size + 1) {
-      longer = appended(run, byte)
-      edit gram = @grams.get_or_insert(longer, Gram {})
-      gram.count += 1
-      is_new = gram.count == 1
-
-      edit context = @grams.get_or_insert(run, Gram {})
-      context.followed += 1
-      context.followers += u32(is_new)
-      run = longer
-    }
-  }
-}
-
-// The first bytes of a piece, and the probability of each given only the ones before it.
-pub type Opening { bytes: List<u8>, probabilities: List<F64> }
-
-pub fn Spelling.opening(self, head: [u8]) -> Opening {
-  bytes = head.first_items(context_size)
-  probabilities = List.filled_by(bytes.size, i => {
-    var probability = 1.0 / 256.0
-    for start in reverse 0..=i {
-      probability = @refine(probability, pack(bytes[start..i]), bytes[i]) else break
-    }
-
-    probability
-  })
-
-  Opening { bytes: copy bytes, probabilities }
-}
-
-// Returns how many times likelier the opening is after this text than it is in general.
-pub fn Spelling.likelihood(self, tail: [u8], opening: Opening) -> F64 {
-  var ratio = 1.0
-  for i, byte in opening.bytes {
-    var probability = opening.probabilities[i], reach = 0
-    while reach < min(context_size - i, tail.size) {
-      var context = pack(tail.last_items(reach + 1))
-      for earlier in opening.bytes[..i] { context = appended(context, earlier) }
-      probability = @refine(probability, context, byte) else break
-      reach += 1
-    }
-
-    if reach == 0 { break }  // Later bytes only have longer contexts, which are unknown too.
-    ratio *= probability / opening.probabilities[i]
-  }
-
-  ratio
-}
-
-// Blends what followed this context with the probability from a shorter one (Witten-Bell
-// smoothing). Returns none if the context was never followed by anything.
-inline fn Spelling.refine(self, shorter: F64, context: u64, byte: u8) -> F64? {
-  seen = try @grams.get(context)
-  if seen.followed == 0 { return none }
-  count = @grams.get(appended(context, byte))?.count else 0
-  doubt = 2.0 * F64(seen.followers)
-  (F64(count) + doubt * shorter) / (F64(seen.followed) + doubt)
-}
+// Two clues to whether one piece of text follows another, besides its spelling. They're all learned
+// from the pieces themselves, so they suit any language, and tables and code as well as prose.
 
 // Knows how long lines tend to be, so it can tell whether the halves of a cut line go together.
 pub type LineLengths { weights: List<F64>, at_least: List<F64>, total: F64 }
@@ -115,45 +30,123 @@ pub fn LineLengths.likelihood(self, before: Size, after: Size) -> F64 {
   @weights[before + after] * @total / (@at_least[before] * @at_least[after])
 }
 
-// Finds the pieces whose heads repeat uncommon runs of a tail's bytes, such as a name or a date.
-pub type Echoes { runs: Map<u64, Echo>, piece_count: Size }
+// Finds the pieces whose heads repeat uncommon runs of a tail's bytes, such as a name or a date. It
+// has the telling runs of each tail, in order, and the pieces that have each run in their heads.
+pub type Echoes { in_tails: List<List<u32>>, echoes: List<Echo>, heads: List<u32> }
 
-type Echo { pieces: Int = 0, last_piece: Int = -1, heads: List<u32> = [] }
+type Echo { rarity: F64, first_head: u32, end_head: u32 }
 
 const run_size = 6
 
 pub fn Echoes.of(heads: [[u8]], tails: [[u8]]) -> Echoes {
   require heads.size == tails.size
 
-  var runs = Map<u64, Echo>()
+  var census = Census {}, in_heads = List<List<u32>>(), in_tails = List<List<u32>>()
   for piece in 0..heads.size {
-    for (is_head, text) in [(true, heads[piece]), (false, tails[piece])] {
-      for start in 0..=text.size - run_size {
-        edit echo = runs.get_or_insert(pack(text[start..][..run_size]), Echo {})
-        if echo.last_piece == piece { continue }
-        echo.last_piece = piece
-        echo.pieces += 1
-        if is_head { echo.heads.push(u32(piece)) }
-      }
-    }
+    in_heads.push(census.count_in(heads[piece], u32(2 * piece + 2)))
+    in_tails.push(census.count_in(tails[piece], u32(2 * piece + 3)))
   }
 
   // A run that's in one piece links nothing, and one that's in most of them says little.
-  runs.retain((_, echo) => 1 < echo.pieces <= max(heads.size / 2, 2))
-  Echoes { runs, piece_count: heads.size }
-}
+  most = max(heads.size / 2, 2)
+  rarities = List.filled_by(most + 1, pieces => (F64(heads.size) / F64(pieces)).ln())
+  var echoes = List<Echo>(), total: u32 = 0
+  numbers = (take census.runs).map(run => {
+    if not (1 < run.pieces <= most and 0 < run.heads) { return no_run }
+    echoes.push(Echo { rarity: rarities[run.pieces], first_head: total, end_head: total })
+    total += run.heads
+    u32(echoes.size - 1)
+  })
 
-// Returns how strongly each piece's head echoes this tail. Shared runs tend to overlap, so they
-// count for less than their sum.
-pub fn Echoes.strengths(self, tail: [u8]) -> List<F64> {
-  var sums = List.filled(@piece_count, 0.0), seen = Set<u64>()
-  for start in 0..=tail.size - run_size {
-    run = pack(tail[start..][..run_size])
-    echo = @runs.get(run) else continue
-    if not seen.add(run) { continue }
-    rarity = (F64(@piece_count) / F64(echo.pieces)).ln()
-    for piece in echo.heads { sums[piece] += rarity }
+  var pieces = List.filled(total, u32(0))
+  for piece, runs in take in_heads {
+    for run in runs {
+      if numbers[run] == no_run { continue }
+      edit echo = echoes[numbers[run]]
+      pieces[echo.end_head] = u32(piece)
+      echo.end_head += 1
+    }
   }
 
-  sums.map(sum => sum.sqrt())
+  for edit runs in in_tails {
+    for edit run in runs { run = numbers[run] }
+    runs.retain(number => number != no_run)
+  }
+
+  Echoes { in_tails, echoes, heads: pieces }
+}
+
+// Returns how strongly each piece's head echoes this piece's tail. Shared runs tend to overlap, so
+// they count for less than their sum.
+pub simd fn Echoes.strengths(self, piece: Int) -> List<F64> {
+  var sums = List.filled(@in_tails.size, 0.0)
+  for number in @in_tails[piece] {
+    echo = @echoes[number]
+    for head in @heads[echo.first_head..echo.end_head] { sums[head] += echo.rarity }
+  }
+
+  for edit sum in sums { sum = sum.sqrt() }
+  sums
+}
+
+// Numbers the different runs, with a hash table of those numbers that's at most half full.
+type Census { runs: List<Run> = [], slots: List<u32> = [] }
+
+// How many pieces and heads a run is in. Piece p's head is text 2p + 2, and its tail is the next.
+type Run { bytes: u64, last_text: u32 = 0, pieces: u32 = 0, heads: u32 = 0 }
+
+const no_run = u32.max_value()
+
+// Returns the numbers of a text's runs, once each, in the order that they first appear.
+fn Census.count_in(edit self, text: [u8], text_number: u32) -> List<u32> {
+  if 2 * (@runs.size + text.size) > @slots.size { @resize(2 * (@runs.size + text.size)) }
+
+  var all_bytes = List<u64>(), window: u64 = 0
+  all_bytes.reserve(text.size)
+  for at, byte in text {
+    window = ((window << 8) | u64(byte)) % (1 << (8 * run_size))
+    if at >= run_size - 1 { all_bytes.push(window) }
+    @slots.prefetch(@home_of(window))
+  }
+
+  for bytes in all_bytes { @runs.prefetch(@slots[@home_of(bytes)]) }
+
+  var numbers = List.filled(all_bytes.size, no_run), count = 0
+  for bytes in all_bytes {
+    number = @number_of(bytes)
+    edit run = @runs[number]
+    is_new = run.last_text != text_number
+    run.pieces += u32(run.last_text / 2 != text_number / 2)
+    run.heads += u32(is_new & (text_number % 2 == 0))
+    run.last_text = text_number
+    numbers[count] = number
+    count += Int(is_new)
+  }
+
+  copy numbers[..count]
+}
+
+inline fn Census.home_of(self, bytes: u64) -> Int {
+  Int((bytes *% 0x9e37_79b9_7f4a_7c15) >> 32) & (@slots.size - 1)
+}
+
+inline fn Census.number_of(edit self, bytes: u64) -> u32 {
+  var at = @home_of(bytes)
+  while @slots[at] != no_run {
+    if @runs[@slots[at]].bytes == bytes { return @slots[at] }
+    at = (at + 1) & (@slots.size - 1)
+  }
+
+  @slots[at] = u32(@runs.size)
+  @runs.push(Run { bytes })
+  @slots[at]
+}
+
+fn Census.resize(edit self, least: Size) {
+  @slots = List.filled(1 << least.bit_width(), no_run)
+  for number, run in @runs {
+    var at = @home_of(run.bytes)
+    while @slots[at] != no_run { at = (at + 1) & (@slots.size - 1) }
+    @slots[at] = u32(number)
+  }
 }

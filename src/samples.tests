@@ -99,3 +99,15 @@ pub fn any_file(size: Size) -> List<u8> {
 pub fn outcome(search: Search) -> (Size, Progress, List<Match>) {
   (search.steps_spent, search.progress, search.matches)
 }
+
+// Text of a few different bytes, including the lowest and the highest, so that its runs repeat.
+pub table Mark | byte: u8 {
+  nul          | 0
+  letter       | 'a'
+  top          | 255
+}
+
+pub type Scrawl = List<Mark> where it.size <= 60
+pub type Scrawls = List<Scrawl> where it.size <= 8
+
+pub fn bytes_of(scrawl: Scrawl) -> List<u8> { scrawl.map(mark => mark.byte) }

@@ -1,10 +1,11 @@
 // Weighs every pair of a pool's text pieces, and keeps the likeliest successors of each.
 import parallel
 import ./algebra { Polynomial }
-import ./clues { Echoes, LineLengths, Opening, Spelling }
+import ./clues { Echoes, LineLengths }
 import ./excerpt { Excerpt }
 import ./pieces { Block }
 import ./pool { Pool, Stock }
+import ./spelling { Openings, Spelling }
 
 pub const max_links = 64
 const max_learned_bytes = 2_000_000
@@ -39,9 +40,8 @@ pub fn Style.of(blocks: [Block]) -> Style {
 
   // An odd stride takes heads and tails alike.
   stride = (texts.sum(text => text.size) / max_learned_bytes + 1) | 1
-  var spelling = Spelling.new()
-  for at in 0..texts.size by stride { spelling.learn(texts[at]) }
-  Style { spelling, line_lengths: LineLengths.of(texts) }
+  sample = List.filled_by(texts.size.ceil_div(stride), at => texts[at * stride])
+  Style { spelling: Spelling.of(sample), line_lengths: LineLengths.of(texts) }
 }
 
 // Returns the pool's blocks of text, with no links yet.
@@ -57,18 +57,20 @@ pub fn total_size(nodes: [Node]) -> Int { nodes.sum(node => node.size * node.sto
 
 // Links the nodes, which are thought to make up about `file_count` files.
 pub fn Seams.new(blocks: [Block], take nodes: List<Node>, style: Style, file_count: Size) -> Seams {
-  excerpts = nodes.map(node => blocks[node.stock.block].excerpt else panic("a node is text"))
+  var excerpts = List<read Excerpt>()
+  for node in nodes {
+    excerpts.push(blocks[node.stock.block].excerpt else panic("a node is text"))
+  }
+
   weigher = Weigher.new(style, excerpts)
   gap = u32(nodes.size)
 
   // The gap between files is one more row and column, as if it were a piece with many copies.
   var rows = parallel.filled_by(nodes.size, from => {
     tail = excerpts[from].tail
-    var row = weigher.weights_after(style, tail)
+    var row = weigher.weights_after(style, from, tail)
     if nodes[from].stock.copies == 1 { row.swap_remove(from) }
-    row.sort_by(weight => -weight.value)
-
-    var best = copy row.first_items(max_links)
+    var best = heaviest(row)
     best.push(Weight { to: gap, value: if tail.ends_with("\n") { 1.0 } else { 0.1 } })
     best
   })
@@ -84,28 +86,53 @@ pub fn Seams.new(blocks: [Block], take nodes: List<Node>, style: Style, file_cou
 
 type Weight { to: u32, value: F64 }
 
-// All that's known of the pieces' heads.
-type Weigher { openings: List<Opening>, first_lines: List<Int>, near: Echoes, far: Echoes }
+// Returns the `max_links` heaviest, from the heaviest down. Of equal ones, the earlier come first.
+fn heaviest(row: [Weight]) -> List<Weight> {
+  // Only a few more than are wanted have to be sorted. A float's top bits say roughly how large it
+  // is.
+  var counts = [u32(0); 1 << 12]
+  for weight in row { counts[magnitude(weight)] += 1 }
+  var least = counts.size, count = 0
+  while least > 0 and count < min(max_links, row.size) {
+    least -= 1
+    count += counts[least]
+  }
 
-fn Weigher.new(style: Style, excerpts: [Excerpt]) -> Weigher {
-  Weigher {
-    openings: excerpts.map(it => style.spelling.opening(it.head)),
-    first_lines: excerpts.map(it => it.head.find_or_end('\n')),
-    near: Echoes.of(
-      excerpts.map(it => it.head.first_items(near_size)),
-      excerpts.map(it => it.tail.last_items(near_size)),
+  var best = row.filter(weight => magnitude(weight) >= least)
+  best.sort_by(weight => -weight.value)
+  best.truncate(max_links)
+  best
+}
+
+inline fn magnitude(weight: Weight) -> Int { Int(weight.value.bits() >> 51) }
+
+// All that's known of the pieces' heads.
+type Weigher { openings: Openings, first_lines: List<Int>, near: Echoes, far: Echoes }
+
+fn Weigher.new(style: Style, excerpts: [read Excerpt]) -> Weigher {
+  (heads, tails) = (excerpts.map(it => it.head[..]), excerpts.map(it => it.tail[..]))
+  (far, near) = parallel.both_complete(
+    () => Echoes.of(heads, tails),
+    () => Echoes.of(
+      heads.map(it => it.first_items(near_size)),
+      tails.map(it => it.last_items(near_size)),
     ),
-    far: Echoes.of(excerpts.map(it => it.head[..]), excerpts.map(it => it.tail[..])),
+  )
+
+  Weigher {
+    openings: style.spelling.openings(heads),
+    first_lines: heads.map(head => head.find_or_end('\n')),
+    near,
+    far,
   }
 }
 
-fn Weigher.weights_after(self, style: Style, tail: [u8]) -> List<Weight> {
+fn Weigher.weights_after(self, style: Style, from: Int, tail: [u8]) -> List<Weight> {
   last_line = tail.size - 1 - (tail.find_last('\n') else -1)
-  near = @near.strengths(tail.last_items(near_size))
-  far = @far.strengths(tail)
-  List.filled_by(@openings.size, to => {
-    value = style.spelling.likelihood(tail, @openings[to])
-      * style.line_lengths.likelihood(last_line, @first_lines[to])
+  spelled = style.spelling.likelihoods(tail, @openings)
+  (near, far) = (@near.strengths(from), @far.strengths(from))
+  List.filled_by(spelled.size, to => {
+    value = spelled[to] * style.line_lengths.likelihood(last_line, @first_lines[to])
       * (near_weight * near[to] + far_weight * far[to]).exp()
     Weight { to: u32(to), value }
   })
@@ -113,9 +140,8 @@ fn Weigher.weights_after(self, style: Style, tail: [u8]) -> List<Weight> {
 
 // A file tends to begin as a line does, but it may begin with anything.
 fn Weigher.weights_at_start(self, style: Style) -> List<Weight> {
-  List.filled_by(@openings.size, to => {
-    Weight { to: u32(to), value: 0.1 + style.spelling.likelihood("\n", @openings[to]) }
-  })
+  spelled = style.spelling.likelihoods("\n", @openings)
+  List.filled_by(spelled.size, to => Weight { to: u32(to), value: 0.1 + spelled[to] })
 }
 
 // Each piece has just one successor and one predecessor, so a piece that suits another far better

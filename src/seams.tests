@@ -1,3 +1,5 @@
+import sim
+import ./plain/seams as plain
 import ./samples { as_bytes, blocks_of, cut, diary, noise }
 
 fn seams_of(blocks: [Block]) -> Seams {
@@ -24,4 +26,13 @@ test "only text is linked, and a piece only follows itself if it has copies" {
 test "any pieces can be weighed, and any text may start a file" (contents: List<List<u8>>) {
   seams = seams_of(blocks_of(contents))
   expect seams.starts.size == seams.nodes.size
+}
+
+test "the links are exactly the plain ones" (scale: u8) {
+  piece_size = sim.one_of([1, 7, 60, 1100])
+  files =
+    List.filled_by(4, _ => samples.any_file(Sim.below(min(1 + Int(scale) * piece_size / 4, 4000))))
+  blocks = blocks_of(files.flat_map(file => cut(file, piece_size)))
+  nodes = text_nodes(blocks, Pool.of_all(blocks))
+  expect seams_of(blocks) == plain.link(blocks, nodes, plain.Style.of(blocks), 1)
 }
