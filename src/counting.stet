@@ -13,6 +13,13 @@ pub fn of_nothing() -> Counts { [1.0] }
 // Identical pieces make just one sequence of each length.
 pub fn of_copies(copies: Size) -> Counts { List.filled(copies + 1, 1.0) }
 
+// Returns the counts for each number of pieces up to `most`, where no two are the same.
+pub fn of_distinct(most: Size) -> List<Counts> {
+  var all: List<Counts> = [of_nothing()]
+  for count in 0..most { all.push(interleave(all[count], of_copies(1))) }
+  all
+}
+
 // Returns the counts for two sets of pieces together, given that they have no contents in common.
 pub fn interleave(first: [F64], second: [F64]) -> Counts {
   (long, short) = if first.size >= second.size { (first, second) } else { (second, first) }

@@ -1,88 +1,246 @@
-// Tests every order of a group by meeting in the middle.
+// Tests every order of each group by meeting in the middle.
 //
 // Taking an ending off the listed checksum gives the checksum that the beginning must have. So one
-// table of endings, and one pass over the beginnings, test every pair of them.
-import ./algebra { Polynomial }
-import ./counting
+// pass over the endings, and one over the beginnings, test every pair of them.
+//
+// Groups are listed and swept a batch at a time, on all cores. The search then pays for them and
+// takes their orders in turn, so it ends just where it would have without a batch.
+import parallel
+import ./counting { Counts }
+import ./endings
 import ./groups { Listing, Share, Slots, steps_per_choice }
-import ./pieces { Block, BlockId }
-import ./pool { Direction, Pool }
+import ./pieces { Block }
+import ./pool { Pool }
 import ./search { Search, Stop }
-import ./sweep { Cut, Sweeper }
+import ./sweep { Cut, Meeting, Sweeper }
 
 // This keeps a table to about 100 MB. The beginnings are made longer to make up for it.
 const max_endings = 4_194_304.0
-const batch_size = 512
 const steps_to_set_up = 200
 
+// Batches start small, since a match may end the attempt. A part of one is a job for one core.
+const first_batch_steps = 1 << 16
+const max_batch_steps = 1 << 25
+const max_batch_groups = 8192
+const part_steps = 1 << 17
+
+// Item n has the counts for n pieces that all differ.
+const distinct_counts: List<Counts> = counting.of_distinct(24)
+
+// What sweeping a pool's first groups has found for one entry. A later attempt starts with the same
+// groups. It pays for them again, but needn't sweep them. Most have no meetings, and aren't listed.
+pub type Notes { swept: Int = 0, meetings: Map<Int, List<Meeting>?> = Map() }
+
+pub fn Notes.new() -> Notes { Notes {} }
+
+// A group, with its position in the listing and the choices that it took to get there. `steps` is
+// what its halves cost, and it has no cut if it has under two pieces, or costs more than any limit.
+type Group {
+  number: Int,
+  choices: Size,
+  first_share: Int,
+  end_share: Int,
+  orders: F64,
+  steps: Size = 0,
+  cut: Cut? = none,
+}
+
+// The first `affordable` groups are within what the attempt had left.
+type Batch {
+  groups: List<Group> = [],
+  shares: List<Share> = [],
+  affordable: Int = 0,
+  last_choices: Size = 0,
+  is_last: Bool = false,
+}
+
 // Offers the search every order of the pool's pieces that fits its entry, or else fails.
-pub fn try_all_orders(blocks: [Block], pool: Pool, slots: Slots, edit search: Search) {
-  var listing = Listing.new(slots, search.entry.size), group = List<Share>()
-  var sweeper = Sweeper.new()
-  loop {
-    group.clear()
-    (listed, choices) =
-      listing.next(pool, slots, search.steps_left() / steps_per_choice, edit group)
-    search.spend_each(choices, steps_per_choice)
-    if listed == :ended { return }
-    if listed == :group { try_group(blocks, pool, group, edit sweeper, edit search) }
+pub fn try_all_orders(
+  blocks: [Block],
+  pool: Pool,
+  slots: Slots,
+  edit notes: Notes,
+  edit search: Search,
+) {
+  var listing = Listing.new(slots, search.entry.size), batch = Batch {}, steps = first_batch_steps
+  var sweeper = Sweeper.new(), listed = 0
+  while not batch.is_last {
+    batch.refill(pool, slots, edit listing, listed, steps, search)
+    batch.sweep(pool, search.entry.checksum, edit sweeper, edit notes)
+    for group in batch.groups {
+      try_group(blocks, pool, group, batch.shares_of(group), notes, edit search)
+    }
+
+    search.spend_each(batch.last_choices, steps_per_choice)
+    listed += batch.groups.size
+    steps = min(2 * steps, max_batch_steps)
   }
 }
 
 fn try_group(
   blocks: [Block],
   pool: Pool,
-  group: [Share],
-  edit sweeper: Sweeper,
+  group: Group,
+  shares: [Share],
+  notes: Notes,
   edit search: Search,
 ) {
+  search.spend_each(group.choices, steps_per_choice)
   search.spend(steps_to_set_up)
-  length = group.sum(share => share.count)
-  if length == 0 {
-    search.count_orders(1.0)
-    if search.entry.checksum == 0 { search.offer(blocks, []) }
-  } else if length == 1 {
-    shelf = pool.shelves[group[0].shelf]
-    search.count_orders(F64(shelf.stock.size))
-    for item in shelf.with_checksum(search.entry.checksum) { search.offer(blocks, [item.block]) }
-  } else {
-    counts = sequence_counts(pool, group)
-    search.count_orders(counts.get(length) else F64.infinity())
-    ending_length = best_ending_length(counts, length)
-    steps = counts[..=ending_length].sum() + counts[..=length - ending_length].sum()
-    search.spend(steps.to_int(0, search.work_limit) else fail Stop.out_of_work)
+  search.count_orders(group.orders)
+  cut = group.cut else return try_uncut(blocks, pool, shares, edit search)
+  search.spend(group.steps)
 
-    cut = Cut {
-      ending_length,
-      beginning_length: length - ending_length,
-      endings: counts[ending_length].to_int() else panic("they were paid for"),
-      beginnings: counts[length - ending_length].to_int() else panic("they were paid for"),
+  if group.number < notes.swept {
+    if (notes.meetings.get(group.number) else return) is some(meetings) {
+      return take_meetings(blocks, meetings, cut.beginning_length + cut.ending_length, edit search)
     }
+  }
 
-    if sweeper.meetings(pool, group, cut, search.entry.checksum) is some(meetings) {
-      for meeting in meetings {
-        search.spend_each(meeting.clashes, length)
-        order = meeting.order else break
-        search.spend(length)
-        search.offer(blocks, order)
-      }
+  endings.try_group(blocks, pool, shares, cut, edit search)
+}
 
-      return
+fn try_uncut(blocks: [Block], pool: Pool, shares: [Share], edit search: Search) {
+  checksum = search.entry.checksum
+  match shares {
+    [] => if checksum == 0 { search.offer(blocks, []) }
+    [Share { shelf, count: 1 }] => for item in pool.shelves[shelf].with_checksum(checksum) {
+      search.offer(blocks, [item.block])
     }
-
-    endings = Endings.new(Walk.new(pool, group, :backward), search.entry.checksum, ending_length)
-    meet(blocks, Walk.new(pool, group, :forward), length - ending_length, endings, edit search)
+    else => fail Stop.out_of_work
   }
 }
 
-fn sequence_counts(pool: Pool, group: [Share]) -> counting.Counts {
-  var counts = counting.of_nothing()
-  for share in group {
-    sequences = pool.shelves[share.shelf].sequences
-    counts = counting.interleave(counts, sequences.first_items(share.count + 1))
+fn take_meetings(blocks: [Block], meetings: [Meeting], length: Size, edit search: Search) {
+  for meeting in meetings {
+    search.spend_each(meeting.clashes, length)
+    order = meeting.order else continue
+    search.spend(length)
+    search.offer(blocks, order)
+  }
+}
+
+inline fn Batch.shares_of(self, group: Group) -> [Share] {
+  @shares[group.first_share..group.end_share]
+}
+
+// Lists about this many steps' worth of groups, and at most one that the attempt can't afford.
+fn Batch.refill(
+  edit self,
+  pool: Pool,
+  slots: Slots,
+  edit listing: Listing,
+  first_number: Int,
+  wanted_steps: Int,
+  search: Search,
+) {
+  @groups.clear()
+  @shares.clear()
+  (@affordable, @last_choices) = (0, 0)
+  var steps = 0, orders = 0.0
+  while steps < wanted_steps and @groups.size < max_batch_groups {
+    first_share = @shares.size
+    max_choices = (search.steps_left() - steps) / steps_per_choice
+    (listed, choices) = listing.next(pool, slots, max_choices, edit @shares)
+    if listed != :group {
+      (@last_choices, @is_last) = (choices, listed == :ended)
+      return
+    }
+
+    var group = Group {
+      number: first_number + @groups.size,
+      choices,
+      first_share,
+      end_share: @shares.size,
+      orders: 1.0,
+    }
+
+    group.measure(pool, @shares[first_share..], search.work_limit)
+    @groups.push(group)
+    steps += choices * steps_per_choice + steps_to_set_up + group.steps
+    orders += group.orders
+    if steps > search.steps_left() or orders > search.orders_left() { return }
+    @affordable += 1
+  }
+}
+
+// Sweeps the affordable groups that no earlier attempt has.
+fn Batch.sweep(self, pool: Pool, checksum: u32, edit sweeper: Sweeper, edit notes: Notes) {
+  first = notes.swept - (@groups.first()?.number else return)
+  if not (0 <= first < @affordable) { return }
+  fresh = @groups[first..@affordable]
+  var parts = List<[Group]>(), start = 0, steps = 0
+  for at, group in fresh {
+    steps += steps_to_set_up + group.steps
+    if steps < part_steps and at < fresh.size - 1 { continue }
+    parts.push(fresh[start..=at])
+    (start, steps) = (at + 1, 0)
   }
 
-  counts
+  found = if parts.size == 1 {
+    @sweep_part(pool, checksum, fresh, edit sweeper)
+  } else {
+    parallel
+      .map(parts, part => {
+        var own = Sweeper.new()
+        @sweep_part(pool, checksum, part, edit own)
+      })
+      .flatten()
+  }
+
+  for (number, meetings) in take found { notes.meetings[number] = meetings }
+  notes.swept = fresh[fresh.size - 1].number + 1
+}
+
+fn Batch.sweep_part(
+  self,
+  pool: Pool,
+  checksum: u32,
+  part: [Group],
+  edit sweeper: Sweeper,
+) -> List<(Int, List<Meeting>?)> {
+  part.filter_map(group => {
+    meetings = sweeper.meetings(pool, @shares_of(group), try group.cut, checksum)
+    if meetings is some([]) { none } else { (group.number, meetings) }
+  })
+}
+
+// Counts the group's orders, and chooses where to cut them.
+inline fn Group.measure(edit self, pool: Pool, shares: [Share], work_limit: Size) {
+  length = shares.sum(share => share.count)
+  if length == 1 { @orders = F64(pool.shelves[shares[0].shelf].stock.size) }
+  if length < 2 { return }
+
+  // Most shelves have just one piece.
+  lone = min(shares.count(share => pool.shelves[share.shelf].is_lone()), distinct_counts.size - 1)
+  if lone == length { return @cut_by(distinct_counts[lone], length, work_limit) }
+
+  var counts = copy distinct_counts[lone], counted = 0
+  for share in shares {
+    shelf = pool.shelves[share.shelf]
+    if shelf.is_lone() and counted < lone {
+      counted += 1
+    } else {
+      counts = counting.interleave(counts, shelf.sequences.first_items(share.count + 1))
+    }
+  }
+
+  @cut_by(counts, length, work_limit)
+}
+
+inline fn Group.cut_by(edit self, counts: [F64], length: Int, work_limit: Size) {
+  (@orders, @steps) = (counts.get(length) else F64.infinity(), work_limit)
+  if counts.size <= length { return }
+  ending_length = best_ending_length(counts, length)
+  beginning_length = length - ending_length
+  steps = counts[..=ending_length].sum() + counts[..=beginning_length].sum()
+  @steps = steps.to_int(0, work_limit) else return
+  @cut = Cut {
+    ending_length,
+    beginning_length,
+    endings: counts[ending_length].to_int() else panic("they're fewer than the steps"),
+    beginnings: counts[beginning_length].to_int() else panic("they're fewer than the steps"),
+  }
 }
 
 // Returns half of the length, or as much of that as the table has room for.
@@ -95,222 +253,4 @@ fn best_ending_length(counts: [F64], length: Int) -> Int {
   }
 
   ending_length
-}
-
-// Looking up a batch at a time lets the cache misses overlap.
-fn meet(blocks: [Block], take forward: Walk, length: Int, endings: Endings, edit search: Search) {
-  var beginnings = Halves { length }, checker = copy forward
-  forward.each_stem(length - 1, 0, (walk, checksum) => {
-    beginnings.add_each_next(walk, checksum)
-    if beginnings.halves.size < batch_size { return }
-    offer_pairs(blocks, beginnings, endings, edit checker, edit search)
-    beginnings.clear()
-  })
-
-  offer_pairs(blocks, beginnings, endings, edit checker, edit search)
-}
-
-// Offers the pairs whose checksums agree, unless the two halves need the same pieces.
-fn offer_pairs(
-  blocks: [Block],
-  beginnings: Halves,
-  endings: Endings,
-  edit checker: Walk,
-  edit search: Search,
-) {
-  var path = List<u32>()
-  for beginning in endings.filter(beginnings.halves) {
-    endings.each_with(beginning.checksum, ending => {
-      search.spend(beginnings.length + endings.table.length)
-      path.clear()
-      beginnings.append_path(beginning, edit path)
-      endings.table.append_path(ending, edit path)
-      path[beginnings.length..].reverse()
-      if checker.can_follow(path) {
-        search.offer(blocks, path.map(at => checker.choices[at].block))
-      }
-    })
-  }
-}
-
-// In either direction, a piece multiplies the checksum by a factor for its size and adds a term.
-type Choice { block: BlockId, term: u32, quota: u32, copies_left: Int }
-type Quota { factor: Polynomial, first_choice: Int, end_choice: Int, left: Int }
-
-// A depth-first walk over the sequences that can start or end a group. `path` has the positions in
-// `choices` that it has taken, which are the same in both directions.
-type Walk { choices: List<Choice> = [], quotas: List<Quota> = [], path: List<u32> = [] }
-
-fn Walk.new(pool: Pool, group: [Share], direction: Direction) -> Walk {
-  var walk = Walk {}
-  for quota, share in group {
-    shelf = pool.shelves[share.shelf]
-    factor = if direction == :forward { shelf.append_factor } else { shelf.remove_factor }
-    first_choice = walk.choices.size
-    for item in shelf.stock {
-      term = if direction == :forward {
-        item.checksum
-      } else {
-        algebra.multiply(item.checksum, factor)
-      }
-
-      walk.choices.push(Choice {
-        block: item.block,
-        term,
-        quota: u32(quota),
-        copies_left: item.copies,
-      })
-    }
-
-    walk.quotas.push(Quota {
-      factor,
-      first_choice,
-      end_choice: walk.choices.size,
-      left: share.count,
-    })
-  }
-
-  walk
-}
-
-// Visits each sequence of this length, with the checksum that it turns `start` into.
-inline fn Walk.each_stem<E>(edit self, length: Int, start: u32, visit: fn(Walk, u32) fails E) {
-  var checksums = List.filled(length + 1, start), next = 0
-  loop {
-    depth = @path.size
-    if depth == length {
-      visit(self, checksums[depth])
-    } else if @first_free(next) is some(at) {
-      choice = @choices[at]
-      checksums[depth + 1] =
-        algebra.join(checksums[depth], choice.term, @quotas[choice.quota].factor)
-      @advance(at)
-      next = 0
-      continue
-    }
-
-    if depth == 0 { return }
-    next = Int(@retreat()) + 1
-  }
-}
-
-inline fn Walk.first_free(self, from: Int) -> u32? {
-  var at = from
-  while at < @choices.size {
-    quota = @quotas[@choices[at].quota]
-    if quota.left > 0 and @choices[at].copies_left > 0 { return u32(at) }
-    at = if quota.left == 0 { quota.end_choice } else { at + 1 }
-  }
-
-  none
-}
-
-inline fn Walk.advance(edit self, at: u32) {
-  @path.push(at)
-  @choices[at].copies_left -= 1
-  @quotas[@choices[at].quota].left -= 1
-}
-
-inline fn Walk.retreat(edit self) -> u32 {
-  at = @path.pop() else panic("the walk is at its start")
-  @choices[at].copies_left += 1
-  @quotas[@choices[at].quota].left += 1
-  at
-}
-
-// Returns whether the group has the pieces for this path. The walk starts and ends with no path.
-fn Walk.can_follow(edit self, path: [u32]) -> Bool {
-  for at in path {
-    if @choices[at].copies_left == 0 or @quotas[@choices[at].quota].left == 0 { break }
-    @advance(at)
-  }
-
-  is_complete = @path.size == path.size
-  while not @path.is_empty() { _ = @retreat() }
-  is_complete
-}
-
-// A beginning or an ending. It's a stem, which it shares with others, and one last choice. For an
-// ending, the checksum is the one that its beginning must have.
-type Half { checksum: u32, stem: u32, last: u32 }
-type Halves { length: Int, halves: List<Half> = [], stems: List<u32> = [] }
-
-// Adds each way to extend the walk by a piece. That takes one product for all the pieces of a size.
-inline fn Halves.add_each_next(edit self, walk: Walk, checksum: u32) {
-  stem = u32(@stems.size)
-  for at in walk.path { @stems.push(at) }
-  for quota in walk.quotas {
-    if quota.left == 0 { continue }
-    shifted = algebra.multiply(checksum, quota.factor)
-    for at in quota.first_choice..quota.end_choice {
-      choice = walk.choices[at]
-      if choice.copies_left == 0 { continue }
-      @halves.push(Half { checksum: shifted ^ choice.term, stem, last: u32(at) })
-    }
-  }
-}
-
-fn Halves.append_path(self, half: Half, edit path: List<u32>) {
-  path.extend(@stems[half.stem..][..@length - 1])
-  path.push(half.last)
-}
-
-fn Halves.clear(edit self) {
-  @halves.clear()
-  @stems.clear()
-}
-
-// A hash table with chains, so that even pieces whose checksums are all the same go in quickly.
-// Each bucket has a Bloom filter, which turns away most misses without a look at an ending.
-type Endings { table: Halves, heads: List<u32>, next: List<u32>, filters: List<u16> }
-
-const end_of_bucket = u32.max_value()
-
-fn Endings.new(take backward: Walk, checksum: u32, length: Int) -> Endings {
-  var table = Halves { length }
-  backward.each_stem(length - 1, checksum, (walk, needs) => table.add_each_next(walk, needs))
-
-  count = table.halves.size
-  var heads = List.filled(count, end_of_bucket), next = List.filled(count, end_of_bucket)
-  var filters = List.filled(count, u16(0))
-  for at, ending in table.halves {
-    (bucket, bits) = place_of(ending.checksum, count)
-    next[at] = replace(edit heads[bucket], u32(at))
-    filters[bucket] |= bits
-  }
-
-  Endings { table, heads, next, filters }
-}
-
-// Returns a checksum's bucket, and its bits in that bucket's filter.
-inline fn place_of(checksum: u32, bucket_count: Size) -> (Int, u16) {
-  hash = u64(checksum) *% 0x9e37_79b9_7f4a_7c15
-  var bits: u16 = 0
-  for shift in [28, 32, 36] { bits |= u16(1) << Int((hash >> shift) & 15) }
-  (Int(hash.mul_high(u64(bucket_count))), bits)
-}
-
-// Returns the beginnings that may have an ending.
-fn Endings.filter(self, beginnings: [Half]) -> List<Half> {
-  for beginning in beginnings {
-    @filters.prefetch(place_of(beginning.checksum, @filters.size).0)
-  }
-
-  var passed = List<Half>()
-  for beginning in beginnings {
-    (bucket, bits) = place_of(beginning.checksum, @filters.size)
-    if @filters[bucket] & bits != bits { continue }
-    @heads.prefetch(bucket)
-    passed.push(beginning)
-  }
-
-  passed
-}
-
-fn Endings.each_with<E>(self, checksum: u32, visit: fn(Half) fails E) {
-  var at = @heads[place_of(checksum, @heads.size).0]
-  while at != end_of_bucket {
-    if @table.halves[at].checksum == checksum { visit(@table.halves[at]) }
-    at = @next[at]
-  }
 }

@@ -4,13 +4,18 @@ import ./plain/groups as plain_groups
 import ./plain/meet as plain
 import ./index { Entry }
 import ./samples { Parts, all_that_fit, ample, as_bytes, blocks_of, entry_for, joined, noise }
-import ./search { max_matches }
+import ./search { Effort, max_matches }
 
 fn searched(contents: [List<u8>], entry: Entry, work_limit: Size = 1 << 40) -> Search {
   blocks = blocks_of(contents)
   pool = Pool.of_all(blocks)
   var search = Search.new(entry, work_limit)
-  search.attempt(ample, true, (edit it) => try_all_orders(blocks, pool, Slots.new(pool), edit it))
+  var notes = Notes.new()
+  search.attempt(
+    ample,
+    true,
+    (edit it) => try_all_orders(blocks, pool, Slots.new(pool), edit notes, edit it),
+  )
   search
 }
 
@@ -120,4 +125,29 @@ test "a group that's too long or too wide for a sweep costs the plain search's s
   )
 
   _ = compared(contents, entry_for(contents.flatten()), 2_000_000)
+}
+
+test "an attempt that uses the notes of earlier ones costs the plain search's steps" (
+  parts: Parts,
+  used: u8,
+  allowances: [u16; 3],
+) {
+  contents = as_bytes(parts.map(part => part.text))
+  blocks = blocks_of(contents)
+  pool = Pool.of_all(blocks)
+  var search = Search.new(entry_for(contents.first_items(Int(used) % 7).flatten()), 12_000)
+  var expected = copy search, notes = Notes.new()
+  for allowance in allowances {
+    effort = Effort { steps: Int(allowance) % 6000, orders: F64(allowance / 64) }
+    search.attempt(
+      effort,
+      true,
+      (edit it) => try_all_orders(blocks, pool, Slots.new(pool), edit notes, edit it),
+    )
+    expected.attempt(effort, true, (edit it) => {
+      plain.try_all_orders(blocks, pool, plain_groups.Slots.new(pool), edit it)
+    })
+
+    expect samples.outcome(search) == samples.outcome(expected)
+  }
 }

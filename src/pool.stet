@@ -116,6 +116,8 @@ pub inline fn Shelf.step(self, direction: Direction) -> read Step {
   if direction == :forward { @forward } else { @backward }
 }
 
+pub inline fn Shelf.is_lone(self) -> Bool { @sequences.size == 2 }
+
 pub fn Shelf.piece_count(self) -> Size { @stock.sum(item => item.copies) }
 
 pub fn Shelf.with_checksum(self, checksum: u32) -> [Stock] {

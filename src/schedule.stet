@@ -2,10 +2,11 @@
 //
 // The entries go through rounds of growing effort together. Cheap attempts come first because they
 // test few orders, so what they find is unlikely to be chance.
+import parallel
 import ./groups { Slots }
 import ./guided { Guide }
 import ./index { Entry }
-import ./meet
+import ./meet { Notes }
 import ./pieces { Block }
 import ./pool { Pool }
 import ./search { Effort, Search, safe_orders }
@@ -17,24 +18,32 @@ const first_effort = Effort { steps: 1 << 20, orders: safe_orders }
 // pay this much for each pair.
 const steps_per_pair = 8
 
-// A pool, with what each method needs to search it.
-type Supply { pool: Pool, slots: Slots, has_every_piece: Bool, guide: Guide? = none }
+// A pool, with what each method needs to search it, and has found in it for each entry. The guide
+// comes with the number of files that its seams were weighed for.
+type Supply {
+  copies: List<Int>,
+  pool: Pool,
+  slots: Slots,
+  has_every_piece: Bool,
+  notes: List<Notes>,
+  guide: (Size, Guide)? = none,
+}
 
 // Returns the finished search for each entry.
 pub fn search_all(entries: [Entry], blocks: [Block], work_limit: Size) -> List<Search> {
   var searches = entries.map(entry => Search.new(entry, work_limit))
-  var whole = Supply.new(Pool.of_all(blocks), has_every_piece: true)
-  searches.parallel_each(
-    (_, edit search) => whole.try_all_orders(blocks, first_effort, edit search)
-  )
+  var whole =
+    Supply.new(blocks, spare_copies(blocks, searches), entries.size, has_every_piece: true)
+  whole.try_all_orders(blocks, first_effort, edit searches)
   if not searches.any(is_open) { return searches }
 
   style = Style.of(blocks)
+  var spare: Supply? = none
   for effort in efforts(work_limit) {
-    spare_count = try_spare_pieces(blocks, style, effort, edit searches)
+    spare_count = try_spare_pieces(blocks, style, effort, edit spare, edit searches)
     whole.try_on_open(blocks, style, effort, edit searches)
     if is_much_less(spare_copies(blocks, searches).sum(), spare_count) {
-      _ = try_spare_pieces(blocks, style, effort, edit searches)
+      _ = try_spare_pieces(blocks, style, effort, edit spare, edit searches)
     }
   }
 
@@ -42,18 +51,25 @@ pub fn search_all(entries: [Entry], blocks: [Block], work_limit: Size) -> List<S
 }
 
 // Searches the pieces that no recovered file uses, again and again while that makes them fewer.
-// Files may share pieces, so this rules nothing out. Returns how many it searched last.
+// Files may share pieces, so this rules nothing out. Returns how many it searched last. `latest` is
+// their supply, which is used again if the same pieces are still spare in the next round.
 fn try_spare_pieces(
   blocks: [Block],
   style: Style,
   effort: Effort,
+  edit latest: Supply?,
   edit searches: List<Search>,
 ) -> Int {
   var copies = spare_copies(blocks, searches)
   if copies.sum() == blocks.sum(block => block.names.size) { return copies.sum() }
   while searches.any(is_open) {
-    var spare = Supply.new(Pool.new(blocks, copies), has_every_piece: false)
+    var spare = match latest.take() {
+      some(same) if same.copies == copies => same
+      else => Supply.new(blocks, copies, searches.size, has_every_piece: false)
+    }
+
     spare.try_on_open(blocks, style, effort, edit searches)
+    latest = spare
 
     left = spare_copies(blocks, searches)
     if not is_much_less(left.sum(), copies.sum()) { break }
@@ -91,8 +107,15 @@ fn efforts(work_limit: Size) -> List<Effort> {
 
 fn is_open(search: Search) -> Bool { search.is_open() }
 
-fn Supply.new(take pool: Pool, has_every_piece: Bool) -> Supply {
-  Supply { slots: Slots.new(pool), pool, has_every_piece }
+fn Supply.new(
+  blocks: [Block],
+  take copies: List<Int>,
+  entry_count: Size,
+  has_every_piece: Bool,
+) -> Supply {
+  pool = Pool.new(blocks, copies)
+  notes = List.filled(entry_count, Notes.new())
+  Supply { copies, slots: Slots.new(pool), pool, has_every_piece, notes }
 }
 
 // Tries both methods on each search that's still open.
@@ -103,39 +126,47 @@ fn Supply.try_on_open(
   effort: Effort,
   edit searches: List<Search>,
 ) {
-  if @guide is none {
-    @guide =
-      affordable_seams(blocks, @pool, style, effort, searches).map(linked => Guide.new(linked))
-  }
-
-  if edit @guide is some(guide) {
+  // The whole pool keeps its first seams. Spare pieces are weighed for the files that are open now.
+  if @guide is none or not @has_every_piece { @weigh_seams(blocks, style, effort, searches) }
+  if edit @guide is some((_, guide)) {
     guide.try_likely_orders(blocks, @pool, effort, edit searches)
   }
 
-  searches.parallel_each((_, edit search) => {
-    if is_open(search) { @try_all_orders(blocks, effort, edit search) }
+  @try_all_orders(blocks, effort, edit searches)
+}
+
+fn Supply.try_all_orders(edit self, blocks: [Block], effort: Effort, edit searches: [Search]) {
+  edit all_notes = @notes[..]
+  parallel.each_index(searches.size, at => {
+    edit search = searches[at]
+    edit notes = all_notes[at]
+    if not search.is_open() { return }
+    search.attempt(
+      effort,
+      @has_every_piece,
+      (edit it) => meet.try_all_orders(blocks, @pool, @slots, edit notes, edit it),
+    )
   })
 }
 
-fn Supply.try_all_orders(self, blocks: [Block], effort: Effort, edit search: Search) {
-  search.attempt(
-    effort,
-    @has_every_piece,
-    (edit it) => meet.try_all_orders(blocks, @pool, @slots, edit it),
-  )
-}
-
-// Returns none if no open entry could be made of the pool's text, or if there's too much of it yet.
-fn affordable_seams(
+// Leaves no guide if no open entry could be made of the pool's text, or if there's too much of it
+// yet.
+fn Supply.weigh_seams(
+  edit self,
   blocks: [Block],
-  pool: Pool,
   style: Style,
   effort: Effort,
   searches: [Search],
-) -> Seams? {
-  nodes = seams.text_nodes(blocks, pool)
+) {
+  nodes = seams.text_nodes(blocks, @pool)
   text_size = seams.total_size(nodes)
-  file_count = searches.count(search => is_open(search) and search.entry.size <= text_size)
-  if file_count == 0 or nodes.size * nodes.size * steps_per_pair > effort.steps { return none }
-  Seams.new(blocks, nodes, style, file_count)
+  open_count = searches.count(search => is_open(search) and search.entry.size <= text_size)
+  if open_count == 0 or nodes.size * nodes.size * steps_per_pair > effort.steps {
+    @guide = none
+    return
+  }
+
+  file_count = seams.plausible_files(open_count, nodes.size)
+  if @guide is some((weighed_for, _)) and weighed_for == file_count { return }
+  @guide = (file_count, Guide.new(Seams.new(blocks, nodes, style, file_count)))
 }

@@ -55,6 +55,11 @@ pub fn text_nodes(blocks: [Block], pool: Pool) -> List<Node> {
 
 pub fn total_size(nodes: [Node]) -> Int { nodes.sum(node => node.size * node.stock.copies) }
 
+// Only files of several pieces need seams.
+pub fn plausible_files(file_count: Size, node_count: Size) -> Size {
+  file_count.clamp(1, node_count / 4 + 1)
+}
+
 // Links the nodes, which are thought to make up about `file_count` files.
 pub fn Seams.new(blocks: [Block], take nodes: List<Node>, style: Style, file_count: Size) -> Seams {
   var excerpts = List<read Excerpt>()
@@ -77,7 +82,7 @@ pub fn Seams.new(blocks: [Block], take nodes: List<Node>, style: Style, file_cou
 
   rows.push(weigher.weights_at_start(style))
   var copies = nodes.map(node => F64(node.stock.copies))
-  copies.push(F64(file_count.clamp(1, nodes.size / 4 + 1)))
+  copies.push(F64(plausible_files(file_count, nodes.size)))
   balance(edit rows, copies)
 
   for at, edit node in nodes { node.links = links_of(rows[at], gap) }
