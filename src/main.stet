@@ -5,11 +5,11 @@ import cli
 import io
 import system
 import ./index
-import ./pieces { Block, Summary }
+import ./pieces { Block }
 import ./report
-import ./schedule
 import ./search { Search }
 import ./storage { Output }
+import ./writers { Failures }
 
 // Reassembles the files in INDEX from the nameless pieces in the folder PIECES, and writes them to
 // the new or empty folder OUT. Each line of INDEX has a CRC-32 in hex, a size in bytes and a name.
@@ -61,10 +61,13 @@ fn run(options: Options) -> Exit {
   for problem in problems { warn("left out {problem}") }
   blocks = pieces.into_blocks(loose)
 
+  (searches, failures) =
+    writers.search_and_write(entries, blocks, options.work_limit, pieces_folder, output)
+
   var recovered = 0, had_trouble = not problems.is_empty()
-  for search in schedule.search_all(entries, blocks, options.work_limit) {
+  for at, search in searches {
     Console.print(report.verdict_line(search))
-    is_written = write_matches(search, blocks, pieces_folder, output, options.verbose)
+    is_written = print_matches(at, search, blocks, failures, options.verbose)
     if not is_written { had_trouble = true }
     if is_written and search.is_recovered() { recovered += 1 }
   }
@@ -75,40 +78,27 @@ fn run(options: Options) -> Exit {
 }
 
 // Returns whether they were all written.
-fn write_matches(
+fn print_matches(
+  at: Int,
   search: Search,
   blocks: [Block],
-  pieces_folder: Path,
-  output: Output,
+  failures: Failures,
   is_verbose: Bool,
 ) -> Bool {
-  entry = search.entry
   var is_written = true
   for position, found in search.matches {
-    folder = report.folder_for(search, position)
-    name = "{folder}/{entry.name}"
-    piece_names = pieces.names_in(blocks, found.order)
-    expected = Summary {
-      size: entry.size,
-      checksum: entry.checksum,
-      fingerprint: found.fingerprint,
-    }
-
-    output.write(name, pieces_folder, piece_names, expected) catch e {
-      reason = match e {
-        storage.WriteError(error) => error.message
-        io.Error(error) => "{error}"
-      }
-
+    if failures.get(writers.number_of(at, position)) is some(reason) {
       Console.print(report.detail_line("not written"))
-      warn("couldn't write {name}: {reason}")
+      warn("couldn't write {report.name_for(search, position)}: {reason}")
       is_written = false
       continue
     }
 
-    Console.print(report.match_line(folder, found))
+    Console.print(report.match_line(report.folder_for(search, position), found))
     if is_verbose {
-      for piece_name in piece_names { Console.print(report.detail_line("  {piece_name}")) }
+      for name in pieces.names_in(blocks, found.order) {
+        Console.print(report.detail_line("  {name}"))
+      }
     }
   }
 

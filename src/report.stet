@@ -9,6 +9,10 @@ pub fn folder_for(search: Search, position: Size) -> Text {
   if search.is_recovered() { "recovered" } else { "candidates/{position + 1}" }
 }
 
+pub fn name_for(search: Search, position: Size) -> Text {
+  "{folder_for(search, position)}/{search.entry.name}"
+}
+
 pub fn verdict_line(search: Search) -> Text {
   name = printf.replace_control_chars(search.entry.name)
   "{search.verdict().name.pad_end(verdict_width)}{name}: {explanation(search)}"

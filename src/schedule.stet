@@ -29,19 +29,28 @@ type Supply {
   guide: (Size, Guide)? = none,
 }
 
-// Returns the finished search for each entry.
-pub fn search_all(entries: [Entry], blocks: [Block], work_limit: Size) -> List<Search> {
+// Returns the finished search for each entry. It shows them as it goes, and one that it shows as no
+// longer open won't change again.
+pub fn search_all(
+  entries: [Entry],
+  blocks: [Block],
+  work_limit: Size,
+  show: fn([Search]),
+) -> List<Search> {
   var searches = entries.map(entry => Search.new(entry, work_limit))
   var whole =
     Supply.new(blocks, spare_copies(blocks, searches), entries.size, has_every_piece: true)
   whole.try_all_orders(blocks, first_effort, edit searches)
   if not searches.any(is_open) { return searches }
 
+  show(searches)
   style = Style.of(blocks)
   var spare: Supply? = none
   for effort in efforts(work_limit) {
     spare_count = try_spare_pieces(blocks, style, effort, edit spare, edit searches)
+    show(searches)
     whole.try_on_open(blocks, style, effort, edit searches)
+    show(searches)
     if is_much_less(spare_copies(blocks, searches).sum(), spare_count) {
       _ = try_spare_pieces(blocks, style, effort, edit spare, edit searches)
     }

@@ -5,10 +5,23 @@ import ./search { Verdict }
 
 const default_limit = 250_000_000
 
+// Also checks that no search changes once it has been shown as over.
+fn searched(entries: [Entry], blocks: [Block], limit: Size) -> List<Search> {
+  var shown = List<(Int, Search)>()
+  searches = search_all(entries, blocks, limit, so_far => {
+    for at, search in so_far {
+      if not search.is_open() { shown.push((at, search)) }
+    }
+  })
+
+  for (at, search) in shown { expect search == searches[at] }
+  searches
+}
+
 // Also checks that each recovered file has the right bytes.
 fn verdicts(files: [List<u8>], contents: [List<u8>], limit: Size = default_limit) -> List<Verdict> {
   blocks = blocks_of(contents)
-  searches = search_all(files.map(file => entry_for(file)), blocks, limit)
+  searches = searched(files.map(file => entry_for(file)), blocks, limit)
   for at, search in searches {
     if search.verdict() is :assembled | :probable {
       expect joined(contents, blocks, search.matches[0].order) == files[at]
@@ -34,7 +47,7 @@ test "small backups get the plain version's verdicts, or none" (
   })
 
   work_limit = if limit is some(steps) { Int(steps) } else { default_limit }
-  for search in search_all(entries, blocks_of(contents), work_limit) {
+  for search in searched(entries, blocks_of(contents), work_limit) {
     fitting = all_that_fit(contents, search.entry).size
     expected: Verdict = if fitting == 0 {
       :missing
@@ -62,7 +75,7 @@ test "a later round tries a group that was too large for the first" {
 
 test "noise with far too many orders is unfinished, and nothing is guessed" {
   contents = noise(1, List.filled(40, 300))
-  searches = search_all([entry_for(contents.flatten())], blocks_of(contents), default_limit)
+  searches = searched([entry_for(contents.flatten())], blocks_of(contents), default_limit)
   expect searches[0].verdict() == :unfinished and searches[0].matches.is_empty()
 }
 
@@ -86,7 +99,7 @@ fn expect_plain_answers(files: [List<u8>], contents: [List<u8>], limit: Size) {
   blocks = blocks_of(contents)
   entries = files.map(file => entry_for(file))
   expected = plain_schedule.search_all(entries, blocks, limit)
-  for at, search in search_all(entries, blocks, limit) {
+  for at, search in searched(entries, blocks, limit) {
     expect samples.outcome(search) == samples.outcome(expected[at])
   }
 }

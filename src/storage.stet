@@ -73,18 +73,17 @@ pub fn Output.open(folder: Path, pieces_folder: Path) -> Output {
   Output { folder, lock }
 }
 
-// Joins the named pieces into a new file. It only appears if its bytes are the expected ones, since
-// a piece may have changed since it was scanned.
-pub fn Output.write(self, name: Str, pieces_folder: Path, piece_names: [Text], expected: Summary) {
-  path = below(@folder, name)
-  if name.cut_last('/') is (parent_name, some(_)) {
-    parent = below(@folder, parent_name)
-    if not io.exists(parent) { io.make_folders(parent) }
-  }
-
-  // On some disks, two names that differ only in case are one file.
-  if io.exists(path) { fail WriteError.name_taken }
-  io.save_with(path, add => {
+// Joins the named pieces into a numbered draft, and makes it durable. There's only a draft if its
+// bytes are the expected ones, since a piece may have changed since it was scanned.
+pub fn Output.draft(
+  self,
+  number: Int,
+  pieces_folder: Path,
+  piece_names: [Text],
+  expected: Summary,
+) {
+  path = @draft_path(number)
+  io.stage_with(path, path, add => {
     var written = Summary {}
     for piece_name in piece_names {
       io.open(below(pieces_folder, piece_name)).read_with(bytes => {
@@ -96,6 +95,36 @@ pub fn Output.write(self, name: Str, pieces_folder: Path, piece_names: [Text], e
     if written != expected { fail WriteError.pieces_changed }
   })
 }
+
+// Gives a draft its name, or else removes it. That's only durable once its folder is synced.
+pub fn Output.name_draft(self, number: Int, name: Str) {
+  @rename(@draft_path(number), name) catch e {
+    io.remove(@draft_path(number)) catch _ {}  // The first failure is the one to report.
+    fail e
+  }
+}
+
+fn Output.rename(self, draft: Path, name: Str) {
+  path = below(@folder, name)
+  if name.cut_last('/') is (parent_name, some(_)) {
+    parent = below(@folder, parent_name)
+    if not io.exists(parent) { io.make_folders(parent) }
+  }
+
+  // On some disks, two names that differ only in case are one file.
+  io.rename_new(draft, path, durable: false) catch e {
+    if e.reason == :exists { fail WriteError.name_taken }
+    fail io.error(path, e.reason)
+  }
+}
+
+pub fn Output.sync_below(self, name: Str) { io.sync(below(@folder, name)) }
+
+// Makes it durable that the drafts are gone. A move's new folder has to be synced before its old
+// one.
+pub fn Output.sync(self) { io.sync(@folder) }
+
+fn Output.draft_path(self, number: Int) -> Path { below(@folder, "draft-{number}") }
 
 fn below(folder: Path, name: Str) -> Path {
   folder.inside(name) else panic("names come from a listing or a checked index")

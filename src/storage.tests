@@ -12,7 +12,8 @@ with Fs, Disk, FileInfo, FileControl = disk_with_pieces()
 fn write_letter(output: Output) {
   var expected = Summary {}
   expected.add("Dear Ann")
-  output.write("letters/ann", "pieces", ["a", "box/b"], expected)
+  output.draft(0, "pieces", ["a", "box/b"], expected)
+  output.name_draft(0, "letters/ann")
 }
 
 test "a scan reads subfolders, and goes on past what it can't read" {
@@ -29,12 +30,13 @@ test "pieces are joined into a file, which is never replaced" {
   write_letter(output)
   expect io.read_text("out/letters/ann") == "Dear Ann"
   expect write_letter(output) fails WriteError.name_taken
+  expect io.list_names("out") == ["letters"]
 }
 
 test "nothing is written if a piece has changed" {
   Fs.files["pieces/box/b"] = copy each("Bob", "Anna", "").bytes
   expect write_letter(Output.open("out", "pieces")) fails WriteError.pieces_changed
-  expect io.list_names("out/letters").is_empty()
+  expect io.list_names("out").is_empty()
 }
 
 test "the output can't be among the pieces, or hold them" {
