@@ -1,111 +1,28 @@
 // One level of a beam: the cheapest beginnings that have a given number of pieces.
-import hint
 import masks
-import ./algebra { Polynomial }
+import ./network { Network, cost_ceiling, page_size }
 import ./pieces { BlockId }
 import ./pool { Pool, Shelf }
-import ./seams { Link, Node, Seams, max_links }
-
-// No link costs this much.
-const cost_ceiling = 600
-
-// The seams, laid out for a beam. `places` and `fans` have an item for each node, and then for some
-// empty pieces, which stand for the start of a file and share its links among them.
-pub type Network {
-  blocks: List<BlockId>,
-  places: List<Place>,
-  fans: List<Fan>,
-  grade_shift: Int,
-  pub readonly words: Size,
-  pub readonly largest_size: Size,
-  pub readonly total_size: Int,
-}
-
-type Place { size: Int, checksum: u32, append_factor: Polynomial, field: Field }
-
-// Each stem counts the copies that it has used of each node, in bit fields packed into words.
-type Field { word: Int = 0, unit: u64 = 0, mask: u64 = 0, full: u64 = 0 }
-
-// A node's links, cheapest first. A grade is the top byte of a size, which is enough to rule out
-// most pieces that are too large. `to_itself` has the bit of the link back to the node, if any.
-type Fan {
-  costs: [u16; max_links] = [cost_ceiling; max_links],
-  grades: [u8; max_links] = [0; max_links],
-  to: [u32; max_links] = [0; max_links],
-  to_itself: u64 = 0,
-}
-
-pub fn Network.new(linked: Seams) -> Network {
-  nodes = linked.nodes[..]
-  largest_size = nodes.map(node => node.size).max() else 0
-  grade_shift = max(largest_size.bit_width() - 8, 0)
-
-  var places = List<Place>(), fans = List<Fan>(), bit = 0
-  for at, node in nodes {
-    width = node.stock.copies.bit_width()
-    if bit % 64 + width > 64 { bit = bit.round_up(64) }
-    unit = u64(1) << (bit % 64)
-    mask = ((u64(1) << width) - 1) * unit
-    field = Field { word: bit / 64, unit, mask, full: u64(node.stock.copies) * unit }
-    bit += width
-
-    checksum = node.stock.checksum
-    places.push(Place { size: node.size, checksum, append_factor: node.append_factor, field })
-    fans.push(Fan.new(nodes, at, node.links, grade_shift))
-  }
-
-  for links in linked.starts.chunks(max_links) {
-    places.push(Place { size: 0, checksum: 0, append_factor: algebra.one, field: Field {} })
-    fans.push(Fan.new(nodes, fans.size, links, grade_shift))
-  }
-
-  Network {
-    blocks: nodes.map(node => node.stock.block),
-    places,
-    fans,
-    grade_shift,
-    words: bit.ceil_div(64),
-    largest_size,
-    total_size: seams.total_size(nodes),
-  }
-}
-
-fn Fan.new(nodes: [Node], from: Int, links: [Link], grade_shift: Int) -> Fan {
-  require links.all(link => link.cost < cost_ceiling)
-
-  var fan = Fan {}
-  for k, link in links {
-    fan.costs[k] = u16(link.cost)
-    fan.grades[k] = u8(nodes[link.to].size >> grade_shift)
-    fan.to[k] = link.to
-    if link.to == from { fan.to_itself = u64(1) << k }
-  }
-
-  fan
-}
-
-// Returns the links that cost less than this.
-inline fn Fan.cheaper_than(self, cost: Int) -> u64 {
-  limit = u16(cost.clamp(0, cost_ceiling))
-  masks.bitmask_x64(k => @costs[k] < limit)
-}
-
-pub fn Network.node_count(self) -> Size { @blocks.size }
+import ./rows { Row, each_lane, lanes }
+import ./seams { max_links }
 
 // A beginning is a stem and one more node. Only the beginnings that go on to the next level become
-// stems, so the rest never need a checksum or counts of their own. A level's first cost is 0.
-type Beginning { size: Int = 0, cost: u32 = 0, stem: u32 = 0, node: u32 = 0 }
+// stems, so the rest never need a checksum or uses of their own. A level's first cost is 0.
+type Beginning { size: Size = 0, cost: u32 = 0, stem: u32 = 0, node: u32 = 0 }
 
 // The stem and the node that a stem was made from.
 pub type Origin { stem: u32, node: u32 }
 
-// The beginnings are sorted by cost. `origins`, `checksums` and `uses` are about their stems.
+// The beginnings are sorted by cost. `origins`, `checksums` and `uses` are about their stems. The
+// lists are kept from one level to the next, so they may be longer than what's in them.
 pub type Level {
+  pub readonly width: Size = 0,
+  stem_count: Size = 0,
   beginnings: List<Beginning> = [],
-  pub readonly origins: List<Origin> = [],
+  origins: List<Origin> = [],
   checksums: List<u32> = [],
-  uses: List<u64> = [],
-  pub readonly longest: Int = 0,
+  uses: List<u8> = [],
+  pub readonly longest: Size = 0,
   is_first: Bool = false,
 }
 
@@ -113,34 +30,17 @@ pub fn Level.new() -> Level { Level {} }
 
 pub fn Level.first(network: Network) -> Level {
   nodes = network.blocks.size
+  width = network.fans.size - nodes
   Level {
-    beginnings: List.filled_by(network.fans.size - nodes, i => Beginning { node: u32(nodes + i) }),
+    width,
+    beginnings: List.filled_by(width, i => Beginning { node: u32(nodes + i) }),
     checksums: [0],
-    uses: List.filled(network.words, u64(0)),
+    uses: network.first_uses,
     is_first: true,
   }
 }
 
-pub fn Level.width(self) -> Size { @beginnings.size }
-
-// Visits each beginning that one piece of the pool would bring to this size, with that piece's
-// shelf and the checksum that it must have.
-pub inline fn Level.each_finish<E>(
-  self,
-  network: Network,
-  pool: Pool,
-  size: Size,
-  checksum: u32,
-  visit: fn(Int, Shelf, u32) fails E,
-) {
-  if size - @longest > pool.largest_size() { return }
-  for at, beginning in if @is_first { @beginnings.first_items(1) } else { @beginnings[..] } {
-    shelf = pool.shelves[pool.find_shelf(size - beginning.size) else continue]
-    place = network.places[beginning.node]
-    own = algebra.join(@checksums[beginning.stem], place.checksum, place.append_factor)
-    visit(at, shelf, algebra.join(own, checksum, shelf.append_factor))
-  }
-}
+pub fn Level.stem_origins(self) -> List<Origin> { copy @origins[..@stem_count] }
 
 // `history` has the origins of each level after the first, up to this one.
 pub fn Level.order_of(self, network: Network, at: Int, history: [List<Origin>]) -> List<BlockId> {
@@ -155,17 +55,118 @@ pub fn Level.order_of(self, network: Network, at: Int, history: [List<Origin>]) 
   order
 }
 
-// A beginning, and a node to add to it.
-type Proposal { parent: u32 = 0, node: u32 = 0, cost: u32 = 0 }
+// A beginning that a piece of this shelf would finish, if it had this checksum. `orders` counts the
+// orders that the level had tested by then, with this shelf's.
+pub data Finish { beginning: Int, shelf: Int, checksum: u32, orders: Size }
 
-// Makes each level from the one before, in buffers that it keeps. `places` has an item for each
-// cost, which says where the next proposal with that cost belongs among the others.
-pub type Grower { proposals: List<Proposal> = [], places: List<u32> = [] }
+const stretch_size = 128
+type Stretch = [u64; stretch_size]
+
+// The last piece needs no guess, since the size and checksum that it must have are known. Returns
+// the finishes that the pool has a piece for, and how many orders were tested in all.
+pub simd fn Level.finishes(
+  self,
+  network: Network,
+  pool: Pool,
+  size: Size,
+  checksum: u32,
+) -> (List<Finish>, Size) {
+  var finishes = List<Finish>(), orders = 0
+  if size - @longest > pool.largest_size() { return (finishes, 0) }
+
+  beginnings = @beginnings[..if @is_first { min(@width, 1) } else { @width }]
+  var likely = [u32(0); stretch_size], row = FinishRow {}
+  for start in 0..beginnings.size by stretch_size {
+    var count = 0
+    for at in start..min(start + stretch_size, beginnings.size) {
+      likely[count] = u32(at)
+      count += Int(pool.may_have_shelf(size - beginnings[at].size))
+    }
+
+    for at in likely[..count] {
+      beginning = beginnings[at]
+      shelf = pool.find_shelf(size - beginning.size) else continue
+      place = network.places[beginning.node]
+      orders += pool.shelves[shelf].stock.size
+      k = row.count
+      (row.beginnings[k], row.shelves[k], row.orders[k]) = (at, u32(shelf), orders)
+      (row.stems[k], row.nodes[k]) = (@checksums[beginning.stem], place.checksum)
+      (row.node_factors[k], row.last_factors[k]) =
+        (place.append_factor, pool.shelves[shelf].append_factor)
+      row.count += 1
+      if row.count == lanes { row.flush(pool, checksum, edit finishes) }
+    }
+  }
+
+  if row.count > 0 { row.flush(pool, checksum, edit finishes) }
+  (finishes, orders)
+}
+
+// Beginnings that are waiting to have their checksums worked out together.
+type FinishRow {
+  count: Int = 0,
+  beginnings: Row = [0; lanes],
+  shelves: Row = [0; lanes],
+  orders: [Int; lanes] = [0; lanes],
+  stems: Row = [0; lanes],
+  nodes: Row = [0; lanes],
+  node_factors: Row = [0; lanes],
+  last_factors: Row = [0; lanes],
+}
+
+simd fn FinishRow.flush(edit self, pool: Pool, checksum: u32, edit finishes: List<Finish>) {
+  own = rows.join(@stems, @nodes, @node_factors)
+  needed = rows.join(own, [checksum; lanes], @last_factors)
+  each_lane(pool.checksums.passing(needed) & rows.first_lanes(@count), k => {
+    if pool.shelves[@shelves[k]].with_checksum(needed[k]).is_empty() { return }
+    finishes.push(Finish {
+      beginning: @beginnings[k],
+      shelf: @shelves[k],
+      checksum: needed[k],
+      orders: @orders[k],
+    })
+  })
+
+  @count = 0
+}
+
+// A beginning and a link to add to it. Its top half is their cost, and its bottom half is the
+// position of the link among all those of the level's beginnings.
+type Proposal = u64
+
+inline fn cost_of(proposal: Proposal) -> u32 { u32(proposal >> 32) }
+inline fn parent_of(proposal: Proposal) -> Int { Int(u32.wrap(proposal)) / max_links }
+inline fn link_of(proposal: Proposal) -> Int { Int(proposal % max_links) }
+
+// Makes each level from the one before, in buffers that it keeps. `open` has a stretch's open
+// links. `places` has an item for each cost, which first counts the proposals that have it, and
+// then says where the next one belongs.
+pub type Grower {
+  open: Stretch = [0; stretch_size],
+  proposals: List<Proposal> = [],
+  places: List<u32> = [],
+}
+
+// How far a level's proposals have got.
+type Cursor {
+  parent: Size = 0,
+  stretch_end: Size = 0,
+  proposals: Size = 0,
+  links_tried: Size = 0,
+  too_costly: Int,
+}
+
+fn Cursor.is_at_end(self, level: Level) -> Bool {
+  @parent == level.width or level.beginnings[@parent].cost >= @too_costly
+}
 
 pub fn Grower.new() -> Grower { Grower {} }
 
 // Makes `next` the cheapest `width` ways to extend the level that are shorter than `size`. Of equal
 // costs, the earlier parent and then the earlier link comes first. Returns how many links it tried.
+//
+// Once it has twice the width of proposals, and again after each further width, it stops trying
+// links that can't beat the cheapest so far.
 pub fn Grower.grow(
   edit self,
   network: Network,
@@ -174,149 +175,210 @@ pub fn Grower.grow(
   width: Size,
   edit next: Level,
 ) -> Size {
-  @proposals.grow_to(min(2 * width, level.width() * max_links + 1), Proposal {})
   @places.clear()
-  @places.grow_to(Int(level.beginnings.last()?.cost else 0) + cost_ceiling, 0)
+  @places.grow_to(Int(level.beginnings[..level.width].last()?.cost else 0) + cost_ceiling, 0)
+  var cursor = Cursor { too_costly: @places.size }, counted = 0, review_at = 2 * width
+  loop {
+    @proposals.grow_to(min(review_at, level.width * max_links) + 2 * max_links, 0)
+    while cursor.proposals < review_at and not cursor.is_at_end(level) {
+      if cursor.parent == cursor.stretch_end {
+        cursor.stretch_end = min(cursor.parent + stretch_size, level.width)
+        level.find_open_links(network, size, cursor.parent, cursor.stretch_end, edit @open)
+      }
 
-  (count, links) = propose(network, level, size, width, edit @proposals, edit @places)
-  if count > width {
-    _ = keep_cheapest(edit @proposals[..count], edit @places, width)
+      cursor = propose(network, level, @open, cursor, review_at, edit @proposals)
+    }
+
+    end = min(cursor.proposals, review_at)
+    count_costs(@proposals[counted..end], edit @places)
+    if end < review_at { break }
+    @lower_ceiling(network, level, edit cursor, review_at, @dearest_of(width))
+    (counted, review_at) = (review_at, review_at + width)
   }
 
-  next.arrange(network, level, @proposals[..min(count, width)], edit @places)
+  next.make_room(min(cursor.proposals, width))
+  dearest = @place_cheapest(next.width)
+  next.arrange(network, level, @proposals, cursor.proposals, dearest, edit @places)
   next.fill_in_stems(network, level)
-  links
+  cursor.links_tried
 }
 
-// Whenever it has twice the width, it keeps the cheaper half, and tries no more links that cost as
-// much as those. Returns how many proposals it's left with, and how many links it tried.
-simd fn propose(
+// A short loop of its own lets the cache misses overlap.
+simd fn Level.find_open_links(
+  self,
+  network: Network,
+  size: Size,
+  from: Size,
+  to: Size,
+  edit open: Stretch,
+) {
+  (uses, uses_size) = (@uses[..], Int(network.uses_size))
+  for at, beginning in @beginnings[from..to] {
+    own_uses = uses[Int(beginning.stem) * uses_size..]
+    open[at] = network.open_links(beginning.node, size - beginning.size, own_uses)
+  }
+}
+
+// Goes on from the cursor, a whole parent at a time, until it has `enough` proposals or its stretch
+// ends.
+fn propose(
   network: Network,
   level: Level,
-  size: Size,
-  width: Size,
+  all_open: Stretch,
+  from: Cursor,
+  enough: Size,
   edit proposals: [Proposal],
-  edit places: [u32],
-) -> (Size, Size) {
-  var count = 0, links = 0, too_costly = places.size
-  for parent, beginning in level.beginnings {
+) -> Cursor {
+  (fans, too_costly) = (network.fans[..], from.too_costly)
+  beginnings = level.beginnings[..from.stretch_end]
+  var parent: Int = from.parent, count: Int = from.proposals, links_tried: Int = from.links_tried
+  while parent < beginnings.size and count < enough {
+    beginning = beginnings[parent]
     if beginning.cost >= too_costly { break }
-    fan = network.fans[beginning.node]
-    remaining = size - beginning.size
-    grade = u8(min(remaining >> network.grade_shift, 255))
-    var tried = fan.cheaper_than(too_costly - beginning.cost)
-    var left = tried & masks.bitmask_x64(k => fan.grades[k] <= grade)
+    fan = fans[beginning.node]
+    tried = fan.count_cheaper_than(too_costly - beginning.cost)
+    links_tried += tried
+    var open = all_open[parent % stretch_size] & low_bits[tried]
 
-    uses = level.uses[Int(beginning.stem) * network.words..]
-    if fan.to_itself != 0 {
-      own = network.places[beginning.node].field
-      if (uses[own.word] + own.unit) & own.mask == own.full { left &= ~fan.to_itself }
-    }
-
-    while left != 0 {
-      k = left.trailing_zeros()
-      left &= left - 1
-      place = network.places[fan.to[k]]
-      cost = beginning.cost + u32(fan.costs[k])
-      proposals[count] = Proposal { parent: u32(parent), node: fan.to[k], cost }
-      is_spare = uses[place.field.word] & place.field.mask != place.field.full
-      count += Int(is_spare & (place.size < remaining))
-      if count == 2 * width {
-        too_costly = keep_cheapest(edit proposals[..count], edit places, width)
-        count = width
-        tried = fan.cheaper_than(too_costly - beginning.cost) | (u64.max_value() >> (63 - k))
-        left &= tried
+    // Most have a few open links. Writing some whether or not they're there saves a branch.
+    first = (u64(beginning.cost) << 32) | u64(parent * max_links)
+    edit room = proposals[count..][..max_links]
+    count += open.count_ones()
+    for at in 0..max_links by 4 {
+      for i in 0..4 {
+        room[at + i] = first + fan.links[open.trailing_zeros()]
+        open &= open -% 1
       }
+
+      if open == 0 { break }
     }
 
-    links += tried.count_ones()
+    parent += 1
   }
 
-  (count, links)
+  Cursor { ..from, parent, proposals: count, links_tried }
 }
 
-// Moves the cheapest `width` to the front, in the order that they had. Returns the dearest's cost.
-fn keep_cheapest(edit proposals: [Proposal], edit counts: [u32], width: Size) -> Int {
-  hint.no_inline()
-  count_costs(proposals, edit counts)
-  var dearest = 0, ties: Int = width
-  while ties > counts[dearest] {
-    ties -= counts[dearest]
-    dearest += 1
+// Item n has the lowest n bits.
+const low_bits: [u64; max_links + 1] = low_bit_masks()
+
+fn low_bit_masks() -> [u64; max_links + 1] {
+  var all = [u64(0); max_links + 1]
+  for count in 1..=max_links { all[count] = u64.max_value() >> (max_links - count) }
+  all
+}
+
+fn count_costs(proposals: [Proposal], edit counts: [u32]) {
+  for proposal in proposals { counts[cost_of(proposal)] += 1 }
+}
+
+// Returns the cost of the dearest of the cheapest `count` proposals.
+fn Grower.dearest_of(self, count: Size) -> Int {
+  var cost = 0, total = Int(@places[0])
+  while total < count {
+    cost += 1
+    total += @places[cost]
   }
 
-  var kept = 0
-  for at in 0..proposals.size {
-    proposal = proposals[at]
-    proposals[kept] = proposal
-    ties -= Int(proposal.cost == dearest)
-    kept += Int(proposal.cost < dearest + Int(ties >= 0))
+  cost
+}
+
+// Takes back what the last parent tried after the first `kept` proposals, if that's now too costly.
+fn Grower.lower_ceiling(
+  self,
+  network: Network,
+  level: Level,
+  edit cursor: Cursor,
+  kept: Size,
+  too_costly: Int,
+) {
+  parent = level.beginnings[cursor.parent - 1]
+  fan = network.fans[parent.node]
+  done = link_of(@proposals[kept - 1]) + 1
+  tried_before = max(done, fan.count_cheaper_than(max(cursor.too_costly - parent.cost, 0)))
+  tried_now = max(done, fan.count_cheaper_than(max(too_costly - parent.cost, 0)))
+  cursor.links_tried -= tried_before - tried_now
+  cursor.proposals = kept + @proposals[kept..cursor.proposals].count(it => cost_of(it) < too_costly)
+  cursor.too_costly = too_costly
+}
+
+// Turns the counts into places, as far as this many proposals need. Returns the dearest one's cost.
+fn Grower.place_cheapest(edit self, count: Size) -> u32 {
+  var total: u32 = 0
+  for cost, edit place in @places {
+    total += replace(edit place, total)
+    if total >= count { return u32(cost) }
   }
 
-  dearest
+  panic("there are that many")
 }
 
-inline fn count_costs(proposals: [Proposal], edit counts: [u32]) {
-  counts.fill(0)
-  for proposal in proposals { counts[proposal.cost] += 1 }
+fn Level.make_room(edit self, width: Size) {
+  (@width, @is_first) = (width, false)
+  @beginnings.grow_to(width, Beginning {})
+  @origins.grow_to(width, Origin { stem: 0, node: 0 })
 }
 
-// Sorts the proposals into beginnings by counting. They come in order of their parents, each of
-// which becomes a stem. For now an origin's `stem` is that parent's position.
-fn Level.arrange(
+// Sorts the cheapest proposals into beginnings. They come in order of their parents, each of which
+// becomes a stem.
+simd fn Level.arrange(
   edit self,
   network: Network,
   before: Level,
   proposals: [Proposal],
+  count: Size,
+  dearest: u32,
   edit places: [u32],
 ) {
-  count_costs(proposals, edit places)
-  cheapest = u32(places.find_where(count => count > 0) else 0)
-  var total: u32 = 0
-  for edit place in places[cheapest..] {
-    if total == proposals.size { break }
-    total += replace(edit place, total)
-  }
-
-  @beginnings.truncate(proposals.size)
-  @beginnings.grow_to(proposals.size, Beginning {})
-  @origins.grow_to(proposals.size, Origin { stem: 0, node: 0 })
-  edit beginnings = @beginnings[..]
+  cheapest = u32(places[..=dearest].partition_point(place => place == 0) - 1)
+  (parents, fans, pieces) = (before.beginnings[..], network.fans[..], network.places[..])
+  edit beginnings = @beginnings[..@width]
   edit origins = @origins[..]
-  var stem = -1, last_parent = -1, longest = 0
-  for proposal in proposals {
-    parent = before.beginnings[proposal.parent]
-    stem += Int(proposal.parent != last_parent)
-    last_parent = proposal.parent
-    origins[stem] = Origin { stem: parent.stem, node: parent.node }
+  var stem = -1, last_parent = -1, longest: Size = 0
+  for start in 0..count by 64 {
+    stretch = proposals[start..][..64]
+    var cheap =
+      masks.bitmask_x64(k => cost_of(stretch[k]) <= dearest) & low_bits[min(count - start, 64)]
+    while cheap != 0 {
+      proposal = stretch[cheap.trailing_zeros()]
+      cheap &= cheap - 1
+      at = places[cost_of(proposal)]
+      if at >= beginnings.size { continue }
+      places[cost_of(proposal)] = at + 1
 
-    size = parent.size + network.places[proposal.node].size
-    longest = max(longest, size)
-    at = places[proposal.cost]
-    places[proposal.cost] = at + 1
-    beginnings[at] = Beginning {
-      size,
-      cost: proposal.cost - cheapest,
-      stem: u32(stem),
-      node: proposal.node,
+      parent = parents[parent_of(proposal)]
+      stem += Int(parent_of(proposal) != last_parent)
+      last_parent = parent_of(proposal)
+      origins[stem] = Origin { stem: parent.stem, node: parent.node }
+
+      node = fans[parent.node].to[link_of(proposal)]
+      size = parent.size + pieces[node].size
+      longest = max(longest, size)
+      beginnings[at] = Beginning { size, cost: cost_of(proposal) - cheapest, stem: u32(stem), node }
     }
   }
 
-  @origins.truncate(stem + 1)
-  (@longest, @is_first) = (longest, false)
+  (@stem_count, @longest) = (stem + 1, longest)
 }
 
 simd fn Level.fill_in_stems(edit self, network: Network, before: Level) {
-  words = network.words
-  @uses.grow_to(@origins.size * words, 0)
-  @checksums.grow_to(@origins.size, 0)
-  for stem, origin in @origins {
-    place = network.places[origin.node]
-    edit uses = @uses[stem * words..][..words]
-    inherited = before.uses[Int(origin.stem) * words..][..words]
-    for word in 0..words { uses[word] = inherited[word] }
-    uses[place.field.word] += place.field.unit
-    @checksums[stem] =
-      algebra.join(before.checksums[origin.stem], place.checksum, place.append_factor)
+  uses_size = Int(network.uses_size)
+  @uses.grow_to(@stem_count * uses_size + page_size, 0)
+  @checksums.grow_to(@stem_count + lanes, 0)
+  edit uses = @uses[..]
+  var stems = [u32(0); lanes], nodes = [u32(0); lanes], factors = [u32(0); lanes]
+  for start in 0..@stem_count by lanes {
+    for k, origin in @origins[start..min(start + lanes, @stem_count)] {
+      place = network.places[origin.node]
+      network.add_use(
+        place,
+        before.uses[Int(origin.stem) * uses_size..],
+        edit uses[(start + k) * uses_size..],
+      )
+      (stems[k], nodes[k], factors[k]) =
+        (before.checksums[origin.stem], place.checksum, place.append_factor)
+    }
+
+    @checksums[start..][..lanes].copy_from(rows.join(stems, nodes, factors))
   }
 }

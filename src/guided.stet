@@ -3,13 +3,14 @@
 // It's a beam search: it extends a fixed number of the cheapest beginnings by one piece at a time.
 // The text only chooses which orders are tested, and the checksum still decides.
 import parallel
-import ./beam { Grower, Level, Network, Origin }
+import ./beam { Grower, Level, Origin }
 import ./index { Entry }
 import ./pieces { Block }
+import ./network { Network }
 import ./pool { Pool }
 import ./search { Effort, Search, Stop }
 import ./seams { Seams }
-import ./survey { Cost, Request, Survey, steps_per_beginning, steps_per_link }
+import ./survey { Cost, Request, Survey, steps_per_link }
 
 const first_width = 16
 
@@ -50,7 +51,7 @@ pub fn Guide.try_likely_orders(
 // This and `try_width` return the next width to try, or else end the attempt.
 fn Guide.begin(self, effort: Effort, edit search: Search) -> Size? {
   search.begin_attempt(effort)
-  search.spend(@network.node_count()) catch stop { return ended(edit search, stop) }
+  search.spend(@network.blocks.size) catch stop { return ended(edit search, stop) }
   if @network.total_size < search.entry.size { return ended(edit search, none) }
   first_width
 }
@@ -69,7 +70,7 @@ fn Guide.try_width(self, blocks: [Block], pool: Pool, width: Size, edit search: 
   if search.is_convinced() or not was_full { return ended(edit search, none) }
 
   // A beam finds most of its matches at its end, so only start one that can get there.
-  max_width = max_beam_words / (@network.words + steps_per_beginning)
+  max_width = max_beam_words / @network.steps_per_beginning
   growth = min(8, search.steps_left() / (search.steps_spent - spent_before + 1) - 1)
   if growth < 2 or width >= max_width { return ended(edit search, none) }
   min(width * growth, max_width)
@@ -121,7 +122,7 @@ fn pay_for(survey: Survey, network: Network, width: Size, edit search: Search) -
 
 fn pay_to_grow(network: Network, links: Size, beginnings: Size, edit search: Search) {
   search.spend_each(links, steps_per_link)
-  search.spend(beginnings * (steps_per_beginning + network.words))
+  search.spend(beginnings * network.steps_per_beginning)
 }
 
 // Runs a beam for one search, and keeps the history that its orders can be read from.
@@ -135,22 +136,24 @@ fn run_beam(
   var level = Level.first(network), next = Level.new(), grower = Grower.new()
   var history = List<List<Origin>>(), was_full = false
   Entry { size, checksum, .. } = search.entry
-  while level.width() > 0 {
-    // The last piece needs no guess, since the size and checksum that it must have are known.
-    level.each_finish(network, pool, size, checksum, (at, shelf, needed) => {
-      search.count_orders(F64(shelf.stock.size))
-      for last in shelf.with_checksum(needed) {
+  while level.width > 0 {
+    (finishes, orders) = level.finishes(network, pool, size, checksum)
+    var counted = 0
+    for finish in finishes {
+      search.count_orders(F64(finish.orders - replace(edit counted, finish.orders)))
+      for last in pool.shelves[finish.shelf].with_checksum(finish.checksum) {
         search.spend(history.size)
-        var order = level.order_of(network, at, history)
+        var order = level.order_of(network, finish.beginning, history)
         order.push(last.block)
         if order.count(id => id == last.block) <= last.copies { search.offer(blocks, order) }
       }
-    })
+    }
 
+    if orders > counted { search.count_orders(F64(orders - counted)) }
     links = grower.grow(network, level, size, width, edit next)
-    pay_to_grow(network, links, next.width(), edit search)
-    if next.width() == width { was_full = true }
-    history.push(copy next.origins)
+    pay_to_grow(network, links, next.width, edit search)
+    if next.width == width { was_full = true }
+    history.push(next.stem_origins())
     swap(edit level, edit next)
   }
 

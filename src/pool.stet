@@ -27,7 +27,11 @@ pub data Step { multiplier: Multiplier, terms: List<u32> }
 
 // The shelves go from the largest size to the smallest. `by_size` is a hash table of their
 // positions. It's kept nearly empty, since most sizes that are looked up aren't there.
-pub type Pool { pub readonly shelves: List<Shelf>, by_size: List<u32>, checksums: Filter }
+pub type Pool {
+  pub readonly shelves: List<Shelf>,
+  by_size: List<u32>,
+  pub readonly checksums: Filter,
+}
 
 const vacant = u32.max_value()
 
@@ -62,8 +66,6 @@ pub fn Pool.new(blocks: [Block], copies: [Int]) -> Pool {
 }
 
 pub fn Pool.largest_size(self) -> Size { @shelves.first()?.size else 0 }
-
-pub inline fn Pool.may_have_checksum(self, checksum: u32) -> Bool { @checksums.may_have(checksum) }
 
 inline fn home_of(size: Int, table_size: Size) -> Int {
   Int((u64.wrap(size) *% 0x9e37_79b9_7f4a_7c15).mul_high(u64(table_size)))

@@ -32,6 +32,20 @@ pub inline fn each_lane<E>(chosen: u64, visit: fn(Int) fails E) {
   }
 }
 
+// Does `algebra.join` in each lane.
+pub inline fn join(first: Row, second: Row, factors: Row) -> Row {
+  var products = [u32(0); lanes]
+  for bit in 0..32 {
+    for k in 0..lanes {
+      shifted = algebra.times_x(products[k])
+      products[k] = if factors[k] & (u32(1) << bit) != 0 { shifted ^ first[k] } else { shifted }
+    }
+  }
+
+  for k in 0..lanes { products[k] ^= second[k] }
+  products
+}
+
 // Multiplies by one factor, three bits at a time. A table of eight products fits in a register.
 pub type Multiplier { products: [[Polynomial; 8]; 11] }
 

@@ -16,3 +16,10 @@ test "a filter passes all that was added, singly or in rows" (row: Row, chosen: 
     expect filter.may_have(row[k]) == ((filter.passing(row) >> k) & 1 == 1)
   }
 }
+
+test "rows are joined lane by lane" (first: Row, second: Row, factors: Row) {
+  joined = join(first, second, factors)
+  for k in 0..lanes {
+    expect joined[k] == algebra.join(first[k], second[k], factors[k])
+  }
+}

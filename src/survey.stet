@@ -3,11 +3,12 @@
 // A file's size only changes its beam once a piece could overrun it. Until then, all the beams of
 // one width are the same, so they share their levels. Few beams have a match, so a survey keeps
 // nothing that would say which order it was.
+import cores
 import parallel
-import ./beam { Grower, Level, Network }
+import ./beam { Grower, Level }
+import ./network { Network }
 import ./pool { Pool }
 
-pub const steps_per_beginning = 16
 pub const steps_per_link = 4
 
 // A beam to run, until it ends or has taken more than these steps or orders.
@@ -59,7 +60,7 @@ pub fn run_all(network: Network, pool: Pool, requests: [Request]) -> List<Survey
 
   Agenda { done, .. } = parallel.work_through(
     Agenda { jobs },
-    at_once: 8,
+    at_once: cores.count(),
     next: (edit agenda) => (try agenda.jobs.pop(), agenda.workspaces.pop() else Workspace {}),
     run: (take job) => run(network, pool, take job.0, take job.1),
     finish: (edit agenda, take outcome) => {
@@ -129,24 +130,16 @@ fn advance(
   edit riders: List<Rider>,
   edit done: List<Rider>,
 ) {
+  tests = riders.map(it => level.finishes(network, pool, it.request.size, it.request.checksum))
   links = grower.grow(network, level, riders[0].request.size, riders[0].request.width, edit next)
-  for at in reverse 0..riders.size {
+  for at, (finishes, orders) in reverse tests {
     edit rider = riders[at]
-    var orders = 0, may_match = false
-    request = rider.request
-    level.each_finish(network, pool, request.size, request.checksum, (_, shelf, needed) => {
-      orders += shelf.stock.size
-      if pool.may_have_checksum(needed) and not shelf.with_checksum(needed).is_empty() {
-        may_match = true
-      }
-    })
-
     edit survey = rider.survey
-    survey.costs.push(Cost { orders, links, beginnings: next.width() })
+    survey.costs.push(Cost { orders, links, beginnings: next.width })
     survey.orders += orders
-    survey.steps += links * steps_per_link + next.width() * (steps_per_beginning + network.words)
-    if next.width() == 0 { survey.end = :ran_out }
-    if may_match { survey.end = :may_match }
-    if survey.answers(request) { done.push(riders.swap_remove(at)) }
+    survey.steps += links * steps_per_link + next.width * network.steps_per_beginning
+    if next.width == 0 { survey.end = :ran_out }
+    if not finishes.is_empty() { survey.end = :may_match }
+    if survey.answers(rider.request) { done.push(riders.swap_remove(at)) }
   }
 }
