@@ -46,14 +46,14 @@ pub inline fn join(first: Row, second: Row, factors: Row) -> Row {
   products
 }
 
-// Multiplies by one factor, three bits at a time. A table of eight products fits in a register.
-pub type Multiplier { products: [[Polynomial; 8]; 11] }
+// Multiplies by one factor, four bits at a time. A row has the products for each of their values.
+pub type Multiplier { products: [Row; 8] }
 
 pub fn Multiplier.new(factor: Polynomial) -> Multiplier {
-  var products = [[Polynomial(0); 8]; 11], term = factor
+  var products = [[Polynomial(0); lanes]; 8], term = factor
   for bit in reverse 0..32 {
-    for digit in 0..8 {
-      if (digit >> (bit % 3)) & 1 == 1 { products[bit / 3][digit] ^= term }
+    for digit in 0..lanes {
+      if (digit >> (bit % 4)) & 1 == 1 { products[bit / 4][digit] ^= term }
     }
 
     term = algebra.times_x(term)
@@ -64,9 +64,9 @@ pub fn Multiplier.new(factor: Polynomial) -> Multiplier {
 
 pub inline fn Multiplier.times(self, row: Row) -> Row {
   var sums = [u32(0); lanes]
-  for place in 0..11 {
+  for place in 0..8 {
     products = @products[place]
-    for k in 0..lanes { sums[k] ^= products[Int((row[k] >> (3 * place)) & 7)] }
+    for k in 0..lanes { sums[k] ^= products[Int((row[k] >> (4 * place)) & 15)] }
   }
 
   sums

@@ -6,7 +6,7 @@ import hint
 import masks
 import ./groups { Share }
 import ./pieces { BlockId }
-import ./pool { Direction, Pool, Stock }
+import ./pool { Direction, Pool, Step, Stock }
 import ./rows { Filter, Lanes, Row, each_lane, lanes }
 
 // A beginning and an ending whose checksums agree clash if they need the same pieces. This is a run
@@ -20,10 +20,12 @@ const max_pairs = 1 << 20
 const max_orders = 256
 
 const level_size = 256
+type LevelCount = Int where 0 <= it <= level_size
 
 // A group's choices are its shelves' stock, in a row. A path is a sequence of choices, as the
 // digits of one number, so paths of the same length sort as their sequences do.
 type Path = u64
+type DigitBits = Int where 0 <= it < 64
 
 // A tally counts the pieces that a path has taken, in bit fields. Taking too many of a share, or of
 // a block on a short shelf, carries into one of the `overdrawn` bits. On a long shelf few paths
@@ -35,17 +37,17 @@ type Lot { shelf: Int, first_choice: u64, is_long: Bool, unit: Tally, first_bloc
 type Plan {
   lots: List<Lot> = [],
   block_units: List<Tally> = [],
-  choice_count: u64 = 0,
+  digit_bits: DigitBits = 0,
   start: Tally = 0,
   overdrawn: Tally = 0,
 }
 
-// Paths of one length that are waiting to be extended.
+// Paths of one length that are waiting to be extended. Some may be gaps, which are overdrawn.
 type Level {
-  count: Int = 0,
-  checksums: [u32; level_size] = [0; level_size],
-  tallies: [Tally; level_size] = [0; level_size],
-  paths: [Path; level_size] = [0; level_size],
+  count: LevelCount = 0,
+  checksums: [u32; level_size + lanes] = [0; level_size + lanes],
+  tallies: [Tally; level_size + lanes] = [0; level_size + lanes],
+  paths: [Path; level_size + lanes] = [0; level_size + lanes],
 }
 
 type Half { checksum: u32, path: Path }
@@ -118,8 +120,8 @@ fn Plan.lay_out(edit self, pool: Pool, group: [Share], length: Int) -> Bool {
     }
   }
 
-  (@choice_count, @start, @overdrawn) = (choice_count, fields.start, fields.overdrawn)
-  fields.bits <= 32 and length <= max_half_length and choice_count.bit_width() * length <= 63
+  (@digit_bits, @start, @overdrawn) = (choice_count.bit_width(), fields.start, fields.overdrawn)
+  fields.bits <= 32 and length <= max_half_length and @digit_bits * length <= 63
 }
 
 type Fields { bits: Int = 0, start: Tally = 0, overdrawn: Tally = 0 }
@@ -163,15 +165,32 @@ fn drain(plan: Plan, pool: Pool, direction: Direction, edit levels: [Level], edi
   last.count = 0
 }
 
-// Returns the lanes of a level's row that have room for one more piece.
-inline fn Plan.lanes_with_room(self, level: Level, at: Int, unit: Tally) -> Lanes {
-  tallies = rows.load(level.tallies, at)
-  overdrawn = @overdrawn
-  with_room = masks.bitmask_x16(k => (tallies[k] +% unit) & overdrawn == 0)
-  u64(with_room) & rows.first_lanes(level.count - at)
+// A row of a level's paths, with their checksums multiplied for a piece of some size.
+type Stems { at: Int, shifted: Row, tallies: Row, present: Lanes }
+
+// Visits each row of the level that has a path with room for a piece of this lot.
+inline fn Plan.each_row(self, level: Level, lot: Lot, step: Step, visit: fn(Stems)) {
+  for at in 0..level.count by lanes {
+    var tallies = rows.load(level.tallies, at)
+    for k in 0..lanes { tallies[k] +%= lot.unit }
+    present = @with_room(tallies, 0) & rows.first_lanes(level.count - at)
+    if present == 0 { continue }
+    visit(Stems {
+      at,
+      shifted: step.multiplier.times(rows.load(level.checksums, at)),
+      tallies,
+      present,
+    })
+  }
 }
 
-// Adds each way to extend a level's paths to the next, which is drained whenever it fills up.
+inline fn Plan.with_room(self, tallies: Row, unit: Tally) -> Lanes {
+  overdrawn = @overdrawn
+  masks.bitmask_x16(k => (tallies[k] +% unit) & overdrawn == 0)
+}
+
+// Adds each way to extend a level's paths to the next, which is drained whenever it fills up. A row
+// runs along the shelf if that's long, and otherwise along the paths.
 simd fn extend(
   plan: Plan,
   pool: Pool,
@@ -183,75 +202,152 @@ simd fn extend(
   for lot in plan.lots {
     shelf = pool.shelves[lot.shelf]
     step = shelf.step(direction)
-    for at in 0..level.count by lanes {
-      chosen = plan.lanes_with_room(level, at, lot.unit)
-      if chosen == 0 { continue }
-      shifted = step.multiplier.times(rows.load(level.checksums, at))
-      for item in 0..shelf.stock.size {
-        var unit = lot.unit, allowed = chosen
-        if not lot.is_long and shelf.stock.size > 1 {
-          unit += plan.block_units[lot.first_block_unit + item]
-          allowed = plan.lanes_with_room(level, at, unit)
-        }
-
-        if deeper[0].count > level_size - lanes {
-          drain(plan, pool, direction, edit deeper, edit sink)
-        }
-
-        edit next = deeper[0]
-        (term, choice, base) = (step.terms[item], lot.first_choice + u64(item), plan.choice_count)
-        var count = next.count
-        each_lane(allowed, k => {
-          next.checksums[count] = shifted[k] ^ term
-          next.tallies[count] = level.tallies[at + k] + unit
-          next.paths[count] = level.paths[at + k] * base + choice
-          count += 1
+    plan.each_row(level, lot, step, stems => {
+      if lot.is_long {
+        each_lane(stems.present, k => {
+          first_path = (level.paths[stems.at + k] << plan.digit_bits) + lot.first_choice
+          for at in 0..shelf.stock.size by lanes {
+            make_room(plan, pool, direction, edit deeper, edit sink)
+            checksums = rows.plus(rows.load(step.terms, at), stems.shifted[k])
+            count = min(lanes, shelf.stock.size - at)
+            deeper[0].add_row(
+              count,
+              checksums,
+              [stems.tallies[k]; lanes],
+              i => first_path +% u64(at + i),
+            )
+          }
         })
-
-        next.count = count
+      } else {
+        for item, term in step.terms {
+          make_room(plan, pool, direction, edit deeper, edit sink)
+          deeper[0].add_stems(plan, level, stems, lot, item, term)
+        }
       }
+    })
+  }
+}
+
+inline fn make_room(
+  plan: Plan,
+  pool: Pool,
+  direction: Direction,
+  edit levels: [Level],
+  edit sink: Sink,
+) {
+  if levels[0].count > level_size - lanes { drain(plan, pool, direction, edit levels, edit sink) }
+}
+
+// Keeps the first `count` lanes.
+inline fn Level.add_row(
+  edit self,
+  count: Int,
+  checksums: Row,
+  tallies: Row,
+  path_of: fn(Int) -> Path,
+) {
+  at = @count
+  @checksums[at..][..lanes].copy_from(checksums)
+  @tallies[at..][..lanes].copy_from(tallies)
+  edit paths = @paths[at..][..lanes]
+  for k in 0..lanes { paths[k] = path_of(k) }
+  @count = at + count
+}
+
+// Adds one item of a lot to each stem that has room for it. A few gaps cost less than closing them.
+inline fn Level.add_stems(
+  edit self,
+  plan: Plan,
+  before: Level,
+  stems: Stems,
+  lot: Lot,
+  item: Int,
+  term: u32,
+) {
+  unit = plan.block_units[lot.first_block_unit + item]
+  allowed = stems.present & plan.with_room(stems.tallies, unit)
+  (paths, choice, digit_bits) =
+    (before.paths[stems.at..][..lanes], lot.first_choice + u64(item), plan.digit_bits)
+  if 4 * allowed.count_ones() >= 3 * allowed.bit_width() {
+    var tallies = stems.tallies
+    for k in 0..lanes {
+      tally = tallies[k] +% unit
+      tallies[k] = if tally & plan.overdrawn == 0 { tally } else { plan.overdrawn }
+    }
+
+    return @add_row(
+      allowed.bit_width(),
+      rows.plus(stems.shifted, term),
+      tallies,
+      k => (paths[k] <<% digit_bits) | choice,
+    )
+  }
+
+  var count = @count
+  each_lane(allowed, k => {
+    @checksums[count] = stems.shifted[k] ^ term
+    @tallies[count] = stems.tallies[k] + unit
+    @paths[count] = (paths[k] << digit_bits) | choice
+    count += 1
+  })
+
+  @count = count
+}
+
+// Passes the sink each way to add a last piece to a level's paths.
+simd fn finish(plan: Plan, pool: Pool, direction: Direction, level: Level, edit sink: Sink) {
+  for lot in plan.lots {
+    shelf = pool.shelves[lot.shelf]
+    step = shelf.step(direction)
+    if shelf.stock.size == 1 and plan.block_units[lot.first_block_unit] == 0 {
+      term = step.terms[0]
+      plan.each_row(level, lot, step, stems => {
+        sink.take_row(
+          rows.plus(stems.shifted, term),
+          stems.present,
+          k => plan.path_to(level, stems.at + k, lot, 0),
+        )
+      })
+    } else if lot.is_long {
+      plan.each_row(level, lot, step, stems => each_lane(stems.present, k => {
+        sink.take_shelf(
+          step.terms,
+          shelf.stock.size,
+          stems.shifted[k],
+          plan.path_to(level, stems.at + k, lot, 0),
+        )
+      }))
+    } else {
+      units = plan.block_units[lot.first_block_unit..][..step.terms.size]
+      plan.each_row(level, lot, step, stems => {
+        for item, term in step.terms {
+          allowed = stems.present & plan.with_room(stems.tallies, units[item])
+          if allowed == 0 { continue }
+          sink.take_row(
+            rows.plus(stems.shifted, term),
+            allowed,
+            k => plan.path_to(level, stems.at + k, lot, item),
+          )
+        }
+      })
     }
   }
 }
 
-// Passes the sink each way to add a last piece to a level's paths. That takes one product for all
-// the pieces of a size. A row runs along the shelf if that's long, and otherwise along the paths.
-simd fn finish(plan: Plan, pool: Pool, direction: Direction, level: Level, edit sink: Sink) {
-  base = plan.choice_count
-  for lot in plan.lots {
-    shelf = pool.shelves[lot.shelf]
-    step = shelf.step(direction)
-    for at in 0..level.count by lanes {
-      chosen = plan.lanes_with_room(level, at, lot.unit)
-      if chosen == 0 { continue }
-      shifted = step.multiplier.times(rows.load(level.checksums, at))
-      if lot.is_long {
-        each_lane(chosen, k => {
-          first_path = level.paths[at + k] * base + lot.first_choice
-          sink.take_shelf(step.terms, shelf.stock.size, shifted[k], first_path)
-        })
-
-        continue
-      }
-
-      for item in 0..shelf.stock.size {
-        unit = lot.unit + plan.block_units[lot.first_block_unit + item]
-        sink.take_row(
-          rows.plus(shifted, step.terms[item]),
-          plan.lanes_with_room(level, at, unit),
-          k => level.paths[at + k] * base + lot.first_choice + u64(item),
-        )
-      }
-    }
-  }
+inline fn Plan.path_to(self, level: Level, at: Int, lot: Lot, item: Int) -> Path {
+  (level.paths[at] << @digit_bits) + lot.first_choice + u64(item)
 }
 
 simd fn Sink.take_shelf(edit self, terms: [u32], count: Size, shifted: u32, first_path: Path) {
   hint.no_inline()
-  for at in 0..count by lanes {
-    row = rows.plus(rows.load(terms, at), shifted)
-    @take_row(row, rows.first_lanes(count - at), k => first_path + u64(at + k))
+  whole = count.round_down(lanes)
+  for at in 0..whole by lanes {
+    @take_row(rows.plus(rows.load(terms, at), shifted), 0xffff, k => first_path + u64(at + k))
   }
+
+  if whole == count { return }
+  last = rows.plus(rows.load(terms, whole), shifted)
+  @take_row(last, rows.first_lanes(count - whole), k => first_path + u64(whole + k))
 }
 
 inline fn Sink.take_row(edit self, row: Row, chosen: Lanes, path_of: fn(Int) -> Path) {
@@ -312,8 +408,8 @@ fn Plan.meetings_of(self, pool: Pool, group: [Share], cut: Cut, pairs: [Pair]) -
 fn Plan.append_picks(self, pool: Pool, path: Path, length: Int, edit picks: List<Pick>) {
   var rest = path
   for _ in 0..length {
-    choice = rest % @choice_count
-    rest /= @choice_count
+    choice = rest % (u64(1) << @digit_bits)
+    rest >>= @digit_bits
     share = @lots.partition_point(lot => lot.first_choice <= choice) - 1
     lot = @lots[share]
     picks.push(Pick { share, stock: pool.shelves[lot.shelf].stock[Int(choice - lot.first_choice)] })
