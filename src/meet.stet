@@ -11,6 +11,7 @@ import ./endings
 import ./groups { Listing, Share, Slots, steps_per_choice }
 import ./pieces { Block }
 import ./pool { Pool }
+import ./screen { Screen }
 import ./search { Search, Stop }
 import ./sweep { Cut, Meeting, Sweeper }
 
@@ -199,9 +200,23 @@ fn Batch.sweep_part(
   part: [Group],
   edit sweeper: Sweeper,
 ) -> List<(Int, List<Meeting>?)> {
-  part.filter_map(group => {
-    meetings = sweeper.meetings(pool, @shares_of(group), try group.cut, checksum)
-    if meetings is some([]) { none } else { (group.number, meetings) }
+  var screens = List<Screen>(), passed = List<Int>()
+  for at, group in part {
+    shape = screen.shape_of(pool, @shares_of(group)) else {
+      passed.push(at)
+      continue
+    }
+
+    if not screens.any(it => it.shape == shape) { screens.push(Screen.new(shape)) }
+    edit same = screens.first_where(it => it.shape == shape) else panic("it was just added")
+    same.add(pool, @shares_of(group), at)
+    if same.is_full() { same.flush(checksum, edit passed) }
+  }
+
+  for edit last in screens { last.flush(checksum, edit passed) }
+  passed.filter_map(at => {
+    meetings = sweeper.meetings(pool, @shares_of(part[at]), try part[at].cut, checksum)
+    if meetings is some([]) { none } else { (part[at].number, meetings) }
   })
 }
 

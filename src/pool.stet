@@ -23,13 +23,14 @@ pub type Direction = forward | backward
 
 // In either direction, a piece multiplies a checksum by a factor for its size and adds a term.
 // There is a term for each item of the stock, and a long shelf's are padded to whole rows.
-pub data Step { multiplier: Multiplier, terms: List<u32> }
+pub data Step { multiplier: Box<Multiplier>, terms: List<u32> }
 
 // The shelves go from the largest size to the smallest. `by_size` is a hash table of their
-// positions. It's kept nearly empty, since most sizes that are looked up aren't there.
+// positions. Most sizes that are looked up aren't there, so they're first tried in `size_bits`.
 pub type Pool {
   pub readonly shelves: List<Shelf>,
   by_size: List<u32>,
+  size_bits: List<u64>,
   pub readonly checksums: Filter,
 }
 
@@ -52,17 +53,19 @@ pub fn Pool.new(blocks: [Block], copies: [Int]) -> Pool {
   same_sizes = stock.chunks_by(item => blocks[item.block].summary.size)
   shelves = same_sizes.map(run => Shelf.new(blocks[run[0].block].summary.size, run))
 
-  var by_size = List.filled(32 * shelves.size + 1, vacant)
+  var by_size = List.filled(8 * shelves.size + 1, vacant)
+  var size_bits = List.filled(4 * shelves.size + 1, u64(0))
   for position, shelf in shelves {
     var at = home_of(shelf.size, by_size.size)
     while by_size[at] != vacant { at = (at + 1) % by_size.size }
     by_size[at] = u32(position)
+    size_bits[home_of(shelf.size, size_bits.size)] |= bit_of(shelf.size)
   }
 
   var checksums = Filter.new()
   checksums.reset(stock.size)
   for item in stock { checksums.add(item.checksum) }
-  Pool { shelves, by_size, checksums }
+  Pool { shelves, by_size, size_bits, checksums }
 }
 
 pub fn Pool.largest_size(self) -> Size { @shelves.first()?.size else 0 }
@@ -71,9 +74,11 @@ inline fn home_of(size: Int, table_size: Size) -> Int {
   Int((u64.wrap(size) *% 0x9e37_79b9_7f4a_7c15).mul_high(u64(table_size)))
 }
 
-// Returns true for the size of every shelf, and for about one in 32 of other sizes.
+inline fn bit_of(size: Int) -> u64 { u64(1) << (size & 63) }
+
+// Returns true for the size of every shelf, and for few others.
 pub inline fn Pool.may_have_shelf(self, size: Int) -> Bool {
-  @by_size[home_of(size, @by_size.size)] != vacant
+  @size_bits[home_of(size, @size_bits.size)] & bit_of(size) != 0
 }
 
 pub inline fn Pool.find_shelf(self, size: Int) -> Int? {
@@ -111,7 +116,7 @@ fn Shelf.new(size: Size, stock: [Stock]) -> Shelf {
 
 fn Step.new(factor: Polynomial, take terms: List<u32>) -> Step {
   if terms.size > lanes { terms.grow_to(terms.size.round_up(lanes), 0) }
-  Step { multiplier: Multiplier.new(factor), terms }
+  Step { multiplier: Box.of(Multiplier.new(factor)), terms }
 }
 
 pub inline fn Shelf.step(self, direction: Direction) -> read Step {
