@@ -1,8 +1,12 @@
 // Weighs every pair of a pool's text pieces, and keeps the likeliest successors of each.
+//
+// The clues are spelling, line lengths and echoes. They're all learned from the pieces themselves,
+// so they suit any language, and tables and code as well as prose.
 import parallel
 import ./algebra { Polynomial }
-import ./clues { Echoes, LineLengths }
+import ./echoes { Echoes }
 import ./excerpt { Excerpt }
+import ./line_lengths { LineLengths }
 import ./pieces { Block }
 import ./pool { Pool, Stock }
 import ./spelling { Openings, Spelling }
@@ -116,19 +120,14 @@ type Weigher { openings: Openings, first_lines: List<Int>, near: Echoes, far: Ec
 
 fn Weigher.new(style: Style, excerpts: [read Excerpt]) -> Weigher {
   (heads, tails) = (excerpts.map(it => it.head[..]), excerpts.map(it => it.tail[..]))
-  (far, near) = parallel.both_complete(
-    () => Echoes.of(heads, tails),
-    () => Echoes.of(
-      heads.map(it => it.first_items(near_size)),
-      tails.map(it => it.last_items(near_size)),
-    ),
-  )
-
   Weigher {
     openings: style.spelling.openings(heads),
     first_lines: heads.map(head => head.find_or_end('\n')),
-    near,
-    far,
+    near: Echoes.of(
+      heads.map(it => it.first_items(near_size)),
+      tails.map(it => it.last_items(near_size)),
+    ),
+    far: Echoes.of(heads, tails),
   }
 }
 
