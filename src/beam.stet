@@ -7,19 +7,19 @@ import ./rows { Row, each_lane, lanes }
 import ./seams { max_links }
 
 // A beginning is a stem and one more node. Only the beginnings that go on to the next level become
-// stems, so the rest never need a checksum or uses of their own. A level's first cost is 0.
-type Beginning { size: Size = 0, cost: u32 = 0, stem: u32 = 0, node: u32 = 0 }
+// stems, so the rest never need a checksum or uses of their own.
+type Beginning { size: Size = 0, stem: u32 = 0, node: u32 = 0 }
 
 // The stem and the node that a stem was made from.
 pub type Origin { stem: u32, node: u32 }
 
-// The beginnings are sorted by cost. `origins`, `checksums` and `uses` are about their stems. The
-// lists are kept from one level to the next, so they may be longer than what's in them.
+// The beginnings are sorted by cost, which counts from the cheapest's. Item c of `ends` is how many
+// cost c or less. `checksums` and `uses` are about their stems. The lists are kept from one level
+// to the next, so they may be longer than what's in them.
 pub type Level {
   pub readonly width: Size = 0,
-  stem_count: Size = 0,
   beginnings: List<Beginning> = [],
-  origins: List<Origin> = [],
+  ends: List<u32> = [],
   checksums: List<u32> = [],
   uses: List<u8> = [],
   pub readonly longest: Size = 0,
@@ -34,13 +34,14 @@ pub fn Level.first(network: Network) -> Level {
   Level {
     width,
     beginnings: List.filled_by(width, i => Beginning { node: u32(nodes + i) }),
+    ends: [u32(width)],
     checksums: [0],
     uses: network.first_uses,
     is_first: true,
   }
 }
 
-pub fn Level.stem_origins(self) -> List<Origin> { copy @origins[..@stem_count] }
+fn Level.cost_of(self, beginning: Int) -> Int { @ends.partition_point(end => end <= beginning) }
 
 // `history` has the origins of each level after the first, up to this one.
 pub fn Level.order_of(self, network: Network, at: Int, history: [List<Origin>]) -> List<BlockId> {
@@ -145,6 +146,8 @@ pub type Grower {
   open: Stretch = [0; stretch_size],
   proposals: List<Proposal> = [],
   places: List<u32> = [],
+  origins: List<Origin> = [],
+  stem_count: Size = 0,
 }
 
 // How far a level's proposals have got.
@@ -157,10 +160,13 @@ type Cursor {
 }
 
 fn Cursor.is_at_end(self, level: Level) -> Bool {
-  @parent == level.width or level.beginnings[@parent].cost >= @too_costly
+  @parent == level.width or level.cost_of(@parent) >= @too_costly
 }
 
 pub fn Grower.new() -> Grower { Grower {} }
+
+// Returns those of the stems of the last level that it made.
+pub fn Grower.last_origins(self) -> List<Origin> { copy @origins[..@stem_count] }
 
 // Makes `next` the cheapest `width` ways to extend the level that are shorter than `size`. Of equal
 // costs, the earlier parent and then the earlier link comes first. Returns how many links it tried.
@@ -176,7 +182,7 @@ pub fn Grower.grow(
   edit next: Level,
 ) -> Size {
   @places.clear()
-  @places.grow_to(Int(level.beginnings[..level.width].last()?.cost else 0) + cost_ceiling, 0)
+  @places.grow_to(level.ends.size + cost_ceiling, 0)
   var cursor = Cursor { too_costly: @places.size }, counted = 0, review_at = 2 * width
   loop {
     @proposals.grow_to(min(review_at, level.width * max_links) + 2 * max_links, 0)
@@ -196,10 +202,13 @@ pub fn Grower.grow(
     (counted, review_at) = (review_at, review_at + width)
   }
 
-  next.make_room(min(cursor.proposals, width))
+  (next.width, next.is_first) = (min(cursor.proposals, width), false)
+  next.beginnings.grow_to(next.width, Beginning {})
+  @origins.grow_to(min(next.width, level.width), Origin { stem: 0, node: 0 })
   dearest = @place_cheapest(next.width)
-  next.arrange(network, level, @proposals, cursor.proposals, dearest, edit @places)
-  next.fill_in_stems(network, level)
+  @stem_count =
+    next.arrange(network, level, @proposals, cursor.proposals, dearest, edit @places, edit @origins)
+  next.fill_in_stems(network, level, @origins[..@stem_count])
   cursor.links_tried
 }
 
@@ -232,16 +241,17 @@ fn propose(
   (fans, too_costly) = (network.fans[..], from.too_costly)
   beginnings = level.beginnings[..from.stretch_end]
   var parent: Int = from.parent, count: Int = from.proposals, links_tried: Int = from.links_tried
+  var cost = level.cost_of(parent)
   while parent < beginnings.size and count < enough {
-    beginning = beginnings[parent]
-    if beginning.cost >= too_costly { break }
-    fan = fans[beginning.node]
-    tried = fan.count_cheaper_than(too_costly - beginning.cost)
+    while level.ends[cost] <= parent { cost += 1 }
+    if cost >= too_costly { break }
+    fan = fans[beginnings[parent].node]
+    tried = fan.count_cheaper_than(too_costly - cost)
     links_tried += tried
     var open = all_open[parent % stretch_size] & low_bits[tried]
 
     // Most have a few open links. Writing some whether or not they're there saves a branch.
-    first = (u64(beginning.cost) << 32) | u64(parent * max_links)
+    first = (u64(u32(cost)) << 32) | u64(parent * max_links)
     edit room = proposals[count..][..max_links]
     count += open.count_ones()
     for at in 0..max_links by 4 {
@@ -292,11 +302,11 @@ fn Grower.lower_ceiling(
   kept: Size,
   too_costly: Int,
 ) {
-  parent = level.beginnings[cursor.parent - 1]
-  fan = network.fans[parent.node]
+  cost = level.cost_of(cursor.parent - 1)
+  fan = network.fans[level.beginnings[cursor.parent - 1].node]
   done = link_of(@proposals[kept - 1]) + 1
-  tried_before = max(done, fan.count_cheaper_than(max(cursor.too_costly - parent.cost, 0)))
-  tried_now = max(done, fan.count_cheaper_than(max(too_costly - parent.cost, 0)))
+  tried_before = max(done, fan.count_cheaper_than(max(cursor.too_costly - cost, 0)))
+  tried_now = max(done, fan.count_cheaper_than(max(too_costly - cost, 0)))
   cursor.links_tried -= tried_before - tried_now
   cursor.proposals = kept + @proposals[kept..cursor.proposals].count(it => cost_of(it) < too_costly)
   cursor.too_costly = too_costly
@@ -313,14 +323,8 @@ fn Grower.place_cheapest(edit self, count: Size) -> u32 {
   panic("there are that many")
 }
 
-fn Level.make_room(edit self, width: Size) {
-  (@width, @is_first) = (width, false)
-  @beginnings.grow_to(width, Beginning {})
-  @origins.grow_to(width, Origin { stem: 0, node: 0 })
-}
-
 // Sorts the cheapest proposals into beginnings. They come in order of their parents, each of which
-// becomes a stem.
+// becomes a stem. Returns how many stems there are.
 simd fn Level.arrange(
   edit self,
   network: Network,
@@ -329,11 +333,11 @@ simd fn Level.arrange(
   count: Size,
   dearest: u32,
   edit places: [u32],
-) {
-  cheapest = u32(places[..=dearest].partition_point(place => place == 0) - 1)
+  edit origins: [Origin],
+) -> Size {
+  cheapest = places[..=dearest].partition_point(place => place == 0) - 1
   (parents, fans, pieces) = (before.beginnings[..], network.fans[..], network.places[..])
   edit beginnings = @beginnings[..@width]
-  edit origins = @origins[..]
   var stem = -1, last_parent = -1, longest: Size = 0
   for start in 0..count by 64 {
     stretch = proposals[start..][..64]
@@ -354,21 +358,22 @@ simd fn Level.arrange(
       node = fans[parent.node].to[link_of(proposal)]
       size = parent.size + pieces[node].size
       longest = max(longest, size)
-      beginnings[at] = Beginning { size, cost: cost_of(proposal) - cheapest, stem: u32(stem), node }
+      beginnings[at] = Beginning { size, stem: u32(stem), node }
     }
   }
 
-  (@stem_count, @longest) = (stem + 1, longest)
+  (@ends, @longest) = (copy places[cheapest..=dearest], longest)
+  stem + 1
 }
 
-simd fn Level.fill_in_stems(edit self, network: Network, before: Level) {
+simd fn Level.fill_in_stems(edit self, network: Network, before: Level, origins: [Origin]) {
   uses_size = Int(network.uses_size)
-  @uses.grow_to(@stem_count * uses_size + page_size, 0)
-  @checksums.grow_to(@stem_count + lanes, 0)
+  @uses.grow_to(origins.size * uses_size + page_size, 0)
+  @checksums.grow_to(origins.size + lanes, 0)
   edit uses = @uses[..]
   var stems = [u32(0); lanes], nodes = [u32(0); lanes], factors = [u32(0); lanes]
-  for start in 0..@stem_count by lanes {
-    for k, origin in @origins[start..min(start + lanes, @stem_count)] {
+  for start in 0..origins.size by lanes {
+    for k, origin in origins[start..min(start + lanes, origins.size)] {
       place = network.places[origin.node]
       network.add_use(
         place,

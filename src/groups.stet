@@ -1,5 +1,7 @@
 // Lists the groups of piece sizes that add up to a file's size, with the fewest pieces first.
+import masks
 import ./pool { Pool }
+import ./rows { Filter, lanes }
 
 // A group takes this many pieces from this shelf of the pool, but doesn't say which ones.
 pub data Share { shelf: Size, count: Size }
@@ -13,14 +15,19 @@ pub type Slots {
   shelves: List<u32> = [],
   // Item i is the total size of the first i slots.
   totals: List<Int> = [0],
-  // These have an item for each shelf, and one for the end of the row.
+  // These have an item for each shelf, and then some for the end of the row. A pair total is the
+  // largest total of two slots that start on the shelf, or 0 if there's only one.
   first_slots: List<Int> = [],
-  pairings: List<Pairing> = [],
+  pair_totals: List<Int> = [],
+  keys: List<u32> = [],
+  key_filter: Filter = Filter.new(),
 }
 
-// A shelf's size, and the largest total of two slots that start on it. That's 0 if there's only
-// one.
-type Pairing { size: Int, largest_total: Int }
+// The key of a difference of sizes is the difference of their keys.
+inline fn key_of(size: Int) -> u32 { u32.wrap(size) *% 0x9e37_79b1 }
+
+// A key's top bits are the well mixed ones, and a filter chooses its word by the bottom bits.
+inline fn mixed(key: u32) -> u32 { key.rotate_left(16) }
 
 pub fn Slots.new(pool: Pool) -> Slots {
   var slots = Slots {}, total = 0
@@ -35,11 +42,16 @@ pub fn Slots.new(pool: Pool) -> Slots {
   }
 
   slots.first_slots.push(slots.sizes.size)
-  slots.pairings = slots.first_slots.map(slot => match slots.sizes[slot..] {
-    [size, next, ..] => Pairing { size, largest_total: size + next }
-    else => Pairing { size: 0, largest_total: 0 }
+  slots.pair_totals = slots.first_slots.map(slot => match slots.sizes[slot..] {
+    [size, next, ..] => size + next
+    else => 0
   })
 
+  slots.keys = pool.shelves.map(shelf => key_of(shelf.size))
+  slots.key_filter.reset(4 * slots.keys.size)
+  for key in slots.keys { slots.key_filter.add(mixed(key)) }
+  slots.keys.grow_by(lanes, 0)
+  slots.pair_totals.grow_by(lanes, 0)
   slots
 }
 
@@ -60,7 +72,7 @@ pub fn Listing.new(slots: Slots, size: Size) -> Listing {
 
 // Goes on to the next group, and appends its shares. Also returns how many choices that took. It
 // pauses once they pass `max_choices`.
-pub fn Listing.next(
+pub simd fn Listing.next(
   edit self,
   pool: Pool,
   slots: Slots,
@@ -80,7 +92,7 @@ pub fn Listing.next(
 
     var next = slots.next_slot(pool, @first_free, wanted, @remaining)
     if wanted == 2 and next is some(first) {
-      (paired, misses) = slots.first_with_partner(pool, first, @remaining)
+      (paired, misses) = slots.first_with_partner(first, @remaining)
       choices += 2 * misses  // Each counts as a slot that was added and taken back.
       next = paired
     }
@@ -129,17 +141,28 @@ inline fn Slots.next_slot(self, pool: Pool, first_free: Int, wanted: Int, remain
 
 // Most of a listing's time goes on the last two slots. This returns the first slot from `first` on
 // that may have a partner to make up `total`, and how many shelves it passed over.
-inline fn Slots.first_with_partner(self, pool: Pool, first: Int, total: Int) -> (Int?, Int) {
-  if pool.may_have_shelf(total - @sizes[first]) { return (first, 0) }
-  next_shelf = Int(@shelves[first]) + 1
-  for passed, pairing in @pairings[next_shelf..] {
-    if pairing.largest_total < total { return (none, passed + 1) }
-    if pool.may_have_shelf(total - pairing.size) {
-      return (@first_slots[next_shelf + passed], passed + 1)
-    }
-  }
+inline fn Slots.first_with_partner(self, first: Int, total: Int) -> (Int?, Int) {
+  first_shelf = Int(@shelves[first])
+  var at = first_shelf
+  loop {
+    pair_totals = @pair_totals[at..][..lanes]
+    var partners = rows.load(@keys, at)
+    for k in 0..lanes { partners[k] = mixed(key_of(total) -% partners[k]) }
+    too_small = u64(masks.bitmask_x16(k => pair_totals[k] < total))
+    stops = too_small | @key_filter.passing(partners)
+    if stops != 0 {
+      lane = stops.trailing_zeros()
+      slot: Int? = if (too_small >> lane) & 1 == 1 {
+        none
+      } else {
+        max(first, @first_slots[at + lane])
+      }
 
-  panic("the last pairing has no total")
+      return (slot, at + lane - first_shelf)
+    }
+
+    at += lanes
+  }
 }
 
 inline fn Slots.smallest_total(self, count: Int) -> Int {

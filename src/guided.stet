@@ -153,7 +153,7 @@ fn run_beam(
     links = grower.grow(network, level, size, width, edit next)
     pay_to_grow(network, links, next.width, edit search)
     if next.width == width { was_full = true }
-    history.push(next.stem_origins())
+    history.push(grower.last_origins())
     swap(edit level, edit next)
   }
 

@@ -19,6 +19,9 @@ import ./sweep { Cut, Meeting, Sweeper }
 const max_endings = 4_194_304.0
 const steps_to_set_up = 200
 
+// So many orders have a dozen chance matches. A table stops at the first few, and a sweep wouldn't.
+const hopeless_orders = 5e10
+
 // Batches start small, since a match may end the attempt. A part of one is a job for one core.
 const first_batch_steps = 1 << 16
 const max_batch_steps = 1 << 25
@@ -215,6 +218,7 @@ fn Batch.sweep_part(
 
   for edit last in screens { last.flush(checksum, edit passed) }
   passed.filter_map(at => {
+    if part[at].orders > hopeless_orders { return (part[at].number, none) }
     meetings = sweeper.meetings(pool, @shares_of(part[at]), try part[at].cut, checksum)
     if meetings is some([]) { none } else { (part[at].number, meetings) }
   })
