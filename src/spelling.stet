@@ -1,5 +1,6 @@
 // Predicts a byte from the few before it, so it can tell whether a cut word carries on.
 import parallel
+import sorted/numbers
 
 const context_size = 5
 
@@ -42,7 +43,7 @@ fn Tree.of(texts: [[u8]], first: u8) -> Tree {
   }
 
   if sequels.is_empty() { return Tree {} }
-  sequels.sort_by_int(sequel => sequel)
+  numbers.sort_ints(edit sequels)
 
   // Each run stands for a stretch of the sorted sequels, which its followers divide up.
   var tree = Tree { bytes: [first], counts: [u32(sequels.size)] }, starts: List<u32> = [0]
@@ -68,11 +69,10 @@ fn Tree.of(texts: [[u8]], first: u8) -> Tree {
     }
   }
 
-  Tree {
-    bytes: copy tree.bytes[..],
-    counts: copy tree.counts[..],
-    contexts: copy tree.contexts[..],
-  }
+  tree.bytes.shrink_to_fit()
+  tree.counts.shrink_to_fit()
+  tree.contexts.shrink_to_fit()
+  tree
 }
 
 inline fn Tree.follower(self, run: Int, byte: u8) -> Int? {
