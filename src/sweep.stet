@@ -16,7 +16,6 @@ pub data Meeting { clashes: Size, order: List<BlockId>? }
 // A sweep gives up on a group that passes any of these, which is then left to `meet`'s table.
 const max_half_length = 16
 const max_passed = 1 << 20
-const max_pairs = 1 << 20
 const max_orders = 256
 
 const level_size = 256
@@ -87,7 +86,8 @@ pub fn Sweeper.meetings(
   if @sink.passed.is_empty() { return List<Meeting>() }
   if @sink.passed.size > max_passed { return none }
 
-  pairs = try agreeing(beginnings, @sink.passed)
+  // Far more pairs than chance would give could take much longer than the group was paid for.
+  pairs = try agreeing(beginnings, @sink.passed, max_pairs: 16 + cut.beginnings / 64)
   @plan.meetings_of(pool, group, cut, pairs)
 }
 
@@ -359,8 +359,9 @@ inline fn Sink.take_row(edit self, row: Row, chosen: Lanes, path_of: fn(Int) -> 
 
 type Pair { beginning: Path, ending: Path }
 
-// Returns the pairs with the same checksum, by beginning and then by ending in reverse.
-fn agreeing(beginnings: [Half], endings: [Half]) -> List<Pair>? {
+// Returns the pairs with the same checksum, by beginning and then by ending in reverse, or none if
+// there are too many.
+fn agreeing(beginnings: [Half], endings: [Half], max_pairs: Int) -> List<Pair>? {
   by_checksum = endings.sorted_by(half => (half.checksum, ~half.path))
   var filter = Filter.new(), pairs = List<Pair>()
   filter.reset(endings.size)
