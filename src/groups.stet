@@ -9,19 +9,25 @@ pub data Share { shelf: Size, count: Size }
 // A search pays this much each time that a listing adds a piece to a group, or takes one back.
 pub const steps_per_choice = 4
 
-// The pool's pieces in a row, largest first, with a slot for each copy.
+// The pool's pieces in a row, largest first, with a slot for each copy, and an empty one at the
+// end.
 pub type Slots {
-  sizes: List<Int> = [],
-  shelves: List<u32> = [],
-  // Item i is the total size of the first i slots.
-  totals: List<Int> = [0],
+  slots: List<Slot> = [],
+  // Item i is the total size of the smallest i pieces.
+  smallest_totals: List<Size> = [0],
+  // Item b is the first slot whose size, shifted down, is less than b.
+  bands: List<u32> = [],
+  band_shift: Shift = 0,
   // These have an item for each shelf, and then some for the end of the row. A pair total is the
   // largest total of two slots that start on the shelf, or 0 if there's only one.
-  first_slots: List<Int> = [],
+  first_slots: List<u32> = [],
   pair_totals: List<Int> = [],
   keys: List<u32> = [],
   key_filter: Filter = Filter.new(),
 }
+
+type Slot { size: Size, total_before: Size, shelf: u32, shelf_end: u32 }
+type Shift = Int where 0 <= it < 64
 
 // The key of a difference of sizes is the difference of their keys.
 inline fn key_of(size: Int) -> u32 { u32.wrap(size) *% 0x9e37_79b1 }
@@ -30,151 +36,185 @@ inline fn key_of(size: Int) -> u32 { u32.wrap(size) *% 0x9e37_79b1 }
 inline fn mixed(key: u32) -> u32 { key.rotate_left(16) }
 
 pub fn Slots.new(pool: Pool) -> Slots {
-  var slots = Slots {}, total = 0
+  var row = Slots {}, total = 0
   for at, shelf in pool.shelves {
-    slots.first_slots.push(slots.sizes.size)
-    for _ in 0..shelf.piece_count() {
+    row.first_slots.push(u32(row.slots.size))
+    shelf_end = u32(row.slots.size + shelf.piece_count())
+    while row.slots.size < shelf_end {
+      row.slots.push(Slot { size: shelf.size, total_before: total, shelf: u32(at), shelf_end })
       total += shelf.size
-      slots.sizes.push(shelf.size)
-      slots.shelves.push(u32(at))
-      slots.totals.push(total)
     }
   }
 
-  slots.first_slots.push(slots.sizes.size)
-  slots.pair_totals = slots.first_slots.map(slot => match slots.sizes[slot..] {
-    [size, next, ..] => size + next
+  pieces = copy row.slots
+  for piece in reverse pieces { row.smallest_totals.push(total - piece.total_before) }
+  row.first_slots.push(u32(pieces.size))
+  row.slots.push(Slot {
+    size: 0,
+    total_before: total,
+    shelf: u32(pool.shelves.size),
+    shelf_end: u32(pieces.size),
+  })
+
+  row.band_shift = max(pool.largest_size().bit_width() - (32 * pool.shelves.size).bit_width(), 0)
+  row.bands = List.filled_by((pool.largest_size() >> row.band_shift) + 3, band => {
+    u32(pieces.partition_point(piece => piece.size >> row.band_shift >= band))
+  })
+
+  row.pair_totals = row.first_slots.map(slot => match pieces[slot..] {
+    [first, second, ..] => Int(first.size + second.size)
     else => 0
   })
 
-  slots.keys = pool.shelves.map(shelf => key_of(shelf.size))
-  slots.key_filter.reset(4 * slots.keys.size)
-  for key in slots.keys { slots.key_filter.add(mixed(key)) }
-  slots.keys.grow_by(lanes, 0)
-  slots.pair_totals.grow_by(lanes, 0)
-  slots
+  row.keys = pool.shelves.map(shelf => key_of(shelf.size))
+  row.key_filter.reset(4 * row.keys.size)
+  for key in row.keys { row.key_filter.add(mixed(key)) }
+  row.keys.grow_by(lanes, 0)
+  row.pair_totals.grow_by(lanes, 0)
+  row
 }
 
 // A listing under way. It keeps its own stack, so it can pause, and a group can have any length.
+//
+// `chosen` has an item for each piece of the groups that it's listing. Those are filled from the
+// last, and `wanted` of them are left. `candidate` is the next slot to try.
 pub type Listing {
   size: Size,
-  count: Int,
-  chosen: List<Int> = [],
-  remaining: Int,
-  first_free: Int = 0,
+  chosen: List<u32> = [],
+  wanted: Int = 0,
+  remaining: Int = 0,
+  candidate: Int = 0,
+  has_ended: Bool = false,
 }
 
 pub type Listed = group | paused | ended
 
-pub fn Listing.new(slots: Slots, size: Size) -> Listing {
-  Listing { size, count: slots.totals.partition_point(total => total < size), remaining: size }
+pub fn Listing.new(row: Slots, size: Size) -> Listing {
+  var listing = Listing { size }
+  listing.start(row, row.slots.partition_point(slot => slot.total_before < size))
+  listing
+}
+
+// Starts on the groups of this many pieces.
+fn Listing.start(edit self, row: Slots, count: Size) {
+  @has_ended = count >= row.smallest_totals.size or row.smallest_totals[count] > @size
+  if @has_ended { return }
+  @chosen.grow_to(count, 0)
+  (@wanted, @remaining) = (count, @size)
+  @candidate = if count > 0 { row.first_that_leaves_room(count, @size) } else { 0 }
 }
 
 // Goes on to the next group, and appends its shares. Also returns how many choices that took. It
 // pauses once they pass `max_choices`.
-pub simd fn Listing.next(
+pub fn Listing.next(
   edit self,
-  pool: Pool,
-  slots: Slots,
+  row: Slots,
   max_choices: Int,
   edit shares: List<Share>,
 ) -> (Listed, Size) {
   var choices = 0
-  while @count <= slots.sizes.size and slots.smallest_total(@count) <= @size {
-    if choices > max_choices { return (:paused, choices) }
-    choices += 1
-    wanted = @count - @chosen.size
-    if wanted == 0 {
-      slots.append_shares(@chosen, edit shares)
-      @take_back(slots)
-      return (:group, choices)
-    }
-
-    var next = slots.next_slot(pool, @first_free, wanted, @remaining)
-    if wanted == 2 and next is some(first) {
-      (paired, misses) = slots.first_with_partner(first, @remaining)
-      choices += 2 * misses  // Each counts as a slot that was added and taken back.
-      next = paired
-    }
-
-    if next is some(slot) {
-      @chosen.push(slot)
-      @remaining -= slots.sizes[slot]
-      @first_free = slot + 1
+  while not @has_ended {
+    choices += @descend(row, max_choices - choices)
+    if @wanted > @chosen.size {
+      @start(row, @chosen.size + 1)
+    } else if @wanted > 0 {
+      return (:paused, choices)
     } else {
-      @take_back(slots)
+      row.append_shares(@chosen, edit shares)
+      @take_back_last(row)
+      return (:group, choices + 1)
     }
   }
 
   (:ended, choices)
 }
 
-inline fn Listing.take_back(edit self, slots: Slots) {
-  if @chosen.pop() is some(last) {
-    // Another slot of the same shelf would only give the same groups again.
-    @remaining += slots.sizes[last]
-    @first_free = slots.first_slots[Int(slots.shelves[last]) + 1]
-  } else {
-    @count += 1
-    @first_free = 0
+// Goes on until no more pieces are wanted, or it has taken back more than it had, or its choices
+// pass the limit. Returns how many it made.
+simd fn Listing.descend(edit self, row: Slots, max_choices: Int) -> Int {
+  slots = row.slots[..]
+  edit chosen = @chosen[..]
+  var wanted = @wanted, remaining = @remaining, candidate = @candidate, choices = 0
+  while 0 < wanted <= chosen.size and choices <= max_choices {
+    choices += 1
+    end = candidate + wanted
+    var is_enough =
+      end < slots.size and slots[end].total_before - slots[candidate].total_before >= remaining
+    if is_enough and wanted == 2 {
+      (paired, misses) = row.first_with_partner(candidate, remaining)
+      choices += 2 * misses  // Each counts as a slot that was added and taken back.
+      is_enough = paired is not none
+      candidate = paired else candidate
+    }
+
+    if is_enough {
+      wanted -= 1
+      chosen[wanted] = u32(candidate)
+      remaining -= slots[candidate].size
+      if wanted > 0 {
+        candidate = max(candidate + 1, row.first_that_leaves_room(wanted, remaining))
+      }
+    } else {
+      // Another slot of the same shelf would only give the same groups again.
+      if wanted < chosen.size {
+        last = slots[chosen[wanted]]
+        (remaining, candidate) = (remaining + last.size, last.shelf_end)
+      }
+
+      wanted += 1
+    }
   }
+
+  (@wanted, @remaining, @candidate) = (wanted, remaining, candidate)
+  choices
 }
 
-// Returns the first free slot that could be the largest of `wanted` slots that total `remaining`.
-inline fn Slots.next_slot(self, pool: Pool, first_free: Int, wanted: Int, remaining: Int) -> Int? {
-  if first_free + wanted > @sizes.size { return none }
-  if wanted == 1 {
-    shelf = try pool.find_shelf(remaining)
-    if first_free >= @first_slots[shelf + 1] { return none }
-    return max(first_free, @first_slots[shelf])
+fn Listing.take_back_last(edit self, row: Slots) {
+  if @chosen.first() is some(slot) {
+    (@remaining, @candidate) = (row.slots[slot].size, row.slots[slot].shelf_end)
   }
 
-  largest = remaining - @smallest_total(wanted - 1)
-  var slot = first_free
-  if @sizes[slot] > largest {
-    slot += @sizes[slot..].partition_point(size => size > largest)
-  }
-
-  end = try @totals.get(slot + wanted)
-  if end - @totals[slot] >= remaining { slot } else { none }
+  @wanted = 1
 }
 
-// Most of a listing's time goes on the last two slots. This returns the first slot from `first` on
-// that may have a partner to make up `total`, and how many shelves it passed over.
+// Returns the first slot that's small enough to be one of `wanted` that total `remaining`.
+inline fn Slots.first_that_leaves_room(self, wanted: Int, remaining: Int) -> Int {
+  largest = remaining - @smallest_totals[wanted - 1]
+  band = min(largest >> @band_shift, @bands.size - 2)
+  (first, end) = (Int(@bands[band + 1]), Int(@bands[band]))
+  if @slots[first].size <= largest { return first }
+  first + @slots[first..end].partition_point(slot => slot.size > largest)
+}
+
+// Returns the first slot from `first` on that may have a partner to make up `total`, and how many
+// shelves it passed over.
 inline fn Slots.first_with_partner(self, first: Int, total: Int) -> (Int?, Int) {
-  first_shelf = Int(@shelves[first])
+  first_shelf = Int(@slots[first].shelf)
   var at = first_shelf
   loop {
     pair_totals = @pair_totals[at..][..lanes]
     var partners = rows.load(@keys, at)
     for k in 0..lanes { partners[k] = mixed(key_of(total) -% partners[k]) }
     too_small = u64(masks.bitmask_x16(k => pair_totals[k] < total))
-    stops = too_small | @key_filter.passing(partners)
-    if stops != 0 {
-      lane = stops.trailing_zeros()
-      slot: Int? = if (too_small >> lane) & 1 == 1 {
-        none
-      } else {
-        max(first, @first_slots[at + lane])
-      }
-
-      return (slot, at + lane - first_shelf)
+    paired = @key_filter.passing(partners) & ~too_small
+    if paired != 0 {
+      shelf = at + paired.trailing_zeros()
+      return (max(first, @first_slots[shelf]), shelf - first_shelf)
     }
 
+    if too_small != 0 { return (none, at + too_small.trailing_zeros() - first_shelf) }
     at += lanes
   }
 }
 
-inline fn Slots.smallest_total(self, count: Int) -> Int {
-  @totals[@sizes.size] - @totals[@sizes.size - count]
-}
-
-fn Slots.append_shares(self, chosen: [Int], edit shares: List<Share>) {
-  for at, slot in chosen {
-    if at > 0 and @shelves[chosen[at - 1]] == @shelves[slot] {
+fn Slots.append_shares(self, chosen: [u32], edit shares: List<Share>) {
+  first = shares.size
+  for slot in reverse chosen {
+    shelf = @slots[slot].shelf
+    if shares.size > first and shares[shares.size - 1].shelf == shelf {
       shares[shares.size - 1].count += 1
     } else {
-      shares.push(Share { shelf: @shelves[slot], count: 1 })
+      shares.push(Share { shelf, count: 1 })
     }
   }
 }

@@ -145,7 +145,7 @@ fn Batch.refill(
   while steps < wanted_steps and @groups.size < max_batch_groups {
     first_share = @shares.size
     max_choices = (search.steps_left() - steps) / steps_per_choice
-    (listed, choices) = listing.next(pool, slots, max_choices, edit @shares)
+    (listed, choices) = listing.next(slots, max_choices, edit @shares)
     if listed != :group {
       (@last_choices, @is_last) = (choices, listed == :ended)
       return
