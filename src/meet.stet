@@ -26,14 +26,32 @@ const hopeless_orders = 5e10
 const first_batch_steps = 1 << 16
 const max_batch_steps = 1 << 25
 const max_batch_groups = 8192
+const max_batch_choices = 1 << 19
 const part_steps = 1 << 17
 
 // Item n has the counts for n pieces that all differ.
 const distinct_counts: List<Counts> = counting.of_distinct(24)
 
-// What sweeping a pool's first groups has found for one entry. A later attempt starts with the same
-// groups. It pays for them again, but needn't sweep them. Most have no meetings, and aren't listed.
-pub type Notes { swept: Int = 0, meetings: Map<Int, List<Meeting>?> = Map() }
+// What's known of a pool's first groups, for one entry. A later attempt starts with the same
+// groups. It pays for them again, but needn't sweep them. Most have no meetings, and aren't in
+// `meetings`. Nor need it list a batch that offered nothing. Those are in `skips`, by the choices
+// before them.
+pub type Notes {
+  swept: Int = 0,
+  meetings: Map<Int, List<Meeting>?> = Map(),
+  skips: Map<Int, Skip> = Map(),
+}
+
+// How far an attempt has got, and the steps that its next batch should have.
+type Position {
+  listing: Listing,
+  choices: Int = 0,
+  groups: Int = 0,
+  batch_steps: Int = first_batch_steps,
+  is_at_end: Bool = false,
+}
+
+type Skip { steps: Size, orders: F64, to: Position }
 
 pub fn Notes.new() -> Notes { Notes {} }
 
@@ -55,7 +73,7 @@ type Batch {
   shares: List<Share> = [],
   affordable: Int = 0,
   last_choices: Size = 0,
-  is_last: Bool = false,
+  orders: F64 = 0.0,
 }
 
 // Offers the search every order of the pool's pieces that fits its entry, or else fails.
@@ -66,21 +84,36 @@ pub fn try_all_orders(
   edit notes: Notes,
   edit search: Search,
 ) {
-  var listing = Listing.new(slots, search.entry.size), batch = Batch {}, steps = first_batch_steps
-  var sweeper = Sweeper.new(), listed = 0
-  while not batch.is_last {
-    batch.refill(pool, slots, edit listing, listed, steps, search)
+  var position = Position { listing: Listing.new(slots, search.entry.size) }
+  var batch = Batch {}, sweeper = Sweeper.new()
+  while not position.is_at_end {
+    if notes.skips.get(position.choices) is some(skip)
+        and search.can_afford(skip.steps, skip.orders) {
+      search.spend(skip.steps)
+      search.count_orders(skip.orders)
+      position = skip.to
+      continue
+    }
+
+    (choices_before, steps_before) = (position.choices, search.steps_spent)
+    batch.refill(pool, slots, edit position, search)
     batch.sweep(pool, search.entry.checksum, edit sweeper, edit notes)
+    var may_have_offered = false
     for group in batch.groups {
-      try_group(blocks, pool, group, batch.shares_of(group), notes, edit search)
+      if try_group(blocks, pool, group, batch.shares_of(group), notes, edit search) {
+        may_have_offered = true
+      }
     }
 
     search.spend_each(batch.last_choices, steps_per_choice)
-    listed += batch.groups.size
-    steps = min(2 * steps, max_batch_steps)
+    if not may_have_offered {
+      steps = search.steps_spent - steps_before
+      notes.skips[choices_before] = Skip { steps, orders: batch.orders, to: position }
+    }
   }
 }
 
+// Returns whether it may have offered an order.
 fn try_group(
   blocks: [Block],
   pool: Pool,
@@ -88,20 +121,25 @@ fn try_group(
   shares: [Share],
   notes: Notes,
   edit search: Search,
-) {
+) -> Bool {
   search.spend_each(group.choices, steps_per_choice)
   search.spend(steps_to_set_up)
   search.count_orders(group.orders)
-  cut = group.cut else return try_uncut(blocks, pool, shares, edit search)
-  search.spend(group.steps)
+  cut = group.cut else {
+    try_uncut(blocks, pool, shares, edit search)
+    return true
+  }
 
+  search.spend(group.steps)
   if group.number < notes.swept {
-    if (notes.meetings.get(group.number) else return) is some(meetings) {
-      return take_meetings(blocks, meetings, cut.beginning_length + cut.ending_length, edit search)
+    if (notes.meetings.get(group.number) else return false) is some(meetings) {
+      take_meetings(blocks, meetings, cut.beginning_length + cut.ending_length, edit search)
+      return meetings.any(meeting => meeting.order is not none)
     }
   }
 
   endings.try_group(blocks, pool, shares, cut, edit search)
+  true
 }
 
 fn try_uncut(blocks: [Block], pool: Pool, shares: [Share], edit search: Search) {
@@ -128,31 +166,28 @@ inline fn Batch.shares_of(self, group: Group) -> [Share] {
   @shares[group.first_share..group.end_share]
 }
 
-// Lists about this many steps' worth of groups, and at most one that the attempt can't afford.
-fn Batch.refill(
-  edit self,
-  pool: Pool,
-  slots: Slots,
-  edit listing: Listing,
-  first_number: Int,
-  wanted_steps: Int,
-  search: Search,
-) {
+// Lists the next groups, which include at most one that the attempt can't afford.
+fn Batch.refill(edit self, pool: Pool, slots: Slots, edit position: Position, search: Search) {
   @groups.clear()
   @shares.clear()
-  (@affordable, @last_choices) = (0, 0)
-  var steps = 0, orders = 0.0
+  (@affordable, @last_choices, @orders) = (0, 0, 0.0)
+  (wanted_steps, last_choice) = (position.batch_steps, position.choices + max_batch_choices)
+  position.batch_steps = min(2 * wanted_steps, max_batch_steps)
+
+  var steps = 0
   while steps < wanted_steps and @groups.size < max_batch_groups {
     first_share = @shares.size
-    max_choices = (search.steps_left() - steps) / steps_per_choice
-    (listed, choices) = listing.next(slots, max_choices, edit @shares)
+    max_choices =
+      min((search.steps_left() - steps) / steps_per_choice, last_choice - position.choices)
+    (listed, choices) = position.listing.next(slots, max_choices, edit @shares)
+    position.choices += choices
     if listed != :group {
-      (@last_choices, @is_last) = (choices, listed == :ended)
+      (@last_choices, position.is_at_end) = (choices, listed == :ended)
       return
     }
 
     var group = Group {
-      number: first_number + @groups.size,
+      number: position.groups,
       choices,
       first_share,
       end_share: @shares.size,
@@ -161,9 +196,10 @@ fn Batch.refill(
 
     group.measure(pool, @shares[first_share..], search.work_limit)
     @groups.push(group)
+    position.groups += 1
     steps += choices * steps_per_choice + steps_to_set_up + group.steps
-    orders += group.orders
-    if steps > search.steps_left() or orders > search.orders_left() { return }
+    @orders += group.orders
+    if not search.can_afford(steps, @orders) { return }
     @affordable += 1
   }
 }

@@ -151,3 +151,33 @@ test "an attempt that uses the notes of earlier ones costs the plain search's st
     expect samples.outcome(search) == samples.outcome(expected)
   }
 }
+
+test "attempts that skip whole batches cost the plain search's steps" {
+  set_time_limit(120s)
+  contents = noise(7, List.filled_by(60, i => 1000 + i * i * 3))
+  blocks = blocks_of(contents)
+  pool = Pool.of_all(blocks)
+  file = [3, 20, 31, 44, 58].map(at => contents[at]).flatten()
+  var search = Search.new(entry_for(file), 1 << 40), expected = copy search, notes = Notes.new()
+  for (steps, orders) in [
+    (100_000, 1e9),
+    (900_000, 1e9),
+    (300_001, 1e9),
+    (900_000, 2e4),
+    (2_000_000, 1e9),
+  ] {
+    effort = Effort { steps, orders }
+    search.attempt(
+      effort,
+      true,
+      (edit it) => try_all_orders(blocks, pool, Slots.new(pool), edit notes, edit it),
+    )
+    expected.attempt(effort, true, (edit it) => {
+      plain.try_all_orders(blocks, pool, plain_groups.Slots.new(pool), edit it)
+    })
+
+    expect samples.outcome(search) == samples.outcome(expected)
+  }
+
+  expect notes.skips.size >= 2 and search.matches.size == 1
+}

@@ -92,6 +92,10 @@ pub fn Search.steps_left(self) -> Int { min(@attempt_steps_left, @work_limit - @
 
 pub fn Search.orders_left(self) -> F64 { @attempt_orders_allowed - @attempt_orders_tested }
 
+pub fn Search.can_afford(self, steps: Int, orders: F64) -> Bool {
+  steps <= @steps_left() and @attempt_orders_tested + orders <= @attempt_orders_allowed
+}
+
 // Pays for work that's about to be done.
 pub inline fn Search.spend(edit self, steps: Size) {
   claim if steps > @work_limit - old @steps_spent { fails Stop.out_of_work }
