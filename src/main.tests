@@ -115,3 +115,23 @@ test "of two runs into one folder at once, just one goes ahead" with scenarios {
     expect read_file("out/recovered/letters/to ann.txt") == letter
   })
 }
+
+test "several files are written at once, and any that's reported as recovered is whole"
+    with scenarios {
+  with_backup(() => {
+    files = [
+      ("a/1", letter),
+      ("a/2", "Dear Ann,"),
+      ("b/3", " the key is"),
+      ("4", "Dear Ann, the key is"),
+    ]
+    write_file("index", files.map(((name, text)) => line_for(name, text)).join(""))
+    result = simulate(() => run_command("index pieces out"))
+    for (name, text) in files {
+      written = read_file("out/recovered/{name}")
+      is_reported =
+        result.stdout.contains("{name}: no other contents fit\n            in recovered/")
+      expect written == text or (written is none and not is_reported and result.exit_code != 0)
+    }
+  })
+}

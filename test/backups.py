@@ -19,7 +19,7 @@ def cut(contents, next_size):
     return pieces
 
 
-def reassemble(label, files, pieces):
+def reassemble(label, files, pieces, *options):
     """Returns each file's verdict and the report, once it has checked all that was written."""
     folder = Path(label)
     (folder / "pieces").mkdir(parents=True)
@@ -29,7 +29,7 @@ def reassemble(label, files, pieces):
     (folder / "index").write_text(
         "".join(f"{zlib.crc32(file):08x} {len(file)} {number}\n" for number, file in enumerate(files)))
 
-    run = subprocess.run([os.environ["PROGRAM"], "index", "pieces", "out"],
+    run = subprocess.run([os.environ["PROGRAM"], *options, "index", "pieces", "out"],
                          cwd=folder, capture_output=True, text=True)
     verdicts = re.findall(r"^(\w+) +\d+:", run.stdout, re.MULTILINE)
     is_recovered = [verdict in ("assembled", "probable") for verdict in verdicts]
@@ -42,6 +42,7 @@ def reassemble(label, files, pieces):
             if path.is_file():
                 written = path.read_bytes()
                 assert (len(written), zlib.crc32(written)) == (len(file), zlib.crc32(file)), path
+    assert set(os.listdir(folder / "out")) <= {"recovered", "candidates"}
     for number, piece in enumerate(pieces):
         assert (folder / f"pieces/{number}").read_bytes() == piece
     return verdicts, run.stdout
@@ -88,6 +89,18 @@ def test_the_risk_is_how_often_unrelated_pieces_match():
     verdicts, report = reassemble("chance", files, cut(rng.randbytes(12 * 512), lambda: 512))
     assert set(re.findall(r"risk of (.*)", report)) == {"11%"}, report
     assert "unfinished" not in verdicts and 17 <= 300 - verdicts.count("missing") <= 47, verdicts
+
+
+def test_the_report_is_the_same_on_one_core():
+    files = [ledger(1950 + 3 * i)[:rng.randint(500, 15_000)] for i in range(20)]
+    files += [rng.randbytes(rng.randint(1_000, 9_000)) for _ in range(15)]
+    pieces = [piece for file in files for piece in cut(file, lambda: 1024) if rng.random() > 0.02]
+    verdicts, report = reassemble("cores", files, pieces, "-v")
+    assert {"probable", "unfinished"} <= set(verdicts), verdicts
+
+    alone = subprocess.run([os.environ["PROGRAM"], "-v", "index", "pieces", "alone"], cwd="cores",
+                           env=os.environ | {"STET_CORES": "1"}, capture_output=True, text=True)
+    assert alone.stdout == report
 
 
 for name, test in list(globals().items()):
