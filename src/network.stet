@@ -1,5 +1,4 @@
 // A pool's seams, laid out so that a beam can test all of a node's links at once.
-import hint
 import masks
 import ./algebra { Polynomial }
 import ./pieces { BlockId }
@@ -179,7 +178,6 @@ pub inline fn Network.open_links(self, node: u32, room: Size, uses: [u8]) -> u64
 // Returns the doubtful links whose pieces are too long, and the link back to the node if that has
 // no copy left.
 fn Network.shut_links(self, node: u32, doubtful: u64, room: Int, uses: [u8]) -> u64 {
-  hint.no_inline()
   fan = @fans[node]
   own = @places[node]
   is_last_copy = ((uses.load_le64(own.field_at) +% u64(own.unit)) >> own.top_bit) & 1 == 1

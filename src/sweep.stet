@@ -2,7 +2,6 @@
 //
 // It keeps no table of them. One sweep over the endings fills a filter, and one over the beginnings
 // collects the few that pass it. If there are any, the endings are swept again against those.
-import hint
 import masks
 import ./groups { Share }
 import ./pieces { BlockId }
@@ -339,7 +338,6 @@ inline fn Plan.path_to(self, level: Level, at: Int, lot: Lot, item: Int) -> Path
 }
 
 simd fn Sink.take_shelf(edit self, terms: [u32], count: Size, shifted: u32, first_path: Path) {
-  hint.no_inline()
   whole = count.round_down(lanes)
   for at in 0..whole by lanes {
     @take_row(rows.plus(rows.load(terms, at), shifted), 0xffff, k => first_path + u64(at + k))
