@@ -20,6 +20,9 @@ pub table WriteError | message: Str {
 // An output folder that was empty, isn't among the pieces, and is locked against other runs.
 pub type Output { folder: Path, lock: io.Lock }
 
+// A save takes a rename and a sync more than staging does, but sends a file to the disk as it goes.
+const large_file_size = 16 << 20
+
 type Item = piece(Piece) | subfolder(names: List<Text>) | unreadable(message: Text)
 
 // Reads every file in and below the folder, once. A damaged backup may have pieces that can't be
@@ -83,17 +86,23 @@ pub fn Output.draft(
   expected: Summary,
 ) {
   path = @draft_path(number)
-  io.stage_with(path, path, add => {
-    var written = Summary {}
-    for piece_name in piece_names {
-      io.open(below(pieces_folder, piece_name)).read_with(bytes => {
-        written.add(bytes)
-        add(bytes)
-      })
-    }
+  if expected.size >= large_file_size {
+    io.save_with(path, add => join(pieces_folder, piece_names, expected, add))
+  } else {
+    io.stage_with(path, path, add => join(pieces_folder, piece_names, expected, add))
+  }
+}
 
-    if written != expected { fail WriteError.pieces_changed }
-  })
+fn join(pieces_folder: Path, piece_names: [Text], expected: Summary, add: fn([u8]) fails io.Error) {
+  var written = Summary {}
+  for piece_name in piece_names {
+    io.open(below(pieces_folder, piece_name)).read_with(bytes => {
+      written.add(bytes)
+      add(bytes)
+    })
+  }
+
+  if written != expected { fail WriteError.pieces_changed }
 }
 
 // Gives a draft its name, or else removes it. That's only durable once its folder is synced.

@@ -68,6 +68,10 @@ def test_photos_in_uneven_pieces():
     expect_all_recovered("photos", files, lambda: rng.randint(50_000, 300_000))
 
 
+def test_a_video_in_large_pieces():
+    expect_all_recovered("video", [rng.randbytes(20_000_000)], lambda: 6_000_000)
+
+
 def test_text_in_equal_pieces():
     expect_all_recovered("ledgers", [ledger(1960 + 5 * i) for i in range(6)], lambda: 1024)
 
