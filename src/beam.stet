@@ -165,7 +165,7 @@ fn Cursor.is_at_end(self, level: Level) -> Bool {
 
 pub fn Grower.new() -> Grower { Grower {} }
 
-// Returns those of the stems of the last level that it made.
+// Returns the origins of the stems of the last level that it made.
 pub fn Grower.last_origins(self) -> List<Origin> { copy @origins[..@stem_count] }
 
 // Makes `next` the cheapest `width` ways to extend the level that are shorter than `size`. Of equal

@@ -15,7 +15,7 @@ pub const max_matches = 4
 const checksum_values = 4_294_967_296.0
 const fingerprint_steps_per_piece = 64
 
-// What one attempt may do. A step is a few nanoseconds of work.
+// What one attempt may do. A step is a few nanoseconds of a plain search's work.
 pub data Effort { steps: Size, orders: F64 }
 
 // Why an attempt ended early. It's `paused` if it needs more than its own effort allows.
