@@ -2,6 +2,9 @@
 //
 // A checksum is a polynomial over GF(2), modulo the CRC's own. Appending n bytes multiplies it by
 // x^8n, and then adds the checksum of those bytes. That can be undone, since x has an inverse.
+part proofs/algebra
+
+import crc { Crc }
 
 // The top bit is the coefficient of x^0, and the bottom bit is that of x^31.
 pub type Polynomial = u32
@@ -15,8 +18,25 @@ const inverse_of_x: Polynomial = (modulus <<% 1) | 1
 const append_factors: List<Polynomial> = byte_powers(x)
 const remove_factors: List<Polynomial> = byte_powers(inverse_of_x)
 
-// Item 256 * i + b is x^32 times the polynomial that has the value b in its byte i.
-const overflow: [Polynomial; 1024] = overflow_table()
+const lane: u64 = 0x1111_1111_1111_1111
+const overflow = Overflow.new()
+
+// `a` times x^count. That's what the CRC's own register does with so many zero bits.
+pub spec fn shifted(a: Polynomial, count: Int) -> Polynomial { Crc.shift_bits(a, modulus, count) }
+
+pub spec fn product_of(a: Polynomial, b: Polynomial) -> Polynomial { terms(a, b, 32) }
+
+// `b` times the terms of `a` whose degrees are below `count`.
+pub spec fn terms(a: Polynomial, b: Polynomial, count: Int) -> Polynomial {
+  decreases count
+
+  if count <= 0 { return 0 }
+  terms(a, b, count - 1) ^ if has_term(a, count - 1) { shifted(b, count - 1) } else { 0 }
+}
+
+pub spec fn has_term(a: Polynomial, degree: Int) -> Bool {
+  0 <= degree < 32 and a & (one >> degree) != 0
+}
 
 // Returns the factor for appending this many bytes.
 pub fn append_factor(size: Size) -> Polynomial { power(append_factors, size) }
@@ -30,28 +50,43 @@ pub inline fn join(first: u32, second: u32, factor: Polynomial) -> u32 {
 }
 
 pub inline fn times_x(a: Polynomial) -> Polynomial {
+  claim result == shifted(a, 1)
+
   (a >> 1) ^ if a & 1 == 1 { modulus } else { 0 }
 }
 
 pub inline fn multiply(a: Polynomial, b: Polynomial) -> Polynomial {
-  tested claim result == plain_multiply(a, b)
+  claim result == product_of(a, b)
 
-  product = carryless_product(a, b) <<% 1
+  proof reducing_gives_product(a, b, 32)
+  reduce(carryless_product(a, b) <<% 1)
+}
+
+inline fn reduce(product: u64) -> Polynomial {
+  claim result == reduced(product)
+
+  proof overflow_reduces(product)
   u32(product >> 32)
-    ^ overflow[Int(product & 0xff)]
-    ^ overflow[256 + Int((product >> 8) & 0xff)]
-    ^ overflow[512 + Int((product >> 16) & 0xff)]
-    ^ overflow[768 + Int((product >> 24) & 0xff)]
+    ^ overflow.products[Int(product & 0xff)]
+    ^ overflow.products[256 + Int((product >> 8) & 0xff)]
+    ^ overflow.products[512 + Int((product >> 16) & 0xff)]
+    ^ overflow.products[768 + Int((product >> 24) & 0xff)]
 }
 
 // Uses ordinary products of every fourth bit. A column adds up at most eight ones, so its carries
 // stay in the three bits above it, which are then masked off.
 inline fn carryless_product(a: u32, b: u32) -> u64 {
-  lane: u64 = 0x1111_1111_1111_1111
+  claim result == wide_terms(a, b, 32)
+
+  proof columns_make_wide_product(a, b)
   var product: u64 = 0
   for column in 0..4 {
+    invariant product == columns(a, b, column)
+
     var sum: u64 = 0
     for i in 0..4 {
+      invariant sum == column_sum(a, b, column, i)
+
       sum ^= (u64(a) & (lane << i)) *% (u64(b) & (lane << ((column - i) & 3)))
     }
 
@@ -62,8 +97,12 @@ inline fn carryless_product(a: u32, b: u32) -> u64 {
 }
 
 fn plain_multiply(a: Polynomial, b: Polynomial) -> Polynomial {
+  claim result == product_of(a, b)
+
   var product: Polynomial = 0, term = b
   for degree in 0..32 {
+    invariant product == terms(a, b, degree) and term == shifted(b, degree)
+
     if a & (one >> degree) != 0 { product ^= term }
     term = (term >> 1) ^ if term & 1 == 1 { modulus } else { 0 }
   }
@@ -86,11 +125,17 @@ fn byte_powers(base: Polynomial) -> List<Polynomial> {
   squares.split_off(3)  // A byte is 2^3 bits.
 }
 
-fn overflow_table() -> [Polynomial; 1024] {
+// Item 256 * i + b is x^32 times the polynomial that has the value b in its byte i.
+type Overflow { products: [Polynomial; 1024] }
+  claim every i in 0..1024 { @products[i] == product_of(byte_in_place(i), modulus) }
+
+spec fn byte_in_place(i: Int) -> u32 { u32.wrap(i % 256) <<% (8 * (i / 256)) }
+
+fn Overflow.new() -> Overflow {
   var products = [Polynomial(0); 1024]
   for i in 0..1024 {
     products[i] = plain_multiply(u32(i % 256) << (8 * (i / 256)), modulus)
   }
 
-  products
+  Overflow { products }
 }
