@@ -4,7 +4,7 @@
 // x^8n, and then adds the checksum of those bytes. That can be undone, since x has an inverse.
 part proofs/algebra
 
-import crc { Crc }
+import crc { Crc, crc32_of }
 
 // The top bit is the coefficient of x^0, and the bottom bit is that of x^31.
 pub type Polynomial = u32
@@ -14,9 +14,8 @@ pub const one: Polynomial = 0x8000_0000
 const x: Polynomial = one >> 1
 const inverse_of_x: Polynomial = (modulus <<% 1) | 1
 
-// Item i of these is what appending or removing 2^i bytes multiplies a checksum by.
-const append_factors: List<Polynomial> = byte_powers(x)
-const remove_factors: List<Polynomial> = byte_powers(inverse_of_x)
+const append_factors = Powers.of(x, 1)
+const remove_factors = Powers.of(inverse_of_x, -1)
 
 const lane: u64 = 0x1111_1111_1111_1111
 const overflow = Overflow.new()
@@ -38,14 +37,55 @@ pub spec fn has_term(a: Polynomial, degree: Int) -> Bool {
   0 <= degree < 32 and a & (one >> degree) != 0
 }
 
+pub spec fn is_power_of_x(factor: Polynomial, exponent: Int) -> Bool {
+  if exponent >= 0 { factor == shifted(one, exponent) } else { shifted(factor, -exponent) == one }
+}
+
+// Joining two checksums gives zip's CRC-32 of the joined bytes, whatever they are.
+pub proof fn joining_is_right(first: [u8], second: [u8], factor: Polynomial) {
+  require is_power_of_x(factor, 8 * second.size)
+  claim product_of(crc32_of(0, first), factor) ^ crc32_of(0, second) == crc32_of(0, first + second)
+
+  crc.crc32_of_concatenation(0, first, second)
+  checksum_is_linear(crc32_of(0, first), second)
+  product_with_power(crc32_of(0, first), 8 * second.size)
+}
+
+// Taking an ending off a checksum gives the one checksum that the beginning must have. So meeting
+// in the middle neither misses a pair of halves that fits, nor passes one that doesn't.
+pub proof fn removing_is_right(first: [u8], second: [u8], listed: u32, factor: Polynomial) {
+  require is_power_of_x(factor, -8 * second.size)
+  claim (product_of(listed ^ crc32_of(0, second), factor) == crc32_of(0, first))
+    == (listed == crc32_of(0, first + second))
+
+  bits = 8 * second.size
+  rest = listed ^ crc32_of(0, second)
+  joining_is_right(first, second, shifted(one, bits))
+  product_with_power(crc32_of(0, first), bits)
+  terms_commute_with_shift(rest, factor, bits, 32)
+  one_is_neutral(rest, 32)
+  prove shifted(product_of(rest, factor), bits) == rest
+  shifting_loses_nothing(product_of(rest, factor), crc32_of(0, first), bits)
+}
+
 // Returns the factor for appending this many bytes.
-pub fn append_factor(size: Size) -> Polynomial { power(append_factors, size) }
+pub fn append_factor(size: Size) -> Polynomial {
+  claim is_power_of_x(result, 8 * size)
+
+  append_factors.for_size(size)
+}
 
 // Returns the inverse of `append_factor(size)`.
-pub fn remove_factor(size: Size) -> Polynomial { power(remove_factors, size) }
+pub fn remove_factor(size: Size) -> Polynomial {
+  claim is_power_of_x(result, -8 * size)
+
+  remove_factors.for_size(size)
+}
 
 // Returns the checksum of two parts joined. `factor` is the append factor of the second's size.
 pub inline fn join(first: u32, second: u32, factor: Polynomial) -> u32 {
+  claim result == product_of(first, factor) ^ second
+
   multiply(first, factor) ^ second
 }
 
@@ -110,19 +150,56 @@ fn plain_multiply(a: Polynomial, b: Polynomial) -> Polynomial {
   product
 }
 
-fn power(factors: [Polynomial], size: Size) -> Polynomial {
+// Item i is what 2^i bytes multiply a checksum by. `sign` says if they're appended or removed.
+type Powers { factors: List<Polynomial>, sign: Int }
+  claim @factors.size == 64 and (@sign == 1 or @sign == -1)
+  claim every i, factor in @factors { is_power_of_x(factor, bits_in(@sign, i + 3)) }
+
+spec fn bits_in(sign: Int, doublings: Int) -> Int {
+  decreases doublings
+
+  if doublings <= 0 { sign } else { 2 * bits_in(sign, doublings - 1) }
+}
+
+fn Powers.of(base: Polynomial, sign: Int) -> Powers {
+  proved require (base == x and sign == 1) or (base == inverse_of_x and sign == -1)
+
+  var squares: List<Polynomial> = [base]
+  for i in 0..66 {
+    invariant squares.size == i + 1
+    invariant every k, square in squares { is_power_of_x(square, bits_in(sign, k)) }
+
+    proof powers_multiply(squares[i], bits_in(sign, i), squares[i], bits_in(sign, i))
+    squares.push(plain_multiply(squares[i], squares[i]))
+  }
+
+  Powers { factors: squares.split_off(3), sign }  // A byte is 2^3 bits.
+}
+
+fn Powers.for_size(self, size: Size) -> Polynomial {
+  claim is_power_of_x(result, if @sign == 1 { 8 * size } else { -8 * size })
+
   var product = one
+  spec var done = 0
   for bit in 0..size.bit_width() {
-    if (size >> bit) & 1 == 1 { product = multiply(product, factors[bit]) }
+    invariant done == size % (1 << bit)
+    invariant is_power_of_x(product, if @sign == 1 { 8 * done } else { -8 * done })
+
+    proof one_more_bit(size, bit)
+    if (size >> bit) & 1 == 1 {
+      proof bits_in_bytes(@sign, bit)
+      proof powers_multiply(
+        product,
+        if @sign == 1 { 8 * done } else { -8 * done },
+        @factors[bit],
+        bits_in(@sign, bit + 3),
+      )
+      product = multiply(product, @factors[bit])
+      spec done += 1 << bit
+    }
   }
 
   product
-}
-
-fn byte_powers(base: Polynomial) -> List<Polynomial> {
-  var squares: List<Polynomial> = [base]
-  for i in 0..66 { squares.push(plain_multiply(squares[i], squares[i])) }
-  squares.split_off(3)  // A byte is 2^3 bits.
 }
 
 // Item 256 * i + b is x^32 times the polynomial that has the value b in its byte i.

@@ -40,6 +40,84 @@ proof fn product_with_power(a: Polynomial, n: Int) {
   one_is_neutral(a, 32)
 }
 
+proof fn powers_multiply(a: Polynomial, m: Int, b: Polynomial, n: Int) {
+  require is_power_of_x(a, m), is_power_of_x(b, n), (m >= 0 and n >= 0) or (m <= 0 and n <= 0)
+  claim is_power_of_x(product_of(a, b), m + n)
+
+  if m >= 0 and n >= 0 {
+    product_with_power(a, n)
+    crc.shift_bits_add(one, modulus, m, n)
+  } else {
+    terms_commute_with_shift(a, b, -n, 32)
+    one_is_neutral(a, 32)
+    prove shifted(product_of(a, b), -n) == a
+    crc.shift_bits_add(product_of(a, b), modulus, -n, -m)
+  }
+}
+
+proof fn bits_in_bytes(sign: Int, bit: Int) {
+  require bit >= 0, sign == 1 or sign == -1
+  claim bits_in(sign, bit + 3) == if sign == 1 { 8 * (1 << bit) } else { -8 * (1 << bit) }
+
+  if bit > 0 { bits_in_bytes(sign, bit - 1) } else { unfold bits_in(sign, 3) 4 }
+}
+
+proof fn one_more_bit(size: Size, bit: Int) {
+  require 0 <= bit < 60
+  claim size % (1 << (bit + 1))
+      == size % (1 << bit) + if (size >> bit) & 1 == 1 { 1 << bit } else { 0 } by {
+    cases bit
+  }
+}
+
+proof fn shifting_loses_nothing(a: Polynomial, b: Polynomial, count: Int) {
+  require count >= 0
+  claim if shifted(a, count) == shifted(b, count) { a == b }
+
+  if count > 0 {
+    shifting_loses_nothing(a, b, count - 1)
+    one_shift_loses_nothing(shifted(a, count - 1), shifted(b, count - 1))
+  }
+}
+
+proof fn one_shift_loses_nothing(a: Polynomial, b: Polynomial) {
+  claim if Crc.shift_one_bit(a, modulus) == Crc.shift_one_bit(b, modulus) { a == b } by bits
+}
+
+proof fn checksum_is_linear(earlier: u32, bytes: [u8]) {
+  claim crc32_of(earlier, bytes) == shifted(earlier, 8 * bytes.size) ^ crc32_of(0, bytes)
+
+  register_is_linear(0xffff_ffff, earlier, bytes, bytes.size)
+  prove ~earlier == 0xffff_ffff ^ earlier
+  inverting_a_sum(
+    Crc.register_after(0xffff_ffff, modulus, bytes, bytes.size),
+    shifted(earlier, 8 * bytes.size),
+  )
+}
+
+proof fn inverting_a_sum(a: u32, b: u32) { claim ~(a ^ b) == b ^ ~a }
+
+proof fn byte_is_linear(register: u32, change: u32, byte: u32) {
+  claim shifted((register ^ change) ^ byte, 8) == shifted(register ^ byte, 8) ^ shifted(change, 8)
+
+  prove (register ^ change) ^ byte == (register ^ byte) ^ change
+
+  crc.shift_bits_xor(register ^ byte, change, modulus, 8)
+}
+
+proof fn register_is_linear(start: u32, change: u32, bytes: [u8], count: Int) {
+  require 0 <= count <= bytes.size
+  claim Crc.register_after(start ^ change, modulus, bytes, count)
+    == Crc.register_after(start, modulus, bytes, count) ^ shifted(change, 8 * count)
+
+  if count > 0 {
+    register_is_linear(start, change, bytes, count - 1)
+    before = Crc.register_after(start, modulus, bytes, count - 1)
+    byte_is_linear(before, shifted(change, 8 * (count - 1)), u32(bytes[count - 1]))
+    crc.shift_bits_add(change, modulus, 8 * (count - 1), 8)
+  }
+}
+
 // Like `terms`, without the modulus. Bit 62 is the coefficient of x^0.
 spec fn wide_terms(a: u32, b: u32, count: Int) -> u64 {
   opaque
