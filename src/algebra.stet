@@ -21,7 +21,11 @@ const lane: u64 = 0x1111_1111_1111_1111
 const overflow = Overflow.new()
 
 // `a` times x^count. That's what the CRC's own register does with so many zero bits.
-pub spec fn shifted(a: Polynomial, count: Int) -> Polynomial { Crc.shift_bits(a, modulus, count) }
+pub spec fn shifted(a: Polynomial, count: Int) -> Polynomial {
+  claim if a == 0 { result == 0 } by { crc.shift_bits_zero(modulus, count) }
+
+  Crc.shift_bits(a, modulus, count)
+}
 
 pub spec fn product_of(a: Polynomial, b: Polynomial) -> Polynomial { terms(a, b, 32) }
 
@@ -66,6 +70,42 @@ pub proof fn removing_is_right(first: [u8], second: [u8], listed: u32, factor: P
   one_is_neutral(rest, 32)
   prove shifted(product_of(rest, factor), bits) == rest
   shifting_loses_nothing(product_of(rest, factor), crc32_of(0, first), bits)
+}
+
+// These three are for code that multiplies in another way.
+pub proof fn products_commute(a: Polynomial, b: Polynomial) {
+  claim product_of(a, b) == product_of(b, a)
+
+  product_with_terms(a, b, 32)
+  one_is_neutral(b, 32)
+}
+
+pub proof fn products_add(a: Polynomial, other: Polynomial, b: Polynomial) {
+  claim product_of(a ^ other, b) == product_of(a, b) ^ product_of(other, b)
+
+  terms_add(b, a, other, 32)
+  products_commute(a, b)
+  products_commute(other, b)
+  products_commute(a ^ other, b)
+}
+
+// One step of Horner's rule, which has `degree + 1` terms of `a` to go.
+pub proof fn horner_step(a: Polynomial, b: Polynomial, so_far: Polynomial, degree: Int) {
+  require 0 <= degree < 32
+  claim shifted(shifted(so_far, 1) ^ if has_term(a, degree) { b } else { 0 }, degree)
+      ^ terms(a, b, degree)
+    == shifted(so_far, degree + 1) ^ terms(a, b, degree + 1)
+
+  crc.shift_bits_add(so_far, modulus, 1, degree)
+  crc.shift_bits_xor(shifted(so_far, 1), b, modulus, degree)
+  prove terms(a, b, degree + 1)
+    == terms(a, b, degree) ^ if has_term(a, degree) { shifted(b, degree) } else { 0 }
+  if has_term(a, degree) {
+    prove shifted(shifted(so_far, 1) ^ b, degree)
+      == shifted(so_far, degree + 1) ^ shifted(b, degree)
+  } else {
+    prove shifted(shifted(so_far, 1), degree) == shifted(so_far, degree + 1)
+  }
 }
 
 // Returns the factor for appending this many bytes.

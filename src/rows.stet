@@ -1,7 +1,7 @@
 // Rows of checksums, which the compiler keeps in vector registers, and a filter that takes them.
 import masks
 import cpu/simd
-import ./algebra { Polynomial }
+import ./algebra { Polynomial, has_term, product_of, shifted, terms }
 
 pub const lanes = 16
 pub type Row = [u32; lanes]
@@ -10,6 +10,8 @@ pub type Row = [u32; lanes]
 pub type Lanes = u64
 
 pub inline fn load(items: [u32], at: Int) -> Row {
+  claim every k in 0..lanes { items.get(at + k) == result[k] }
+
   part = items[at..][..lanes]
   var row = [u32(0); lanes]
   for k in 0..lanes { row[k] = part[k] }
@@ -17,12 +19,18 @@ pub inline fn load(items: [u32], at: Int) -> Row {
 }
 
 pub inline fn plus(row: Row, term: u32) -> Row {
+  claim every k in 0..lanes { result[k] == row[k] ^ term }
+
   var sums = row
   for k in 0..lanes { sums[k] ^= term }
   sums
 }
 
-pub inline fn first_lanes(count: Int) -> Lanes { (u64(1) << count.clamp(0, lanes)) - 1 }
+pub inline fn first_lanes(count: Int) -> Lanes {
+  claim every k in 0..64 { has_bit(result, k) == (k < count and k < lanes) }
+
+  (u64(1) << count.clamp(0, lanes)) - 1
+}
 
 pub inline fn each_lane<E>(chosen: u64, visit: fn(Int) fails E) {
   var left = chosen
@@ -34,42 +42,125 @@ pub inline fn each_lane<E>(chosen: u64, visit: fn(Int) fails E) {
 
 // Does `algebra.join` in each lane.
 pub inline fn join(first: Row, second: Row, factors: Row) -> Row {
+  claim every k in 0..lanes { result[k] == product_of(first[k], factors[k]) ^ second[k] }
+
   var products = [u32(0); lanes]
   for bit in 0..32 {
+    invariant every k in 0..lanes { is_on_the_way(products[k], factors[k], first[k], 32 - bit) }
+
     for k in 0..lanes {
-      shifted = algebra.times_x(products[k])
-      products[k] = if factors[k] & (u32(1) << bit) != 0 { shifted ^ first[k] } else { shifted }
+      invariant every i in 0..lanes {
+        is_on_the_way(products[i], factors[i], first[i], if i < k { 31 - bit } else { 32 - bit })
+      }
+
+      proof algebra.horner_step(factors[k], first[k], products[k], 31 - bit)
+      prove has_term(factors[k], 31 - bit) == (factors[k] & (u32(1) << bit) != 0)
+      doubled = algebra.times_x(products[k])
+      products[k] = if factors[k] & (u32(1) << bit) != 0 { doubled ^ first[k] } else { doubled }
     }
+  }
+
+  prove every k in 0..lanes { products[k] == product_of(first[k], factors[k]) } by {
+    algebra.products_commute(first[k], factors[k])
   }
 
   for k in 0..lanes { products[k] ^= second[k] }
   products
 }
 
+// Horner's rule turns `so_far` into the product, once it has done the `left` lowest terms of `a`.
+spec fn is_on_the_way(so_far: Polynomial, a: Polynomial, b: Polynomial, left: Int) -> Bool {
+  shifted(so_far, left) ^ terms(a, b, left) == product_of(a, b)
+}
+
 // Multiplies by one factor, four bits at a time. A row has the products for each of their values.
-pub type Multiplier { products: [Row; 8] }
+pub type Multiplier { products: [Row; 8], pub readonly factor: ProofOnly<Polynomial> }
+  claim every place in 0..8 {
+    every digit in 0..lanes {
+      @products[place][digit] == product_of(in_place(digit, place), @factor)
+    }
+  }
+
+spec fn in_place(digit: Int, place: Int) -> Polynomial { u32.wrap(digit) <<% (4 * place) }
 
 pub fn Multiplier.new(factor: Polynomial) -> Multiplier {
+  claim result.factor == factor
+
   var products = [[Polynomial(0); lanes]; 8], term = factor
   for bit in reverse 0..32 {
+    invariant term == shifted(factor, 32 - bit)
+    invariant every place in 0..8 {
+      every d in 0..lanes {
+        products[place][d] == terms(in_place(d, place), factor, 32 - bit)
+      }
+    }
+
+    proof bits_of_digits(bit)
     for digit in 0..lanes {
+      invariant every place in 0..8 {
+        every d in 0..lanes {
+          products[place][d] == terms(
+            in_place(d, place),
+            factor,
+            if place == bit / 4 and d < digit { 32 - bit } else { 31 - bit },
+          )
+        }
+      }
+
       if (digit >> (bit % 4)) & 1 == 1 { products[bit / 4][digit] ^= term }
     }
 
     term = algebra.times_x(term)
   }
 
-  Multiplier { products }
+  Multiplier { products, factor: proof_only(factor) }
+}
+
+proof fn bits_of_digits(bit: Int) {
+  require 0 <= bit < 32
+  claim every place in 0..8 {
+    every digit in 0..lanes {
+      has_term(in_place(digit, place), 31 - bit)
+        == (place == bit / 4 and (digit >> (bit % 4)) & 1 == 1)
+    }
+  }
 }
 
 pub inline fn Multiplier.times(self, row: Row) -> Row {
+  claim every k in 0..lanes { result[k] == product_of(row[k], @factor) }
+
   var sums = [u32(0); lanes]
+  proof algebra.products_add(0, 0, @factor)
   for place in 0..8 {
+    invariant every k in 0..lanes { sums[k] == product_of(low_digits(row[k], place), @factor) }
+
     products = @products[place]
-    for k in 0..lanes { sums[k] ^= products[Int((row[k] >> (4 * place)) & 15)] }
+    for k in 0..lanes {
+      invariant every i in 0..lanes {
+        sums[i] == product_of(low_digits(row[i], if i < k { place + 1 } else { place }), @factor)
+      }
+
+      proof one_more_digit(row[k], place, @factor)
+      sums[k] ^= products[Int((row[k] >> (4 * place)) & 15)]
+    }
   }
 
   sums
+}
+
+spec fn low_digits(a: Polynomial, count: Int) -> Polynomial {
+  if count <= 0 { 0 } else if count >= 8 { a } else { a & ~(u32(0xffff_ffff) <<% (4 * count)) }
+}
+
+proof fn one_more_digit(a: Polynomial, place: Int, factor: Polynomial) {
+  require 0 <= place < 8
+  claim product_of(low_digits(a, place + 1), factor)
+    == product_of(low_digits(a, place), factor)
+      ^ product_of(in_place(Int((a >> (4 * place)) & 15), place), factor)
+
+  digit = in_place(Int((a >> (4 * place)) & 15), place)
+  prove low_digits(a, place + 1) == low_digits(a, place) ^ digit
+  algebra.products_add(low_digits(a, place), digit, factor)
 }
 
 // A Bloom filter, in which each checksum sets up to three bits of one word.

@@ -40,6 +40,28 @@ proof fn product_with_power(a: Polynomial, n: Int) {
   one_is_neutral(a, 32)
 }
 
+proof fn terms_add(a: Polynomial, b: Polynomial, other: Polynomial, count: Int) {
+  claim terms(a, b ^ other, count) == terms(a, b, count) ^ terms(a, other, count)
+  decreases count
+
+  if count > 0 {
+    terms_add(a, b, other, count - 1)
+    crc.shift_bits_xor(b, other, modulus, count - 1)
+  }
+}
+
+proof fn product_with_terms(a: Polynomial, b: Polynomial, count: Int) {
+  claim product_of(a, terms(b, one, count)) == terms(b, a, count)
+  decreases count
+
+  terms_add(a, 0, 0, 32)
+  if count > 0 {
+    product_with_terms(a, b, count - 1)
+    product_with_power(a, count - 1)
+    terms_add(a, terms(b, one, count - 1), shifted(one, count - 1), 32)
+  }
+}
+
 proof fn powers_multiply(a: Polynomial, m: Int, b: Polynomial, n: Int) {
   require is_power_of_x(a, m), is_power_of_x(b, n), (m >= 0 and n >= 0) or (m <= 0 and n <= 0)
   claim is_power_of_x(product_of(a, b), m + n)
