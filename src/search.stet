@@ -44,6 +44,9 @@ pub type Search {
   claim every i in 0..@matches.size {
     every j in 0..i { @matches[i].fingerprint != @matches[j].fingerprint }
   }
+  claim if @progress == :convinced {
+    any found in @matches { found.orders_tested <= safe_orders }
+  }
 
 pub fn Search.new(entry: Entry, work_limit: Size) -> Search { Search { entry, work_limit } }
 
@@ -118,12 +121,22 @@ pub inline fn Search.spend_each(edit self, count: Size, steps: Size) {
 
 // Counts orders of the right size whose checksums are about to be tested.
 pub fn Search.count_orders(edit self, orders: F64) {
+  claim if succeeds {
+    identical(@attempt_orders_tested, old @attempt_orders_tested + orders)
+  }
+
   if @attempt_orders_tested + orders > @attempt_orders_allowed { fail Stop.paused }
   @attempt_orders_tested += orders
 }
 
 // Takes an order that has the entry's size and checksum.
 pub fn Search.offer(edit self, blocks: [Block], take order: List<BlockId>) {
+  // A new match's risk counts all that its attempt has tested.
+  claim every found in @matches {
+    (old @matches).any(kept => identical(kept, found))
+      or identical(found.orders_tested, old @attempt_orders_tested)
+  }
+
   @spend(order.size * fingerprint_steps_per_piece)
   fingerprint = pieces.joined_fingerprint(blocks, order)
   @record(Match { order, fingerprint, orders_tested: @attempt_orders_tested })
@@ -141,6 +154,9 @@ fn Search.record(edit self, take found: Match) {
   claim @matches.any(kept => kept.fingerprint == old found.fingerprint)
   claim @matches.size >= old @matches.size
   claim every i in 0..old @matches.size { @matches[i].fingerprint == (old @matches)[i].fingerprint }
+  claim every kept in @matches {
+    identical(kept, old found) or (old @matches).any(earlier => identical(earlier, kept))
+  }
 
   if @matches.find_where(kept => kept.fingerprint == found.fingerprint) is some(at) {
     if found.orders_tested < @matches[at].orders_tested { @matches[at] = found }
@@ -158,6 +174,10 @@ pub fn Search.verdict(self) -> Verdict {
   claim (result == :assembled) == (@progress == :all_orders_tried and @matches.size == 1)
   claim (result == :missing) == (@progress == :all_orders_tried and @matches.is_empty())
   claim if @progress is :open | :out_of_work { result is :unfinished | :ambiguous }
+  claim (result == :probable) == (@progress == :convinced and @matches.size == 1)
+
+  // Each order has one chance in 2^32 of matching, so all those tested have under 0.1% together.
+  claim if result == :probable { @matches[0].orders_tested / 4_294_967_296.0 < 0.001 }
 
   match (@matches.size, @progress) {
     (0, :all_orders_tried) => :missing
@@ -170,9 +190,7 @@ pub fn Search.verdict(self) -> Verdict {
 
 pub fn Search.is_recovered(self) -> Bool {
   // Nothing is passed off as the file while it has a rival, or when its search was cut short.
-  claim if result {
-    @matches.size == 1 and @progress is :all_orders_tried | :convinced
-  }
+  claim result == (@matches.size == 1 and @progress is :all_orders_tried | :convinced)
 
   @verdict() is :assembled | :probable
 }

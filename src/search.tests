@@ -64,6 +64,12 @@ test "the risk grows with the orders that were tested" {
     <= expected / 1000.0
 }
 
+test "the risk that's shown for a probable file is under 0.1%" (fewer: u32) {
+  orders_tested = safe_orders - F64(fewer % u32(1 << 22))
+  risk = Match { order: [], fingerprint: 0, orders_tested }.risk()
+  expect 0.0 < risk <= orders_tested / checksum_values and risk < 0.001
+}
+
 test "paying for many pieces of work is like paying for each" (count: u8, limit: u8, allowed: u8) {
   effort = Effort { steps: allowed, orders: 1.0 }
   var at_once = new_search(limit), in_turn = new_search(limit), stops = List<Stop>()
