@@ -9,7 +9,8 @@ import ./pieces { Block }
 import ./report
 import ./search { Search }
 import ./storage { Output }
-import ./writers { Failures }
+import ./target { Target }
+import ./writers { Failures, MatchId }
 
 // Reassembles the files in INDEX from the nameless pieces in the folder PIECES, and writes them to
 // the new or empty folder OUT. Each line of INDEX has a CRC-32 in hex, a size in bytes and a name.
@@ -35,6 +36,16 @@ table Exit        | code: u8 {
   not_started     | 2
   file_trouble    | 3
 }
+
+// A file is only written as a draft, and only gets a name by `name_draft`.
+claim never uses files except [
+  files.read,
+  Output.open,
+  Output.draft,
+  Output.name_draft,
+  Output.sync_below,
+  Output.sync,
+]
 
 fn main() -> u8 {
   options = cli.read<Options>("reassemble") catch e { return cli.report(e) }
@@ -87,14 +98,14 @@ fn print_matches(
 ) -> Bool {
   var is_written = true
   for position, found in search.matches {
-    if failures.get(writers.number_of(at, position)) is some(reason) {
+    if failures.get(MatchId { entry: at, position }) is some(reason) {
       Console.print(report.detail_line("not written"))
-      warn("couldn't write {report.name_for(search, position)}: {reason}")
+      warn("couldn't write {Target.of(search, position).name}: {reason}")
       is_written = false
       continue
     }
 
-    Console.print(report.match_line(report.folder_for(search, position), found))
+    Console.print(report.match_line(target.folder_for(search, position), found))
     if is_verbose {
       for name in pieces.names_in(blocks, found.order) {
         Console.print(report.detail_line("  {name}"))

@@ -20,6 +20,8 @@ const crc64 = crc.Crc64.of(0xc96c_5795_d787_0f42)
 pub fn Piece.new(name: Str) -> Piece { Piece { name, summary: Summary {}, excerpt: Excerpt.new() } }
 
 pub fn Summary.add(edit self, bytes: [u8]) {
+  claim @size == old @size + bytes.size and @checksum == crc.crc32_of(old @checksum, bytes)
+
   @size += bytes.size
   @checksum = crc.crc32(@checksum, bytes)
   @fingerprint = crc.crc64(@fingerprint, bytes)

@@ -1,17 +1,8 @@
-// Says where each match is written, and words what the user is told.
+// Words what the user is told.
 import printf
 import ./search { Match, Search }
 
 const verdict_width = 12
-
-// Returns the folder below the output for a search's match. Doubtful contents are kept apart.
-pub fn folder_for(search: Search, position: Size) -> Text {
-  if search.is_recovered() { "recovered" } else { "candidates/{position + 1}" }
-}
-
-pub fn name_for(search: Search, position: Size) -> Text {
-  "{folder_for(search, position)}/{search.entry.name}"
-}
 
 pub fn verdict_line(search: Search) -> Text {
   name = printf.replace_control_chars(search.entry.name)

@@ -1,7 +1,10 @@
 // Reads the folder of pieces, and writes what's assembled from them.
 import cores
+import crc { crc32_of }
 import io
+import ./index { Entry }
 import ./pieces { Piece, Summary }
+import ./target { Target }
 
 // The pieces that could be read, and a message for each thing that couldn't.
 pub data Scan { pieces: List<Piece> = [], problems: List<Text> = [] }
@@ -19,6 +22,30 @@ pub table WriteError | message: Str {
 
 // An output folder that was empty, isn't among the pieces, and is locked against other runs.
 pub type Output { folder: Path, lock: io.Lock }
+
+// A file in the output folder that's waiting for its name. `contents` is what was written to it.
+pub type Draft { path: Path, pub readonly target: Target, contents: ProofOnly<List<u8>> }
+  // Only a draft can get a name, so a file that has one has its entry's length and checksum.
+  claim fits(@contents, @target.entry)
+
+spec fn fits(contents: [u8], entry: Entry) -> Bool {
+  contents.size == entry.size and crc32_of(0, contents) == entry.checksum
+}
+
+// A number can't be copied, and none is given out twice, so no draft is written over another.
+pub unique type DraftNumber { value: Size }
+
+pub type DraftNumbers { count: Size = 0 }
+  claim every method { @count >= old @count }
+
+pub fn DraftNumbers.new() -> DraftNumbers { DraftNumbers {} }
+
+pub fn DraftNumbers.next(edit self) -> DraftNumber {
+  claim old @count <= result.value < @count
+
+  @count += 1
+  DraftNumber { value: @count - 1 }
+}
 
 // A save takes a rename and a sync more than staging does, but sends a file to the disk as it goes.
 const large_file_size = 16 << 20
@@ -76,39 +103,82 @@ pub fn Output.open(folder: Path, pieces_folder: Path) -> Output {
   Output { folder, lock }
 }
 
-// Joins the named pieces into a numbered draft, and makes it durable. There's only a draft if its
-// bytes are the expected ones, since a piece may have changed since it was scanned.
+// Joins the named pieces into a draft, and makes it durable. There's only a draft if its bytes are
+// the target's, since a piece may have changed since it was scanned.
 pub fn Output.draft(
   self,
-  number: Int,
+  take number: DraftNumber,
   pieces_folder: Path,
   piece_names: [Text],
-  expected: Summary,
-) {
-  path = @draft_path(number)
-  if expected.size >= large_file_size {
-    io.save_with(path, add => join(pieces_folder, piece_names, expected, add))
+  target: Target,
+) -> Draft {
+  claim if succeeds { result.target == target }
+  claim if succeeds {
+    (any io.save_with(path, _, _) returned _ { path == result.path })
+      or (any io.stage_with(_, at, _, _) returned _ { at == result.path })
+  }
+
+  claim io.save_with.calls.size + io.stage_with.calls.size <= 1
+
+  path = below(@folder, "draft-{number.value}")
+  var written = Written {}
+  if target.entry.size >= large_file_size {
+    io.save_with(path, add => { written = join(pieces_folder, piece_names, target, add) })
   } else {
-    io.stage_with(path, path, add => join(pieces_folder, piece_names, expected, add))
+    io.stage_with(path, path, add => { written = join(pieces_folder, piece_names, target, add) })
   }
+
+  Draft { path, target, contents: written.bytes }
 }
 
-fn join(pieces_folder: Path, piece_names: [Text], expected: Summary, add: fn([u8]) fails io.Error) {
-  var written = Summary {}
+fn join(
+  pieces_folder: Path,
+  piece_names: [Text],
+  target: Target,
+  add: fn([u8]) fails io.Error,
+) -> Written {
+  claim if succeeds { fits(result.bytes, target.entry) }
+
+  var written = Written {}
   for piece_name in piece_names {
-    io.open(below(pieces_folder, piece_name)).read_with(bytes => {
-      written.add(bytes)
-      add(bytes)
-    })
+    io.open(below(pieces_folder, piece_name)).read_with(bytes => written.pass_on(bytes, add))
   }
 
-  if written != expected { fail WriteError.pieces_changed }
+  Entry { size, checksum, .. } = target.entry
+  if written.summary != (Summary { size, checksum, fingerprint: target.fingerprint }) {
+    fail WriteError.pieces_changed
+  }
+
+  written
 }
 
-// Gives a draft its name, or else removes it. That's only durable once its folder is synced.
-pub fn Output.name_draft(self, number: Int, name: Str) {
-  @rename(@draft_path(number), name) catch e {
-    io.remove(@draft_path(number)) catch _ {}  // The first failure is the one to report.
+// All that has been added to a draft.
+type Written { summary: Summary = Summary {}, bytes: ProofOnly<List<u8>> = proof_only([]) }
+  claim @summary.size == @bytes.size and @summary.checksum == crc32_of(0, @bytes)
+
+// No claim can see a call of `add`, so this has to stay the only one.
+fn Written.pass_on(edit self, bytes: [u8], add: fn([u8]) fails io.Error) {
+  claim @bytes == old @bytes + bytes
+
+  proof crc.crc32_of_concatenation(0, @bytes, bytes)
+  @summary.add(bytes)
+  @bytes = proof_only(@bytes + bytes)
+  add(bytes)
+}
+
+// Gives a draft its target's name, or else removes it. That's only durable once its folder is
+// synced.
+pub fn Output.name_draft(self, draft: Draft) {
+  claim before io.rename_new(from, to, _) {
+    from == draft.path and @folder.inside(draft.target.name) == to
+  }
+
+  claim if succeeds { io.rename_new returned _ }
+  claim before io.remove(removed, _) { removed == draft.path }
+  claim never uses files except [files.read, io.make_folders, io.rename_new, io.remove]
+
+  @rename(draft.path, draft.target.name) catch e {
+    io.remove(draft.path) catch _ {}  // The first failure is the one to report.
     fail e
   }
 }
@@ -132,8 +202,6 @@ pub fn Output.sync_below(self, name: Str) { io.sync(below(@folder, name)) }
 // Makes it durable that the drafts are gone. A move's new folder has to be synced before its old
 // one.
 pub fn Output.sync(self) { io.sync(@folder) }
-
-fn Output.draft_path(self, number: Int) -> Path { below(@folder, "draft-{number}") }
 
 fn below(folder: Path, name: Str) -> Path {
   folder.inside(name) else panic("names come from a listing or a checked index")

@@ -1,4 +1,6 @@
 import system { FakeDisk }
+import ./samples { ample, as_bytes, blocks_of, entry_for }
+import ./search { Search }
 
 fn disk_with_pieces() -> FakeDisk {
   var disk = FakeDisk.new()
@@ -9,11 +11,17 @@ fn disk_with_pieces() -> FakeDisk {
 
 with Fs, Disk, FileInfo, FileControl = disk_with_pieces()
 
-fn write_letter(output: Output) {
-  var expected = Summary {}
-  expected.add("Dear Ann")
-  output.draft(0, "pieces", ["a", "box/b"], expected)
-  output.name_draft(0, "letters/ann")
+// The search is offered `contents`, whether or not they fit.
+fn target_for(entry: Entry, contents: Str) -> Target {
+  var search = Search.new(Entry { ..entry, name: "ann" }, 1000)
+  search.attempt(ample, true, (edit it) => it.offer(blocks_of(as_bytes([contents])), [0]))
+  Target.of(search, 0)
+}
+
+fn write_letter(output: Output, listed: Entry = entry_for("Dear Ann")) {
+  var numbers = DraftNumbers.new()
+  target = target_for(listed, "Dear Ann")
+  output.name_draft(output.draft(numbers.next(), "pieces", ["a", "box/b"], target))
 }
 
 test "a scan reads subfolders, and goes on past what it can't read" {
@@ -28,15 +36,35 @@ test "a scan reads subfolders, and goes on past what it can't read" {
 test "pieces are joined into a file, which is never replaced" {
   output = Output.open("out", "pieces")
   write_letter(output)
-  expect io.read_text("out/letters/ann") == "Dear Ann"
+  expect io.read_text("out/recovered/ann") == "Dear Ann"
   expect write_letter(output) fails WriteError.name_taken
-  expect io.list_names("out") == ["letters"]
+  expect io.list_names("out") == ["recovered"]
 }
 
 test "nothing is written if a piece has changed" {
   Fs.files["pieces/box/b"] = copy each("Bob", "Anna", "").bytes
   expect write_letter(Output.open("out", "pieces")) fails WriteError.pieces_changed
   expect io.list_names("out").is_empty()
+}
+
+test "nothing is written for a match that doesn't fit its entry" {
+  right = entry_for("Dear Ann")
+  listed = each(
+    Entry { ..right, checksum: right.checksum ^ 1 },
+    Entry { ..right, size: 7 },
+    Entry { ..right, size: large_file_size },
+  )
+
+  expect write_letter(Output.open("out", "pieces"), listed) fails WriteError.pieces_changed
+  expect io.list_names("out").is_empty()
+}
+
+test "nothing is written if a piece has changed to one with the same checksum" {
+  var numbers = DraftNumbers.new()
+  Fs.files["pieces/a"] = "buckeroo"
+  target = target_for(entry_for("plumless"), "plumless")
+  expect Output.open("out", "pieces")
+    .draft(numbers.next(), "pieces", ["a"], target) fails WriteError.pieces_changed
 }
 
 test "the output can't be among the pieces, or hold them" {

@@ -5,28 +5,34 @@
 import cores
 import io
 import ./index { Entry }
-import ./pieces { Block, Summary }
-import ./report
+import ./pieces { Block }
 import ./schedule
-import ./search { Search, max_matches }
-import ./storage { Output }
+import ./search { Search }
+import ./storage { Draft, DraftNumber, DraftNumbers, Output }
+import ./target { Target }
 
 // They mostly wait for the disk, so there are more of them than cores.
 const max_writers = 8
 
-type Job { number: Int, piece_names: List<Text>, expected: Summary }
+// The position of an entry in the index, and of a match among that entry's.
+pub data MatchId { entry: Int, position: Int }
 
-// Why each match that couldn't be written wasn't, by its number.
-pub type Failures = Map<Int, Text>
+type Job { id: MatchId, piece_names: List<Text>, target: Target }
+type Outcome = drafted(Draft) | failed(reason: Text)
 
-pub fn number_of(entry: Int, position: Int) -> Int { entry * max_matches + position }
+// Why each match that couldn't be written wasn't.
+pub type Failures = Map<MatchId, Text>
 
-type Backlog { jobs: List<Job> = [], failures: Failures = Map() }
+type Backlog {
+  jobs: List<Job> = [],
+  numbers: DraftNumbers = DraftNumbers.new(),
+  outcomes: Map<MatchId, Outcome> = Map(),
+}
 
 fn Backlog.add(edit self, take jobs: List<Job>) { @jobs.append(jobs) }
-fn Backlog.next(edit self) -> Job? { @jobs.pop() }
-fn Backlog.note(edit self, number: Int, take reason: Text) { @failures[number] = reason }
-fn Backlog.noted(self) -> Failures { @failures }
+fn Backlog.next(edit self) -> (Job, DraftNumber)? { (try @jobs.pop(), @numbers.next()) }
+fn Backlog.note(edit self, id: MatchId, take outcome: Outcome) { @outcomes[id] = outcome }
+fn Backlog.noted(self) -> Map<MatchId, Outcome> { @outcomes }
 
 locked port Jobs = Backlog { add, next, note, noted }
 locked port Writers = cores.Crew<Int>
@@ -55,58 +61,66 @@ pub fn search_and_write(
       _ => write_drafts(pieces_folder, output),
     )
 
-    var failures = Jobs.noted()
-    name_drafts(searches, output, edit failures)
+    failures = name_drafts(searches, Jobs.noted(), output)
     (searches, failures)
   }
 }
 
 // Hands the writers the matches of each search that's over, and that they haven't had yet.
 fn post(blocks: [Block], searches: [Search], is_final: Bool, edit posted: Set<Int>) {
+  claim before Target.of(search, _) { is_final or search.progress != :open }
+
   var jobs = List<Job>()
   for at, search in searches {
     if (search.is_open() and not is_final) or not posted.add(at) { continue }
     for position, found in search.matches {
       jobs.push(Job {
-        number: number_of(at, position),
+        id: MatchId { entry: at, position },
         piece_names: pieces.names_in(blocks, found.order),
-        expected: Summary {
-          size: search.entry.size,
-          checksum: search.entry.checksum,
-          fingerprint: found.fingerprint,
-        },
+        target: Target.of(search, position),
       })
     }
   }
 
   // The largest are taken first. If no thread starts, the search's own does the work at the end.
   count = jobs.size
-  jobs.sort_by_int(job => job.expected.size)
+  jobs.sort_by_int(job => job.target.entry.size)
   Jobs.add(jobs)
   for writer in 0..min(count, max_writers) { _ = Writers.start(writer) }
 }
 
 fn write_drafts(pieces_folder: Path, output: Output) {
-  while Jobs.next() is some(job) {
-    output.draft(job.number, pieces_folder, job.piece_names, job.expected) catch e {
-      Jobs.note(job.number, match e {
+  loop {
+    (job, number) = Jobs.next() else return
+    outcome = Outcome.drafted(
+      output.draft(take number, pieces_folder, job.piece_names, job.target)
+    ) catch e {
+      :failed(match e {
         storage.WriteError(error) => error.message
         io.Error(error) => "{error}"
       })
     }
+
+    Jobs.note(job.id, outcome)
   }
 }
 
 // Names the drafts, and then syncs each folder that has some of them, once.
-fn name_drafts(searches: [Search], output: Output, edit failures: Failures) {
-  var by_folder = Map<Text, List<Int>>()
+fn name_drafts(searches: [Search], outcomes: Map<MatchId, Outcome>, output: Output) -> Failures {
+  var failures = Failures(), by_folder = Map<Text, List<MatchId>>()
   for at, search in searches {
     for position in 0..search.matches.size {
-      number = number_of(at, position)
-      if failures.has(number) { continue }
-      name = report.name_for(search, position)
-      output.name_draft(number, name) catch e {
-        failures[number] = match e {
+      id = MatchId { entry: at, position }
+      draft = match outcomes.get(id) else panic("every match was posted") {
+        :drafted(draft) => draft
+        :failed(reason) => {
+          failures[id] = reason
+          continue
+        }
+      }
+
+      output.name_draft(draft) catch e {
+        failures[id] = match e {
           storage.WriteError(error) => error.message
           io.Error(error) => "{error}"
         }
@@ -114,7 +128,7 @@ fn name_drafts(searches: [Search], output: Output, edit failures: Failures) {
         continue
       }
 
-      by_folder.get_or_insert(name.cut_last('/').0, []).push(number)
+      by_folder.get_or_insert(draft.target.name.cut_last('/').0, []).push(id)
     }
   }
 
@@ -133,6 +147,8 @@ fn name_drafts(searches: [Search], output: Output, edit failures: Failures) {
 
   for at, folder in folders {
     reason = errors[at] else last_error else continue
-    for number in by_folder.get(folder) else panic("it's a key") { failures[number] = reason }
+    for id in by_folder.get(folder) else panic("it's a key") { failures[id] = reason }
   }
+
+  failures
 }
