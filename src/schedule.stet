@@ -9,7 +9,7 @@ import ./index { Entry }
 import ./meet { Notes }
 import ./pieces { Block }
 import ./pool { Pool }
-import ./search { Effort, Search, safe_orders }
+import ./search { Effort, Search, only_open_ones_changed, safe_orders }
 import ./seams { Seams, Style }
 
 const first_effort = Effort { steps: 1 << 20, orders: safe_orders }
@@ -29,28 +29,37 @@ type Supply {
   guide: (Size, Guide)? = none,
 }
 
-// Returns the finished search for each entry. It shows them as it goes, and one that it shows as no
-// longer open won't change again.
+// Returns the finished search for each entry. It shows them as it goes.
 pub fn search_all(
   entries: [Entry],
   blocks: [Block],
   work_limit: Size,
   show: fn([Search]),
 ) -> List<Search> {
+  claim result.size == entries.size
+    and every at in 0..entries.size { result[at].entry == entries[at] }
+
+  // A search that's shown as over never changes again, so its files can be written at once.
+  claim every show_so_far(shown) returned _ { only_open_ones_changed(shown, result) }
+
   var searches = entries.map(entry => Search.new(entry, work_limit))
   var whole =
     Supply.new(blocks, spare_copies(blocks, searches), entries.size, has_every_piece: true)
   whole.try_all_orders(blocks, first_effort, edit searches)
   if not searches.any(is_open) { return searches }
 
-  show(searches)
+  show_so_far(searches, show)
   style = Style.of(blocks)
   var spare: Supply? = none
   for effort in efforts(work_limit) {
+    invariant searches.size == entries.size
+      and every at in 0..entries.size { searches[at].entry == entries[at] }
+    invariant every show_so_far(shown) returned _ { only_open_ones_changed(shown, searches) }
+
     spare_count = try_spare_pieces(blocks, style, effort, edit spare, edit searches)
-    show(searches)
+    show_so_far(searches, show)
     whole.try_on_open(blocks, style, effort, edit searches)
-    show(searches)
+    show_so_far(searches, show)
     if is_much_less(spare_copies(blocks, searches).sum(), spare_count) {
       _ = try_spare_pieces(blocks, style, effort, edit spare, edit searches)
     }
@@ -58,6 +67,9 @@ pub fn search_all(
 
   searches
 }
+
+// No claim can see a call of `show`, so this has to stay the only one.
+fn show_so_far(searches: [Search], show: fn([Search])) { show(searches) }
 
 // Searches the pieces that no recovered file uses, again and again while that makes them fewer.
 // Files may share pieces, so this rules nothing out. Returns how many it searched last. `latest` is
@@ -69,9 +81,13 @@ fn try_spare_pieces(
   edit latest: Supply?,
   edit searches: List<Search>,
 ) -> Int {
+  claim only_open_ones_changed(old searches, searches)
+
   var copies = spare_copies(blocks, searches)
   if copies.sum() == blocks.sum(block => block.names.size) { return copies.sum() }
   while searches.any(is_open) {
+    invariant only_open_ones_changed(old searches, searches)
+
     var spare = match latest.take() {
       some(same) if same.copies == copies => same
       else => Supply.new(blocks, copies, searches.size, has_every_piece: false)
@@ -135,6 +151,8 @@ fn Supply.try_on_open(
   effort: Effort,
   edit searches: List<Search>,
 ) {
+  claim only_open_ones_changed(old searches, searches)
+
   // The whole pool keeps its first seams. Spare pieces are weighed for the files that are open now.
   if @guide is none or not @has_every_piece { @weigh_seams(blocks, style, effort, searches) }
   if edit @guide is some((_, guide)) {
@@ -145,8 +163,12 @@ fn Supply.try_on_open(
 }
 
 fn Supply.try_all_orders(edit self, blocks: [Block], effort: Effort, edit searches: [Search]) {
+  claim only_open_ones_changed(old searches, searches)
+
   edit all_notes = @notes[..]
   parallel.each_index(searches.size, at => {
+    invariant only_open_ones_changed(old searches, searches)
+
     edit search = searches[at]
     edit notes = all_notes[at]
     if not search.is_open() { return }

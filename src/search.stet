@@ -48,6 +48,14 @@ pub type Search {
     any found in @matches { found.orders_tested <= safe_orders }
   }
 
+// Whether the searches are for the same entries, and those that were over are just as they were.
+pub spec fn only_open_ones_changed(before: [Search], after: [Search]) -> Bool {
+  before.size == after.size and every at in 0..before.size {
+    after[at].entry == before[at].entry
+      and (before[at].progress == :open or identical(after[at], before[at]))
+  }
+}
+
 pub fn Search.new(entry: Entry, work_limit: Size) -> Search { Search { entry, work_limit } }
 
 // Runs one attempt. `is_exhaustive` says that if `method` returns, it has offered every order of
