@@ -118,15 +118,15 @@ type FinishRow {
 simd fn FinishRow.flush(edit self, pool: Pool, checksum: u32, edit finishes: List<Finish>) {
   own = rows.join(@stems, @nodes, @node_factors)
   needed = rows.join(own, [checksum; lanes], @last_factors)
-  each_lane(pool.checksums.passing(needed) & rows.first_lanes(@count), k => {
-    if pool.shelves[@shelves[k]].with_checksum(needed[k]).is_empty() { return }
+  for k in each_lane(pool.checksums.passing(needed) & rows.first_lanes(@count)) {
+    if pool.shelves[@shelves[k]].with_checksum(needed[k]).is_empty() { continue }
     finishes.push(Finish {
       beginning: @beginnings[k],
       shelf: @shelves[k],
       checksum: needed[k],
       orders: @orders[k],
     })
-  })
+  }
 
   @count = 0
 }

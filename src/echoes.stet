@@ -143,16 +143,16 @@ simd fn Census.count_in(
       }
     }
 
-    each_lane(in_class, k => {
+    for k in each_lane(in_class) {
       at = start + k
       number = @number_of((u64(text.load_le32(at)) << 16) | u64(text.load_le16(at + 4)))
       edit run = @runs[number]
-      if run.last_text == text_number { return }
+      if run.last_text == text_number { continue }
       run.pieces += u32(run.last_text / 2 != text_number / 2)
       run.heads += 1 - text_number % 2
       run.last_text = text_number
       mentions.push(Mention { run: number, at: u32(at) })
-    })
+    }
   }
 }
 

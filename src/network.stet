@@ -182,7 +182,7 @@ fn Network.shut_links(self, node: u32, doubtful: u64, room: Int, uses: [u8]) -> 
   own = @places[node]
   is_last_copy = ((uses.load_le64(own.field_at) +% u64(own.unit)) >> own.top_bit) & 1 == 1
   var shut = if is_last_copy { fan.to_itself } else { 0 }
-  rows.each_lane(doubtful, k => shut |= u64(@places[fan.to[k]].size >= room) << k)
+  for k in rows.each_lane(doubtful) { shut |= u64(@places[fan.to[k]].size >= room) << k }
   shut
 }
 

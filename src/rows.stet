@@ -32,11 +32,20 @@ pub inline fn first_lanes(count: Int) -> Lanes {
   (u64(1) << count.clamp(0, lanes)) - 1
 }
 
-pub inline fn each_lane<E>(chosen: u64, visit: fn(Int) fails E) {
-  var left = chosen
-  while left != 0 {
-    visit(left.trailing_zeros())
-    left &= left - 1
+// The bits of a mask that a loop hasn't visited yet. It goes from the lowest.
+pub data LanesLeft { mask: u64 }
+
+pub inline fn each_lane(chosen: u64) -> LanesLeft { LanesLeft { mask: chosen } }
+
+pub LanesLeft is Iterator {
+  inline fn next(edit self) -> Int? {
+    claim if result is some(lane) { has_bit(old @mask, lane) } else { old @mask == 0 }
+    claim every k in 0..64 { has_bit(@mask, k) == (has_bit(old @mask, k) and result != k) }
+
+    if @mask == 0 { return none }
+    lane = @mask.trailing_zeros()
+    @mask &= @mask - 1
+    lane
   }
 }
 
@@ -166,6 +175,21 @@ proof fn one_more_digit(a: Polynomial, place: Int, factor: Polynomial) {
 // A Bloom filter, in which each checksum sets up to three bits of one word.
 pub type Filter { words: List<u32> = [0] }
 
+// Whether it would pass this checksum. The claims below say that it passes all that was added.
+pub spec fn Filter.has(self, checksum: u32) -> Bool {
+  opaque
+
+  @words.get(@place_of(checksum)) is some(word) and has_all(word, bits_of(checksum))
+}
+
+spec fn Filter.place_of(self, checksum: u32) -> u32 { checksum & u32.wrap(@words.size - 1) }
+
+spec fn has_all(word: u32, bits: u32) -> Bool {
+  opaque
+
+  ~word & bits == 0
+}
+
 pub fn Filter.new() -> Filter { Filter {} }
 
 // Empties it, and gives it a power of two of words, at least this many.
@@ -184,22 +208,63 @@ inline fn bits_of(checksum: u32) -> u32 {
 }
 
 pub inline fn Filter.add(edit self, checksum: u32) {
+  claim every it: u32 {
+    if it == checksum or (old self).has(it) { @has(it) }
+  }
+
   @words[@word_of(checksum)] |= bits_of(checksum)
 }
 
 pub inline fn Filter.may_have(self, checksum: u32) -> Bool {
+  claim result == @has(checksum)
+
   ~@words[@word_of(checksum)] & bits_of(checksum) == 0
 }
 
 pub inline fn Filter.add_row(edit self, row: Row, chosen: Lanes) {
+  claim every k in 0..lanes {
+    if has_bit(chosen, k) { @has(row[k]) }
+  }
+
+  claim every it: u32 {
+    if (old self).has(it) { @has(it) }
+  }
+
   var places = row, bits = row
-  for k in 0..lanes { (places[k], bits[k]) = (@word_of(row[k]), bits_of(row[k])) }
+  for k in 0..lanes {
+    invariant every i in 0..k {
+      places[i] == @place_of(row[i]) and bits[i] == bits_of(row[i])
+    }
+
+    (places[k], bits[k]) = (@word_of(row[k]), bits_of(row[k]))
+  }
+
   edit words = @words[..]
-  each_lane(chosen, k => words[places[k & 15]] |= bits[k & 15])
+  for k in each_lane(chosen) {
+    invariant words.size == old @words.size
+    invariant every i in 0..words.size { has_all(words[i], (old @words)[i]) }
+    invariant every i in 0..lanes {
+      if has_bit(chosen, i) and not has_bit(_rest.mask, i) {
+        words.get(places[i]) is some(word) and has_all(word, bits[i])
+      }
+    }
+
+    proof setting_bits(words.get(places[k & 15]) else 0, bits[k & 15])
+    words[places[k & 15]] |= bits[k & 15]
+  }
+}
+
+proof fn setting_bits(word: u32, bits: u32) {
+  claim has_all(word | bits, bits)
+  claim every other: u32 {
+    if has_all(word, other) { has_all(word | bits, other) }
+  }
 }
 
 // Returns the lanes whose checksums may have been added.
 pub inline fn Filter.passing(self, row: Row) -> Lanes {
+  claim every k in 0..64 { has_bit(result, k) == (k < lanes and @has(row[k])) }
+
   simd.enable_gathers()
   var lacking = row
   for k in 0..lanes { lacking[k] = @words[@word_of(row[k])] }

@@ -9,7 +9,7 @@ test "a filter passes all that was added, singly or in rows" (row: Row, chosen: 
   by_row.reset(words)
   expect filter.passing(row) == 0
 
-  each_lane(chosen, k => filter.add(row[k]))
+  for k in each_lane(chosen) { filter.add(row[k]) }
   by_row.add_row(row, chosen)
   expect by_row == filter and filter.passing(row) & u64(chosen) == u64(chosen)
   for k in 0..lanes {

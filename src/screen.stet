@@ -70,7 +70,7 @@ pub fn Screen.flush(edit self, checksum: u32, edit passed: List<Int>) {
   endings = halves(choices, :backward, checksum, @shape.length / 2)
   beginnings = halves(choices, :forward, 0, @shape.length - @shape.length / 2)
   agreeing = lanes_that_agree(beginnings, endings) & rows.first_lanes(@numbers.size)
-  rows.each_lane(agreeing, lane => passed.push(@numbers[lane]))
+  for lane in rows.each_lane(agreeing) { passed.push(@numbers[lane]) }
   @numbers.clear()
 }
 

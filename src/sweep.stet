@@ -203,7 +203,7 @@ simd fn extend(
     step = shelf.step(direction)
     plan.each_row(level, lot, step, stems => {
       if lot.is_long {
-        each_lane(stems.present, k => {
+        for k in each_lane(stems.present) {
           first_path = (level.paths[stems.at + k] << plan.digit_bits) + lot.first_choice
           for at in 0..shelf.stock.size by lanes {
             make_room(plan, pool, direction, edit deeper, edit sink)
@@ -216,7 +216,7 @@ simd fn extend(
               i => first_path +% u64(at + i),
             )
           }
-        })
+        }
       } else {
         for item, term in step.terms {
           make_room(plan, pool, direction, edit deeper, edit sink)
@@ -283,12 +283,12 @@ inline fn Level.add_stems(
   }
 
   var count = @count
-  each_lane(allowed, k => {
+  for k in each_lane(allowed) {
     @checksums[count] = stems.shifted[k] ^ term
     @tallies[count] = stems.tallies[k] + unit
     @paths[count] = (paths[k] << digit_bits) | choice
     count += 1
-  })
+  }
 
   @count = count
 }
@@ -308,14 +308,19 @@ simd fn finish(plan: Plan, pool: Pool, direction: Direction, level: Level, edit 
         )
       })
     } else if lot.is_long {
-      plan.each_row(level, lot, step, stems => each_lane(stems.present, k => {
-        sink.take_shelf(
-          step.terms,
-          shelf.stock.size,
-          stems.shifted[k],
-          plan.path_to(level, stems.at + k, lot, 0),
-        )
-      }))
+      plan.each_row(
+        level,
+        lot,
+        step,
+        stems => for k in each_lane(stems.present) {
+          sink.take_shelf(
+            step.terms,
+            shelf.stock.size,
+            stems.shifted[k],
+            plan.path_to(level, stems.at + k, lot, 0),
+          )
+        },
+      )
     } else {
       units = plan.block_units[lot.first_block_unit..][..step.terms.size]
       plan.each_row(level, lot, step, stems => {
@@ -352,7 +357,7 @@ inline fn Sink.take_row(edit self, row: Row, chosen: Lanes, path_of: fn(Int) -> 
   if @is_filling { return @filter.add_row(row, chosen) }
   passing = @filter.passing(row) & chosen
   if passing == 0 or @passed.size > max_passed { return }
-  each_lane(passing, k => @passed.push(Half { checksum: row[k], path: path_of(k) }))
+  for k in each_lane(passing) { @passed.push(Half { checksum: row[k], path: path_of(k) }) }
 }
 
 type Pair { beginning: Path, ending: Path }
