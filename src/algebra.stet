@@ -72,6 +72,28 @@ pub proof fn removing_is_right(first: [u8], second: [u8], listed: u32, factor: P
   shifting_loses_nothing(product_of(rest, factor), crc32_of(0, first), bits)
 }
 
+pub proof fn appending_shifts(a: Polynomial, factor: Polynomial, bits: Int) {
+  require bits >= 0, is_power_of_x(factor, bits)
+  claim product_of(a, factor) == shifted(a, bits)
+
+  product_with_power(a, bits)
+}
+
+pub proof fn removing_undoes_appending(
+  a: Polynomial,
+  append: Polynomial,
+  remove: Polynomial,
+  bits: Int,
+) {
+  require bits >= 0, is_power_of_x(append, bits), is_power_of_x(remove, -bits)
+  claim product_of(product_of(a, append), remove) == a
+
+  product_with_power(a, bits)
+  terms_commute_with_shift(shifted(a, bits), remove, bits, 32)
+  one_is_neutral(shifted(a, bits), 32)
+  shifting_loses_nothing(product_of(shifted(a, bits), remove), a, bits)
+}
+
 // These three are for code that multiplies in another way.
 pub proof fn products_commute(a: Polynomial, b: Polynomial) {
   claim product_of(a, b) == product_of(b, a)

@@ -36,16 +36,53 @@ pub fn Piece.add(edit self, bytes: [u8]) {
   }
 }
 
-// Returns the blocks, largest first and then by checksum. Empty pieces add nothing to any file, so
-// they're left out.
+// Largest first, and then by checksum.
+pub spec fn are_sorted(blocks: [Block]) -> Bool {
+  every j in 0..blocks.size {
+    every i in 0..j { may_precede(blocks[i].summary, blocks[j].summary) }
+  }
+}
+
+pub spec fn may_precede(a: Summary, b: Summary) -> Bool {
+  a.size > b.size or (a.size == b.size and a.checksum <= b.checksum)
+}
+
+// Empty pieces add nothing to any file, so they're left out.
 pub fn into_blocks(take pieces: List<Piece>) -> List<Block> {
+  claim are_sorted(result)
+
   pieces.sort_by(piece => (-piece.summary.size, piece.summary.checksum, piece.summary.fingerprint))
   pieces.retain(piece => piece.summary.size > 0)
+  proof runs_keep_order(pieces)
   pieces.chunks_by(piece => piece.summary).map(copies => Block {
     summary: copies[0].summary,
     names: copies.map(piece => piece.name),
     excerpt: copies[0].excerpt,
   })
+}
+
+proof fn runs_keep_order(pieces: [Piece]) {
+  spec runs = pieces.chunks_by(piece => piece.summary)
+
+  require every j in 0..pieces.size {
+    every i in 0..j { may_precede(pieces[i].summary, pieces[j].summary) }
+  }
+
+  claim every run in runs {
+    any piece in pieces { piece.summary == run[0].summary }
+  }
+
+  claim every j in 0..runs.size {
+    every i in 0..j { may_precede(runs[i][0].summary, runs[j][0].summary) }
+  }
+
+  decreases pieces.size
+
+  if pieces.size > 0 {
+    rest = pieces[runs[0].size..]
+    runs_keep_order(rest)
+    prove identical(runs, [pieces[..runs[0].size]] + rest.chunks_by(piece => piece.summary))
+  }
 }
 
 // Returns the fingerprint that these blocks would have if they were joined.

@@ -36,6 +36,7 @@ pub fn search_all(
   work_limit: Size,
   show: fn([Search]),
 ) -> List<Search> {
+  proved require pieces.are_sorted(blocks)
   claim result.size == entries.size
     and every at in 0..entries.size { result[at].entry == entries[at] }
 
@@ -81,6 +82,7 @@ fn try_spare_pieces(
   edit latest: Supply?,
   edit searches: List<Search>,
 ) -> Int {
+  proved require pieces.are_sorted(blocks)
   claim only_open_ones_changed(old searches, searches)
 
   var copies = spare_copies(blocks, searches)
@@ -138,6 +140,8 @@ fn Supply.new(
   entry_count: Size,
   has_every_piece: Bool,
 ) -> Supply {
+  proved require pieces.are_sorted(blocks)
+
   pool = Pool.new(blocks, copies)
   notes = List.filled(entry_count, Notes.new())
   Supply { copies, slots: Slots.new(pool), pool, has_every_piece, notes }

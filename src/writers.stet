@@ -45,6 +45,8 @@ pub fn search_and_write(
   pieces_folder: Path,
   output: Output,
 ) -> (List<Search>, Failures) {
+  proved require pieces.are_sorted(blocks)
+
   with Jobs = Backlog {}, Writers = cores.Crew<Int>.new(max_writers) {
     searches = cores.with_threads(
       Writers,
