@@ -1,10 +1,41 @@
 // Lists the groups of piece sizes that add up to a file's size, with the fewest pieces first.
 import masks
+import ./pieces { BlockId }
 import ./pool { Pool }
 import ./rows { Filter, lanes }
 
 // A group takes this many pieces from this shelf of the pool, but doesn't say which ones.
 pub data Share { shelf: Size, count: Size }
+
+// The position of the share that a block counts toward.
+pub spec fn share_of(pool: Pool, group: [Share], id: BlockId) -> Int {
+  group.find_where(share => share.shelf == pool.shelf_of(id)) else -1
+}
+
+pub spec fn count_on(pool: Pool, shelf: Int, order: [BlockId]) -> Int {
+  order.count(id => pool.shelf_of(id) == shelf)
+}
+
+// Whether the group has the pieces for an order, or for a part of one.
+pub spec fn can_draw(pool: Pool, group: [Share], order: [BlockId]) -> Bool {
+  pool.can_draw(order)
+    and (every id in order { share_of(pool, group, id) >= 0 })
+    and every share in group { count_on(pool, share.shelf, order) <= share.count }
+}
+
+// Whether it's one of the group's orders, and has this checksum.
+pub spec fn fits(pool: Pool, group: [Share], checksum: u32, order: [BlockId]) -> Bool {
+  can_draw(pool, group, order)
+    and order.size == group.sum(share => share.count)
+    and pool.after(:forward, 0, order) == checksum
+}
+
+pub proof fn block_is_within_share(pool: Pool, group: [Share], order: [BlockId], id: BlockId) {
+  require can_draw(pool, group, order), order.has(id)
+  claim order.count_of(id) <= group[share_of(pool, group, id)].count
+
+  prove order.count_of(id) <= count_on(pool, pool.shelf_of(id), order)
+}
 
 // A search pays this much each time that a listing adds a piece to a group, or takes one back.
 pub const steps_per_choice = 4
