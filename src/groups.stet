@@ -1,4 +1,6 @@
 // Lists the groups of piece sizes that add up to a file's size, with the fewest pieces first.
+part proofs/slots
+
 import masks
 import ./pieces { BlockId }
 import ./pool { Pool }
@@ -43,18 +45,28 @@ pub const steps_per_choice = 4
 // The pool's pieces in a row, largest first, with a slot for each copy, and an empty one at the
 // end.
 pub type Slots {
-  slots: List<Slot> = [],
+  slots: List<Slot>,
   // Item i is the total size of the smallest i pieces.
-  smallest_totals: List<Size> = [0],
+  smallest_totals: List<Size>,
   // Item b is the first slot whose size, shifted down, is less than b.
-  bands: List<u32> = [],
-  band_shift: Shift = 0,
+  bands: List<u32>,
+  band_shift: Shift,
   // These have an item for each shelf, and then some for the end of the row. A pair total is the
   // largest total of two slots that start on the shelf, or 0 if there's only one.
-  first_slots: List<u32> = [],
-  pair_totals: List<Int> = [],
-  keys: List<u32> = [],
-  key_filter: Filter = Filter.new(),
+  first_slots: List<u32>,
+  pair_totals: List<Int>,
+  keys: List<u32>,
+  key_filter: Filter,
+}
+  claim are_in_a_row(@slots) and are_on_shelves(@slots, @first_slots)
+  claim are_smallest_totals(@slots, @smallest_totals) and are_bands(@slots, @bands, @band_shift)
+  claim are_pair_totals(@slots, @first_slots, @pair_totals) and are_keys(@slots, @keys, @key_filter)
+
+pub spec fn Slots.are_of(self, pool: Pool) -> Bool {
+  opaque
+
+  @first_slots.size == pool.shelves.size + 1
+    and are_slots_of(pool, @slots, @first_slots, pool.shelves.size)
 }
 
 type Slot { size: Size, total_before: Size, shelf: u32, shelf_end: u32 }
@@ -67,42 +79,106 @@ inline fn key_of(size: Int) -> u32 { u32.wrap(size) *% 0x9e37_79b1 }
 inline fn mixed(key: u32) -> u32 { key.rotate_left(16) }
 
 pub fn Slots.new(pool: Pool) -> Slots {
-  var row = Slots {}, total = 0
+  claim result.are_of(pool)
+
+  (slots, first_slots) = slots_of(pool)
+  band_shift: Shift = max(pool.largest_size().bit_width() - (32 * pool.shelves.size).bit_width(), 0)
+  (keys, key_filter) = keys_of(pool)
+  Slots {
+    smallest_totals: smallest_totals_of(slots),
+    bands: bands_of(slots, pool.largest_size(), band_shift),
+    band_shift,
+    pair_totals: pair_totals_of(slots, first_slots),
+    slots,
+    first_slots,
+    keys,
+    key_filter,
+  }
+}
+
+// Also returns the first slot of each shelf.
+fn slots_of(pool: Pool) -> (List<Slot>, List<u32>) {
+  claim are_in_a_row(result.0) and are_on_shelves(result.0, result.1)
+  claim result.1.size == pool.shelves.size + 1
+    and are_slots_of(pool, result.0, result.1, pool.shelves.size)
+
+  var slots = List<Slot>(), first_slots: List<u32> = [0], total = 0
   for at, shelf in pool.shelves {
-    row.first_slots.push(u32(row.slots.size))
-    shelf_end = u32(row.slots.size + shelf.piece_count())
-    while row.slots.size < shelf_end {
-      row.slots.push(Slot { size: shelf.size, total_before: total, shelf: u32(at), shelf_end })
+    invariant first_slots.size == at + 1
+      and first_slots[0] == 0
+      and first_slots[at] == slots.size
+      and are_rising(first_slots)
+    invariant have_totals(slots) and are_slots_of(pool, slots, first_slots, at)
+    invariant total == if slots.last() is some(last) { last.total_before + last.size } else { 0 }
+    invariant every i in 0..slots.size { is_on_shelf(slots, first_slots, i) }
+
+    shelf_end = u32(slots.size + shelf.piece_count())
+    first_slots.push(shelf_end)
+    while slots.size < shelf_end {
+      invariant first_slots[at] <= slots.size <= shelf_end
+      invariant have_totals(slots) and are_slots_of(pool, slots, first_slots, at + 1)
+      invariant total == if slots.last() is some(last) { last.total_before + last.size } else { 0 }
+      invariant every i in 0..slots.size { is_on_shelf(slots, first_slots, i) }
+
+      slots.push(Slot { size: shelf.size, total_before: total, shelf: u32(at), shelf_end })
       total += shelf.size
     }
   }
 
-  pieces = copy row.slots
-  for piece in reverse pieces { row.smallest_totals.push(total - piece.total_before) }
-  row.first_slots.push(u32(pieces.size))
-  row.slots.push(Slot {
-    size: 0,
-    total_before: total,
-    shelf: u32(pool.shelves.size),
-    shelf_end: u32(pieces.size),
-  })
+  shelf_end = u32(slots.size)
+  slots.push(Slot { size: 0, total_before: total, shelf: u32(pool.shelves.size), shelf_end })
+  (slots, first_slots)
+}
 
-  row.band_shift = max(pool.largest_size().bit_width() - (32 * pool.shelves.size).bit_width(), 0)
-  row.bands = List.filled_by((pool.largest_size() >> row.band_shift) + 3, band => {
-    u32(pieces.partition_point(piece => piece.size >> row.band_shift >= band))
-  })
+fn smallest_totals_of(slots: [Slot]) -> List<Size> {
+  claim are_smallest_totals(slots, result)
 
-  row.pair_totals = row.first_slots.map(slot => match pieces[slot..] {
-    [first, second, ..] => Int(first.size + second.size)
+  last = slots.size - 1
+  List.filled_by(slots.size, count => slots[last].total_before - slots[last - count].total_before)
+}
+
+fn bands_of(slots: [Slot], largest_size: Size, shift: Shift) -> List<u32> {
+  proved require are_in_a_row(slots), slots[0].size <= largest_size
+  claim are_bands(slots, result, shift)
+
+  pieces = slots[..slots.size - 1]
+  prove every j in 0..slots.size {
+    slots[j].size >> shift <= largest_size >> shift
+      and every i in 0..j { slots[j].size >> shift <= slots[i].size >> shift }
+  }
+
+  List.filled_by((largest_size >> shift) + 3, band => {
+    u32(pieces.partition_point(piece => piece.size >> shift >= band))
+  })
+}
+
+fn pair_totals_of(slots: [Slot], first_slots: [u32]) -> List<Int> {
+  claim are_pair_totals(slots, first_slots, result)
+
+  var totals = first_slots.map(slot => match slots[slot..] {
+    [first, second, _, ..] => Int(first.size + second.size)
     else => 0
   })
 
-  row.keys = pool.shelves.map(shelf => key_of(shelf.size))
-  row.key_filter.reset(4 * row.keys.size)
-  for key in row.keys { row.key_filter.add(mixed(key)) }
-  row.keys.grow_by(lanes, 0)
-  row.pair_totals.grow_by(lanes, 0)
-  row
+  totals.grow_by(lanes, 0)
+  totals
+}
+
+fn keys_of(pool: Pool) -> (List<u32>, Filter) {
+  claim every at, shelf in pool.shelves {
+    result.0.get(at) == key_of(shelf.size) and result.1.has(mixed(key_of(shelf.size)))
+  }
+
+  var keys = pool.shelves.map(shelf => key_of(shelf.size)), filter = Filter.new()
+  filter.reset(4 * keys.size)
+  for at, key in keys {
+    invariant every i in 0..at { filter.has(mixed(keys[i])) }
+
+    filter.add(mixed(key))
+  }
+
+  keys.grow_by(lanes, 0)
+  (keys, filter)
 }
 
 // A listing under way. It keeps its own stack, so it can pause, and a group can have any length.
