@@ -1,5 +1,5 @@
 // Lists the groups of piece sizes that add up to a file's size, with the fewest pieces first.
-part proofs/slots
+part proofs/slots, proofs/listing
 
 import masks
 import ./pieces { BlockId }
@@ -196,14 +196,43 @@ pub type Listing {
 
 pub type Listed = group | paused | ended
 
+// Whether it has listed the first `count` groups of this size, and has all the others to come.
+pub spec fn Listing.has_listed(self, row: Slots, size: Int, count: Int) -> Bool {
+  opaque
+
+  @size == size and count >= 0 and @is_under_way(row) and every group: List<u32> {
+    if row.is_group(size, group) {
+      @has_to_come(group) == not row.is_among_first(size, count, group)
+    }
+  }
+}
+
 pub fn Listing.new(row: Slots, size: Size) -> Listing {
+  claim result.has_listed(row, size, 0)
+
+  fewest = row.slots.partition_point(slot => slot.total_before < size)
+  prove every group: List<u32> {
+    if row.is_group(size, group) { group.size >= fewest }
+  } by {
+    total_is_between(row, group, group.size, 0)
+  }
+
   var listing = Listing { size }
-  listing.start(row, row.slots.partition_point(slot => slot.total_before < size))
+  listing.start(row, fewest)
   listing
 }
 
 // Starts on the groups of this many pieces.
 fn Listing.start(edit self, row: Slots, count: Size) {
+  proved require @chosen.size <= count and (count > 0 or @size == 0)
+  claim @size == old @size and @is_under_way(row)
+  claim every group: List<u32> {
+    if row.is_group(@size, group) { @has_to_come(group) == (group.size >= count) }
+  } by {
+    total_is_between(row, group, group.size, 0)
+    if count > 0 and group.size == count { bounds_of_the_rest(row, @size, group, [], count, 0) }
+  }
+
   @has_ended = count >= row.smallest_totals.size or row.smallest_totals[count] > @size
   if @has_ended { return }
   @chosen.grow_to(count, 0)
@@ -218,15 +247,30 @@ pub fn Listing.next(
   row: Slots,
   max_choices: Int,
   edit shares: List<Share>,
+  _count: ProofOnly<Int>,
 ) -> (Listed, Size) {
+  proved require @has_listed(row, @size, _count)
+  claim @has_listed(row, old @size, if result.0 == :group { _count + 1 } else { _count })
+  claim if result.0 == :ended { row.has_at_most(old @size, _count) }
+
   var choices = 0
   while not @has_ended {
+    invariant @has_listed(row, old @size, _count)
+
     choices += @descend(row, max_choices - choices)
     if @wanted > @chosen.size {
       @start(row, @chosen.size + 1)
     } else if @wanted > 0 {
       return (:paused, choices)
     } else {
+      spec group = @chosen
+      prove every other: List<u32> {
+        if row.is_group(@size, other) { @has_to_come(other) == not comes_before(other, group) }
+      } by {
+        if other.size == group.size { comparing_is_an_order(other, group, group) }
+      }
+
+      proof one_more_group(row, @size, _count, group)
       row.append_shares(@chosen, edit shares)
       @take_back_last(row)
       return (:group, choices + 1)
@@ -239,10 +283,27 @@ pub fn Listing.next(
 // Goes on until no more pieces are wanted, or it has taken back more than it had, or its choices
 // pass the limit. Returns how many it made.
 simd fn Listing.descend(edit self, row: Slots, max_choices: Int) -> Int {
+  proved require not @has_ended and @is_under_way(row)
+  claim @size == old @size and not @has_ended and @is_under_way(row)
+  claim every group: List<u32> {
+    if row.is_group(@size, group) { @has_to_come(group) == (old self).has_to_come(group) }
+  }
+
+  spec size = @size
   slots = row.slots[..]
   edit chosen = @chosen[..]
   var wanted = @wanted, remaining = @remaining, candidate = @candidate, choices = 0
   while 0 < wanted <= chosen.size and choices <= max_choices {
+    invariant row.is_under_way(size, chosen, wanted, remaining, candidate)
+    invariant every group: List<u32> {
+      if row.is_group(size, group) {
+        is_to_come(group, chosen, wanted, candidate) == (old self).has_to_come(group)
+      }
+    }
+
+    spec (before, first) = (chosen, candidate)
+    spec taken = chosen[wanted..]
+    prove row.may_follow(taken, first) and remaining == size - row.total_of(taken)
     choices += 1
     end = candidate + wanted
     var is_enough =
@@ -254,20 +315,36 @@ simd fn Listing.descend(edit self, row: Slots, max_choices: Int) -> Int {
       candidate = paired else candidate
     }
 
+    prove every group: List<u32> {
+      if row.is_group(size, group) and goes_on_from(group, taken, wanted, first) {
+        is_enough and group[wanted - 1] >= candidate
+      }
+    } by {
+      bounds_of_the_rest(row, size, group, taken, wanted, first)
+    }
+
     if is_enough {
+      spec (slot, had) = (u32.wrap(candidate), remaining)
       wanted -= 1
       chosen[wanted] = u32(candidate)
       remaining -= slots[candidate].size
       if wanted > 0 {
         candidate = max(candidate + 1, row.first_that_leaves_room(wanted, remaining))
       }
+
+      prove chosen[wanted..] == [slot] + taken
+      proof taking_passes_nothing(row, size, taken, wanted + 1, had, first, slot, candidate)
     } else {
       // Another slot of the same shelf would only give the same groups again.
+      spec had = remaining
       if wanted < chosen.size {
+        proof can_take_back(row, size, taken, wanted, remaining, first)
+        prove taken[1..] == chosen[wanted + 1..]
         last = slots[chosen[wanted]]
         (remaining, candidate) = (remaining + last.size, last.shelf_end)
       }
 
+      proof giving_up_passes_nothing(row, size, chosen, wanted, had, first, candidate)
       wanted += 1
     }
   }
@@ -277,7 +354,19 @@ simd fn Listing.descend(edit self, row: Slots, max_choices: Int) -> Int {
 }
 
 fn Listing.take_back_last(edit self, row: Slots) {
+  proved require not @has_ended and @wanted == 0 and @is_under_way(row)
+  claim @size == old @size and @is_under_way(row)
+  claim every group: List<u32> {
+    if row.is_group(@size, group) { @has_to_come(group) == comes_before(old @chosen, group) }
+  } by {
+    if group.size == @chosen.size and group.size > 0 {
+      next_shelf_is_next(row, @size, @chosen, 0, group)
+      comparing_is_an_order(group, @chosen, @chosen)
+    }
+  }
+
   if @chosen.first() is some(slot) {
+    proof can_take_back(row, @size, @chosen, 0, @remaining, @candidate)
     (@remaining, @candidate) = (row.slots[slot].size, row.slots[slot].shelf_end)
   }
 
@@ -286,9 +375,14 @@ fn Listing.take_back_last(edit self, row: Slots) {
 
 // Returns the first slot that's small enough to be one of `wanted` that total `remaining`.
 inline fn Slots.first_that_leaves_room(self, wanted: Int, remaining: Int) -> Int {
+  claim @is_first_to_leave_room(result, wanted, remaining) by {
+    larger_slots_end_a_shelf(self, result)
+  }
+
   largest = remaining - @smallest_totals[wanted - 1]
   band = min(largest >> @band_shift, @bands.size - 2)
   (first, end) = (Int(@bands[band + 1]), Int(@bands[band]))
+  proof band_is_between(self, largest, band)
   if @slots[first].size <= largest { return first }
   first + @slots[first..end].partition_point(slot => slot.size > largest)
 }
@@ -296,16 +390,46 @@ inline fn Slots.first_that_leaves_room(self, wanted: Int, remaining: Int) -> Int
 // Returns the first slot from `first` on that may have a partner to make up `total`, and how many
 // shelves it passed over.
 inline fn Slots.first_with_partner(self, first: Int, total: Int) -> (Int?, Int) {
+  proved require 0 <= first < @slots.size - 1
+  claim if result.0 is some(slot) { slot == first or (slot > first and @starts_shelf(slot)) }
+  claim every slot in first..@slots.size {
+    every partner in 0..@slots.size {
+      if @are_partners(slot, partner, total) { result.0 is some(found) and found <= slot }
+    }
+  }
+
   first_shelf = Int(@slots[first].shelf)
   var at = first_shelf
   loop {
+    invariant at >= first_shelf
+    invariant every slot in first..@slots.size {
+      every partner in 0..@slots.size {
+        if @are_partners(slot, partner, total) { @shelf_at(slot) >= at }
+      }
+    }
+
     pair_totals = @pair_totals[at..][..lanes]
     var partners = rows.load(@keys, at)
     for k in 0..lanes { partners[k] = mixed(key_of(total) -% partners[k]) }
     too_small = u64(masks.bitmask_x16(k => pair_totals[k] < total))
     paired = @key_filter.passing(partners) & ~too_small
+    prove every slot in first..@slots.size {
+      every partner in 0..@slots.size {
+        if @are_partners(slot, partner, total) {
+          if @shelf_at(slot) < at + lanes {
+            has_bit(paired, @shelf_at(slot) - at)
+          } else {
+            too_small == 0
+          }
+        }
+      }
+    } by {
+      partners_are_seen(self, slot, partner, total)
+    }
+
     if paired != 0 {
       shelf = at + paired.trailing_zeros()
+      proof first_slot_starts_shelf(self, shelf)
       return (max(first, @first_slots[shelf]), shelf - first_shelf)
     }
 

@@ -16,7 +16,7 @@ fn listed(pool: Pool, total: Size, max_choices: Int) -> (List<(List<(Int, Int)>,
   var listing = Listing.new(slots, total), found = List<(List<(Int, Int)>, Int)>(), steps = 0
   loop {
     var shares = List<Share>()
-    (outcome, choices) = listing.next(slots, max_choices, edit shares)
+    (outcome, choices) = listing.next(slots, max_choices, edit shares, proof_only(found.size))
     steps += choices * steps_per_choice
     if outcome == :ended { return (found, steps) }
     if outcome == :group {

@@ -179,7 +179,8 @@ fn Batch.refill(edit self, pool: Pool, slots: Slots, edit position: Position, se
     first_share = @shares.size
     max_choices =
       min((search.steps_left() - steps) / steps_per_choice, last_choice - position.choices)
-    (listed, choices) = position.listing.next(slots, max_choices, edit @shares)
+    (listed, choices) =
+      position.listing.next(slots, max_choices, edit @shares, proof_only(position.groups))
     position.choices += choices
     if listed != :group {
       (@last_choices, position.is_at_end) = (choices, listed == :ended)
