@@ -1,5 +1,5 @@
 // Lists the groups of piece sizes that add up to a file's size, with the fewest pieces first.
-part proofs/slots, proofs/listing
+part proofs/slots, proofs/listing, proofs/shares
 
 import masks
 import ./pieces { BlockId }
@@ -25,11 +25,13 @@ pub spec fn can_draw(pool: Pool, group: [Share], order: [BlockId]) -> Bool {
     and every share in group { count_on(pool, share.shelf, order) <= share.count }
 }
 
+pub spec fn is_order_of(pool: Pool, group: [Share], order: [BlockId]) -> Bool {
+  can_draw(pool, group, order) and order.size == group.sum(share => share.count)
+}
+
 // Whether it's one of the group's orders, and has this checksum.
 pub spec fn fits(pool: Pool, group: [Share], checksum: u32, order: [BlockId]) -> Bool {
-  can_draw(pool, group, order)
-    and order.size == group.sum(share => share.count)
-    and pool.after(:forward, 0, order) == checksum
+  is_order_of(pool, group, order) and pool.after(:forward, 0, order) == checksum
 }
 
 pub proof fn block_is_within_share(pool: Pool, group: [Share], order: [BlockId], id: BlockId) {
@@ -207,6 +209,77 @@ pub spec fn Listing.has_listed(self, row: Slots, size: Int, count: Int) -> Bool 
   }
 }
 
+// Whether the order belongs to one of the first `count` groups of this size.
+pub spec fn Slots.lists(self, pool: Pool, size: Int, count: Int, order: [BlockId]) -> Bool {
+  opaque
+
+  any group: List<u32> {
+    @is_among_first(size, count, group) and @stand_for(pool, group, order)
+  }
+}
+
+// Whether these are the shares of the group that has this many before it.
+pub spec fn Slots.has_as_number(self, size: Int, number: Int, shares: [Share]) -> Bool {
+  opaque
+
+  every group: List<u32> {
+    if @is_among_first(size, number + 1, group) and not @is_among_first(size, number, group) {
+      @are_shares_of(shares, group)
+    }
+  }
+}
+
+pub spec fn Slots.has_at_most(self, size: Int, count: Int) -> Bool {
+  opaque
+
+  every group: List<u32> {
+    if @is_group(size, group) { @is_among_first(size, count, group) }
+  }
+}
+
+pub proof fn nothing_is_listed_at_first(row: Slots, pool: Pool, size: Int, order: [BlockId]) {
+  claim not row.lists(pool, size, 0, order)
+}
+
+// A group's shares allow all the orders that it adds to those before it.
+pub proof fn group_has_its_orders(
+  row: Slots,
+  pool: Pool,
+  size: Int,
+  number: Int,
+  shares: [Share],
+  order: [BlockId],
+) {
+  require row.has_as_number(size, number, shares), pool.can_draw(order)
+  require row.lists(pool, size, number + 1, order), not row.lists(pool, size, number, order)
+  claim is_order_of(pool, shares, order)
+
+  prove every group: List<u32> {
+    if row.is_among_first(size, number + 1, group) and row.stand_for(pool, group, order) {
+      is_order_of(pool, shares, order)
+    }
+  } by {
+    prove row.are_shares_of(shares, group)
+    shares_have_order(row, pool, shares, group, order)
+  }
+}
+
+// Once a listing has ended, it has listed a group for every order of the right size.
+pub proof fn every_order_is_listed(row: Slots, pool: Pool, count: Int, order: List<BlockId>) {
+  require row.are_of(pool),
+    pool.can_draw(order),
+    order.size <= 1 << 48,
+    row.has_at_most(pool.total_size(order), count)
+  claim row.lists(pool, pool.total_size(order), count, order)
+
+  order_has_a_group(row, pool, order)
+  prove row.is_among_first(
+    pool.total_size(order),
+    count,
+    row.slots_for(pool, order, pool.shelves.size, 0),
+  )
+}
+
 pub fn Listing.new(row: Slots, size: Size) -> Listing {
   claim result.has_listed(row, size, 0)
 
@@ -251,6 +324,11 @@ pub fn Listing.next(
 ) -> (Listed, Size) {
   proved require @has_listed(row, @size, _count)
   claim @has_listed(row, old @size, if result.0 == :group { _count + 1 } else { _count })
+  claim (old shares).is_prefix_of(shares)
+  claim if result.0 == :group {
+    row.has_as_number(old @size, _count, shares[old shares.size..])
+  }
+
   claim if result.0 == :ended { row.has_at_most(old @size, _count) }
 
   var choices = 0
@@ -272,6 +350,15 @@ pub fn Listing.next(
 
       proof one_more_group(row, @size, _count, group)
       row.append_shares(@chosen, edit shares)
+      prove every other: List<u32> {
+        if row.is_among_first(@size, _count + 1, other)
+            and not row.is_among_first(@size, _count, other) {
+          other == group
+        }
+      } by {
+        if other.size == group.size { comparing_is_an_order(other, group, group) }
+      }
+
       @take_back_last(row)
       return (:group, choices + 1)
     }
@@ -439,8 +526,19 @@ inline fn Slots.first_with_partner(self, first: Int, total: Int) -> (Int?, Int) 
 }
 
 fn Slots.append_shares(self, chosen: [u32], edit shares: List<Share>) {
+  proved require @can_take(chosen) and first_free(chosen) < @slots.size
+  claim (old shares).is_prefix_of(shares) and @are_shares_of(shares[old shares.size..], chosen)
+
   first = shares.size
-  for slot in reverse chosen {
+  for at, slot in reverse chosen {
+    invariant (old shares).is_prefix_of(shares) and @are_shares_of(shares[first..], chosen[at..])
+    invariant (shares.size == first) == (at == chosen.size)
+    invariant at == chosen.size or shares[shares.size - 1].shelf == @shelf_at(chosen[at])
+    invariant every i in first..shares.size - 1 { shares[i].shelf < shares[shares.size - 1].shelf }
+
+    proof shelves_rise(self, chosen, at)
+    prove chosen[at..] == [slot] + chosen[at + 1..]
+    proof if at + 1 < chosen.size { shelves_rise(self, chosen, at + 1) }
     shelf = @slots[slot].shelf
     if shares.size > first and shares[shares.size - 1].shelf == shelf {
       shares[shares.size - 1].count += 1

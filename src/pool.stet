@@ -77,6 +77,8 @@ pub spec fn Pool.stock_of(self, id: BlockId) -> Stock {
 
 pub spec fn Pool.size_of(self, id: BlockId) -> Size { @shelves.get(@shelf_of(id))?.size else 0 }
 
+pub spec fn Pool.total_size(self, order: [BlockId]) -> Int { order.sum(id => @size_of(id)) }
+
 pub spec fn Pool.can_draw(self, order: [BlockId]) -> Bool {
   every id in order { @has(id) and order.count_of(id) <= @stock_of(id).copies }
 }

@@ -391,12 +391,6 @@ proof fn one_more_group(row: Slots, size: Int, count: Int, chosen: List<u32>) {
   }
 }
 
-spec fn Slots.has_at_most(self, size: Int, count: Int) -> Bool {
-  every group: List<u32> {
-    if @is_group(size, group) { @is_among_first(size, count, group) }
-  }
-}
-
 proof fn larger_slots_end_a_shelf(row: Slots, slot: Int) {
   claim if 0 <= slot < row.slots.size
       and (every i in 0..slot { row.size_at(i) > row.size_at(slot) }) {
