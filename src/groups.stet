@@ -34,6 +34,21 @@ pub spec fn fits(pool: Pool, group: [Share], checksum: u32, order: [BlockId]) ->
   is_order_of(pool, group, order) and pool.after(:forward, 0, order) == checksum
 }
 
+// Either half of an order can be drawn, and an ending is drawn from its last block.
+pub proof fn halves_can_be_drawn(pool: Pool, group: [Share], order: [BlockId], cut: Int) {
+  require can_draw(pool, group, order), 0 <= cut <= order.size
+  claim can_draw(pool, group, order[..cut]) and can_draw(pool, group, order[cut..].reversed())
+
+  prove every id: BlockId {
+    order[..cut].count_of(id) + order[cut..].reversed().count_of(id) == order.count_of(id)
+  }
+
+  prove every share in group {
+    count_on(pool, share.shelf, order[..cut]) + count_on(pool, share.shelf, order[cut..].reversed())
+      == count_on(pool, share.shelf, order)
+  }
+}
+
 pub proof fn block_is_within_share(pool: Pool, group: [Share], order: [BlockId], id: BlockId) {
   require can_draw(pool, group, order), order.has(id)
   claim order.count_of(id) <= group[share_of(pool, group, id)].count
