@@ -1,31 +1,67 @@
 // Tests every order of a group with a table of its endings. This is slower than a sweep, but it
 // takes any group, and offers each order as it's found.
-part proofs/walk
+part proofs/walk, proofs/endings
 
 import ./algebra { Polynomial, product_of }
-import ./groups { Share }
+import ./groups { Share, share_of }
 import ./pieces { Block, BlockId }
-import ./pool { Direction, Pool, Shelf, Stock }
+import ./pool { Direction, Pool, Shelf, Stock, halves_meet }
 import ./search { Search }
 import ./sweep { Cut }
 
 const batch_size = 512
 
 pub fn try_group(blocks: [Block], pool: Pool, group: [Share], cut: Cut, edit search: Search) {
-  endings = Endings.new(Walk.new(pool, group, :backward), search.entry.checksum, cut.ending_length)
-  meet(blocks, Walk.new(pool, group, :forward), cut.beginning_length, endings, edit search)
+  spec checksum = old search.entry.checksum
+  claim search.follows(old search)
+  claim every order: List<BlockId> {
+    if succeeds and cut.is_of(group) and groups.fits(pool, group, checksum, order) {
+      search.has_found(blocks, order)
+    }
+  }
+
+  (forward, backward) = (Walk.new(pool, group, :forward), Walk.new(pool, group, :backward))
+  spec (forward_menu, backward_menu) = (forward.menu, backward.menu)
+  endings = Endings.new(backward, search.entry.checksum, cut.ending_length)
+  meet(blocks, forward, cut.beginning_length, endings, edit search)
+  prove every order: List<BlockId> {
+    if cut.is_of(group) and groups.fits(pool, group, checksum, order) {
+      search.has_found(blocks, order)
+    }
+  } by {
+    halves_of_a_fit(forward_menu, backward_menu, pool, group, checksum, order, cut.beginning_length)
+    beginning = path_for(pool, group, order[..cut.beginning_length])
+    ending = path_for(pool, group, order[cut.beginning_length..].reversed())
+    prove endings.table.has(forward_menu.after(0, beginning), ending)
+    prove is_offered(search, blocks, forward_menu, beginning, ending)
+  }
 }
 
 // Looking up a batch at a time lets the cache misses overlap.
 fn meet(blocks: [Block], take forward: Walk, length: Int, endings: Endings, edit search: Search) {
+  spec menu = old forward.menu
   proved require forward.path.is_empty()
+  claim search.follows(old search)
+  claim every path: List<u32> {
+    if succeeds and menu.has_half(length, path) {
+      is_met(search, blocks, menu, endings.table, menu.after(0, path), path)
+    }
+  }
 
   var beginnings = Halves { length }, checker = copy forward
   var stems = Stems.new(forward, length - 1, 0)
-  while stems.next() is some(checksum) {
-    invariant checker.path.is_empty()
+  loop {
+    invariant checker.path.is_empty() and checker.menu == menu and search.follows(old search)
+    invariant stems.are_for(menu, length, 0) and beginnings.length == length
+    invariant every path: List<u32> {
+      if menu.has_half(length, path) {
+        stems.has_to_come(path[..length - 1])
+          or beginnings.has(menu.after(0, path), path)
+          or is_met(search, blocks, menu, endings.table, menu.after(0, path), path)
+      }
+    }
 
-    beginnings.add_each_next(stems.walk, checksum)
+    if not beginnings.add_next_stem(edit stems) { break }
     if beginnings.halves.size < batch_size { continue }
     offer_pairs(blocks, beginnings, endings, edit checker, edit search)
     beginnings.clear()
@@ -42,23 +78,76 @@ fn offer_pairs(
   edit checker: Walk,
   edit search: Search,
 ) {
+  spec menu = old checker.menu
   proved require checker.path.is_empty()
-  claim checker.path.is_empty()
+  claim checker.path.is_empty() and checker.menu == menu and search.follows(old search)
+  claim every checksum: u32 {
+    every path: List<u32> {
+      if succeeds and beginnings.has(checksum, path) {
+        is_met(search, blocks, menu, endings.table, checksum, path)
+      }
+    }
+  }
 
   var path = List<u32>()
-  for beginning in endings.filter(beginnings.halves) {
-    endings.each_with(beginning.checksum, ending => {
-      invariant checker.path.is_empty()
+  passed = endings.filter(beginnings.halves)
+  for done, beginning in passed {
+    invariant checker.path.is_empty() and checker.menu == menu and search.follows(old search)
+    invariant every i in 0..done {
+      every ending in endings.table.halves {
+        ending.checksum != passed[i].checksum
+          or is_pair_offered(search, blocks, menu, beginnings, passed[i], endings.table, ending)
+      }
+    }
 
+    var at = endings.heads[bucket_for(beginning.checksum, endings.heads.size)]
+    while at != end_of_bucket {
+      invariant checker.path.is_empty() and checker.menu == menu and search.follows(old search)
+      invariant every i in 0..done {
+        every ending in endings.table.halves {
+          ending.checksum != passed[i].checksum
+            or is_pair_offered(search, blocks, menu, beginnings, passed[i], endings.table, ending)
+        }
+      }
+
+      invariant every j, ending in endings.table.halves {
+        ending.checksum != beginning.checksum
+          or leads_to(endings.table.halves, at, j)
+          or is_pair_offered(search, blocks, menu, beginnings, beginning, endings.table, ending)
+      }
+
+      ending = endings.table.halves[at]
+      at = endings.next[at]
+      if ending.checksum != beginning.checksum { continue }
       search.spend(beginnings.length + endings.table.length)
       path.clear()
       beginnings.append_path(beginning, edit path)
       endings.table.append_path(ending, edit path)
       path[beginnings.length..].reverse()
+      prove path == beginnings.path_of(beginning) + endings.table.path_of(ending).reversed()
       if checker.can_follow(path) {
-        search.offer(blocks, path.map(at => checker.choices[at].block))
+        prove if menu.allows(path) {
+          every it in path { it < checker.choices.size }
+        }
+
+        order = path.map(it => checker.choices[it].block)
+        prove order == menu.blocks_on(path)
+        search.offer(blocks, order)
       }
-    })
+    }
+  }
+
+  prove every checksum: u32 {
+    every first: List<u32> {
+      every last: List<u32> {
+        if beginnings.has(checksum, first) and endings.table.has(checksum, last) {
+          is_offered(search, blocks, menu, first, last)
+        }
+      }
+    }
+  } by {
+    half_has_path(beginnings, checksum, first)
+    half_has_path(endings.table, checksum, last)
   }
 }
 
@@ -252,14 +341,68 @@ fn Walk.can_follow(edit self, path: [u32]) -> Bool {
 type Half { checksum: u32, stem: u32, last: u32 }
 type Halves { length: Int, halves: List<Half> = [], stems: List<u32> = [] }
 
+// Adds each half that starts with the next stem. Returns false if there are no more.
+inline fn Halves.add_next_stem(edit self, edit stems: Stems) -> Bool {
+  spec menu = old stems.walk.menu
+  spec length = old @length
+  spec start = (old stems.checksums)[0]
+  proved require stems.checksums.size == @length
+  claim stems.are_for(menu, length, start) and @length == length
+  claim every checksum: u32 {
+    every path: List<u32> {
+      if (old self).has(checksum, path) { @has(checksum, path) }
+    }
+  }
+
+  claim every path: List<u32> {
+    if menu.has_half(length, path) and (old stems).has_to_come(path[..length - 1]) {
+      result and (stems.has_to_come(path[..length - 1]) or @has(menu.after(start, path), path))
+    }
+  } by {
+    start_is_allowed(menu, path, length - 1)
+  }
+
+  checksum = stems.next() else return false
+  @add_each_next(stems.walk, checksum)
+  true
+}
+
 // Adds each way to extend the walk by a piece. That takes one product for all the pieces of a size.
 inline fn Halves.add_each_next(edit self, walk: Walk, checksum: u32) {
+  proved require walk.path.size == @length - 1
+  claim @length == old @length
+    and (old @halves).is_prefix_of(@halves)
+    and (old @stems).is_prefix_of(@stems)
+  claim every path: List<u32> {
+    if walk.menu.has_half(@length, path) and path[..@length - 1] == walk.path {
+      @has(walk.menu.stepped(checksum, path[@length - 1]), path)
+    }
+  } by {
+    next_choice_is_free(walk, path)
+  }
+
   stem = u32(@stems.size)
-  for at in walk.path { @stems.push(at) }
-  for quota in walk.quotas {
+  @stems.extend(walk.path)
+  for position, quota in walk.quotas {
+    invariant (old @halves).is_prefix_of(@halves)
+    invariant every at in 0..walk.choices.size {
+      if walk.is_free(at) and walk.choices[at].quota < position {
+        has_next(@halves, walk, checksum, stem, at)
+      }
+    }
+
     if quota.left == 0 { continue }
     shifted = algebra.multiply(checksum, quota.factor)
     for at in quota.first_choice..quota.end_choice {
+      invariant (old @halves).is_prefix_of(@halves)
+      invariant every i in 0..walk.choices.size {
+        if walk.is_free(i)
+            and (walk.choices[i].quota < position
+              or (walk.choices[i].quota == position and i < at)) {
+          has_next(@halves, walk, checksum, stem, i)
+        }
+      }
+
       choice = walk.choices[at]
       if choice.copies_left == 0 { continue }
       @halves.push(Half { checksum: shifted ^ choice.term, stem, last: u32(at) })
@@ -268,6 +411,8 @@ inline fn Halves.add_each_next(edit self, walk: Walk, checksum: u32) {
 }
 
 fn Halves.append_path(self, half: Half, edit path: List<u32>) {
+  claim path == old path + @path_of(half) and @path_of(half).size == @length
+
   path.extend(@stems[half.stem..][..@length - 1])
   path.push(half.last)
 }
@@ -280,56 +425,87 @@ fn Halves.clear(edit self) {
 // A hash table with chains, so that even pieces whose checksums are all the same go in quickly.
 // Each bucket has a Bloom filter, which turns away most misses without a look at an ending.
 type Endings { table: Halves, heads: List<u32>, next: List<u32>, filters: List<u16> }
+  claim are_chained(@table.halves, @heads, @next, @filters, @table.halves.size)
 
 const end_of_bucket = u32.max_value()
 
 fn Endings.new(take backward: Walk, checksum: u32, length: Int) -> Endings {
+  spec menu = old backward.menu
   proved require backward.path.is_empty()
+  claim every path: List<u32> {
+    if menu.has_half(length, path) { result.table.has(menu.after(checksum, path), path) }
+  }
 
   var table = Halves { length }, stems = Stems.new(backward, length - 1, checksum)
-  while stems.next() is some(needs) { table.add_each_next(stems.walk, needs) }
+  loop {
+    invariant stems.are_for(menu, length, checksum) and table.length == length
+    invariant every path: List<u32> {
+      if menu.has_half(length, path) {
+        stems.has_to_come(path[..length - 1]) or table.has(menu.after(checksum, path), path)
+      }
+    }
 
-  count = table.halves.size
+    if not table.add_next_stem(edit stems) { break }
+  }
+
+  Endings.of(table)
+}
+
+fn Endings.of(take table: Halves) -> Endings {
+  claim result.table == old table
+
+  count = u32(table.halves.size)
   var heads = List.filled(count, end_of_bucket), next = List.filled(count, end_of_bucket)
   var filters = List.filled(count, u16(0))
   for at, ending in table.halves {
-    (bucket, bits) = place_of(ending.checksum, count)
+    invariant are_chained(table.halves, heads, next, filters, at)
+
+    bucket = bucket_for(ending.checksum, count)
     next[at] = replace(edit heads[bucket], u32(at))
-    filters[bucket] |= bits
+    proof setting_bits(filters[bucket], ending.checksum)
+    filters[bucket] |= bits_of(ending.checksum)
   }
 
   Endings { table, heads, next, filters }
 }
 
-// Returns a checksum's bucket, and its bits in that bucket's filter.
-inline fn place_of(checksum: u32, bucket_count: Size) -> (Int, u16) {
-  hash = u64(checksum) *% 0x9e37_79b9_7f4a_7c15
-  var bits: u16 = 0
-  for shift in [28, 32, 36] { bits |= u16(1) << Int((hash >> shift) & 15) }
-  (Int(hash.mul_high(u64(bucket_count))), bits)
+inline fn hash_of(checksum: u32) -> u64 { u64(checksum) *% 0x9e37_79b9_7f4a_7c15 }
+
+inline fn bucket_for(checksum: u32, bucket_count: Size) -> Int {
+  claim result == bucket_of(checksum, bucket_count)
+
+  Int(hash_of(checksum).mul_high(u64(bucket_count)))
+}
+
+// Returns a checksum's bits in its bucket's filter.
+inline fn bits_of(checksum: u32) -> u16 {
+  hash = hash_of(checksum)
+  (u16(1) << Int((hash >> 28) & 15))
+    | (u16(1) << Int((hash >> 32) & 15))
+    | (u16(1) << Int((hash >> 36) & 15))
 }
 
 // Returns the beginnings that may have an ending.
 fn Endings.filter(self, beginnings: [Half]) -> List<Half> {
+  claim every beginning in beginnings {
+    if @may_have(beginning.checksum) { result.has(beginning) }
+  }
+
   for beginning in beginnings {
-    @filters.prefetch(place_of(beginning.checksum, @filters.size).0)
+    @filters.prefetch(bucket_for(beginning.checksum, @filters.size))
   }
 
   var passed = List<Half>()
-  for beginning in beginnings {
-    (bucket, bits) = place_of(beginning.checksum, @filters.size)
+  for at, beginning in beginnings {
+    invariant every i in 0..at {
+      if @may_have(beginnings[i].checksum) { passed.has(beginnings[i]) }
+    }
+
+    (bucket, bits) = (bucket_for(beginning.checksum, @filters.size), bits_of(beginning.checksum))
     if @filters[bucket] & bits != bits { continue }
     @heads.prefetch(bucket)
     passed.push(beginning)
   }
 
   passed
-}
-
-fn Endings.each_with<E>(self, checksum: u32, visit: fn(Half) fails E) {
-  var at = @heads[place_of(checksum, @heads.size).0]
-  while at != end_of_bucket {
-    if @table.halves[at].checksum == checksum { visit(@table.halves[at]) }
-    at = @next[at]
-  }
 }

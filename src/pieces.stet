@@ -96,6 +96,19 @@ pub fn joined_fingerprint(blocks: [Block], order: [BlockId]) -> u64 {
   fingerprint
 }
 
+// `joined_fingerprint`, for claims. It's none if that would panic.
+pub spec fn fingerprint_of(blocks: [Block], order: [BlockId]) -> u64? {
+  opaque
+
+  if blocks.size <= 1 << 48 and order.size <= 1 << 48 {
+    some_fingerprint(blocks, order)
+  } else {
+    none
+  }
+}
+
+fn some_fingerprint(blocks: [Block], order: [BlockId]) -> u64? { joined_fingerprint(blocks, order) }
+
 // Returns the name of a piece for each block of an order, with a different copy for each repeat.
 pub fn names_in(blocks: [Block], order: [BlockId]) -> List<Text> {
   var names = List<Text>(), uses = Map<BlockId, Int>()

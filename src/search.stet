@@ -56,6 +56,24 @@ pub spec fn only_open_ones_changed(before: [Search], after: [Search]) -> Bool {
   }
 }
 
+// Whether it has a match with the contents of this order, as far as a CRC-64 can tell.
+pub spec fn Search.has_found(self, blocks: [Block], order: [BlockId]) -> Bool {
+  pieces.fingerprint_of(blocks, order) is some(fingerprint) and has_contents(@matches, fingerprint)
+}
+
+// Whether it's for the same entry as `earlier`, and still has all the contents that that had found.
+pub spec fn Search.follows(self, earlier: Search) -> Bool {
+  @entry == earlier.entry and every fingerprint: u64 {
+    if has_contents(earlier.matches, fingerprint) { has_contents(@matches, fingerprint) }
+  }
+}
+
+spec fn has_contents(matches: [Match], fingerprint: u64) -> Bool {
+  opaque
+
+  any found in matches { found.fingerprint == fingerprint }
+}
+
 pub fn Search.new(entry: Entry, work_limit: Size) -> Search { Search { entry, work_limit } }
 
 // Runs one attempt. `is_exhaustive` says that if `method` returns, it has offered every order of
@@ -139,6 +157,9 @@ pub fn Search.count_orders(edit self, orders: F64) {
 
 // Takes an order that has the entry's size and checksum.
 pub fn Search.offer(edit self, blocks: [Block], take order: List<BlockId>) {
+  claim @follows(old self)
+  claim if succeeds { @has_found(blocks, old order) }
+
   // A new match's risk counts all that its attempt has tested.
   claim every found in @matches {
     (old @matches).any(kept => identical(kept, found))

@@ -61,6 +61,11 @@ pub fn Sweeper.new() -> Sweeper { Sweeper {} }
 // How a group's orders are cut in two, and how many different endings and beginnings that makes.
 pub data Cut { ending_length: Int, beginning_length: Int, endings: Int, beginnings: Int }
 
+pub spec fn Cut.is_of(self, group: [Share]) -> Bool {
+  0 < @ending_length <= @beginning_length
+    and @beginning_length + @ending_length == group.sum(share => share.count)
+}
+
 // Returns the group's meetings, in the order that `meet`'s table has them, or none if it gave up.
 pub fn Sweeper.meetings(
   edit self,
