@@ -2,10 +2,13 @@
 //
 // It keeps no table of them. One sweep over the endings fills a filter, and one over the beginnings
 // collects the few that pass it. If there are any, the endings are swept again against those.
+part proofs/levels
+
 import masks
+import ./algebra { product_of }
 import ./groups { Share }
 import ./pieces { BlockId }
-import ./pool { Direction, Pool, Step, Stock }
+import ./pool { Direction, Pool, Shelf, Step, Stock }
 import ./rows { Filter, Lanes, Row, each_lane, lanes }
 
 // A beginning and an ending whose checksums agree clash if they need the same pieces. This is a run
@@ -150,17 +153,48 @@ inline fn Sweeper.sweep(
   length: Int,
   is_filling: Bool,
 ) {
+  spec course = Course { plan: old @plan, pool, direction }
+  claim @plan == old @plan
+    and @sink.is_filling == is_filling
+    and (is_filling or @sink.filter == old @sink.filter)
+  claim every goal: Half {
+    if course.leads_to(Stem { checksum: start, tally: @plan.start, path: 0 }, length, goal) {
+      @sink.has_taken(goal)
+    }
+  }
+
   @sink.is_filling = is_filling
   @sink.passed.clear()
   edit first = @levels[0]
   (first.count, first.checksums[0], first.tallies[0], first.paths[0]) = (1, start, @plan.start, 0)
+  prove @levels[0].stem(0) == Stem { checksum: start, tally: @plan.start, path: 0 }
+  prove @levels[0].has(@levels[0].stem(0))
   drain(@plan, pool, direction, edit @levels[..length], edit @sink)
 }
 
 // Extends the first level's paths through all the others.
 fn drain(plan: Plan, pool: Pool, direction: Direction, edit levels: [Level], edit sink: Sink) {
+  spec course = Course { plan, pool, direction }
+  claim levels.size > 0 and sink.follows(old sink)
+  claim every goal: Half {
+    if course.is_due(goal, old levels, old sink) { sink.has_taken(goal) }
+  }
+
   for at in 0..levels.size - 1 {
+    invariant sink.follows(old sink)
+    invariant every goal: Half {
+      if course.is_due(goal, old levels, old sink) { course.is_due(goal, levels[at..], sink) }
+    }
+
+    spec (earlier, earlier_sink) = (levels[at..], sink)
     extend(plan, pool, direction, levels[at], edit levels[at + 1..], edit sink)
+    prove every goal: Half {
+      if course.is_due(goal, earlier, earlier_sink) {
+        course.level_leads_to(earlier[0], earlier.size, goal)
+          or course.is_due(goal, earlier[1..], earlier_sink)
+      }
+    }
+
     levels[at].count = 0
   }
 
@@ -170,25 +204,34 @@ fn drain(plan: Plan, pool: Pool, direction: Direction, edit levels: [Level], edi
 }
 
 // A row of a level's paths, with their checksums multiplied for a piece of some size.
-type Stems { at: Int, shifted: Row, tallies: Row, present: Lanes }
+type Stems { at: LevelCount, shifted: Row, tallies: Row, present: Lanes }
 
-// Visits each row of the level that has a path with room for a piece of this lot.
-inline fn Plan.each_row(self, level: Level, lot: Lot, step: Step, visit: fn(Stems)) {
-  for at in 0..level.count by lanes {
-    var tallies = rows.load(level.tallies, at)
-    for k in 0..lanes { tallies[k] +%= lot.unit }
-    present = @with_room(tallies, 0) & rows.first_lanes(level.count - at)
-    if present == 0 { continue }
-    visit(Stems {
-      at,
-      shifted: step.multiplier.times(rows.load(level.checksums, at)),
-      tallies,
-      present,
-    })
+inline fn Level.row_count(self) -> Int { (@count + lanes - 1) / lanes }
+
+// Returns a row of the level, unless none of its paths has room for a piece of this lot.
+inline fn Plan.stems_in(self, level: Level, row: Int, lot: Lot, step: Step) -> Stems? {
+  claim match result {
+    some(stems) => stems.at == row * lanes and @are_stems(stems, level, lot, step)
+    none => every i in row * lanes..min(row * lanes + lanes, level.count) {
+      not @has_room(level.stem(i).tally, lot.unit)
+    }
   }
+
+  at = row * lanes
+  var tallies = rows.load(level.tallies, at)
+  for k in 0..lanes { tallies[k] +%= lot.unit }
+  present = @with_room(tallies, 0) & rows.first_lanes(level.count - at)
+  prove every k in 0..lanes {
+    has_bit(present, k) == (at + k < level.count and @has_room(level.stem(at + k).tally, lot.unit))
+  }
+
+  if present == 0 { return none }
+  Stems { at, shifted: step.multiplier.times(rows.load(level.checksums, at)), tallies, present }
 }
 
 inline fn Plan.with_room(self, tallies: Row, unit: Tally) -> Lanes {
+  claim every k in 0..lanes { has_bit(result, k) == @has_room(tallies[k], unit) }
+
   overdrawn = @overdrawn
   masks.bitmask_x16(k => (tallies[k] +% unit) & overdrawn == 0)
 }
@@ -203,32 +246,95 @@ simd fn extend(
   edit deeper: [Level],
   edit sink: Sink,
 ) {
-  for lot in plan.lots {
+  spec course = Course { plan, pool, direction }
+  claim course.loses_nothing(old deeper, old sink, deeper, sink)
+  claim every goal: Half {
+    if course.level_leads_to(level, deeper.size + 1, goal) { course.is_due(goal, deeper, sink) }
+  }
+
+  for number, lot in plan.lots {
+    invariant course.loses_nothing(old deeper, old sink, deeper, sink)
+    invariant every i in 0..number {
+      course.has_extended(level, 0, level.count, i, course.items_in(i), deeper, sink)
+    }
+
     shelf = pool.shelves[lot.shelf]
     step = shelf.step(direction)
-    plan.each_row(level, lot, step, stems => {
+    spec (lot_deeper, lot_sink) = (deeper, sink)
+    for row in 0..level.row_count() {
+      invariant course.loses_nothing(lot_deeper, lot_sink, deeper, sink)
+      invariant course.has_extended(level, 0, row * lanes, number, shelf.stock.size, deeper, sink)
+
+      stems = plan.stems_in(level, row, lot, step) else continue
+      spec (row_deeper, row_sink) = (deeper, sink)
       if lot.is_long {
         for k in each_lane(stems.present) {
+          invariant course.loses_nothing(row_deeper, row_sink, deeper, sink)
+          invariant every i in stems.at..stems.at + lanes {
+            has_bit(_rest.mask, i - stems.at)
+              or course.has_extended(level, i, i + 1, number, shelf.stock.size, deeper, sink)
+          }
+
           first_path = (level.paths[stems.at + k] << plan.digit_bits) + lot.first_choice
-          for at in 0..shelf.stock.size by lanes {
+          spec (lane_deeper, lane_sink) = (deeper, sink)
+          for part in 0..shelf.stock.size.ceil_div(lanes) {
+            invariant course.loses_nothing(lane_deeper, lane_sink, deeper, sink)
+            invariant every item in 0..part * lanes {
+              course.has_made(level.stem(stems.at + k), Move { lot: number, item }, deeper, sink)
+            }
+
+            at = part * lanes
             make_room(plan, pool, direction, edit deeper, edit sink)
             checksums = rows.plus(rows.load(step.terms, at), stems.shifted[k])
             count = min(lanes, shelf.stock.size - at)
+            spec earlier = deeper
             deeper[0].add_row(
               count,
               checksums,
               [stems.tallies[k]; lanes],
               i => first_path +% u64(at + i),
             )
+            proof adding_loses_nothing(course, earlier, deeper, sink)
+            prove every item in at..at + count {
+              course.moved(level.stem(stems.at + k), Move { lot: number, item }) == Stem {
+                checksum: checksums[item - at],
+                tally: stems.tallies[k],
+                path: first_path +% u64(item),
+              }
+            }
+
+            prove every item in at..at + count {
+              deeper[0].has(course.moved(level.stem(stems.at + k), Move { lot: number, item }))
+            }
           }
         }
       } else {
         for item, term in step.terms {
+          invariant course.loses_nothing(row_deeper, row_sink, deeper, sink)
+          invariant course.has_extended(
+            level,
+            stems.at,
+            stems.at + lanes,
+            number,
+            item,
+            deeper,
+            sink,
+          )
+
           make_room(plan, pool, direction, edit deeper, edit sink)
+          spec earlier = deeper
           deeper[0].add_stems(plan, level, stems, lot, item, term)
+          proof adding_loses_nothing(course, earlier, deeper, sink)
+          prove every i in stems.at..min(stems.at + lanes, level.count) {
+            if course.may_move(level.stem(i), Move { lot: number, item }) {
+              deeper[0].has(course.moved(level.stem(i), Move { lot: number, item }))
+            }
+          } by {
+            lane_is_moved(course, level, stems, number, lot, step, item, i - stems.at)
+          }
         }
       }
-    })
+    }
   }
 }
 
@@ -239,6 +345,8 @@ inline fn make_room(
   edit levels: [Level],
   edit sink: Sink,
 ) {
+  claim (Course { plan, pool, direction }).loses_nothing(old levels, old sink, levels, sink)
+
   if levels[0].count > level_size - lanes { drain(plan, pool, direction, edit levels, edit sink) }
 }
 
@@ -250,12 +358,22 @@ inline fn Level.add_row(
   tallies: Row,
   path_of: fn(Int) -> Path,
 ) {
+  proved require count >= 0
+  claim @follows(old self)
+  claim every k in 0..min(count, lanes) {
+    @has(Stem { checksum: checksums[k], tally: tallies[k], path: path_of(k) })
+  } by {
+    prove @stem(old @count + k)
+      == Stem { checksum: checksums[k], tally: tallies[k], path: path_of(k) }
+  }
+
   at = @count
   @checksums[at..][..lanes].copy_from(checksums)
   @tallies[at..][..lanes].copy_from(tallies)
   edit paths = @paths[at..][..lanes]
   for k in 0..lanes { paths[k] = path_of(k) }
   @count = at + count
+  prove every i in 0..at { @stem(i) == (old self).stem(i) }
 }
 
 // Adds one item of a lot to each stem that has room for it. A few gaps cost less than closing them.
@@ -268,8 +386,17 @@ inline fn Level.add_stems(
   item: Int,
   term: u32,
 ) {
+  proved require not lot.is_long
+  claim @follows(old self)
+  claim every k in 0..lanes {
+    if plan.has_lane(stems, lot, item, k) {
+      @has(plan.lane_with(before, stems, lot, item, term, k))
+    }
+  }
+
   unit = plan.block_units[lot.first_block_unit + item]
   allowed = stems.present & plan.with_room(stems.tallies, unit)
+  prove every k in 0..lanes { has_bit(allowed, k) == plan.has_lane(stems, lot, item, k) }
   (paths, choice, digit_bits) =
     (before.paths[stems.at..][..lanes], lot.first_choice + u64(item), plan.digit_bits)
   if 4 * allowed.count_ones() >= 3 * allowed.bit_width() {
@@ -279,6 +406,7 @@ inline fn Level.add_stems(
       tallies[k] = if tally & plan.overdrawn == 0 { tally } else { plan.overdrawn }
     }
 
+    proof lanes_are_within_width(allowed)
     return @add_row(
       allowed.bit_width(),
       rows.plus(stems.shifted, term),
@@ -289,9 +417,21 @@ inline fn Level.add_stems(
 
   var count = @count
   for k in each_lane(allowed) {
+    invariant count >= @count
+      and @count == old @count
+      and every i in 0..@count { @stem(i) == (old self).stem(i) }
+    invariant every lane in 0..lanes {
+      has_bit(_rest.mask, lane) or not has_bit(allowed, lane) or any i in 0..count {
+        @stem(i) == plan.lane_with(before, stems, lot, item, term, lane)
+      }
+    }
+
+    spec earlier = self
     @checksums[count] = stems.shifted[k] ^ term
     @tallies[count] = stems.tallies[k] + unit
     @paths[count] = (paths[k] << digit_bits) | choice
+    prove @stem(count) == plan.lane_with(before, stems, lot, item, term, k)
+    prove every i in 0..count { @stem(i) == earlier.stem(i) }
     count += 1
   }
 
@@ -300,69 +440,154 @@ inline fn Level.add_stems(
 
 // Passes the sink each way to add a last piece to a level's paths.
 simd fn finish(plan: Plan, pool: Pool, direction: Direction, level: Level, edit sink: Sink) {
-  for lot in plan.lots {
+  spec course = Course { plan, pool, direction }
+  claim sink.follows(old sink)
+  claim every goal: Half {
+    if course.level_leads_to(level, 1, goal) { sink.has_taken(goal) }
+  }
+
+  for number, lot in plan.lots {
+    invariant sink.follows(old sink)
+    invariant every i in 0..number {
+      course.has_finished(level, 0, level.count, i, course.items_in(i), sink)
+    }
+
     shelf = pool.shelves[lot.shelf]
     step = shelf.step(direction)
+    spec lot_sink = sink
     if shelf.stock.size == 1 and plan.block_units[lot.first_block_unit] == 0 {
       term = step.terms[0]
-      plan.each_row(level, lot, step, stems => {
+      for row in 0..level.row_count() {
+        invariant sink.follows(lot_sink)
+          and course.has_finished(level, 0, row * lanes, number, 1, sink)
+
+        stems = plan.stems_in(level, row, lot, step) else continue
         sink.take_row(
           rows.plus(stems.shifted, term),
           stems.present,
           k => plan.path_to(level, stems.at + k, lot, 0),
         )
-      })
+        proof row_is_finished(course, level, stems, number, lot, step, 0, sink)
+      }
     } else if lot.is_long {
-      plan.each_row(
-        level,
-        lot,
-        step,
-        stems => for k in each_lane(stems.present) {
+      for row in 0..level.row_count() {
+        invariant sink.follows(lot_sink)
+          and course.has_finished(level, 0, row * lanes, number, shelf.stock.size, sink)
+
+        stems = plan.stems_in(level, row, lot, step) else continue
+        spec row_sink = sink
+        for k in each_lane(stems.present) {
+          invariant sink.follows(row_sink)
+          invariant every i in stems.at..stems.at + lanes {
+            has_bit(_rest.mask, i - stems.at)
+              or course.has_finished(level, i, i + 1, number, shelf.stock.size, sink)
+          }
+
           sink.take_shelf(
             step.terms,
             shelf.stock.size,
             stems.shifted[k],
             plan.path_to(level, stems.at + k, lot, 0),
           )
-        },
-      )
-    } else {
-      units = plan.block_units[lot.first_block_unit..][..step.terms.size]
-      plan.each_row(level, lot, step, stems => {
-        for item, term in step.terms {
-          allowed = stems.present & plan.with_room(stems.tallies, units[item])
-          if allowed == 0 { continue }
-          sink.take_row(
-            rows.plus(stems.shifted, term),
-            allowed,
-            k => plan.path_to(level, stems.at + k, lot, item),
+          prove course.has_finished(
+            level,
+            stems.at + k,
+            stems.at + k + 1,
+            number,
+            shelf.stock.size,
+            sink,
           )
         }
-      })
+      }
+    } else {
+      units = plan.block_units[lot.first_block_unit..][..step.terms.size]
+      for row in 0..level.row_count() {
+        invariant sink.follows(lot_sink)
+          and course.has_finished(level, 0, row * lanes, number, shelf.stock.size, sink)
+
+        stems = plan.stems_in(level, row, lot, step) else continue
+        spec row_sink = sink
+        for item, term in step.terms {
+          invariant sink.follows(row_sink)
+            and course.has_finished(level, stems.at, stems.at + lanes, number, item, sink)
+
+          allowed = stems.present & plan.with_room(stems.tallies, units[item])
+          prove every k in 0..lanes { has_bit(allowed, k) == plan.has_lane(stems, lot, item, k) }
+          if allowed != 0 {
+            sink.take_row(
+              rows.plus(stems.shifted, term),
+              allowed,
+              k => plan.path_to(level, stems.at + k, lot, item),
+            )
+          }
+
+          proof row_is_finished(course, level, stems, number, lot, step, item, sink)
+        }
+      }
     }
   }
 }
 
+// This can't wrap, since a plan has room for its paths.
 inline fn Plan.path_to(self, level: Level, at: Int, lot: Lot, item: Int) -> Path {
-  (level.paths[at] << @digit_bits) + lot.first_choice + u64(item)
+  claim result == @path_after(level.stem(at).path, lot, item)
+
+  (level.paths[at] <<% @digit_bits) +% lot.first_choice +% u64.wrap(item)
 }
 
 simd fn Sink.take_shelf(edit self, terms: [u32], count: Size, shifted: u32, first_path: Path) {
+  claim @follows(old self)
+  claim every item in 0..count { @has_taken(half_with(terms, item, shifted, first_path)) }
+
   whole = count.round_down(lanes)
-  for at in 0..whole by lanes {
-    @take_row(rows.plus(rows.load(terms, at), shifted), 0xffff, k => first_path + u64(at + k))
+  for part in 0..count / lanes {
+    invariant @follows(old self)
+    invariant every item in 0..part * lanes {
+      @has_taken(half_with(terms, item, shifted, first_path))
+    }
+
+    at = part * lanes
+    row = rows.plus(rows.load(terms, at), shifted)
+    @take_row(row, 0xffff, k => first_path + u64(at + k))
+    prove every item in at..at + lanes {
+      @has_taken(half_with(terms, item, shifted, first_path))
+    } by {
+      prove has_bit(0xffff, item - at)
+      prove half_with(terms, item, shifted, first_path).checksum == row[item - at]
+    }
   }
 
   if whole == count { return }
   last = rows.plus(rows.load(terms, whole), shifted)
   @take_row(last, rows.first_lanes(count - whole), k => first_path + u64(whole + k))
+  prove every item in whole..count {
+    half_with(terms, item, shifted, first_path).checksum == last[item - whole]
+  }
 }
 
 inline fn Sink.take_row(edit self, row: Row, chosen: Lanes, path_of: fn(Int) -> Path) {
+  claim @follows(old self)
+  claim every k in 0..lanes {
+    if has_bit(chosen, k) { @has_taken(Half { checksum: row[k], path: path_of(k) }) }
+  }
+
   if @is_filling { return @filter.add_row(row, chosen) }
   passing = @filter.passing(row) & chosen
+  prove every k in 0..lanes {
+    has_bit(passing, k) == (has_bit(chosen, k) and @filter.has(row[k]))
+  }
+
   if passing == 0 or @passed.size > max_passed { return }
-  for k in each_lane(passing) { @passed.push(Half { checksum: row[k], path: path_of(k) }) }
+  for k in each_lane(passing) {
+    invariant @follows(old self)
+    invariant every i in 0..lanes {
+      has_bit(_rest.mask, i)
+        or not has_bit(passing, i)
+        or @passed.has(Half { checksum: row[i], path: path_of(i) })
+    }
+
+    @passed.push(Half { checksum: row[k], path: path_of(k) })
+  }
 }
 
 type Pair { beginning: Path, ending: Path }
