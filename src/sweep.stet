@@ -2,11 +2,11 @@
 //
 // It keeps no table of them. One sweep over the endings fills a filter, and one over the beginnings
 // collects the few that pass it. If there are any, the endings are swept again against those.
-part proofs/levels
+part proofs/levels, proofs/plan
 
 import masks
 import ./algebra { product_of }
-import ./groups { Share }
+import ./groups { Share, can_draw, share_of }
 import ./pieces { BlockId }
 import ./pool { Direction, Pool, Shelf, Step, Stock }
 import ./rows { Filter, Lanes, Row, each_lane, lanes }
@@ -41,6 +41,7 @@ type Plan {
   digit_bits: DigitBits = 0,
   start: Tally = 0,
   overdrawn: Tally = 0,
+  group: ProofOnly<List<Share>> = proof_only([]),
 }
 
 // Paths of one length that are waiting to be extended. Some may be gaps, which are overdrawn.
@@ -105,10 +106,23 @@ fn filter_words(added: Int, tested: Int) -> Size {
 
 // Returns whether a tally and a path have room for the group's sequences of this length.
 fn Plan.lay_out(edit self, pool: Pool, group: [Share], length: Int) -> Bool {
+  claim if result { @is_for(pool, group, length) and length <= max_half_length }
+
   @lots.clear()
   @block_units.clear()
+  @group = proof_only(group)
   var fields = Fields {}, choice_count: u64 = 0
-  for share in group {
+  prove every a: List<BlockId> {
+    every b: List<BlockId> { @load(pool, a, b) == 0 }
+  }
+
+  for at, share in group {
+    invariant @group == group and @lots.size == at and @has_lots(pool) and @fits_in(pool, fields)
+    invariant every lot in @lots {
+      end_choice(pool, lot) <= choice_count and end_block_unit(pool, lot) <= @block_units.size
+    }
+
+    spec (earlier, earlier_fields) = (self, fields)
     stock = pool.shelves[share.shelf].stock[..]
     @lots.push(Lot {
       shelf: share.shelf,
@@ -118,16 +132,29 @@ fn Plan.lay_out(edit self, pool: Pool, group: [Share], length: Int) -> Bool {
       first_block_unit: @block_units.size,
     })
 
+    proof one_more_lot(pool, earlier, earlier_fields, self, fields)
     choice_count += u64(stock.size)
     if stock.size >= lanes { continue }
-    for item in stock {
+    spec lots = @lots
+    for position, item in stock {
+      invariant @group == group and @lots == lots and @fits_in(pool, fields)
+      invariant @block_units.size == @lots[at].first_block_unit + position
+
+      spec (before, fields_before) = (self, fields)
       @block_units.push(
         if item.copies < min(share.count, length) { fields.add(item.copies) } else { 0 }
       )
+
+      proof one_more_block(pool, before, fields_before, self, fields, position)
     }
   }
 
+  spec laid = self
   (@digit_bits, @start, @overdrawn) = (choice_count.bit_width(), fields.start, fields.overdrawn)
+  prove every a: List<BlockId> {
+    every b: List<BlockId> { @load(pool, a, b) == laid.load(pool, a, b) }
+  }
+
   fields.bits <= 32 and length <= max_half_length and @digit_bits * length <= 63
 }
 
@@ -135,12 +162,33 @@ type Fields { bits: Int = 0, start: Tally = 0, overdrawn: Tally = 0 }
 
 // Adds a field that can count to `limit`, and returns its lowest bit, or 0 if there's no room.
 inline fn Fields.add(edit self, limit: Size) -> Tally {
+  claim @bits >= old @bits and @extends(old self, result, limit)
+
   width = limit.bit_width()
   @bits += width + 1
   if @bits > 32 { return 0 }
   unit = Tally(1) << (@bits - width - 1)
   @start |= unit * Tally((1 << width) - 1 - limit)
   @overdrawn |= unit << width
+  prove every load: Size {
+    every count in 0..=limit {
+      if (old self).can_hold(load) { @can_hold(load + count * unit) }
+    }
+  } by {
+    first = (1 << width) - 1 - limit
+    one_more_field(
+      old @start,
+      old @overdrawn,
+      u32.wrap(old @start + load),
+      old @bits,
+      width,
+      first,
+      first + count,
+    )
+    prove unit == 1 << old @bits
+    prove @start + load + count * unit == old @start + load + (first + count) * (1 << old @bits)
+  }
+
   unit
 }
 
