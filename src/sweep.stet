@@ -2,18 +2,22 @@
 //
 // It keeps no table of them. One sweep over the endings fills a filter, and one over the beginnings
 // collects the few that pass it. If there are any, the endings are swept again against those.
-part proofs/levels, proofs/plan
+part proofs/levels, proofs/plan, proofs/meetings
 
 import masks
 import ./algebra { product_of }
 import ./groups { Share, can_draw, share_of }
 import ./pieces { BlockId }
-import ./pool { Direction, Pool, Shelf, Step, Stock }
+import ./pool { Direction, Pool, Shelf, Step, Stock, halves_meet }
 import ./rows { Filter, Lanes, Row, each_lane, lanes }
 
 // A beginning and an ending whose checksums agree clash if they need the same pieces. This is a run
 // of clashes, and then perhaps an order that fits.
 pub data Meeting { clashes: Size, order: List<BlockId>? }
+
+pub spec fn have_order(meetings: [Meeting], order: [BlockId]) -> Bool {
+  any meeting in meetings { meeting.order is some(it) and it == order }
+}
 
 // A sweep gives up on a group that passes any of these, which is then left to `meet`'s table.
 const max_half_length = 16
@@ -78,25 +82,73 @@ pub fn Sweeper.meetings(
   cut: Cut,
   checksum: u32,
 ) -> List<Meeting>? {
+  proved require cut.is_of(group)
+  claim every order: List<BlockId> {
+    if result is some(meetings) and groups.fits(pool, group, checksum, order) {
+      have_order(meetings, order)
+    }
+  }
+
   if not @plan.lay_out(pool, group, cut.beginning_length) { return none }
   while @levels.size < cut.beginning_length { @levels.push(Level {}) }
 
+  spec plan = @plan
+  prove every order: List<BlockId> {
+    if groups.fits(pool, group, checksum, order) { plan.reaches_halves(pool, cut, checksum, order) }
+  } by {
+    both_halves_are_reached(plan, pool, cut, checksum, order)
+  }
+
   @sink.filter.reset(filter_words(cut.endings, cut.beginnings))
   @sweep(pool, :backward, checksum, cut.ending_length, is_filling: true)
+  prove every order: List<BlockId> {
+    if groups.fits(pool, group, checksum, order) {
+      @sink.filter.has(plan.ending_of(pool, cut, checksum, order).checksum)
+    }
+  }
+
   @sweep(pool, :forward, 0, cut.beginning_length, is_filling: false)
+  prove every order: List<BlockId> {
+    if groups.fits(pool, group, checksum, order) {
+      @sink.passed.size > max_passed or @sink.passed.has(plan.beginning_of(pool, cut, order))
+    }
+  }
+
   if @sink.passed.is_empty() { return List<Meeting>() }
   if @sink.passed.size > max_passed { return none }
 
   beginnings = replace(edit @sink.passed, [])
   @sink.filter.reset(filter_words(beginnings.size, cut.endings))
-  for half in beginnings { @sink.filter.add(half.checksum) }
+  add_all(beginnings, edit @sink.filter)
   @sweep(pool, :backward, checksum, cut.ending_length, is_filling: false)
+  prove every order: List<BlockId> {
+    if groups.fits(pool, group, checksum, order) {
+      @sink.passed.size > max_passed or @sink.passed.has(plan.ending_of(pool, cut, checksum, order))
+    }
+  }
+
   if @sink.passed.is_empty() { return List<Meeting>() }
   if @sink.passed.size > max_passed { return none }
 
   // Far more pairs than chance would give could take much longer than the group was paid for.
   pairs = try agreeing(beginnings, @sink.passed, max_pairs: 16 + cut.beginnings / 64)
+  prove every order: List<BlockId> {
+    if groups.fits(pool, group, checksum, order) {
+      plan.pair_of(pool, cut, order) is some(pair) and pairs.has(pair)
+    }
+  }
+
   @plan.meetings_of(pool, group, cut, pairs)
+}
+
+inline fn add_all(halves: [Half], edit filter: Filter) {
+  claim every half in halves { filter.has(half.checksum) }
+
+  for at, half in halves {
+    invariant every i in 0..at { filter.has(halves[i].checksum) }
+
+    filter.add(half.checksum)
+  }
 }
 
 // A sparse filter passes few by chance, but one that doesn't fit in the cache is slow.
@@ -643,14 +695,28 @@ type Pair { beginning: Path, ending: Path }
 // Returns the pairs with the same checksum, by beginning and then by ending in reverse, or none if
 // there are too many.
 fn agreeing(beginnings: [Half], endings: [Half], max_pairs: Int) -> List<Pair>? {
+  claim if result is some(pairs) {
+    every beginning in beginnings { is_paired(beginning, endings, pairs) }
+  }
+
   by_checksum = endings.sorted_by(half => (half.checksum, ~half.path))
+  prove every j in 0..by_checksum.size {
+    every i in 0..j { by_checksum[i].checksum <= by_checksum[j].checksum }
+  }
+
   var filter = Filter.new(), pairs = List<Pair>()
   filter.reset(endings.size)
-  for half in endings { filter.add(half.checksum) }
-  for beginning in beginnings {
+  add_all(endings, edit filter)
+  for done, beginning in beginnings {
+    invariant every i in 0..done { is_paired(beginnings[i], by_checksum, pairs) }
+
     if not filter.may_have(beginning.checksum) { continue }
     first = by_checksum.partition_point(half => half.checksum < beginning.checksum)
-    for ending in by_checksum[first..] {
+    spec earlier = pairs
+    for at in first..by_checksum.size {
+      invariant earlier.is_prefix_of(pairs) and is_paired(beginning, by_checksum[..at], pairs)
+
+      ending = by_checksum[at]
       if ending.checksum != beginning.checksum { break }
       if pairs.size == max_pairs { return none }
       pairs.push(Pair { beginning: beginning.path, ending: ending.path })
@@ -665,13 +731,40 @@ fn agreeing(beginnings: [Half], endings: [Half], max_pairs: Int) -> List<Pair>? 
 type Pick { share: Int, stock: Stock }
 
 fn Plan.meetings_of(self, pool: Pool, group: [Share], cut: Cut, pairs: [Pair]) -> List<Meeting>? {
+  proved require cut.is_of(group), @is_for(pool, group, cut.beginning_length)
+  claim every order: List<BlockId> {
+    if result is some(meetings) and @is_among(pool, cut, pairs, order) {
+      have_order(meetings, order)
+    }
+  }
+
   var meetings = List<Meeting>(), clashes = 0, picks = List<Pick>()
-  for pair in pairs {
+  for done, pair in pairs {
+    invariant every order: List<BlockId> {
+      if @is_among(pool, cut, pairs[..done], order) { have_order(meetings, order) }
+    }
+
     // Each half comes out with its last choice first, which is how an ending reads in the file.
     picks.clear()
     @append_picks(pool, pair.beginning, cut.beginning_length, edit picks)
     picks.reverse()
     @append_picks(pool, pair.ending, cut.ending_length, edit picks)
+    prove every order: List<BlockId> {
+      if groups.is_order_of(pool, group, order) and @pair_of(pool, cut, order) == pair {
+        are_enough(group, picks) and picks.map(pick => pick.stock.block) == order
+      }
+    } by {
+      groups.halves_can_be_drawn(pool, group, order, cut.beginning_length)
+      prove @is_path_of(pool, pair.beginning, cut.beginning_length, order[..cut.beginning_length])
+      prove @is_path_of(
+        pool,
+        pair.ending,
+        cut.ending_length,
+        order[cut.beginning_length..].reversed(),
+      )
+      prove picks == picks_for(pool, group, order)
+      order_has_its_pieces(pool, group, order)
+    }
 
     if has_pieces_for(group, picks) {
       if meetings.size == max_orders { return none }
@@ -688,17 +781,47 @@ fn Plan.meetings_of(self, pool: Pool, group: [Share], cut: Cut, pairs: [Pair]) -
 }
 
 fn Plan.append_picks(self, pool: Pool, path: Path, length: Int, edit picks: List<Pick>) {
+  proved require length >= 0, @is_for(pool, @group, length)
+  claim every half: List<BlockId> {
+    if @is_path_of(pool, path, length, half) {
+      picks == old picks + picks_for(pool, @group, half).reversed()
+    }
+  }
+
   var rest = path
-  for _ in 0..length {
+  for done in 0..length {
+    invariant picks.size == old picks.size + done and (old picks).is_prefix_of(picks)
+    invariant every half: List<BlockId> {
+      if @is_path_of(pool, path, length, half) {
+        rest == @path_of(pool, half[..length - done]) and every i in 0..done {
+          picks[old picks.size + i] == pick_of(pool, @group, half[length - 1 - i])
+        }
+      }
+    }
+
     choice = rest % (u64(1) << @digit_bits)
     rest >>= @digit_bits
     share = @lots.partition_point(lot => lot.first_choice <= choice) - 1
     lot = @lots[share]
     picks.push(Pick { share, stock: pool.shelves[lot.shelf].stock[Int(choice - lot.first_choice)] })
+    prove every half: List<BlockId> {
+      if @is_path_of(pool, path, length, half) {
+        rest == @path_of(pool, half[..length - done - 1])
+          and picks[picks.size - 1] == pick_of(pool, @group, half[length - 1 - done])
+      }
+    } by {
+      id = half[length - 1 - done]
+      last_digit_is_last_block(self, pool, length, half[..length - done])
+      prove half[..length - done][..length - done - 1] == half[..length - done - 1]
+      prove choice == @choice_of(pool, id)
+      prove share == share_of(pool, @group, id)
+    }
   }
 }
 
 fn has_pieces_for(group: [Share], picks: [Pick]) -> Bool {
+  claim if are_enough(group, picks) { result }
+
   picks.all(pick => {
     picks.count(other => other.share == pick.share) <= group[pick.share].count
       and picks.count(other => other.stock.block == pick.stock.block) <= pick.stock.copies
