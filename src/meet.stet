@@ -5,11 +5,15 @@
 //
 // Groups are listed and swept a batch at a time, on all cores. The search then pays for them and
 // takes their orders in turn, so it ends just where it would have without a batch.
+part proofs/meet
+
 import parallel
+import ./algebra
 import ./counting { Counts }
 import ./endings
 import ./groups { Listing, Share, Slots, steps_per_choice }
-import ./pieces { Block }
+import ./index { Entry }
+import ./pieces { Block, BlockId }
 import ./pool { Pool }
 import ./screen { Screen }
 import ./search { Search, Stop }
@@ -53,7 +57,53 @@ type Position {
 
 type Skip { steps: Size, orders: F64, to: Position }
 
-pub fn Notes.new() -> Notes { Notes {} }
+// Whether they leave out no order that fits, unless the search has found it already.
+pub spec fn Notes.hold_for(
+  self,
+  blocks: [Block],
+  pool: Pool,
+  slots: Slots,
+  search: Search,
+) -> Bool {
+  opaque
+
+  quest = quest_for(pool, slots, search.entry)
+  quest.has_meetings(@swept, @meetings) and quest.has_skips(@skips, blocks, search)
+}
+
+pub spec fn Notes.are_blank(self) -> Bool {
+  @swept == 0 and @meetings.is_empty() and @skips.is_empty()
+}
+
+pub proof fn blank_notes_hold(
+  notes: Notes,
+  blocks: [Block],
+  pool: Pool,
+  slots: Slots,
+  search: Search,
+) {
+  require notes.are_blank()
+  claim notes.hold_for(blocks, pool, slots, search)
+}
+
+// Other attempts may come between two that use the same notes.
+pub proof fn notes_still_hold(
+  notes: Notes,
+  blocks: [Block],
+  pool: Pool,
+  slots: Slots,
+  earlier: Search,
+  search: Search,
+) {
+  require notes.hold_for(blocks, pool, slots, earlier), search.follows(earlier)
+  claim notes.hold_for(blocks, pool, slots, search)
+}
+
+pub fn Notes.new() -> Notes {
+  claim result.are_blank()
+
+  Notes {}
+}
 
 // A group, with its position in the listing and the choices that it took to get there. `steps` is
 // what its halves cost, and it has no cut if it has under two pieces, or costs more than any limit.
@@ -84,9 +134,29 @@ pub fn try_all_orders(
   edit notes: Notes,
   edit search: Search,
 ) {
+  spec quest = quest_for(pool, slots, old search.entry)
+  proved require slots.are_of(pool), notes.hold_for(blocks, pool, slots, search)
+  claim every order: List<BlockId> {
+    if succeeds and pool.fits(search.entry.size, search.entry.checksum, order) {
+      search.has_found(blocks, order)
+    }
+  }
+
+  claim search.follows(old search) and notes.hold_for(blocks, pool, slots, search)
+
+  prove every order: List<BlockId> { not quest.has_among(0, order) } by {
+    groups.nothing_is_listed_at_first(slots, pool, quest.size, order)
+  }
+
   var position = Position { listing: Listing.new(slots, search.entry.size) }
   var batch = Batch {}, sweeper = Sweeper.new()
   while not position.is_at_end {
+    invariant search.follows(old search)
+      and quest.has_position(position)
+      and quest.is_done_to(position.groups, blocks, search)
+    invariant quest.has_meetings(notes.swept, notes.meetings)
+      and quest.has_skips(notes.skips, blocks, search)
+
     if notes.skips.get(position.choices) is some(skip)
         and search.can_afford(skip.steps, skip.orders) {
       search.spend(skip.steps)
@@ -96,11 +166,23 @@ pub fn try_all_orders(
     }
 
     (choices_before, steps_before) = (position.choices, search.steps_spent)
+    spec first = position.groups
     batch.refill(pool, slots, edit position, search)
-    batch.sweep(pool, search.entry.checksum, edit sweeper, edit notes)
+    batch.sweep(pool, search.entry.checksum, edit sweeper, edit notes, proof_only(quest))
     var may_have_offered = false
-    for group in batch.groups {
-      if try_group(blocks, pool, group, batch.shares_of(group), notes, edit search) {
+    for at, group in batch.groups {
+      invariant search.follows(old search) and quest.is_done_to(first + at, blocks, search)
+      invariant quest.has_skips(notes.skips, blocks, search)
+
+      if try_group(
+        blocks,
+        pool,
+        group,
+        batch.shares_of(group),
+        notes,
+        edit search,
+        proof_only(quest),
+      ) {
         may_have_offered = true
       }
     }
@@ -110,6 +192,12 @@ pub fn try_all_orders(
       steps = search.steps_spent - steps_before
       notes.skips[choices_before] = Skip { steps, orders: batch.orders, to: position }
     }
+  }
+
+  prove every order: List<BlockId> {
+    if pool.fits(quest.size, quest.checksum, order) { quest.has_among(position.groups, order) }
+  } by {
+    groups.every_order_is_listed(slots, pool, position.groups, order)
   }
 }
 
@@ -121,7 +209,19 @@ fn try_group(
   shares: [Share],
   notes: Notes,
   edit search: Search,
+  quest: ProofOnly<Quest>,
 ) -> Bool {
+  proved require identical(quest.pool, pool),
+    quest.checksum == search.entry.checksum,
+    quest.has_meetings(notes.swept, notes.meetings)
+  proved require group.number >= 0, quest.slots.has_as_number(quest.size, group.number, shares)
+  proved require if group.cut is some(it) { it.is_of(shares) }
+  claim search.follows(old search)
+  claim every order: List<BlockId> {
+    if succeeds and quest.has_in(group.number, order) { search.has_found(blocks, order) }
+  }
+
+  proof group_has_its_fits(quest, group.number, shares)
   search.spend_each(group.choices, steps_per_choice)
   search.spend(steps_to_set_up)
   search.count_orders(group.orders)
@@ -143,18 +243,43 @@ fn try_group(
 }
 
 fn try_uncut(blocks: [Block], pool: Pool, shares: [Share], edit search: Search) {
+  claim search.follows(old search)
+  claim every order: List<BlockId> {
+    if succeeds and groups.fits(pool, shares, search.entry.checksum, order) {
+      search.has_found(blocks, order)
+    }
+  } by {
+    if order.size == 1 { one_block_is_its_checksum(pool, order) }
+  }
+
   checksum = search.entry.checksum
   match shares {
     [] => if checksum == 0 { search.offer(blocks, []) }
-    [Share { shelf, count: 1 }] => for item in pool.shelves[shelf].with_checksum(checksum) {
-      search.offer(blocks, [item.block])
+    [Share { shelf, count: 1 }] => {
+      items = pool.shelves[shelf].with_checksum(checksum)
+      for at, item in items {
+        invariant search.follows(old search)
+          and every i in 0..at { search.has_found(blocks, [items[i].block]) }
+
+        search.offer(blocks, [item.block])
+      }
     }
     else => fail Stop.out_of_work
   }
 }
 
 fn take_meetings(blocks: [Block], meetings: [Meeting], length: Size, edit search: Search) {
-  for meeting in meetings {
+  claim search.follows(old search)
+  claim every order: List<BlockId> {
+    if succeeds and sweep.have_order(meetings, order) { search.has_found(blocks, order) }
+  }
+
+  for at, meeting in meetings {
+    invariant search.follows(old search)
+    invariant every i in 0..at {
+      if meetings[i].order is some(it) { search.has_found(blocks, it) }
+    }
+
     search.spend_each(meeting.clashes, length)
     order = meeting.order else continue
     search.spend(length)
@@ -168,6 +293,13 @@ inline fn Batch.shares_of(self, group: Group) -> [Share] {
 
 // Lists the next groups, which include at most one that the attempt can't afford.
 fn Batch.refill(edit self, pool: Pool, slots: Slots, edit position: Position, search: Search) {
+  spec quest = quest_for(pool, slots, search.entry)
+  proved require quest.has_position(position), not position.is_at_end
+  claim quest.has_position(position)
+    and position.groups == old position.groups + @groups.size
+    and old position.groups >= 0
+  claim quest.has_groups(@shares, @groups) and are_numbered_from(old position.groups, @groups)
+
   @groups.clear()
   @shares.clear()
   (@affordable, @last_choices, @orders) = (0, 0, 0.0)
@@ -176,11 +308,21 @@ fn Batch.refill(edit self, pool: Pool, slots: Slots, edit position: Position, se
 
   var steps = 0
   while steps < wanted_steps and @groups.size < max_batch_groups {
+    invariant quest.has_position(position)
+      and not position.is_at_end
+      and position.groups == old position.groups + @groups.size
+    invariant quest.has_groups(@shares, @groups) and are_numbered_from(old position.groups, @groups)
+
+    spec earlier_shares = @shares
     first_share = @shares.size
     max_choices =
       min((search.steps_left() - steps) / steps_per_choice, last_choice - position.choices)
     (listed, choices) =
       position.listing.next(slots, max_choices, edit @shares, proof_only(position.groups))
+    prove every it in @groups {
+      @shares[it.first_share..it.end_share] == earlier_shares[it.first_share..it.end_share]
+    }
+
     position.choices += choices
     if listed != :group {
       (@last_choices, position.is_at_end) = (choices, listed == :ended)
@@ -205,32 +347,105 @@ fn Batch.refill(edit self, pool: Pool, slots: Slots, edit position: Position, se
   }
 }
 
+// A group's meetings, or none if it wasn't swept and has to be tried with a table.
+type Finding { number: Int, meetings: List<Meeting>? }
+
 // Sweeps the affordable groups that no earlier attempt has.
-fn Batch.sweep(self, pool: Pool, checksum: u32, edit sweeper: Sweeper, edit notes: Notes) {
+fn Batch.sweep(
+  self,
+  pool: Pool,
+  checksum: u32,
+  edit sweeper: Sweeper,
+  edit notes: Notes,
+  quest: ProofOnly<Quest>,
+) {
+  proved require identical(quest.pool, pool),
+    quest.checksum == checksum,
+    quest.has_meetings(notes.swept, notes.meetings)
+  proved require quest.has_groups(@shares, @groups),
+    are_numbered_from(@groups.first()?.number else 0, @groups)
+  claim quest.has_meetings(notes.swept, notes.meetings) and identical(notes.skips, old notes.skips)
+
   first = notes.swept - (@groups.first()?.number else return)
   if not (0 <= first < @affordable) { return }
   fresh = @groups[first..@affordable]
+  parts = parts_of(fresh)
+  found = if parts.size == 1 {
+    @sweep_part(pool, checksum, fresh, edit sweeper, quest)
+  } else {
+    @sweep_in_parallel(pool, checksum, parts, quest)
+  }
+
+  prove quest.is_swept(fresh, found)
+  spec findings = found
+  for at, finding in take found {
+    invariant quest.has_meetings(notes.swept, notes.meetings) and notes.swept == old notes.swept
+    invariant every i in 0..at { notes.meetings.has(findings[i].number) }
+
+    notes.meetings[finding.number] = take finding.meetings
+  }
+
+  prove every number in notes.swept..notes.swept + fresh.size {
+    quest.is_barren(number) or notes.meetings.has(number)
+  } by {
+    prove fresh[number - notes.swept].number == number
+  }
+
+  prove fresh[fresh.size - 1].number + 1 == notes.swept + fresh.size
+  notes.swept = fresh[fresh.size - 1].number + 1
+}
+
+fn parts_of(listed: [Group]) -> List<[Group]> {
+  claim every group in listed {
+    any part in result { is_among(group, part) }
+  }
+
+  claim every part in result {
+    every group in part { is_among(group, listed) }
+  }
+
   var parts = List<[Group]>(), start = 0, steps = 0
-  for at, group in fresh {
+  for at, group in listed {
+    invariant 0 <= start <= at and (at < listed.size or start == at)
+    invariant every i in 0..start {
+      any part in parts { is_among(listed[i], part) }
+    }
+
+    invariant every part in parts {
+      every it in part { is_among(it, listed) }
+    }
+
     steps += steps_to_set_up + group.steps
-    if steps < part_steps and at < fresh.size - 1 { continue }
-    parts.push(fresh[start..=at])
+    if steps < part_steps and at < listed.size - 1 { continue }
+    parts.push(listed[start..=at])
     (start, steps) = (at + 1, 0)
   }
 
-  found = if parts.size == 1 {
-    @sweep_part(pool, checksum, fresh, edit sweeper)
-  } else {
-    parallel
-      .map(parts, part => {
-        var own = Sweeper.new()
-        @sweep_part(pool, checksum, part, edit own)
-      })
-      .flatten()
-  }
+  parts
+}
 
-  for (number, meetings) in take found { notes.meetings[number] = meetings }
-  notes.swept = fresh[fresh.size - 1].number + 1
+fn Batch.sweep_in_parallel(
+  self,
+  pool: Pool,
+  checksum: u32,
+  parts: [[Group]],
+  quest: ProofOnly<Quest>,
+) -> List<Finding> {
+  proved require identical(quest.pool, pool),
+    quest.checksum == checksum,
+    every part in parts { quest.has_groups(@shares, part) }
+  claim every finding in result { quest.is_told_by(finding.number, finding.meetings) }
+  claim every part in parts { quest.is_swept(part, result) }
+
+  var found = List.filled(parts.size, List<Finding>())
+  parallel.each_index(parts.size, at => {
+    invariant found.size == parts.size and every i in 0..at { quest.is_swept(parts[i], found[i]) }
+
+    var own = Sweeper.new()
+    found[at] = @sweep_part(pool, checksum, parts[at], edit own, quest)
+  })
+
+  found.flatten()
 }
 
 fn Batch.sweep_part(
@@ -239,30 +454,84 @@ fn Batch.sweep_part(
   checksum: u32,
   part: [Group],
   edit sweeper: Sweeper,
-) -> List<(Int, List<Meeting>?)> {
+  quest: ProofOnly<Quest>,
+) -> List<Finding> {
+  proved require identical(quest.pool, pool),
+    quest.checksum == checksum,
+    quest.has_groups(@shares, part)
+  claim quest.is_swept(part, result)
+
+  passed = @screen_part(pool, checksum, part, quest)
+  var found = List<Finding>()
+  for done, at in passed {
+    invariant every finding in found { quest.is_told_by(finding.number, finding.meetings) }
+    invariant every i in 0..done {
+      part.get(passed[i]) is some(it)
+        and (quest.is_barren(it.number) or any finding in found { finding.number == it.number })
+    }
+
+    group = part[at]
+    proof group_has_its_fits(quest, group.number, @shares_of(group))
+    meetings = match group.cut {
+      some(cut) if group.orders <= hopeless_orders =>
+        sweeper.meetings(pool, @shares_of(group), cut, checksum)
+      else => none
+    }
+
+    if meetings is not some([]) { found.push(Finding { number: group.number, meetings }) }
+  }
+
+  found
+}
+
+// Returns the positions of the groups that no screen rules out.
+fn Batch.screen_part(
+  self,
+  pool: Pool,
+  checksum: u32,
+  part: [Group],
+  quest: ProofOnly<Quest>,
+) -> List<Int> {
+  proved require identical(quest.pool, pool),
+    quest.checksum == checksum,
+    quest.has_groups(@shares, part)
+  claim every at, group in part { quest.is_barren(group.number) or result.has(at) }
+
   var screens = List<Screen>(), passed = List<Int>()
   for at, group in part {
+    invariant every i in 0..at {
+      quest.is_barren(part[i].number) or is_kept(i, checksum, screens, passed)
+    }
+
     shape = screen.shape_of(pool, @shares_of(group)) else {
       passed.push(at)
       continue
     }
 
+    proof group_has_its_fits(quest, group.number, @shares_of(group))
     if not screens.any(it => it.shape == shape) { screens.push(Screen.new(shape)) }
     edit same = screens.first_where(it => it.shape == shape) else panic("it was just added")
     same.add(pool, @shares_of(group), at)
+    prove quest.is_barren(group.number) or same.may_fit(at, checksum)
     if same.is_full() { same.flush(checksum, edit passed) }
   }
 
-  for edit last in screens { last.flush(checksum, edit passed) }
-  passed.filter_map(at => {
-    if part[at].orders > hopeless_orders { return (part[at].number, none) }
-    meetings = sweeper.meetings(pool, @shares_of(part[at]), try part[at].cut, checksum)
-    if meetings is some([]) { none } else { (part[at].number, meetings) }
-  })
+  for done, edit last in screens {
+    invariant every i in 0..part.size {
+      quest.is_barren(part[i].number) or is_kept(i, checksum, screens[done..], passed)
+    }
+
+    last.flush(checksum, edit passed)
+  }
+
+  passed
 }
 
 // Counts the group's orders, and chooses where to cut them.
 inline fn Group.measure(edit self, pool: Pool, shares: [Share], work_limit: Size) {
+  proved require @cut is none
+  claim if @cut is some(cut) { cut.is_of(shares) }
+
   length = shares.sum(share => share.count)
   if length == 1 { @orders = F64(pool.shelves[shares[0].shelf].stock.size) }
   if length < 2 { return }

@@ -101,6 +101,10 @@ pub spec fn Pool.after(self, direction: Direction, start: u32, half: [BlockId]) 
   @stepped(direction, @after(direction, start, half[..half.size - 1]), last)
 }
 
+pub spec fn Pool.fits(self, size: Int, checksum: u32, order: [BlockId]) -> Bool {
+  @can_draw(order) and @total_size(order) == size and @after(:forward, 0, order) == checksum
+}
+
 // However an order is cut, its two halves meet.
 pub proof fn halves_meet(pool: Pool, order: [BlockId], cut: Int) {
   require 0 <= cut <= order.size, every id in order { pool.has(id) }
