@@ -24,6 +24,12 @@ pub type Guide { network: Network, surveys: Map<(Size, Size, u32), Survey> = Map
 
 pub fn Guide.new(linked: Seams) -> Guide { Guide { network: Network.new(linked) } }
 
+spec fn has_no_new_verdict(before: [Search], after: [Search]) -> Bool {
+  every at in 0..min(before.size, after.size) {
+    if before[at].progress == :open { after[at].progress != :all_orders_tried }
+  }
+}
+
 // Makes an attempt for each open search. It widens the beam until it finds a convincing match, or a
 // wider one wouldn't help or fit.
 pub fn Guide.try_likely_orders(
@@ -35,9 +41,13 @@ pub fn Guide.try_likely_orders(
 ) {
   claim only_open_ones_changed(old searches, searches)
 
+  // A beam never rules an order out.
+  claim has_no_new_verdict(old searches, searches)
+
   var widths = List<Size?>()
   for at, edit search in searches {
     invariant widths.size == at and only_open_ones_changed(old searches, searches)
+    invariant has_no_new_verdict(old searches, searches)
     invariant every i in 0..at { widths[i] is none or (old searches)[i].progress == :open }
     invariant every i in at..searches.size { identical(searches[i], (old searches)[i]) }
 
@@ -46,11 +56,13 @@ pub fn Guide.try_likely_orders(
 
   while widths.any(width => width is not none) {
     invariant widths.size == searches.size and only_open_ones_changed(old searches, searches)
+    invariant has_no_new_verdict(old searches, searches)
     invariant every i in 0..widths.size { widths[i] is none or (old searches)[i].progress == :open }
 
     @survey_all(pool, searches, widths)
     parallel.each_index(searches.size, at => {
       invariant widths.size == searches.size and only_open_ones_changed(old searches, searches)
+      invariant has_no_new_verdict(old searches, searches)
       invariant every i in 0..widths.size {
         widths[i] is none or (old searches)[i].progress == :open
       }
@@ -71,6 +83,9 @@ fn Guide.begin(self, effort: Effort, edit search: Search) -> Size? {
 }
 
 fn Guide.try_width(self, blocks: [Block], pool: Pool, width: Size, edit search: Search) -> Size? {
+  claim search.follows(old search)
+  claim if old search.progress != :all_orders_tried { search.progress != :all_orders_tried }
+
   spent_before = search.steps_spent
   survey = @surveys.get((width, search.entry.size, search.entry.checksum)) else panic("it was run")
   was_full = (if survey.end == :may_match {
@@ -147,6 +162,8 @@ fn run_beam(
   width: Size,
   edit search: Search,
 ) -> Bool {
+  claim search.follows(old search) and search.progress == old search.progress
+
   var level = Level.first(network), next = Level.new(), grower = Grower.new()
   var history = List<List<Origin>>(), was_full = false
   Entry { size, checksum, .. } = search.entry

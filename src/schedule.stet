@@ -7,9 +7,10 @@ import ./groups { Slots }
 import ./guided { Guide }
 import ./index { Entry }
 import ./meet { Notes }
-import ./pieces { Block }
+import ./orders
+import ./pieces { Block, BlockId }
 import ./pool { Pool }
-import ./search { Effort, Search, only_open_ones_changed, safe_orders }
+import ./search { Effort, Search, are_truthful, only_open_ones_changed, safe_orders }
 import ./seams { Seams, Style }
 
 const first_effort = Effort { steps: 1 << 20, orders: safe_orders }
@@ -29,6 +30,31 @@ type Supply {
   guide: (Size, Guide)? = none,
 }
 
+// Whether its notes hold for these searches, and it only says that it has every piece if it does.
+spec fn Supply.serves(self, blocks: [Block], searches: [Search]) -> Bool {
+  @slots.are_of(@pool)
+    and (not @has_every_piece or orders.are_all_in(@pool, blocks))
+    and @notes.size == searches.size
+    and every at in 0..searches.size { @notes[at].hold_for(blocks, @pool, @slots, searches[at]) }
+}
+
+spec fn may_serve(supply: Supply?, blocks: [Block], searches: [Search]) -> Bool {
+  if supply is some(it) { it.serves(blocks, searches) } else { true }
+}
+
+proof fn still_serves(supply: Supply?, blocks: [Block], earlier: [Search], searches: [Search]) {
+  require may_serve(supply, blocks, earlier), only_open_ones_changed(earlier, searches)
+  claim may_serve(supply, blocks, searches)
+
+  if supply is some(it) {
+    prove every at in 0..searches.size {
+      it.notes[at].hold_for(blocks, it.pool, it.slots, searches[at])
+    } by {
+      meet.notes_still_hold(it.notes[at], blocks, it.pool, it.slots, earlier[at], searches[at])
+    }
+  }
+}
+
 // Returns the finished search for each entry. It shows them as it goes.
 pub fn search_all(
   entries: [Entry],
@@ -40,12 +66,26 @@ pub fn search_all(
   claim result.size == entries.size
     and every at in 0..entries.size { result[at].entry == entries[at] }
 
+  // An entry is only missing if no order of all the pieces fits it, and is only assembled if every
+  // order that fits has the CRC-64 of its one match.
+  claim every search in result {
+    every order: List<BlockId> {
+      if orders.fits(blocks, search.entry, order) {
+        search.verdict() != :missing
+          and (search.verdict() != :assembled
+            or pieces.fingerprint_of(blocks, order) == search.matches[0].fingerprint)
+      }
+    }
+  }
+
+  // Nor does a line that says how many different contents fit leave any out.
+  claim are_truthful(blocks, result)
+
   // A search that's shown as over never changes again, so its files can be written at once.
   claim every show_so_far(shown) returned _ { only_open_ones_changed(shown, result) }
 
   var searches = entries.map(entry => Search.new(entry, work_limit))
-  var whole =
-    Supply.new(blocks, spare_copies(blocks, searches), entries.size, has_every_piece: true)
+  var whole = Supply.new(blocks, spare_copies(blocks, searches), searches)
   whole.try_all_orders(blocks, first_effort, edit searches)
   if not searches.any(is_open) { return searches }
 
@@ -56,13 +96,22 @@ pub fn search_all(
     invariant searches.size == entries.size
       and every at in 0..entries.size { searches[at].entry == entries[at] }
     invariant every show_so_far(shown) returned _ { only_open_ones_changed(shown, searches) }
+    invariant whole.serves(blocks, searches)
+      and may_serve(spare, blocks, searches)
+      and are_truthful(blocks, searches)
 
+    spec at_first = searches
     spare_count = try_spare_pieces(blocks, style, effort, edit spare, edit searches)
     show_so_far(searches, show)
+    proof still_serves(whole, blocks, at_first, searches)
+    spec after_spare = searches
     whole.try_on_open(blocks, style, effort, edit searches)
+    proof still_serves(spare, blocks, after_spare, searches)
     show_so_far(searches, show)
     if is_much_less(spare_copies(blocks, searches).sum(), spare_count) {
+      spec after_whole = searches
       _ = try_spare_pieces(blocks, style, effort, edit spare, edit searches)
+      proof still_serves(whole, blocks, after_whole, searches)
     }
   }
 
@@ -83,16 +132,19 @@ fn try_spare_pieces(
   edit searches: List<Search>,
 ) -> Int {
   proved require pieces.are_sorted(blocks)
+  proved require may_serve(latest, blocks, searches), are_truthful(blocks, searches)
+  claim may_serve(latest, blocks, searches) and are_truthful(blocks, searches)
   claim only_open_ones_changed(old searches, searches)
 
   var copies = spare_copies(blocks, searches)
   if copies.sum() == blocks.sum(block => block.names.size) { return copies.sum() }
   while searches.any(is_open) {
+    invariant may_serve(latest, blocks, searches) and are_truthful(blocks, searches)
     invariant only_open_ones_changed(old searches, searches)
 
     var spare = match latest.take() {
       some(same) if same.copies == copies => same
-      else => Supply.new(blocks, copies, searches.size, has_every_piece: false)
+      else => Supply.new(blocks, copies, searches)
     }
 
     spare.try_on_open(blocks, style, effort, edit searches)
@@ -134,16 +186,19 @@ fn efforts(work_limit: Size) -> List<Effort> {
 
 fn is_open(search: Search) -> Bool { search.is_open() }
 
-fn Supply.new(
-  blocks: [Block],
-  take copies: List<Int>,
-  entry_count: Size,
-  has_every_piece: Bool,
-) -> Supply {
+fn Supply.new(blocks: [Block], take copies: List<Int>, searches: [Search]) -> Supply {
   proved require pieces.are_sorted(blocks)
+  claim result.serves(blocks, searches) by {
+    prove every at in 0..searches.size {
+      result.notes[at].hold_for(blocks, result.pool, result.slots, searches[at])
+    } by {
+      meet.blank_notes_hold(result.notes[at], blocks, result.pool, result.slots, searches[at])
+    }
+  }
 
   pool = Pool.new(blocks, copies)
-  notes = List.filled(entry_count, Notes.new())
+  has_every_piece = copies == blocks.map(block => Int(block.names.size))
+  notes = List.filled(searches.size, Notes.new())
   Supply { copies, slots: Slots.new(pool), pool, has_every_piece, notes }
 }
 
@@ -155,6 +210,8 @@ fn Supply.try_on_open(
   effort: Effort,
   edit searches: List<Search>,
 ) {
+  proved require @serves(blocks, searches), are_truthful(blocks, searches)
+  claim @serves(blocks, searches) and are_truthful(blocks, searches)
   claim only_open_ones_changed(old searches, searches)
 
   // The whole pool keeps its first seams. Spare pieces are weighed for the files that are open now.
@@ -163,25 +220,56 @@ fn Supply.try_on_open(
     guide.try_likely_orders(blocks, @pool, effort, edit searches)
   }
 
+  proof still_serves(self, blocks, old searches, searches)
   @try_all_orders(blocks, effort, edit searches)
 }
 
 fn Supply.try_all_orders(edit self, blocks: [Block], effort: Effort, edit searches: [Search]) {
+  proved require @serves(blocks, searches), are_truthful(blocks, searches)
+  claim @serves(blocks, searches) and are_truthful(blocks, searches)
   claim only_open_ones_changed(old searches, searches)
 
   edit all_notes = @notes[..]
   parallel.each_index(searches.size, at => {
-    invariant only_open_ones_changed(old searches, searches)
+    invariant only_open_ones_changed(old searches, searches) and are_truthful(blocks, searches)
+    invariant all_notes.size == searches.size
+    invariant every i in 0..searches.size {
+      all_notes[i].hold_for(blocks, @pool, @slots, searches[i])
+    }
 
     edit search = searches[at]
     edit notes = all_notes[at]
     if not search.is_open() { return }
-    search.attempt(
-      effort,
-      @has_every_piece,
-      (edit it) => meet.try_all_orders(blocks, @pool, @slots, edit notes, edit it),
-    )
+    attempt_all_orders(blocks, @pool, @slots, @has_every_piece, effort, edit notes, edit search)
   })
+}
+
+fn attempt_all_orders(
+  blocks: [Block],
+  pool: Pool,
+  slots: Slots,
+  has_every_piece: Bool,
+  effort: Effort,
+  edit notes: Notes,
+  edit search: Search,
+) {
+  proved require slots.are_of(pool), notes.hold_for(blocks, pool, slots, search)
+  proved require not has_every_piece or orders.are_all_in(pool, blocks)
+  claim search.follows(old search) and notes.hold_for(blocks, pool, slots, search)
+  claim search.is_truthful(blocks)
+
+  search.attempt(effort, has_every_piece, (edit it) => {
+    proof meet.notes_still_hold(notes, blocks, pool, slots, old search, it)
+    meet.try_all_orders(blocks, pool, slots, edit notes, edit it)
+  })
+
+  prove every order: List<BlockId> {
+    if has_every_piece and orders.fits(blocks, search.entry, order) {
+      pool.fits(search.entry.size, search.entry.checksum, order)
+    }
+  } by {
+    orders.pool_has_each_fit(pool, blocks, search.entry, order)
+  }
 }
 
 // Leaves no guide if no open entry could be made of the pool's text, or if there's too much of it

@@ -1,6 +1,7 @@
 // The state of one entry's search: the work that it has done, what it has found, and its verdict.
 // A search is a series of attempts, each with its own method and its own allowance.
 import ./index { Entry }
+import ./orders
 import ./pieces { Block, BlockId }
 
 // An attempt that has tested no more orders than this has under 0.1% risk of a chance match.
@@ -48,10 +49,10 @@ pub type Search {
     any found in @matches { found.orders_tested <= safe_orders }
   }
 
-// Whether the searches are for the same entries, and those that were over are just as they were.
+// Whether each search follows what it was, and those that were over are just as they were.
 pub spec fn only_open_ones_changed(before: [Search], after: [Search]) -> Bool {
   before.size == after.size and every at in 0..before.size {
-    after[at].entry == before[at].entry
+    after[at].follows(before[at])
       and (before[at].progress == :open or identical(after[at], before[at]))
   }
 }
@@ -66,6 +67,19 @@ pub spec fn Search.follows(self, earlier: Search) -> Bool {
   @entry == earlier.entry and every fingerprint: u64 {
     if has_contents(earlier.matches, fingerprint) { has_contents(@matches, fingerprint) }
   }
+}
+
+// If it says that it has tried every order, it has found all that fit.
+pub spec fn Search.is_truthful(self, blocks: [Block]) -> Bool {
+  opaque
+
+  @progress != :all_orders_tried or every order: List<BlockId> {
+    if orders.fits(blocks, @entry, order) { @has_found(blocks, order) }
+  }
+}
+
+pub spec fn are_truthful(blocks: [Block], searches: [Search]) -> Bool {
+  every search in searches { search.is_truthful(blocks) }
 }
 
 spec fn has_contents(matches: [Match], fingerprint: u64) -> Bool {
