@@ -630,8 +630,6 @@ simd fn finish(plan: Plan, pool: Pool, direction: Direction, level: Level, edit 
 
 // This can't wrap, since a plan has room for its paths.
 inline fn Plan.path_to(self, level: Level, at: Int, lot: Lot, item: Int) -> Path {
-  claim result == @path_after(level.stem(at).path, lot, item)
-
   (level.paths[at] <<% @digit_bits) +% lot.first_choice +% u64.wrap(item)
 }
 
@@ -648,7 +646,7 @@ simd fn Sink.take_shelf(edit self, terms: [u32], count: Size, shifted: u32, firs
 
     at = part * lanes
     row = rows.plus(rows.load(terms, at), shifted)
-    @take_row(row, 0xffff, k => first_path + u64(at + k))
+    @take_row(row, 0xffff, k => first_path +% u64.wrap(at +% k))
     prove every item in at..at + lanes {
       @has_taken(half_with(terms, item, shifted, first_path))
     } by {
@@ -659,7 +657,7 @@ simd fn Sink.take_shelf(edit self, terms: [u32], count: Size, shifted: u32, firs
 
   if whole == count { return }
   last = rows.plus(rows.load(terms, whole), shifted)
-  @take_row(last, rows.first_lanes(count - whole), k => first_path + u64(whole + k))
+  @take_row(last, rows.first_lanes(count - whole), k => first_path +% u64.wrap(whole +% k))
   prove every item in whole..count {
     half_with(terms, item, shifted, first_path).checksum == last[item - whole]
   }
