@@ -67,3 +67,25 @@ test "beams that share their levels cost each search what the plain one does" (s
     }
   }
 }
+
+test "a beam over more pieces than a page of uses holds costs what the plain one does" {
+  set_time_limit(120s)
+  files = List.filled_by(26, seed => diary(seed, 20 * 40))
+  blocks = blocks_of(files.flat_map(file => cut(file, 40)))
+  pool = Pool.of_all(blocks)
+  linked = Seams.new(blocks, seams.text_nodes(blocks, pool), Style.of(blocks), files.size)
+  var searches =
+    [files[0], files[1][..120].list()].map(file => Search.new(entry_for(file), 1 << 40))
+  var expected = copy searches, guide = Guide.new(linked)
+  effort = Effort { steps: 1_000_000, orders: 1e9 }
+  guide.try_likely_orders(blocks, pool, effort, edit searches)
+  expect guide.network.uses_size > 64 and searches[1].verdict() == :probable
+  for at, edit search in expected {
+    search.attempt(
+      effort,
+      false,
+      (edit it) => plain.try_likely_orders(blocks, pool, linked, edit it),
+    )
+    expect samples.outcome(searches[at]) == samples.outcome(search)
+  }
+}

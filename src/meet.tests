@@ -67,7 +67,7 @@ test "a file may have thousands of identical pieces" {
 }
 
 test "pieces that end in their own checksums fit in any order" {
-  contents = noise(3, List.filled(8, 16)).map(body => concat([body, crc.crc32(0, body).le_bytes()]))
+  contents = noise(3, List.filled(8, 16)).map(body => with_own_checksum(body))
   search = searched(contents, entry_for(contents.flatten()))
   expect search.verdict() == :ambiguous and search.progress == :too_ambiguous
 }
@@ -180,4 +180,97 @@ test "attempts that skip whole batches cost the plain search's steps" {
   }
 
   expect notes.skips.size >= 2 and search.matches.size == 1
+}
+
+// The rest of these tests are each about one of the fixed sizes past which the search takes another
+// path. The proofs say that no order is dropped there, but not that the search comes through.
+
+// Expects the file to be all that's found, with no work limit, and in the plain search's steps.
+fn expect_assembled(contents: [List<u8>], file: [u8]) {
+  search = compared(contents, entry_for(file))
+  expect search.verdict() == :assembled and contents_found(contents, search) == [copy file]
+}
+
+// Returns pieces of one size in the order that their shelf has them.
+fn shelf_of(count: Size, size: Size) -> List<List<u8>> {
+  noise(size, List.filled(count, size)).sorted_by(piece => crc.crc32(0, piece))
+}
+
+fn with_own_checksum(body: [u8]) -> List<u8> { concat([body, crc.crc32(0, body).le_bytes()]) }
+
+test "the pieces at the ends of a shelf are found, on either side of a whole row" {
+  shelf = shelf_of(each(15, 16, 17, 31, 32, 33), 8)
+  ends = [shelf[0], shelf[shelf.size - 2], shelf[shelf.size - 1]]
+  (first, other) = (each(0..3), noise(1, [3]))
+  file = concat([ends[first], ends[(first + 1) % 3], other[0], ends[(first + 2) % 3]])
+  expect_assembled(shelf + other, file)
+}
+
+test "the first and last orders are found when levels fill up" {
+  contents = shelf_of(10, 8)
+  expect_assembled(contents, each(contents[..7].list(), contents.reversed()[..7].list()).flatten())
+}
+
+test "a group is found on either side of the largest that's screened" {
+  (length, spare) = (each(5, 6, 7), each(0, 1, 2))
+  contents = noise(8, List.filled_by(length, i => 3 << (2 * i)) + List.filled(spare, 3))
+  expect_assembled(contents, contents[..length].flatten())
+}
+
+test "a group is found on either side of the longest half that's swept" {
+  zeros = List.filled(each(29, 30, 31, 32), List.filled(4, u8(0)))
+  others = noise(9, [4, 4])
+  expect_assembled(zeros + others, ([others[0]] + zeros + [others[1]]).flatten())
+}
+
+test "a group is found on either side of the widest tally" {
+  // The short shelves take two bits for their shares, and the last takes two for each block too.
+  others = noise(10, [1, 2])
+  shelf = shelf_of(each(12, 13, 14, 15), 8)
+  expect_assembled(others + shelf, concat([
+    shelf[shelf.size - 1],
+    others[0],
+    shelf[0],
+    others[1],
+    shelf[5],
+  ]))
+}
+
+test "contents that can be cut in more ways than a sweep keeps are still one match" {
+  set_time_limit(120s)
+  sizes = [1, 9, 81, 729, 6561, 59_049]
+  zeros = sizes.map(size => List.filled(size, u8(0)))
+  others = sizes.flat_map(size => List.filled_by(7, i => List.filled(size, u8(i + 1))))
+  expect_assembled(zeros + others, zeros.flatten())
+}
+
+test "more halves agree than a sweep has room for" {
+  set_time_limit(120s)
+  alike = noise(11, List.filled(1030, 8)).map(body => with_own_checksum(body))
+  others = noise(12, [1, 2])
+  file = each(alike[..3].flatten(), (others + alike[..2]).flatten())
+  expect compared(alike + others, entry_for(file)).progress == :too_ambiguous
+}
+
+test "a group with too many orders to sweep stops at its first few matches" {
+  contents = noise(13, List.filled(500, 8))
+  expect compared(contents, entry_for(contents[..4].flatten())).progress == :too_ambiguous
+}
+
+test "a file in the last of more groups than a batch holds is found" {
+  set_time_limit(120s)
+  contents = noise(14, List.filled_by(421, i => 1000 + i))
+  expect_assembled(contents, contents[209..212].flatten())
+
+  // After a convincing match in the first group, the search for rivals ends before the last.
+  first = [0, 210, 420].map(at => contents[at]).flatten()
+  expect compared(contents, entry_for(first)).verdict() == :probable
+}
+
+test "a listing that outlasts a batch without a group goes on in the next" {
+  set_time_limit(120s)
+
+  // The file's size is odd, and no piece's is.
+  contents = noise(15, List.filled_by(220, i => 4000 + 2 * i))
+  expect compared(contents, entry_for(contents[108..112].flatten() + [0])).verdict() == :missing
 }
