@@ -29,6 +29,9 @@ pub fn Summary.add(edit self, bytes: [u8]) {
 
 // Takes in the next bytes of the piece.
 pub fn Piece.add(edit self, bytes: [u8]) {
+  claim @summary.size == old @summary.size + bytes.size
+  claim @summary.checksum == crc.crc32_of(old @summary.checksum, bytes)
+
   @summary.add(bytes)
   if edit @excerpt is some(excerpt) {
     excerpt.add(bytes)
@@ -51,14 +54,54 @@ pub spec fn may_precede(a: Summary, b: Summary) -> Bool {
 pub fn into_blocks(take pieces: List<Piece>) -> List<Block> {
   claim are_sorted(result)
 
+  // No other piece is lost.
+  claim every summary: Summary {
+    summary.size == 0
+      or copies_in(result, summary) == (old pieces).count(piece => piece.summary == summary)
+  }
+
   pieces.sort_by(piece => (-piece.summary.size, piece.summary.checksum, piece.summary.fingerprint))
   pieces.retain(piece => piece.summary.size > 0)
   proof runs_keep_order(pieces)
-  pieces.chunks_by(piece => piece.summary).map(copies => Block {
+  blocks = pieces.chunks_by(piece => piece.summary).map(copies => Block {
     summary: copies[0].summary,
     names: copies.map(piece => piece.name),
     excerpt: copies[0].excerpt,
   })
+
+  prove every summary: Summary {
+    copies_in(blocks, summary) == pieces.count(piece => piece.summary == summary)
+  } by {
+    runs_have_each_piece(pieces, blocks, summary)
+  }
+
+  blocks
+}
+
+spec fn copies_in(blocks: [Block], summary: Summary) -> Int {
+  blocks.sum(block => if block.summary == summary { block.names.size } else { 0 })
+}
+
+proof fn runs_have_each_piece(pieces: [Piece], blocks: [Block], summary: Summary) {
+  spec runs = pieces.chunks_by(piece => piece.summary)
+
+  require blocks.size == runs.size
+  require every at, block in blocks {
+    block.summary == runs[at][0].summary and block.names.size == runs[at].size
+  }
+
+  claim copies_in(blocks, summary) == pieces.count(piece => piece.summary == summary)
+
+  decreases pieces.size
+
+  if pieces.size > 0 {
+    (first, rest) = (pieces[..runs[0].size], pieces[runs[0].size..])
+    prove identical(runs, [first] + rest.chunks_by(piece => piece.summary))
+    runs_have_each_piece(rest, blocks[1..], summary)
+    prove every piece in first { piece.summary == blocks[0].summary }
+    prove first.count(piece => piece.summary == summary)
+      == if blocks[0].summary == summary { first.size } else { 0 }
+  }
 }
 
 proof fn runs_keep_order(pieces: [Piece]) {
