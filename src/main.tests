@@ -1,7 +1,8 @@
 // These tests run the real main on a simulated machine.
 import crc
 import tasks
-import server/scenarios { CommandResult, read_file, run_command, write_file }
+import server/scenarios { CommandResult, read_file, read_file_bytes, run_command, write_file }
+import ./samples { cut, diary }
 
 const letter = "Dear Ann, the key is under the pot."
 
@@ -132,6 +133,74 @@ test "several files are written at once, and any that's reported as recovered is
       is_reported =
         result.stdout.contains("{name}: no other contents fit\n            in recovered/")
       expect written == text or (written is none and not is_reported and result.exit_code != 0)
+    }
+  })
+}
+
+// Replaces the index, and adds the pieces of these files.
+fn add_files(files: [(Str, List<u8>)], piece_size: Size) {
+  write_file("index", files.map(((name, bytes)) => line_for(name, bytes)).join(""))
+  for at, piece in files.flat_map(((_, bytes)) => cut(bytes, piece_size)) {
+    write_file("pieces/more/{at}", piece)
+  }
+}
+
+test "a probable file goes to recovered/, with its risk" with scenarios {
+  with_backup(() => {
+    text = diary(1, 6000)
+    add_files([("diary", text)], 200)
+    result = run_command("index pieces out")
+    expect result.exit_code == 0
+    expect result.stdout.starts_with(
+      "probable    diary: it fits, but not every other order was tried\n            in recovered/, from 30 pieces, with a chance-match risk of 1 in "
+    )
+    expect read_file_bytes("out/recovered/diary") == text
+  })
+}
+
+test "a match whose search was cut short is only a candidate" with scenarios {
+  with_backup(() => {
+    write_file("index", line_for("note", "Dear Ann,"))
+    write_file("pieces/6", "1234")
+    write_file("pieces/7", "12345")
+    stdout = """
+      unfinished  note: the search needs more than its work limit
+                  in candidates/1/, from 1 piece, with a chance-match risk of 1 in 4,200,000,000
+      recovered 0 of 1 file
+
+      """
+    expect run_command("index pieces out --work-limit 300")
+      == CommandResult { exit_code: 1, stdout }
+    expect read_file("out/candidates/1/note") == "Dear Ann,"
+      and read_file("out/recovered/note") is none
+  })
+}
+
+test "whatever fails, each entry's name only ever holds contents that fit it" with scenarios {
+  with_backup(() => {
+    // Each of the first two has four candidates, and there are more drafts than writers.
+    write_file("pieces/6", "plumless")
+    write_file("pieces/7", "buckeroo")
+    files = [
+      ("x", "plumlessplumless"),
+      ("y", "Dear Ann,buckeroobuckeroo"),
+      ("z", letter),
+      ("w", "Dear Ann,"),
+    ]
+    write_file("index", files.map(((name, text)) => line_for(name, text)).join(""))
+    result = simulate(() => run_command("index pieces out"))
+    var written = 0
+    for folder in ["recovered", "candidates/1", "candidates/2", "candidates/3", "candidates/4"] {
+      for (name, text) in files {
+        contents = read_file("out/{folder}/{name}") else continue
+        expect line_for(name, contents) == line_for(name, text)
+        expect (folder == "recovered") == (name is "z" | "w")
+        written += 1
+      }
+    }
+
+    if result.exit_code == 1 {
+      expect written == 10 and result.stdout.count("at least 4 different contents fit\n") == 2
     }
   })
 }
