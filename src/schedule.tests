@@ -7,6 +7,8 @@ const default_limit = 250_000_000
 
 // Also checks that no search changes once it has been shown as over.
 fn searched(entries: [Entry], blocks: [Block], limit: Size) -> List<Search> {
+  proved require pieces.are_sorted(blocks)
+
   var shown = List<(Int, Search)>()
   searches = search_all(entries, blocks, limit, so_far => {
     for at, search in so_far {
