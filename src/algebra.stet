@@ -50,7 +50,6 @@ pub proof fn joining_is_right(first: [u8], second: [u8], factor: Polynomial) {
   require is_power_of_x(factor, 8 * second.size)
   claim product_of(crc32_of(0, first), factor) ^ crc32_of(0, second) == crc32_of(0, first + second)
 
-  crc.crc32_of_concatenation(0, first, second)
   checksum_is_linear(crc32_of(0, first), second)
   product_with_power(crc32_of(0, first), 8 * second.size)
 }
@@ -107,8 +106,6 @@ pub proof fn products_add(a: Polynomial, other: Polynomial, b: Polynomial) {
 
   terms_add(b, a, other, 32)
   products_commute(a, b)
-  products_commute(other, b)
-  products_commute(a ^ other, b)
 }
 
 // One step of Horner's rule, which has `degree + 1` terms of `a` to go.
@@ -122,10 +119,7 @@ pub proof fn horner_step(a: Polynomial, b: Polynomial, so_far: Polynomial, degre
   crc.shift_bits_xor(shifted(so_far, 1), b, modulus, degree)
   prove terms(a, b, degree + 1)
     == terms(a, b, degree) ^ if has_term(a, degree) { shifted(b, degree) } else { 0 }
-  if has_term(a, degree) {
-    prove shifted(shifted(so_far, 1) ^ b, degree)
-      == shifted(so_far, degree + 1) ^ shifted(b, degree)
-  } else {
+  if not has_term(a, degree) {
     prove shifted(shifted(so_far, 1), degree) == shifted(so_far, degree + 1)
   }
 }
@@ -245,7 +239,6 @@ fn Powers.for_size(self, size: Size) -> Polynomial {
   spec var done = 0
   for bit in 0..size.bit_width() {
     invariant done == size % (1 << bit)
-    invariant is_power_of_x(product, if @sign == 1 { 8 * done } else { -8 * done })
 
     proof one_more_bit(size, bit)
     if (size >> bit) & 1 == 1 {

@@ -32,7 +32,6 @@ pub fn try_group(blocks: [Block], pool: Pool, group: [Share], cut: Cut, edit sea
     halves_of_a_fit(forward_menu, backward_menu, pool, group, checksum, order, cut.beginning_length)
     beginning = path_for(pool, group, order[..cut.beginning_length])
     ending = path_for(pool, group, order[cut.beginning_length..].reversed())
-    prove endings.table.has(forward_menu.after(0, beginning), ending)
     prove is_offered(search, blocks, forward_menu, beginning, ending)
   }
 }
@@ -51,7 +50,6 @@ fn meet(blocks: [Block], take forward: Walk, length: Int, endings: Endings, edit
   var beginnings = Halves { length }, checker = copy forward
   var stems = Stems.new(forward, length - 1, 0)
   loop {
-    invariant checker.path.is_empty() and checker.menu == menu and search.follows(old search)
     invariant stems.are_for(menu, length, 0) and beginnings.length == length
     invariant every path: List<u32> {
       if menu.has_half(length, path) {
@@ -92,7 +90,6 @@ fn offer_pairs(
   var path = List<u32>()
   passed = endings.filter(beginnings.halves)
   for done, beginning in passed {
-    invariant checker.path.is_empty() and checker.menu == menu and search.follows(old search)
     invariant every i in 0..done {
       every ending in endings.table.halves {
         ending.checksum != passed[i].checksum
@@ -102,14 +99,6 @@ fn offer_pairs(
 
     var at = endings.heads[bucket_for(beginning.checksum, endings.heads.size)]
     while at != end_of_bucket {
-      invariant checker.path.is_empty() and checker.menu == menu and search.follows(old search)
-      invariant every i in 0..done {
-        every ending in endings.table.halves {
-          ending.checksum != passed[i].checksum
-            or is_pair_offered(search, blocks, menu, beginnings, passed[i], endings.table, ending)
-        }
-      }
-
       invariant every j, ending in endings.table.halves {
         ending.checksum != beginning.checksum
           or leads_to(endings.table.halves, at, j)
@@ -126,10 +115,6 @@ fn offer_pairs(
       path[beginnings.length..].reverse()
       prove path == beginnings.path_of(beginning) + endings.table.path_of(ending).reversed()
       if checker.can_follow(path) {
-        prove if menu.allows(path) {
-          every it in path { it < checker.choices.size }
-        }
-
         order = path.map(it => checker.choices[it].block)
         prove order == menu.blocks_on(path)
         search.offer(blocks, order)
@@ -173,10 +158,6 @@ fn Walk.new(pool: Pool, group: [Share], direction: Direction) -> Walk {
     invariant quotas.size == quota
       and choices.size == offset_of(pool, group, quota)
       and choices.size <= u32.max_value()
-    invariant (Menu { choices, quotas }).is_valid()
-    invariant every at in 0..quota {
-      (Menu { choices, quotas }).has_share(pool, group, direction, at)
-    }
 
     shelf = pool.shelves[share.shelf]
     factor = if direction == :forward { shelf.append_factor } else { shelf.remove_factor }
@@ -241,13 +222,9 @@ inline fn Stems.next(edit self) -> u32? {
   }
 
   loop {
-    invariant @is_started and @walk.menu == old @walk.menu and next >= 0
     invariant @walk.path.size < @checksums.size
       and @checksums.size == old @checksums.size
       and @checksums[0] == (old @checksums)[0]
-    invariant every i in 0..=@walk.path.size {
-      @checksums[i] == @walk.menu.after(@checksums[0], @walk.path[..i])
-    }
 
     invariant every path: List<u32> {
       if @walk.menu.allows(path)
@@ -267,13 +244,11 @@ inline fn Stems.next(edit self) -> u32? {
       next_choice_is_free(@walk, path)
     }
 
-    spec taken = @walk.path
     if @walk.first_free(next) is some(at) {
       choice = @walk.choices[at]
       @checksums[depth + 1] =
         algebra.join(@checksums[depth], choice.term, @walk.quotas[choice.quota].factor)
       @walk.advance(at)
-      prove @walk.path[..depth] == taken and every i in 0..=depth { @walk.path[..i] == taken[..i] }
       next = 0
     } else if depth == 0 {
       return none
@@ -290,8 +265,6 @@ inline fn Walk.first_free(self, from: Int) -> u32? {
 
   var at = from
   while at < @choices.size {
-    invariant every earlier in from..at { not @is_free(earlier) }
-
     quota = @quotas[@choices[at].quota]
     if quota.left > 0 and @choices[at].copies_left > 0 { return u32(at) }
     at = if quota.left == 0 { quota.end_choice } else { at + 1 }
@@ -384,7 +357,6 @@ inline fn Halves.add_each_next(edit self, walk: Walk, checksum: u32) {
   stem = u32(@stems.size)
   @stems.extend(walk.path)
   for position, quota in walk.quotas {
-    invariant (old @halves).is_prefix_of(@halves)
     invariant every at in 0..walk.choices.size {
       if walk.is_free(at) and walk.choices[at].quota < position {
         has_next(@halves, walk, checksum, stem, at)
@@ -394,7 +366,6 @@ inline fn Halves.add_each_next(edit self, walk: Walk, checksum: u32) {
     if quota.left == 0 { continue }
     shifted = algebra.multiply(checksum, quota.factor)
     for at in quota.first_choice..quota.end_choice {
-      invariant (old @halves).is_prefix_of(@halves)
       invariant every i in 0..walk.choices.size {
         if walk.is_free(i)
             and (walk.choices[i].quota < position

@@ -38,22 +38,11 @@ pub spec fn fits(pool: Pool, group: [Share], checksum: u32, order: [BlockId]) ->
 pub proof fn halves_can_be_drawn(pool: Pool, group: [Share], order: [BlockId], cut: Int) {
   require can_draw(pool, group, order), 0 <= cut <= order.size
   claim can_draw(pool, group, order[..cut]) and can_draw(pool, group, order[cut..].reversed())
-
-  prove every id: BlockId {
-    order[..cut].count_of(id) + order[cut..].reversed().count_of(id) == order.count_of(id)
-  }
-
-  prove every share in group {
-    count_on(pool, share.shelf, order[..cut]) + count_on(pool, share.shelf, order[cut..].reversed())
-      == count_on(pool, share.shelf, order)
-  }
 }
 
 pub proof fn block_is_within_share(pool: Pool, group: [Share], order: [BlockId], id: BlockId) {
   require can_draw(pool, group, order), order.has(id)
   claim order.count_of(id) <= group[share_of(pool, group, id)].count
-
-  prove order.count_of(id) <= count_on(pool, pool.shelf_of(id), order)
 }
 
 // A search pays this much each time that a listing adds a piece to a group, or takes one back.
@@ -127,12 +116,10 @@ fn slots_of(pool: Pool) -> (List<Slot>, List<u32>) {
       and are_rising(first_slots)
     invariant have_totals(slots) and are_slots_of(pool, slots, first_slots, at)
     invariant total == if slots.last() is some(last) { last.total_before + last.size } else { 0 }
-    invariant every i in 0..slots.size { is_on_shelf(slots, first_slots, i) }
 
     shelf_end = u32(slots.size + shelf.piece_count())
     first_slots.push(shelf_end)
     while slots.size < shelf_end {
-      invariant first_slots[at] <= slots.size <= shelf_end
       invariant have_totals(slots) and are_slots_of(pool, slots, first_slots, at + 1)
       invariant total == if slots.last() is some(last) { last.total_before + last.size } else { 0 }
       invariant every i in 0..slots.size { is_on_shelf(slots, first_slots, i) }
@@ -188,11 +175,7 @@ fn keys_of(pool: Pool) -> (List<u32>, Filter) {
 
   var keys = pool.shelves.map(shelf => key_of(shelf.size)), filter = Filter.new()
   filter.reset(4 * keys.size)
-  for at, key in keys {
-    invariant every i in 0..at { filter.has(mixed(keys[i])) }
-
-    filter.add(mixed(key))
-  }
+  for key in keys { filter.add(mixed(key)) }
 
   keys.grow_by(lanes, 0)
   (keys, filter)
@@ -274,7 +257,6 @@ pub proof fn group_has_its_orders(
       is_order_of(pool, shares, order)
     }
   } by {
-    prove row.are_shares_of(shares, group)
     shares_have_order(row, pool, shares, group, order)
   }
 }
@@ -288,11 +270,6 @@ pub proof fn every_order_is_listed(row: Slots, pool: Pool, count: Int, order: Li
   claim row.lists(pool, pool.total_size(order), count, order)
 
   order_has_a_group(row, pool, order)
-  prove row.is_among_first(
-    pool.total_size(order),
-    count,
-    row.slots_for(pool, order, pool.shelves.size, 0),
-  )
 }
 
 pub fn Listing.new(row: Slots, size: Size) -> Listing {
@@ -397,15 +374,9 @@ simd fn Listing.descend(edit self, row: Slots, max_choices: Int) -> Int {
   var wanted = @wanted, remaining = @remaining, candidate = @candidate, choices = 0
   while 0 < wanted <= chosen.size and choices <= max_choices {
     invariant row.is_under_way(size, chosen, wanted, remaining, candidate)
-    invariant every group: List<u32> {
-      if row.is_group(size, group) {
-        is_to_come(group, chosen, wanted, candidate) == (old self).has_to_come(group)
-      }
-    }
 
     spec (before, first) = (chosen, candidate)
     spec taken = chosen[wanted..]
-    prove row.may_follow(taken, first) and remaining == size - row.total_of(taken)
     choices += 1
     end = candidate + wanted
     var is_enough =
@@ -434,14 +405,12 @@ simd fn Listing.descend(edit self, row: Slots, max_choices: Int) -> Int {
         candidate = max(candidate + 1, row.first_that_leaves_room(wanted, remaining))
       }
 
-      prove chosen[wanted..] == [slot] + taken
       proof taking_passes_nothing(row, size, taken, wanted + 1, had, first, slot, candidate)
     } else {
       // Another slot of the same shelf would only give the same groups again.
       spec had = remaining
       if wanted < chosen.size {
         proof can_take_back(row, size, taken, wanted, remaining, first)
-        prove taken[1..] == chosen[wanted + 1..]
         last = slots[chosen[wanted]]
         (remaining, candidate) = (remaining + last.size, last.shelf_end)
       }
@@ -503,7 +472,6 @@ inline fn Slots.first_with_partner(self, first: Int, total: Int) -> (Int?, Int) 
   first_shelf = Int(@slots[first].shelf)
   var at = first_shelf
   loop {
-    invariant at >= first_shelf
     invariant every slot in first..@slots.size {
       every partner in 0..@slots.size {
         if @are_partners(slot, partner, total) { @shelf_at(slot) >= at }

@@ -47,26 +47,15 @@ pub fn Guide.try_likely_orders(
   var widths = List<Size?>()
   for at, edit search in searches {
     invariant widths.size == at and only_open_ones_changed(old searches, searches)
-    invariant has_no_new_verdict(old searches, searches)
-    invariant every i in 0..at { widths[i] is none or (old searches)[i].progress == :open }
-    invariant every i in at..searches.size { identical(searches[i], (old searches)[i]) }
 
     widths.push(if search.is_open() { @begin(effort, edit search) } else { none })
   }
 
   while widths.any(width => width is not none) {
-    invariant widths.size == searches.size and only_open_ones_changed(old searches, searches)
-    invariant has_no_new_verdict(old searches, searches)
     invariant every i in 0..widths.size { widths[i] is none or (old searches)[i].progress == :open }
 
     @survey_all(pool, searches, widths)
     parallel.each_index(searches.size, at => {
-      invariant widths.size == searches.size and only_open_ones_changed(old searches, searches)
-      invariant has_no_new_verdict(old searches, searches)
-      invariant every i in 0..widths.size {
-        widths[i] is none or (old searches)[i].progress == :open
-      }
-
       width = widths[at] else return
       edit search = searches[at]
       widths[at] = @try_width(blocks, pool, width, edit search)

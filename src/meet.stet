@@ -75,17 +75,6 @@ pub spec fn Notes.are_blank(self) -> Bool {
   @swept == 0 and @meetings.is_empty() and @skips.is_empty()
 }
 
-pub proof fn blank_notes_hold(
-  notes: Notes,
-  blocks: [Block],
-  pool: Pool,
-  slots: Slots,
-  search: Search,
-) {
-  require notes.are_blank()
-  claim notes.hold_for(blocks, pool, slots, search)
-}
-
 // Other attempts may come between two that use the same notes.
 pub proof fn notes_still_hold(
   notes: Notes,
@@ -151,6 +140,7 @@ pub fn try_all_orders(
   var position = Position { listing: Listing.new(slots, search.entry.size) }
   var batch = Batch {}, sweeper = Sweeper.new()
   while not position.is_at_end {
+    // Each order that fits, in the groups so far, has been found by this attempt or an earlier one.
     invariant search.follows(old search)
       and quest.has_position(position)
       and quest.is_done_to(position.groups, blocks, search)
@@ -274,12 +264,7 @@ fn take_meetings(blocks: [Block], meetings: [Meeting], length: Size, edit search
     if succeeds and sweep.have_order(meetings, order) { search.has_found(blocks, order) }
   }
 
-  for at, meeting in meetings {
-    invariant search.follows(old search)
-    invariant every i in 0..at {
-      if meetings[i].order is some(it) { search.has_found(blocks, it) }
-    }
-
+  for meeting in meetings {
     search.spend_each(meeting.clashes, length)
     order = meeting.order else continue
     search.spend(length)
@@ -376,7 +361,6 @@ fn Batch.sweep(
     @sweep_in_parallel(pool, checksum, parts, quest)
   }
 
-  prove quest.is_swept(fresh, found)
   spec findings = found
   for at, finding in take found {
     invariant quest.has_meetings(notes.swept, notes.meetings) and notes.swept == old notes.swept
@@ -391,7 +375,6 @@ fn Batch.sweep(
     prove fresh[number - notes.swept].number == number
   }
 
-  prove fresh[fresh.size - 1].number + 1 == notes.swept + fresh.size
   notes.swept = fresh[fresh.size - 1].number + 1
 }
 
@@ -407,13 +390,6 @@ fn parts_of(listed: [Group]) -> List<[Group]> {
   var parts = List<[Group]>(), start = 0, steps = 0
   for at, group in listed {
     invariant 0 <= start <= at and (at < listed.size or start == at)
-    invariant every i in 0..start {
-      any part in parts { is_among(listed[i], part) }
-    }
-
-    invariant every part in parts {
-      every it in part { is_among(it, listed) }
-    }
 
     steps += steps_to_set_up + group.steps
     if steps < part_steps and at < listed.size - 1 { continue }
@@ -439,8 +415,6 @@ fn Batch.sweep_in_parallel(
 
   var found = List.filled(parts.size, List<Finding>())
   parallel.each_index(parts.size, at => {
-    invariant found.size == parts.size and every i in 0..at { quest.is_swept(parts[i], found[i]) }
-
     var own = Sweeper.new()
     found[at] = @sweep_part(pool, checksum, parts[at], edit own, quest)
   })
@@ -464,7 +438,6 @@ fn Batch.sweep_part(
   passed = @screen_part(pool, checksum, part, quest)
   var found = List<Finding>()
   for done, at in passed {
-    invariant every finding in found { quest.is_told_by(finding.number, finding.meetings) }
     invariant every i in 0..done {
       part.get(passed[i]) is some(it)
         and (quest.is_barren(it.number) or any finding in found { finding.number == it.number })
@@ -512,7 +485,6 @@ fn Batch.screen_part(
     if not screens.any(it => it.shape == shape) { screens.push(Screen.new(shape)) }
     edit same = screens.first_where(it => it.shape == shape) else panic("it was just added")
     same.add(pool, @shares_of(group), at)
-    prove quest.is_barren(group.number) or same.may_fit(at, checksum)
     if same.is_full() { same.flush(checksum, edit passed) }
   }
 

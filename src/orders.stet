@@ -44,9 +44,7 @@ pub proof fn sums_are_of_the_bytes(blocks: [Block], contents: [List<u8>], order:
     earlier = front.flat_map(it => contents.get(it) else [])
     bits = 8 * contents[id].size
     sums_are_of_the_bytes(blocks, contents, front)
-    prove joined == earlier + contents[id]
     algebra.joining_is_right(earlier, contents[id], shifted(algebra.one, bits))
-    algebra.appending_shifts(crc32_of(0, earlier), shifted(algebra.one, bits), bits)
   }
 }
 
@@ -63,10 +61,6 @@ pub spec fn are_all_in(pool: Pool, blocks: [Block]) -> Bool {
 pub proof fn pool_has_each_fit(pool: Pool, blocks: [Block], entry: Entry, order: [BlockId]) {
   require are_all_in(pool, blocks), fits(blocks, entry, order)
   claim pool.fits(entry.size, entry.checksum, order)
-
-  prove every id in order { pool.has_copies(id, blocks[id], blocks[id].names.size) } by {
-    count_of_positive(order, id)
-  }
 
   pool_agrees(pool, blocks, order)
 }

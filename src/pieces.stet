@@ -96,11 +96,8 @@ proof fn runs_have_each_piece(pieces: [Piece], blocks: [Block], summary: Summary
 
   if pieces.size > 0 {
     (first, rest) = (pieces[..runs[0].size], pieces[runs[0].size..])
-    prove identical(runs, [first] + rest.chunks_by(piece => piece.summary))
     runs_have_each_piece(rest, blocks[1..], summary)
     prove every piece in first { piece.summary == blocks[0].summary }
-    prove first.count(piece => piece.summary == summary)
-      == if blocks[0].summary == summary { first.size } else { 0 }
   }
 }
 
@@ -124,7 +121,6 @@ proof fn runs_keep_order(pieces: [Piece]) {
   if pieces.size > 0 {
     rest = pieces[runs[0].size..]
     runs_keep_order(rest)
-    prove identical(runs, [pieces[..runs[0].size]] + rest.chunks_by(piece => piece.summary))
   }
 }
 

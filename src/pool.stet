@@ -114,8 +114,6 @@ pub proof fn halves_meet(pool: Pool, order: [BlockId], cut: Int) {
 
   if cut < order.size {
     halves_meet(pool, order, cut + 1)
-    prove order[cut..].reversed() == order[cut + 1..].reversed() + [order[cut]]
-    prove order[..cut + 1][..cut] == order[..cut]
     step_is_undone(pool, pool.after(:forward, 0, order[..cut]), order[cut])
   }
 }
@@ -171,8 +169,6 @@ fn stock_from(blocks: [Block], copies: [Int]) -> List<Stock> {
 
   var stock = List<Stock>()
   for id, block in blocks {
-    invariant is_in_order(blocks, stock) and is_stock_of(blocks, copies, stock, id)
-
     if copies[id] == 0 { continue }
     stock.push(Stock { block: BlockId(id), checksum: block.summary.checksum, copies: copies[id] })
   }

@@ -139,10 +139,7 @@ pub inline fn Multiplier.times(self, row: Row) -> Row {
   claim every k in 0..lanes { result[k] == product_of(row[k], @factor) }
 
   var sums = [u32(0); lanes]
-  proof algebra.products_add(0, 0, @factor)
   for place in 0..8 {
-    invariant every k in 0..lanes { sums[k] == product_of(low_digits(row[k], place), @factor) }
-
     products = @products[place]
     for k in 0..lanes {
       invariant every i in 0..lanes {
@@ -241,8 +238,6 @@ pub inline fn Filter.add_row(edit self, row: Row, chosen: Lanes) {
 
   edit words = @words[..]
   for k in each_lane(chosen) {
-    invariant words.size == old @words.size
-    invariant every i in 0..words.size { has_all(words[i], (old @words)[i]) }
     invariant every i in 0..lanes {
       if has_bit(chosen, i) and not has_bit(_rest.mask, i) {
         words.get(places[i]) is some(word) and has_all(word, bits[i])

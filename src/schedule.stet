@@ -93,9 +93,7 @@ pub fn search_all(
   style = Style.of(blocks)
   var spare: Supply? = none
   for effort in efforts(work_limit) {
-    invariant searches.size == entries.size
-      and every at in 0..entries.size { searches[at].entry == entries[at] }
-    invariant every show_so_far(shown) returned _ { only_open_ones_changed(shown, searches) }
+    // Both supplies' notes still hold, whichever of them has moved a search on.
     invariant whole.serves(blocks, searches)
       and may_serve(spare, blocks, searches)
       and are_truthful(blocks, searches)
@@ -104,9 +102,7 @@ pub fn search_all(
     spare_count = try_spare_pieces(blocks, style, effort, edit spare, edit searches)
     show_so_far(searches, show)
     proof still_serves(whole, blocks, at_first, searches)
-    spec after_spare = searches
     whole.try_on_open(blocks, style, effort, edit searches)
-    proof still_serves(spare, blocks, after_spare, searches)
     show_so_far(searches, show)
     if is_much_less(spare_copies(blocks, searches).sum(), spare_count) {
       spec after_whole = searches
@@ -140,7 +136,6 @@ fn try_spare_pieces(
   if copies.sum() == blocks.sum(block => block.names.size) { return copies.sum() }
   while searches.any(is_open) {
     invariant may_serve(latest, blocks, searches) and are_truthful(blocks, searches)
-    invariant only_open_ones_changed(old searches, searches)
 
     var spare = match latest.take() {
       some(same) if same.copies == copies => same
@@ -188,13 +183,7 @@ fn is_open(search: Search) -> Bool { search.is_open() }
 
 fn Supply.new(blocks: [Block], take copies: List<Int>, searches: [Search]) -> Supply {
   proved require pieces.are_sorted(blocks)
-  claim result.serves(blocks, searches) by {
-    prove every at in 0..searches.size {
-      result.notes[at].hold_for(blocks, result.pool, result.slots, searches[at])
-    } by {
-      meet.blank_notes_hold(result.notes[at], blocks, result.pool, result.slots, searches[at])
-    }
-  }
+  claim result.serves(blocks, searches)
 
   pool = Pool.new(blocks, copies)
   has_every_piece = copies == blocks.map(block => Int(block.names.size))
@@ -231,12 +220,6 @@ fn Supply.try_all_orders(edit self, blocks: [Block], effort: Effort, edit search
 
   edit all_notes = @notes[..]
   parallel.each_index(searches.size, at => {
-    invariant only_open_ones_changed(old searches, searches) and are_truthful(blocks, searches)
-    invariant all_notes.size == searches.size
-    invariant every i in 0..searches.size {
-      all_notes[i].hold_for(blocks, @pool, @slots, searches[i])
-    }
-
     edit search = searches[at]
     edit notes = all_notes[at]
     if not search.is_open() { return }
@@ -259,7 +242,6 @@ fn attempt_all_orders(
   claim search.is_truthful(blocks)
 
   search.attempt(effort, has_every_piece, (edit it) => {
-    proof meet.notes_still_hold(notes, blocks, pool, slots, old search, it)
     meet.try_all_orders(blocks, pool, slots, edit notes, edit it)
   })
 

@@ -38,9 +38,6 @@ pub inline fn shape_of(pool: Pool, group: [Share]) -> Shape? {
   for at, share in group {
     invariant length == group[..at].sum(it => it.count) and choices <= max_choices
     invariant choices == group[..at].sum(it => stock_for(pool, it).size)
-    invariant every it in group[..at] {
-      it.count <= 1 or every item in stock_for(pool, it) { item.copies <= 1 }
-    }
 
     stock = pool.shelves[share.shelf].stock[..]
     choices += stock.size
@@ -103,7 +100,6 @@ pub inline fn Screen.add(edit self, pool: Pool, group: [Share], number: Int) {
   lane = @numbers.size
   @numbers.push(number)
   ids = fill_lane(pool, group, lane, edit @choices)
-  prove every other in 0..lane { @options(other) == (old self).options(other) }
   prove every checksum: u32 {
     every order: List<BlockId> {
       if groups.fits(pool, group, checksum, order) {
@@ -195,7 +191,6 @@ pub fn Screen.flush(edit self, checksum: u32, edit passed: List<Int>) {
 
   chosen = agreeing & rows.first_lanes(@numbers.size)
   for lane in rows.each_lane(chosen) {
-    invariant every number in old passed { passed.has(number) }
     invariant every k in 0..min(@numbers.size, lanes) {
       has_bit(_rest.mask, k) or not has_bit(chosen, k) or passed.has(@numbers[k])
     }
@@ -236,7 +231,6 @@ simd fn halves(choices: [Choice], direction: Direction, start: u32, length: Size
     longer.reserve(checksums.size * choices.size)
     longer_taken.reserve(checksums.size * choices.size)
     for stem, before in checksums {
-      invariant longer_taken.size == longer.size
       invariant every i in 0..stem {
         every c in 0..choices.size {
           is_extended(checksums[i], taken[i], choices[c], c, direction, longer, longer_taken)
@@ -244,7 +238,6 @@ simd fn halves(choices: [Choice], direction: Direction, start: u32, length: Size
       }
 
       for at, choice in choices {
-        invariant longer_taken.size == longer.size
         invariant every i in 0..stem {
           every c in 0..choices.size {
             is_extended(checksums[i], taken[i], choices[c], c, direction, longer, longer_taken)
@@ -266,7 +259,6 @@ simd fn halves(choices: [Choice], direction: Direction, start: u32, length: Size
         has_stem(longer, longer_taken, choices, direction, start, picks)
       }
     } by {
-      prove are_picks(picks[..done], choices.size, done)
       stem_is_extended(checksums, taken, longer, longer_taken, choices, direction, start, picks)
     }
 
@@ -283,9 +275,6 @@ inline fn fill_multiples(factors: Row, edit multiples: [Row; 32]) {
   var term = factors
   for bit in reverse 0..32 {
     invariant every k in 0..lanes { term[k] == shifted(factors[k], 32 - bit) }
-    invariant every i in bit..32 {
-      every k in 0..lanes { multiples[i][k] == shifted(factors[k], 31 - i) }
-    }
 
     multiples[bit] = term
     for k in 0..lanes { term[k] = algebra.times_x(term[k]) }
@@ -320,10 +309,6 @@ inline fn product(row: Row, multiples: [Row; 32], factors: ProofOnly<Row>) -> Ro
     invariant every k in 0..lanes { is_summed(sums[k], row[k], factors[k], bit) }
 
     for k in 0..lanes {
-      invariant every i in 0..lanes {
-        is_summed(sums[i], row[i], factors[i], if i < k { bit + 1 } else { bit })
-      }
-
       proof one_more_multiple(sums[k], row[k], factors[k], bit)
       sums[k] = if row[k] & (u32(1) << bit) != 0 { sums[k] ^ multiples[bit][k] } else { sums[k] }
     }
@@ -366,22 +351,8 @@ inline fn lower_by(four: [Row; 4], endings: [Row], edit least: [Row; 4]) {
     }
   }
 
-  for at, ending in endings {
-    invariant every i in 0..4 {
-      every k in 0..lanes {
-        if (old least)[i][k] == 0 or agrees(four[i], endings[..at], k) { least[i][k] == 0 }
-      }
-    }
-
-    spec before = least
+  for ending in endings {
     for i in 0..4 {
-      invariant every j in 0..4 {
-        every k in 0..lanes {
-          least[j][k]
-            == if j < i { min(before[j][k], four[j][k] ^ ending[k]) } else { before[j][k] }
-        }
-      }
-
       for k in 0..lanes { least[i][k] = min(least[i][k], four[i][k] ^ ending[k]) }
     }
   }

@@ -160,7 +160,6 @@ type Written { summary: Summary = Summary {}, bytes: ProofOnly<List<u8>> = proof
 fn Written.pass_on(edit self, bytes: [u8], add: fn([u8]) fails io.Error) {
   claim @bytes == old @bytes + bytes
 
-  proof crc.crc32_of_concatenation(0, @bytes, bytes)
   @summary.add(bytes)
   @bytes = proof_only(@bytes + bytes)
   add(bytes)

@@ -132,11 +132,6 @@ pub fn Sweeper.meetings(
 
   // Far more pairs than chance would give could take much longer than the group was paid for.
   pairs = try agreeing(beginnings, @sink.passed, max_pairs: 16 + cut.beginnings / 64)
-  prove every order: List<BlockId> {
-    if groups.fits(pool, group, checksum, order) {
-      plan.pair_of(pool, cut, order) is some(pair) and pairs.has(pair)
-    }
-  }
 
   @plan.meetings_of(pool, group, cut, pairs)
 }
@@ -144,11 +139,7 @@ pub fn Sweeper.meetings(
 inline fn add_all(halves: [Half], edit filter: Filter) {
   claim every half in halves { filter.has(half.checksum) }
 
-  for at, half in halves {
-    invariant every i in 0..at { filter.has(halves[i].checksum) }
-
-    filter.add(half.checksum)
-  }
+  for half in halves { filter.add(half.checksum) }
 }
 
 // A sparse filter passes few by chance, but one that doesn't fit in the cache is slow.
@@ -164,9 +155,6 @@ fn Plan.lay_out(edit self, pool: Pool, group: [Share], length: Int) -> Bool {
   @block_units.clear()
   @group = proof_only(group)
   var fields = Fields {}, choice_count: u64 = 0
-  prove every a: List<BlockId> {
-    every b: List<BlockId> { @load(pool, a, b) == 0 }
-  }
 
   for at, share in group {
     invariant @group == group and @lots.size == at and @has_lots(pool) and @fits_in(pool, fields)
@@ -187,11 +175,7 @@ fn Plan.lay_out(edit self, pool: Pool, group: [Share], length: Int) -> Bool {
     proof one_more_lot(pool, earlier, earlier_fields, self, fields)
     choice_count += u64(stock.size)
     if stock.size >= lanes { continue }
-    spec lots = @lots
     for position, item in stock {
-      invariant @group == group and @lots == lots and @fits_in(pool, fields)
-      invariant @block_units.size == @lots[at].first_block_unit + position
-
       spec (before, fields_before) = (self, fields)
       @block_units.push(
         if item.copies < min(share.count, length) { fields.add(item.copies) } else { 0 }
@@ -237,7 +221,6 @@ inline fn Fields.add(edit self, limit: Size) -> Tally {
       first,
       first + count,
     )
-    prove unit == 1 << old @bits
     prove @start + load + count * unit == old @start + load + (first + count) * (1 << old @bits)
   }
 
@@ -267,8 +250,6 @@ inline fn Sweeper.sweep(
   @sink.passed.clear()
   edit first = @levels[0]
   (first.count, first.checksums[0], first.tallies[0], first.paths[0]) = (1, start, @plan.start, 0)
-  prove @levels[0].stem(0) == Stem { checksum: start, tally: @plan.start, path: 0 }
-  prove @levels[0].has(@levels[0].stem(0))
   drain(@plan, pool, direction, edit @levels[..length], edit @sink)
 }
 
@@ -281,19 +262,11 @@ fn drain(plan: Plan, pool: Pool, direction: Direction, edit levels: [Level], edi
   }
 
   for at in 0..levels.size - 1 {
-    invariant sink.follows(old sink)
     invariant every goal: Half {
       if course.is_due(goal, old levels, old sink) { course.is_due(goal, levels[at..], sink) }
     }
 
-    spec (earlier, earlier_sink) = (levels[at..], sink)
     extend(plan, pool, direction, levels[at], edit levels[at + 1..], edit sink)
-    prove every goal: Half {
-      if course.is_due(goal, earlier, earlier_sink) {
-        course.level_leads_to(earlier[0], earlier.size, goal)
-          or course.is_due(goal, earlier[1..], earlier_sink)
-      }
-    }
 
     levels[at].count = 0
   }
@@ -321,9 +294,6 @@ inline fn Plan.stems_in(self, level: Level, row: Int, lot: Lot, step: Step) -> S
   var tallies = rows.load(level.tallies, at)
   for k in 0..lanes { tallies[k] +%= lot.unit }
   present = @with_room(tallies, 0) & rows.first_lanes(level.count - at)
-  prove every k in 0..lanes {
-    has_bit(present, k) == (at + k < level.count and @has_room(level.stem(at + k).tally, lot.unit))
-  }
 
   if present == 0 { return none }
   Stems { at, shifted: step.multiplier.times(rows.load(level.checksums, at)), tallies, present }
@@ -353,16 +323,13 @@ simd fn extend(
   }
 
   for number, lot in plan.lots {
-    invariant course.loses_nothing(old deeper, old sink, deeper, sink)
     invariant every i in 0..number {
       course.has_extended(level, 0, level.count, i, course.items_in(i), deeper, sink)
     }
 
     shelf = pool.shelves[lot.shelf]
     step = shelf.step(direction)
-    spec (lot_deeper, lot_sink) = (deeper, sink)
     for row in 0..level.row_count() {
-      invariant course.loses_nothing(lot_deeper, lot_sink, deeper, sink)
       invariant course.has_extended(level, 0, row * lanes, number, shelf.stock.size, deeper, sink)
 
       stems = plan.stems_in(level, row, lot, step) else continue
@@ -401,10 +368,6 @@ simd fn extend(
                 tally: stems.tallies[k],
                 path: first_path +% u64(item),
               }
-            }
-
-            prove every item in at..at + count {
-              deeper[0].has(course.moved(level.stem(stems.at + k), Move { lot: number, item }))
             }
           }
         }
@@ -462,9 +425,6 @@ inline fn Level.add_row(
   claim @follows(old self)
   claim every k in 0..min(count, lanes) {
     @has(Stem { checksum: checksums[k], tally: tallies[k], path: path_of(k) })
-  } by {
-    prove @stem(old @count + k)
-      == Stem { checksum: checksums[k], tally: tallies[k], path: path_of(k) }
   }
 
   at = @count
@@ -473,7 +433,6 @@ inline fn Level.add_row(
   edit paths = @paths[at..][..lanes]
   for k in 0..lanes { paths[k] = path_of(k) }
   @count = at + count
-  prove every i in 0..at { @stem(i) == (old self).stem(i) }
 }
 
 // Adds one item of a lot to each stem that has room for it. A few gaps cost less than closing them.
@@ -517,21 +476,16 @@ inline fn Level.add_stems(
 
   var count = @count
   for k in each_lane(allowed) {
-    invariant count >= @count
-      and @count == old @count
-      and every i in 0..@count { @stem(i) == (old self).stem(i) }
     invariant every lane in 0..lanes {
       has_bit(_rest.mask, lane) or not has_bit(allowed, lane) or any i in 0..count {
         @stem(i) == plan.lane_with(before, stems, lot, item, term, lane)
       }
     }
 
-    spec earlier = self
     @checksums[count] = stems.shifted[k] ^ term
     @tallies[count] = stems.tallies[k] + unit
     @paths[count] = (paths[k] << digit_bits) | choice
     prove @stem(count) == plan.lane_with(before, stems, lot, item, term, k)
-    prove every i in 0..count { @stem(i) == earlier.stem(i) }
     count += 1
   }
 
@@ -547,7 +501,6 @@ simd fn finish(plan: Plan, pool: Pool, direction: Direction, level: Level, edit 
   }
 
   for number, lot in plan.lots {
-    invariant sink.follows(old sink)
     invariant every i in 0..number {
       course.has_finished(level, 0, level.count, i, course.items_in(i), sink)
     }
@@ -639,7 +592,6 @@ simd fn Sink.take_shelf(edit self, terms: [u32], count: Size, shifted: u32, firs
 
   whole = count.round_down(lanes)
   for part in 0..count / lanes {
-    invariant @follows(old self)
     invariant every item in 0..part * lanes {
       @has_taken(half_with(terms, item, shifted, first_path))
     }
@@ -647,20 +599,11 @@ simd fn Sink.take_shelf(edit self, terms: [u32], count: Size, shifted: u32, firs
     at = part * lanes
     row = rows.plus(rows.load(terms, at), shifted)
     @take_row(row, 0xffff, k => first_path +% u64.wrap(at +% k))
-    prove every item in at..at + lanes {
-      @has_taken(half_with(terms, item, shifted, first_path))
-    } by {
-      prove has_bit(0xffff, item - at)
-      prove half_with(terms, item, shifted, first_path).checksum == row[item - at]
-    }
   }
 
   if whole == count { return }
   last = rows.plus(rows.load(terms, whole), shifted)
   @take_row(last, rows.first_lanes(count - whole), k => first_path +% u64.wrap(whole +% k))
-  prove every item in whole..count {
-    half_with(terms, item, shifted, first_path).checksum == last[item - whole]
-  }
 }
 
 inline fn Sink.take_row(edit self, row: Row, chosen: Lanes, path_of: fn(Int) -> Path) {
@@ -671,13 +614,9 @@ inline fn Sink.take_row(edit self, row: Row, chosen: Lanes, path_of: fn(Int) -> 
 
   if @is_filling { return @filter.add_row(row, chosen) }
   passing = @filter.passing(row) & chosen
-  prove every k in 0..lanes {
-    has_bit(passing, k) == (has_bit(chosen, k) and @filter.has(row[k]))
-  }
 
   if passing == 0 or @passed.size > max_passed { return }
   for k in each_lane(passing) {
-    invariant @follows(old self)
     invariant every i in 0..lanes {
       has_bit(_rest.mask, i)
         or not has_bit(passing, i)
@@ -788,7 +727,6 @@ fn Plan.append_picks(self, pool: Pool, path: Path, length: Int, edit picks: List
 
   var rest = path
   for done in 0..length {
-    invariant picks.size == old picks.size + done and (old picks).is_prefix_of(picks)
     invariant every half: List<BlockId> {
       if @is_path_of(pool, path, length, half) {
         rest == @path_of(pool, half[..length - done]) and every i in 0..done {
@@ -810,7 +748,6 @@ fn Plan.append_picks(self, pool: Pool, path: Path, length: Int, edit picks: List
     } by {
       id = half[length - 1 - done]
       last_digit_is_last_block(self, pool, length, half[..length - done])
-      prove half[..length - done][..length - done - 1] == half[..length - done - 1]
       prove choice == @choice_of(pool, id)
       prove share == share_of(pool, @group, id)
     }

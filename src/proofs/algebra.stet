@@ -54,7 +54,6 @@ proof fn product_with_terms(a: Polynomial, b: Polynomial, count: Int) {
   claim product_of(a, terms(b, one, count)) == terms(b, a, count)
   decreases count
 
-  terms_add(a, 0, 0, 32)
   if count > 0 {
     product_with_terms(a, b, count - 1)
     product_with_power(a, count - 1)
@@ -81,15 +80,13 @@ proof fn bits_in_bytes(sign: Int, bit: Int) {
   require bit >= 0, sign == 1 or sign == -1
   claim bits_in(sign, bit + 3) == if sign == 1 { 8 * (1 << bit) } else { -8 * (1 << bit) }
 
-  if bit > 0 { bits_in_bytes(sign, bit - 1) } else { unfold bits_in(sign, 3) 4 }
+  if bit > 0 { bits_in_bytes(sign, bit - 1) }
 }
 
 proof fn one_more_bit(size: Size, bit: Int) {
   require 0 <= bit < 60
   claim size % (1 << (bit + 1))
-      == size % (1 << bit) + if (size >> bit) & 1 == 1 { 1 << bit } else { 0 } by {
-    cases bit
-  }
+    == size % (1 << bit) + if (size >> bit) & 1 == 1 { 1 << bit } else { 0 }
 }
 
 proof fn shifting_loses_nothing(a: Polynomial, b: Polynomial, count: Int) {
@@ -110,14 +107,7 @@ proof fn checksum_is_linear(earlier: u32, bytes: [u8]) {
   claim crc32_of(earlier, bytes) == shifted(earlier, 8 * bytes.size) ^ crc32_of(0, bytes)
 
   register_is_linear(0xffff_ffff, earlier, bytes, bytes.size)
-  prove ~earlier == 0xffff_ffff ^ earlier
-  inverting_a_sum(
-    Crc.register_after(0xffff_ffff, modulus, bytes, bytes.size),
-    shifted(earlier, 8 * bytes.size),
-  )
 }
-
-proof fn inverting_a_sum(a: u32, b: u32) { claim ~(a ^ b) == b ^ ~a }
 
 proof fn byte_is_linear(register: u32, change: u32, byte: u32) {
   claim shifted((register ^ change) ^ byte, 8) == shifted(register ^ byte, 8) ^ shifted(change, 8)
@@ -159,14 +149,7 @@ proof fn wide_terms_add(a: u32, b: u32, other: u32, count: Int) {
   claim wide_terms(a ^ other, b, count) == wide_terms(a, b, count) ^ wide_terms(other, b, count)
   claim wide_terms(a, b ^ other, count) == wide_terms(a, b, count) ^ wide_terms(a, other, count)
 
-  if count > 0 {
-    wide_terms_add(a, b, other, count - 1)
-    prove has_term(a ^ other, count - 1) == (has_term(a, count - 1) != has_term(other, count - 1))
-    prove wide_term(a ^ other, b, count - 1)
-      == wide_term(a, b, count - 1) ^ wide_term(other, b, count - 1)
-    prove wide_term(a, b ^ other, count - 1)
-      == wide_term(a, b, count - 1) ^ wide_term(a, other, count - 1)
-  }
+  if count > 0 { wide_terms_add(a, b, other, count - 1) }
 }
 
 // Every fourth bit of `a`, from bit i. `carryless_product` multiplies these.
@@ -201,7 +184,7 @@ spec fn rows_xored(a: u32, b: u32, i: Int) -> u64 {
 
 proof fn product_is_rows(a: u32, b: u32, i: Int) {
   require 0 <= i < 4
-  claim u64(strand(a, i)) *% u64(b) == rows_added(a, b, i) by { cases i }
+  claim u64(strand(a, i)) *% u64(b) == rows_added(a, b, i)
 }
 
 proof fn carries_are_masked(a: u32, b: u32, i: Int, j: Int) {
@@ -212,10 +195,7 @@ proof fn carries_are_masked(a: u32, b: u32, i: Int, j: Int) {
 
 proof fn wide_is_rows(a: u32, b: u32, i: Int) {
   require 0 <= i < 4
-  claim wide_terms(strand(a, i), b, 32) == rows_xored(a, b, i) by {
-    unfold wide_terms(strand(a, i), b, 32) 33
-    cases i
-  }
+  claim wide_terms(strand(a, i), b, 32) == rows_xored(a, b, i)
 }
 
 // These two are what the loops of `carryless_product` have worked out.
@@ -240,7 +220,6 @@ proof fn product_of_strands(a: u32, b: u32, i: Int, column: Int) {
     == wide_terms(strand(a, i), strand(b, column - i), 32)
 
   j = (column - i) & 3
-  prove strand(b, column - i) == strand(b, j) and (i + j) & 3 == column
   product_is_rows(a, strand(b, j), i)
   carries_are_masked(a, b, i, j)
   wide_is_rows(a, strand(b, j), i)
@@ -263,7 +242,6 @@ proof fn column_is_cells(a: u32, b: u32, column: Int) {
   require 0 <= column < 4
   claim column_sum(a, b, column, 4) & (lane << column) == total(cells(a, b, column))
 
-  unfold column_sum(a, b, column, 4) 5
   product_of_strands(a, b, 0, column)
   product_of_strands(a, b, 1, column)
   product_of_strands(a, b, 2, column)
@@ -296,14 +274,6 @@ proof fn wide_is_strands(a: u32, b: u32) {
   wide_terms_add(a0 ^ a1 ^ a2, b, a3, 32)
 }
 
-proof fn either_way_round(p: [u64; 4], q: [u64; 4], r: [u64; 4], s: [u64; 4]) {
-  claim total(p) ^ total(q) ^ total(r) ^ total(s)
-    == (p[0] ^ q[0] ^ r[0] ^ s[0])
-      ^ (p[1] ^ q[1] ^ r[1] ^ s[1])
-      ^ (p[2] ^ q[2] ^ r[2] ^ s[2])
-      ^ (p[3] ^ q[3] ^ r[3] ^ s[3])
-}
-
 proof fn wide_is_cells(a: u32, b: u32) {
   claim wide_terms(a, b, 32)
     == total(cells(a, b, 0)) ^ total(cells(a, b, 1)) ^ total(cells(a, b, 2)) ^ total(cells(a, b, 3))
@@ -313,12 +283,6 @@ proof fn wide_is_cells(a: u32, b: u32) {
   strand_is_cells(a, b, 1)
   strand_is_cells(a, b, 2)
   strand_is_cells(a, b, 3)
-  either_way_round(cells(a, b, 0), cells(a, b, 1), cells(a, b, 2), cells(a, b, 3))
-}
-
-proof fn columns_are_apart(s0: u64, s1: u64, s2: u64, s3: u64) {
-  claim (s0 & lane) | (s1 & (lane << 1)) | (s2 & (lane << 2)) | (s3 & (lane << 3))
-    == (s0 & lane) ^ (s1 & (lane << 1)) ^ (s2 & (lane << 2)) ^ (s3 & (lane << 3))
 }
 
 proof fn columns_make_wide_product(a: u32, b: u32) {
@@ -329,50 +293,26 @@ proof fn columns_make_wide_product(a: u32, b: u32) {
   prove columns(a, b, 4)
       == (s0 & lane) ^ (s1 & (lane << 1)) ^ (s2 & (lane << 2)) ^ (s3 & (lane << 3)) by {
     unfold columns(a, b, 4) 5
-    columns_are_apart(s0, s1, s2, s3)
   }
 
   wide_is_cells(a, b)
   column_is_cells(a, b, 0)
-  column_is_cells(a, b, 1)
-  column_is_cells(a, b, 2)
-  column_is_cells(a, b, 3)
 }
 
 // The remainder of a product whose top bit is the coefficient of x^0.
 spec fn reduced(wide: u64) -> Polynomial { u32(wide >> 32) ^ shifted(u32.wrap(wide), 32) }
 
-proof fn reducing_adds(a: u64, b: u64) {
-  claim reduced(a ^ b) == reduced(a) ^ reduced(b)
-
-  crc.shift_bits_xor(u32.wrap(a), u32.wrap(b), modulus, 32)
-  prove u32.wrap(a ^ b) == u32.wrap(a) ^ u32.wrap(b)
-}
+proof fn reducing_adds(a: u64, b: u64) { claim reduced(a ^ b) == reduced(a) ^ reduced(b) }
 
 proof fn reducing_shifts(wide: u64) {
   require wide & 1 == 0
   claim reduced(wide >> 1) == shifted(reduced(wide), 1)
-
-  high = u32(wide >> 32)
-  low = u32.wrap(wide)
-  carry = high <<% 31
-  crc.shift_bits_zero(modulus, 32)
-  shifts_of_one(31)
-  prove shifted(one, 32) == modulus
-  prove carry == 0 or carry == one
-  prove u32.wrap(wide >> 1) == shifted(low, 1) ^ carry
-  prove shifted(high, 1) == u32((wide >> 1) >> 32) ^ shifted(carry, 32)
-  crc.shift_bits_xor(shifted(low, 1), carry, modulus, 32)
-  crc.shift_bits_add(low, modulus, 1, 32)
-  crc.shift_bits_add(low, modulus, 32, 1)
-  crc.shift_bits_xor(high, shifted(low, 32), modulus, 1)
 }
 
 proof fn reducing_one_term(b: u32, degree: Int) {
   require 0 <= degree < 32
   claim reduced(u64(b) <<% (32 - degree)) == shifted(b, degree)
 
-  crc.shift_bits_zero(modulus, 32)
   if degree > 0 {
     reducing_one_term(b, degree - 1)
     prove u64(b) <<% (32 - degree) == (u64(b) <<% (33 - degree)) >> 1
@@ -384,7 +324,6 @@ proof fn reducing_gives_product(a: u32, b: u32, count: Int) {
   require 0 <= count <= 32
   claim reduced(wide_terms(a, b, count) <<% 1) == terms(a, b, count)
 
-  crc.shift_bits_zero(modulus, 32)
   if count > 0 {
     reducing_gives_product(a, b, count - 1)
     reducing_one_term(b, count - 1)
@@ -400,10 +339,7 @@ proof fn overflow_item(table: Overflow, place: Int, byte: u32) {
   require 0 <= place < 4, byte < 256
   claim table.products[256 * place + Int(byte)] == shifted(byte << (8 * place), 32)
 
-  shifts_of_one(31)
-  prove shifted(one, 32) == modulus
   product_with_power(byte << (8 * place), 32)
-  prove byte_in_place(256 * place + Int(byte)) == byte << (8 * place)
 }
 
 proof fn overflow_reduces(wide: u64) {
@@ -421,6 +357,5 @@ proof fn overflow_reduces(wide: u64) {
   overflow_item(overflow, 3, b3)
   prove u32.wrap(wide) == b0 ^ (b1 << 8) ^ (b2 << 16) ^ (b3 << 24)
   crc.shift_bits_xor(b0, b1 << 8, modulus, 32)
-  crc.shift_bits_xor(b0 ^ (b1 << 8), b2 << 16, modulus, 32)
   crc.shift_bits_xor(b0 ^ (b1 << 8) ^ (b2 << 16), b3 << 24, modulus, 32)
 }

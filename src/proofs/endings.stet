@@ -4,12 +4,6 @@ part of endings
 proof fn start_is_allowed(menu: Menu, path: [u32], size: Int) {
   require menu.allows(path), 0 <= size <= path.size
   claim menu.allows(path[..size])
-
-  prove every at in path[..size] {
-    path[..size].count_of(at) <= path.count_of(at)
-      and menu.count_toward(menu.quota_of(at), path[..size])
-        <= menu.count_toward(menu.quota_of(at), path)
-  }
 }
 
 // A block's position among a walk's choices, which is the same in both directions.
@@ -39,7 +33,6 @@ proof fn block_has_a_choice(
 
   share = share_of(pool, group, id)
   prove menu.has_share(pool, group, direction, share)
-  prove at == menu.quotas[share].first_choice + pool.item_of(id)
 }
 
 spec fn path_for(pool: Pool, group: [Share], order: [BlockId]) -> [u32] {
@@ -64,8 +57,6 @@ proof fn path_follows_order(
 
   if order.last() is some(id) {
     path_follows_order(menu, pool, group, direction, start, order[..order.size - 1])
-    prove path_for(pool, group, order)[..order.size - 1]
-      == path_for(pool, group, order[..order.size - 1])
     block_has_a_choice(menu, pool, group, direction, id)
   }
 }
@@ -127,10 +118,6 @@ spec fn Halves.path_of(self, half: Half) -> [u32] {
 proof fn half_has_path(halves: Halves, checksum: u32, path: [u32]) {
   require halves.has(checksum, path)
   claim any half in halves.halves { half.checksum == checksum and halves.path_of(half) == path }
-
-  prove every half in halves.halves {
-    if is_path_of(halves.stems, halves.length, half, path) { halves.path_of(half) == path }
-  }
 }
 
 spec fn has_next(halves: [Half], walk: Walk, checksum: u32, stem: u32, at: Int) -> Bool {
@@ -257,9 +244,6 @@ proof fn halves_of_a_fit(
   groups.halves_can_be_drawn(pool, group, order, cut)
   halves_meet(pool, order, cut)
   order_is_allowed(forward, pool, group, :forward, order)
-  order_is_allowed(forward, pool, group, :forward, order[..cut])
-  order_is_allowed(backward, pool, group, :backward, order[cut..].reversed())
   path_follows_order(forward, pool, group, :forward, 0, order[..cut])
   path_follows_order(backward, pool, group, :backward, checksum, order[cut..].reversed())
-  prove beginning + ending.reversed() == path_for(pool, group, order)
 }

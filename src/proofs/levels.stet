@@ -200,9 +200,7 @@ proof fn adding_loses_nothing(course: Course, earlier: [Level], levels: [Level],
 }
 
 proof fn digit_is_added(path: Path, bits: DigitBits, digit: u64) {
-  claim if digit < 1 << bits { (path <<% bits) | digit == (path <<% bits) +% digit } by {
-    cases bits
-  }
+  claim if digit < 1 << bits { (path <<% bits) | digit == (path <<% bits) +% digit }
 }
 
 proof fn lanes_are_within_width(mask: Lanes) {
@@ -284,8 +282,6 @@ proof fn row_is_finished(
     if course.may_move(level.stem(at), Move { lot: number, item }) {
       sink.has_taken(course.moved(level.stem(at), Move { lot: number, item }).half())
     }
-  } by {
-    lane_is_moved(course, level, stems, number, lot, step, item, at - stems.at)
   }
 }
 

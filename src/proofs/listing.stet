@@ -46,7 +46,6 @@ proof fn comparing_is_an_order(a: [u32], b: [u32], c: [u32]) {
   if a.size > 0 {
     comparing_is_an_order(a[1..], b[1..], c[1..])
     comparing_is_an_order(b[1..], c[1..], a[1..])
-    prove a == [a[0]] + a[1..] and b == [b[0]] + b[1..]
   }
 }
 
@@ -74,7 +73,6 @@ proof fn each_slot_follows(row: Slots, group: [u32], at: Int) {
 
   if at > 0 {
     each_slot_follows(row, group[1..], at - 1)
-    prove group[1..][at..] == group[at + 1..]
     slots_are_apart(row, group, at)
   }
 }
@@ -97,14 +95,8 @@ proof fn total_is_between(row: Slots, group: [u32], count: Int, from: Int) {
   decreases count
 
   if count > 0 {
-    each_slot_follows(row, group, count - 1)
     if count > 1 { each_slot_follows(row, group, count - 2) }
     total_is_between(row, group, count - 1, from + 1)
-    prove row.total_of(group[..count])
-      == row.total_of(group[..count - 1]) + row.size_at(group[count - 1])
-    prove row.size_at(row.slots.size - 1 - count)
-      <= row.size_at(group[count - 1])
-      <= row.size_at(from)
   }
 }
 
@@ -127,13 +119,8 @@ proof fn bounds_of_the_rest(
   claim if wanted == 2 { row.are_partners(group[1], group[0], remaining) }
 
   each_slot_follows(row, group, wanted - 1)
-  each_slot_follows(row, group, 0)
   total_is_between(row, group, wanted, candidate)
   total_is_between(row, group, wanted - 1, 0)
-  prove group == group[..wanted] + taken
-  prove row.total_of(group[..wanted]) == remaining
-  prove row.total_of(group[..wanted])
-    == row.total_of(group[..wanted - 1]) + row.size_at(group[wanted - 1])
 }
 
 spec fn Slots.are_partners(self, first: Int, second: Int, total: Int) -> Bool {
@@ -217,19 +204,13 @@ proof fn taking_passes_nothing(
     }
   } by {
     if group.size == taken.size + wanted {
-      prove longer[1..] == taken and group[wanted - 1..][1..] == group[wanted..]
       comparing_is_an_order(group[wanted..], taken, taken)
       if group[wanted..] == taken and group[wanted - 1] == slot and wanted > 1 {
-        prove group[wanted - 1..] == longer
-        prove row.total_of(longer) == row.size_at(slot) + row.total_of(taken)
         bounds_of_the_rest(row, size, group, longer, wanted - 1, 0)
         prove group[wanted - 2] >= next
       }
     }
   }
-
-  prove longer[1..] == taken
-  prove row.can_take(longer) and row.total_of(longer) == row.size_at(slot) + row.total_of(taken)
 }
 
 // After the last slot taken, a listing goes on from the next shelf.
@@ -242,19 +223,8 @@ proof fn next_shelf_is_next(row: Slots, size: Int, taken: [u32], wanted: Int, gr
   claim is_ahead(group, taken[1..], wanted + 1, row.slots[taken[0]].shelf_end)
     == (compare(group[wanted..], taken) > 0)
 
-  prove group[wanted..][1..] == group[wanted + 1..]
-
   comparing_is_an_order(group[wanted + 1..], taken[1..], taken[1..])
   each_slot_follows(row, group, wanted)
-  if group[wanted + 1..] == taken[1..] {
-    later_start_is_past_the_shelf(row, taken[0], group[wanted])
-  }
-}
-
-proof fn later_start_is_past_the_shelf(row: Slots, slot: Int, later: Int) {
-  require 0 <= slot < row.slots.size, 0 <= later < row.slots.size - 1
-  claim if later > slot and row.starts_shelf(later) { later >= row.slots[slot].shelf_end }
-  claim if later >= row.slots[slot].shelf_end { later > slot }
 }
 
 proof fn can_take_back(
@@ -275,23 +245,12 @@ proof fn can_take_back(
     row.slots[taken[0]].shelf_end,
   )
 
-  prove row.can_take(taken)
-  prove row.total_of(taken) == row.size_at(taken[0]) + row.total_of(taken[1..])
-
-  end = row.slots[taken[0]].shelf_end
-  prove taken[0] <= end < row.slots.size
   end_starts_shelf(row, taken[0])
 }
 
 proof fn end_starts_shelf(row: Slots, slot: Int) {
   require 0 <= slot < row.slots.size
   claim row.starts_shelf(row.slots[slot].shelf_end)
-
-  end = Int(row.slots[slot].shelf_end)
-  if slot < row.slots.size - 1 and end < row.slots.size - 1 {
-    prove is_on_shelf(row.slots, row.first_slots, slot)
-      and is_on_shelf(row.slots, row.first_slots, end)
-  }
 }
 
 // Whether a listing that's at this state has yet to pass the group.
@@ -337,10 +296,7 @@ proof fn giving_up_passes_nothing(
     if group.size == chosen.size {
       comparing_is_an_order(group[wanted..], taken, taken)
       each_slot_follows(row, group, wanted - 1)
-      if wanted < chosen.size {
-        prove taken[1..] == chosen[wanted + 1..]
-        next_shelf_is_next(row, size, taken, wanted, group)
-      }
+      if wanted < chosen.size { next_shelf_is_next(row, size, taken, wanted, group) }
     }
   }
 }
@@ -377,7 +333,6 @@ proof fn one_more_group(row: Slots, size: Int, count: Int, chosen: List<u32>) {
       row.is_among_first(size, count + 1, group) == not comes_before(chosen, group)
     }
   } by {
-    comparing_is_an_order(chosen, chosen, chosen)
     if not comes_before(chosen, group) {
       prove every earlier: List<u32> {
         if comes_before(earlier, group) { comes_before(earlier, chosen) }
@@ -396,30 +351,16 @@ proof fn larger_slots_end_a_shelf(row: Slots, slot: Int) {
       and (every i in 0..slot { row.size_at(i) > row.size_at(slot) }) {
     row.starts_shelf(slot)
   }
-
-  if 0 <= slot < row.slots.size - 1 { prove is_on_shelf(row.slots, row.first_slots, slot) }
 }
 
 proof fn first_slot_starts_shelf(row: Slots, shelf: Int) {
   claim if row.first_slots.get(shelf) is some(slot) { row.starts_shelf(slot) }
-
-  if row.first_slots.get(shelf) is some(slot) and slot < row.slots.size - 1 {
-    prove is_on_shelf(row.slots, row.first_slots, slot)
-  }
 }
 
 proof fn band_is_between(row: Slots, largest: Int, band: Int) {
   require band >= 0, band == min(largest >> row.band_shift, row.bands.size - 2)
   claim largest >= 0 and row.size_at(row.bands[band]) <= largest
   claim every i in 0..row.bands[band + 1] { row.size_at(i) > largest }
-
-  prove every i in 0..row.slots.size {
-    if row.slots[i].size <= largest {
-      row.slots[i].size >> row.band_shift <= largest >> row.band_shift
-    } else {
-      row.slots[i].size >> row.band_shift >= largest >> row.band_shift
-    }
-  }
 }
 
 proof fn partners_are_seen(row: Slots, slot: Int, partner: Int, total: Int) {
@@ -428,7 +369,6 @@ proof fn partners_are_seen(row: Slots, slot: Int, partner: Int, total: Int) {
   claim every shelf in 0..=row.shelf_at(slot) { row.pair_totals[shelf] >= total }
 
   (size, other) = (row.slots[slot].size, row.slots[partner].size)
-  prove is_on_shelf(row.slots, row.first_slots, slot)
   keys_subtract(size, other)
 }
 

@@ -104,7 +104,4 @@ spec fn is_kept(at: Int, checksum: u32, screens: [Screen], passed: [Int]) -> Boo
 proof fn one_block_is_its_checksum(pool: Pool, order: [BlockId]) {
   require order.size == 1, pool.has(order[0])
   claim pool.after(:forward, 0, order) == pool.stock_of(order[0]).checksum and order == [order[0]]
-
-  algebra.products_add(0, 0, pool.shelves[pool.shelf_of(order[0])].append_factor)
-  prove pool.after(:forward, 0, order) == pool.stepped(:forward, 0, order[0])
 }

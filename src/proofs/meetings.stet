@@ -76,8 +76,6 @@ proof fn half_is_reached(
 
   if done < half.size {
     half_is_reached(course, group, length, start, half, done + 1)
-    groups.halves_can_be_drawn(course.pool, group, half, done + 1)
-    prove half[..done + 1][..done] == half[..done]
     last_block_is_a_move(course, group, length, start, half[..done + 1])
   }
 }
@@ -105,7 +103,6 @@ proof fn start_leads_to_half(
   )
 
   half_is_reached(course, plan.group, length, start, half, 0)
-  prove plan.load(pool, half[..0], half[..0]) == 0
 }
 
 proof fn one_more_digit(path: Path, bits: DigitBits, used: Int, digit: u64) {
@@ -113,11 +110,7 @@ proof fn one_more_digit(path: Path, bits: DigitBits, used: Int, digit: u64) {
 
   require used >= 0, used + bits <= 63, path < 1 << used, digit < 1 << bits
 
-  claim longer < 1 << (used + bits)
-      and longer % (1 << bits) == digit
-      and longer >> bits == path by {
-    cases bits
-  }
+  claim longer < 1 << (used + bits) and longer % (1 << bits) == digit and longer >> bits == path
 }
 
 spec fn Plan.choice_of(self, pool: Pool, id: BlockId) -> Int {
@@ -139,11 +132,8 @@ proof fn last_digit_is_last_block(plan: Plan, pool: Pool, length: Int, half: [Bl
   if half.last() is some(id) {
     front = half[..half.size - 1]
     last_digit_is_last_block(plan, pool, length, front)
-    prove plan.digit_bits * half.size <= plan.digit_bits * length
-    prove 0 <= plan.choice_of(pool, id) < 1 << plan.digit_bits
     digit = u64.wrap(plan.choice_of(pool, id))
     one_more_digit(plan.path_of(pool, front), plan.digit_bits, plan.digit_bits * front.size, digit)
-    prove path == (plan.path_of(pool, front) <<% plan.digit_bits) +% digit
   }
 }
 
@@ -246,7 +236,6 @@ proof fn both_halves_are_reached(
 
   claim plan.reaches_halves(pool, cut, checksum, order)
 
-  groups.halves_can_be_drawn(pool, plan.group, order, length)
   halves_meet(pool, order, length)
   start_leads_to_half(plan, pool, :forward, length, 0, order[..length])
   start_leads_to_half(plan, pool, :backward, length, checksum, order[length..].reversed())

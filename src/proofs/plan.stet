@@ -29,10 +29,8 @@ proof fn one_more_field(
 
   claim start | (unit *% u32.wrap(first)) == start + first * (1 << bits) by { cases bits }
   claim overdrawn | (unit <<% width) < 1 << (bits + width + 1) by { cases bits }
-  claim tally + value * (1 << bits) < 1 << (bits + width) by { cases bits }
-  claim u32.wrap(tally + value * (1 << bits)) & (overdrawn | (unit <<% width)) == 0 by {
-    cases bits
-  }
+  claim tally + value * (1 << bits) < 1 << (bits + width)
+  claim u32.wrap(tally + value * (1 << bits)) & (overdrawn | (unit <<% width)) == 0
 }
 
 spec fn Plan.lot_of(self, pool: Pool, id: BlockId) -> Lot? { @lots.get(share_of(pool, @group, id)) }
@@ -135,8 +133,6 @@ proof fn one_more_lot(
       unit,
     )
     sum_same(for_blocks, id => earlier.block_load(pool, id), id => plan.block_load(pool, id))
-    prove plan.load(pool, for_lots, for_blocks)
-      == earlier.load(pool, for_lots, for_blocks) + count * unit
     prove count <= groups.count_on(pool, plan.group[at].shelf, for_lots)
     fields_hold_more(
       earlier_fields,
@@ -190,7 +186,6 @@ proof fn one_more_block(
     unit = plan.block_units[earlier.block_units.size]
     stock = pool.shelves[plan.lots[at].shelf].stock[item]
     count = for_blocks.count(id => plan.is_block_at(pool, id, at, item))
-    sum_same(for_lots, id => earlier.lot_load(pool, id), id => plan.lot_load(pool, id))
     sum_with_more(
       for_blocks,
       id => earlier.block_load(pool, id),
@@ -198,12 +193,8 @@ proof fn one_more_block(
       id => plan.is_block_at(pool, id, at, item),
       unit,
     )
-    prove plan.load(pool, for_lots, for_blocks)
-      == earlier.load(pool, for_lots, for_blocks) + count * unit
     if for_blocks.first_where(id => plan.is_block_at(pool, id, at, item)) is some(id) {
       prove count <= for_blocks.count_of(id) <= stock.copies
-    } else {
-      prove count == 0
     }
 
     fields_hold_more(

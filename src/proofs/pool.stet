@@ -71,10 +71,7 @@ proof fn pool_has_stock(pool: Pool, blocks: [Block], copies: [Int], stock: [Stoc
     copies[id] == 0 or (BlockId.of(id) is some(it) and pool.has_copies(it, blocks[id], copies[id]))
   } by {
     if stock.first_where(item => item.block == id) is some(item) {
-      prove any shelf in pool.shelves { shelf.stock.has(item) }
-      prove pool.has(item.block)
       prove stock.has(pool.stock_of(item.block))
-      prove pool.has_copies(item.block, blocks[id], copies[id])
     }
   }
 }

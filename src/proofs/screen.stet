@@ -155,11 +155,9 @@ proof fn picks_follow(
   if half.last() is some(id) {
     front = half[..half.size - 1]
     picks_follow(pool, options, ids, direction, start, front)
-    prove picks[..half.size - 1] == front.map(it => pick_of(pool, it, options, ids))
     option = options[pick_of(pool, id, options, ids)]
     before = pool.after(direction, start, front)
     algebra.products_add(before, option.checksum, option.remove_factor)
-    prove stepped(option, direction, before) == pool.stepped(direction, before, id)
   }
 }
 
@@ -169,8 +167,6 @@ proof fn no_block_twice(pool: Pool, group: [Share], shape: Shape, order: [BlockI
     every i in 0..j { order[i] != order[j] }
   } by {
     groups.block_is_within_share(pool, group, order, order[j])
-    prove order.count_of(order[j]) <= 1
-    count_of_repeated(order, i, j)
   }
 }
 
@@ -198,7 +194,6 @@ proof fn fit_is_a_meeting(
   last_picks = ending.map(id => pick_of(pool, id, options, ids))
   prove are_picks(first_picks, options.size, cut)
   prove are_picks(last_picks, options.size, shape.length / 2)
-  prove is_meeting(options, shape.length, checksum, first_picks, last_picks)
 }
 
 spec fn keeps_other_lanes(
@@ -286,10 +281,7 @@ proof fn one_more_multiple(sum: u32, a: u32, factor: u32, bit: Int) {
     bit + 1,
   )
 
-  prove has_term(a, 31 - bit) == (a & (u32(1) << bit) != 0)
-
   if has_term(a, 31 - bit) {
-    prove terms(a, factor, 32 - bit) == terms(a, factor, 31 - bit) ^ shifted(factor, 31 - bit)
     moving_a_term(sum, terms(a, factor, 31 - bit), shifted(factor, 31 - bit))
   } else {
     prove terms(a, factor, 32 - bit) == terms(a, factor, 31 - bit)

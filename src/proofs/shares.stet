@@ -25,9 +25,6 @@ proof fn shelves_rise(row: Slots, group: [u32], at: Int) {
   require row.can_take(group), first_free(group) < row.slots.size, 0 <= at < group.size
   claim every i in at..group.size { row.shelf_at(group[i]) <= row.shelf_at(group[at]) } by {
     slots_are_apart(row, group[at..], i - at)
-    slots_are_apart(row, group, at)
-    prove is_on_shelf(row.slots, row.first_slots, group[i])
-      and is_on_shelf(row.slots, row.first_slots, group[at])
   }
 
   tail_can_be_taken(row, group, at)
@@ -37,10 +34,7 @@ proof fn tail_can_be_taken(row: Slots, group: [u32], at: Int) {
   require row.can_take(group), 0 <= at <= group.size
   claim row.can_take(group[at..])
 
-  if at > 0 {
-    tail_can_be_taken(row, group, at - 1)
-    prove group[at - 1..][1..] == group[at..]
-  }
+  if at > 0 { tail_can_be_taken(row, group, at - 1) }
 }
 
 proof fn shares_have_order(
@@ -55,7 +49,6 @@ proof fn shares_have_order(
 
   prove every id in order { share_of(pool, shares, id) >= 0 } by {
     prove count_on(pool, pool.shelf_of(id), order) > 0
-    prove row.count_on(pool.shelf_of(id), group) > 0
     prove any slot in group { row.shelf_at(slot) == pool.shelf_of(id) }
   }
 }
@@ -107,13 +100,9 @@ proof fn shelf_has_the_pieces(pool: Pool, shelf: Int, items: Int, order: [BlockI
     shelf_has_the_pieces(pool, shelf, items - 1, order)
     item = pool.shelves[shelf].stock[items - 1]
     here = order.count(id => pool.shelf_of(id) == shelf and pool.item_of(id) == items - 1)
-    prove count_before_item(pool, shelf, items, order)
-      == count_before_item(pool, shelf, items - 1, order) + here
     if order.first_where(id => pool.shelf_of(id) == shelf and pool.item_of(id) == items - 1)
         is some(id) {
       prove here <= order.count_of(id) <= item.copies
-    } else {
-      prove here == 0
     }
   }
 }
@@ -144,12 +133,7 @@ proof fn slots_for_order(row: Slots, pool: Pool, order: [BlockId], shelf: Int, c
 
   if count > 0 {
     slots_for_order(row, pool, order, shelf, count - 1)
-    slot = row.first_slots[shelf] + count - 1
     slot_is_on_shelf(row, pool, order, shelf, count)
-    first_slot_starts_shelf(row, shelf)
-    rest = row.slots_for(pool, order, shelf, count - 1)
-    prove group == [u32.wrap(slot)] + rest and group[1..] == rest and group[0] == slot
-    prove row.total_of(group) == row.size_at(slot) + row.total_of(rest)
   } else if shelf > 0 {
     slots_for_order(row, pool, order, shelf - 1, count_on(pool, shelf - 1, order))
     one_more_shelf(pool, shelf - 1, order)
@@ -171,7 +155,6 @@ proof fn slot_is_on_shelf(row: Slots, pool: Pool, order: [BlockId], shelf: Int, 
   stock = pool.shelves[shelf].stock
   shelf_has_the_pieces(pool, shelf, stock.size, order)
   prove count_on(pool, shelf, order) == count_before_item(pool, shelf, stock.size, order)
-  prove row.first_slots[shelf] + count <= row.first_slots[shelf + 1]
   prove is_on_shelf(row.slots, row.first_slots, row.first_slots[shelf] + count - 1)
 }
 

@@ -72,10 +72,7 @@ proof fn next_choice_is_free(walk: Walk, path: [u32]) {
   claim walk.is_free(path[walk.path.size])
 
   at = path[walk.path.size]
-  quota = walk.menu.quota_of(at)
   prove path == walk.path + [at] + path[walk.path.size + 1..]
-  prove walk.path.count(it => it == at) < path.count_of(at)
-  prove walk.menu.count_toward(quota, walk.path) < walk.menu.count_toward(quota, path)
 }
 
 // Whether the path comes after all those that start with `taken`.
