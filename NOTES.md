@@ -17,6 +17,7 @@
 - A link, a pipe or an unreadable file among the pieces is reported and left out, and the verdicts are about the rest. Empty pieces are ignored.
 - Two pieces, or two orders, count as the same contents if they have the same length, CRC-32 and CRC-64.
 - An entry that's ambiguous and also reaches its work limit is marked ambiguous, and its line says that the search is unfinished.
+- If one method would pass the work limit, a cheaper one may still use the steps that are left, so that entry can end as probable.
 - A search stops at a group with more orders than its work limit allows, and doesn't go on to groups of more pieces. At the default limit, that's about 270 billion orders.
 - The risk counts the orders that were tested in the attempt that found the match, and not those of earlier attempts.
 - Text only guides a search if the pool has at most about 5,800 different text pieces, at the default limit. A higher limit allows more. UTF-16 doesn't count as text.
