@@ -38,14 +38,7 @@ table Exit        | code: u8 {
 }
 
 // A file is only written as a draft, and only gets a name by `name_draft`.
-claim never uses files except [
-  files.read,
-  Output.open,
-  Output.draft,
-  Output.name_draft,
-  Output.sync_below,
-  Output.sync,
-]
+claim never uses files except [files.read, Output.open, Output.draft, Output.name_draft, io.sync]
 
 fn main() -> u8 {
   options = cli.read<Options>("reassemble") catch e { return cli.report(e) }

@@ -96,6 +96,8 @@ pub fn Output.open(folder: Path, pieces_folder: Path) -> Output {
     any io.list_names(listed) returned names { listed == folder and names.is_empty() }
   }
 
+  claim never uses files except [files.read, io.make_folders, io.lock]
+
   if io.is_within(folder, pieces_folder) { fail Refusal.inside_pieces }
   io.make_folders(folder)
   lock = io.lock("{folder}/", 0s) catch io.Error { reason: :busy, .. } { fail Refusal.in_use }
@@ -119,6 +121,9 @@ pub fn Output.draft(
   }
 
   claim io.save_with.calls.size + io.stage_with.calls.size <= 1
+  claim before io.save_with(path, _, _) { @folder.inside("draft-{old number.value}") == path }
+  claim before io.stage_with(_, at, _, _) { @folder.inside("draft-{old number.value}") == at }
+  claim never uses files except [files.read, io.save_with, io.stage_with]
 
   path = below(@folder, "draft-{number.value}")
   var written = Written {}

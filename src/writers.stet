@@ -46,6 +46,7 @@ pub fn search_and_write(
   output: Output,
 ) -> (List<Search>, Failures) {
   proved require pieces.are_sorted(blocks)
+  claim before post(_, _, is_final, _) { not is_final or schedule.search_all returned _ }
 
   with Jobs = Backlog {}, Writers = cores.Crew<Int>.new(max_writers) {
     searches = cores.with_threads(
