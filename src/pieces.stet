@@ -97,7 +97,6 @@ proof fn runs_have_each_piece(pieces: [Piece], blocks: [Block], summary: Summary
   if pieces.size > 0 {
     (first, rest) = (pieces[..runs[0].size], pieces[runs[0].size..])
     runs_have_each_piece(rest, blocks[1..], summary)
-    prove every piece in first { piece.summary == blocks[0].summary }
   }
 }
 

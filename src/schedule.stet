@@ -10,7 +10,9 @@ import ./meet { Notes }
 import ./orders
 import ./pieces { Block, BlockId }
 import ./pool { Pool }
-import ./search { Effort, Search, are_truthful, only_open_ones_changed, safe_orders }
+import ./search {
+  Effort, Search, are_truthful, only_open_ones_changed, safe_orders, verdict_is_true,
+}
 import ./seams { Seams, Style }
 
 const first_effort = Effort { steps: 1 << 20, orders: safe_orders }
@@ -76,6 +78,9 @@ pub fn search_all(
             or pieces.fingerprint_of(blocks, order) == search.matches[0].fingerprint)
       }
     }
+  } by {
+    // This follows from the next claim, and citing why keeps the proof quick.
+    verdict_is_true(blocks, search, order)
   }
 
   // Nor does a line that says how many different contents fit leave any out.

@@ -82,6 +82,14 @@ pub spec fn are_truthful(blocks: [Block], searches: [Search]) -> Bool {
   every search in searches { search.is_truthful(blocks) }
 }
 
+pub proof fn verdict_is_true(blocks: [Block], search: Search, order: List<BlockId>) {
+  require search.is_truthful(blocks), orders.fits(blocks, search.entry, order)
+  claim search.verdict() != :missing
+  claim if search.verdict() == :assembled {
+    pieces.fingerprint_of(blocks, order) == search.matches[0].fingerprint
+  }
+}
+
 spec fn has_contents(matches: [Match], fingerprint: u64) -> Bool {
   opaque
 

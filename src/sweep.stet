@@ -565,7 +565,6 @@ simd fn finish(plan: Plan, pool: Pool, direction: Direction, level: Level, edit 
             and course.has_finished(level, stems.at, stems.at + lanes, number, item, sink)
 
           allowed = stems.present & plan.with_room(stems.tallies, units[item])
-          prove every k in 0..lanes { has_bit(allowed, k) == plan.has_lane(stems, lot, item, k) }
           if allowed != 0 {
             sink.take_row(
               rows.plus(stems.shifted, term),

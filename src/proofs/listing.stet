@@ -223,7 +223,6 @@ proof fn next_shelf_is_next(row: Slots, size: Int, taken: [u32], wanted: Int, gr
   claim is_ahead(group, taken[1..], wanted + 1, row.slots[taken[0]].shelf_end)
     == (compare(group[wanted..], taken) > 0)
 
-  comparing_is_an_order(group[wanted + 1..], taken[1..], taken[1..])
   each_slot_follows(row, group, wanted)
 }
 

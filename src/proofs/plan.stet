@@ -28,7 +28,7 @@ proof fn one_more_field(
   require start <= tally < 1 << bits, overdrawn < 1 << bits, tally & overdrawn == 0
 
   claim start | (unit *% u32.wrap(first)) == start + first * (1 << bits) by { cases bits }
-  claim overdrawn | (unit <<% width) < 1 << (bits + width + 1) by { cases bits }
+  claim overdrawn | (unit <<% width) < 1 << (bits + width + 1)
   claim tally + value * (1 << bits) < 1 << (bits + width)
   claim u32.wrap(tally + value * (1 << bits)) & (overdrawn | (unit <<% width)) == 0
 }
