@@ -96,6 +96,12 @@ test "a file that shares pieces with a recovered one is still found" {
     == [:assembled, :assembled]
 }
 
+test "a file of very many pieces is ambiguous if either of two could end it" {
+  lines = List.filled(20_000, copy "tick tock\n".bytes)
+  file = concat([lines.flatten(), samples.twins[0]])
+  expect verdicts([file], lines + as_bytes(samples.twins)) == [:ambiguous]
+}
+
 // Expects the same matches, risks and progress as the plain search, after the same number of steps.
 fn expect_plain_answers(files: [List<u8>], contents: [List<u8>], limit: Size) {
   blocks = blocks_of(contents)
