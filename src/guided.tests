@@ -43,6 +43,21 @@ test "a text with a lost piece is left open, within the effort" {
   expect found.is_empty() and search.progress == :open and search.steps_spent <= 100_000
 }
 
+test "wherever the effort runs out, both or neither of two last pieces that fit are kept" {
+  (file, contents) = samples.ending_in_twins(each(0..4))
+  blocks = blocks_of(contents)
+  pool = Pool.of_all(blocks)
+  var guide = Guide.new(Seams.new(blocks, seams.text_nodes(blocks, pool), Style.of(blocks), 1))
+  var counts = Set<Int>()
+  for steps in 0..3000 {
+    var searches = [Search.new(entry_for(file), 1 << 40)]
+    guide.try_likely_orders(blocks, pool, Effort { ..ample, steps }, edit searches)
+    counts.add(searches[0].matches.size)
+  }
+
+  expect counts == Set.of([0, 2])
+}
+
 test "beams that share their levels cost each search what the plain one does" (scale: u8) {
   piece_size = sim.one_of([5, 40, 300])
   files = List.filled_by(Sim.below(5) + 1, _ => samples.any_file(Sim.below(20 * piece_size)))

@@ -80,6 +80,12 @@ test "less work than a search needs leaves it unfinished" {
   expect searched(contents, entry, each(0, 1, needed / 2, needed - 1)).verdict() == :unfinished
 }
 
+test "wherever the work runs out, both or neither of two orders that meet together are kept" {
+  (file, contents) = samples.ending_in_twins(each(0..4))
+  counts = List.filled_by(1000, limit => compared(contents, entry_for(file), limit).matches.size)
+  expect Set.of(counts) == Set.of([0, 2])
+}
+
 test "a table that would be too large gets shorter endings" {
   expect best_ending_length([1.0, 1e3, 1e6, 1e9, 1e12, 1e15, 1e18], 6) == 2
 }

@@ -20,6 +20,12 @@ pub fn as_bytes(texts: [Str]) -> List<List<u8>> { texts.map(text => copy text.by
 // These have the same length and CRC-32.
 pub const twins: [Str; 2] = ["plumless", "buckeroo"]
 
+// Returns a file that ends in a twin, and its pieces along with the other twin.
+pub fn ending_in_twins(pieces_before: Size) -> (List<u8>, List<List<u8>>) {
+  start = diary(1, 5 * pieces_before)
+  (concat([start, twins[0]]), cut(start, 5) + as_bytes(twins))
+}
+
 pub fn entry_for(contents: [u8]) -> Entry {
   Entry { name: "file", size: contents.size, checksum: crc.crc32(0, contents) }
 }

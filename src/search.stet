@@ -180,7 +180,9 @@ pub fn Search.count_orders(edit self, orders: F64) {
 // Takes an order that has the entry's size and checksum.
 pub fn Search.offer(edit self, blocks: [Block], take order: List<BlockId>) {
   claim @follows(old self)
-  claim if succeeds { @has_found(blocks, old order) }
+
+  // An order that fits is kept, even if the attempt ends with it.
+  claim @has_found(blocks, old order)
 
   // A new match's risk counts all that its attempt has tested.
   claim every found in @matches {
