@@ -108,7 +108,6 @@ fn offer_pairs(
       ending = endings.table.halves[at]
       at = endings.next[at]
       if ending.checksum != beginning.checksum { continue }
-      search.spend(beginnings.length + endings.table.length)
       path.clear()
       beginnings.append_path(beginning, edit path)
       endings.table.append_path(ending, edit path)
@@ -118,6 +117,8 @@ fn offer_pairs(
         order = path.map(it => checker.choices[it].block)
         prove order == menu.blocks_on(path)
         search.offer(blocks, order)
+      } else {
+        search.spend(beginnings.length + endings.table.length)
       }
     }
   }

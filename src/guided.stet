@@ -162,10 +162,13 @@ fn run_beam(
     for finish in finishes {
       search.count_orders(F64(finish.orders - replace(edit counted, finish.orders)))
       for last in pool.shelves[finish.shelf].with_checksum(finish.checksum) {
-        search.spend(history.size)
         var order = level.order_of(network, finish.beginning, history)
         order.push(last.block)
-        if order.count(id => id == last.block) <= last.copies { search.offer(blocks, order) }
+        if order.count(id => id == last.block) <= last.copies {
+          search.offer(blocks, order)
+        } else {
+          search.spend(history.size)
+        }
       }
     }
 

@@ -49,7 +49,7 @@ test "wherever the effort runs out, both or neither of two last pieces that fit 
   pool = Pool.of_all(blocks)
   var guide = Guide.new(Seams.new(blocks, seams.text_nodes(blocks, pool), Style.of(blocks), 1))
   var counts = Set<Int>()
-  for steps in 0..3000 {
+  for steps in 0..8000 {
     var searches = [Search.new(entry_for(file), 1 << 40)]
     guide.try_likely_orders(blocks, pool, Effort { ..ample, steps }, edit searches)
     counts.add(searches[0].matches.size)

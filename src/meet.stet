@@ -266,9 +266,7 @@ fn take_meetings(blocks: [Block], meetings: [Meeting], length: Size, edit search
 
   for meeting in meetings {
     search.spend_each(meeting.clashes, length)
-    order = meeting.order else continue
-    search.spend(length)
-    search.offer(blocks, order)
+    if meeting.order is some(order) { search.offer(blocks, order) }
   }
 }
 

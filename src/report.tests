@@ -16,7 +16,7 @@ test "a search that's both ambiguous and out of work says both" {
   var search = Search.new(entry_for("plumless"), 1000)
   search.attempt(ample, true, (edit active) => {
     for id in 0..2 { active.offer(blocks_of(as_bytes(twins)), [u32(id)]) }
-    active.spend(1000)
+    active.spend(1001)
   })
 
   expect verdict_line(search)

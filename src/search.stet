@@ -177,7 +177,8 @@ pub fn Search.count_orders(edit self, orders: F64) {
   @attempt_orders_tested += orders
 }
 
-// Takes an order that has the entry's size and checksum.
+// Takes an order that has the entry's size and checksum. Only contents that it already has cost
+// any steps. New ones are few, and the next may be a rival that was found along with this one.
 pub fn Search.offer(edit self, blocks: [Block], take order: List<BlockId>) {
   claim @follows(old self)
 
@@ -190,10 +191,11 @@ pub fn Search.offer(edit self, blocks: [Block], take order: List<BlockId>) {
       or identical(found.orders_tested, old @attempt_orders_tested)
   }
 
-  @spend(order.size * fingerprint_steps_per_piece)
+  (count_before, steps) = (@matches.size, order.size * fingerprint_steps_per_piece)
   fingerprint = pieces.joined_fingerprint(blocks, order)
   @record(Match { order, fingerprint, orders_tested: @attempt_orders_tested })
   if @matches.size >= max_matches { fail Stop.enough_matches }
+  if @matches.size == count_before { @spend(steps) }
 
   // To go on for long would only bury this match among chance ones.
   if @is_convinced() {

@@ -93,10 +93,13 @@ fn Beam.try_to_finish(self, blocks: [Block], pool: Pool, nodes: [Node], edit sea
     search.count_orders(F64(shelf.stock.size))
     needed = algebra.join(beginning.checksum, search.entry.checksum, shelf.append_factor)
     for last in shelf.with_checksum(needed) {
-      search.spend(@history.size)
       var order = @order_of(at, nodes)
       order.push(last.block)
-      if order.count(id => id == last.block) <= last.copies { search.offer(blocks, order) }
+      if order.count(id => id == last.block) <= last.copies {
+        search.offer(blocks, order)
+      } else {
+        search.spend(@history.size)
+      }
     }
   }
 }

@@ -87,13 +87,14 @@ fn offer_pairs(
   var path = List<u32>()
   for beginning in endings.filter(beginnings.halves) {
     endings.each_with(beginning.checksum, ending => {
-      search.spend(beginnings.length + endings.table.length)
       path.clear()
       beginnings.append_path(beginning, edit path)
       endings.table.append_path(ending, edit path)
       path[beginnings.length..].reverse()
       if checker.can_follow(path) {
         search.offer(blocks, path.map(at => checker.choices[at].block))
+      } else {
+        search.spend(beginnings.length + endings.table.length)
       }
     })
   }
