@@ -44,6 +44,12 @@ expect_text err pipe
 expect_text err link
 expect_text out 'recovered 1 of 1 file'
 
+# A file whose piece was left out isn't said to be beyond recovery.
+mv pieces/c elsewhere
+ln -s ../elsewhere pieces/c
+expect_exit 3 "$PROGRAM" index pieces partial
+expect_text out 'no order of the pieces fits, but some pieces were left out'
+
 expect_exit 2 "$PROGRAM" index nowhere third
 test ! -e third
 
