@@ -2,7 +2,7 @@
 import crc
 import tasks
 import server/scenarios { CommandResult, read_file, read_file_bytes, run_command, write_file }
-import ./samples { cut, diary }
+import ./samples { all_that_fit, as_bytes, cut, diary, entry_for }
 
 const letter = "Dear Ann, the key is under the pot."
 
@@ -106,6 +106,25 @@ test "whatever fails, a file is whole or absent, and the pieces are unchanged" w
     written = read_file("out/recovered/letters/to ann.txt")
     expect written == letter or (written is none and result.exit_code != 0)
     for (path, text) in loose_pieces { expect read_file(path) == text }
+  })
+}
+
+test "whatever fails, a line that rules contents out is true of all the pieces" with scenarios {
+  with_backup(() => {
+    files = [("letter", letter), ("twin", "plumless"), ("lost", "gone")]
+    write_file("index", files.map(((name, text)) => line_for(name, text)).join(""))
+    result = simulate(() => run_command("index pieces out"))
+    for (name, text) in files {
+      fitting = all_that_fit(as_bytes(loose_pieces.map(piece => piece.1)), entry_for(text)).size
+      for count, words in [
+        "no order of the pieces fits",
+        "no other contents fit",
+        "2 different contents fit",
+      ] {
+        is_said = result.stdout.contains("{name}: {words}\n")
+        if is_said or result.exit_code == 1 { expect is_said == (count == fitting) }
+      }
+    }
   })
 }
 
