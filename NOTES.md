@@ -14,7 +14,7 @@
 
 ## Other rules
 - The index may have blank lines, `#` comments, tabs, CR LF and a byte-order mark, and a name may start with `./`. Any bad line, repeated name, or name that's absolute or has a `..` part refuses the whole index.
-- A link, a pipe or an unreadable file among the pieces is reported and left out, and the verdicts are about the rest. Empty pieces are ignored.
+- A link, a pipe or an unreadable file among the pieces is reported and left out, and the verdicts are about the rest. Each line that rules contents out then says that some pieces were left out. Empty pieces are ignored.
 - Two pieces, or two orders, count as the same contents if they have the same length, CRC-32 and CRC-64.
 - An entry that's ambiguous and also reaches its work limit is marked ambiguous, and its line says that the search is unfinished.
 - If one method would pass the work limit, a cheaper one may still use the steps that are left, so that entry can end as probable.

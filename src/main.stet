@@ -70,7 +70,7 @@ fn run(options: Options) -> Exit {
 
   var recovered = 0, had_trouble = not problems.is_empty()
   for at, search in searches {
-    Console.print(report.verdict_line(search))
+    Console.print(report.verdict_line(search, has_every_piece: problems.is_empty()))
     is_written = print_matches(at, search, blocks, failures, options.verbose)
     if not is_written { had_trouble = true }
     if is_written and search.is_recovered() { recovered += 1 }

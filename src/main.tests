@@ -149,8 +149,8 @@ test "several files are written at once, and any that's reported as recovered is
     result = simulate(() => run_command("index pieces out"))
     for (name, text) in files {
       written = read_file("out/recovered/{name}")
-      is_reported =
-        result.stdout.contains("{name}: no other contents fit\n            in recovered/")
+      is_reported = result.stdout.replace(", but some pieces were left out", "")
+        .contains("{name}: no other contents fit\n            in recovered/")
       expect written == text or (written is none and not is_reported and result.exit_code != 0)
     }
   })
@@ -195,31 +195,55 @@ test "a match whose search was cut short is only a candidate" with scenarios {
   })
 }
 
-test "whatever fails, each entry's name only ever holds contents that fit it" with scenarios {
-  with_backup(() => {
-    // Each of the first two has four candidates, and there are more drafts than writers.
-    write_file("pieces/6", "plumless")
-    write_file("pieces/7", "buckeroo")
-    files = [
-      ("x", "plumlessplumless"),
-      ("y", "Dear Ann,buckeroobuckeroo"),
-      ("z", letter),
-      ("w", "Dear Ann,"),
-    ]
-    write_file("index", files.map(((name, text)) => line_for(name, text)).join(""))
-    result = simulate(() => run_command("index pieces out"))
-    var written = 0
-    for folder in ["recovered", "candidates/1", "candidates/2", "candidates/3", "candidates/4"] {
-      for (name, text) in files {
-        contents = read_file("out/{folder}/{name}") else continue
-        expect line_for(name, contents) == line_for(name, text)
-        expect (folder == "recovered") == (name is "z" | "w")
-        written += 1
-      }
-    }
+// Expects each entry's name to only hold contents that fit it, and to be in recovered/ just if the
+// pieces that were read make no others.
+fn expect_fitting_files(run_tool: fn() -> CommandResult) {
+  // Each of the first two files has four candidates, and there are more drafts than writers.
+  more_pieces: [(Str, Str); 2] = [("pieces/6", "plumless"), ("pieces/7", "buckeroo")]
+  files = [
+    ("x", "plumlessplumless"),
+    ("y", "Dear Ann,buckeroobuckeroo"),
+    ("z", letter),
+    ("w", "Dear Ann,"),
+  ]
+  for (path, text) in more_pieces { write_file(path, text) }
+  write_file("index", files.map(((name, text)) => line_for(name, text)).join(""))
+  result = run_tool()
 
-    if result.exit_code == 1 {
-      expect written == 10 and result.stdout.count("at least 4 different contents fit\n") == 2
+  var pieces_read = List<List<u8>>()
+  for (path, text) in loose_pieces.list() + more_pieces.list() {
+    if not [path, path.cut_last('/').0].any(it => result.stderr.contains("left out \"{it}\"")) {
+      pieces_read.push(copy text.bytes)
     }
-  })
+  }
+
+  var written = 0
+  for folder in ["recovered", "candidates/1", "candidates/2", "candidates/3", "candidates/4"] {
+    for (name, text) in files {
+      contents = read_file("out/{folder}/{name}") else continue
+      expect line_for(name, contents) == line_for(name, text)
+      expect (folder == "recovered") == (all_that_fit(pieces_read, entry_for(text)).size == 1)
+      written += 1
+    }
+  }
+
+  if result.exit_code == 1 {
+    expect written == 10 and result.stdout.count("at least 4 different contents fit\n") == 2
+  }
+}
+
+test "whatever fails, each entry's name only ever holds contents that fit it" with scenarios {
+  with_backup(() => expect_fitting_files(() => simulate(() => run_command("index pieces out"))))
+}
+
+test "a file whose rivals can't be read is recovered, and its line warns of that" with scenarios {
+  with_backup(() => expect_fitting_files(() => {
+    result = simulate(
+      replay: "error(Disk.open, 8, failed(other)), error(Fs.stat_path, 6, failed(other))",
+      () => run_command("index pieces out"),
+    )
+
+    expect result.stdout.contains("x: no other contents fit, but some pieces were left out\n")
+    result
+  }))
 }

@@ -4,9 +4,11 @@ import ./search { Match, Search }
 
 const verdict_width = 12
 
-pub fn verdict_line(search: Search) -> Text {
+pub fn verdict_line(search: Search, has_every_piece: Bool) -> Text {
   name = printf.replace_control_chars(search.entry.name)
-  "{search.verdict().name.pad_end(verdict_width)}{name}: {explanation(search)}"
+  rules_out = search.progress == :all_orders_tried
+  caveat = if rules_out and not has_every_piece { ", but some pieces were left out" } else { "" }
+  "{search.verdict().name.pad_end(verdict_width)}{name}: {explanation(search)}{caveat}"
 }
 
 fn explanation(search: Search) -> Text {

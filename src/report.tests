@@ -19,6 +19,6 @@ test "a search that's both ambiguous and out of work says both" {
     active.spend(1001)
   })
 
-  expect verdict_line(search)
+  expect verdict_line(search, has_every_piece: each(true, false))
     == "ambiguous   file: at least 2 different contents fit, and the search is unfinished"
 }
