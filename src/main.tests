@@ -156,6 +156,20 @@ test "several files are written at once, and any that's reported as recovered is
   })
 }
 
+test "a file isn't reported as recovered in a folder that couldn't be made durable" with scenarios {
+  with_backup(() => {
+    write_file("index", line_for("a/1", letter) + line_for("a/2", letter))
+    failing = 13
+    scenarios.main_host()
+      .edit_disk(disk => { disk.failing_changes = [disk.changes_tried + failing] })
+
+    result = run_command("index pieces out")
+    scenarios.power_loss()
+    kept = ["a/1", "a/2"].count(name => read_file("out/recovered/{name}") == letter)
+    expect result.stdout.count("in recovered/") <= kept
+  })
+}
+
 // Replaces the index, and adds the pieces of these files.
 fn add_files(files: [(Str, List<u8>)], piece_size: Size) {
   write_file("index", files.map(((name, bytes)) => line_for(name, bytes)).join(""))
