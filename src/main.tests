@@ -156,17 +156,23 @@ test "several files are written at once, and any that's reported as recovered is
   })
 }
 
-test "a file isn't reported as recovered in a folder that couldn't be made durable" with scenarios {
+test "whichever change to the disk fails, each reported file survives a power cut" with scenarios {
   with_backup(() => {
-    write_file("index", line_for("a/1", letter) + line_for("a/2", letter))
-    failing = 13
+    names =
+      each(["a/1", "a/2"], ["1", "2"], ["a/b/c/1", "a/b/c/2"], ["a/b/1", "a/c/2"], ["a/b/1", "a/2"])
+    write_file("index", names.map(name => line_for(name, letter)).join(""))
+    failing = each(1..=30)  // A run makes fewer changes than that.
     scenarios.main_host()
       .edit_disk(disk => { disk.failing_changes = [disk.changes_tried + failing] })
 
     result = run_command("index pieces out")
     scenarios.power_loss()
-    kept = ["a/1", "a/2"].count(name => read_file("out/recovered/{name}") == letter)
-    expect result.stdout.count("in recovered/") <= kept
+    if failing == 30 { expect result.exit_code == 0 }
+    for name in names {
+      is_reported =
+        result.stdout.contains("{name}: no other contents fit\n            in recovered/")
+      if is_reported or result.exit_code == 0 { expect read_file("out/recovered/{name}") == letter }
+    }
   })
 }
 
