@@ -170,8 +170,8 @@ fn Written.pass_on(edit self, bytes: [u8], add: fn([u8]) fails io.Error) {
   add(bytes)
 }
 
-// Gives a draft its target's name, or else removes it. That's only durable once its folder is
-// synced.
+// Gives a draft its target's name, or else removes it. That's only durable once every folder above
+// it is synced.
 pub fn Output.name_draft(self, draft: Draft) {
   claim before io.rename_new(from, to, _) {
     from == draft.path and @folder.inside(draft.target.name) == to
@@ -190,8 +190,7 @@ pub fn Output.name_draft(self, draft: Draft) {
 fn Output.rename(self, draft: Path, name: Str) {
   path = below(@folder, name)
   if name.cut_last('/') is (parent_name, some(_)) {
-    parent = below(@folder, parent_name)
-    if not io.exists(parent) { io.make_folders(parent) }
+    io.make_folders(below(@folder, parent_name), durable: false)
   }
 
   // On some disks, two names that differ only in case are one file.

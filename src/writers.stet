@@ -108,7 +108,7 @@ fn write_drafts(pieces_folder: Path, output: Output) {
   }
 }
 
-// Names the drafts, and then syncs each folder that has some of them, once.
+// Names the drafts, and then syncs each folder that has some of them below it, once.
 fn name_drafts(searches: [Search], outcomes: Map<MatchId, Outcome>, output: Output) -> Failures {
   var failures = Failures(), by_folder = Map<Text, List<MatchId>>()
   for at, search in searches {
@@ -131,7 +131,11 @@ fn name_drafts(searches: [Search], outcomes: Map<MatchId, Outcome>, output: Outp
         continue
       }
 
-      by_folder.get_or_insert(draft.target.name.cut_last('/').0, []).push(id)
+      var name = draft.target.name[..]
+      while name.cut_last('/') is (folder, some(_)) {
+        by_folder.get_or_insert(folder, []).push(id)
+        name = folder
+      }
     }
   }
 
