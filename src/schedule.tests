@@ -69,6 +69,11 @@ test "a text with too many orders is still found" {
   expect verdicts([file], cut(file, 200)) == [:probable]
 }
 
+test "a text is found if its last piece is little more than an end-of-file mark" {
+  file = concat([diary(1, 6000), "\r\n\u{1a}"])
+  expect verdicts([file], cut(file, 200)) == [:probable]
+}
+
 test "a later round tries a group that was too large for the first" {
   contents = noise(1, List.filled(11, 8))
   expect verdicts([contents.flatten()], contents) == [:assembled]
