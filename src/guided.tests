@@ -25,15 +25,19 @@ test "it finds a match just if there is one, and only real ones" (
   parts: Parts,
   used: u8,
   lost: Bool,
+  last: List<u8>,
 ) {
-  all_parts = as_bytes(parts.map(part => part.text))
-  file = all_parts.first_items(Int(used) % 7).flatten()
-  contents = if lost { all_parts.last_items(max(parts.size - 1, 0)) } else { all_parts[..] }
+  // The last piece needn't be text.
+  texts = as_bytes(parts.map(part => part.text))
+  all_parts = texts + [last]
+  start = texts.first_items(Int(used) % 7).flatten()
+  file = start + last
+  contents = all_parts[Int(lost)..]
 
   (_, found) = searched(contents, file)
   expected = all_that_fit(contents, entry_for(file))
   expect found.all(bytes => expected.has(bytes)) and found.size <= max_matches
-  if not file.is_empty() { expect found.is_empty() == expected.is_empty() }
+  if not start.is_empty() { expect found.is_empty() == expected.is_empty() }
 }
 
 test "a text with a lost piece is left open, within the effort" {
