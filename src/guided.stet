@@ -48,7 +48,7 @@ pub fn Guide.try_likely_orders(
   for at, edit search in searches {
     invariant widths.size == at and only_open_ones_changed(old searches, searches)
 
-    widths.push(if search.is_open() { @begin(effort, edit search) } else { none })
+    widths.push(if search.is_open() { @begin(blocks, pool, effort, edit search) } else { none })
   }
 
   while widths.any(width => width is not none) {
@@ -64,10 +64,13 @@ pub fn Guide.try_likely_orders(
 }
 
 // This and `try_width` return the next width to try, or else end the attempt.
-fn Guide.begin(self, effort: Effort, edit search: Search) -> Size? {
+fn Guide.begin(self, blocks: [Block], pool: Pool, effort: Effort, edit search: Search) -> Size? {
   search.begin_attempt(effort)
   search.spend(@network.blocks.size) catch stop { return ended(edit search, stop) }
-  if @network.total_size < search.entry.size { return ended(edit search, none) }
+  if not seams.has_text_for(blocks, pool, @network.total_size, search.entry.size) {
+    return ended(edit search, none)
+  }
+
   first_width
 }
 

@@ -270,7 +270,10 @@ fn Supply.weigh_seams(
 ) {
   nodes = seams.text_nodes(blocks, @pool)
   text_size = seams.total_size(nodes)
-  open_count = searches.count(search => is_open(search) and search.entry.size <= text_size)
+  open_count = searches.count(search => {
+    is_open(search) and seams.has_text_for(blocks, @pool, text_size, search.entry.size)
+  })
+
   if open_count == 0 or nodes.size * nodes.size * steps_per_pair > effort.steps {
     @guide = none
     return

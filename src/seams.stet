@@ -59,6 +59,14 @@ pub fn text_nodes(blocks: [Block], pool: Pool) -> List<Node> {
 
 pub fn total_size(nodes: [Node]) -> Int { nodes.sum(node => node.size * node.stock.copies) }
 
+// Returns whether the pool's text is enough for a file, whose last piece needn't be text.
+pub fn has_text_for(blocks: [Block], pool: Pool, text_size: Int, file_size: Size) -> Bool {
+  if file_size <= text_size { return true }
+  first = pool.shelves.partition_point(shelf => shelf.size >= file_size)
+  end = pool.shelves.partition_point(shelf => shelf.size >= file_size - text_size)
+  pool.shelves[first..end].any(shelf => shelf.stock.any(it => blocks[it.block].excerpt is none))
+}
+
 // Only files of several pieces need seams.
 pub fn plausible_files(file_count: Size, node_count: Size) -> Size {
   file_count.clamp(1, node_count / 4 + 1)

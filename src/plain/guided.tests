@@ -18,7 +18,7 @@ const max_beam_words = 1 << 23
 // Widens the beam until it finds a convincing match, or a wider one wouldn't help or fit.
 pub fn try_likely_orders(blocks: [Block], pool: Pool, seams: Seams, edit search: Search) {
   search.spend(seams.nodes.size)
-  if total_size(seams.nodes) < search.entry.size { return }
+  if not has_text_for(blocks, pool, seams.nodes, search.entry.size) { return }
 
   layout = Layout.new(seams.nodes)
   max_width = max_beam_words / (layout.words + steps_per_beginning)
@@ -33,6 +33,14 @@ pub fn try_likely_orders(blocks: [Block], pool: Pool, seams: Seams, edit search:
     if growth < 2 or width >= max_width { return }
     width = min(width * growth, max_width)
   }
+}
+
+// A file's last piece needn't be text.
+pub fn has_text_for(blocks: [Block], pool: Pool, nodes: [Node], size: Size) -> Bool {
+  size <= total_size(nodes) or pool.shelves.any(shelf => {
+    0 < size - shelf.size <= total_size(nodes)
+      and shelf.stock.any(item => blocks[item.block].excerpt is none)
+  })
 }
 
 // Each beginning counts the copies that it has used of each node, in bit fields packed into words.

@@ -11,7 +11,7 @@ import ./meet
 import /src/pieces { Block }
 import /src/pool { Pool }
 import /src/search { Effort, Search, safe_orders }
-import /src/seams { Seams, text_nodes, total_size }
+import /src/seams { Seams, text_nodes }
 import ./seams as plain_seams { Style }
 
 const first_effort = Effort { steps: 1 << 20, orders: safe_orders }
@@ -140,8 +140,10 @@ fn affordable_seams(
   searches: [Search],
 ) -> Seams? {
   nodes = text_nodes(blocks, pool)
-  text_size = total_size(nodes)
-  file_count = searches.count(search => is_open(search) and search.entry.size <= text_size)
+  file_count = searches.count(search => {
+    is_open(search) and guided.has_text_for(blocks, pool, nodes, search.entry.size)
+  })
+
   if file_count == 0 or nodes.size * nodes.size * steps_per_pair > effort.steps { return none }
   plain_seams.link(blocks, nodes, style, file_count)
 }
