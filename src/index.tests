@@ -29,3 +29,15 @@ test "a name keeps bytes that aren't UTF-8" {
   entries = parse(concat(["00000000 0 caf", [0xe9]]))
   expect system.raw_name_bytes(entries[0].name) == concat(["caf", [0xe9]])
 }
+
+test "each line of an index gives back its entry" (listed: List<(u32, Size, List<u8>)>, cr: Bool) {
+  var contents = List<u8>(), expected = List<(u32, Size, List<u8>)>()
+  for at, (checksum, size, bytes) in listed {
+    name = concat(["box {at}/-", bytes.filter(byte => byte is not (0 | '/' | '\r' | '\n'))])
+    contents.extend(concat(["{checksum.hex(8)} {size} ", name, if cr { "\r\n" } else { "\n" }]))
+    expected.push((checksum, size, name))
+  }
+
+  entries = parse(contents)
+  expect entries.map(it => (it.checksum, it.size, system.raw_name_bytes(it.name))) == expected
+}

@@ -229,6 +229,14 @@ test "a group is found on either side of the longest half that's swept" {
   expect_assembled(zeros + others, ([others[0]] + zeros + [others[1]]).flatten())
 }
 
+test "a group is found on either side of the widest path" {
+  // Halves of nine pieces take 63 bits with up to 127 blocks to choose from, and 72 with more.
+  zeros = List.filled(17, List.filled(1, u8(0)))
+  shelf = shelf_of(each(126, 127), 20)
+  (other, at) = (shelf[each(0, shelf.size - 1)], each(0, 8, 9, 17))
+  expect_assembled(zeros + shelf, concat([zeros[..at].flatten(), other, zeros[at..].flatten()]))
+}
+
 test "a group is found on either side of the widest tally" {
   // The short shelves take two bits for their shares, and the last takes two for each block too.
   others = noise(10, [1, 2])
