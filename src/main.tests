@@ -267,3 +267,68 @@ test "a file whose rivals can't be read is recovered, and its line warns of that
     result
   }))
 }
+
+// Sets up a backup with just these pieces, each named for its position.
+fn with_pieces(listed: Str, contents: [Text], scene: fn()) {
+  scenarios.run(main, autostart: false, files: [("index", listed.bytes)], () => {
+    for at, piece in contents { write_file("pieces/{at}", piece) }
+    scene()
+  })
+}
+
+// Returns a piece for each word. They start with a control code, so they aren't taken for text.
+fn binary_pieces(words: Str) -> List<Text> { words.words().map(word => "\u{1}{word}") }
+
+test "a photo that has lost a piece isn't recovered from unrelated ones" with scenarios {
+  words = """
+    bruxesr qnbzuzc medbtdg gonwshz jeunuif udvzrjo bwhddiv gkdxjlp oinouco meuiuzk wvfghgp
+    brlbyqu kjoyrnq kcqbbfe ylyzyjf ibadcja ghunotx qucrxut lpnnsln wzmmcci bfihthn vgdxosc
+    dfqypkz kyseddx yvddlbg dktdmbr ygdngce lvymrbs gbuhdkx leauems xkxnnna vzwuvtf liplhus
+    cwbwlio qzvhkra fffqxvm rbxuwuk fr nalbclv dwzfykm epqjobb oanzwsg emycvlm towispp myswygo
+    isaolai kwclowv gveaynd eggmpga whkjwyd zvelnif wpdgjjd dazqnyl njaahgs ejagato
+    """
+  with_pieces("1baf7bc5 43 photo.jpg\n", binary_pieces(words), () => {
+    stdout = """
+      doubtful    photo.jpg: the only contents that fit may be a chance match
+                  in candidates/1/, from 6 pieces, with a chance-match risk of 42%
+      recovered 0 of 1 file
+
+      """
+    expect run_command("index pieces out") == CommandResult { exit_code: 1, stdout }
+    expect read_file("out/recovered/photo.jpg") is none
+    expect read_file("out/candidates/1/photo.jpg").map(it => line_for("photo.jpg", it))
+      == "1baf7bc5 43 photo.jpg\n"
+  })
+}
+
+test "a file is assembled just under 1% risk, and is a candidate just over it" with scenarios {
+  words = """
+    yybcvt ripppe lkszyo lgaami jxnoga idnzre xutxtu jzzets lnmynv jwxlox smfise
+    xgxiysnnqpifnyqbvsx etbqhfwcnwgfwksajer cyasagveerkbzdaiptc ialttxtwsmfriclwdpk
+    ndygpkaodbaecqnzyzg lgpqusgknaakcsgcegf nmiqfxzslnpbknecujn xphzjarchvralkmfpbh
+    jybtfokmtkddcwqysar usmjlugnmyuyvhgmglr xpvcjzdkbcxzqdhgrrl ncoytcnsgxlskzuodla
+    pwenmksysmzitrtwfqk rzqamswqvayspxxcvtf tpeudplgomfzbamvrtm rignactetukruwdejmh
+    aozjnjlwiqmoxbvhquq kvcqknwuqiglghycvjj iclelhxxlqyicgerjju gvqkviwynryttwytzhq
+    rjkeyjmxeydajjxwtlo gvkhqdiycdfgkgiggpi jtbdwludnvitpkzkmqi vppozzvlknbczdyrxch
+    uacjedrczqbxgmodnbf xvnrwdmddcfbfjqwxsn xecvqfjhllkuvomhtzf ssraoffpqqtsmbuvvpa
+    fcqoeyzxmhfvshxokks lrdshxfinknyfusulli mgememoiepwfqrxrifv hawfiigsilkvapddpjb
+    pxqmuxdhzyfswpsngfb rdqklzkmjffnvcyrbsk ncnnupstfamddinqqyc ocrldirmyjixpcujyqu
+    """
+  contents = binary_pieces(words)
+  with_pieces("76d69037 77 sound.bin\nc8754454 100 scans/risky.bin\n", contents, () => {
+    stdout = """
+      assembled   sound.bin: no other contents fit
+                  in recovered/, from 11 pieces, with a chance-match risk of 1 in 100
+      doubtful    scans/risky.bin: the only contents that fit may be a chance match
+                  in candidates/1/, from 5 pieces, with a chance-match risk of 1 in 95
+      recovered 1 of 2 files
+
+      """
+    expect run_command("index pieces out") == CommandResult { exit_code: 1, stdout }
+    expect read_file("out/recovered/sound.bin")
+      == [4, 8, 2, 0, 7, 9, 3, 6, 1, 10, 5].map(at => contents[at]).join("")
+    expect read_file("out/candidates/1/scans/risky.bin")
+      == [45, 43, 38, 37, 26].map(at => contents[at]).join("")
+    expect read_file("out/recovered/scans/risky.bin") is none
+  })
+}
