@@ -18,6 +18,9 @@ pub fn Target.of(search: Search, position: Size) -> Target {
   // Nothing is put in recovered/ while it has a rival, or when its search was cut short.
   claim result.name.starts_with("recovered/") == (search.verdict() is :assembled | :probable)
 
+  // Nor if it has a risk of 1% or more.
+  claim if result.name.starts_with("recovered/") { search.matches[position].risk() < 0.01 }
+
   Target {
     name: "{folder_for(search, position)}/{search.entry.name}",
     entry: search.entry,
