@@ -4,7 +4,6 @@
 - **Which checksum, and which index format?** SPEC.md names neither. The program takes the CRC-32 of zip, gzip and SFV, in lines of `CHECKSUM SIZE NAME`. The CRC of POSIX `cksum` is a different one, and isn't supported.
 - **May a piece be used more than once?** The program lets several files share a piece, but one file uses each loose piece at most once. A file that repeats a block needs as many copies of it.
 - **Does "reads each loose piece once" cover writing?** It's taken to be about the search. A piece is read again to be copied into a file, so that a backup doesn't have to fit in memory.
-- **Should a risky match count as recovered?** If every order was tried and just one fits, it's assembled, goes to recovered/ and counts toward exit code 0, whatever its risk. It's the real file if no piece is lost or damaged. But of 200 made-up checksums for 13 equal pieces, 70 were assembled, each with a printed risk of 77%. Putting such a match in candidates/ would also put sound files of 11 or 12 equal pieces there.
 - **Should the risk cover all of an entry's attempts?** It counts only the orders of the attempt that found the match, and each attempt has its own 0.1%. Of 40,000 made-up checksums for 120 uneven pieces, 0.37% ended as probable. One allowance for all attempts would leave more real files unfinished: about 1 in 13 probable files of the bench loads has a risk above 0.01%.
 - **Could anyone have forged a piece?** Two pieces, or two orders, count as the same contents if they have the same length, CRC-32 and CRC-64. A piece can be made to match all three, and may then be written with no ambiguity reported. To tell them apart, the program would have to join and compare the bytes of each order that fits.
 - **When has a search reached its work limit?** If one method would pass it, a cheaper one may still use the steps that are left, so that entry can end as probable. A stricter reading would call it unfinished.
@@ -15,11 +14,14 @@
 3. If different contents are found to fit an entry, I'm told that it's ambiguous. The same contents, made in two ways, aren't ambiguous.
 4. A search that reaches its work limit is reported as unfinished. I'm only told that nothing fits, or that nothing else fits, if every order was ruled out.
 5. Each file comes with an estimate of the risk that it matched by chance.
+6. No file in recovered/ has a risk of 1% or more, and a match that's kept out for its risk is still written as a candidate.
 
 ## Other rules
 - The index may have blank lines, `#` comments, tabs, CR LF and a byte-order mark, and a name may start with `./`. Any bad line, repeated name, or name that's absolute or has a `..` part refuses the whole index. A CR by itself doesn't end a line, and is part of the name.
 - A link, a pipe or an unreadable file among the pieces is reported and left out, and the verdicts are about the rest. Each line that rules contents out then says that some pieces were left out. Empty pieces are ignored.
 - An entry that's ambiguous and also reaches its work limit is marked ambiguous, and its line says that the search is unfinished.
+- A doubtful file's pieces are set aside when the leftovers are searched again, as a recovered file's are.
+- The 1% applies to the risk before it's rounded up for the report, so an assembled file may show "1 in 100".
 - A search stops at a group with more orders than its work limit allows, and doesn't go on to groups of more pieces. At the default limit, that's about 270 billion orders.
 - Text only guides a search if the pool has at most about 5,800 different text pieces, at the default limit. A higher limit allows more. UTF-16 doesn't count as text. Every piece of the file but the last has to look like text.
 - The verdicts don't depend on the number of cores, or on how fast the machine is.

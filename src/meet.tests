@@ -255,7 +255,9 @@ test "contents that can be cut in more ways than a sweep keeps are still one mat
   sizes = [1, 9, 81, 729, 6561, 59_049]
   zeros = sizes.map(size => List.filled(size, u8(0)))
   others = sizes.flat_map(size => List.filled_by(7, i => List.filled(size, u8(i + 1))))
-  expect_assembled(zeros + others, zeros.flatten())
+  search = compared(zeros + others, entry_for(zeros.flatten()))
+  expect contents_found(zeros + others, search) == [zeros.flatten()]
+  expect search.verdict() == :doubtful  // Its 8^6 * 6! orders have a risk of 4%.
 }
 
 test "more halves agree than a sweep has room for" {

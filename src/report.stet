@@ -16,6 +16,7 @@ fn explanation(search: Search) -> Text {
   match search.verdict() {
     :assembled => "no other contents fit"
     :probable => "it fits, but not every other order was tried"
+    :doubtful => "the only contents that fit may be a chance match"
     :missing => "no order of the pieces fits"
     :unfinished => "the search needs more than its work limit"
     :ambiguous => match search.progress {

@@ -12,6 +12,17 @@ test "a name can't send control codes to the terminal" {
   expect detail_line("a\u{1b}[2J\n").trim() == "a\u{fffd}[2J\u{fffd}"
 }
 
+test "a doubtful file's line warns of pieces that were left out" {
+  var search = Search.new(entry_for("plumless"), 1000)
+  search.attempt(ample, true, (edit active) => {
+    active.count_orders(1e9)
+    active.offer(blocks_of(as_bytes(twins)), [0])
+  })
+
+  expect verdict_line(search, has_every_piece: false)
+    == "doubtful    file: the only contents that fit may be a chance match, but some pieces were left out"
+}
+
 test "a search that's both ambiguous and out of work says both" {
   var search = Search.new(entry_for("plumless"), 1000)
   search.attempt(ample, true, (edit active) => {

@@ -68,13 +68,13 @@ pub fn search_all(
   claim result.size == entries.size
     and every at in 0..entries.size { result[at].entry == entries[at] }
 
-  // An entry is only missing if no order of all the pieces fits it, and is only assembled if every
-  // order that fits has the CRC-64 of its one match.
+  // An entry is only missing if no order of all the pieces fits it, and is only assembled or
+  // doubtful if every order that fits has the CRC-64 of its one match.
   claim every search in result {
     every order: List<BlockId> {
       if orders.fits(blocks, search.entry, order) {
         search.verdict() != :missing
-          and (search.verdict() != :assembled
+          and (search.verdict() is not (:assembled | :doubtful)
             or pieces.fingerprint_of(blocks, order) == search.matches[0].fingerprint)
       }
     }
@@ -122,7 +122,7 @@ pub fn search_all(
 // No claim can see a call of `show`, so this has to stay the only one.
 fn show_so_far(searches: [Search], show: fn([Search])) { show(searches) }
 
-// Searches the pieces that no recovered file uses, again and again while that makes them fewer.
+// Searches the pieces that no settled search uses, again and again while that makes them fewer.
 // Files may share pieces, so this rules nothing out. Returns how many it searched last. `latest` is
 // their supply, which is used again if the same pieces are still spare in the next round.
 fn try_spare_pieces(
@@ -164,7 +164,7 @@ fn is_much_less(count: Int, earlier_count: Int) -> Bool { count * 8 < earlier_co
 fn spare_copies(blocks: [Block], searches: [Search]) -> List<Int> {
   var copies = blocks.map(block => Int(block.names.size))
   for search in searches {
-    if not search.is_recovered() { continue }
+    if not search.is_settled() { continue }
     for id in search.matches[0].order {
       if copies[id] > 0 { copies[id] -= 1 }
     }

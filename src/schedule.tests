@@ -95,6 +95,13 @@ test "recovering the small files leaves few enough pieces for a large one" {
   expect verdicts([large] + small, contents) == [:probable] + List.filled(17, Verdict.assembled)
 }
 
+test "a doubtful file's pieces are set aside too" {
+  contents = noise(1, List.filled(16, 20))
+  (risky, large) = (contents[..7].flatten(), contents[7..].flatten())
+  expect verdicts([large], contents)[0] is :doubtful | :ambiguous
+  expect verdicts([risky, large], contents) == [:doubtful, :probable]
+}
+
 test "a file that shares pieces with a recovered one is still found" {
   contents = noise(1, List.filled(11, 8))
   expect verdicts([contents[..4].flatten(), contents.flatten()], contents)

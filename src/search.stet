@@ -7,6 +7,9 @@ import ./pieces { Block, BlockId }
 // An attempt that has tested no more orders than this has under 0.1% risk of a chance match.
 pub const safe_orders = 4_194_304.0
 
+// A match with this much risk isn't taken for the file, even if nothing else fits.
+const doubtful_risk = 0.01
+
 // After a convincing match, an attempt looks for rivals for at most this many more steps.
 const rival_steps = 1 << 20
 
@@ -24,11 +27,13 @@ pub type Stop = paused | out_of_work | enough_matches
 
 // An order of blocks that has the entry's size and checksum. `orders_tested` is how many orders of
 // that size its attempt had tested by then.
-pub data Match { order: List<BlockId>, fingerprint: u64, orders_tested: F64 }
+pub data Match { order: List<BlockId>, fingerprint: u64, orders_tested: OrderCount }
+
+pub type OrderCount = F64 where it >= 0.0
 
 pub type Progress = open | all_orders_tried | convinced | too_ambiguous | out_of_work
 
-pub type Verdict = assembled | probable | ambiguous | missing | unfinished
+pub type Verdict = assembled | probable | doubtful | ambiguous | missing | unfinished
 
 pub type Search {
   pub readonly entry: Entry,
@@ -85,7 +90,7 @@ pub spec fn are_truthful(blocks: [Block], searches: [Search]) -> Bool {
 pub proof fn verdict_is_true(blocks: [Block], search: Search, order: List<BlockId>) {
   require search.is_truthful(blocks), orders.fits(blocks, search.entry, order)
   claim search.verdict() != :missing
-  claim if search.verdict() == :assembled {
+  claim if search.verdict() is :assembled | :doubtful {
     pieces.fingerprint_of(blocks, order) == search.matches[0].fingerprint
   }
 }
@@ -226,7 +231,12 @@ pub fn Search.is_convinced(self) -> Bool {
 
 pub fn Search.verdict(self) -> Verdict {
   claim (result == :ambiguous) == (@matches.size > 1)
-  claim (result == :assembled) == (@progress == :all_orders_tried and @matches.size == 1)
+  claim (result is :assembled | :doubtful)
+    == (@progress == :all_orders_tried and @matches.size == 1)
+  claim if result is :assembled | :doubtful {
+    (result == :assembled) == (@matches[0].risk() < 0.01)
+  }
+
   claim (result == :missing) == (@progress == :all_orders_tried and @matches.is_empty())
   claim if @progress is :open | :out_of_work { result is :unfinished | :ambiguous }
   claim (result == :probable) == (@progress == :convinced and @matches.size == 1)
@@ -236,7 +246,8 @@ pub fn Search.verdict(self) -> Verdict {
 
   match (@matches.size, @progress) {
     (0, :all_orders_tried) => :missing
-    (1, :all_orders_tried) => :assembled
+    (1, :all_orders_tried) if @matches[0].risk() < doubtful_risk => :assembled
+    (1, :all_orders_tried) => :doubtful
     (1, :convinced) => :probable
     (0 | 1, _) => :unfinished
     else => :ambiguous
@@ -244,11 +255,26 @@ pub fn Search.verdict(self) -> Verdict {
 }
 
 pub fn Search.is_recovered(self) -> Bool {
-  // Nothing is passed off as the file while it has a rival, or when its search was cut short.
-  claim result == (@matches.size == 1 and @progress is :all_orders_tried | :convinced)
+  // Nothing is passed off as the file while it has a rival, when its search was cut short, or with
+  // a risk of 1% or more.
+  claim result
+    == (@matches.size == 1
+      and @progress is :all_orders_tried | :convinced
+      and @matches[0].risk() < 0.01)
 
   @verdict() is :assembled | :probable
 }
 
+// Whether it has ended with one match, however risky. That match's pieces are no longer spare.
+pub fn Search.is_settled(self) -> Bool {
+  claim result == (@matches.size == 1 and @progress is :all_orders_tried | :convinced)
+
+  @verdict() is :assembled | :probable | :doubtful
+}
+
 // Returns the probability that, among that many wrong orders, at least one has the right checksum.
-pub fn Match.risk(self) -> F64 { -(-@orders_tested / checksum_values).expm1() }
+pub fn Match.risk(self) -> F64 {
+  claim if @orders_tested <= safe_orders { result < 0.001 }
+
+  -(-@orders_tested / checksum_values).expm1()
+}

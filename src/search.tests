@@ -31,6 +31,12 @@ test "a match that could easily be chance doesn't end a search" {
   expect verdict_on([[0]], false, safe_orders + 1.0) == :unfinished
 }
 
+test "the only match is doubtful from a risk of 1%, which is 43,165,864 orders" {
+  expect verdict_on([[0]], true, 43_165_863.0) == :assembled
+  expect verdict_on([[0]], true, each(43_165_864.0, checksum_values, 1e20)) == :doubtful
+  expect verdict_on([[0], [1]], true, 43_165_864.0) == :ambiguous
+}
+
 test "different contents are ambiguous, and different cuts of the same contents aren't" {
   expect verdict_on([[0], [1]], each(true, false)) == :ambiguous
   plumless = BlockId(blocks().find_where(block => block.names[0] == "0") else panic("it's there"))

@@ -28,7 +28,7 @@ pub fn Target.of(search: Search, position: Size) -> Target {
   }
 }
 
-// Returns the folder below the output for a search's match. Doubtful contents are kept apart.
+// Returns the folder below the output for a search's match. Uncertain contents are kept apart.
 pub fn folder_for(search: Search, position: Size) -> Text {
   claim result
     == if search.verdict() is :assembled | :probable {

@@ -42,6 +42,11 @@ def reassemble(label, files, pieces, *options):
             if path.is_file():
                 written = path.read_bytes()
                 assert (len(written), zlib.crc32(written)) == (len(file), zlib.crc32(file)), path
+    for number, details in enumerate(re.split(r"^\w+ +\d+:", run.stdout, flags=re.MULTILINE)[1:]):
+        for place, odds in re.findall(r"in (\S+), from .* risk of (.*)", details):
+            assert (folder / f"out/{place}{number}").is_file(), details
+            is_risky = odds.endswith("%") or len(odds.removeprefix("1 in ")) < 3
+            assert not (is_risky and place == "recovered/"), details
     assert set(os.listdir(folder / "out")) <= {"recovered", "candidates"}
     for number, piece in enumerate(pieces):
         assert (folder / f"pieces/{number}").read_bytes() == piece
@@ -92,7 +97,8 @@ def test_the_risk_is_how_often_unrelated_pieces_match():
     files = [rng.randbytes(12 * 512) for _ in range(300)]
     verdicts, report = reassemble("chance", files, cut(rng.randbytes(12 * 512), lambda: 512))
     assert set(re.findall(r"risk of (.*)", report)) == {"11%"}, report
-    assert "unfinished" not in verdicts and 17 <= 300 - verdicts.count("missing") <= 47, verdicts
+    assert set(verdicts) <= {"missing", "doubtful", "ambiguous"}, verdicts
+    assert 17 <= 300 - verdicts.count("missing") <= 47, verdicts
 
 
 def test_the_report_is_the_same_on_one_core():

@@ -44,8 +44,8 @@ pub fn search_all(entries: [Entry], blocks: [Block], work_limit: Size) -> List<S
   searches
 }
 
-// Searches the pieces that no recovered file uses, again and again while that makes them fewer.
-// Files may share pieces, so this rules nothing out. Returns how many it searched last.
+// Searches the pieces that no recovered or doubtful file uses, again and again while that makes
+// them fewer. Files may share pieces, so this rules nothing out. Returns how many it searched last.
 fn try_spare_pieces(
   blocks: [Block],
   style: Style,
@@ -72,7 +72,7 @@ fn is_much_less(count: Int, earlier_count: Int) -> Bool { count * 8 < earlier_co
 fn spare_copies(blocks: [Block], searches: [Search]) -> List<Int> {
   var copies = blocks.map(block => Int(block.names.size))
   for search in searches {
-    if not search.is_recovered() { continue }
+    if search.verdict() is not (:assembled | :probable | :doubtful) { continue }
     for id in search.matches[0].order {
       if copies[id] > 0 { copies[id] -= 1 }
     }
