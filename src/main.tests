@@ -332,3 +332,27 @@ test "a file is assembled just under 1% risk, and is a candidate just over it" w
     expect read_file("out/recovered/scans/risky.bin") is none
   })
 }
+
+test "each entry of an index whose lines end in CR gets its verdict" with scenarios {
+  listed = "# 1998\rcbf43926 9 digits.txt\r4f5344cd 2 two.txt\r98dfd283 5 lost.txt\r"
+  with_pieces(listed, ["789", "12", "3456"], () => {
+    stdout = """
+      assembled   digits.txt: no other contents fit
+                  in recovered/, from 3 pieces, with a chance-match risk of 1 in 710,000,000
+      assembled   two.txt: no other contents fit
+                  in recovered/, from 1 piece, with a chance-match risk of 1 in 4,200,000,000
+      missing     lost.txt: no order of the pieces fits
+      recovered 2 of 3 files
+
+      """
+    expect run_command("index pieces out") == CommandResult { exit_code: 1, stdout }
+  })
+}
+
+test "CR, LF and CR LF each count once in a bad line's number" with scenarios {
+  listed = "cbf43926 9 digits.txt\r\n\r4f5344cd 2 two.txt\n96ff1ef4 3 seven.txt\roops\n"
+  with_pieces(listed, ["789", "12", "3456"], () => {
+    stderr = "reassemble: line 5 of the index: expected a CRC-32 of 8 hex digits\n"
+    expect run_command("index pieces out") == CommandResult { exit_code: 2, stderr }
+  })
+}
