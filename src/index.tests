@@ -41,3 +41,39 @@ test "each line of an index gives back its entry" (listed: List<(u32, Size, List
   entries = parse(contents)
   expect entries.map(it => (it.checksum, it.size, system.raw_name_bytes(it.name))) == expected
 }
+
+type Line = entry | comment | empty | spaces | bad
+
+table LineEnd | text: Str {
+  lf          | "\n"
+  cr_lf       | "\r\n"
+  cr          | "\r"
+}
+
+test "whatever ends its lines, an index gives every entry, or else its first bad line" (
+  lines: List<(Line, LineEnd)>,
+  has_last_end: Bool,
+) {
+  var contents = "", names = List<Text>(), bad_lines = List<Int>(), count = 0
+  for at, (line, end) in lines {
+    // An LF straight after a CR is part of the same line end.
+    if not (contents.ends_with("\r") and line == :empty and end == :lf) { count += 1 }
+    if line == :entry { names.push("file {at}") }
+    if line == :bad { bad_lines.push(count) }
+    contents.add(match line {
+      :entry => "00000000 0 file {at}"
+      :comment => "# 1998"
+      :empty => ""
+      :spaces => " \t"
+      :bad => "oops"
+    })
+
+    if has_last_end or at < lines.size - 1 { contents.add(end.text) }
+  }
+
+  if bad_lines.first() is some(line_number) {
+    expect parse(contents) fails Error { line_number, problem: :bad_checksum }
+  } else {
+    expect parse(contents).map(entry => entry.name) == names
+  }
+}
