@@ -15,9 +15,11 @@
 4. A search that reaches its work limit is reported as unfinished. I'm only told that nothing fits, or that nothing else fits, if every order was ruled out.
 5. Each file comes with an estimate of the risk that it matched by chance.
 6. No file in recovered/ has a risk of 1% or more, and a match that's kept out for its risk is still written as a candidate.
+7. Every entry in my index gets its own verdict, whichever line ends it has, or else the index is refused.
 
 ## Other rules
-- The index may have blank lines, `#` comments, tabs, CR LF and a byte-order mark, and a name may start with `./`. Any bad line, repeated name, or name that's absolute or has a `..` part refuses the whole index. A CR by itself doesn't end a line, and is part of the name.
+- The index may have blank lines, `#` comments, tabs and a byte-order mark, and a name may start with `./`. Any bad line, repeated name, or name that's absolute or has a `..` part refuses the whole index.
+- A line of the index ends with LF, CR LF or CR, in any mix, and each counts once in an error's line number. So no name holds a CR.
 - A link, a pipe or an unreadable file among the pieces is reported and left out, and the verdicts are about the rest. Each line that rules contents out then says that some pieces were left out. Empty pieces are ignored.
 - An entry that's ambiguous and also reaches its work limit is marked ambiguous, and its line says that the search is unfinished.
 - A doubtful file's pieces are set aside when the leftovers are searched again, as a recovered file's are.

@@ -17,12 +17,14 @@ pub table Problem | message: Str {
 pub data Error { line_number: Int, problem: Problem }
 
 const blank = ascii_set(" \t")
+const line_end = ascii_set("\r\n")
 const byte_order_mark = "\u{feff}"
 
 pub fn parse(contents: [u8]) -> List<Entry> {
   var entries = List<Entry>(), names = Set<Text>()
-  for at, raw_line in (contents.strip_prefix(byte_order_mark) else contents).split('\n').list() {
-    line = (raw_line.strip_suffix("\r") else raw_line).trim_start()
+  listing = (contents.strip_prefix(byte_order_mark) else contents).replace("\r\n", "\n")
+  for at, raw_line in listing.split_in(line_end) {
+    line = raw_line.trim_start()
     if line.is_empty() or line.starts_with("#") { continue }
 
     entry = parse_entry(line) catch problem { fail Error { line_number: at + 1, problem } }
