@@ -86,6 +86,11 @@ def test_a_file_of_many_identical_pieces():
     assert verdicts == ["assembled"], verdicts
 
 
+def test_the_last_line_writes_both_numbers_alike():
+    _, report = reassemble("thousand", [b"a"] * 1000, [b"a"])
+    assert report.endswith("\nrecovered 1,000 of 1,000 files\n"), report.splitlines()[-1]
+
+
 def test_fourteen_equal_pieces_are_too_many_for_the_checksum():
     file = rng.randbytes(14 * 512)
     verdicts, _ = reassemble("fourteen", [file], cut(file, lambda: 512))
