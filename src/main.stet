@@ -76,7 +76,7 @@ fn run(options: Options) -> Exit {
     if is_written and search.is_recovered() { recovered += 1 }
   }
 
-  Console.print("recovered {recovered} of {entries.size.with_noun("file", "files")}")
+  Console.print("recovered {recovered.with_commas()} of {entries.size.with_noun("file", "files")}")
   if had_trouble { return :file_trouble }
   if recovered == entries.size { :all_recovered } else { :some_unresolved }
 }
