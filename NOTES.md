@@ -16,6 +16,7 @@
 5. Each file comes with an estimate of the risk that it matched by chance.
 6. No file in recovered/ has a risk of 1% or more, and a match that's kept out for its risk is still written as a candidate.
 7. Every entry in my index gets its own verdict, whichever line ends it has, or else the index is refused.
+8. The report never says that a search ruled out more than it did.
 
 ## Other rules
 - The index may have blank lines, `#` comments, tabs and a byte-order mark, and a name may start with `./`. Any bad line, repeated name, or name that's absolute or has a `..` part refuses the whole index.

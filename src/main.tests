@@ -356,3 +356,34 @@ test "CR, LF and CR LF each count once in a bad line's number" with scenarios {
     expect run_command("index pieces out") == CommandResult { exit_code: 2, stderr }
   })
 }
+
+test "an ambiguous entry whose search is still open is said to be unfinished" with scenarios {
+  words = "qtuytxa myqxcmg ooafhxt eudqdaw ffzwhyo rfyrzxh jedbhpa riivmim sbzatva"
+  single_bytes = List.filled_by(8, at => "{Char(u8(at + 1))}")
+  contents = binary_pieces(words) + ["plumless", "buckeroo"] + single_bytes
+  with_pieces("74acd0b9 88 twins.bin\n", contents, () => {
+    stdout = """
+      ambiguous   twins.bin: at least 2 different contents fit, and the search is unfinished
+                  in candidates/1/, from 11 pieces, with a chance-match risk of 1 in 100
+                  in candidates/2/, from 11 pieces, with a chance-match risk of 1 in 100
+      recovered 0 of 1 file
+
+      """
+    expect run_command("index pieces out") == CommandResult { exit_code: 1, stdout }
+  })
+}
+
+test "a search that stops at convincing rivals doesn't rule out more" with scenarios {
+  // These letters make "wucblmtq", which fits too.
+  contents = "plumless buckeroo a b c d e f g h i j k l m n o p q t u w".words().map(it => "{it}")
+  with_pieces("4ddb0c25 8 word.txt\n", contents, () => {
+    stdout = """
+      ambiguous   word.txt: at least 2 different contents fit
+                  in candidates/1/, from 1 piece, with a chance-match risk of 1 in 2,100,000,000
+                  in candidates/2/, from 1 piece, with a chance-match risk of 1 in 2,100,000,000
+      recovered 0 of 1 file
+
+      """
+    expect run_command("index pieces out") == CommandResult { exit_code: 1, stdout }
+  })
+}

@@ -5,6 +5,12 @@ import ./search { Match, Search }
 const verdict_width = 12
 
 pub fn verdict_line(search: Search, has_every_piece: Bool) -> Text {
+  claim if search.progress == :all_orders_tried and not has_every_piece {
+    result.ends_with(": {explanation(search)}, but some pieces were left out")
+  } else {
+    result.ends_with(": {explanation(search)}")
+  }
+
   name = printf.replace_control_chars(search.entry.name)
   rules_out = search.progress == :all_orders_tried
   caveat = if rules_out and not has_every_piece { ", but some pieces were left out" } else { "" }
@@ -12,6 +18,19 @@ pub fn verdict_line(search: Search, has_every_piece: Bool) -> Text {
 }
 
 fn explanation(search: Search) -> Text {
+  // A search that reached its work limit says so, whatever it found.
+  claim if search.progress is :open | :out_of_work {
+    result == "the search needs more than its work limit"
+      or result.ends_with(", and the search is unfinished")
+  }
+
+  // Unless every order was tried, it leaves room for other contents.
+  claim if search.progress != :all_orders_tried {
+    result == "the search needs more than its work limit"
+      or result == "it fits, but not every other order was tried"
+      or result.starts_with("at least ")
+  }
+
   count = search.matches.size
   match search.verdict() {
     :assembled => "no other contents fit"

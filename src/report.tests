@@ -1,4 +1,5 @@
 import ./samples { ample, as_bytes, blocks_of, entry_for, twins }
+import ./search { Stop }
 
 test odds {
   2.3283e-10 => "1 in 4,200,000,000"
@@ -21,6 +22,24 @@ test "a doubtful file's line warns of pieces that were left out" {
 
   expect verdict_line(search, has_every_piece: false)
     == "doubtful    file: the only contents that fit may be a chance match, but some pieces were left out"
+}
+
+test "an ambiguous entry's line says how far its search got" {
+  (stop, orders, words) = each<(Stop?, F64, Str)>(
+    (none, 1.0, "2 different contents fit"),
+    (:paused, 1.0, "at least 2 different contents fit"),
+    (:enough_matches, 1e9, "at least 2 different contents fit"),
+    (:paused, 1e9, "at least 2 different contents fit, and the search is unfinished"),
+    (:out_of_work, 1e9, "at least 2 different contents fit, and the search is unfinished"),
+  )
+  var search = Search.new(entry_for("plumless"), 1000)
+  search.attempt(ample, true, (edit active) => {
+    active.count_orders(orders)
+    for id in 0..2 { active.offer(blocks_of(as_bytes(twins)), [u32(id)]) }
+    if stop is some(reason) { fail reason }
+  })
+
+  expect verdict_line(search, has_every_piece: true) == "ambiguous   file: {words}"
 }
 
 test "a search that's both ambiguous and out of work says both" {
