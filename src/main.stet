@@ -89,6 +89,17 @@ fn print_matches(
   failures: Failures,
   is_verbose: Bool,
 ) -> Bool {
+  // Each folder is given with the risk of the match that's in it, and then with that one's pieces.
+  claim before report.match_line(folder, shown) {
+    any position in 0..search.matches.size {
+      folder == target.folder_for(search, position) and identical(shown, search.matches[position])
+    }
+  }
+
+  claim before pieces.names_in(_, order) {
+    last report.match_line(_, shown) returned _ and order == shown.order
+  }
+
   var is_written = true
   for position, found in search.matches {
     if failures.get(MatchId { entry: at, position }) is some(reason) {

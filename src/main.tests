@@ -2,7 +2,7 @@
 import crc
 import tasks
 import server/scenarios { CommandResult, read_file, read_file_bytes, run_command, write_file }
-import ./samples { all_that_fit, as_bytes, cut, diary, entry_for }
+import ./samples { Parts, all_that_fit, as_bytes, cut, diary, entry_for }
 
 const letter = "Dear Ann, the key is under the pot."
 
@@ -385,5 +385,39 @@ test "a search that stops at convincing rivals doesn't rule out more" with scena
 
       """
     expect run_command("index pieces out") == CommandResult { exit_code: 1, stdout }
+  })
+}
+
+test "each candidate is listed with its own risk and pieces" with scenarios {
+  with_pieces("4ddb0c25 8 word.txt\n", ["eroo", "plumless", "buck"], () => {
+    stdout = """
+      ambiguous   word.txt: 2 different contents fit
+                  in candidates/1/, from 1 piece, with a chance-match risk of 1 in 4,200,000,000
+                    1
+                  in candidates/2/, from 2 pieces, with a chance-match risk of 1 in 1,400,000,000
+                    2
+                    0
+      recovered 0 of 1 file
+
+      """
+    expect run_command("-v index pieces out") == CommandResult { exit_code: 1, stdout }
+  })
+}
+
+test "every file that's written is made of the pieces listed below its folder" (
+  parts: Parts,
+  used: u8,
+) with scenarios {
+  // The entry always has rivals, which come in different numbers of pieces.
+  contents = ["plumless", "buck", "eroo"] + parts.map(part => "{part.text}")
+  text = "plumless" + contents[3..].first_items(Int(used) % 3).join("")
+  with_pieces(line_for("file", text), contents, () => {
+    listings = run_command("-v index pieces out").stdout.split_text("in candidates/").list()[1..]
+    expect listings.size >= 2
+    for at, listing in listings {
+      listed = listing.lines().filter_map(line => line.trim().to_int())
+      expect listing.starts_with("{at + 1}/, from {listed.size} piece")
+      expect read_file("out/candidates/{at + 1}/file") == listed.map(it => contents[it]).join("")
+    }
   })
 }
