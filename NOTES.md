@@ -1,12 +1,7 @@
 # Notes
 
 ## Open questions
-- **Which checksum, and which index format?** SPEC.md names neither. The program takes the CRC-32 of zip, gzip and SFV, in lines of `CHECKSUM SIZE NAME`. The CRC of POSIX `cksum` is a different one, and isn't supported.
-- **May a piece be used more than once?** The program lets several files share a piece, but one file uses each loose piece at most once. A file that repeats a block needs as many copies of it.
-- **Does "reads each loose piece once" cover writing?** It's taken to be about the search. A piece is read again to be copied into a file, so that a backup doesn't have to fit in memory.
-- **Should the risk cover all of an entry's attempts?** It counts only the orders of the attempt that found the match, and each attempt has its own 0.1%. Of 40,000 made-up checksums for 120 uneven pieces, 0.37% ended as probable. One allowance for all attempts would leave more real files unfinished: about 1 in 13 probable files of the bench loads has a risk above 0.01%.
-- **Could anyone have forged a piece?** Two pieces, or two orders, count as the same contents if they have the same length, CRC-32 and CRC-64. A piece can be made to match all three, and may then be written with no ambiguity reported. To tell them apart, the program would have to join and compare the bytes of each order that fits.
-- **When has a search reached its work limit?** If one method would pass it, a cheaper one may still use the steps that are left, so that entry can end as probable. A stricter reading would call it unfinished.
+None.
 
 ## Rules that must always hold
 1. Every file that's written has exactly the listed length and checksum.
@@ -21,8 +16,12 @@
 ## Other rules
 - The index may have blank lines, `#` comments, tabs and a byte-order mark, and a name may start with `./`. Any bad line, repeated name, or name that's absolute or has a `..` part refuses the whole index.
 - A line of the index ends with LF, CR LF or CR, in any mix, and each counts once in an error's line number. So no name holds a CR.
+- Files may share a piece, but one file uses each loose piece at most once. A file that repeats a block needs as many copies of it.
+- A piece is read once for the search, and again to be copied into a file, so a backup doesn't have to fit in memory.
 - A link, a pipe or an unreadable file among the pieces is reported and left out, and the verdicts are about the rest. Each line that rules contents out then says that some pieces were left out. Empty pieces are ignored.
 - An entry that's ambiguous and also reaches its work limit is marked ambiguous, and its line says that the search is unfinished.
+- If one method would pass the work limit, a cheaper one may use the steps that are left, so that entry can end as probable.
+- Each attempt has its own 0.1% for "probable".
 - A doubtful file's pieces are set aside when the leftovers are searched again, as a recovered file's are.
 - The 1% applies to the risk before it's rounded up for the report, so an assembled file may show "1 in 100".
 - A search stops at a group with more orders than its work limit allows, and doesn't go on to groups of more pieces. At the default limit, that's about 270 billion orders.
