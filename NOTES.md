@@ -1,7 +1,8 @@
 # Notes
 
 ## Open questions
-None.
+- Should a link to a folder, on the way to an entry's name in the confirmed folder, be followed? For now it refuses the run, as a link at the name does.
+- When two files each use one of two identical pieces, should `-v` name a different one for each? For now it names the first for both, confirmed or not, though both pieces are taken.
 
 ## Rules that must always hold
 1. Every file that's written has exactly the listed length and checksum.
@@ -12,6 +13,9 @@ None.
 6. No file in recovered/ has a risk of 1% or more, and a match that's kept out for its risk is still written as a candidate.
 7. Every entry in my index gets its own verdict, whichever line ends it has, or else the index is refused.
 8. The report never says that a search ruled out more than it did.
+9. A piece is only set aside if its contents are part of a confirmed file.
+10. Every entry that isn't confirmed gets the verdict, risk and files that it would get if I had removed the pieces that were set aside, and the confirmed lines, by hand.
+11. Nothing in the confirmed folder is ever changed.
 
 ## Other rules
 - The index may have blank lines, `#` comments, tabs and a byte-order mark, and a name may start with `./`. Any bad line, repeated name, or name that's absolute or has a `..` part refuses the whole index.
@@ -22,7 +26,7 @@ None.
 - An entry that's ambiguous and also reaches its work limit is marked ambiguous, and its line says that the search is unfinished.
 - If one method would pass the work limit, a cheaper one may use the steps that are left, so that entry can end as probable.
 - Each attempt has its own 0.1% for "probable".
-- A doubtful file's pieces are set aside when the leftovers are searched again, as a recovered file's are.
+- When the spare pieces are searched again, a doubtful file's aren't among them, just as a recovered file's aren't. `--leftovers` still lists them.
 - The 1% applies to the risk before it's rounded up for the report, so an assembled file may show "1 in 100".
 - A search stops at a group with more orders than its work limit allows, and doesn't go on to groups of more pieces. At the default limit, that's about 270 billion orders.
 - Text only guides a search if the pool has at most about 5,800 different text pieces, at the default limit. A higher limit allows more. UTF-16 doesn't count as text. Every piece of the file but the last has to look like text.
@@ -30,3 +34,10 @@ None.
 - A step is a fixed price for a piece of the search. It's charged even where the work is shared with another file or remembered from an earlier attempt, so a speedup changes no verdict. Keeping new contents that fit is free, so no limit drops them.
 - A file that can't be written doesn't stop the others. If two entries need the same name, the one that's listed first gets it. A file is reported as not written if a folder above it can't be synced, though it may be there.
 - Files wait in OUT as `draft-N` until every search is over, and the report comes once they all have their names. A run that's killed may leave drafts, which may be incomplete.
+- With `--confirmed`, the run is refused if the folder can't be read, if it is or lies inside PIECES, or if OUT is or lies inside it. It's also refused if what's at an entry's name isn't a readable plain file with that entry's size and checksum, and the first such entry is named. No OUT is made.
+- A confirmed file is read again to find its pieces. If it no longer passes by then, the run ends with 2 and names it, and OUT is left empty.
+- A confirmed entry counts as recovered, whether or not its pieces are found. It isn't searched for or written.
+- A confirmed file draws on all the pieces, and uses each at most once. Of several ways to make it, the one with the longest first piece is taken, then the longest second, and so on. A work limit of 0 is too little for any that has bytes.
+- Pieces are only set aside if they make up a whole confirmed file. Each line of another entry that rules contents out then says how many were, before any warning of pieces left out.
+- Each use of identical pieces takes one of them, while any remain. Those nearest the top of PIECES go first, in order of name.
+- A piece is left over unless it was set aside, or is used by a file that was written to recovered/. So those of a candidate, or of a file that's reported as not written, are left over. They're listed in the order of their names' bytes, without empty pieces or those left out.
