@@ -5,7 +5,7 @@ import cli
 import io
 import system
 import ./index
-import ./pieces { Block }
+import ./pieces { Block, BlockId }
 import ./report
 import ./search { Search }
 import ./storage { Output }
@@ -20,6 +20,7 @@ data Options {
   out: cli.File,
   work_limit: Size = 250_000_000,  // the most steps to spend on one file
   verbose: Bool,                   // list the pieces of each file, in order
+  leftovers: Bool,                 // list the pieces that are unaccounted for
 }
 
 Options is cli.Cli {
@@ -68,12 +69,20 @@ fn run(options: Options) -> Exit {
   (searches, failures) =
     writers.search_and_write(entries, blocks, options.work_limit, pieces_folder, output)
 
-  var recovered = 0, had_trouble = not problems.is_empty()
+  var recovered = 0, used = List<BlockId>(), had_trouble = not problems.is_empty()
   for at, search in searches {
     Console.print(report.verdict_line(search, has_every_piece: problems.is_empty()))
     is_written = print_matches(at, search, blocks, failures, options.verbose)
     if not is_written { had_trouble = true }
-    if is_written and search.is_recovered() { recovered += 1 }
+    if is_written and search.is_recovered() {
+      recovered += 1
+      used.extend(search.matches[0].order)
+    }
+  }
+
+  if options.leftovers {
+    names = pieces.without(blocks, used).flat_map(block => block.names)
+    for line in report.leftover_lines(names) { Console.print(line) }
   }
 
   Console.print("recovered {recovered.with_commas()} of {entries.size.with_noun("file", "files")}")
@@ -111,9 +120,7 @@ fn print_matches(
 
     Console.print(report.match_line(target.folder_for(search, position), found))
     if is_verbose {
-      for name in pieces.names_in(blocks, found.order) {
-        Console.print(report.detail_line("  {name}"))
-      }
+      for name in pieces.names_in(blocks, found.order) { Console.print(report.piece_line(name)) }
     }
   }
 

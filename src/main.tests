@@ -298,6 +298,8 @@ test "a photo that has lost a piece isn't recovered from unrelated ones" with sc
     expect read_file("out/recovered/photo.jpg") is none
     expect read_file("out/candidates/1/photo.jpg").map(it => line_for("photo.jpg", it))
       == "1baf7bc5 43 photo.jpg\n"
+    expect run_command("--leftovers index pieces again").stdout
+      .contains("left over   {words.words().count()} pieces\n")
   })
 }
 
@@ -419,5 +421,53 @@ test "every file that's written is made of the pieces listed below its folder" (
       expect listing.starts_with("{at + 1}/, from {listed.size} piece")
       expect read_file("out/candidates/{at + 1}/file") == listed.map(it => contents[it]).join("")
     }
+  })
+}
+
+fn with_files(files: [(Str, Str)], scene: fn()) {
+  scenarios.run(
+    main,
+    autostart: false,
+    files: files.map(((path, text)) => (path, text.bytes)),
+    scene,
+  )
+}
+
+test "a spare copy, a candidate's pieces and a stray piece are left over" with scenarios {
+  files = [
+    ("index", "cbf53a1c 5 digits.txt\n4ddb0c25 8 word.txt\n303e1e24 13 bell\u{7}.txt\n"),
+    ("pieces/k1", "12"),
+    ("pieces/k2", "12"),
+    ("pieces/m", "345"),
+    ("pieces/box/z", "plumless"),
+    ("pieces/y", "buckeroo"),
+    ("pieces/Z", "stray bytes"),
+    ("pieces/nothing", ""),
+  ]
+  with_files(files, () => {
+    stdout = """
+      assembled   digits.txt: no other contents fit
+                  in recovered/, from 2 pieces, with a chance-match risk of 1 in 2,100,000,000
+      ambiguous   word.txt: 2 different contents fit
+                  in candidates/1/, from 1 piece, with a chance-match risk of 1 in 2,100,000,000
+                  in candidates/2/, from 1 piece, with a chance-match risk of 1 in 2,100,000,000
+      missing     bell\u{fffd}.txt: no order of the pieces fits
+      left over   4 pieces
+                    Z
+                    box/z
+                    k2
+                    y
+      recovered 1 of 3 files
+
+      """
+    expect run_command("--leftovers index pieces out") == CommandResult { exit_code: 1, stdout }
+  })
+}
+
+test "the pieces of a file that couldn't be written are left over" with scenarios {
+  with_pieces(line_for("a/b", "one") + line_for("a", "three"), ["one", "three"], () => {
+    result = run_command("--leftovers index pieces out")
+    expect result.exit_code == 3
+    expect result.stdout.ends_with("left over   1 piece\n              1\nrecovered 1 of 2 files\n")
   })
 }

@@ -158,3 +158,17 @@ pub fn names_in(blocks: [Block], order: [BlockId]) -> List<Text> {
 
   names
 }
+
+// Takes a piece from a block for each of its uses, while any remain, in the order of its names. The
+// result is what `into_blocks` would make of the other pieces, so the blocks get new ids.
+pub fn without(take blocks: List<Block>, uses: [BlockId]) -> List<Block> {
+  var counts = List.filled(blocks.size, 0)
+  for id in uses { counts[id] += 1 }
+  for id in 0..blocks.size {
+    edit names = blocks[id].names
+    names.remove_range(0, min(counts[id], names.size))
+  }
+
+  blocks.retain(block => not block.names.is_empty())
+  blocks
+}

@@ -1,4 +1,4 @@
-import ./samples { as_bytes, blocks_of, twins }
+import ./samples { Parts, as_bytes, blocks_of, twins }
 
 test "a summary doesn't depend on how the bytes arrive" (chunks: List<List<u8>>) {
   var piece = Piece.new("a")
@@ -30,4 +30,24 @@ test "an order names each copy once" {
 test "only text keeps an excerpt" {
   blocks = blocks_of(as_bytes(["\u{0}\u{1}\u{2}", "ab"]))
   expect blocks.map(block => block.excerpt is not none) == [false, true]
+}
+
+type Uses = List<u8> where it.size <= 8
+
+test "taking pieces from the blocks is like removing them by hand" (parts: Parts, drawn: Uses) {
+  var loose = List.filled_by(parts.size, at => {
+    var piece = Piece.new("{at}")
+    piece.add(parts[at].text)
+    piece
+  })
+
+  blocks = into_blocks(loose)
+  if blocks.is_empty() { return }
+  uses = drawn.map(number => BlockId(Int(number) % blocks.size))
+  for id in uses {
+    at = loose.find_where(piece => piece.summary == blocks[id].summary) else continue
+    _ = loose.remove(at)
+  }
+
+  expect without(blocks, uses) == into_blocks(loose)
 }

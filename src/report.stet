@@ -1,5 +1,6 @@
 // Words what the user is told.
 import printf
+import system
 import ./search { Match, Search }
 
 const verdict_width = 12
@@ -51,6 +52,15 @@ pub fn match_line(folder: Str, found: Match) -> Text {
   pieces = found.order.size.with_noun("piece", "pieces")
   detail_line("in {folder}/, from {pieces}, with a chance-match risk of {odds(found.risk())}")
 }
+
+// A name that isn't UTF-8 is held with escapes, which don't sort as its bytes do.
+pub fn leftover_lines(names: [Text]) -> List<Text> {
+  heading = "left over".pad_end(verdict_width) + names.size.with_noun("piece", "pieces")
+  in_order = names.map(name => (system.raw_name_bytes(name), name)).sorted()
+  [heading] + in_order.map(((_, name)) => piece_line(name))
+}
+
+pub fn piece_line(name: Str) -> Text { detail_line("  {name}") }
 
 pub fn detail_line(text: Str) -> Text {
   " ".repeat(verdict_width) + printf.replace_control_chars(text)

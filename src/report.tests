@@ -52,3 +52,11 @@ test "a search that's both ambiguous and out of work says both" {
   expect verdict_line(search, has_every_piece: each(true, false))
     == "ambiguous   file: at least 2 different contents fit, and the search is unfinished"
 }
+
+test "leftovers are counted like all else, and listed in the order of their bytes" {
+  expect leftover_lines(List.filled(1200, "a"))[0] == "left over   1,200 pieces"
+
+  names = ["Z", "a.b", "a/b", "a0", system.decode_file_name([0x80]), "é"]
+  expect leftover_lines(names.reversed())[1..]
+    == ["Z", "a.b", "a/b", "a0", "\u{fffd}", "é"].map(shown => "              {shown}")
+}
