@@ -1,5 +1,6 @@
 // What the search knows about each piece, all of which comes from one pass over its bytes.
 import crc
+import ./algebra
 import ./excerpt { Excerpt }
 
 // Two strings of bytes count as the same contents if their summaries are equal. The fingerprint is
@@ -25,6 +26,17 @@ pub fn Summary.add(edit self, bytes: [u8]) {
   @size += bytes.size
   @checksum = crc.crc32(@checksum, bytes)
   @fingerprint = crc.crc64(@fingerprint, bytes)
+}
+
+// Returns the summary of the bytes that are left when those of `start` are taken off the front.
+// Joining two checksums adds the second to a multiple of the first, and adding undoes itself.
+pub fn Summary.after(self, start: Summary) -> Summary {
+  size = @size - start.size
+  Summary {
+    size,
+    checksum: algebra.join(start.checksum, @checksum, algebra.append_factor(size)),
+    fingerprint: crc64.combine(start.fingerprint, @fingerprint, size),
+  }
 }
 
 // Takes in the next bytes of the piece.
