@@ -78,8 +78,13 @@ test "an empty file has one group, which is empty" { expect groups_of([1, 2], 0)
 test "three sizes are found among more shelves than a row has, and beyond 4 GiB" {
   (count, base) = (each(15, 16, 17, 33, 50), each(10_000, (1 << 32) - 700, 1 << 40))
   sizes = List.filled_by(count, i => base + (count - i) * (count - i))
-  pool =
-    Pool.of_all(sizes.map(size => Block { summary: Summary { size }, names: ["a"], excerpt: none }))
+  pool = Pool.of_all(sizes.map(size => Block {
+    summary: Summary { size },
+    head_checksum: 0,
+    names: ["a"],
+    excerpt: none,
+  }))
+
   total = sizes[0] + sizes[count - 2] + sizes[count - 1] + each(0, 1, 12)
   var expected = List<List<(Int, Int)>>()
   for a in 0..count {

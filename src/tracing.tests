@@ -1,0 +1,74 @@
+import io
+import random
+import system { FakeDisk }
+import ./plain/tracing as plain_tracing
+import ./samples { Parts, as_bytes, blocks_of, cut, entry_for, joined, noise }
+
+with Fs, Disk, FileInfo, FileControl = FakeDisk.new()
+
+const default_limit = 250_000_000
+
+fn traced(file: [u8], blocks: [Block], limit: Size = default_limit) -> Tracing {
+  proved require pieces.are_sorted(blocks)
+
+  Fs.files["checked/file"] = copy file
+  original.with_original(io.Folder.open_to_read("checked"), entry_for(file), it => {
+    trace(it, blocks, Catalog.new(blocks), limit)
+  })
+}
+
+fn expect_plain_answer(file: [u8], contents: [List<u8>], limit: Size = default_limit) {
+  blocks = blocks_of(contents)
+  expected = plain_tracing.best_way(file, contents)
+  match traced(file, blocks, limit) {
+    :made_of(order) => expect order.map(id => joined(contents, blocks, [id])) == expected
+    :no_order => expect expected is none
+    :out_of_work => expect limit < default_limit
+  }
+}
+
+test "a small file gets the plain version's pieces, or runs out of work" (
+  file: Parts,
+  parts: Parts,
+  has_its_own: Bool,
+  limit: u16?,
+) {
+  own = as_bytes(file.map(part => part.text))
+  others = as_bytes(parts.map(part => part.text))
+  work_limit = if limit is some(steps) { Int(steps) % 2000 } else { default_limit }
+  expect_plain_answer(own.flatten(), if has_its_own { own + others } else { others }, work_limit)
+}
+
+test "a file that repeats itself gets the plain version's pieces, however long they are" {
+  // With the longer units, pieces fall on either side of a head's size, and then of a stride.
+  (unit, rounds) = each((1, 1500), (head_size / 2, 300), (1500, 30))
+  letters = noise(1, [unit, unit])
+  var rng = random.new(unit)
+  for _ in 0..rounds {
+    file = List.filled_by(rng.between(1, 14), _ => letters[if rng.chance(0.8) { 0 } else { 1 }])
+    contents = List.filled_by(rng.between(1, 10), _ => {
+      file[rng.below(file.size)..].first_items(rng.between(1, 4)).flatten()
+    })
+
+    expect_plain_answer(file.flatten(), contents)
+  }
+}
+
+test "a piece with the right head, length and CRC-32 isn't enough" {
+  start = "x".repeat(head_size)
+  expect traced(start + "plumless", blocks_of(as_bytes([start + "buckeroo"]))) == :no_order
+}
+
+test "no work is too little for any file that has bytes" {
+  blocks = blocks_of(as_bytes(each([], ["a"], ["b"], ["too long"])))
+  expect traced("a", blocks, limit: 0) == :out_of_work
+  expect traced("", blocks, limit: 0) == :made_of([])
+}
+
+test "pieces of 4 KiB cost no more than a gigabyte can afford, among those of other sizes" {
+  file = noise(1, [100 * 4096])[0]
+  strays = noise(2, List.filled_by(200, at => at + 1) + List.filled_by(50, at => 4000 + 100 * at))
+  limit = default_limit / (1 << 18) * 100
+  expect traced(file, blocks_of(cut(file, 4096) + strays), limit) is :made_of(_)
+  expect traced(file, blocks_of(cut(file, 4096)[..99] + strays), limit) == :no_order
+}
