@@ -46,6 +46,11 @@ pub fn trace(original: Original, blocks: [Block], catalog: Catalog, work_limit: 
   :made_of(trail.order)
 }
 
+// Only a file that's made of pieces uses any.
+pub fn Tracing.order(self) -> [BlockId] {
+  if self is :made_of(order) { order } else { [] }
+}
+
 fn Trail.try_push(edit self, blocks: [Block], id: BlockId) -> Bool {
   edit uses = @uses.get_or_insert(id, 0)
   if uses >= blocks[id].names.size { return false }

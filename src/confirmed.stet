@@ -1,0 +1,85 @@
+// The folder of files that the user vouches for, each under its name in the index.
+import cores
+import io
+import ./index { Entry }
+import ./original { Mismatch, Original }
+import ./pieces { Block }
+import ./tracing { Catalog, Tracing }
+
+pub table Refusal | message: Str {
+  inside_pieces   | "the folder of confirmed files can't be inside the folder of pieces"
+  holds_output    | "the output folder can't be inside the folder of confirmed files"
+}
+
+// What's at an entry's name can't be taken for its file.
+pub data BadFile { name: Text, reason: Text }
+
+// A folder that's outside the pieces and doesn't hold the output, and the entries that it confirms.
+pub type Confirmed { folder: io.Folder, entries: List<Entry> }
+
+// A file has no `piece_names` unless it's made of them.
+pub data Confirmation { tracing: Tracing, piece_names: List<Text> }
+
+// Each confirmed entry's, by its name.
+pub type Confirmations = Map<Text, Confirmation>
+
+type Finding = absent | sound(Entry) | bad(BadFile)
+
+pub fn Confirmed.open(path: Path, entries: [Entry], pieces_folder: Path, out: Path) -> Confirmed {
+  folder = io.Folder.open_to_read(path)
+  if io.is_within(path, pieces_folder) { fail Refusal.inside_pieces }
+  if io.is_within(out, path) { fail Refusal.holds_output }
+
+  // If the map itself failed, the entry that's named would depend on which core was first.
+  findings = cores.map(entries, entry => look_for(folder, entry) catch bad { :bad(bad) })
+  var sound = List<Entry>()
+  for finding in take findings {
+    match take finding {
+      :absent => {}
+      :sound(entry) => sound.push(entry)
+      :bad(bad) => fail bad
+    }
+  }
+
+  Confirmed { folder, entries: sound }
+}
+
+fn look_for(folder: io.Folder, entry: Entry) -> Finding {
+  // An index's name is only invalid if it's too long for the disk, and then nothing can be there.
+  stat = folder.stat(entry.name) catch e {
+    if e.reason == :invalid { return :absent }
+    fail BadFile { name: entry.name, reason: "{e}" }
+  }
+
+  if stat is none { return :absent }
+  with_file(folder, entry, _ => Finding.sound(entry))
+}
+
+// Each file draws on all the blocks, and has the whole work limit.
+pub fn Confirmed.trace_all(self, blocks: [Block], work_limit: Size) -> Confirmations {
+  proved require pieces.are_sorted(blocks)
+
+  catalog = Catalog.new(blocks)
+  Map.of_pairs(cores.map(@entries, entry => {
+    found = with_file(@folder, entry, file => tracing.trace(file, blocks, catalog, work_limit))
+    (
+      entry.name,
+      Confirmation { tracing: found, piece_names: pieces.names_in(blocks, found.order()) },
+    )
+  }))
+}
+
+fn with_file<T: Owned>(
+  folder: io.Folder,
+  entry: Entry,
+  use: fn(Original) -> T fails io.Error,
+) -> T {
+  original.with_original(folder, entry, use) catch e {
+    reason = match e {
+      Mismatch(_) => "it doesn't have the size and checksum that the index lists"
+      io.Error(error) => "{error}"
+    }
+
+    fail BadFile { name: entry.name, reason }
+  }
+}
