@@ -3,7 +3,7 @@ import cores
 import io
 import ./index { Entry }
 import ./original { Mismatch, Original }
-import ./pieces { Block }
+import ./pieces { Block, BlockId }
 import ./tracing { Catalog, Tracing }
 
 pub table Refusal | message: Str {
@@ -67,6 +67,15 @@ pub fn Confirmed.trace_all(self, blocks: [Block], work_limit: Size) -> Confirmat
       Confirmation { tracing: found, piece_names: pieces.names_in(blocks, found.order()) },
     )
   }))
+}
+
+// Returns the blocks without the pieces that these files are made of, and how many those are.
+pub fn set_aside(take blocks: List<Block>, confirmations: Confirmations) -> (List<Block>, Size) {
+  var uses = List<BlockId>()
+  for _, confirmation in confirmations { uses.extend(confirmation.tracing.order()) }
+  count_before = blocks.sum(block => block.names.size)
+  rest = pieces.without(blocks, uses)
+  (rest, count_before - rest.sum(block => block.names.size))
 }
 
 fn with_file<T: Owned>(

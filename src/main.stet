@@ -4,6 +4,7 @@
 import cli
 import io
 import system
+import ./confirmed { Confirmations, Confirmed }
 import ./index
 import ./pieces { Block, BlockId }
 import ./report
@@ -20,6 +21,7 @@ data Options {
   out: cli.File,
   work_limit: Size = 250_000_000,  // the most steps to spend on one file
   verbose: Bool,                   // list the pieces of each file, in order
+  confirmed: cli.File?,            // go on from the files in FOLDER, which you vouch for
   leftovers: Bool,                 // list the pieces that are unaccounted for
 }
 
@@ -28,7 +30,8 @@ Options is cli.Cli {
   pieces as "PIECES",
   out as "OUT",
   work_limit as "--work-limit STEPS",
-  verbose as "-v --verbose"
+  verbose as "-v --verbose",
+  confirmed as "--confirmed FOLDER"
 }
 
 table Exit        | code: u8 {
@@ -47,6 +50,8 @@ fn main() -> u8 {
     warn(match e {
       index.Error(bad) => "line {bad.line_number} of the index: {bad.problem.message}"
       storage.Refusal(refusal) => refusal.message
+      confirmed.Refusal(refusal) => refusal.message
+      confirmed.BadFile(bad) => "can't confirm {bad.name}: {bad.reason}"
       io.Error(error) => "{error}"
     })
 
@@ -60,24 +65,44 @@ fn run(options: Options) -> Exit {
   entries = index.parse(io.read(options.index.path()))
   pieces_folder = options.pieces.path()
   _ = io.Folder.open_to_read(pieces_folder)  // A mistyped folder shouldn't leave an output behind.
+  checked = options.confirmed.map(folder => {
+    Confirmed.open(folder.path(), entries, pieces_folder, options.out.path())
+  })
+
   output = Output.open(options.out.path(), pieces_folder)
 
   storage.Scan { pieces: loose, problems } = storage.scan(pieces_folder)
   for problem in problems { warn("left out {problem}") }
-  blocks = pieces.into_blocks(loose)
+  all_blocks = pieces.into_blocks(loose)
+  confirmations =
+    checked.map(it => it.trace_all(all_blocks, options.work_limit)) else Confirmations()
 
+  // The search sees neither the confirmed entries nor their pieces.
+  others = entries.filter(entry => not confirmations.has(entry.name))
+  (blocks, set_aside) = confirmed.set_aside(all_blocks, confirmations)
   (searches, failures) =
-    writers.search_and_write(entries, blocks, options.work_limit, pieces_folder, output)
+    writers.search_and_write(others, blocks, options.work_limit, pieces_folder, output)
 
-  var recovered = 0, used = List<BlockId>(), had_trouble = not problems.is_empty()
-  for at, search in searches {
-    Console.print(report.verdict_line(search, has_every_piece: problems.is_empty()))
+  has_every_piece = problems.is_empty()
+  var recovered = 0, used = List<BlockId>(), had_trouble = not has_every_piece, at = 0
+  for entry in entries {
+    if confirmations.get(entry.name) is some(confirmation) {
+      Console.print(report.confirmed_line(entry.name, confirmation.tracing, has_every_piece))
+      if options.verbose { print_pieces(confirmation.piece_names) }
+      recovered += 1
+      continue
+    }
+
+    search = searches[at]
+    Console.print(report.verdict_line(search, has_every_piece, set_aside))
     is_written = print_matches(at, search, blocks, failures, options.verbose)
     if not is_written { had_trouble = true }
     if is_written and search.is_recovered() {
       recovered += 1
       used.extend(search.matches[0].order)
     }
+
+    at += 1
   }
 
   if options.leftovers {
@@ -119,12 +144,14 @@ fn print_matches(
     }
 
     Console.print(report.match_line(target.folder_for(search, position), found))
-    if is_verbose {
-      for name in pieces.names_in(blocks, found.order) { Console.print(report.piece_line(name)) }
-    }
+    if is_verbose { print_pieces(pieces.names_in(blocks, found.order)) }
   }
 
   is_written
+}
+
+fn print_pieces(names: [Text]) {
+  for name in names { Console.print(report.piece_line(name)) }
 }
 
 fn warn(message: Str) { Log.line("reassemble: {system.unquoted_line(message)}") }

@@ -471,3 +471,184 @@ test "the pieces of a file that couldn't be written are left over" with scenario
     expect result.stdout.ends_with("left over   1 piece\n              1\nrecovered 1 of 2 files\n")
   })
 }
+
+const ann_and_bob: [(Str, Str); 6] = [
+  ("index", "9f2a840f 12 1999/ann.jpg\nb1894213 13 1999/bob.jpg\n"),
+  ("pieces/a", "-bob!"),
+  ("pieces/b", "buckeroo"),
+  ("pieces/c", "plumless"),
+  ("pieces/d", "-ann"),
+  ("checked/1999/ann.jpg", "plumless-ann"),
+]
+
+test "a confirmed file takes its pieces, which settles another" with scenarios {
+  with_files(ann_and_bob, () => {
+    stdout = """
+      confirmed   1999/ann.jpg: it's made of 2 pieces
+                    c
+                    d
+      assembled   1999/bob.jpg: no other contents fit, with 2 pieces set aside
+                  in recovered/, from 2 pieces, with a chance-match risk of 1 in 2,100,000,000
+                    b
+                    a
+      left over   0 pieces
+      recovered 2 of 2 files
+
+      """
+    expect run_command("-v --confirmed checked --leftovers index pieces out")
+      == CommandResult { stdout }
+    expect files_below("out") == [("recovered/1999/bob.jpg", "buckeroo-bob!")]
+  })
+}
+
+// Returns the name and contents of each file in and below a folder, sorted.
+fn files_below(folder: Str) -> List<(Text, Text)> {
+  var found = List<(Text, Text)>()
+  scenarios.main_host().edit_disk(disk => {
+    for path, bytes in disk.files {
+      if path.strip_prefix("{folder}/") is some(name) { found.push((name, bytes.utf8_lossy())) }
+    }
+  })
+
+  found.sorted()
+}
+
+test "a confirmed file takes the longest first piece that leads anywhere" with scenarios {
+  files = [
+    ("index", "312a6aa6 7 letters.txt\n"),
+    ("pieces/p1", "abc"),
+    ("pieces/p2", "defg"),
+    ("pieces/p3", "abcdef"),
+    ("pieces/p4", "fg"),
+    ("pieces/p5", "e"),
+    ("pieces/p6", "abcd"),
+    ("checked/letters.txt", "abcdefg"),
+  ]
+  with_files(files, () => {
+    stdout = """
+      confirmed   letters.txt: it's made of 3 pieces
+                    p6
+                    p5
+                    p4
+      left over   3 pieces
+                    p1
+                    p2
+                    p3
+      recovered 1 of 1 file
+
+      """
+    expect run_command("-v --confirmed checked --leftovers index pieces out")
+      == CommandResult { stdout }
+  })
+}
+
+test "a confirmed file that no order makes is recovered, and takes no piece" with scenarios {
+  files = [
+    (
+      "index",
+      "2c197c4e 14 will.txt\nec74118b 4 echo.txt\n00000000 0 empty\nc494c26a 11 note.txt\n",
+    ),
+    ("pieces/a", "I leave"),
+    ("pieces/b", " now"),
+    ("pieces/c", "ho"),
+    ("checked/will.txt", "I leave it all"),
+    ("checked/echo.txt", "hoho"),
+    ("checked/empty", ""),
+    ("checked/Thumbs.db", "junk"),
+  ]
+  with_files(files, () => {
+    stdout = """
+      confirmed   will.txt: no order of the pieces makes it
+      confirmed   echo.txt: no order of the pieces makes it
+      confirmed   empty: it's made of 0 pieces
+      assembled   note.txt: no other contents fit
+                  in recovered/, from 2 pieces, with a chance-match risk of 1 in 2,100,000,000
+      left over   1 piece
+                    c
+      recovered 4 of 4 files
+
+      """
+    expect run_command("--confirmed checked --leftovers index pieces out")
+      == CommandResult { stdout }
+  })
+}
+
+test "each use sets aside one copy, and lines that rule contents out count them" with scenarios {
+  files = [
+    ("index", "7bdcd733 7 b.doc\n62585fa7 13 a.doc\n8ef86567 16 c.doc\nadf9842d 5 d.doc\n"),
+    ("pieces/h", "HEAD"),
+    ("pieces/f1", "FOOTER!"),
+    ("pieces/f2", "FOOTER!"),
+    ("pieces/a", "aa"),
+    ("pieces/b", "bbb"),
+    ("pieces/c", "ccccccccc"),
+    ("pieces/d", "d"),
+    ("checked/a.doc", "HEADaaFOOTER!"),
+    ("checked/d.doc", "HEADd"),
+  ]
+  with_files(files, () => {
+    stdout = """
+      missing     b.doc: no order of the pieces fits, with 4 pieces set aside
+      confirmed   a.doc: it's made of 3 pieces
+                    h
+                    a
+                    f1
+      assembled   c.doc: no other contents fit, with 4 pieces set aside
+                  in recovered/, from 2 pieces, with a chance-match risk of 1 in 2,100,000,000
+                    c
+                    f2
+      confirmed   d.doc: it's made of 2 pieces
+                    h
+                    d
+      left over   1 piece
+                    b
+      recovered 3 of 4 files
+
+      """
+    expect run_command("-v --confirmed checked --leftovers index pieces out")
+      == CommandResult { exit_code: 1, stdout }
+  })
+}
+
+test "with no work, a confirmed file is still recovered" with scenarios {
+  with_files(ann_and_bob, () => {
+    stdout = """
+      confirmed   1999/ann.jpg: finding its pieces needs more than the work limit
+      unfinished  1999/bob.jpg: the search needs more than its work limit
+      left over   4 pieces
+                    a
+                    b
+                    c
+                    d
+      recovered 1 of 2 files
+
+      """
+    expect run_command("--work-limit 0 --confirmed checked --leftovers index pieces out")
+      == CommandResult { exit_code: 1, stdout }
+  })
+}
+
+test "a run with a wrong confirmed file or folder doesn't start" with scenarios {
+  with_files(ann_and_bob, () => {
+    write_file("wrong/1999/ann.jpg", "plumless-ann")
+    write_file("wrong/1999/bob.jpg", "-bob!buckeroo")
+    write_file("pieces/checked/1999/ann.jpg", "plumless-ann")
+    (folder, out, message) = each(
+      (
+        "wrong",
+        "out",
+        "can't confirm 1999/bob.jpg: it doesn't have the size and checksum that the index lists",
+      ),
+      (
+        "pieces/checked",
+        "out",
+        "the folder of confirmed files can't be inside the folder of pieces",
+      ),
+      ("checked", "checked/out", "the output folder can't be inside the folder of confirmed files"),
+      ("nothing", "out", `"nothing": no such file or folder`),
+    )
+    expect run_command("--confirmed {folder} index pieces {out}")
+      == CommandResult { exit_code: 2, stderr: "reassemble: {message}\n" }
+    scenarios.main_host().edit_disk(disk => { expect not disk.folders.has(out) })
+  })
+}

@@ -2,20 +2,44 @@
 import printf
 import system
 import ./search { Match, Search }
+import ./tracing { Tracing }
 
 const verdict_width = 12
+const left_out_warning = ", but some pieces were left out"
 
-pub fn verdict_line(search: Search, has_every_piece: Bool) -> Text {
+// `set_aside` is how many pieces the confirmed files took, which the search didn't have.
+pub fn verdict_line(search: Search, has_every_piece: Bool, set_aside: Size = 0) -> Text {
   claim if search.progress == :all_orders_tried and not has_every_piece {
-    result.ends_with(": {explanation(search)}, but some pieces were left out")
+    result.ends_with(
+      ": {explanation(search)}{set_aside_note(set_aside)}, but some pieces were left out"
+    )
+  } else if search.progress == :all_orders_tried {
+    result.ends_with(": {explanation(search)}{set_aside_note(set_aside)}")
   } else {
     result.ends_with(": {explanation(search)}")
   }
 
-  name = printf.replace_control_chars(search.entry.name)
   rules_out = search.progress == :all_orders_tried
-  caveat = if rules_out and not has_every_piece { ", but some pieces were left out" } else { "" }
-  "{search.verdict().name.pad_end(verdict_width)}{name}: {explanation(search)}{caveat}"
+  note = if rules_out { set_aside_note(set_aside) } else { "" }
+  caveat = if rules_out and not has_every_piece { left_out_warning } else { "" }
+  entry_line(search.verdict().name, search.entry.name, "{explanation(search)}{note}{caveat}")
+}
+
+fn set_aside_note(count: Size) -> Text {
+  if count == 0 { "" } else { ", with {count.with_noun("piece", "pieces")} set aside" }
+}
+
+pub fn confirmed_line(name: Str, tracing: Tracing, has_every_piece: Bool) -> Text {
+  entry_line("confirmed", name, match tracing {
+    :made_of(order) => "it's made of {order.size.with_noun("piece", "pieces")}"
+    :no_order =>
+      "no order of the pieces makes it{if has_every_piece { "" } else { left_out_warning }}"
+    :out_of_work => "finding its pieces needs more than the work limit"
+  })
+}
+
+fn entry_line(verdict: Str, name: Str, words: Str) -> Text {
+  "{verdict.pad_end(verdict_width)}{printf.replace_control_chars(name)}: {words}"
 }
 
 fn explanation(search: Search) -> Text {

@@ -60,3 +60,23 @@ test "leftovers are counted like all else, and listed in the order of their byte
   expect leftover_lines(names.reversed())[1..]
     == ["Z", "a.b", "a/b", "a0", "\u{fffd}", "é"].map(shown => "              {shown}")
 }
+
+test "only a line that rules contents out counts the pieces set aside, and its warning comes last" {
+  var search = Search.new(entry_for("plumless"), 1000)
+  expect verdict_line(search, has_every_piece: false, set_aside: 1200)
+    == "unfinished  file: the search needs more than its work limit"
+
+  search.attempt(ample, true, (edit _) => {})
+  expect verdict_line(search, has_every_piece: false, set_aside: 1200)
+    == "missing     file: no order of the pieces fits, with 1,200 pieces set aside, but some pieces were left out"
+}
+
+test "a confirmed file's line only warns of pieces left out if no order makes it" {
+  (tracing, words) = each<(Tracing, Str)>(
+    (:made_of([0]), "it's made of 1 piece"),
+    (:no_order, "no order of the pieces makes it, but some pieces were left out"),
+    (:out_of_work, "finding its pieces needs more than the work limit"),
+  )
+  expect confirmed_line("a\u{7}", tracing, has_every_piece: false)
+    == "confirmed   a\u{fffd}: {words}"
+}

@@ -14,7 +14,7 @@ import ./target { Target }
 // They mostly wait for the disk, so there are more of them than cores.
 const max_writers = 8
 
-// The position of an entry in the index, and of a match among that entry's.
+// The position of an entry among those searched for, and of a match among that entry's.
 pub data MatchId { entry: Int, position: Int }
 
 type Job { id: MatchId, piece_names: List<Text>, target: Target }
