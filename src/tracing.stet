@@ -10,6 +10,7 @@ import ./pieces { Block, BlockId, Summary, head_size }
 const steps_per_place = 64
 const steps_per_head = 2
 const steps_per_summary = 128
+const steps_per_scarce_block = 4
 
 pub type Tracing = made_of(List<BlockId>) | no_order | out_of_work
 
@@ -28,18 +29,38 @@ type OutOfWork {}
 // The blocks that have been laid so far, how many bytes they cover, and how often each is used.
 type Trail { order: List<BlockId> = [], end: Size = 0, uses: Map<BlockId, Int> = Map() }
 
+// Many trails may lead to one place, as in a run of zeros. If nothing led on from there, nothing
+// will for another trail, unless that has used the blocks that ran short differently. So a dead end
+// is a place, together with the uses of each of those blocks.
+type DeadEnds { scarce: Set<BlockId> = Set(), known: Set<(Size, List<Int>)> = Set() }
+
 pub fn trace(original: Original, blocks: [Block], catalog: Catalog, work_limit: Size) -> Tracing {
-  var trail = Trail {}, budget = Budget { steps_left: work_limit }, max_size = original.size
+  var budget = Budget { steps_left: work_limit }
+  lay_pieces(original, blocks, catalog, edit budget) catch OutOfWork(_) { :out_of_work }
+}
+
+fn lay_pieces(
+  original: Original,
+  blocks: [Block],
+  catalog: Catalog,
+  edit budget: Budget,
+) -> Tracing {
+  var trail = Trail {}, dead_ends = DeadEnds {}, max_size = original.size
   while trail.end < original.size {
-    found = catalog.longest_at(original, trail.end, max_size, edit budget) catch OutOfWork(_) {
-      return :out_of_work
+    id = catalog.longest_at(original, trail.end, max_size, edit budget) else {
+      dead_ends.add(trail, edit budget)
+      last = trail.pop(blocks) else return :no_order
+      max_size = blocks[last].summary.size - 1
+      continue
     }
 
-    if found is some(id) and trail.try_push(blocks, id) {
-      max_size = original.size - trail.end
+    max_size = blocks[id].summary.size - 1  // If it's no use, a shorter one may be.
+    if not trail.try_push(blocks, id) {
+      dead_ends.note_shortage(id)
+    } else if dead_ends.has(trail, edit budget) {
+      _ = trail.pop(blocks)
     } else {
-      rejected = found else trail.pop(blocks) else return :no_order
-      max_size = blocks[rejected].summary.size - 1
+      max_size = original.size - trail.end
     }
   }
 
@@ -65,6 +86,24 @@ fn Trail.pop(edit self, blocks: [Block]) -> BlockId? {
   @uses.get_or_insert(id, 0) -= 1
   @end -= blocks[id].summary.size
   id
+}
+
+// The dead ends that are known say nothing of a new block, so no trail would match them again.
+fn DeadEnds.note_shortage(edit self, id: BlockId) {
+  if @scarce.add(id) { @known.clear() }
+}
+
+fn DeadEnds.add(edit self, trail: Trail, edit budget: Budget) {
+  @known.add(@key_of(trail, edit budget))
+}
+
+fn DeadEnds.has(self, trail: Trail, edit budget: Budget) -> Bool {
+  @known.has(@key_of(trail, edit budget))
+}
+
+fn DeadEnds.key_of(self, trail: Trail, edit budget: Budget) -> (Size, List<Int>) {
+  budget.spend(steps_per_scarce_block * @scarce.size)
+  (trail.end, @scarce.map(id => trail.uses.get(id) else 0))
 }
 
 fn Budget.spend(edit self, steps: Size) {

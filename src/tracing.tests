@@ -72,3 +72,22 @@ test "pieces of 4 KiB cost no more than a gigabyte can afford, among those of ot
   expect traced(file, blocks_of(cut(file, 4096) + strays), limit) is :made_of(_)
   expect traced(file, blocks_of(cut(file, 4096)[..99] + strays), limit) == :no_order
 }
+
+test "a file that was cut in several ways is traced, though most of them have lost its end" {
+  file = noise(1, [1 << 16])[0]
+  incomplete = cut(file, 512)[..127] + cut(file, 256)[..255]
+  expect traced(file, blocks_of(incomplete), limit: 1_000_000) == :no_order
+
+  with_a_whole_one = blocks_of(incomplete + cut(file, 257))
+  expect traced(file, with_a_whole_one, limit: 1_000_000).order().size == 256
+}
+
+test "stray pieces of zeros don't hide the way through a run of them" {
+  file = concat([List.filled(500 * 128, u8(0)), "end"])
+  strays = [201, 333].map(size => List.filled(size, u8(0)))
+  expect traced(file, blocks_of(cut(file, 128) + strays), limit: 5_000_000).order().size == 501
+}
+
+test "a dead end isn't one for a trail that has kept the piece that ran short" {
+  expect_plain_answer("abcab", as_bytes(["ab", "c", "a", "bc"]))
+}
