@@ -2,7 +2,8 @@
 import crc
 import tasks
 import server/scenarios { CommandResult, read_file, read_file_bytes, run_command, write_file }
-import ./samples { Parts, all_that_fit, as_bytes, cut, diary, entry_for }
+import ./plain/tracing as plain_tracing
+import ./samples { Part, Parts, all_that_fit, as_bytes, cut, diary, entry_for }
 
 const letter = "Dear Ann, the key is under the pot."
 
@@ -650,5 +651,77 @@ test "a run with a wrong confirmed file or folder doesn't start" with scenarios 
     expect run_command("--confirmed {folder} index pieces {out}")
       == CommandResult { exit_code: 2, stderr: "reassemble: {message}\n" }
     scenarios.main_host().edit_disk(disk => { expect not disk.folders.has(out) })
+  })
+}
+
+// Each file is a few of the parts, so files share pieces, repeat them and have rivals.
+type SmallFile = List<Part> where it.size <= 3
+data Listed { parts: SmallFile, is_confirmed: Bool, is_backed_up: Bool }
+type Listing = List<Listed> where it.size <= 4
+
+fn Listed.text(self) -> Text { @parts.map(part => part.text).join("") }
+
+test "the other entries end as if the confirmed lines and their pieces were removed by hand" (
+  listing: Listing,
+  strays: SmallFile,
+) with scenarios {
+  parts = listing.filter(file => file.is_backed_up).flat_map(file => file.parts) + strays
+  contents = as_bytes(parts.map(part => part.text))
+  with_files([("checked/Thumbs.db", "junk"), ("pieces/nil", ""), ("fewer/nil", "")], () => {
+    var every_line = "", other_lines = "", kept = List.filled_by(contents.size, at => at)
+    for number, file in listing {
+      every_line.add(line_for("{number}", file.text()))
+      if not file.is_confirmed {
+        other_lines.add(line_for("{number}", file.text()))
+        continue
+      }
+
+      write_file("checked/{number}", file.text())
+      for piece in plain_tracing.best_way(file.text(), contents) else [] {
+        if kept.find_where(at => contents[at] == piece) is some(first) { _ = kept.remove(first) }
+      }
+    }
+
+    write_file("index", every_line)
+    write_file("shorter", other_lines)
+
+    // Their names sort as their positions do.
+    for at, piece in contents { write_file("pieces/{at.zero_pad(2)}", piece) }
+    for at in kept { write_file("fewer/{at.zero_pad(2)}", contents[at]) }
+
+    result = run_command("-v --leftovers --confirmed checked index pieces out")
+    by_hand = run_command("-v --leftovers shorter fewer by_hand")
+    note = ", with {(contents.size - kept.size).with_noun("piece", "pieces")} set aside"
+    expect lines_of_others(result.stdout.replace(note, "")) == lines_of_others(by_hand.stdout)
+    expect result.exit_code == by_hand.exit_code and result.stderr == ""
+    expect files_below("out") == files_below("by_hand")
+  })
+}
+
+// Returns a report without its confirmed entries and its last line.
+fn lines_of_others(stdout: Str) -> List<Text> {
+  var lines = List<Text>(), is_kept = true
+  for line in stdout.lines() {
+    if not line.starts_with(" ") {
+      is_kept = not line.starts_with("confirmed") and not line.starts_with("recovered")
+    }
+
+    if is_kept { lines.push(line) }
+  }
+
+  lines
+}
+
+test "whatever fails, confirmed files are unchanged, and only their own pieces are set aside"
+    with scenarios {
+  with_files(ann_and_bob, () => {
+    result = simulate(() => run_command("-v --confirmed checked index pieces out"))
+    expect files_below("checked") == [("1999/ann.jpg", "plumless-ann")]
+    expect not result.stdout.contains("no order of the pieces makes it\n")
+    if result.stdout.contains("ann.jpg") { expect result.stdout.starts_with("confirmed") }
+    if result.exit_code == 0 or result.stdout.contains("set aside") {
+      expect result.stdout.contains("it's made of 2 pieces\n              c\n              d\n")
+      expect result.stdout.contains(", with 2 pieces set aside")
+    }
   })
 }
