@@ -118,6 +118,25 @@ def test_the_report_is_the_same_on_one_core():
     assert alone.stdout == report
 
 
+def test_going_on_from_the_photos_that_were_checked():
+    files = [rng.randbytes(rng.randint(1_000, 24_000)) for _ in range(40)]
+    verdicts, _ = reassemble("round", files, [piece for file in files for piece in cut(file, lambda: 4096)])
+    assert {"ambiguous", "unfinished"} <= set(verdicts), verdicts
+
+    checked = Path("round/checked")
+    checked.mkdir()
+    for last, out in [("out", "second"), ("second", "third")]:
+        for path in Path("round", last).glob("**/*"):
+            if path.is_file() and path.read_bytes() == files[int(path.name)]:
+                path.rename(checked / path.name)
+        run = subprocess.run([os.environ["PROGRAM"], "--confirmed", "checked", "--leftovers", "index", "pieces", out],
+                             cwd="round", capture_output=True, text=True)
+
+    assert run.returncode == 0 and run.stdout.endswith("left over   0 pieces\nrecovered 40 of 40 files\n"), run
+    assert [(checked / str(number)).read_bytes() for number in range(40)] == files
+    assert os.listdir("round/third") == []
+
+
 for name, test in list(globals().items()):
     if name.startswith("test_"):
         test()

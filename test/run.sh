@@ -36,6 +36,18 @@ expect_exit 2 "$PROGRAM" index pieces alias/out
 expect_text err 'inside the folder of pieces'
 test "$(ls -A pieces | tr -d '\n')" = abc
 
+# Only a plain file confirms an entry, and a pipe isn't waited for.
+expect_exit 0 "$PROGRAM" --confirmed deep/first/recovered index pieces again
+expect_text out "it's made of 3 pieces"
+mkdir -p piped/notes linked/notes
+mkfifo piped/notes/digits.txt
+ln -s ../../deep/first/recovered/notes/digits.txt linked/notes/digits.txt
+for folder in piped linked; do
+  expect_exit 2 "$PROGRAM" --confirmed "$folder" index pieces refused
+  expect_text err "can't confirm notes/digits.txt"
+  test ! -e refused
+done
+
 # A pipe or a link among the pieces is reported, and the rest are still used.
 mkfifo pieces/pipe
 ln -s ../index pieces/link
