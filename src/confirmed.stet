@@ -26,6 +26,10 @@ pub type Confirmations = Map<Text, Confirmation>
 type Finding = absent | sound(Entry) | bad(BadFile)
 
 pub fn Confirmed.open(path: Path, entries: [Entry], pieces_folder: Path, out: Path) -> Confirmed {
+  claim never uses files except [files.read]
+  claim if succeeds { io.is_within(path, pieces_folder) returned false }
+  claim if succeeds { io.is_within(out, path) returned false }
+
   folder = io.Folder.open_to_read(path)
   if io.is_within(path, pieces_folder) { fail Refusal.inside_pieces }
   if io.is_within(out, path) { fail Refusal.holds_output }
@@ -58,6 +62,7 @@ fn look_for(folder: io.Folder, entry: Entry) -> Finding {
 // Each file draws on all the blocks, and has the whole work limit.
 pub fn Confirmed.trace_all(self, blocks: [Block], work_limit: Size) -> Confirmations {
   proved require pieces.are_sorted(blocks)
+  claim never uses files except [files.read]
 
   catalog = Catalog.new(blocks)
   Map.of_pairs(cores.map(@entries, entry => {
@@ -71,6 +76,13 @@ pub fn Confirmed.trace_all(self, blocks: [Block], work_limit: Size) -> Confirmat
 
 // Returns the blocks without the pieces that these files are made of, and how many those are.
 pub fn set_aside(take blocks: List<Block>, confirmations: Confirmations) -> (List<Block>, Size) {
+  // A block keeps all its pieces, unless it's in an order that makes a whole confirmed file.
+  claim every id, block in old blocks {
+    block.names.is_empty() or result.0.has(block) or any _, confirmation in confirmations {
+      confirmation.tracing is :made_of(order) and any used in order { used == id }
+    }
+  }
+
   var uses = List<BlockId>()
   for _, confirmation in confirmations { uses.extend(confirmation.tracing.order()) }
   count_before = blocks.sum(block => block.names.size)

@@ -62,6 +62,11 @@ fn main() -> u8 {
 }
 
 fn run(options: Options) -> Exit {
+  // No output is made until the folder of confirmed files has passed, and is known not to hold it.
+  claim before Output.open(out, _) {
+    if options.confirmed is some(folder) { Confirmed.open(folder.path(), _, _, out) returned _ }
+  }
+
   entries = index.parse(io.read(options.index.path()))
   pieces_folder = options.pieces.path()
   _ = io.Folder.open_to_read(pieces_folder)  // A mistyped folder shouldn't leave an output behind.

@@ -18,7 +18,7 @@ spec fn summary_of(blocks: [Block], id: BlockId) -> Summary {
   blocks.get(id)?.summary else Summary {}
 }
 
-spec fn size_of(blocks: [Block], order: [BlockId]) -> Int {
+pub spec fn size_of(blocks: [Block], order: [BlockId]) -> Int {
   order.sum(id => summary_of(blocks, id).size)
 }
 

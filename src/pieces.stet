@@ -187,9 +187,27 @@ pub fn names_in(blocks: [Block], order: [BlockId]) -> List<Text> {
 // Takes a piece from a block for each of its uses, while any remain, in the order of its names. The
 // result is what `into_blocks` would make of the other pieces, so the blocks get new ids.
 pub fn without(take blocks: List<Block>, uses: [BlockId]) -> List<Block> {
+  claim if are_sorted(old blocks) { are_sorted(result) }
+
+  // No other piece is lost.
+  claim every id, block in old blocks {
+    taken = uses.count(used => used == id)
+    taken >= block.names.size or result.has(Block { ..block, names: block.names[taken..] })
+  }
+
   var counts = List.filled(blocks.size, 0)
-  for id in uses { counts[id] += 1 }
+  for at, id in uses {
+    invariant every other, count in counts { count == uses[..at].count(used => used == other) }
+
+    counts[id] += 1
+  }
+
   for id in 0..blocks.size {
+    invariant every other, block in old blocks {
+      taken = if other < id { min(counts[other], block.names.size) } else { 0 }
+      blocks[other] == (Block { ..block, names: block.names[taken..] })
+    }
+
     edit names = blocks[id].names
     names.remove_range(0, min(counts[id], names.size))
   }

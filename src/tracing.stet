@@ -4,6 +4,7 @@
 // and goes back when none has. So the first way that it finds is the one with the longest first
 // piece, then the longest second, and so on.
 import crc
+import ./orders { size_of }
 import ./original { Original }
 import ./pieces { Block, BlockId, Summary, head_size }
 
@@ -35,8 +36,32 @@ type Trail { order: List<BlockId> = [], end: Size = 0, uses: Map<BlockId, Int> =
 type DeadEnds { scarce: Set<BlockId> = Set(), known: Set<(Size, List<Int>)> = Set() }
 
 pub fn trace(original: Original, blocks: [Block], catalog: Catalog, work_limit: Size) -> Tracing {
+  proved require catalog.is_of(blocks)
+
+  // The pieces cover the whole file, and none is used twice.
+  claim if succeeds and result is :made_of(order) {
+    size_of(blocks, order) == original.size and has_enough(blocks, order)
+  }
+
+  // Each has the length, CRC-32 and CRC-64 of the stretch of the file where it's laid.
+  claim if succeeds and result is :made_of(order) {
+    every position, id in order {
+      any Original.summary_of(_, at, _) returned stretch {
+        at == size_of(blocks, order[..position]) and stretch == blocks[id].summary
+      }
+    }
+  }
+
+  claim if work_limit == 0 and original.size > 0 { succeeds and result == :out_of_work }
+
   var budget = Budget { steps_left: work_limit }
   lay_pieces(original, blocks, catalog, edit budget) catch OutOfWork(_) { :out_of_work }
+}
+
+spec fn has_enough(blocks: [Block], order: [BlockId]) -> Bool {
+  every id in order {
+    id < blocks.size and order.count_of(id) <= blocks[id].names.size
+  }
 }
 
 fn lay_pieces(
@@ -45,8 +70,19 @@ fn lay_pieces(
   catalog: Catalog,
   edit budget: Budget,
 ) -> Tracing {
+  proved require catalog.is_of(blocks)
+
   var trail = Trail {}, dead_ends = DeadEnds {}, max_size = original.size
   while trail.end < original.size {
+    invariant trail.end == size_of(blocks, trail.order) and trail.end <= original.size
+    invariant has_enough(blocks, trail.order)
+    invariant every used: BlockId { (trail.uses.get(used) else 0) == trail.order.count_of(used) }
+    invariant every position, laid in trail.order {
+      any Original.summary_of(_, at, _) returned stretch {
+        at == size_of(blocks, trail.order[..position]) and stretch == blocks[laid].summary
+      }
+    }
+
     id = catalog.longest_at(original, trail.end, max_size, edit budget) else {
       dead_ends.add(trail, edit budget)
       last = trail.pop(blocks) else return :no_order
@@ -55,11 +91,28 @@ fn lay_pieces(
     }
 
     max_size = blocks[id].summary.size - 1  // If it's no use, a shorter one may be.
+    spec earlier = trail.order
     if not trail.try_push(blocks, id) {
       dead_ends.note_shortage(id)
     } else if dead_ends.has(trail, edit budget) {
       _ = trail.pop(blocks)
+      prove trail.order == earlier
     } else {
+      prove every position in 0..=earlier.size { trail.order[..position] == earlier[..position] }
+      prove trail.order[..earlier.size] == earlier
+      prove any Original.summary_of(_, at, _) returned stretch {
+        at == size_of(blocks, earlier) and stretch == blocks[id].summary
+      }
+
+      prove every position, laid in trail.order {
+        any Original.summary_of(_, at, _) returned stretch {
+          at == size_of(blocks, trail.order[..position]) and stretch == blocks[laid].summary
+        }
+      } by {
+        prove trail.order[..position] == earlier[..position]
+        cases position < earlier.size
+      }
+
       max_size = original.size - trail.end
     }
   }
@@ -111,8 +164,13 @@ fn Budget.spend(edit self, steps: Size) {
   @steps_left -= steps
 }
 
+pub spec fn Catalog.is_of(self, blocks: [Block]) -> Bool {
+  every summary, id in @ids { id < blocks.size and blocks[id].summary == summary }
+}
+
 pub fn Catalog.new(blocks: [Block]) -> Catalog {
   proved require pieces.are_sorted(blocks)
+  claim result.is_of(blocks)
 
   var catalog = Catalog {}
   for id, block in blocks {
@@ -134,6 +192,10 @@ fn Catalog.longest_at(
   max_size: Size,
   edit budget: Budget,
 ) -> BlockId? {
+  claim if succeeds and result is some(id) {
+    any Original.summary_of(_, from, _) returned stretch { from == at and @ids.get(stretch) == id }
+  }
+
   budget.spend(steps_per_place)
   start = original.bytes(at, min(max_size, head_size))
   for length in @head_sizes {
