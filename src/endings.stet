@@ -112,6 +112,8 @@ fn offer_pairs(
       beginnings.append_path(beginning, edit path)
       endings.table.append_path(ending, edit path)
       path[beginnings.length..].reverse()
+
+      // An ending's path is kept from the file's end backward.
       prove path == beginnings.path_of(beginning) + endings.table.path_of(ending).reversed()
       if checker.can_follow(path) {
         order = path.map(it => checker.choices[it].block)

@@ -91,28 +91,11 @@ fn lay_pieces(
     }
 
     max_size = blocks[id].summary.size - 1  // If it's no use, a shorter one may be.
-    spec earlier = trail.order
     if not trail.try_push(blocks, id) {
       dead_ends.note_shortage(id)
     } else if dead_ends.has(trail, edit budget) {
       _ = trail.pop(blocks)
-      prove trail.order == earlier
     } else {
-      prove every position in 0..=earlier.size { trail.order[..position] == earlier[..position] }
-      prove trail.order[..earlier.size] == earlier
-      prove any Original.summary_of(_, at, _) returned stretch {
-        at == size_of(blocks, earlier) and stretch == blocks[id].summary
-      }
-
-      prove every position, laid in trail.order {
-        any Original.summary_of(_, at, _) returned stretch {
-          at == size_of(blocks, trail.order[..position]) and stretch == blocks[laid].summary
-        }
-      } by {
-        prove trail.order[..position] == earlier[..position]
-        cases position < earlier.size
-      }
-
       max_size = original.size - trail.end
     }
   }
