@@ -9,7 +9,7 @@
 2. My pieces are never changed, and nothing else that I already have is overwritten.
 3. If different contents are found to fit an entry, I'm told that it's ambiguous. The same contents, made in two ways, aren't ambiguous.
 4. A search that reaches its work limit is reported as unfinished. I'm only told that nothing fits, or that nothing else fits, if every order was ruled out.
-5. Each file comes with an estimate of the risk that it matched by chance.
+5. Each file that's written comes with an estimate of the risk that it matched by chance.
 6. No file in recovered/ has a risk of 1% or more, and a match that's kept out for its risk is still written as a candidate.
 7. Every entry in my index gets its own verdict, whichever line ends it has, or else the index is refused.
 8. The report never says that a search ruled out more than it did.
