@@ -1,8 +1,7 @@
 # Notes
 
 ## Open questions
-- Should a link to a folder, on the way to an entry's name in the confirmed folder, be followed? For now it refuses the run, as a link at the name does.
-- When two files each use one of two identical pieces, should `-v` name a different one for each? For now it names the first for both, confirmed or not, though both pieces are taken.
+- What should happen if two confirmed folders have different contents for one entry, and both have its size and checksum, as candidates/1/ and candidates/2/ do? They couldn't be gathered into one folder, and taking either would break rule 3. For now the run is refused, with exit 2 and no OUT, and the message says that the entry is ambiguous and names both folders.
 
 ## Rules that must always hold
 1. Every file that's written has exactly the listed length and checksum.
@@ -15,7 +14,8 @@
 8. The report never says that a search ruled out more than it did.
 9. A piece is only set aside if its contents are part of a confirmed file.
 10. Every entry that isn't confirmed gets the verdict, risk and files that it would get if I had removed the pieces that were set aside, and the confirmed lines, by hand.
-11. Nothing in the confirmed folder is ever changed.
+11. Nothing in a confirmed folder is ever changed.
+12. Having a file in several folders never sets more pieces aside than having it in one.
 
 ## Other rules
 - The index may have blank lines, `#` comments, tabs and a byte-order mark, and a name may start with `./`. Any bad line, repeated name, or name that's absolute or has a `..` part refuses the whole index.
@@ -34,10 +34,12 @@
 - A step is a fixed price for a piece of the search. It's charged even where the work is shared with another file or remembered from an earlier attempt, so a speedup changes no verdict. Keeping new contents that fit is free, so no limit drops them.
 - A file that can't be written doesn't stop the others. If two entries need the same name, the one that's listed first gets it. A file is reported as not written if a folder above it can't be synced, though it may be there.
 - Files wait in OUT as `draft-N` until every search is over, and the report comes once they all have their names. A run that's killed may leave drafts, which may be incomplete.
-- With `--confirmed`, the run is refused if the folder can't be read, if it is or lies inside PIECES, or if OUT is or lies inside it. It's also refused if what's at an entry's name isn't a readable plain file with that entry's size and checksum, and the first such entry is named. No OUT is made.
-- A confirmed file is read again to find its pieces. If it no longer passes by then, the run ends with 2 and names it, and OUT is left empty.
+- `--confirmed` may be given any number of times, and the run goes on as if the folders' files were gathered into one. A folder may be given twice, or lie inside another. Names are looked up from the top of each, so through two such folders, one file may confirm two entries.
+- The run is refused if any confirmed folder can't be read, if it is or lies inside PIECES, or if OUT is or lies inside it. That's checked for all of them before any of their files is read. The message names the folder as it was given, and no OUT is made.
+- It's also refused if what's at an entry's name in any of them isn't a readable plain file with that entry's size and checksum, even if another has a good copy. A link on the way to that name refuses it too. The message names the first such folder, and its first such entry.
+- A confirmed file is read again to find its pieces, from the first folder that has it. If it no longer passes by then, the run ends with 2 and names it, and OUT is left empty.
 - A confirmed entry counts as recovered, whether or not its pieces are found. It isn't searched for or written.
 - A confirmed file draws on all the pieces, and uses each at most once. Of several ways to make it, the one with the longest first piece is taken, then the longest second, and so on. A work limit of 0 is too little for any that has bytes.
 - Pieces are only set aside if they make up a whole confirmed file. Each line of another entry that rules contents out then says how many were, before any warning of pieces left out.
-- Each use of identical pieces takes one of them, while any remain. Those nearest the top of PIECES go first, in order of name.
+- Each use of identical pieces takes one of them, while any remain. Those nearest the top of PIECES go first, in order of name. `-v` may name the same one of them for two files, confirmed or not, though both are taken.
 - A piece is left over unless it was set aside, or is used by a file that was written to recovered/. So those of a candidate, or of a file that's reported as not written, are left over. They're listed in the order of their names' bytes, without empty pieces or those left out.
