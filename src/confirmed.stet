@@ -11,11 +11,16 @@ pub table Refusal | message: Str {
   holds_output    | "the output folder can't be inside the folder of confirmed files"
 }
 
+// A folder of confirmed files. Its name is exactly as the user gave it, which a path's text isn't.
+pub data Source { path: Path, name: Text }
+
+pub data BadFolder { folder: Text, refusal: Refusal }
+
 // What's at an entry's name can't be taken for its file.
-pub data BadFile { name: Text, reason: Text }
+pub data BadFile { folder: Text, name: Text, reason: Text }
 
 // A folder that's outside the pieces and doesn't hold the output, and the entries that it confirms.
-pub type Confirmed { folder: io.Folder, entries: List<Entry> }
+pub type Confirmed { source: Source, folder: io.Folder, entries: List<Entry> }
 
 // A file has no `piece_names` unless it's made of them.
 pub data Confirmation { tracing: Tracing, piece_names: List<Text> }
@@ -25,17 +30,27 @@ pub type Confirmations = Map<Text, Confirmation>
 
 type Finding = absent | sound(Entry) | bad(BadFile)
 
-pub fn Confirmed.open(path: Path, entries: [Entry], pieces_folder: Path, out: Path) -> Confirmed {
+pub fn Confirmed.open(
+  source: Source,
+  entries: [Entry],
+  pieces_folder: Path,
+  out: Path,
+) -> Confirmed {
   claim never uses files except [files.read]
-  claim if succeeds { io.is_within(path, pieces_folder) returned false }
-  claim if succeeds { io.is_within(out, path) returned false }
+  claim if succeeds { io.is_within(source.path, pieces_folder) returned false }
+  claim if succeeds { io.is_within(out, source.path) returned false }
 
-  folder = io.Folder.open_to_read(path)
-  if io.is_within(path, pieces_folder) { fail Refusal.inside_pieces }
-  if io.is_within(out, path) { fail Refusal.holds_output }
+  folder = io.Folder.open_to_read(source.path)
+  if io.is_within(source.path, pieces_folder) {
+    fail BadFolder { folder: source.name, refusal: :inside_pieces }
+  }
+
+  if io.is_within(out, source.path) {
+    fail BadFolder { folder: source.name, refusal: :holds_output }
+  }
 
   // If the map itself failed, the entry that's named would depend on which core was first.
-  findings = cores.map(entries, entry => look_for(folder, entry) catch bad { :bad(bad) })
+  findings = cores.map(entries, entry => look_for(source, folder, entry) catch bad { :bad(bad) })
   var sound = List<Entry>()
   for finding in take findings {
     match take finding {
@@ -45,18 +60,18 @@ pub fn Confirmed.open(path: Path, entries: [Entry], pieces_folder: Path, out: Pa
     }
   }
 
-  Confirmed { folder, entries: sound }
+  Confirmed { source, folder, entries: sound }
 }
 
-fn look_for(folder: io.Folder, entry: Entry) -> Finding {
+fn look_for(source: Source, folder: io.Folder, entry: Entry) -> Finding {
   // An index's name is only invalid if it's too long for the disk, and then nothing can be there.
   stat = folder.stat(entry.name) catch e {
     if e.reason == :invalid { return :absent }
-    fail BadFile { name: entry.name, reason: "{e}" }
+    fail BadFile { folder: source.name, name: entry.name, reason: "{e}" }
   }
 
   if stat is none { return :absent }
-  with_file(folder, entry, _ => Finding.sound(entry))
+  with_file(source, folder, entry, _ => Finding.sound(entry))
 }
 
 // Each file draws on all the blocks, and has the whole work limit.
@@ -66,7 +81,8 @@ pub fn Confirmed.trace_all(self, blocks: [Block], work_limit: Size) -> Confirmat
 
   catalog = Catalog.new(blocks)
   Map.of_pairs(cores.map(@entries, entry => {
-    found = with_file(@folder, entry, file => tracing.trace(file, blocks, catalog, work_limit))
+    found =
+      with_file(@source, @folder, entry, file => tracing.trace(file, blocks, catalog, work_limit))
     (
       entry.name,
       Confirmation { tracing: found, piece_names: pieces.names_in(blocks, found.order()) },
@@ -91,6 +107,7 @@ pub fn set_aside(take blocks: List<Block>, confirmations: Confirmations) -> (Lis
 }
 
 fn with_file<T: Owned>(
+  source: Source,
   folder: io.Folder,
   entry: Entry,
   use: fn(Original) -> T fails io.Error,
@@ -101,6 +118,6 @@ fn with_file<T: Owned>(
       io.Error(error) => "{error}"
     }
 
-    fail BadFile { name: entry.name, reason }
+    fail BadFile { folder: source.name, name: entry.name, reason }
   }
 }

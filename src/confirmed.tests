@@ -12,10 +12,12 @@ fn disk_with_a_checked_file() -> FakeDisk {
 
 with Fs, Disk, FileInfo, FileControl = disk_with_a_checked_file()
 
+fn source_at(path: Path) -> Source { Source { path, name: path.display() } }
+
 // Every entry has the same contents.
 fn opened(names: [Text]) -> Confirmed {
   entries = names.map(name => Entry { ..entry_for("Dear Ann"), name })
-  Confirmed.open("checked", entries, "pieces", "out")
+  Confirmed.open(source_at("checked"), entries, "pieces", "out")
 }
 
 test "an entry is only confirmed if something is at its name" {
@@ -45,23 +47,24 @@ test "the folder has to be there, outside the pieces, and not hold the output" {
   file_details.make_symlink("pieces/box", "box")
   file_details.make_symlink("checked", "alias")
   expect Confirmed.open(
-    each<Path>("nowhere", "checked/Thumbs.db"),
+    source_at(each<Path>("nowhere", "checked/Thumbs.db")),
     [],
     "pieces",
     "out",
   ) fails io.Error { .. }
   expect Confirmed.open(
-    each<Path>("pieces", "box"),
+    source_at(each<Path>("pieces", "box")),
     [],
     "pieces",
     "out",
-  ) fails Refusal.inside_pieces
+  ) fails BadFolder { refusal: :inside_pieces, .. }
+
   expect Confirmed.open(
-    "checked",
+    source_at("checked"),
     [],
     "pieces",
     each<Path>("checked", "checked/a/b", "alias/out"),
-  ) fails Refusal.holds_output
+  ) fails BadFolder { folder: "checked", refusal: :holds_output }
 }
 
 test "two files may share a piece" {
@@ -74,5 +77,5 @@ test "two files may share a piece" {
 test "a file that has changed since it was checked is named" {
   checked = opened(["1999/ann"])
   Fs.files["checked/1999/ann"] = "Dear Bob"
-  expect checked.trace_all([], 10_000) fails BadFile { name: "1999/ann", .. }
+  expect checked.trace_all([], 10_000) fails BadFile { folder: "checked", name: "1999/ann", .. }
 }

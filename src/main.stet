@@ -4,7 +4,7 @@
 import cli
 import io
 import system
-import ./confirmed { Confirmations, Confirmed }
+import ./confirmed { Confirmations, Confirmed, Source }
 import ./index
 import ./pieces { Block, BlockId }
 import ./report
@@ -50,8 +50,8 @@ fn main() -> u8 {
     warn(match e {
       index.Error(bad) => "line {bad.line_number} of the index: {bad.problem.message}"
       storage.Refusal(refusal) => refusal.message
-      confirmed.Refusal(refusal) => refusal.message
-      confirmed.BadFile(bad) => "can't confirm {bad.name}: {bad.reason}"
+      confirmed.BadFolder(bad) => "can't use {bad.folder}: {bad.refusal.message}"
+      confirmed.BadFile(bad) => "can't confirm {bad.name} in {bad.folder}: {bad.reason}"
       io.Error(error) => "{error}"
     })
 
@@ -64,14 +64,14 @@ fn main() -> u8 {
 fn run(options: Options) -> Exit {
   // No output is made until the folder of confirmed files has passed, and is known not to hold it.
   claim before Output.open(out, _) {
-    if options.confirmed is some(folder) { Confirmed.open(folder.path(), _, _, out) returned _ }
+    if options.confirmed is some(folder) { Confirmed.open(source_of(folder), _, _, out) returned _ }
   }
 
   entries = index.parse(io.read(options.index.path()))
   pieces_folder = options.pieces.path()
   _ = io.Folder.open_to_read(pieces_folder)  // A mistyped folder shouldn't leave an output behind.
   checked = options.confirmed.map(folder => {
-    Confirmed.open(folder.path(), entries, pieces_folder, options.out.path())
+    Confirmed.open(source_of(folder), entries, pieces_folder, options.out.path())
   })
 
   output = Output.open(options.out.path(), pieces_folder)
@@ -119,6 +119,8 @@ fn run(options: Options) -> Exit {
   if had_trouble { return :file_trouble }
   if recovered == entries.size { :all_recovered } else { :some_unresolved }
 }
+
+fn source_of(folder: cli.File) -> Source { Source { path: folder.path(), name: folder.text() } }
 
 // Returns whether they were all written.
 fn print_matches(

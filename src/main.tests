@@ -638,14 +638,18 @@ test "a run with a wrong confirmed file or folder doesn't start" with scenarios 
       (
         "wrong",
         "out",
-        "can't confirm 1999/bob.jpg: it doesn't have the size and checksum that the index lists",
+        "can't confirm 1999/bob.jpg in wrong: it doesn't have the size and checksum that the index lists",
       ),
       (
         "pieces/checked",
         "out",
-        "the folder of confirmed files can't be inside the folder of pieces",
+        "can't use pieces/checked: the folder of confirmed files can't be inside the folder of pieces",
       ),
-      ("checked", "checked/out", "the output folder can't be inside the folder of confirmed files"),
+      (
+        "checked",
+        "checked/out",
+        "can't use checked: the output folder can't be inside the folder of confirmed files",
+      ),
       ("nothing", "out", `"nothing": no such file or folder`),
     )
     expect run_command("--confirmed {folder} index pieces {out}")

@@ -42,9 +42,9 @@ expect_text out "it's made of 3 pieces"
 mkdir -p piped/notes linked/notes
 mkfifo piped/notes/digits.txt
 ln -s ../../deep/first/recovered/notes/digits.txt linked/notes/digits.txt
-for folder in piped linked; do
+for folder in piped linked ./linked/./ piped/../linked; do
   expect_exit 2 "$PROGRAM" --confirmed "$folder" index pieces refused
-  expect_text err "can't confirm notes/digits.txt"
+  expect_text err "can't confirm notes/digits.txt in $folder: "
   test ! -e refused
 done
 
