@@ -1,4 +1,4 @@
-// The folder of files that the user vouches for, each under its name in the index.
+// The folders of files that the user vouches for, each under its name in the index.
 import cores
 import io
 import ./index { Entry }
@@ -19,8 +19,12 @@ pub data BadFolder { folder: Text, refusal: Refusal }
 // What's at an entry's name can't be taken for its file.
 pub data BadFile { folder: Text, name: Text, reason: Text }
 
-// A folder that's outside the pieces and doesn't hold the output, and the entries that it confirms.
-pub type Confirmed { source: Source, folder: io.Folder, entries: List<Entry> }
+// An entry's file, which passed its check in this folder.
+type SoundFile { source: Source, entry: Entry }
+
+// One file for each entry that's confirmed, by its name, however many folders have it. No folder is
+// kept open, since there may be more of them than a process can hold.
+pub type Confirmed { files: Map<Text, SoundFile> = Map() }
 
 // A file has no `piece_names` unless it's made of them.
 pub data Confirmation { tracing: Tracing, piece_names: List<Text> }
@@ -28,19 +32,36 @@ pub data Confirmation { tracing: Tracing, piece_names: List<Text> }
 // Each confirmed entry's, by its name.
 pub type Confirmations = Map<Text, Confirmation>
 
-type Finding = absent | sound(Entry) | bad(BadFile)
+type Finding = absent | sound(SoundFile) | bad(BadFile)
 
 pub fn Confirmed.open(
-  source: Source,
+  sources: [Source],
   entries: [Entry],
   pieces_folder: Path,
   out: Path,
 ) -> Confirmed {
   claim never uses files except [files.read]
-  claim if succeeds { io.is_within(source.path, pieces_folder) returned false }
-  claim if succeeds { io.is_within(out, source.path) returned false }
+  claim if succeeds {
+    every source in sources { io.is_within(source.path, pieces_folder) returned false }
+  }
 
-  folder = io.Folder.open_to_read(source.path)
+  claim if succeeds {
+    every source in sources { io.is_within(out, source.path) returned false }
+  }
+
+  // A mistake in the last folder's name shouldn't have to wait for the others' files to be read.
+  for source in sources { check_place(source, pieces_folder, out) }
+
+  var confirmed = Confirmed {}
+  for source in sources {
+    for file in take files_in(source, entries) { confirmed.add(file) }
+  }
+
+  confirmed
+}
+
+fn check_place(source: Source, pieces_folder: Path, out: Path) {
+  _ = io.Folder.open_to_read(source.path)
   if io.is_within(source.path, pieces_folder) {
     fail BadFolder { folder: source.name, refusal: :inside_pieces }
   }
@@ -48,19 +69,27 @@ pub fn Confirmed.open(
   if io.is_within(out, source.path) {
     fail BadFolder { folder: source.name, refusal: :holds_output }
   }
+}
+
+fn Confirmed.add(edit self, take file: SoundFile) {
+  if not @files.has(file.entry.name) { @files[file.entry.name] = file }
+}
+
+fn files_in(source: Source, entries: [Entry]) -> List<SoundFile> {
+  folder = io.Folder.open_to_read(source.path)
 
   // If the map itself failed, the entry that's named would depend on which core was first.
   findings = cores.map(entries, entry => look_for(source, folder, entry) catch bad { :bad(bad) })
-  var sound = List<Entry>()
+  var files = List<SoundFile>()
   for finding in take findings {
     match take finding {
       :absent => {}
-      :sound(entry) => sound.push(entry)
+      :sound(file) => files.push(file)
       :bad(bad) => fail bad
     }
   }
 
-  Confirmed { source, folder, entries: sound }
+  files
 }
 
 fn look_for(source: Source, folder: io.Folder, entry: Entry) -> Finding {
@@ -71,7 +100,7 @@ fn look_for(source: Source, folder: io.Folder, entry: Entry) -> Finding {
   }
 
   if stat is none { return :absent }
-  with_file(source, folder, entry, _ => Finding.sound(entry))
+  with_file(source, folder, entry, _ => Finding.sound(SoundFile { source, entry }))
 }
 
 // Each file draws on all the blocks, and has the whole work limit.
@@ -79,15 +108,26 @@ pub fn Confirmed.trace_all(self, blocks: [Block], work_limit: Size) -> Confirmat
   proved require pieces.are_sorted(blocks)
   claim never uses files except [files.read]
 
+  if @files.is_empty() { return Confirmations() }
+
   catalog = Catalog.new(blocks)
-  Map.of_pairs(cores.map(@entries, entry => {
-    found =
-      with_file(@source, @folder, entry, file => tracing.trace(file, blocks, catalog, work_limit))
-    (
-      entry.name,
-      Confirmation { tracing: found, piece_names: pieces.names_in(blocks, found.order()) },
-    )
-  }))
+  files = @files.values()
+  var confirmations = Confirmations()
+  for together in files.chunks_by(file => file.source.name[..]) {
+    folder = io.Folder.open_to_read(together[0].source.path)
+    tracings = cores.map(together, sound => {
+      with_file(sound.source, folder, sound.entry, file => {
+        tracing.trace(file, blocks, catalog, work_limit)
+      })
+    })
+
+    for at, found in take tracings {
+      piece_names = pieces.names_in(blocks, found.order())
+      confirmations[together[at].entry.name] = Confirmation { tracing: found, piece_names }
+    }
+  }
+
+  confirmations
 }
 
 // Returns the blocks without the pieces that these files are made of, and how many those are.

@@ -17,12 +17,12 @@ fn source_at(path: Path) -> Source { Source { path, name: path.display() } }
 // Every entry has the same contents.
 fn opened(names: [Text]) -> Confirmed {
   entries = names.map(name => Entry { ..entry_for("Dear Ann"), name })
-  Confirmed.open(source_at("checked"), entries, "pieces", "out")
+  Confirmed.open([source_at("checked")], entries, "pieces", "out")
 }
 
 test "an entry is only confirmed if something is at its name" {
   names = ["bob", "2000/ann", "1999/ann", "1999/ann/below", "n".repeat(300)]
-  expect opened(names).entries.map(entry => entry.name) == ["1999/ann"]
+  expect opened(names).files.keys() == ["1999/ann"]
 }
 
 test "the first entry that has anything but its own plain file is named" {
@@ -43,28 +43,27 @@ test "the first entry that has anything but its own plain file is named" {
   expect false
 }
 
-test "the folder has to be there, outside the pieces, and not hold the output" {
+test "each folder has to be there, outside the pieces, and not hold the output" {
   file_details.make_symlink("pieces/box", "box")
   file_details.make_symlink("checked", "alias")
-  expect Confirmed.open(
-    source_at(each<Path>("nowhere", "checked/Thumbs.db")),
-    [],
-    "pieces",
-    "out",
-  ) fails io.Error { .. }
-  expect Confirmed.open(
-    source_at(each<Path>("pieces", "box")),
-    [],
-    "pieces",
-    "out",
-  ) fails BadFolder { refusal: :inside_pieces, .. }
+  io.make_folders("spare")
+  expect open_among_others(each<Path>("nowhere", "checked/Thumbs.db"), "out") fails io.Error { .. }
+  expect open_among_others(each<Path>("pieces", "box"), "out") fails BadFolder {
+    refusal: :inside_pieces,
+    ..,
+  }
 
-  expect Confirmed.open(
-    source_at("checked"),
-    [],
-    "pieces",
+  expect open_among_others(
+    "checked",
     each<Path>("checked", "checked/a/b", "alias/out"),
   ) fails BadFolder { folder: "checked", refusal: :holds_output }
+}
+
+// The folder comes alone, first or last.
+fn open_among_others(path: Path, out: Path) -> Confirmed {
+  var sources = List.filled(each(0, 2), source_at("spare"))
+  sources.insert(each(0, sources.size), source_at(path))
+  Confirmed.open(sources, [], "pieces", out)
 }
 
 test "two files may share a piece" {

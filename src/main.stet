@@ -4,7 +4,7 @@
 import cli
 import io
 import system
-import ./confirmed { Confirmations, Confirmed, Source }
+import ./confirmed { Confirmed, Source }
 import ./index
 import ./pieces { Block, BlockId }
 import ./report
@@ -21,7 +21,7 @@ data Options {
   out: cli.File,
   work_limit: Size = 250_000_000,  // the most steps to spend on one file
   verbose: Bool,                   // list the pieces of each file, in order
-  confirmed: cli.File?,            // go on from the files in FOLDER, which you vouch for
+  confirmed: List<cli.File>,       // go on from the files in FOLDER, which you vouch for
   leftovers: Bool,                 // list the pieces that are unaccounted for
 }
 
@@ -62,25 +62,22 @@ fn main() -> u8 {
 }
 
 fn run(options: Options) -> Exit {
-  // No output is made until the folder of confirmed files has passed, and is known not to hold it.
+  // No output is made until each folder of confirmed files has passed, and is known not to hold it.
   claim before Output.open(out, _) {
-    if options.confirmed is some(folder) { Confirmed.open(source_of(folder), _, _, out) returned _ }
+    Confirmed.open(options.confirmed.map(source_of), _, _, out) returned _
   }
 
   entries = index.parse(io.read(options.index.path()))
   pieces_folder = options.pieces.path()
   _ = io.Folder.open_to_read(pieces_folder)  // A mistyped folder shouldn't leave an output behind.
-  checked = options.confirmed.map(folder => {
-    Confirmed.open(source_of(folder), entries, pieces_folder, options.out.path())
-  })
-
+  sources = options.confirmed.map(source_of)
+  checked = Confirmed.open(sources, entries, pieces_folder, options.out.path())
   output = Output.open(options.out.path(), pieces_folder)
 
   storage.Scan { pieces: loose, problems } = storage.scan(pieces_folder)
   for problem in problems { warn("left out {problem}") }
   all_blocks = pieces.into_blocks(loose)
-  confirmations =
-    checked.map(it => it.trace_all(all_blocks, options.work_limit)) else Confirmations()
+  confirmations = checked.trace_all(all_blocks, options.work_limit)
 
   // The search sees neither the confirmed entries nor their pieces.
   others = entries.filter(entry => not confirmations.has(entry.name))

@@ -652,9 +652,7 @@ test "a run with a wrong confirmed file or folder doesn't start" with scenarios 
       ),
       ("nothing", "out", `"nothing": no such file or folder`),
     )
-    expect run_command("--confirmed {folder} index pieces {out}")
-      == CommandResult { exit_code: 2, stderr: "reassemble: {message}\n" }
-    scenarios.main_host().edit_disk(disk => { expect not disk.folders.has(out) })
+    expect_refusal(folder, out, message)
   })
 }
 
@@ -728,4 +726,138 @@ test "whatever fails, confirmed files are unchanged, and only their own pieces a
       expect result.stdout.contains(", with 2 pieces set aside")
     }
   })
+}
+
+test "a run goes on from an earlier one's recovered files, and from those checked" with scenarios {
+  files = [
+    ("index", "9f2a840f 12 ann.jpg\nb1894213 13 bob.jpg\nbf4c4c1b 27 notes/will.txt\n"),
+    ("pieces/a", "-bob!"),
+    ("pieces/b", "buckeroo"),
+    ("pieces/c", "plumless"),
+    ("pieces/d", "-ann"),
+    ("pieces/e", " to you both."),
+    ("pieces/f", "I leave it all"),
+    ("checked/ann.jpg", "plumless-ann"),
+  ]
+  with_files(files, () => {
+    first = """
+      ambiguous   ann.jpg: 2 different contents fit
+                  in candidates/1/, from 2 pieces, with a chance-match risk of 1 in 1,000,000,000
+                  in candidates/2/, from 2 pieces, with a chance-match risk of 1 in 1,000,000,000
+      ambiguous   bob.jpg: 2 different contents fit
+                  in candidates/1/, from 2 pieces, with a chance-match risk of 1 in 850,000,000
+                  in candidates/2/, from 2 pieces, with a chance-match risk of 1 in 850,000,000
+      assembled   notes/will.txt: no other contents fit
+                  in recovered/, from 2 pieces, with a chance-match risk of 1 in 2,100,000,000
+      recovered 1 of 3 files
+
+      """
+    expect run_command("index pieces first") == CommandResult { exit_code: 1, stdout: first }
+
+    second = """
+      confirmed   ann.jpg: it's made of 2 pieces
+      assembled   bob.jpg: no other contents fit, with 4 pieces set aside
+                  in recovered/, from 2 pieces, with a chance-match risk of 1 in 2,100,000,000
+      confirmed   notes/will.txt: it's made of 2 pieces
+      left over   0 pieces
+      recovered 3 of 3 files
+
+      """
+    folders = "--confirmed first/recovered --confirmed checked"
+    expect run_command("{folders} --leftovers index pieces second")
+      == CommandResult { stdout: second }
+    expect files_below("second") == [("recovered/bob.jpg", "buckeroo-bob!")]
+  })
+}
+
+test "a file that's in two folders gets one line, and takes its pieces once" with scenarios {
+  files = [
+    ("index", "fe17c095 15 one.txt\nc8b1958c 17 two.txt\n95dab80c 4 three.txt\n"),
+    ("pieces/a", "Dear all, "),
+    ("pieces/b", "Dear all, "),
+    ("pieces/c", "hello"),
+    ("pieces/d", "goodbye"),
+    ("pieces/e", "P.S."),
+    ("monday/one.txt", "Dear all, hello"),
+    ("monday/three.txt", "P.S."),
+    ("tuesday/one.txt", "Dear all, hello"),
+  ]
+  with_files(files, () => {
+    stdout = """
+      confirmed   one.txt: it's made of 2 pieces
+                    a
+                    c
+      assembled   two.txt: no other contents fit, with 3 pieces set aside
+                  in recovered/, from 2 pieces, with a chance-match risk of 1 in 2,100,000,000
+                    b
+                    d
+      confirmed   three.txt: it's made of 1 piece
+                    e
+      left over   0 pieces
+      recovered 3 of 3 files
+
+      """
+    expect run_command("-v --confirmed monday --confirmed tuesday --leftovers index pieces out")
+      == CommandResult { stdout }
+  })
+}
+
+test "a folder may be given twice, or lie inside another" with scenarios {
+  files = [
+    ("index", "4dbabb82 4 a.txt\n4dbabb82 4 b.txt\na828f0a1 5 c.txt\n"),
+    ("pieces/p1", "copy"),
+    ("pieces/p2", "copy"),
+    ("pieces/p3", "copy"),
+    ("kept/b.txt", "copy"),
+    ("kept/more/a.txt", "copy"),
+  ]
+  with_files(files, () => {
+    stdout = """
+      confirmed   a.txt: it's made of 1 piece
+      confirmed   b.txt: it's made of 1 piece
+      missing     c.txt: no order of the pieces fits, with 2 pieces set aside
+      left over   1 piece
+                    p3
+      recovered 2 of 3 files
+
+      """
+    folders = "--confirmed kept --confirmed kept/more --confirmed ./kept"
+    expect run_command("{folders} --leftovers index pieces out")
+      == CommandResult { exit_code: 1, stdout }
+  })
+}
+
+test "one bad folder refuses the run, however good the others are" with scenarios {
+  files = [
+    ("index", "cbf43926 9 digits.txt\n"),
+    ("pieces/a", "789"),
+    ("pieces/b", "12"),
+    ("pieces/c", "3456"),
+    ("laptop/digits.txt", "123456789"),
+    ("usbstick/digits.txt", "123456780"),
+    ("desktop/digits.txt", "123456789"),
+    ("checked/digits.txt", "123456789"),
+    ("monday/digits.txt", "123456789"),
+    ("tuesday/Thumbs.db", "x"),
+    ("friday/Thumbs.db", "x"),
+  ]
+  damaged = "it doesn't have the size and checksum that the index lists"
+  holds_output = "the output folder can't be inside the folder of confirmed files"
+  with_files(files, () => {
+    (folders, out, message) = each(
+      ("laptop usbstick desktop", "out", "can't confirm digits.txt in usbstick: {damaged}"),
+      ("laptop ./usbstick/ usbstick", "out", "can't confirm digits.txt in ./usbstick/: {damaged}"),
+      ("mistyped checked", "out", `"mistyped": no such file or folder`),
+      ("usbstick mistyped", "out", `"mistyped": no such file or folder`),
+      ("monday tuesday friday", "tuesday/out", "can't use tuesday: {holds_output}"),
+    )
+    expect_refusal(folders, out, message)
+  })
+}
+
+fn expect_refusal(folders: Str, out: Str, message: Str) {
+  options = folders.words().map(folder => "--confirmed {folder}").join(" ")
+  expect run_command("{options} index pieces {out}")
+    == CommandResult { exit_code: 2, stderr: "reassemble: {message}\n" }
+  scenarios.main_host().edit_disk(disk => { expect not disk.folders.has(out) })
 }

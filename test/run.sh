@@ -48,6 +48,15 @@ for folder in piped linked ./linked/./ piped/../linked; do
   test ! -e refused
 done
 
+# Every folder may be read, however it's named, and one bad folder among them refuses the run.
+mkdir empty 'a, b'
+ln -s ../deep/first/recovered empty/shortcut
+expect_exit 0 "$PROGRAM" --confirmed empty --confirmed=empty/shortcut --confirmed 'a, b' index pieces several
+expect_text out "it's made of 3 pieces"
+expect_exit 2 "$PROGRAM" --confirmed empty/shortcut --confirmed piped --confirmed empty index pieces refused
+expect_text err "can't confirm notes/digits.txt in piped: "
+test ! -e refused
+
 # A pipe or a link among the pieces is reported, and the rest are still used.
 mkfifo pieces/pipe
 ln -s ../index pieces/link
@@ -67,3 +76,4 @@ test ! -e third
 
 expect_exit 0 "$PROGRAM" --help
 expect_text out usage
+grep -q -- '--confirmed FOLDER .*can be repeated' out
