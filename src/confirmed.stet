@@ -19,8 +19,11 @@ pub data BadFolder { folder: Text, refusal: Refusal }
 // What's at an entry's name can't be taken for its file.
 pub data BadFile { folder: Text, name: Text, reason: Text }
 
+// Two folders have different contents for an entry, and both fit it.
+pub data Ambiguous { name: Text, first_folder: Text, second_folder: Text }
+
 // An entry's file, which passed its check in this folder.
-type SoundFile { source: Source, entry: Entry }
+type SoundFile { source: Source, entry: Entry, fingerprint: u64 }
 
 // One file for each entry that's confirmed, by its name, however many folders have it. No folder is
 // kept open, since there may be more of them than a process can hold.
@@ -54,7 +57,7 @@ pub fn Confirmed.open(
 
   var confirmed = Confirmed {}
   for source in sources {
-    for file in take files_in(source, entries) { confirmed.add(file) }
+    for file in files_in(source, entries) { confirmed.add(file) }
   }
 
   confirmed
@@ -71,8 +74,15 @@ fn check_place(source: Source, pieces_folder: Path, out: Path) {
   }
 }
 
-fn Confirmed.add(edit self, take file: SoundFile) {
-  if not @files.has(file.entry.name) { @files[file.entry.name] = file }
+fn Confirmed.add(edit self, file: SoundFile) {
+  kept = @files.get_or_insert(file.entry.name, file)
+  if kept.fingerprint != file.fingerprint {
+    fail Ambiguous {
+      name: file.entry.name,
+      first_folder: kept.source.name,
+      second_folder: file.source.name,
+    }
+  }
 }
 
 fn files_in(source: Source, entries: [Entry]) -> List<SoundFile> {
@@ -100,7 +110,9 @@ fn look_for(source: Source, folder: io.Folder, entry: Entry) -> Finding {
   }
 
   if stat is none { return :absent }
-  with_file(source, folder, entry, _ => Finding.sound(SoundFile { source, entry }))
+  with_file(source, folder, entry, file => {
+    Finding.sound(SoundFile { source, entry, fingerprint: file.fingerprint })
+  })
 }
 
 // Each file draws on all the blocks, and has the whole work limit.

@@ -52,6 +52,10 @@ fn main() -> u8 {
       storage.Refusal(refusal) => refusal.message
       confirmed.BadFolder(bad) => "can't use {bad.folder}: {bad.refusal.message}"
       confirmed.BadFile(bad) => "can't confirm {bad.name} in {bad.folder}: {bad.reason}"
+      confirmed.Ambiguous(it) => {
+        folders = "{it.first_folder} and {it.second_folder}"
+        "can't confirm {it.name}: it's ambiguous, since {folders} have different contents that fit"
+      }
       io.Error(error) => "{error}"
     })
 

@@ -855,6 +855,22 @@ test "one bad folder refuses the run, however good the others are" with scenario
   })
 }
 
+test "different contents that fit one entry are ambiguous, and neither is taken" with scenarios {
+  with_files(ann_and_bob, () => {
+    expect run_command("index pieces first").exit_code == 1
+    write_file("copy/1999/ann.jpg", "plumless-ann")
+    write_file("rival/1999/ann.jpg", "buckeroo-ann")
+    (folders, named) = each(
+      ("checked rival", "checked and rival"),
+      ("rival checked", "rival and checked"),
+      ("checked copy rival", "checked and rival"),
+      ("first/candidates/1 first/candidates/2", "first/candidates/1 and first/candidates/2"),
+    )
+    reason = "it's ambiguous, since {named} have different contents that fit"
+    expect_refusal(folders, "out", "can't confirm 1999/ann.jpg: {reason}")
+  })
+}
+
 fn expect_refusal(folders: Str, out: Str, message: Str) {
   options = folders.words().map(folder => "--confirmed {folder}").join(" ")
   expect run_command("{options} index pieces {out}")

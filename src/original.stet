@@ -6,8 +6,13 @@ import ./pieces { Summary }
 
 const stride = 4096
 
-// `marks[i]` is the summary of the first `i * stride` bytes.
-pub type Original { pub readonly size: Size, file: read io.File, marks: List<Summary> }
+// The fingerprint is the whole file's. `marks[i]` is the summary of the first `i * stride` bytes.
+pub type Original {
+  pub readonly size: Size,
+  pub readonly fingerprint: u64,
+  file: read io.File,
+  marks: List<Summary>,
+}
 
 // The file doesn't have its entry's size and checksum.
 pub data Mismatch {}
@@ -38,7 +43,7 @@ fn Original.new(file: io.File, entry: Entry) -> Original {
   })
 
   if summary.size != entry.size or summary.checksum != entry.checksum { fail Mismatch {} }
-  Original { size: entry.size, file, marks }
+  Original { size: entry.size, fingerprint: summary.fingerprint, file, marks }
 }
 
 pub fn Original.bytes(self, at: Size, size: Size) -> List<u8> {
