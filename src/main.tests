@@ -871,6 +871,84 @@ test "different contents that fit one entry are ambiguous, and neither is taken"
   })
 }
 
+table Shelf | path: Str {
+  kept      | "kept"
+  inner     | "kept/more"
+  other     | "other"
+}
+
+type Shelves = List<Shelf> where it.size <= 4
+
+// A reversed copy has its file's pieces from last to first, so it's usually damaged.
+data Copied { parts: SmallFile, shelves: Shelves, reversed_on: Shelf? }
+type Copies = List<Copied> where it.size <= 4
+
+test "several folders do what one would, if their files were gathered into it" (
+  copies: Copies,
+  given: Shelves,
+  strays: SmallFile,
+) with scenarios {
+  empty_folders = ["kept/more/nil", "other/nil", "gathered/nil", "pieces/nil"]
+  with_files(empty_folders.map(path => (path, "")), () => {
+    var lines = "", is_refused = false
+    for number, file in copies {
+      text = file.parts.map(part => part.text).join("")
+      reversed = file.parts.reversed().map(part => part.text).join("")
+      lines.add(line_for("{number}", text))
+
+      var gathered = Set<Text>()
+      for shelf in file.shelves {
+        contents = if file.reversed_on == shelf { reversed } else { text }
+        write_file("{shelf.path}/{number}", contents)
+        if given.has(shelf) {
+          write_file("gathered/{number}", contents)
+          gathered.add(contents)
+        }
+      }
+
+      if gathered.size > 1 { is_refused = true }
+    }
+
+    write_file("index", lines)
+
+    // Each piece has a spare, which a file that counted twice would take.
+    for at, part in copies.flat_map(file => file.parts) + strays {
+      for name in ["{at}", "{at}-spare"] { write_file("pieces/{name}", part.text) }
+    }
+
+    folders = given.map(shelf => "--confirmed {shelf.path} ").join("")
+    options = "-v --leftovers --work-limit 100000 index pieces"
+    result = run_command("{folders}{options} out")
+    if is_refused {
+      expect result.exit_code == 2 and result.stdout == ""
+      scenarios.main_host().edit_disk(disk => { expect not disk.folders.has("out") })
+      return
+    }
+
+    by_hand = run_command("--confirmed gathered {options} by_hand")
+    expect (result.exit_code, result.stdout) == (by_hand.exit_code, by_hand.stdout)
+    expect files_below("out") == files_below("by_hand")
+  })
+}
+
+test "whatever fails, no folder is changed or passed over, and a file counts once" with scenarios {
+  with_files(ann_and_bob, () => {
+    second = each("plumless-ann", "buckeroo-ann", "plumless-Ann")
+    write_file("second/1999/ann.jpg", second)
+    write_file("pieces/spare", "-ann")
+    folders = "--confirmed checked --confirmed second"
+    result = simulate(() => run_command("{folders} index pieces out"))
+    expect files_below("checked") == [("1999/ann.jpg", "plumless-ann")]
+    expect files_below("second") == [("1999/ann.jpg", second)]
+    if second != "plumless-ann" {
+      expect result.exit_code != 0 and result.stdout == ""
+      scenarios.main_host().edit_disk(disk => { expect not disk.folders.has("out") })
+    } else if result.exit_code == 0 or result.stdout.contains("set aside") {
+      expect result.stdout.contains(", with 2 pieces set aside")
+    }
+  })
+}
+
 fn expect_refusal(folders: Str, out: Str, message: Str) {
   options = folders.words().map(folder => "--confirmed {folder}").join(" ")
   expect run_command("{options} index pieces {out}")

@@ -4,6 +4,7 @@ import datetime
 import os
 import random
 import re
+import resource
 import subprocess
 import zlib
 from pathlib import Path
@@ -135,6 +136,28 @@ def test_going_on_from_the_photos_that_were_checked():
     assert run.returncode == 0 and run.stdout.endswith("left over   0 pieces\nrecovered 40 of 40 files\n"), run
     assert [(checked / str(number)).read_bytes() for number in range(40)] == files
     assert os.listdir("round/third") == []
+
+
+def test_more_confirmed_folders_than_can_be_open_at_once():
+    files = [b"photo %03d" % number for number in range(300)]
+    reassemble("shelves", files, files * 3)
+
+    options = []
+    for number in range(300):
+        Path(f"shelves/shelf-{number}").mkdir()
+        options += ["--confirmed", f"shelf-{number}"]
+        for held in [number, (number + 1) % 300]:
+            Path(f"shelves/shelf-{number}/{held}").write_bytes(files[held])
+
+    run = subprocess.run([os.environ["PROGRAM"], *options, "--leftovers", "index", "pieces", "second"],
+                         cwd="shelves", capture_output=True, text=True, env=os.environ | {"STET_CORES": "4"},
+                         preexec_fn=lambda: resource.setrlimit(resource.RLIMIT_NOFILE, (256, 256)))
+    assert (run.returncode, run.stderr) == (0, ""), run
+    assert [line for line in run.stdout.splitlines() if not line.startswith(" ")] == [
+        *(f"confirmed   {number}: it's made of 1 piece" for number in range(300)),
+        "left over   600 pieces",
+        "recovered 300 of 300 files",
+    ], run.stdout
 
 
 for name, test in list(globals().items()):

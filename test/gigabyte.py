@@ -35,3 +35,10 @@ assert run.stdout.splitlines() == [
     *sorted(f"              end-{size}" for size in range(1, PIECE_SIZE)),
     "recovered 1 of 1 file",
 ], run.stdout[:200]
+
+# A second copy is checked too, and changes nothing.
+os.mkdir("again")
+os.link("checked/video", "again/video")
+twice = subprocess.run([os.environ["PROGRAM"], "--confirmed", "checked", "--confirmed", "again", "--leftovers",
+                        "index", "pieces", "second"], capture_output=True, text=True)
+assert (twice.returncode, twice.stderr, twice.stdout) == (0, "", run.stdout), twice.stderr
