@@ -52,12 +52,27 @@ pub fn Confirmed.open(
     every source in sources { io.is_within(out, source.path) returned false }
   }
 
+  // No folder is passed over, and none has a file that differs from the one that's kept.
+  claim if succeeds {
+    every source in sources {
+      any files_in(checked, _) returned files {
+        checked == source and every file in files { result.holds(file) }
+      }
+    }
+  }
+
   // A mistake in the last folder's name shouldn't have to wait for the others' files to be read.
   for source in sources { check_place(source, pieces_folder, out) }
 
   var confirmed = Confirmed {}
-  for source in sources {
-    for file in files_in(source, entries) { confirmed.add(file) }
+  for at, source in sources {
+    invariant every done in sources[..at] {
+      any files_in(checked, _) returned files {
+        checked == done and every file in files { confirmed.holds(file) }
+      }
+    }
+
+    confirmed.add_all(files_in(source, entries))
   }
 
   confirmed
@@ -74,13 +89,27 @@ fn check_place(source: Source, pieces_folder: Path, out: Path) {
   }
 }
 
-fn Confirmed.add(edit self, file: SoundFile) {
-  kept = @files.get_or_insert(file.entry.name, file)
-  if kept.fingerprint != file.fingerprint {
-    fail Ambiguous {
-      name: file.entry.name,
-      first_folder: kept.source.name,
-      second_folder: file.source.name,
+spec fn Confirmed.holds(self, file: SoundFile) -> Bool {
+  @files.get(file.entry.name) is some(kept) and kept.fingerprint == file.fingerprint
+}
+
+fn Confirmed.add_all(edit self, files: [SoundFile]) {
+  // More copies change nothing, so they can't set more pieces aside.
+  claim if every file in files { (old self).holds(file) } { succeeds and identical(self, old self) }
+  claim if succeeds {
+    every file in files { @holds(file) }
+  }
+
+  claim every name, kept in old @files { @files.get(name) == kept }
+
+  for file in files {
+    kept = @files.get_or_insert(file.entry.name, file)
+    if kept.fingerprint != file.fingerprint {
+      fail Ambiguous {
+        name: file.entry.name,
+        first_folder: kept.source.name,
+        second_folder: file.source.name,
+      }
     }
   }
 }
