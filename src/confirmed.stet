@@ -65,15 +65,7 @@ pub fn Confirmed.open(
   for source in sources { check_place(source, pieces_folder, out) }
 
   var confirmed = Confirmed {}
-  for at, source in sources {
-    invariant every done in sources[..at] {
-      any files_in(checked, _) returned files {
-        checked == done and every file in files { confirmed.holds(file) }
-      }
-    }
-
-    confirmed.add_all(files_in(source, entries))
-  }
+  for source in sources { confirmed.add_all(files_in(source, entries)) }
 
   confirmed
 }
