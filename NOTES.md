@@ -1,7 +1,7 @@
 # Notes
 
 ## Open questions
-- What should happen if two confirmed folders have different contents for one entry, and both have its size and checksum, as candidates/1/ and candidates/2/ do? They couldn't be gathered into one folder, and taking either would break rule 3. For now the run is refused, with exit 2 and no OUT, and the message says that the entry is ambiguous and names both folders.
+None.
 
 ## Rules that must always hold
 1. Every file that's written has exactly the listed length and checksum.
@@ -37,6 +37,7 @@
 - `--confirmed` may be given any number of times, and the run goes on as if the folders' files were gathered into one. A folder may be given twice, or lie inside another. Names are looked up from the top of each, so through two such folders, one file may confirm two entries.
 - The run is refused if any confirmed folder can't be read, if it is or lies inside PIECES, or if OUT is or lies inside it. That's checked for all of them before any of their files is read. The message names the folder as it was given, and no OUT is made.
 - It's also refused if what's at an entry's name in any of them isn't a readable plain file with that entry's size and checksum, even if another has a good copy. A link on the way to that name refuses it too. The message names the first such folder, and its first such entry.
+- It's refused too if two of them have different contents that both fit one entry. The message says that the entry is ambiguous, and names both folders.
 - A confirmed file is read again to find its pieces, from the first folder that has it. If it no longer passes by then, the run ends with 2 and names it, and OUT is left empty.
 - A confirmed entry counts as recovered, whether or not its pieces are found. It isn't searched for or written.
 - A confirmed file draws on all the pieces, and uses each at most once. Of several ways to make it, the one with the longest first piece is taken, then the longest second, and so on. A work limit of 0 is too little for any that has bytes.

@@ -871,6 +871,15 @@ test "different contents that fit one entry are ambiguous, and neither is taken"
   })
 }
 
+test "two folders whose different words fit one entry refuse the run" with scenarios {
+  with_pieces("4ddb0c25 8 word.txt\n", ["plumless"], () => {
+    write_file("monday/word.txt", "plumless")
+    write_file("tuesday/word.txt", "buckeroo")
+    reason = "it's ambiguous, since monday and tuesday have different contents that fit"
+    expect_refusal("monday tuesday", "out", "can't confirm word.txt: {reason}")
+  })
+}
+
 table Shelf | path: Str {
   kept      | "kept"
   inner     | "kept/more"
