@@ -1092,3 +1092,38 @@ test "candidates and missing files get no warning" with scenarios {
     expect run_command("index pieces out") == CommandResult { exit_code: 1, stdout }
   })
 }
+
+test "just the recovered files that have bytes and a lookalike in the index are warned of" (
+  listing: Listing,
+  repeats: u8,
+) with scenarios {
+  files =
+    listing + listing.first_items(Int(repeats) % 4).map(it => Listed { ..it, is_confirmed: false })
+  with_files([("checked/Thumbs.db", "junk"), ("pieces/nil", "")], () => {
+    var lines = ""
+    for number, file in files {
+      lines.add(line_for("{number}", file.text()))
+      if file.is_confirmed { write_file("checked/{number}", file.text()) }
+      if not file.is_backed_up { continue }
+      for at, part in file.parts { write_file("pieces/{number}-{at}", part.text) }
+    }
+
+    write_file("index", lines)
+    printed =
+      run_command("-v --work-limit 100000 --confirmed checked index pieces out").stdout.lines()
+    var warnings = 0
+    for number in 0..files.size {
+      written = read_file("out/recovered/{number}") else continue
+      count = files.count(other => entry_for(other.text()) == entry_for(written))
+      if written.is_empty() or count == 1 { continue }
+
+      verdict_at =
+        printed.find_where(line => line.contains(" {number}: ")) else panic("it's listed")
+      expect printed[verdict_at + 2]
+        == "            it may be another file: {count} entries have this size and checksum"
+      warnings += 1
+    }
+
+    expect printed.count(line => line.contains("another file")) == warnings
+  })
+}
