@@ -16,6 +16,7 @@ None.
 10. Every entry that isn't confirmed gets the verdict, risk and files that it would get if I had removed the pieces that were set aside, and the confirmed lines, by hand.
 11. Nothing in a confirmed folder is ever changed.
 12. Having a file in several folders never sets more pieces aside than having it in one.
+13. I'm warned of every file in recovered/ that isn't empty and has another entry's size and checksum.
 
 ## Other rules
 - The index may have blank lines, `#` comments, tabs and a byte-order mark, and a name may start with `./`. Any bad line, repeated name, or name that's absolute or has a `..` part refuses the whole index.
@@ -32,7 +33,7 @@ None.
 - Text only guides a search if the pool has at most about 5,800 different text pieces, at the default limit. A higher limit allows more. UTF-16 doesn't count as text. Every piece of the file but the last has to look like text.
 - The verdicts don't depend on the number of cores, or on how fast the machine is.
 - A step is a fixed price for a piece of the search. It's charged even where the work is shared with another file or remembered from an earlier attempt, so a speedup changes no verdict. Keeping new contents that fit is free, so no limit drops them.
-- A file that can't be written doesn't stop the others. If two entries need the same name, the one that's listed first gets it. A file is reported as not written if a folder above it can't be synced, though it may be there.
+- A file that can't be written doesn't stop the others. If two entries need the same name, the one that's listed first gets it. A file is reported as not written if a folder above it can't be synced, though it may be there. It then gets neither a risk nor the warning that it may be another file.
 - Files wait in OUT as `draft-N` until every search is over, and the report comes once they all have their names. A run that's killed may leave drafts, which may be incomplete.
 - `--confirmed` may be given any number of times, and the run goes on as if the folders' files were gathered into one. A folder may be given twice, or lie inside another. Names are looked up from the top of each, so through two such folders, one file may confirm two entries.
 - The run is refused if any confirmed folder can't be read, if it is or lies inside PIECES, or if OUT is or lies inside it. That's checked for all of them before any of their files is read. The message names the folder as it was given, and no OUT is made.

@@ -6,6 +6,7 @@ import io
 import system
 import ./confirmed { Confirmed, Source }
 import ./index
+import ./lookalikes { Lookalikes, count_among }
 import ./pieces { Block, BlockId }
 import ./report
 import ./search { Search }
@@ -71,6 +72,13 @@ fn run(options: Options) -> Exit {
     Confirmed.open(options.confirmed.map(source_of), _, _, out) returned _
   }
 
+  // An entry's lookalikes are counted in the whole index, with itself and the confirmed ones.
+  claim before print_matches(_, search, count, _, _, _) {
+    any index.parse(_) returned listed {
+      count == count_among(listed, search.entry.size, search.entry.checksum)
+    }
+  }
+
   entries = index.parse(io.read(options.index.path()))
   pieces_folder = options.pieces.path()
   _ = io.Folder.open_to_read(pieces_folder)  // A mistyped folder shouldn't leave an output behind.
@@ -89,6 +97,7 @@ fn run(options: Options) -> Exit {
   (searches, failures) =
     writers.search_and_write(others, blocks, options.work_limit, pieces_folder, output)
 
+  alike = Lookalikes.among(entries)
   has_every_piece = problems.is_empty()
   var recovered = 0, used = List<BlockId>(), had_trouble = not has_every_piece, at = 0
   for entry in entries {
@@ -101,7 +110,8 @@ fn run(options: Options) -> Exit {
 
     search = searches[at]
     Console.print(report.verdict_line(search, has_every_piece, set_aside))
-    is_written = print_matches(at, search, blocks, failures, options.verbose)
+    alike_count = alike.count(search.entry.size, search.entry.checksum)
+    is_written = print_matches(at, search, alike_count, blocks, failures, options.verbose)
     if not is_written { had_trouble = true }
     if is_written and search.is_recovered() {
       recovered += 1
@@ -123,10 +133,11 @@ fn run(options: Options) -> Exit {
 
 fn source_of(folder: cli.File) -> Source { Source { path: folder.path(), name: folder.text() } }
 
-// Returns whether they were all written.
+// Returns whether they were all written. `alike_count` entries have this one's size and checksum.
 fn print_matches(
   at: Int,
   search: Search,
+  alike_count: Size,
   blocks: [Block],
   failures: Failures,
   is_verbose: Bool,
@@ -142,6 +153,14 @@ fn print_matches(
     last report.match_line(_, shown) returned _ and order == shown.order
   }
 
+  // No file that has bytes and a lookalike is said to be in recovered/ without a warning.
+  claim after report.match_line(folder, _) returned _ {
+    folder != "recovered"
+      or search.entry.size == 0
+      or alike_count < 2
+      or Console.print(report.lookalike_line(alike_count)) called
+  }
+
   var is_written = true
   for position, found in search.matches {
     if failures.get(MatchId { entry: at, position }) is some(reason) {
@@ -152,6 +171,10 @@ fn print_matches(
     }
 
     Console.print(report.match_line(target.folder_for(search, position), found))
+    if search.is_recovered() and search.entry.size > 0 and alike_count > 1 {
+      Console.print(report.lookalike_line(alike_count))
+    }
+
     if is_verbose { print_pieces(pieces.names_in(blocks, found.order)) }
   }
 

@@ -98,6 +98,8 @@ test "a file that can't be written doesn't stop the others" with scenarios {
     expect result.stderr
       == "reassemble: couldn't write recovered/a: another entry has taken that name\n"
     expect read_file("out/recovered/c") == letter
+    expect result.stdout.contains("not written\nassembled   c: ")
+    expect result.stdout.count("it may be another file: 3 entries") == 2
   })
 }
 

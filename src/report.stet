@@ -77,6 +77,10 @@ pub fn match_line(folder: Str, found: Match) -> Text {
   detail_line("in {folder}/, from {pieces}, with a chance-match risk of {odds(found.risk())}")
 }
 
+pub fn lookalike_line(count: Size) -> Text {
+  detail_line("it may be another file: {count.with_commas()} entries have this size and checksum")
+}
+
 // A name that isn't UTF-8 is held with escapes, which don't sort as its bytes do.
 pub fn leftover_lines(names: [Text]) -> List<Text> {
   heading = "left over".pad_end(verdict_width) + names.size.with_noun("piece", "pieces")

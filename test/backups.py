@@ -90,6 +90,7 @@ def test_a_file_of_many_identical_pieces():
 def test_the_last_line_writes_both_numbers_alike():
     _, report = reassemble("thousand", [b"a"] * 1000, [b"a"])
     assert report.endswith("\nrecovered 1,000 of 1,000 files\n"), report.splitlines()[-1]
+    assert report.count("it may be another file: 1,000 entries have this size and checksum\n") == 1000
 
 
 def test_fourteen_equal_pieces_are_too_many_for_the_checksum():
