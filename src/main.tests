@@ -545,6 +545,45 @@ test "a confirmed file takes the longest first piece that leads anywhere" with s
   })
 }
 
+test "confirmed files that start alike each get their own pieces" with scenarios {
+  files = [
+    ("index", "f29e5a7d 92 a.jpg\n647fe992 99 b.jpg\n04858426 86 c.jpg\n"),
+    ("pieces/a2", "ach"),
+    ("pieces/b2", " the boat at dawn"),
+    ("pieces/c2", "1999: Bob asleep"),
+  ]
+  after_header = [
+    ("pieces/a1", "1999: Ann on the be"),
+    ("pieces/b1", "1999: Ann on"),
+    ("pieces/c1", ""),
+    ("pieces/x", "1999: Ann on the boat"),
+    ("checked/a.jpg", "1999: Ann on the beach"),
+    ("checked/b.jpg", "1999: Ann on the boat at dawn"),
+    ("checked/c.jpg", "1999: Bob asleep"),
+  ]
+  header = "Taken with the family camera, at its usual settings, in the summer of "
+  with_files(files, () => {
+    for (path, text) in after_header { write_file(path, header + text) }
+    stdout = """
+      confirmed   a.jpg: it's made of 2 pieces
+                    a1
+                    a2
+      confirmed   b.jpg: it's made of 2 pieces
+                    b1
+                    b2
+      confirmed   c.jpg: it's made of 2 pieces
+                    c1
+                    c2
+      left over   1 piece
+                    x
+      recovered 3 of 3 files
+
+      """
+    expect run_command("-v --confirmed checked --leftovers index pieces out")
+      == CommandResult { stdout }
+  })
+}
+
 test "a confirmed file that no order makes is recovered, and takes no piece" with scenarios {
   files = [
     (
