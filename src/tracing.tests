@@ -73,6 +73,38 @@ test "pieces of 4 KiB cost no more than a gigabyte can afford, among those of ot
   expect traced(file, blocks_of(cut(file, 4096)[..99] + strays), limit) == :no_order
 }
 
+// Returns the file's beginnings of these sizes, with one byte changed.
+fn near_copies(file: [u8], changed_at: Size, sizes: [Int]) -> List<List<u8>> {
+  var other = copy file
+  other[changed_at] ^= 1
+  sizes.map(size => copy other[..size])
+}
+
+test "pieces that start as the file does aren't each worth a read, wherever they differ" (
+  seed: u8,
+) {
+  var rng = random.new(Int(seed))
+  changed_at = rng.between(head_size, 5000)
+  sizes = List.filled_by(600, _ => changed_at + rng.between(1, 3000))
+  file = rng.bytes(changed_at + 3001)
+  own_size = sizes[0] - rng.below(2)
+  contents = [copy file[..own_size], copy file[own_size..]] + near_copies(file, changed_at, sizes)
+
+  blocks = blocks_of(contents)
+  expect pieces.names_in(blocks, traced(file, blocks).order()) == ["0", "1"]
+  expect Disk.read_at.calls.size < 60
+}
+
+test "each size that's passed over has the same price, so a work limit always means the same" {
+  file = noise(1, [1000])[0]
+  longer = each(0, 1, 2, 3, 7, 8, 300)
+  strays = near_copies(file, head_size, List.filled_by(50 + longer, at => 551 + at))
+  blocks = blocks_of(cut(file, 600) + strays)
+  steps = 2 * (64 + 2 + 128) + 128 * longer
+  expect traced(file, blocks, steps) is :made_of(_)
+  expect traced(file, blocks, steps - 1) == :out_of_work
+}
+
 test "a file that was cut in several ways is traced, though most of them have lost its end" {
   file = noise(1, [1 << 16])[0]
   incomplete = cut(file, 512)[..127] + cut(file, 256)[..255]
