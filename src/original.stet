@@ -1,5 +1,6 @@
 // A file that the user vouches for. It stays on the disk, yet the summary of any stretch of it
 // takes just two short reads, since it follows from those of two of the file's beginnings.
+import crc
 import io
 import ./index { Entry }
 import ./pieces { Summary }
@@ -55,6 +56,19 @@ pub fn Original.summary_of(self, at: Size, size: Size) -> Summary {
   require at + size <= @size
 
   @summary_before(at + size).after(@summary_before(at))
+}
+
+// Returns the checksum of the stretch at `at` for each size. They're longest first, and all that
+// lies between their ends is read at once.
+pub fn Original.checksums_of(self, at: Size, sizes: [Size]) -> List<u32> {
+  shortest = sizes.last() else return []
+  extra = @bytes(at + shortest, sizes[0] - shortest)
+  var checksums = List.filled(sizes.size, @summary_of(at, shortest).checksum)
+  for i in reverse 1..sizes.size {
+    checksums[i - 1] = crc.crc32(checksums[i], extra[sizes[i] - shortest..sizes[i - 1] - shortest])
+  }
+
+  checksums
 }
 
 fn Original.summary_before(self, end: Size) -> Summary {

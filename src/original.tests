@@ -1,4 +1,3 @@
-import crc
 import system { FakeDisk }
 import ./samples { entry_for, noise }
 
@@ -23,6 +22,18 @@ test "any stretch has the summary of its own bytes, on either side of a mark" {
         }
       }
     }
+  })
+}
+
+test "stretches that start together each get the checksum of their own bytes" (
+  at: u8,
+  drawn: List<u16>,
+) {
+  sizes: List<Size> = drawn.sorted().reversed().map(size => Size(size))
+  contents = noise(1, [Int(at) + (sizes.first() else 0)])[0]
+  with_original(folder_with(contents), entry_for(contents), original => {
+    expect original.checksums_of(at, sizes)
+      == sizes.map(size => crc.crc32(0, contents[at..][..size]))
   })
 }
 

@@ -7,11 +7,15 @@ import crc
 import ./orders { size_of }
 import ./original { Original }
 import ./pieces { Block, BlockId, Summary, head_size }
+import ./rows { Filter }
 
 const steps_per_place = 64
 const steps_per_head = 2
 const steps_per_summary = 128
 const steps_per_scarce_block = 4
+
+// Sizes that are this close together are checked in one read.
+const batch_span = 4096
 
 pub type Tracing = made_of(List<BlockId>) | no_order | out_of_work
 
@@ -21,6 +25,7 @@ pub type Tracing = made_of(List<BlockId>) | no_order | out_of_work
 pub type Catalog {
   head_sizes: List<Size> = [],
   sizes: Map<(Size, u32), List<Size>> = Map(),
+  checksums: Filter = Filter.new(),
   ids: Map<Summary, BlockId> = Map(),
 }
 
@@ -156,11 +161,13 @@ pub fn Catalog.new(blocks: [Block]) -> Catalog {
   claim result.is_of(blocks)
 
   var catalog = Catalog {}
+  catalog.checksums.reset(4 * blocks.size)
   for id, block in blocks {
     size = block.summary.size
     catalog.head_sizes.push_unique(min(size, head_size))
     edit sizes = catalog.sizes.get_or_insert((min(size, head_size), block.head_checksum), [])
     if sizes.last() != size { sizes.push(size) }
+    catalog.checksums.add(block.summary.checksum)
     catalog.ids[block.summary] = BlockId(id)
   }
 
@@ -185,11 +192,26 @@ fn Catalog.longest_at(
     head = start.slice(0, length) else continue
     budget.spend(steps_per_head)
     sizes = @sizes.get((length, crc.crc32(0, head))) else continue
-    for size in sizes[sizes.partition_point(it => it > max_size)..] {
+    allowed = sizes[sizes.partition_point(it => it > max_size)..]
+    var tried = 0
+    while tried < allowed.size {
       budget.spend(steps_per_summary)
-      if @ids.get(original.summary_of(at, size)) is some(id) { return id }
+      if @ids.get(original.summary_of(at, allowed[tried])) is some(id) { return id }
+
+      // Where files start alike, there may be thousands more. The batches start small, in case a
+      // match is near.
+      misses = @count_misses(original, at, allowed[tried + 1..].first_items(8 * tried))
+      budget.spend(steps_per_summary * misses)
+      tried += 1 + misses
     }
   }
 
   none
+}
+
+// Returns how many of these sizes, which are longest first, can be passed over after one read,
+// because no block has the checksum of that much of the file at `at`.
+fn Catalog.count_misses(self, original: Original, at: Size, sizes: [Size]) -> Size {
+  batch = sizes[..sizes.partition_point(size => size > sizes[0] - batch_span)]
+  original.checksums_of(at, batch).find_where(it => @checksums.may_have(it)) else batch.size
 }
