@@ -62,6 +62,17 @@ def test_many_confirmed_files_with_a_long_header(folder):
     expect_quickly_confirmed(folder, 8_000, 4_096)
 
 
+def expect_small_in_memory(folder, files, piece_size):
+    count = len(save_backup(folder, files, lambda: piece_size))
+    code, lines, usage = reassemble(folder)
+    assert (code, lines[-1]) == (1, f"recovered 0 of {count} files"), lines[-5:]
+    assert usage.ru_maxrss * 1024 < 300_000_000, usage.ru_maxrss
+
+
+def test_a_gigabyte_of_text(folder):
+    expect_small_in_memory(folder, (rng.randbytes(1_000_000).hex().encode() for _ in range(500)), 4096)
+
+
 for name, test in list(globals().items()):
     if name.startswith("test_"):
         with tempfile.TemporaryDirectory(dir=".") as scratch:
