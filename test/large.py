@@ -1,5 +1,6 @@
 #!/usr/bin/env python3
 """Checks what the built program, $PROGRAM, costs on backups of a gigabyte or two."""
+import itertools
 import os
 import random
 import subprocess
@@ -71,6 +72,23 @@ def expect_small_in_memory(folder, files, piece_size):
 
 def test_a_gigabyte_of_text(folder):
     expect_small_in_memory(folder, (rng.randbytes(1_000_000).hex().encode() for _ in range(500)), 4096)
+
+
+def test_text_that_is_mostly_copies(folder):
+    pages = [rng.randbytes(512).hex().encode() for _ in range(1_000)]
+    expect_small_in_memory(folder, (b"".join(rng.choices(pages, k=2_000)) for _ in range(80)), 1024)
+
+
+def test_text_guides_a_search_once_most_of_it_is_confirmed(folder):
+    words = [rng.randbytes(3).hex() for _ in range(500)]
+    diary = "".join(" ".join(rng.choices(words[day:day + 30], k=9)) + "\n" for day in range(470)).encode()
+    notes = (rng.randbytes(512).hex().encode() for _ in range(100_000))
+    save_backup(folder, itertools.chain([diary], notes), lambda: 1024, is_confirmed=True)
+    (folder / "checked/0").unlink()
+
+    code, lines, usage = reassemble(folder)
+    assert code == 0 and (folder / "out/recovered/0").read_bytes() == diary, lines[:5]
+    assert usage.ru_maxrss * 1024 < 300_000_000, usage.ru_maxrss
 
 
 for name, test in list(globals().items()):
