@@ -5,6 +5,9 @@ pub const end_size = 1024
 // A piece that's no longer than `end_size` is in both.
 pub type Excerpt { pub readonly head: List<u8> = [], pub readonly tail: List<u8> = [] }
 
+// A backup may have too much text to keep every excerpt. The others can be read again.
+pub type Ends = not_text | kept(Excerpt) | on_disk
+
 pub fn Excerpt.new() -> Excerpt { Excerpt {} }
 
 // Takes in the next bytes of the piece.
@@ -25,3 +28,6 @@ fn looks_like_text(bytes: [u8]) -> Bool {
 pub fn Excerpt.parts(self, size: Size) -> [[u8]; 2] {
   [@head[..], @tail.last_items(size - @head.size)]
 }
+
+// Returns how many bytes those parts have together.
+pub fn size_of_parts(piece_size: Size) -> Size { min(piece_size, 2 * end_size) }

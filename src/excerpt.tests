@@ -15,6 +15,7 @@ test "an excerpt has the ends, however the bytes arrive" (first: ChunkSize, seco
   expect excerpt.head == bytes.first_items(1024) and excerpt.tail == bytes.last_items(1024)
 
   [head, rest] = excerpt.parts(bytes.size)
+  expect head.size + rest.size == size_of_parts(bytes.size)
   if bytes.size <= 2048 { expect concat([head, rest]) == bytes }
 }
 

@@ -82,7 +82,7 @@ test "three sizes are found among more shelves than a row has, and beyond 4 GiB"
     summary: Summary { size },
     head_checksum: 0,
     names: ["a"],
-    excerpt: none,
+    ends: :not_text,
   }))
 
   total = sizes[0] + sizes[count - 2] + sizes[count - 1] + each(0, 1, 12)

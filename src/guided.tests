@@ -1,6 +1,8 @@
 import sim
 import ./plain/guided as plain
-import ./samples { Parts, all_that_fit, ample, as_bytes, blocks_of, cut, diary, entry_for, joined }
+import ./samples {
+  Parts, all_that_fit, ample, as_bytes, blocks_of, cut, diary, entry_for, joined, no_disk,
+}
 import ./search { Effort, max_matches }
 import ./seams { Style }
 
@@ -8,7 +10,7 @@ import ./seams { Style }
 fn searched(contents: [List<u8>], file: [u8], effort: Effort = ample) -> (Search, List<List<u8>>) {
   blocks = blocks_of(contents)
   pool = Pool.of_all(blocks)
-  linked = Seams.new(blocks, seams.text_nodes(blocks, pool), Style.of(blocks), 2)
+  linked = Seams.new(blocks, seams.text_nodes(blocks, pool), Style.of(blocks, no_disk), 2, no_disk)
   var searches = [Search.new(entry_for(file), 1 << 40)], guide = Guide.new(linked)
   guide.try_likely_orders(blocks, pool, effort, edit searches)
   search = searches[0]
@@ -51,7 +53,9 @@ test "wherever the effort runs out, both or neither of two last pieces that fit 
   (file, contents) = samples.ending_in_twins(each(0..4))
   blocks = blocks_of(contents)
   pool = Pool.of_all(blocks)
-  var guide = Guide.new(Seams.new(blocks, seams.text_nodes(blocks, pool), Style.of(blocks), 1))
+  var guide = Guide.new(
+    Seams.new(blocks, seams.text_nodes(blocks, pool), Style.of(blocks, no_disk), 1, no_disk)
+  )
   var counts = Set<Int>()
   for steps in 0..8000 {
     var searches = [Search.new(entry_for(file), 1 << 40)]
@@ -67,7 +71,13 @@ test "beams that share their levels cost each search what the plain one does" (s
   files = List.filled_by(Sim.below(5) + 1, _ => samples.any_file(Sim.below(20 * piece_size)))
   blocks = blocks_of(files.flat_map(file => cut(file, piece_size)).filter(_ => Sim.below(20) > 0))
   pool = Pool.of_all(blocks)
-  linked = Seams.new(blocks, seams.text_nodes(blocks, pool), Style.of(blocks), files.size)
+  linked = Seams.new(
+    blocks,
+    seams.text_nodes(blocks, pool),
+    Style.of(blocks, no_disk),
+    files.size,
+    no_disk,
+  )
 
   // The first file is listed twice, and the second attempt reuses the beams of the first.
   var searches = (files + [files[0]]).map(file => Search.new(entry_for(file), Sim.below(300_000)))
@@ -92,7 +102,13 @@ test "a beam over more pieces than a page of uses holds costs what the plain one
   files = List.filled_by(26, seed => diary(seed, 20 * 40))
   blocks = blocks_of(files.flat_map(file => cut(file, 40)))
   pool = Pool.of_all(blocks)
-  linked = Seams.new(blocks, seams.text_nodes(blocks, pool), Style.of(blocks), files.size)
+  linked = Seams.new(
+    blocks,
+    seams.text_nodes(blocks, pool),
+    Style.of(blocks, no_disk),
+    files.size,
+    no_disk,
+  )
   var searches =
     [files[0], files[1][..120].list()].map(file => Search.new(entry_for(file), 1 << 40))
   var expected = copy searches, guide = Guide.new(linked)

@@ -5,19 +5,25 @@ pub type LineLengths { weights: List<F64>, at_least: List<F64>, total: F64 }
 // Longer lines than this are counted together, and say nothing about a seam.
 const long_line = 255
 
-pub fn LineLengths.of(texts: [[u8]]) -> LineLengths {
-  var weights = List.filled(long_line + 1, 0.3)  // No length is impossible.
-  for text in texts {
-    first = text.find('\n') else continue
-    (whole_lines, some(_)) = text[first + 1..].cut_last('\n') else continue
-    for line in whole_lines.split('\n') {
-      length = min(line.size, long_line)
-      for near in max(length - 1, 0)..=min(length + 1, long_line) {
-        weights[near] += if near == length { 1.0 } else { 0.25 }
-      }
+// The lines that have been seen so far.
+pub type LineCounts { weights: List<F64> }
+
+// No length is impossible.
+pub fn LineCounts.new() -> LineCounts { LineCounts { weights: List.filled(long_line + 1, 0.3) } }
+
+pub fn LineCounts.add(edit self, text: [u8]) {
+  first = text.find('\n') else return
+  (whole_lines, some(_)) = text[first + 1..].cut_last('\n') else return
+  for line in whole_lines.split('\n') {
+    length = min(line.size, long_line)
+    for near in max(length - 1, 0)..=min(length + 1, long_line) {
+      @weights[near] += if near == length { 1.0 } else { 0.25 }
     }
   }
+}
 
+pub fn LineLengths.of(counts: LineCounts) -> LineLengths {
+  weights = counts.weights
   at_least = List.filled_by(weights.size, length => weights[length..].sum())
   LineLengths { weights, at_least, total: at_least.sum() }
 }

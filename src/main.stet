@@ -94,12 +94,14 @@ fn run(options: Options) -> Exit {
   // The search sees neither the confirmed entries nor their pieces.
   others = entries.filter(entry => not confirmations.has(entry.name))
   (blocks, set_aside) = confirmed.set_aside(all_blocks, confirmations)
-  (searches, failures) =
+  (searches, failures, unread) =
     writers.search_and_write(others, blocks, options.work_limit, pieces_folder, output)
+  for problem in unread { warn("couldn't reread {problem}") }
 
   alike = Lookalikes.among(entries)
   has_every_piece = problems.is_empty()
-  var recovered = 0, used = List<BlockId>(), had_trouble = not has_every_piece, at = 0
+  var recovered = 0, used = List<BlockId>(), at = 0
+  var had_trouble = not has_every_piece or not unread.is_empty()
   for entry in entries {
     if confirmations.get(entry.name) is some(confirmation) {
       Console.print(report.confirmed_line(entry.name, confirmation.tracing, has_every_piece))

@@ -1,7 +1,7 @@
 // What the search knows about each piece, all of which comes from one pass over its bytes.
 import crc
 import ./algebra
-import ./excerpt { Excerpt }
+import ./excerpt { Ends, Excerpt }
 
 // Two strings of bytes count as the same contents if their summaries are equal. The fingerprint is
 // a CRC-64, since the contents that have to be told apart are those that share a CRC-32.
@@ -11,22 +11,19 @@ pub data Summary { size: Size = 0, checksum: u32 = 0, fingerprint: u64 = 0 }
 pub const head_size = 64
 
 // A piece only keeps its excerpt for as long as it looks like text.
-pub type Piece {
-  pub name: Text,
-  pub readonly summary: Summary,
-  head_checksum: u32 = 0,
-  excerpt: Excerpt?,
-}
+pub type Piece { pub name: Text, pub readonly summary: Summary, head_checksum: u32 = 0, ends: Ends }
 
 // A block stands for all the pieces that have the same contents, and has the name of each.
-pub data Block { summary: Summary, head_checksum: u32, names: List<Text>, excerpt: Excerpt? }
+pub data Block { summary: Summary, head_checksum: u32, names: List<Text>, ends: Ends }
 
 // A position in the backup's list of blocks.
 pub type BlockId = u32
 
 const crc64 = crc.Crc64.of(0xc96c_5795_d787_0f42)
 
-pub fn Piece.new(name: Str) -> Piece { Piece { name, summary: Summary {}, excerpt: Excerpt.new() } }
+pub fn Piece.new(name: Str) -> Piece {
+  Piece { name, summary: Summary {}, ends: :kept(Excerpt.new()) }
+}
 
 pub fn Summary.add(edit self, bytes: [u8]) {
   claim @size == old @size + bytes.size and @checksum == crc.crc32_of(old @checksum, bytes)
@@ -57,9 +54,20 @@ pub fn Piece.add(edit self, bytes: [u8]) {
   }
 
   @summary.add(bytes)
-  if edit @excerpt is some(excerpt) {
+  if edit @ends is :kept(excerpt) {
     excerpt.add(bytes)
-    if not excerpt.is_text() { @excerpt = none }
+    if not excerpt.is_text() { @ends = :not_text }
+  }
+}
+
+pub fn Block.is_text(self) -> Bool { @ends is not :not_text }
+
+// Returns none if the block isn't text, or if `reread` can't get an excerpt that wasn't kept.
+pub fn Block.excerpt(self, reread: fn(Block) -> Excerpt?) -> Excerpt? {
+  match @ends {
+    :not_text => none
+    :kept(excerpt) => excerpt
+    :on_disk => reread(self)
   }
 }
 
@@ -91,7 +99,7 @@ pub fn into_blocks(take pieces: List<Piece>) -> List<Block> {
     summary: copies[0].summary,
     head_checksum: copies[0].head_checksum,
     names: copies.map(piece => piece.name),
-    excerpt: copies[0].excerpt,
+    ends: copies[0].ends,
   })
 
   prove every summary: Summary {

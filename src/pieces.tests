@@ -30,7 +30,7 @@ test "an order names each copy once" {
 
 test "only text keeps an excerpt" {
   blocks = blocks_of(as_bytes(["\u{0}\u{1}\u{2}", "ab"]))
-  expect blocks.map(block => block.excerpt is not none) == [false, true]
+  expect blocks.map(block => block.ends is :kept(_)) == [false, true]
 }
 
 type Uses = List<u8> where it.size <= 8

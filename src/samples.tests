@@ -2,6 +2,7 @@
 import crc
 import random
 import sim { Sim }
+import ./excerpt { Excerpt }
 import ./index { Entry }
 import ./pieces { Block, BlockId, Piece }
 import ./search { Effort, Match, Progress, Search }
@@ -14,6 +15,8 @@ pub fn blocks_of(contents: [List<u8>]) -> List<Block> {
     piece
   }))
 }
+
+pub fn no_disk(_block: Block) -> Excerpt? { panic("`blocks_of` keeps every excerpt") }
 
 pub fn as_bytes(texts: [Str]) -> List<List<u8>> { texts.map(text => copy text.bytes) }
 

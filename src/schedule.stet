@@ -3,6 +3,7 @@
 // The entries go through rounds of growing effort together. Cheap attempts come first because they
 // test few orders, so what they find is unlikely to be chance.
 import parallel
+import ./excerpt { Excerpt }
 import ./groups { Slots }
 import ./guided { Guide }
 import ./index { Entry }
@@ -57,11 +58,13 @@ proof fn still_serves(supply: Supply?, blocks: [Block], earlier: [Search], searc
   }
 }
 
-// Returns the finished search for each entry. It shows them as it goes.
+// Returns the finished search for each entry. It shows them as it goes. `reread` gets the ends of a
+// block of text that weren't kept.
 pub fn search_all(
   entries: [Entry],
   blocks: [Block],
   work_limit: Size,
+  reread: fn(Block) -> Excerpt?,
   show: fn([Search]),
 ) -> List<Search> {
   proved require pieces.are_sorted(blocks)
@@ -95,7 +98,9 @@ pub fn search_all(
   if not searches.any(is_open) { return searches }
 
   show_so_far(searches, show)
-  style = Style.of(blocks)
+
+  // Learning it may read all the text again, so that waits until it's needed.
+  var style: Style? = none
   var spare: Supply? = none
   for effort in efforts(work_limit) {
     // Both supplies' notes still hold, whichever of them has moved a search on.
@@ -104,14 +109,14 @@ pub fn search_all(
       and are_truthful(blocks, searches)
 
     spec at_first = searches
-    spare_count = try_spare_pieces(blocks, style, effort, edit spare, edit searches)
+    spare_count = try_spare_pieces(blocks, reread, edit style, effort, edit spare, edit searches)
     show_so_far(searches, show)
     proof still_serves(whole, blocks, at_first, searches)
-    whole.try_on_open(blocks, style, effort, edit searches)
+    whole.try_on_open(blocks, reread, edit style, effort, edit searches)
     show_so_far(searches, show)
     if is_much_less(spare_copies(blocks, searches).sum(), spare_count) {
       spec after_whole = searches
-      _ = try_spare_pieces(blocks, style, effort, edit spare, edit searches)
+      _ = try_spare_pieces(blocks, reread, edit style, effort, edit spare, edit searches)
       proof still_serves(whole, blocks, after_whole, searches)
     }
   }
@@ -127,7 +132,8 @@ fn show_so_far(searches: [Search], show: fn([Search])) { show(searches) }
 // their supply, which is used again if the same pieces are still spare in the next round.
 fn try_spare_pieces(
   blocks: [Block],
-  style: Style,
+  reread: fn(Block) -> Excerpt?,
+  edit style: Style?,
   effort: Effort,
   edit latest: Supply?,
   edit searches: List<Search>,
@@ -147,7 +153,7 @@ fn try_spare_pieces(
       else => Supply.new(blocks, copies, searches)
     }
 
-    spare.try_on_open(blocks, style, effort, edit searches)
+    spare.try_on_open(blocks, reread, edit style, effort, edit searches)
     latest = spare
 
     left = spare_copies(blocks, searches)
@@ -200,7 +206,8 @@ fn Supply.new(blocks: [Block], take copies: List<Int>, searches: [Search]) -> Su
 fn Supply.try_on_open(
   edit self,
   blocks: [Block],
-  style: Style,
+  reread: fn(Block) -> Excerpt?,
+  edit style: Style?,
   effort: Effort,
   edit searches: List<Search>,
 ) {
@@ -209,7 +216,10 @@ fn Supply.try_on_open(
   claim only_open_ones_changed(old searches, searches)
 
   // The whole pool keeps its first seams. Spare pieces are weighed for the files that are open now.
-  if @guide is none or not @has_every_piece { @weigh_seams(blocks, style, effort, searches) }
+  if @guide is none or not @has_every_piece {
+    @weigh_seams(blocks, reread, edit style, effort, searches)
+  }
+
   if edit @guide is some((_, guide)) {
     guide.try_likely_orders(blocks, @pool, effort, edit searches)
   }
@@ -264,7 +274,8 @@ fn attempt_all_orders(
 fn Supply.weigh_seams(
   edit self,
   blocks: [Block],
-  style: Style,
+  reread: fn(Block) -> Excerpt?,
+  edit style: Style?,
   effort: Effort,
   searches: [Search],
 ) {
@@ -281,5 +292,7 @@ fn Supply.weigh_seams(
 
   file_count = seams.plausible_files(open_count, nodes.size)
   if @guide is some((weighed_for, _)) and weighed_for == file_count { return }
-  @guide = (file_count, Guide.new(Seams.new(blocks, nodes, style, file_count)))
+  learned = style.take() else Style.of(blocks, reread)
+  @guide = (file_count, Guide.new(Seams.new(blocks, nodes, learned, file_count, reread)))
+  style = learned
 }

@@ -10,7 +10,7 @@ fn searched(entries: [Entry], blocks: [Block], limit: Size) -> List<Search> {
   proved require pieces.are_sorted(blocks)
 
   var shown = List<(Int, Search)>()
-  searches = search_all(entries, blocks, limit, so_far => {
+  searches = search_all(entries, blocks, limit, samples.no_disk, so_far => {
     for at, search in so_far {
       if not search.is_open() { shown.push((at, search)) }
     }
@@ -137,4 +137,37 @@ test "a family backup gets the plain search's answers, over several rounds" {
   files = letters + noise(1, [130, 250, 333, 470, 1250])
   contents = files.flat_map(file => cut(file, 100))
   expect_plain_answers(files, contents[1..20] + contents[21..], 6_000_000)
+}
+
+// Returns the blocks with some or all of their excerpts left on the disk.
+fn with_fewer_excerpts(blocks: [Block]) -> List<Block> {
+  one_in = Sim.below(3) + 1
+  var fewer = copy blocks
+  for edit block in fewer {
+    if block.is_text() and Sim.below(one_in) == 0 { block.ends = :on_disk }
+  }
+
+  fewer
+}
+
+test "a search is the same whichever ends are read again" (seed: u8) {
+  files = [diary(seed, 1500), samples.any_file(Sim.below(300)), samples.any_file(Sim.below(1500))]
+  entries = files.map(file => entry_for(file))
+  blocks = blocks_of(files.flat_map(file => cut(file, 100)))
+  searches = search_all(
+    entries,
+    with_fewer_excerpts(blocks),
+    1_000_000,
+    block => (try blocks.first_where(it => it.summary == block.summary)).excerpt(samples.no_disk),
+    _ => {},
+  )
+
+  expect searches == searched(entries, blocks, 1_000_000)
+}
+
+test "no file is ruled out because ends can't be read again" (seed: u8) {
+  file = diary(seed, 1500)
+  blocks = with_fewer_excerpts(blocks_of(cut(file, 100)))
+  searches = search_all([entry_for(file)], blocks, 1_000_000, _ => none, _ => {})
+  expect searches[0].verdict() is :probable | :unfinished
 }

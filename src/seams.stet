@@ -5,8 +5,8 @@
 import parallel
 import ./algebra { Polynomial }
 import ./echoes { Echoes }
-import ./excerpt { Excerpt }
-import ./line_lengths { LineLengths }
+import ./excerpt { Excerpt, size_of_parts }
+import ./line_lengths { LineCounts, LineLengths }
 import ./pieces { Block }
 import ./pool { Pool, Stock }
 import ./spelling { Openings, Spelling }
@@ -35,24 +35,31 @@ pub data Seams { nodes: List<Node>, starts: List<Link> }
 // What the text of the whole backup is like.
 pub type Style { spelling: Spelling, line_lengths: LineLengths }
 
-// Learns from an even sample, if there's more text than it needs.
-pub fn Style.of(blocks: [Block]) -> Style {
-  var texts = List<[u8]>()
-  for block in blocks {
-    if block.excerpt is some(excerpt) { texts.extend(excerpt.parts(block.summary.size)) }
-  }
+// Learns spelling from an even sample, if there's more text than it needs. It holds no other text.
+pub fn Style.of(blocks: [Block], reread: fn(Block) -> Excerpt?) -> Style {
+  text_size =
+    blocks.sum(block => if block.is_text() { size_of_parts(block.summary.size) } else { 0 })
 
   // An odd stride takes heads and tails alike.
-  stride = (texts.sum(text => text.size) / max_learned_bytes + 1) | 1
-  sample = List.filled_by(texts.size.ceil_div(stride), at => texts[at * stride])
-  Style { spelling: Spelling.of(sample), line_lengths: LineLengths.of(texts) }
+  stride = (text_size / max_learned_bytes + 1) | 1
+  var sample = List<List<u8>>(), lines = LineCounts.new(), count = 0
+  for block in blocks {
+    excerpt = block.excerpt(reread) else continue
+    for text in excerpt.parts(block.summary.size) {
+      if count % stride == 0 { sample.push(copy text) }
+      lines.add(text)
+      count += 1
+    }
+  }
+
+  Style { spelling: Spelling.of(sample.map(text => text[..])), line_lengths: LineLengths.of(lines) }
 }
 
 // Returns the pool's blocks of text, with no links yet.
 pub fn text_nodes(blocks: [Block], pool: Pool) -> List<Node> {
   pool.shelves.flat_map(shelf => {
     shelf.stock
-      .filter(stock => blocks[stock.block].excerpt is not none)
+      .filter(stock => blocks[stock.block].is_text())
       .map(stock => Node { stock, size: shelf.size, append_factor: shelf.append_factor })
   })
 }
@@ -64,7 +71,7 @@ pub fn has_text_for(blocks: [Block], pool: Pool, text_size: Int, file_size: Size
   if file_size <= text_size { return true }
   first = pool.shelves.partition_point(shelf => shelf.size >= file_size)
   end = pool.shelves.partition_point(shelf => shelf.size >= file_size - text_size)
-  pool.shelves[first..end].any(shelf => shelf.stock.any(it => blocks[it.block].excerpt is none))
+  pool.shelves[first..end].any(shelf => shelf.stock.any(it => not blocks[it.block].is_text()))
 }
 
 // Only files of several pieces need seams.
@@ -72,11 +79,20 @@ pub fn plausible_files(file_count: Size, node_count: Size) -> Size {
   file_count.clamp(1, node_count / 4 + 1)
 }
 
-// Links the nodes, which are thought to make up about `file_count` files.
-pub fn Seams.new(blocks: [Block], take nodes: List<Node>, style: Style, file_count: Size) -> Seams {
-  var excerpts = List<read Excerpt>()
-  for node in nodes {
-    excerpts.push(blocks[node.stock.block].excerpt else panic("a node is text"))
+// Links the nodes, which are thought to make up about `file_count` files. It leaves out any whose
+// ends can't be read again.
+pub fn Seams.new(
+  blocks: [Block],
+  unlinked: [Node],
+  style: Style,
+  file_count: Size,
+  reread: fn(Block) -> Excerpt?,
+) -> Seams {
+  var nodes = List<Node>(), excerpts = List<Excerpt>()
+  for node in unlinked {
+    excerpt = blocks[node.stock.block].excerpt(reread) else continue
+    excerpts.push(excerpt)
+    nodes.push(node)
   }
 
   weigher = Weigher.new(style, excerpts)
@@ -126,7 +142,7 @@ inline fn magnitude(weight: Weight) -> Int { Int(weight.value.bits() >> 51) }
 // All that's known of the pieces' heads.
 type Weigher { openings: Openings, first_lines: List<Int>, near: Echoes, far: Echoes }
 
-fn Weigher.new(style: Style, excerpts: [read Excerpt]) -> Weigher {
+fn Weigher.new(style: Style, excerpts: [Excerpt]) -> Weigher {
   (heads, tails) = (excerpts.map(it => it.head[..]), excerpts.map(it => it.tail[..]))
   Weigher {
     openings: style.spelling.openings(heads),

@@ -2,6 +2,7 @@
 import cores
 import crc { crc32_of }
 import io
+import ./excerpt { Excerpt, end_size, size_of_parts }
 import ./index { Entry }
 import ./pieces { Piece, Summary }
 import ./target { Target }
@@ -85,6 +86,21 @@ fn read_item(folder: Path, name: Str) -> Item {
   var piece = Piece.new(name)
   io.open(path).read_with(bytes => piece.add(bytes))
   :piece(piece)
+}
+
+// Reads the ends of a piece again. It had this size when it was scanned.
+pub fn read_excerpt(folder: Path, name: Str, size: Size) -> Excerpt {
+  claim never uses files except [files.read]
+
+  file = io.open(below(folder, name))
+  if file.size() != size { fail file.error(:changed) }
+
+  head_size = min(size, end_size)
+  rest_size = size_of_parts(size) - head_size
+  var excerpt = Excerpt.new()
+  excerpt.add(file.read_exact(0, head_size) else fail file.error(:changed))
+  excerpt.add(file.read_exact(size - rest_size, rest_size) else fail file.error(:changed))
+  excerpt
 }
 
 // Asking for an empty folder means that nothing is overwritten, that no link there leads to a

@@ -33,6 +33,14 @@ test "a scan reads subfolders, and goes on past what it can't read" {
   expect partial.pieces.size == 1 and partial.problems.size == 1
 }
 
+test "a piece's ends are the same when they're read again, unless its size has changed" {
+  size = each(1, 1023, 1024, 1025, 2047, 2048, 2049, 5000)
+  text = samples.diary(1, size)
+  Fs.files["pieces/a"] = text
+  expect blocks_of([text])[0].ends == :kept(read_excerpt("pieces", "a", size))
+  expect read_excerpt("pieces", "a", size + each(-1, 1)) fails io.Error { reason: :changed, .. }
+}
+
 test "pieces are joined into a file, which is never replaced" {
   output = Output.open("out", "pieces")
   write_letter(output)

@@ -39,7 +39,7 @@ pub fn try_likely_orders(blocks: [Block], pool: Pool, seams: Seams, edit search:
 pub fn has_text_for(blocks: [Block], pool: Pool, nodes: [Node], size: Size) -> Bool {
   size <= total_size(nodes) or pool.shelves.any(shelf => {
     0 < size - shelf.size <= total_size(nodes)
-      and shelf.stock.any(item => blocks[item.block].excerpt is none)
+      and shelf.stock.any(item => blocks[item.block].ends is :not_text)
   })
 }
 

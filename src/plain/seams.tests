@@ -24,7 +24,7 @@ pub type Style { spelling: Spelling, line_lengths: LineLengths }
 pub fn Style.of(blocks: [Block]) -> Style {
   var texts = List<[u8]>()
   for block in blocks {
-    if block.excerpt is some(excerpt) { texts.extend(excerpt.parts(block.summary.size)) }
+    if block.ends is :kept(excerpt) { texts.extend(excerpt.parts(block.summary.size)) }
   }
 
   // An odd stride takes heads and tails alike.
@@ -36,7 +36,11 @@ pub fn Style.of(blocks: [Block]) -> Style {
 
 // Links the nodes, which are thought to make up about `file_count` files.
 pub fn link(blocks: [Block], take nodes: List<Node>, style: Style, file_count: Size) -> Seams {
-  excerpts = nodes.map(node => blocks[node.stock.block].excerpt else panic("a node is text"))
+  excerpts = nodes.map(node => {
+    :kept(excerpt) = blocks[node.stock.block].ends else panic("it's given every excerpt")
+    excerpt
+  })
+
   weigher = Weigher.new(style, excerpts)
   gap = u32(nodes.size)
 
