@@ -22,7 +22,8 @@ None.
 - The index may have blank lines, `#` comments, tabs and a byte-order mark, and a name may start with `./`. Any bad line, repeated name, or name that's absolute or has a `..` part refuses the whole index.
 - A line of the index ends with LF, CR LF or CR, in any mix, and each counts once in an error's line number. So no name holds a CR.
 - Files may share a piece, but one file uses each loose piece at most once. A file that repeats a block needs as many copies of it.
-- A piece is read once for the search, and again to be copied into a file, so a backup doesn't have to fit in memory.
+- A piece is read once for the search, and again to be copied into a file, so a backup doesn't have to fit in memory. If it has more different text pieces than can guide a search, the ends of the rest are read again when one needs them.
+- A piece whose ends can't be read again is reported, and the run exits with 3. It isn't left out, but its text guides no search unless a copy can be read.
 - A link, a pipe or an unreadable file among the pieces is reported and left out, and the verdicts are about the rest. Each line that rules contents out then says that some pieces were left out. Empty pieces are ignored.
 - An entry that's ambiguous and also reaches its work limit is marked ambiguous, and its line says that the search is unfinished.
 - If one method would pass the work limit, a cheaper one may use the steps that are left, so that entry can end as probable.

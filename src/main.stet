@@ -9,6 +9,7 @@ import ./index
 import ./lookalikes { Lookalikes, count_among }
 import ./pieces { Block, BlockId }
 import ./report
+import ./schedule
 import ./search { Search }
 import ./storage { Output }
 import ./target { Target }
@@ -86,7 +87,8 @@ fn run(options: Options) -> Exit {
   checked = Confirmed.open(sources, entries, pieces_folder, options.out.path())
   output = Output.open(options.out.path(), pieces_folder)
 
-  storage.Scan { pieces: loose, problems } = storage.scan(pieces_folder)
+  storage.Scan { pieces: loose, problems } =
+    storage.scan(pieces_folder, schedule.max_text_pieces(options.work_limit))
   for problem in problems { warn("left out {problem}") }
   all_blocks = pieces.into_blocks(loose)
   confirmations = checked.trace_all(all_blocks, options.work_limit)

@@ -1168,3 +1168,37 @@ test "just the recovered files that have bytes and a lookalike in the index are 
     expect printed.count(line => line.contains("another file")) == warnings
   })
 }
+
+// The confirmed notes have more pieces than this work limit lets a scan keep the ends of.
+fn with_too_much_text(text: [u8], scene: fn(Str)) {
+  notes = List.filled_by(400, at => "note {at.zero_pad(3)}\n")
+  with_pieces(line_for("diary", text) + line_for("notes", notes.join("")), notes, () => {
+    write_file("checked/notes", notes.join(""))
+    for at, piece in cut(text, 200) { write_file("pieces/more/{at}", piece) }
+    scene("--work-limit 1000000 --confirmed checked index pieces")
+  })
+}
+
+test "a text is found from ends that had to be read again" with scenarios {
+  text = diary(1, 4000)
+  with_too_much_text(text, arguments => {
+    result = run_command("{arguments} out")
+    expect result.exit_code == 0 and result.stderr == ""
+    expect read_file_bytes("out/recovered/diary") == text
+  })
+}
+
+test "a piece whose ends can't be read again is reported, and nothing is ruled out" with scenarios {
+  with_too_much_text(diary(1, 4000), arguments => {
+    result =
+      simulate(replay: "error(Disk.open, 460, failed(other))", () => run_command("{arguments} out"))
+    stdout = """
+      unfinished  diary: the search needs more than its work limit
+      confirmed   notes: it's made of 400 pieces
+      recovered 1 of 2 files
+
+      """
+    stderr = "reassemble: couldn't reread \"pieces/more/8\": the system reported an error\n"
+    expect result == CommandResult { exit_code: 3, stdout, stderr }
+  })
+}

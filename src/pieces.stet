@@ -11,7 +11,12 @@ pub data Summary { size: Size = 0, checksum: u32 = 0, fingerprint: u64 = 0 }
 pub const head_size = 64
 
 // A piece only keeps its excerpt for as long as it looks like text.
-pub type Piece { pub name: Text, pub readonly summary: Summary, head_checksum: u32 = 0, ends: Ends }
+pub type Piece {
+  pub name: Text,
+  pub readonly summary: Summary,
+  head_checksum: u32 = 0,
+  pub ends: Ends,
+}
 
 // A block stands for all the pieces that have the same contents, and has the name of each.
 pub data Block { summary: Summary, head_checksum: u32, names: List<Text>, ends: Ends }
@@ -99,7 +104,7 @@ pub fn into_blocks(take pieces: List<Piece>) -> List<Block> {
     summary: copies[0].summary,
     head_checksum: copies[0].head_checksum,
     names: copies.map(piece => piece.name),
-    ends: copies[0].ends,
+    ends: copies[0].ends,  // A scan only keeps the first copy's.
   })
 
   prove every summary: Summary {

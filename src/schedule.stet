@@ -190,6 +190,13 @@ fn efforts(work_limit: Size) -> List<Effort> {
   rounds
 }
 
+// Returns the most different pieces of text that can guide a search.
+pub fn max_text_pieces(work_limit: Size) -> Size {
+  max_nodes(efforts(work_limit).last() else panic("there's always a first round"))
+}
+
+fn max_nodes(effort: Effort) -> Size { (effort.steps / steps_per_pair).isqrt() }
+
 fn is_open(search: Search) -> Bool { search.is_open() }
 
 fn Supply.new(blocks: [Block], take copies: List<Int>, searches: [Search]) -> Supply {
@@ -285,7 +292,7 @@ fn Supply.weigh_seams(
     is_open(search) and seams.has_text_for(blocks, @pool, text_size, search.entry.size)
   })
 
-  if open_count == 0 or nodes.size * nodes.size * steps_per_pair > effort.steps {
+  if open_count == 0 or nodes.size > max_nodes(effort) {
     @guide = none
     return
   }

@@ -139,6 +139,11 @@ test "a family backup gets the plain search's answers, over several rounds" {
   expect_plain_answers(files, contents[1..20] + contents[21..], 6_000_000)
 }
 
+test max_text_pieces {
+  0             => 362
+  default_limit => 5792
+}
+
 // Returns the blocks with some or all of their excerpts left on the disk.
 fn with_fewer_excerpts(blocks: [Block]) -> List<Block> {
   one_in = Sim.below(3) + 1

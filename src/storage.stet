@@ -51,27 +51,41 @@ pub fn DraftNumbers.next(edit self) -> DraftNumber {
 // A save takes a rename and a sync more than staging does, but sends a file to the disk as it goes.
 const large_file_size = 16 << 20
 
+// A scan holds this many excerpts at once, besides those that it keeps.
+const scan_batch_size = 8192
+
 type Item = piece(Piece) | subfolder(names: List<Text>) | unreadable(message: Text)
 
 // Reads every file in and below the folder, once. A damaged backup may have pieces that can't be
 // read, and the rest are still worth searching. `io.walk` would give up on their whole folder.
-pub fn scan(folder: Path) -> Scan {
+// It keeps the excerpts of up to `max_excerpts` different pieces, each on the first of its copies.
+pub fn scan(folder: Path, max_excerpts: Size) -> Scan {
   claim never uses files except [files.read]
 
-  var scan = Scan {}, names = io.list_names(folder)
+  var scan = Scan {}, names = io.list_names(folder), with_excerpts = Set<Summary>()
   while not names.is_empty() {
-    items = cores.map(names, name => read_item(folder, name) catch e { :unreadable("{e}") })
-    names.clear()
-    for item in take items {
-      match take item {
-        :piece(piece) => scan.pieces.push(piece)
-        :subfolder(inner) => names.append(inner)
-        :unreadable(message) => scan.problems.push(message)
+    level = replace(edit names, [])
+    for batch in level.chunks(scan_batch_size) {
+      items = cores.map(batch, name => read_item(folder, name) catch e { :unreadable("{e}") })
+      for item in take items {
+        match take item {
+          :piece(piece) => scan.pieces.push(ration_excerpt(piece, max_excerpts, edit with_excerpts))
+          :subfolder(inner) => names.append(inner)
+          :unreadable(message) => scan.problems.push(message)
+        }
       }
     }
   }
 
   scan
+}
+
+fn ration_excerpt(take piece: Piece, max_excerpts: Size, edit kept: Set<Summary>) -> Piece {
+  if piece.ends is :kept(_) and piece.summary.size > 0 {
+    if kept.size >= max_excerpts or not kept.add(piece.summary) { piece.ends = :on_disk }
+  }
+
+  piece
 }
 
 fn read_item(folder: Path, name: Str) -> Item {

@@ -25,12 +25,28 @@ fn write_letter(output: Output, listed: Entry = entry_for("Dear Ann")) {
 }
 
 test "a scan reads subfolders, and goes on past what it can't read" {
-  expect scan("pieces").pieces.map(piece => (piece.name, piece.summary.size))
+  expect scan("pieces", 2).pieces.map(piece => (piece.name, piece.summary.size))
     == [("a", 5), ("box/b", 3)]
 
   Fs.denied = ["pieces/a"]
-  partial = scan("pieces")
+  partial = scan("pieces", 2)
   expect partial.pieces.size == 1 and partial.problems.size == 1
+}
+
+test "a scan keeps as many excerpts as it may, and wastes none on a copy or an empty piece" (
+  parts: samples.Parts,
+  room: u8,
+) {
+  Fs.files["pieces/0"] = "\u{1}\u{2}"
+  for at, part in parts { Fs.files["pieces/{at % 2}-box/{at}"] = copy part.text.bytes }
+  max_excerpts = Int(room) % 10
+  loose = scan("pieces", max_excerpts).pieces
+  blocks = pieces.into_blocks(loose)
+
+  expected = min(max_excerpts, blocks.size - 1)
+  expect blocks.count(block => block.is_text()) == blocks.size - 1
+  expect blocks.count(block => block.ends is :kept(_)) == expected
+  expect loose.count(piece => piece.ends is :kept(_) and piece.summary.size > 0) == expected
 }
 
 test "a piece's ends are the same when they're read again, unless its size has changed" {
