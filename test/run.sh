@@ -30,6 +30,11 @@ test "$(cat deep/first/recovered/notes/digits.txt)" = 123456789
 expect_exit 2 "$PROGRAM" index pieces deep/first
 expect_text err 'new or empty'
 
+# A lost report isn't taken for an ordinary run with a missing file.
+{ cat index; echo '98dfd283 5 lost.txt'; } > longer
+expect_exit 101 sh -c '"$PROGRAM" longer pieces unreported > /dev/full'
+test "$(cat unreported/recovered/notes/digits.txt)" = 123456789
+
 # A link doesn't get the output in among the pieces.
 ln -s pieces alias
 expect_exit 2 "$PROGRAM" index pieces alias/out
