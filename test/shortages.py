@@ -1,0 +1,59 @@
+#!/usr/bin/env python3
+"""Runs the built program, $PROGRAM, where the system denies it something."""
+import os
+import resource
+import signal
+import subprocess
+import tempfile
+import zlib
+from pathlib import Path
+
+
+def save_backup(folder, files):
+    """Each file is one piece, and is lost if its name says so."""
+    (folder / "pieces").mkdir()
+    (folder / "index").write_text(
+        "".join(f"{zlib.crc32(file):08x} {len(file)} {name}\n" for name, file in files.items()))
+    for number, (name, file) in enumerate(files.items()):
+        if name != "lost":
+            (folder / f"pieces/{number}").write_bytes(file)
+
+
+def limit_file_size():
+    signal.signal(signal.SIGXFSZ, signal.SIG_IGN)
+    resource.setrlimit(resource.RLIMIT_FSIZE, (100, 100))
+
+
+def closed_pipe():
+    reader, writer = os.pipe()
+    os.close(reader)
+    return open(writer, "w")
+
+
+def test_a_lost_report_decides_the_exit_code_however_the_run_went():
+    for count in [1, 300]:
+        for usual_code in [0, 1, 3]:
+            folder = Path(tempfile.mkdtemp(dir="."))
+            files = {f"{number}": b"note %03d" % number for number in range(count)}
+            save_backup(folder, files | ({"lost": b"gone"} if usual_code == 1 else {}))
+            if usual_code == 3:
+                os.mkfifo(folder / "pieces/pipe")
+
+            for out, stream, limit, code in [
+                ("saved", open(folder / "report", "w"), None, usual_code),
+                ("full", open("/dev/full", "w"), None, 101),
+                ("cut-short", open(folder / "start", "w"), limit_file_size, 101),
+                ("read-only", open(folder / "index"), None, 101),
+                ("closed", closed_pipe(), None, -signal.SIGPIPE),  # A shell shows this as 141.
+            ]:
+                with stream:
+                    run = subprocess.run([os.environ["PROGRAM"], "index", "pieces", out], cwd=folder,
+                                         stdout=stream, stderr=subprocess.PIPE, preexec_fn=limit)
+                assert run.returncode == code, (usual_code, run)
+                for name, file in files.items():
+                    assert (folder / out / "recovered" / name).read_bytes() == file
+
+
+for name, test in list(globals().items()):
+    if name.startswith("test_"):
+        test()
