@@ -17,6 +17,7 @@ None.
 11. Nothing in a confirmed folder is ever changed.
 12. Having a file in several folders never sets more pieces aside than having it in one.
 13. I'm warned of every file in recovered/ that isn't empty and has another entry's size and checksum.
+14. No run whose report was lost exits with 0, 1 or 3.
 
 ## Other rules
 - The index may have blank lines, `#` comments, tabs and a byte-order mark, and a name may start with `./`. Any bad line, repeated name, or name that's absolute or has a `..` part refuses the whole index.

@@ -41,6 +41,7 @@ table Exit        | code: u8 {
   some_unresolved | 1
   not_started     | 2
   file_trouble    | 3
+  report_lost     | 101
 }
 
 // A file is only written as a draft, and only gets a name by `name_draft`.
@@ -78,6 +79,11 @@ fn run(options: Options) -> Exit {
     any index.parse(_) returned listed {
       count == count_among(listed, search.entry.size, search.entry.checksum)
     }
+  }
+
+  // A run only exits with 0, 1 or 3 if all that it printed was then found to have been written.
+  claim if succeeds and result.code != 101 {
+    after Console.print(_) returned _ { Stdout.flush returned :done }
   }
 
   entries = index.parse(io.read(options.index.path()))
@@ -131,6 +137,7 @@ fn run(options: Options) -> Exit {
   }
 
   Console.print("recovered {recovered.with_commas()} of {entries.size.with_noun("file", "files")}")
+  if Stdout.flush() is :failed(_) { return :report_lost }  // The runtime would only override a 0.
   if had_trouble { return :file_trouble }
   if recovered == entries.size { :all_recovered } else { :some_unresolved }
 }
