@@ -1,12 +1,15 @@
 #!/usr/bin/env python3
 """Runs the built program, $PROGRAM, where the system denies it something."""
 import os
+import random
 import resource
 import signal
 import subprocess
 import tempfile
 import zlib
 from pathlib import Path
+
+rng = random.Random(1)
 
 
 def save_backup(folder, files):
@@ -52,6 +55,24 @@ def test_a_lost_report_decides_the_exit_code_however_the_run_went():
                 assert run.returncode == code, (usual_code, run)
                 for name, file in files.items():
                     assert (folder / out / "recovered" / name).read_bytes() == file
+
+
+def expect_all_written(folder, files, max_open, cores, *options, inherited=()):
+    out = Path(tempfile.mkdtemp(dir=folder))
+    run = subprocess.run([os.environ["PROGRAM"], *options, "index", "pieces", out.name],
+                         cwd=folder, capture_output=True, text=True, pass_fds=inherited,
+                         env=os.environ | {"STET_CORES": str(cores)},
+                         preexec_fn=lambda: resource.setrlimit(resource.RLIMIT_NOFILE, (max_open, max_open)))
+    assert (run.returncode, run.stderr) == (0, ""), (max_open, cores, run.stdout[-30:], run.stderr[:200])
+    for name, file in files.items():
+        assert (out / "recovered" / name).read_bytes() == file
+
+
+def test_many_files_are_written_when_few_can_be_open():
+    folder = Path(tempfile.mkdtemp(dir="."))
+    files = {f"{number}": rng.randbytes(1_000) for number in range(2_000)}
+    save_backup(folder, files)
+    expect_all_written(folder, files, max_open=32, cores=4)
 
 
 for name, test in list(globals().items()):
