@@ -75,6 +75,24 @@ def test_many_files_are_written_when_few_can_be_open():
     expect_all_written(folder, files, max_open=32, cores=4)
 
 
+def test_no_stage_runs_out_of_open_files_on_any_number_of_cores():
+    folder = Path(tempfile.mkdtemp(dir="."))
+    files = {f"box/{number}/photo": rng.randbytes(100_000 + number) for number in range(60)}
+    files["video"] = rng.randbytes(17 << 20)  # A large file is saved in another way.
+    confirmed = {f"shelf/{number}/photo": rng.randbytes(150_000 + number) for number in range(60)}
+    save_backup(folder, files | confirmed)
+    for name, file in confirmed.items():
+        (folder / "checked" / name).parent.mkdir(parents=True)
+        (folder / "checked" / name).write_bytes(file)
+
+    for cores in [1, 4, 16]:
+        for max_open in [10, 13, 16, 22, 28, 32, 40, 64]:
+            expect_all_written(folder, files, max_open, cores, "--confirmed", "checked")
+
+    inherited = [os.open(os.devnull, os.O_RDONLY) for _ in range(45)]
+    expect_all_written(folder, files, 64, 4, "--confirmed", "checked", inherited=inherited)
+
+
 for name, test in list(globals().items()):
     if name.startswith("test_"):
         test()
