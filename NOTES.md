@@ -34,6 +34,7 @@ None.
 - A search stops at a group with more orders than its work limit allows, and doesn't go on to groups of more pieces. At the default limit, that's about 270 billion orders.
 - Text only guides a search if the pool has at most about 5,800 different text pieces, at the default limit. A higher limit allows more. UTF-16 doesn't count as text. Every piece of the file but the last has to look like text.
 - The verdicts don't depend on the number of cores, or on how fast the machine is.
+- If few files may be open at once, a run uses fewer threads. It needs a limit of about 10, besides any files that it inherits.
 - A step is a fixed price for a piece of the search. It's charged even where the work is shared with another file or remembered from an earlier attempt, so a speedup changes no verdict. Keeping new contents that fit is free, so no limit drops them.
 - A file that can't be written doesn't stop the others. If two entries need the same name, the one that's listed first gets it. A file is reported as not written if a folder above it can't be synced, though it may be there. It then gets neither a risk nor the warning that it may be another file.
 - Files wait in OUT as `draft-N` until every search is over, and the report comes once they all have their names. A run that's killed may leave drafts, which may be incomplete.

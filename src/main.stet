@@ -7,6 +7,7 @@ import system
 import ./confirmed { Confirmed, Source }
 import ./index
 import ./lookalikes { Lookalikes, count_among }
+import ./open_files
 import ./pieces { Block, BlockId }
 import ./report
 import ./schedule
@@ -86,6 +87,7 @@ fn run(options: Options) -> Exit {
     after Console.print(_) returned _ { Stdout.flush returned :done }
   }
 
+  max_writers = open_files.limit_threads()
   entries = index.parse(io.read(options.index.path()))
   pieces_folder = options.pieces.path()
   _ = io.Folder.open_to_read(pieces_folder)  // A mistyped folder shouldn't leave an output behind.
@@ -103,7 +105,7 @@ fn run(options: Options) -> Exit {
   others = entries.filter(entry => not confirmations.has(entry.name))
   (blocks, set_aside) = confirmed.set_aside(all_blocks, confirmations)
   (searches, failures, unread) =
-    writers.search_and_write(others, blocks, options.work_limit, pieces_folder, output)
+    writers.search_and_write(others, blocks, options.work_limit, pieces_folder, output, max_writers)
   for problem in unread { warn("couldn't reread {problem}") }
 
   alike = Lookalikes.among(entries)

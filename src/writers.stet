@@ -12,9 +12,6 @@ import ./search { Search }
 import ./storage { Draft, DraftNumber, DraftNumbers, Output }
 import ./target { Target }
 
-// They mostly wait for the disk, so there are more of them than cores.
-const max_writers = 8
-
 // The position of an entry among those searched for, and of a match among that entry's.
 pub data MatchId { entry: Int, position: Int }
 
@@ -46,11 +43,12 @@ pub fn search_and_write(
   work_limit: Size,
   pieces_folder: Path,
   output: Output,
+  max_writers: Size,
 ) -> (List<Search>, Failures, Set<Text>) {
   proved require pieces.are_sorted(blocks)
-  claim before post(_, _, is_final, _) { not is_final or schedule.search_all returned _ }
+  claim before post(_, _, is_final, _, _) { not is_final or schedule.search_all returned _ }
 
-  with Jobs = Backlog {}, Writers = cores.Crew<Int>.new(max_writers) {
+  with Jobs = Backlog {}, Writers = cores.Crew<Int>.new(max(max_writers, 1)) {
     (searches, unread) = cores.with_threads(
       Writers,
       () => {
@@ -60,10 +58,12 @@ pub fn search_and_write(
           blocks,
           work_limit,
           block => reread(pieces_folder, block, edit problems),
-          so_far => { post(blocks, so_far, is_final: false, edit posted) },
+          so_far => {
+            post(blocks, so_far, is_final: false, max_writers, edit posted)
+          },
         )
 
-        post(blocks, found, is_final: true, edit posted)
+        post(blocks, found, is_final: true, max_writers, edit posted)
         write_drafts(pieces_folder, output)
         (found, problems)
       },
@@ -88,7 +88,13 @@ fn reread(pieces_folder: Path, block: Block, edit problems: Set<Text>) -> Excerp
 }
 
 // Hands the writers the matches of each search that's over, and that they haven't had yet.
-fn post(blocks: [Block], searches: [Search], is_final: Bool, edit posted: Set<Int>) {
+fn post(
+  blocks: [Block],
+  searches: [Search],
+  is_final: Bool,
+  max_writers: Size,
+  edit posted: Set<Int>,
+) {
   claim before Target.of(search, _) { is_final or search.progress != :open }
 
   var jobs = List<Job>()
