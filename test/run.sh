@@ -66,8 +66,9 @@ test ! -e refused
 mkfifo pieces/pipe
 ln -s ../index pieces/link
 expect_exit 3 "$PROGRAM" index pieces second
-expect_text err pipe
-expect_text err link
+is_a_link="it's a symbolic link, which isn't followed"
+expect_text err "left out \"pieces/pipe\": it's a pipe, a socket or a device"
+expect_text err "left out \"pieces/link\": $is_a_link"
 expect_text out 'recovered 1 of 1 file'
 
 # A file whose piece was left out isn't said to be beyond recovery.
