@@ -71,6 +71,18 @@ expect_text err "left out \"pieces/pipe\": it's a pipe, a socket or a device"
 expect_text err "left out \"pieces/link\": $is_a_link"
 expect_text out 'recovered 1 of 1 file'
 
+# Wherever a link is or leads, it's called a link, and what it leads to isn't used.
+for place in more box/more; do
+  for target in ../pieces ../pieces/a "$PWD/pieces" . .. more nowhere ../nowhere ../pieces/pipe /dev/null; do
+    rm -rf links unlinked
+    mkdir -p links/box
+    ln -s "$target" "links/$place"
+    expect_exit 3 "$PROGRAM" --leftovers index links unlinked
+    expect_text err "left out \"links/$place\": $is_a_link"
+    expect_text out 'left over   0 pieces'
+  done
+done
+
 # A file whose piece was left out isn't said to be beyond recovery.
 mv pieces/c elsewhere
 ln -s ../elsewhere pieces/c
