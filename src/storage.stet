@@ -95,6 +95,7 @@ fn read_item(folder: Path, name: Str) -> Item {
     return :subfolder(io.list_names(path).map(inner => "{name}/{inner}"))
   }
 
+  if stat.kind == :link { fail io.error(path, :link) }
   if stat.kind != :file { fail io.error(path, :not_file) }
 
   var piece = Piece.new(name)
