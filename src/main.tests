@@ -741,7 +741,8 @@ test "the other entries end as if the confirmed lines and their pieces were remo
   })
 }
 
-// Returns a report without its confirmed entries and its last line.
+// Returns a report without its confirmed entries, or the lines that count them: the warnings of
+// lookalikes, and the last.
 fn lines_of_others(stdout: Str) -> List<Text> {
   var lines = List<Text>(), is_kept = true
   for line in stdout.lines() {
@@ -749,7 +750,7 @@ fn lines_of_others(stdout: Str) -> List<Text> {
       is_kept = not line.starts_with("confirmed") and not line.starts_with("recovered")
     }
 
-    if is_kept { lines.push(line) }
+    if is_kept and not line.contains("it may be another file: ") { lines.push(line) }
   }
 
   lines
