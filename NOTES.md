@@ -1,7 +1,7 @@
 # Notes
 
 ## Open questions
-None.
+- Should a file that's reported as not written, because its folder couldn't be synced, be warned of under rule 13? It may be in recovered/ all the same. For now it counts as not written, so it gets neither a risk nor the warning, and the run exits with 3.
 
 ## Rules that must always hold
 1. Every file that's written has exactly the listed length and checksum.
@@ -36,7 +36,7 @@ None.
 - The verdicts don't depend on the number of cores, or on how fast the machine is.
 - If few files may be open at once, a run uses fewer threads. It needs a limit of about 10, besides any files that it inherits.
 - A step is a fixed price for a piece of the search. It's charged even where the work is shared with another file or remembered from an earlier attempt, so a speedup changes no verdict. Keeping new contents that fit is free, so no limit drops them.
-- A file that can't be written doesn't stop the others. If two entries need the same name, the one that's listed first gets it. A file is reported as not written if a folder above it can't be synced, though it may be there. It then gets neither a risk nor the warning that it may be another file.
+- A file that can't be written doesn't stop the others. If two entries need the same name, the one that's listed first gets it. A file is reported as not written if a folder above it can't be synced, though it may be there.
 - Files wait in OUT as `draft-N` until every search is over, and the report comes once they all have their names. A run that's killed may leave drafts, which may be incomplete.
 - `--confirmed` may be given any number of times, and the run goes on as if the folders' files were gathered into one. A folder may be given twice, or lie inside another. Names are looked up from the top of each, so through two such folders, one file may confirm two entries.
 - The run is refused if any confirmed folder can't be read, if it is or lies inside PIECES, or if OUT is or lies inside it. That's checked for all of them before any of their files is read. The message names the folder as it was given, and no OUT is made.
