@@ -5,13 +5,22 @@ import server/scenarios { CommandResult, read_file, read_file_bytes, run_command
 import ./plain/tracing as plain_tracing
 import ./samples { Part, Parts, all_that_fit, as_bytes, cut, diary, entry_for }
 
-const letter = "Dear Ann, the key is under the pot."
-
-fn line_for(name: Str, contents: [u8]) -> Text {
-  "{crc.crc32(0, contents).hex(8)} {contents.size} {name}\n"
+// Every test's machine is set up here. Its disk starts with just these paths and their contents.
+fn with_files(files: [(Str, Str)], scene: fn()) {
+  on_disk = files.map(((path, text)) => (path, text.bytes))
+  scenarios.run(main, autostart: false, files: on_disk, scene)
 }
 
-const loose_pieces: [(Str, Str); 5] = [
+// Starts with this index and these pieces, each named for its position.
+fn with_pieces(listed: Str, contents: [Text], scene: fn()) {
+  paths = List.filled_by(contents.size, at => "pieces/{at}")
+  numbered = List.filled_by(contents.size, at => (paths[at][..], contents[at][..]))
+  with_files(numbered + [("index", listed)], scene)
+}
+
+const letter = "Dear Ann, the key is under the pot."
+
+const letter_and_twins: [(Str, Str); 5] = [
   ("pieces/1", " under the pot."),
   ("pieces/2", "plumless"),
   ("pieces/3", "Dear Ann,"),
@@ -19,15 +28,37 @@ const loose_pieces: [(Str, Str); 5] = [
   ("pieces/box/5", "buckeroo"),
 ]
 
-fn with_backup(scene: fn()) {
+// Starts with those pieces, and an index that lists just the letter.
+fn with_letter(scene: fn()) {
   listed = line_for("letters/to ann.txt", letter)
-  var files = loose_pieces.map(((path, text)) => (path, text.bytes))
-  files.push(("index", listed.bytes))
-  scenarios.run(main, autostart: false, files: files, scene)
+  with_files(letter_and_twins.list() + [("index", listed[..])], scene)
+}
+
+fn line_for(name: Str, contents: [u8]) -> Text {
+  "{crc.crc32(0, contents).hex(8)} {contents.size} {name}\n"
+}
+
+// Returns a piece for each word. They start with a control code, so they aren't taken for text.
+fn binary_pieces(words: Str) -> List<Text> { words.words().map(word => "\u{1}{word}") }
+
+// Returns the name and contents of each file in and below a folder, sorted.
+fn files_below(folder: Str) -> List<(Text, Text)> {
+  var found = List<(Text, Text)>()
+  scenarios.main_host().edit_disk(disk => {
+    for path, bytes in disk.files {
+      if path.strip_prefix("{folder}/") is some(name) { found.push((name, bytes.utf8_lossy())) }
+    }
+  })
+
+  found.sorted()
+}
+
+fn expect_no_folder(path: Str) {
+  scenarios.main_host().edit_disk(disk => { expect not disk.folders.has(path) })
 }
 
 test "a file is assembled, and its pieces are listed on request" with scenarios {
-  with_backup(() => {
+  with_letter(() => {
     stdout = """
       assembled   letters/to ann.txt: no other contents fit
                   in recovered/, from 3 pieces, with a chance-match risk of 1 in 710,000,000
@@ -43,7 +74,7 @@ test "a file is assembled, and its pieces are listed on request" with scenarios 
 }
 
 test "ambiguous, missing and empty files" with scenarios {
-  with_backup(() => {
+  with_letter(() => {
     write_file(
       "index",
       line_for("twin", "plumless") + line_for("lost", "gone") + line_for("nil", ""),
@@ -66,7 +97,7 @@ test "ambiguous, missing and empty files" with scenarios {
 }
 
 test "a search that reaches its work limit is unfinished" with scenarios {
-  with_backup(() => {
+  with_letter(() => {
     stdout = """
       unfinished  letters/to ann.txt: the search needs more than its work limit
       recovered 0 of 1 file
@@ -77,7 +108,7 @@ test "a search that reaches its work limit is unfinished" with scenarios {
 }
 
 test "a run that can't start says why" with scenarios {
-  with_backup(() => {
+  with_letter(() => {
     (arguments, message) = each(
       ("nothing pieces out", `"nothing": no such file or folder`),
       ("index nothing out", `"nothing": no such file or folder`),
@@ -91,7 +122,7 @@ test "a run that can't start says why" with scenarios {
 }
 
 test "a file that can't be written doesn't stop the others" with scenarios {
-  with_backup(() => {
+  with_letter(() => {
     write_file("index", ["a/b", "a", "c"].map(name => line_for(name, letter)).join(""))
     result = run_command("index pieces out")
     expect result.exit_code == 3 and result.stdout.ends_with("recovered 2 of 3 files\n")
@@ -104,21 +135,21 @@ test "a file that can't be written doesn't stop the others" with scenarios {
 }
 
 test "whatever fails, a file is whole or absent, and the pieces are unchanged" with scenarios {
-  with_backup(() => {
+  with_letter(() => {
     result = simulate(() => run_command("index pieces out"))
     written = read_file("out/recovered/letters/to ann.txt")
     expect written == letter or (written is none and result.exit_code != 0)
-    for (path, text) in loose_pieces { expect read_file(path) == text }
+    for (path, text) in letter_and_twins { expect read_file(path) == text }
   })
 }
 
 test "whatever fails, a line that rules contents out is true of all the pieces" with scenarios {
-  with_backup(() => {
+  with_letter(() => {
     files = [("letter", letter), ("twin", "plumless"), ("lost", "gone")]
     write_file("index", files.map(((name, text)) => line_for(name, text)).join(""))
     result = simulate(() => run_command("index pieces out"))
     for (name, text) in files {
-      fitting = all_that_fit(as_bytes(loose_pieces.map(piece => piece.1)), entry_for(text)).size
+      fitting = all_that_fit(as_bytes(letter_and_twins.map(piece => piece.1)), entry_for(text)).size
       for count, words in [
         "no order of the pieces fits",
         "no other contents fit",
@@ -132,7 +163,7 @@ test "whatever fails, a line that rules contents out is true of all the pieces" 
 }
 
 test "of two runs into one folder at once, just one goes ahead" with scenarios {
-  with_backup(() => {
+  with_letter(() => {
     results = simulate(only: [], () => tasks.map([1, 2], _ => run_command("index pieces out")))
     expect results.map(result => result.exit_code).sorted() == [0, 2]
     expect read_file("out/recovered/letters/to ann.txt") == letter
@@ -141,7 +172,7 @@ test "of two runs into one folder at once, just one goes ahead" with scenarios {
 
 test "several files are written at once, and any that's reported as recovered is whole"
     with scenarios {
-  with_backup(() => {
+  with_letter(() => {
     files = [
       ("a/1", letter),
       ("a/2", "Dear Ann,"),
@@ -160,7 +191,7 @@ test "several files are written at once, and any that's reported as recovered is
 }
 
 test "whichever change to the disk fails, each reported file survives a power cut" with scenarios {
-  with_backup(() => {
+  with_letter(() => {
     names =
       each(["a/1", "a/2"], ["1", "2"], ["a/b/c/1", "a/b/c/2"], ["a/b/1", "a/c/2"], ["a/b/1", "a/2"])
     write_file("index", names.map(name => line_for(name, letter)).join(""))
@@ -188,7 +219,7 @@ fn add_files(files: [(Str, List<u8>)], piece_size: Size) {
 }
 
 test "a probable file goes to recovered/, with its risk" with scenarios {
-  with_backup(() => {
+  with_letter(() => {
     text = diary(1, 6000)
     add_files([("diary", text)], 200)
     result = run_command("index pieces out")
@@ -201,7 +232,7 @@ test "a probable file goes to recovered/, with its risk" with scenarios {
 }
 
 test "a match whose search was cut short is only a candidate" with scenarios {
-  with_backup(() => {
+  with_letter(() => {
     write_file("index", line_for("note", "Dear Ann,"))
     write_file("pieces/6", "1234")
     write_file("pieces/7", "12345")
@@ -234,7 +265,7 @@ fn expect_fitting_files(run_tool: fn() -> CommandResult) {
   result = run_tool()
 
   var pieces_read = List<List<u8>>()
-  for (path, text) in loose_pieces.list() + more_pieces.list() {
+  for (path, text) in letter_and_twins.list() + more_pieces.list() {
     if not [path, path.cut_last('/').0].any(it => result.stderr.contains("left out \"{it}\"")) {
       pieces_read.push(copy text.bytes)
     }
@@ -256,11 +287,11 @@ fn expect_fitting_files(run_tool: fn() -> CommandResult) {
 }
 
 test "whatever fails, each entry's name only ever holds contents that fit it" with scenarios {
-  with_backup(() => expect_fitting_files(() => simulate(() => run_command("index pieces out"))))
+  with_letter(() => expect_fitting_files(() => simulate(() => run_command("index pieces out"))))
 }
 
 test "a file whose rivals can't be read is recovered, and its line warns of that" with scenarios {
-  with_backup(() => expect_fitting_files(() => {
+  with_letter(() => expect_fitting_files(() => {
     result = simulate(
       replay: "error(Disk.open, 8, failed(other)), error(Fs.stat_path, 6, failed(other))",
       () => run_command("index pieces out"),
@@ -270,17 +301,6 @@ test "a file whose rivals can't be read is recovered, and its line warns of that
     result
   }))
 }
-
-// Sets up a backup with just these pieces, each named for its position.
-fn with_pieces(listed: Str, contents: [Text], scene: fn()) {
-  scenarios.run(main, autostart: false, files: [("index", listed.bytes)], () => {
-    for at, piece in contents { write_file("pieces/{at}", piece) }
-    scene()
-  })
-}
-
-// Returns a piece for each word. They start with a control code, so they aren't taken for text.
-fn binary_pieces(words: Str) -> List<Text> { words.words().map(word => "\u{1}{word}") }
 
 test "a photo that has lost a piece isn't recovered from unrelated ones" with scenarios {
   words = """
@@ -427,15 +447,6 @@ test "every file that's written is made of the pieces listed below its folder" (
   })
 }
 
-fn with_files(files: [(Str, Str)], scene: fn()) {
-  scenarios.run(
-    main,
-    autostart: false,
-    files: files.map(((path, text)) => (path, text.bytes)),
-    scene,
-  )
-}
-
 test "a spare copy, a candidate's pieces and a stray piece are left over" with scenarios {
   files = [
     ("index", "cbf53a1c 5 digits.txt\n4ddb0c25 8 word.txt\n303e1e24 13 bell\u{7}.txt\n"),
@@ -502,18 +513,6 @@ test "a confirmed file takes its pieces, which settles another" with scenarios {
       == CommandResult { stdout }
     expect files_below("out") == [("recovered/1999/bob.jpg", "buckeroo-bob!")]
   })
-}
-
-// Returns the name and contents of each file in and below a folder, sorted.
-fn files_below(folder: Str) -> List<(Text, Text)> {
-  var found = List<(Text, Text)>()
-  scenarios.main_host().edit_disk(disk => {
-    for path, bytes in disk.files {
-      if path.strip_prefix("{folder}/") is some(name) { found.push((name, bytes.utf8_lossy())) }
-    }
-  })
-
-  found.sorted()
 }
 
 test "a confirmed file takes the longest first piece that leads anywhere" with scenarios {
@@ -913,15 +912,6 @@ test "different contents that fit one entry are ambiguous, and neither is taken"
   })
 }
 
-test "two folders whose different words fit one entry refuse the run" with scenarios {
-  with_pieces("4ddb0c25 8 word.txt\n", ["plumless"], () => {
-    write_file("monday/word.txt", "plumless")
-    write_file("tuesday/word.txt", "buckeroo")
-    reason = "it's ambiguous, since monday and tuesday have different contents that fit"
-    expect_refusal("monday tuesday", "out", "can't confirm word.txt: {reason}")
-  })
-}
-
 table Shelf | path: Str {
   kept      | "kept"
   inner     | "kept/more"
@@ -972,7 +962,7 @@ test "several folders do what one would, if their files were gathered into it" (
     result = run_command("{folders}{options} out")
     if is_refused {
       expect result.exit_code == 2 and result.stdout == ""
-      scenarios.main_host().edit_disk(disk => { expect not disk.folders.has("out") })
+      expect_no_folder("out")
       return
     }
 
@@ -993,7 +983,7 @@ test "whatever fails, no folder is changed or passed over, and a file counts onc
     expect files_below("second") == [("1999/ann.jpg", second)]
     if second != "plumless-ann" {
       expect result.exit_code != 0 and result.stdout == ""
-      scenarios.main_host().edit_disk(disk => { expect not disk.folders.has("out") })
+      expect_no_folder("out")
     } else if result.exit_code == 0 or result.stdout.contains("set aside") {
       expect result.stdout.contains(", with 2 pieces set aside")
     }
@@ -1004,7 +994,7 @@ fn expect_refusal(folders: Str, out: Str, message: Str) {
   options = folders.words().map(folder => "--confirmed {folder}").join(" ")
   expect run_command("{options} index pieces {out}")
     == CommandResult { exit_code: 2, stderr: "reassemble: {message}\n" }
-  scenarios.main_host().edit_disk(disk => { expect not disk.folders.has(out) })
+  expect_no_folder(out)
 }
 
 const two_archives = "4ddb0c25 8 a.gz\n4ddb0c25 8 b.gz\n"
