@@ -1,7 +1,6 @@
-// These tests, and those in runs/, run the real main on a simulated machine.
+// Helpers for the tests in runs/, which run the real main on a simulated machine.
 import crc
-import tasks
-import server/scenarios { CommandResult, read_file, run_command }
+import server/scenarios
 import ./samples { Part }
 
 // Every test's machine is set up here. Its disk starts with just these paths and their contents.
@@ -54,52 +53,6 @@ pub fn files_below(folder: Str) -> List<(Text, Text)> {
 
 pub fn expect_no_folder(path: Str) {
   scenarios.main_host().edit_disk(disk => { expect not disk.folders.has(path) })
-}
-
-test "a run that can't start says why" with scenarios {
-  with_letter(() => {
-    (arguments, message) = each(
-      ("nothing pieces out", `"nothing": no such file or folder`),
-      ("index nothing out", `"nothing": no such file or folder`),
-      ("pieces/2 pieces out", "line 1 of the index: expected a CRC-32 of 8 hex digits"),
-      ("index pieces pieces/out", "the output folder can't be inside the folder of pieces"),
-      ("index pieces/box pieces", "the output folder has to be new or empty"),
-    )
-    expect run_command(arguments)
-      == CommandResult { exit_code: 2, stderr: "reassemble: {message}\n" }
-  })
-}
-
-test "of two runs into one folder at once, just one goes ahead" with scenarios {
-  with_letter(() => {
-    results = simulate(only: [], () => tasks.map([1, 2], _ => run_command("index pieces out")))
-    expect results.map(result => result.exit_code).sorted() == [0, 2]
-    expect read_file("out/recovered/letters/to ann.txt") == letter
-  })
-}
-
-test "each entry of an index whose lines end in CR gets its verdict" with scenarios {
-  listed = "# 1998\rcbf43926 9 digits.txt\r4f5344cd 2 two.txt\r98dfd283 5 lost.txt\r"
-  with_pieces(listed, ["789", "12", "3456"], () => {
-    stdout = """
-      assembled   digits.txt: no other contents fit
-                  in recovered/, from 3 pieces, with a chance-match risk of 1 in 710,000,000
-      assembled   two.txt: no other contents fit
-                  in recovered/, from 1 piece, with a chance-match risk of 1 in 4,200,000,000
-      missing     lost.txt: no order of the pieces fits
-      recovered 2 of 3 files
-
-      """
-    expect run_command("index pieces out") == CommandResult { exit_code: 1, stdout }
-  })
-}
-
-test "CR, LF and CR LF each count once in a bad line's number" with scenarios {
-  listed = "cbf43926 9 digits.txt\r\n\r4f5344cd 2 two.txt\n96ff1ef4 3 seven.txt\roops\n"
-  with_pieces(listed, ["789", "12", "3456"], () => {
-    stderr = "reassemble: line 5 of the index: expected a CRC-32 of 8 hex digits\n"
-    expect run_command("index pieces out") == CommandResult { exit_code: 2, stderr }
-  })
 }
 
 pub const ann_and_bob: [(Str, Str); 6] = [
