@@ -68,6 +68,32 @@ test "a confirmed file takes the longest first piece that leads anywhere" with s
   })
 }
 
+test "a confirmed file may take the pieces of a smaller file that it contains" with scenarios {
+  files = [
+    ("index", "8b56943d 12 one.txt\n5614e977 24 book.txt\n"),
+    ("pieces/a", "Chapter one."),
+    ("pieces/b", "Chapter two."),
+    ("pieces/c", "Chapter o"),
+    ("pieces/d", "ne.Chapte"),
+    ("pieces/e", "r two."),
+    ("checked/book.txt", "Chapter one.Chapter two."),
+  ]
+  with_files(files, () => {
+    stdout = """
+      missing     one.txt: no order of the pieces fits, with 2 pieces set aside
+      confirmed   book.txt: it's made of 2 pieces
+      left over   3 pieces
+                    c
+                    d
+                    e
+      recovered 1 of 2 files
+
+      """
+    expect run_command("--confirmed checked --leftovers index pieces out")
+      == CommandResult { exit_code: 1, stdout }
+  })
+}
+
 test "confirmed files that start alike each get their own pieces" with scenarios {
   files = [
     ("index", "f29e5a7d 92 a.jpg\n647fe992 99 b.jpg\n04858426 86 c.jpg\n"),

@@ -1,6 +1,6 @@
 // Each verdict, with its line, its risk, its pieces and the folder that its files go in.
 import server/scenarios { CommandResult, read_file, read_file_bytes, run_command, write_file }
-import /src/main { binary_pieces, letter, line_for, with_letter, with_pieces }
+import /src/main { binary_pieces, letter, line_for, with_files, with_letter, with_pieces }
 import /src/samples { Parts, cut, diary }
 
 // Replaces the index, and adds the pieces of these files.
@@ -47,6 +47,27 @@ test "ambiguous, missing and empty files" with scenarios {
     candidates = ["1", "2"].filter_map(n => read_file("out/candidates/{n}/twin"))
     expect candidates.sorted() == ["buckeroo", "plumless"]
     expect read_file("out/recovered/twin") is none and read_file("out/recovered/nil") == ""
+  })
+}
+
+test "a file that repeats a block needs as many copies of it" with scenarios {
+  files = [
+    ("index", "01521186 4 haha.txt\nec74118b 4 hoho.txt\n"),
+    ("pieces/a", "ha"),
+    ("pieces/b", "ho"),
+    ("pieces/c", "ha"),
+  ]
+  with_files(files, () => {
+    stdout = """
+      assembled   haha.txt: no other contents fit
+                  in recovered/, from 2 pieces, with a chance-match risk of 1 in 1,400,000,000
+                    a
+                    c
+      missing     hoho.txt: no order of the pieces fits
+      recovered 1 of 2 files
+
+      """
+    expect run_command("--verbose index pieces out") == CommandResult { exit_code: 1, stdout }
   })
 }
 
