@@ -1,6 +1,6 @@
 import ./pieces { Block, Summary }
 import ./plain/groups as plain
-import ./samples { ample, blocks_of, entry_for }
+import ./samples { ample, blocks_of, entry_for, whole_pool }
 import ./search { Search }
 
 type SmallSize = Int where 1 <= it <= 9
@@ -8,7 +8,7 @@ type Sizes = List<SmallSize> where it.size <= 9
 type Total = Int where 0 <= it <= 40
 
 fn pool_of(sizes: [Int]) -> Pool {
-  Pool.of_all(blocks_of(sizes.map(size => List.filled(size, u8(0)))))
+  whole_pool(blocks_of(sizes.map(size => List.filled(size, u8(0)))))
 }
 
 // Returns each group, with the steps that it took to get that far, and then the steps in all.
@@ -78,7 +78,7 @@ test "an empty file has one group, which is empty" { expect groups_of([1, 2], 0)
 test "three sizes are found among more shelves than a row has, and beyond 4 GiB" {
   (count, base) = (each(15, 16, 17, 33, 50), each(10_000, (1 << 32) - 700, 1 << 40))
   sizes = List.filled_by(count, i => base + (count - i) * (count - i))
-  pool = Pool.of_all(sizes.map(size => Block {
+  pool = whole_pool(sizes.map(size => Block {
     summary: Summary { size },
     head_checksum: 0,
     names: ["a"],

@@ -2,6 +2,7 @@ import sim
 import ./plain/guided as plain
 import ./samples {
   Parts, all_that_fit, ample, as_bytes, blocks_of, cut, diary, entry_for, joined, no_disk,
+  whole_pool,
 }
 import ./search { Effort, max_matches }
 import ./seams { Style }
@@ -9,7 +10,7 @@ import ./seams { Style }
 // Returns the search, and the contents that it found.
 fn searched(contents: [List<u8>], file: [u8], effort: Effort = ample) -> (Search, List<List<u8>>) {
   blocks = blocks_of(contents)
-  pool = Pool.of_all(blocks)
+  pool = whole_pool(blocks)
   linked = Seams.new(blocks, seams.text_nodes(blocks, pool), Style.of(blocks, no_disk), 2, no_disk)
   var searches = [Search.new(entry_for(file), 1 << 40)], guide = Guide.new(linked)
   guide.try_likely_orders(blocks, pool, effort, edit searches)
@@ -52,7 +53,7 @@ test "a text with a lost piece is left open, within the effort" {
 test "wherever the effort runs out, both or neither of two last pieces that fit are kept" {
   (file, contents) = samples.ending_in_twins(each(0..4))
   blocks = blocks_of(contents)
-  pool = Pool.of_all(blocks)
+  pool = whole_pool(blocks)
   var guide = Guide.new(
     Seams.new(blocks, seams.text_nodes(blocks, pool), Style.of(blocks, no_disk), 1, no_disk)
   )
@@ -70,7 +71,7 @@ test "beams that share their levels cost each search what the plain one does" (s
   piece_size = sim.one_of([5, 40, 300])
   files = List.filled_by(Sim.below(5) + 1, _ => samples.any_file(Sim.below(20 * piece_size)))
   blocks = blocks_of(files.flat_map(file => cut(file, piece_size)).filter(_ => Sim.below(20) > 0))
-  pool = Pool.of_all(blocks)
+  pool = whole_pool(blocks)
   linked = Seams.new(
     blocks,
     seams.text_nodes(blocks, pool),
@@ -101,7 +102,7 @@ test "a beam over more pieces than a page of uses holds costs what the plain one
   set_time_limit(120s)
   files = List.filled_by(26, seed => diary(seed, 20 * 40))
   blocks = blocks_of(files.flat_map(file => cut(file, 40)))
-  pool = Pool.of_all(blocks)
+  pool = whole_pool(blocks)
   linked = Seams.new(
     blocks,
     seams.text_nodes(blocks, pool),

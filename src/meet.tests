@@ -3,12 +3,14 @@ import sim
 import ./plain/groups as plain_groups
 import ./plain/meet as plain
 import ./index { Entry }
-import ./samples { Parts, all_that_fit, ample, as_bytes, blocks_of, entry_for, joined, noise }
+import ./samples {
+  Parts, all_that_fit, ample, as_bytes, blocks_of, entry_for, joined, noise, whole_pool,
+}
 import ./search { Effort, max_matches }
 
 fn searched(contents: [List<u8>], entry: Entry, work_limit: Size = 1 << 40) -> Search {
   blocks = blocks_of(contents)
-  pool = Pool.of_all(blocks)
+  pool = whole_pool(blocks)
   var search = Search.new(entry, work_limit)
   var notes = Notes.new()
   search.attempt(
@@ -93,7 +95,7 @@ test "a table that would be too large gets shorter endings" {
 // Returns the search, once it has checked that the plain one ends in the same state.
 fn compared(contents: [List<u8>], entry: Entry, work_limit: Size = 1 << 40) -> Search {
   blocks = blocks_of(contents)
-  pool = Pool.of_all(blocks)
+  pool = whole_pool(blocks)
   var expected = Search.new(entry, work_limit)
   expected.attempt(ample, true, (edit it) => {
     plain.try_all_orders(blocks, pool, plain_groups.Slots.new(pool), edit it)
@@ -140,7 +142,7 @@ test "an attempt that uses the notes of earlier ones costs the plain search's st
 ) {
   contents = as_bytes(parts.map(part => part.text))
   blocks = blocks_of(contents)
-  pool = Pool.of_all(blocks)
+  pool = whole_pool(blocks)
   var search = Search.new(entry_for(contents.first_items(Int(used) % 7).flatten()), 12_000)
   var expected = copy search, notes = Notes.new()
   for allowance in allowances {
@@ -162,7 +164,7 @@ test "attempts that skip whole batches cost the plain search's steps" {
   set_time_limit(120s)
   contents = noise(7, List.filled_by(60, i => 1000 + i * i * 3))
   blocks = blocks_of(contents)
-  pool = Pool.of_all(blocks)
+  pool = whole_pool(blocks)
   file = [3, 20, 31, 44, 58].map(at => contents[at]).flatten()
   var search = Search.new(entry_for(file), 1 << 40), expected = copy search, notes = Notes.new()
   for (steps, orders) in [

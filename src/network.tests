@@ -1,5 +1,4 @@
-import ./pool { Pool }
-import ./samples { blocks_of, no_disk }
+import ./samples { blocks_of, no_disk, whole_pool }
 import ./seams { Style }
 
 test "a count that would straddle two words is charged a new one" {
@@ -10,7 +9,7 @@ test "a count that would straddle two words is charged a new one" {
 test "a link is open until its node's last copy is taken, on any page" {
   copies = each(1, 2, 5)
   blocks = blocks_of(List.filled_by(600, i => copy "{i / copies + 100}".bytes))
-  nodes = seams.text_nodes(blocks, Pool.of_all(blocks))
+  nodes = seams.text_nodes(blocks, whole_pool(blocks))
   network = Network.new(Seams.new(blocks, nodes, Style.of(blocks, no_disk), 1, no_disk))
   for start in u32(nodes.size)..u32(network.fans.size) {
     node = network.fans[start].to[0]

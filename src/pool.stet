@@ -128,12 +128,6 @@ pub spec fn Pool.has_copies(self, id: BlockId, block: Block, copies: Int) -> Boo
 
 const vacant = u32.max_value()
 
-pub fn Pool.of_all(blocks: [Block]) -> Pool {
-  proved require pieces.are_sorted(blocks)
-
-  Pool.new(blocks, blocks.map(block => block.names.size))
-}
-
 // Makes a pool with `copies[id]` of each block.
 pub fn Pool.new(blocks: [Block], copies: [Int]) -> Pool {
   require copies.size == blocks.size

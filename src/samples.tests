@@ -5,6 +5,7 @@ import sim { Sim }
 import ./excerpt { Excerpt }
 import ./index { Entry }
 import ./pieces { Block, BlockId, Piece }
+import ./pool { Pool }
 import ./search { Effort, Match, Progress, Search }
 
 // Each piece is named for its position in the list.
@@ -14,6 +15,13 @@ pub fn blocks_of(contents: [List<u8>]) -> List<Block> {
     piece.add(contents[i])
     piece
   }))
+}
+
+// Returns a pool with every copy of each block.
+pub fn whole_pool(blocks: [Block]) -> Pool {
+  proved require pieces.are_sorted(blocks)
+
+  Pool.new(blocks, blocks.map(block => block.names.size))
 }
 
 pub fn no_disk(_block: Block) -> Excerpt? { panic("`blocks_of` keeps every excerpt") }

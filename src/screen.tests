@@ -1,10 +1,10 @@
 import crc
-import ./samples { as_bytes, blocks_of, noise }
+import ./samples { as_bytes, blocks_of, noise, whole_pool }
 
 test "only the group that has the file passes, in any lane" {
   (length, wanted) = (each(2..=max_length), each(0, 7, 15))
   contents = noise(1, List.filled_by(lanes * length, i => 200 - i))
-  pool = Pool.of_all(blocks_of(contents))
+  pool = whole_pool(blocks_of(contents))
   var screen = Screen.new(Shape { choices: length, length }), passed = List<Int>()
   for number in 0..lanes {
     group = List.filled_by(length, i => Share { shelf: number * length + i, count: 1 })
@@ -17,7 +17,7 @@ test "only the group that has the file passes, in any lane" {
 }
 
 test "a group that could use a block twice has no shape" {
-  pool = Pool.of_all(blocks_of(as_bytes(["ab", "ab", "cd", "e"])))
+  pool = whole_pool(blocks_of(as_bytes(["ab", "ab", "cd", "e"])))
   last = Share { shelf: 1, count: 1 }
   expect shape_of(pool, [Share { shelf: 0, count: 1 }, last]) == Shape { choices: 3, length: 2 }
   expect shape_of(pool, [Share { shelf: 0, count: 2 }, last]) is none

@@ -1,9 +1,9 @@
 import sim
 import ./plain/seams as plain
-import ./samples { as_bytes, blocks_of, cut, diary, no_disk, noise }
+import ./samples { as_bytes, blocks_of, cut, diary, no_disk, noise, whole_pool }
 
 fn seams_of(blocks: [Block]) -> Seams {
-  Seams.new(blocks, text_nodes(blocks, Pool.of_all(blocks)), Style.of(blocks, no_disk), 1, no_disk)
+  Seams.new(blocks, text_nodes(blocks, whole_pool(blocks)), Style.of(blocks, no_disk), 1, no_disk)
 }
 
 test "a piece's first link is nearly always to its real successor" {
@@ -33,7 +33,7 @@ test "the links are exactly the plain ones" (scale: u8) {
   files =
     List.filled_by(4, _ => samples.any_file(Sim.below(min(1 + Int(scale) * piece_size / 4, 4000))))
   blocks = blocks_of(files.flat_map(file => cut(file, piece_size)))
-  nodes = text_nodes(blocks, Pool.of_all(blocks))
+  nodes = text_nodes(blocks, whole_pool(blocks))
   expect seams_of(blocks) == plain.link(blocks, nodes, plain.Style.of(blocks), 1)
 }
 
@@ -41,7 +41,7 @@ test "the links are the plain ones when spelling is learned from a sample" {
   few = cut(diary(1, 9000), 1500)
   blocks =
     blocks_of(few + List.filled_by(1300, at => concat(["{at}\n".repeat(300), few[at % 6][..at]])))
-  nodes = copy text_nodes(blocks, Pool.of_all(blocks))[..8]
+  nodes = copy text_nodes(blocks, whole_pool(blocks))[..8]
   expect blocks.sum(block => size_of_parts(block.summary.size)) > max_learned_bytes
   expect Seams.new(blocks, nodes, Style.of(blocks, no_disk), 1, no_disk)
     == plain.link(blocks, nodes, plain.Style.of(blocks), 1)

@@ -10,6 +10,7 @@ import /src/index { Entry }
 import ./meet
 import /src/pieces { Block }
 import /src/pool { Pool }
+import /src/samples { whole_pool }
 import /src/search { Effort, Search, safe_orders }
 import /src/seams { Seams, text_nodes }
 import ./seams as plain_seams { Style }
@@ -26,7 +27,7 @@ type Supply { pool: Pool, slots: Slots, has_every_piece: Bool, seams: Seams? = n
 // Returns the finished search for each entry.
 pub fn search_all(entries: [Entry], blocks: [Block], work_limit: Size) -> List<Search> {
   var searches = entries.map(entry => Search.new(entry, work_limit))
-  var whole = Supply.new(Pool.of_all(blocks), has_every_piece: true)
+  var whole = Supply.new(whole_pool(blocks), has_every_piece: true)
   searches.parallel_each(
     (_, edit search) => whole.try_all_orders(blocks, first_effort, edit search)
   )
