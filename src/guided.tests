@@ -1,17 +1,16 @@
 import sim
 import ./plain/guided as plain
 import ./samples {
-  Parts, all_that_fit, ample, as_bytes, blocks_of, cut, diary, entry_for, joined, no_disk,
+  Parts, all_that_fit, ample, as_bytes, blocks_of, cut, diary, entry_for, joined, seams_of,
   whole_pool,
 }
 import ./search { Effort, max_matches }
-import ./seams { Style }
 
 // Returns the search, and the contents that it found.
 fn searched(contents: [List<u8>], file: [u8], effort: Effort = ample) -> (Search, List<List<u8>>) {
   blocks = blocks_of(contents)
   pool = whole_pool(blocks)
-  linked = Seams.new(blocks, seams.text_nodes(blocks, pool), Style.of(blocks, no_disk), 2, no_disk)
+  linked = seams_of(blocks, file_count: 2)
   var searches = [Search.new(entry_for(file), 1 << 40)], guide = Guide.new(linked)
   guide.try_likely_orders(blocks, pool, effort, edit searches)
   search = searches[0]
@@ -54,9 +53,7 @@ test "wherever the effort runs out, both or neither of two last pieces that fit 
   (file, contents) = samples.ending_in_twins(each(0..4))
   blocks = blocks_of(contents)
   pool = whole_pool(blocks)
-  var guide = Guide.new(
-    Seams.new(blocks, seams.text_nodes(blocks, pool), Style.of(blocks, no_disk), 1, no_disk)
-  )
+  var guide = Guide.new(seams_of(blocks))
   var counts = Set<Int>()
   for steps in 0..8000 {
     var searches = [Search.new(entry_for(file), 1 << 40)]
@@ -72,13 +69,7 @@ test "beams that share their levels cost each search what the plain one does" (s
   files = List.filled_by(Sim.below(5) + 1, _ => samples.any_file(Sim.below(20 * piece_size)))
   blocks = blocks_of(files.flat_map(file => cut(file, piece_size)).filter(_ => Sim.below(20) > 0))
   pool = whole_pool(blocks)
-  linked = Seams.new(
-    blocks,
-    seams.text_nodes(blocks, pool),
-    Style.of(blocks, no_disk),
-    files.size,
-    no_disk,
-  )
+  linked = seams_of(blocks, files.size)
 
   // The first file is listed twice, and the second attempt reuses the beams of the first.
   var searches = (files + [files[0]]).map(file => Search.new(entry_for(file), Sim.below(300_000)))
@@ -103,13 +94,7 @@ test "a beam over more pieces than a page of uses holds costs what the plain one
   files = List.filled_by(26, seed => diary(seed, 20 * 40))
   blocks = blocks_of(files.flat_map(file => cut(file, 40)))
   pool = whole_pool(blocks)
-  linked = Seams.new(
-    blocks,
-    seams.text_nodes(blocks, pool),
-    Style.of(blocks, no_disk),
-    files.size,
-    no_disk,
-  )
+  linked = seams_of(blocks, files.size)
   var searches =
     [files[0], files[1][..120].list()].map(file => Search.new(entry_for(file), 1 << 40))
   var expected = copy searches, guide = Guide.new(linked)

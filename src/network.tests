@@ -1,5 +1,4 @@
-import ./samples { blocks_of, no_disk, whole_pool }
-import ./seams { Style }
+import ./samples { blocks_of, seams_of, whole_pool }
 
 test "a count that would straddle two words is charged a new one" {
   expect words_to_count(List.filled(21, 5)) == 1 and words_to_count(List.filled(22, 5)) == 2
@@ -9,9 +8,9 @@ test "a count that would straddle two words is charged a new one" {
 test "a link is open until its node's last copy is taken, on any page" {
   copies = each(1, 2, 5)
   blocks = blocks_of(List.filled_by(600, i => copy "{i / copies + 100}".bytes))
-  nodes = seams.text_nodes(blocks, whole_pool(blocks))
-  network = Network.new(Seams.new(blocks, nodes, Style.of(blocks, no_disk), 1, no_disk))
-  for start in u32(nodes.size)..u32(network.fans.size) {
+  linked = seams_of(blocks)
+  network = Network.new(linked)
+  for start in u32(linked.nodes.size)..u32(network.fans.size) {
     node = network.fans[start].to[0]
     var uses = copy network.first_uses
     all_open = network.open_links(start, 4, uses)

@@ -7,6 +7,7 @@ import ./index { Entry }
 import ./pieces { Block, BlockId, Piece }
 import ./pool { Pool }
 import ./search { Effort, Match, Progress, Search }
+import ./seams { Node, Seams, Style }
 
 // Each piece is named for its position in the list.
 pub fn blocks_of(contents: [List<u8>]) -> List<Block> {
@@ -22,6 +23,17 @@ pub fn whole_pool(blocks: [Block]) -> Pool {
   proved require pieces.are_sorted(blocks)
 
   Pool.new(blocks, blocks.map(block => block.names.size))
+}
+
+// Links all the blocks that are text.
+pub fn seams_of(blocks: [Block], file_count: Size = 1) -> Seams {
+  proved require pieces.are_sorted(blocks)
+
+  seams_between(blocks, seams.text_nodes(blocks, whole_pool(blocks)), file_count)
+}
+
+pub fn seams_between(blocks: [Block], nodes: [Node], file_count: Size) -> Seams {
+  Seams.new(blocks, nodes, Style.of(blocks, no_disk), file_count, no_disk)
 }
 
 pub fn no_disk(_block: Block) -> Excerpt? { panic("`blocks_of` keeps every excerpt") }

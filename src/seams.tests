@@ -1,10 +1,6 @@
 import sim
 import ./plain/seams as plain
-import ./samples { as_bytes, blocks_of, cut, diary, no_disk, noise, whole_pool }
-
-fn seams_of(blocks: [Block]) -> Seams {
-  Seams.new(blocks, text_nodes(blocks, whole_pool(blocks)), Style.of(blocks, no_disk), 1, no_disk)
-}
+import ./samples { as_bytes, blocks_of, cut, diary, noise, seams_between, seams_of, whole_pool }
 
 test "a piece's first link is nearly always to its real successor" {
   blocks = blocks_of(cut(diary(1, 12_000), 300))
@@ -43,6 +39,5 @@ test "the links are the plain ones when spelling is learned from a sample" {
     blocks_of(few + List.filled_by(1300, at => concat(["{at}\n".repeat(300), few[at % 6][..at]])))
   nodes = copy text_nodes(blocks, whole_pool(blocks))[..8]
   expect blocks.sum(block => size_of_parts(block.summary.size)) > max_learned_bytes
-  expect Seams.new(blocks, nodes, Style.of(blocks, no_disk), 1, no_disk)
-    == plain.link(blocks, nodes, plain.Style.of(blocks), 1)
+  expect seams_between(blocks, nodes, 1) == plain.link(blocks, nodes, plain.Style.of(blocks), 1)
 }
