@@ -104,7 +104,7 @@ fn run(options: Options) -> Exit {
   // The search sees neither the confirmed entries nor their pieces.
   others = entries.filter(entry => not confirmations.has(entry.name))
   (blocks, set_aside) = confirmed.set_aside(all_blocks, confirmations)
-  (searches, failures, unread) =
+  (schedule.Findings { searches, reread_problems: unread }, failures) =
     writers.search_and_write(others, blocks, options.work_limit, pieces_folder, output, max_writers)
   for problem in unread { warn("couldn't reread {problem}") }
 

@@ -67,15 +67,6 @@ pub fn Piece.add(edit self, bytes: [u8]) {
 
 pub fn Block.is_text(self) -> Bool { @ends is not :not_text }
 
-// Returns none if the block isn't text, or if `reread` can't get an excerpt that wasn't kept.
-pub fn Block.excerpt(self, reread: fn(Block) -> Excerpt?) -> Excerpt? {
-  match @ends {
-    :not_text => none
-    :kept(excerpt) => excerpt
-    :on_disk => reread(self)
-  }
-}
-
 // Largest first, and then by checksum.
 pub spec fn are_sorted(blocks: [Block]) -> Bool {
   every j in 0..blocks.size {

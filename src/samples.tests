@@ -2,12 +2,11 @@
 import crc
 import random
 import sim { Sim }
-import ./excerpt { Excerpt }
 import ./index { Entry }
 import ./pieces { Block, BlockId, Piece }
 import ./pool { Pool }
 import ./search { Effort, Match, Progress, Search }
-import ./seams { Node, Seams, Style }
+import ./seams { Linker, Node, Seams }
 
 // Each piece is named for its position in the list.
 pub fn blocks_of(contents: [List<u8>]) -> List<Block> {
@@ -27,16 +26,16 @@ pub fn whole_pool(blocks: [Block]) -> Pool {
 
 // Links all the blocks that are text.
 pub fn seams_of(blocks: [Block], file_count: Size = 1) -> Seams {
-  proved require pieces.are_sorted(blocks)
-
   seams_between(blocks, seams.text_nodes(blocks, whole_pool(blocks)), file_count)
 }
 
+// `blocks_of` keeps every excerpt, so this also checks that no piece is looked for on the disk.
 pub fn seams_between(blocks: [Block], nodes: [Node], file_count: Size) -> Seams {
-  Seams.new(blocks, nodes, Style.of(blocks, no_disk), file_count, no_disk)
+  var linker = Linker.new("nowhere")
+  linked = linker.link(blocks, nodes, file_count)
+  expect linker.rereader.problems.is_empty()
+  linked
 }
-
-pub fn no_disk(_block: Block) -> Excerpt? { panic("`blocks_of` keeps every excerpt") }
 
 pub fn as_bytes(texts: [Str]) -> List<List<u8>> { texts.map(text => copy text.bytes) }
 

@@ -3,7 +3,6 @@
 // The entries go through rounds of growing effort together. Cheap attempts come first because they
 // test few orders, so what they find is unlikely to be chance.
 import parallel
-import ./excerpt { Excerpt }
 import ./groups { Slots }
 import ./guided { Guide }
 import ./index { Entry }
@@ -14,7 +13,7 @@ import ./pool { Pool }
 import ./search {
   Effort, Search, are_truthful, only_open_ones_changed, safe_orders, verdict_is_true,
 }
-import ./seams { Seams, Style }
+import ./seams { Linker }
 
 const first_effort = Effort { steps: 1 << 20, orders: safe_orders }
 
@@ -58,22 +57,24 @@ proof fn still_serves(supply: Supply?, blocks: [Block], earlier: [Search], searc
   }
 }
 
-// Returns the finished search for each entry. It shows them as it goes. `reread` gets the ends of a
-// block of text that weren't kept.
+// The finished search for each entry, and a message for each piece that couldn't be read again.
+pub data Findings { searches: List<Search>, reread_problems: Set<Text> = Set() }
+
+// Shows the searches as it goes. It only reads the pieces of text whose ends weren't kept.
 pub fn search_all(
   entries: [Entry],
   blocks: [Block],
   work_limit: Size,
-  reread: fn(Block) -> Excerpt?,
+  pieces_folder: Path,
   show: fn([Search]),
-) -> List<Search> {
+) -> Findings {
   proved require pieces.are_sorted(blocks)
-  claim result.size == entries.size
-    and every at in 0..entries.size { result[at].entry == entries[at] }
+  claim result.searches.size == entries.size
+    and every at in 0..entries.size { result.searches[at].entry == entries[at] }
 
   // An entry is only missing if no order of all the pieces fits it, and is only assembled or
   // doubtful if every order that fits has the CRC-64 of its one match.
-  claim every search in result {
+  claim every search in result.searches {
     every order: List<BlockId> {
       if orders.fits(blocks, search.entry, order) {
         search.verdict() != :missing
@@ -87,20 +88,19 @@ pub fn search_all(
   }
 
   // Nor does a line that says how many different contents fit leave any out.
-  claim are_truthful(blocks, result)
+  claim are_truthful(blocks, result.searches)
 
   // A search that's shown as over never changes again, so its files can be written at once.
-  claim every show_so_far(shown) returned _ { only_open_ones_changed(shown, result) }
+  claim every show_so_far(shown) returned _ { only_open_ones_changed(shown, result.searches) }
 
   var searches = entries.map(entry => Search.new(entry, work_limit))
   var whole = Supply.new(blocks, spare_copies(blocks, searches), searches)
   whole.try_all_orders(blocks, first_effort, edit searches)
-  if not searches.any(is_open) { return searches }
+  if not searches.any(is_open) { return Findings { searches } }
 
   show_so_far(searches, show)
 
-  // Learning it may read all the text again, so that waits until it's needed.
-  var style: Style? = none
+  var linker = Linker.new(pieces_folder)
   var spare: Supply? = none
   for effort in efforts(work_limit) {
     // Both supplies' notes still hold, whichever of them has moved a search on.
@@ -109,19 +109,19 @@ pub fn search_all(
       and are_truthful(blocks, searches)
 
     spec at_first = searches
-    spare_count = try_spare_pieces(blocks, reread, edit style, effort, edit spare, edit searches)
+    spare_count = try_spare_pieces(blocks, edit linker, effort, edit spare, edit searches)
     show_so_far(searches, show)
     proof still_serves(whole, blocks, at_first, searches)
-    whole.try_on_open(blocks, reread, edit style, effort, edit searches)
+    whole.try_on_open(blocks, edit linker, effort, edit searches)
     show_so_far(searches, show)
     if is_much_less(spare_copies(blocks, searches).sum(), spare_count) {
       spec after_whole = searches
-      _ = try_spare_pieces(blocks, reread, edit style, effort, edit spare, edit searches)
+      _ = try_spare_pieces(blocks, edit linker, effort, edit spare, edit searches)
       proof still_serves(whole, blocks, after_whole, searches)
     }
   }
 
-  searches
+  Findings { searches, reread_problems: linker.rereader.problems }
 }
 
 // No claim can see a call of `show`, so this has to stay the only one.
@@ -132,8 +132,7 @@ fn show_so_far(searches: [Search], show: fn([Search])) { show(searches) }
 // their supply, which is used again if the same pieces are still spare in the next round.
 fn try_spare_pieces(
   blocks: [Block],
-  reread: fn(Block) -> Excerpt?,
-  edit style: Style?,
+  edit linker: Linker,
   effort: Effort,
   edit latest: Supply?,
   edit searches: List<Search>,
@@ -153,7 +152,7 @@ fn try_spare_pieces(
       else => Supply.new(blocks, copies, searches)
     }
 
-    spare.try_on_open(blocks, reread, edit style, effort, edit searches)
+    spare.try_on_open(blocks, edit linker, effort, edit searches)
     latest = spare
 
     left = spare_copies(blocks, searches)
@@ -213,8 +212,7 @@ fn Supply.new(blocks: [Block], take copies: List<Int>, searches: [Search]) -> Su
 fn Supply.try_on_open(
   edit self,
   blocks: [Block],
-  reread: fn(Block) -> Excerpt?,
-  edit style: Style?,
+  edit linker: Linker,
   effort: Effort,
   edit searches: List<Search>,
 ) {
@@ -223,9 +221,7 @@ fn Supply.try_on_open(
   claim only_open_ones_changed(old searches, searches)
 
   // The whole pool keeps its first seams. Spare pieces are weighed for the files that are open now.
-  if @guide is none or not @has_every_piece {
-    @weigh_seams(blocks, reread, edit style, effort, searches)
-  }
+  if @guide is none or not @has_every_piece { @weigh_seams(blocks, edit linker, effort, searches) }
 
   if edit @guide is some((_, guide)) {
     guide.try_likely_orders(blocks, @pool, effort, edit searches)
@@ -281,8 +277,7 @@ fn attempt_all_orders(
 fn Supply.weigh_seams(
   edit self,
   blocks: [Block],
-  reread: fn(Block) -> Excerpt?,
-  edit style: Style?,
+  edit linker: Linker,
   effort: Effort,
   searches: [Search],
 ) {
@@ -299,7 +294,5 @@ fn Supply.weigh_seams(
 
   file_count = seams.plausible_files(open_count, nodes.size)
   if @guide is some((weighed_for, _)) and weighed_for == file_count { return }
-  learned = style.take() else Style.of(blocks, reread)
-  @guide = (file_count, Guide.new(Seams.new(blocks, nodes, learned, file_count, reread)))
-  style = learned
+  @guide = (file_count, Guide.new(linker.link(blocks, nodes, file_count)))
 }

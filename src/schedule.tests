@@ -1,21 +1,26 @@
 import sim
+import system { FakeDisk }
 import ./plain/schedule as plain_schedule
 import ./samples { Parts, all_that_fit, as_bytes, blocks_of, cut, diary, entry_for, joined, noise }
 import ./search { Verdict }
 
+with Fs, Disk, FileInfo, FileControl = FakeDisk.new()
+
 const default_limit = 250_000_000
 
-// Also checks that no search changes once it has been shown as over.
+// Also checks that no search changes once it has been shown as over, and that no piece whose ends
+// were kept is looked for on the disk.
 fn searched(entries: [Entry], blocks: [Block], limit: Size) -> List<Search> {
   proved require pieces.are_sorted(blocks)
 
   var shown = List<(Int, Search)>()
-  searches = search_all(entries, blocks, limit, samples.no_disk, so_far => {
+  Findings { searches, reread_problems } = search_all(entries, blocks, limit, "nowhere", so_far => {
     for at, search in so_far {
       if not search.is_open() { shown.push((at, search)) }
     }
   })
 
+  expect reread_problems.is_empty()
   for (at, search) in shown { expect search == searches[at] }
   searches
 }
@@ -158,21 +163,17 @@ fn with_fewer_excerpts(blocks: [Block]) -> List<Block> {
 test "a search is the same whichever ends are read again" (seed: u8) {
   files = [diary(seed, 1500), samples.any_file(Sim.below(300)), samples.any_file(Sim.below(1500))]
   entries = files.map(file => entry_for(file))
-  blocks = blocks_of(files.flat_map(file => cut(file, 100)))
-  searches = search_all(
-    entries,
-    with_fewer_excerpts(blocks),
-    1_000_000,
-    block => (try blocks.first_where(it => it.summary == block.summary)).excerpt(samples.no_disk),
-    _ => {},
-  )
+  contents = files.flat_map(file => cut(file, 100))
+  for at, piece in contents { Fs.files["pieces/{at}"] = piece }
 
-  expect searches == searched(entries, blocks, 1_000_000)
+  blocks = blocks_of(contents)
+  expect search_all(entries, with_fewer_excerpts(blocks), 1_000_000, "pieces", _ => {})
+    == Findings { searches: searched(entries, blocks, 1_000_000) }
 }
 
 test "no file is ruled out because ends can't be read again" (seed: u8) {
   file = diary(seed, 1500)
   blocks = with_fewer_excerpts(blocks_of(cut(file, 100)))
-  searches = search_all([entry_for(file)], blocks, 1_000_000, _ => none, _ => {})
-  expect searches[0].verdict() is :probable | :unfinished
+  findings = search_all([entry_for(file)], blocks, 1_000_000, "nowhere", _ => {})
+  expect findings.searches[0].verdict() is :probable | :unfinished
 }

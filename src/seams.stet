@@ -9,6 +9,7 @@ import ./excerpt { Excerpt, size_of_parts }
 import ./line_lengths { LineCounts, LineLengths }
 import ./pieces { Block }
 import ./pool { Pool, Stock }
+import ./rereader { Rereader }
 import ./spelling { Openings, Spelling }
 
 pub const max_links = 64
@@ -32,11 +33,35 @@ pub data Node { stock: Stock, size: Size, append_factor: Polynomial, links: List
 // `starts` links to every node, by how likely it is to begin a file.
 pub data Seams { nodes: List<Node>, starts: List<Link> }
 
+// Makes the seams for each pool of one list of blocks. It learns their style when it's first asked,
+// since that may read all the text again, and many runs never need it.
+pub type Linker { pub readonly rereader: Rereader, style: Style? = none }
+
+pub fn Linker.new(pieces_folder: Path) -> Linker {
+  Linker { rereader: Rereader.new(pieces_folder) }
+}
+
+// Links the nodes, which are thought to make up about `file_count` files. It leaves out any whose
+// ends can't be read again.
+pub fn Linker.link(edit self, blocks: [Block], unlinked: [Node], file_count: Size) -> Seams {
+  style = @style.take() else Style.of(blocks, edit @rereader)
+  var nodes = List<Node>(), excerpts = List<Excerpt>()
+  for node in unlinked {
+    excerpt = @rereader.excerpt_of(blocks[node.stock.block]) else continue
+    excerpts.push(excerpt)
+    nodes.push(node)
+  }
+
+  linked = Seams.new(nodes, excerpts, style, file_count)
+  @style = style
+  linked
+}
+
 // What the text of the whole backup is like.
-pub type Style { spelling: Spelling, line_lengths: LineLengths }
+type Style { spelling: Spelling, line_lengths: LineLengths }
 
 // Learns spelling from an even sample, if there's more text than it needs. It holds no other text.
-pub fn Style.of(blocks: [Block], reread: fn(Block) -> Excerpt?) -> Style {
+fn Style.of(blocks: [Block], edit rereader: Rereader) -> Style {
   text_size =
     blocks.sum(block => if block.is_text() { size_of_parts(block.summary.size) } else { 0 })
 
@@ -44,7 +69,7 @@ pub fn Style.of(blocks: [Block], reread: fn(Block) -> Excerpt?) -> Style {
   stride = (text_size / max_learned_bytes + 1) | 1
   var sample = List<List<u8>>(), lines = LineCounts.new(), count = 0
   for block in blocks {
-    excerpt = block.excerpt(reread) else continue
+    excerpt = rereader.excerpt_of(block) else continue
     for text in excerpt.parts(block.summary.size) {
       if count % stride == 0 { sample.push(copy text) }
       lines.add(text)
@@ -79,22 +104,8 @@ pub fn plausible_files(file_count: Size, node_count: Size) -> Size {
   file_count.clamp(1, node_count / 4 + 1)
 }
 
-// Links the nodes, which are thought to make up about `file_count` files. It leaves out any whose
-// ends can't be read again.
-pub fn Seams.new(
-  blocks: [Block],
-  unlinked: [Node],
-  style: Style,
-  file_count: Size,
-  reread: fn(Block) -> Excerpt?,
-) -> Seams {
-  var nodes = List<Node>(), excerpts = List<Excerpt>()
-  for node in unlinked {
-    excerpt = blocks[node.stock.block].excerpt(reread) else continue
-    excerpts.push(excerpt)
-    nodes.push(node)
-  }
-
+// There is an excerpt for each node.
+fn Seams.new(take nodes: List<Node>, excerpts: [Excerpt], style: Style, file_count: Size) -> Seams {
   weigher = Weigher.new(style, excerpts)
   gap = u32(nodes.size)
 

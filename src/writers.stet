@@ -4,10 +4,9 @@
 // in the order of the index, so it's always the later of two entries that finds its name taken.
 import cores
 import io
-import ./excerpt { Excerpt }
 import ./index { Entry }
 import ./pieces { Block }
-import ./schedule
+import ./schedule { Findings }
 import ./search { Search }
 import ./storage { Draft, DraftNumber, DraftNumbers, Output }
 import ./target { Target }
@@ -35,8 +34,7 @@ fn Backlog.noted(self) -> Map<MatchId, Outcome> { @outcomes }
 locked port Jobs = Backlog { add, next, note, noted }
 locked port Writers = cores.Crew<Int>
 
-// Searches for each entry, and writes all its matches. It also returns a message for each piece
-// whose ends couldn't be read again.
+// Searches for each entry, and writes all its matches.
 pub fn search_and_write(
   entries: [Entry],
   blocks: [Block],
@@ -44,47 +42,29 @@ pub fn search_and_write(
   pieces_folder: Path,
   output: Output,
   max_writers: Size,
-) -> (List<Search>, Failures, Set<Text>) {
+) -> (Findings, Failures) {
   proved require pieces.are_sorted(blocks)
   claim before post(_, _, is_final, _, _) { not is_final or schedule.search_all returned _ }
 
   with Jobs = Backlog {}, Writers = cores.Crew<Int>.new(max(max_writers, 1)) {
-    (searches, unread) = cores.with_threads(
+    findings = cores.with_threads(
       Writers,
       () => {
-        var posted = Set<Int>(), problems = Set<Text>()
-        found = schedule.search_all(
-          entries,
-          blocks,
-          work_limit,
-          block => reread(pieces_folder, block, edit problems),
-          so_far => {
-            post(blocks, so_far, is_final: false, max_writers, edit posted)
-          },
-        )
+        var posted = Set<Int>()
+        found = schedule.search_all(entries, blocks, work_limit, pieces_folder, so_far => {
+          post(blocks, so_far, is_final: false, max_writers, edit posted)
+        })
 
-        post(blocks, found, is_final: true, max_writers, edit posted)
+        post(blocks, found.searches, is_final: true, max_writers, edit posted)
         write_drafts(pieces_folder, output)
-        (found, problems)
+        found
       },
       _ => write_drafts(pieces_folder, output),
     )
 
-    failures = name_drafts(searches, Jobs.noted(), output)
-    (searches, failures, unread)
+    failures = name_drafts(findings.searches, Jobs.noted(), output)
+    (findings, failures)
   }
-}
-
-// Any of the block's copies will do.
-fn reread(pieces_folder: Path, block: Block, edit problems: Set<Text>) -> Excerpt? {
-  for name in block.names {
-    return storage.read_excerpt(pieces_folder, name, block.summary.size) catch e {
-      problems.add("{e}")
-      continue
-    }
-  }
-
-  none
 }
 
 // Hands the writers the matches of each search that's over, and that they haven't had yet.
