@@ -14,7 +14,7 @@ import ./schedule
 import ./search { Search }
 import ./storage { Output }
 import ./target { Target }
-import ./writers { Failures, MatchId }
+import ./writers { Searched, WriteFailures }
 
 // Reassembles the files in INDEX from the nameless pieces in the folder PIECES, and writes them to
 // the new or empty folder OUT. Each line of INDEX has a CRC-32 in hex, a size in bytes and a name.
@@ -76,7 +76,7 @@ fn run(options: Options) -> Exit {
   }
 
   // An entry's lookalikes are counted in the whole index, with itself and the confirmed ones.
-  claim before print_matches(_, search, count, _, _, _) {
+  claim before print_matches(search, _, count, _, _) {
     any index.parse(_) returned listed {
       count == count_among(listed, search.entry.size, search.entry.checksum)
     }
@@ -104,7 +104,7 @@ fn run(options: Options) -> Exit {
   // The search sees neither the confirmed entries nor their pieces.
   others = entries.filter(entry => not confirmations.has(entry.name))
   (blocks, set_aside) = confirmed.set_aside(all_blocks, confirmations)
-  (schedule.Findings { searches, reread_problems: unread }, failures) =
+  writers.Results { searched, reread_problems: unread } =
     writers.search_and_write(others, blocks, options.work_limit, pieces_folder, output, max_writers)
   for problem in unread { warn("couldn't reread {problem}") }
 
@@ -120,10 +120,11 @@ fn run(options: Options) -> Exit {
       continue
     }
 
-    search = searches[at]
+    Searched { search, write_failures } = searched[at]
     Console.print(report.verdict_line(search, has_every_piece, set_aside))
     alike_count = alike.count(search.entry.size, search.entry.checksum)
-    is_written = print_matches(at, search, alike_count, blocks, failures, options.verbose)
+    print_matches(search, write_failures, alike_count, blocks, options.verbose)
+    is_written = write_failures.is_empty()
     if not is_written { had_trouble = true }
     if is_written and search.is_recovered() {
       recovered += 1
@@ -146,15 +147,14 @@ fn run(options: Options) -> Exit {
 
 fn source_of(folder: cli.File) -> Source { Source { path: folder.path(), name: folder.text() } }
 
-// Returns whether they were all written. `alike_count` entries have this one's size and checksum.
+// `alike_count` entries have this one's size and checksum.
 fn print_matches(
-  at: Int,
   search: Search,
+  write_failures: WriteFailures,
   alike_count: Size,
   blocks: [Block],
-  failures: Failures,
   is_verbose: Bool,
-) -> Bool {
+) {
   // Each folder is given with the risk of the match that's in it, and then with that one's pieces.
   claim before report.match_line(folder, shown) {
     any position in 0..search.matches.size {
@@ -174,12 +174,10 @@ fn print_matches(
       or Console.print(report.lookalike_line(alike_count)) called
   }
 
-  var is_written = true
   for position, found in search.matches {
-    if failures.get(MatchId { entry: at, position }) is some(reason) {
+    if write_failures.get(position) is some(reason) {
       Console.print(report.detail_line("not written"))
       warn("couldn't write {Target.of(search, position).name}: {reason}")
-      is_written = false
       continue
     }
 
@@ -190,8 +188,6 @@ fn print_matches(
 
     if is_verbose { print_pieces(pieces.names_in(blocks, found.order)) }
   }
-
-  is_written
 }
 
 fn print_pieces(names: [Text]) {

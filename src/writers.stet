@@ -11,14 +11,19 @@ import ./search { Search }
 import ./storage { Draft, DraftNumber, DraftNumbers, Output }
 import ./target { Target }
 
+// Why each match of a search that couldn't be written wasn't, by the match's position.
+pub type WriteFailures = Map<Int, Text>
+
+pub data Searched { search: Search, write_failures: WriteFailures }
+
+// An item for each entry, and a message for each piece that the search couldn't read again.
+pub data Results { searched: List<Searched>, reread_problems: Set<Text> }
+
 // The position of an entry among those searched for, and of a match among that entry's.
-pub data MatchId { entry: Int, position: Int }
+data MatchId { entry: Int, position: Int }
 
 type Job { id: MatchId, piece_names: List<Text>, target: Target }
 type Outcome = drafted(Draft) | failed(reason: Text)
-
-// Why each match that couldn't be written wasn't.
-pub type Failures = Map<MatchId, Text>
 
 type Backlog {
   jobs: List<Job> = [],
@@ -42,12 +47,12 @@ pub fn search_and_write(
   pieces_folder: Path,
   output: Output,
   max_writers: Size,
-) -> (Findings, Failures) {
+) -> Results {
   proved require pieces.are_sorted(blocks)
   claim before post(_, _, is_final, _, _) { not is_final or schedule.search_all returned _ }
 
   with Jobs = Backlog {}, Writers = cores.Crew<Int>.new(max(max_writers, 1)) {
-    findings = cores.with_threads(
+    Findings { searches, reread_problems } = cores.with_threads(
       Writers,
       () => {
         var posted = Set<Int>()
@@ -62,8 +67,7 @@ pub fn search_and_write(
       _ => write_drafts(pieces_folder, output),
     )
 
-    failures = name_drafts(findings.searches, Jobs.noted(), output)
-    (findings, failures)
+    Results { searched: name_drafts(searches, Jobs.noted(), output), reread_problems }
   }
 }
 
@@ -113,21 +117,26 @@ fn write_drafts(pieces_folder: Path, output: Output) {
 }
 
 // Names the drafts, and then syncs each folder that has some of them below it, once.
-fn name_drafts(searches: [Search], outcomes: Map<MatchId, Outcome>, output: Output) -> Failures {
-  var failures = Failures(), by_folder = Map<Text, List<MatchId>>()
-  for at, search in searches {
+fn name_drafts(
+  take searches: List<Search>,
+  outcomes: Map<MatchId, Outcome>,
+  output: Output,
+) -> List<Searched> {
+  var searched = List<Searched>(), by_folder = Map<Text, List<MatchId>>()
+  for at, search in take searches {
+    var write_failures = WriteFailures()
     for position in 0..search.matches.size {
       id = MatchId { entry: at, position }
       draft = match outcomes.get(id) else panic("every match was posted") {
         :drafted(draft) => draft
         :failed(reason) => {
-          failures[id] = reason
+          write_failures[position] = reason
           continue
         }
       }
 
       output.name_draft(draft) catch e {
-        failures[id] = match e {
+        write_failures[position] = match e {
           storage.WriteError(error) => error.message
           io.Error(error) => "{error}"
         }
@@ -141,8 +150,16 @@ fn name_drafts(searches: [Search], outcomes: Map<MatchId, Outcome>, output: Outp
         name = folder
       }
     }
+
+    searched.push(Searched { search, write_failures })
   }
 
+  sync_folders(by_folder, output, edit searched)
+  searched
+}
+
+// A match counts as not written if any folder above it can't be synced.
+fn sync_folders(by_folder: Map<Text, List<MatchId>>, output: Output, edit searched: [Searched]) {
   folders = by_folder.keys()
   errors = cores.map(folders, folder => {
     output.sync_below(folder) catch e { return some("{e}") }
@@ -158,8 +175,8 @@ fn name_drafts(searches: [Search], outcomes: Map<MatchId, Outcome>, output: Outp
 
   for at, folder in folders {
     reason = errors[at] else last_error else continue
-    for id in by_folder.get(folder) else panic("it's a key") { failures[id] = reason }
+    for id in by_folder.get(folder) else panic("it's a key") {
+      searched[id.entry].write_failures[id.position] = reason
+    }
   }
-
-  failures
 }
