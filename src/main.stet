@@ -5,12 +5,12 @@ import cli
 import io
 import system
 import ./confirmed { Confirmed, Source }
-import ./index
+import ./index { Entry }
 import ./lookalikes { Lookalikes, count_among }
 import ./open_files
-import ./pieces { Block, BlockId }
+import ./pieces { Block }
+import ./recovery { Recovery }
 import ./report
-import ./schedule
 import ./search { Search }
 import ./storage { Output }
 import ./target { Target }
@@ -87,7 +87,7 @@ fn run(options: Options) -> Exit {
     after Console.print(_) returned _ { Stdout.flush returned :done }
   }
 
-  max_writers = open_files.limit_threads()
+  writer_count = open_files.limit_threads()
   entries = index.parse(io.read(options.index.path()))
   pieces_folder = options.pieces.path()
   _ = io.Folder.open_to_read(pieces_folder)  // A mistyped folder shouldn't leave an output behind.
@@ -95,57 +95,45 @@ fn run(options: Options) -> Exit {
   checked = Confirmed.open(sources, entries, pieces_folder, options.out.path())
   output = Output.open(options.out.path(), pieces_folder)
 
-  storage.Scan { pieces: loose, problems } =
-    storage.scan(pieces_folder, schedule.max_text_pieces(options.work_limit))
-  for problem in problems { warn("left out {problem}") }
-  all_blocks = pieces.into_blocks(loose)
-  confirmations = checked.trace_all(all_blocks, options.work_limit)
-
-  // The search sees neither the confirmed entries nor their pieces.
-  others = entries.filter(entry => not confirmations.has(entry.name))
-  (blocks, set_aside) = confirmed.set_aside(all_blocks, confirmations)
-  writers.Results { searched, reread_problems: unread } =
-    writers.search_and_write(others, blocks, options.work_limit, pieces_folder, output, max_writers)
-  for problem in unread { warn("couldn't reread {problem}") }
-
-  alike = Lookalikes.among(entries)
-  has_every_piece = problems.is_empty()
-  var recovered = 0, used = List<BlockId>(), at = 0
-  var had_trouble = not has_every_piece or not unread.is_empty()
-  for entry in entries {
-    if confirmations.get(entry.name) is some(confirmation) {
-      Console.print(report.confirmed_line(entry.name, confirmation.tracing, has_every_piece))
-      if options.verbose { print_pieces(confirmation.piece_names) }
-      recovered += 1
-      continue
-    }
-
-    Searched { search, write_failures } = searched[at]
-    Console.print(report.verdict_line(search, has_every_piece, set_aside))
-    alike_count = alike.count(search.entry.size, search.entry.checksum)
-    print_matches(search, write_failures, alike_count, blocks, options.verbose)
-    is_written = write_failures.is_empty()
-    if not is_written { had_trouble = true }
-    if is_written and search.is_recovered() {
-      recovered += 1
-      used.extend(search.matches[0].order)
-    }
-
-    at += 1
-  }
-
-  if options.leftovers {
-    names = pieces.without(blocks, used).flat_map(block => block.names)
-    for line in report.leftover_lines(names) { Console.print(line) }
-  }
-
-  Console.print("recovered {recovered.with_commas()} of {entries.size.with_noun("file", "files")}")
+  done = recovery.recover(
+    entries, checked, options.work_limit, pieces_folder, output, writer_count, warn,
+  )
+  exit = exit_for(done)
+  print_report(entries, done, options.verbose, options.leftovers)
   if Stdout.flush() is :failed(_) { return :report_lost }  // The runtime would only override a 0.
-  if had_trouble { return :file_trouble }
-  if recovered == entries.size { :all_recovered } else { :some_unresolved }
+  exit
+}
+
+fn exit_for(done: Recovery) -> Exit {
+  if done.had_file_trouble() { return :file_trouble }
+  if done.recovered_count() == done.outcomes.size { :all_recovered } else { :some_unresolved }
 }
 
 fn source_of(folder: cli.File) -> Source { Source { path: folder.path(), name: folder.text() } }
+
+fn print_report(entries: [Entry], take done: Recovery, is_verbose: Bool, lists_leftovers: Bool) {
+  alike = Lookalikes.among(entries)
+  for entry in entries {
+    match done.outcome_of(entry) {
+      :confirmed(confirmation) => {
+        Console.print(report.confirmed_line(entry.name, confirmation.tracing, done.has_every_piece))
+        if is_verbose { print_pieces(confirmation.piece_names) }
+      }
+      :searched(Searched { search, write_failures }) => {
+        Console.print(report.verdict_line(search, done.has_every_piece, done.set_aside))
+        alike_count = alike.count(search.entry.size, search.entry.checksum)
+        print_matches(search, write_failures, alike_count, done.blocks, is_verbose)
+      }
+    }
+  }
+
+  recovered = done.recovered_count()
+  if lists_leftovers {
+    for line in report.leftover_lines(done.leftovers()) { Console.print(line) }
+  }
+
+  Console.print(report.total_line(recovered, entries.size))
+}
 
 // `alike_count` entries have this one's size and checksum.
 fn print_matches(

@@ -88,6 +88,10 @@ pub fn leftover_lines(names: [Text]) -> List<Text> {
   [heading] + in_order.map(((_, name)) => piece_line(name))
 }
 
+pub fn total_line(recovered: Size, listed: Size) -> Text {
+  "recovered {recovered.with_commas()} of {listed.with_noun("file", "files")}"
+}
+
 pub fn piece_line(name: Str) -> Text { detail_line("  {name}") }
 
 pub fn detail_line(text: Str) -> Text {
