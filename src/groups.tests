@@ -80,7 +80,7 @@ test "three sizes are found among more shelves than a row has, and beyond 4 GiB"
   sizes = List.filled_by(count, i => base + (count - i) * (count - i))
   pool = whole_pool(sizes.map(size => Block {
     summary: Summary { size },
-    head_checksum: 0,
+    prefix_checksum: 0,
     names: ["a"],
     ends: :not_text,
   }))

@@ -7,19 +7,20 @@ import ./excerpt { Ends, Excerpt }
 // a CRC-64, since the contents that have to be told apart are those that share a CRC-32.
 pub data Summary { size: Size = 0, checksum: u32 = 0, fingerprint: u64 = 0 }
 
-// A piece's head is this many of its first bytes, or all of a shorter one.
-pub const head_size = 64
+// A piece's prefix is this many of its first bytes, or all of a shorter one. Its checksum narrows
+// down which pieces could start at a place in a confirmed file.
+pub const prefix_size = 64
 
 // A piece only keeps its excerpt for as long as it looks like text.
 pub type Piece {
   pub name: Text,
   pub readonly summary: Summary,
-  head_checksum: u32 = 0,
+  prefix_checksum: u32 = 0,
   pub ends: Ends,
 }
 
 // A block stands for all the pieces that have the same contents, and has the name of each.
-pub data Block { summary: Summary, head_checksum: u32, names: List<Text>, ends: Ends }
+pub data Block { summary: Summary, prefix_checksum: u32, names: List<Text>, ends: Ends }
 
 // A position in the backup's list of blocks.
 pub type BlockId = u32
@@ -54,8 +55,8 @@ pub fn Piece.add(edit self, bytes: [u8]) {
   claim @summary.size == old @summary.size + bytes.size
   claim @summary.checksum == crc.crc32_of(old @summary.checksum, bytes)
 
-  if @summary.size < head_size {
-    @head_checksum = crc.crc32(@head_checksum, bytes.first_items(head_size - @summary.size))
+  if @summary.size < prefix_size {
+    @prefix_checksum = crc.crc32(@prefix_checksum, bytes.first_items(prefix_size - @summary.size))
   }
 
   @summary.add(bytes)
@@ -93,7 +94,7 @@ pub fn into_blocks(take pieces: List<Piece>) -> List<Block> {
   proof runs_keep_order(pieces)
   blocks = pieces.chunks_by(piece => piece.summary).map(copies => Block {
     summary: copies[0].summary,
-    head_checksum: copies[0].head_checksum,
+    prefix_checksum: copies[0].prefix_checksum,
     names: copies.map(piece => piece.name),
     ends: copies[0].ends,  // A scan only keeps the first copy's.
   })

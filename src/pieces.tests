@@ -6,7 +6,7 @@ test "a summary doesn't depend on how the bytes arrive" (chunks: List<List<u8>>)
   whole = chunks.flatten()
   expect piece.summary
     == Summary { size: whole.size, checksum: crc.crc32(0, whole), fingerprint: crc.crc64(0, whole) }
-  expect piece.head_checksum == crc.crc32(0, whole.first_items(head_size))
+  expect piece.prefix_checksum == crc.crc32(0, whole.first_items(prefix_size))
 }
 
 test "copies share a block, larger blocks come first, and empty pieces are left out" {

@@ -6,11 +6,11 @@
 import crc
 import ./orders { size_of }
 import ./original { Original }
-import ./pieces { Block, BlockId, Summary, head_size }
+import ./pieces { Block, BlockId, Summary, prefix_size }
 import ./rows { Filter }
 
 const steps_per_place = 64
-const steps_per_head = 2
+const steps_per_prefix = 2
 const steps_per_summary = 128
 const steps_per_scarce_block = 4
 
@@ -20,10 +20,10 @@ const batch_span = 4096
 pub type Tracing = made_of(List<BlockId>) | no_order | out_of_work
 
 // A backup may have thousands of sizes, and a place in a file is only tried with those of the
-// blocks that start as it does. `sizes` is by a head's size and checksum. Each list is longest
+// blocks that start as it does. `sizes` is by a prefix's size and checksum. Each list is longest
 // first.
 pub type Catalog {
-  head_sizes: List<Size> = [],
+  prefix_sizes: List<Size> = [],
   sizes: Map<(Size, u32), List<Size>> = Map(),
   checksums: Filter = Filter.new(),
   ids: Map<Summary, BlockId> = Map(),
@@ -164,8 +164,8 @@ pub fn Catalog.new(blocks: [Block]) -> Catalog {
   catalog.checksums.reset(4 * blocks.size)
   for id, block in blocks {
     size = block.summary.size
-    catalog.head_sizes.push_unique(min(size, head_size))
-    edit sizes = catalog.sizes.get_or_insert((min(size, head_size), block.head_checksum), [])
+    catalog.prefix_sizes.push_unique(min(size, prefix_size))
+    edit sizes = catalog.sizes.get_or_insert((min(size, prefix_size), block.prefix_checksum), [])
     if sizes.last() != size { sizes.push(size) }
     catalog.checksums.add(block.summary.checksum)
     catalog.ids[block.summary] = BlockId(id)
@@ -187,11 +187,11 @@ fn Catalog.longest_at(
   }
 
   budget.spend(steps_per_place)
-  start = original.bytes(at, min(max_size, head_size))
-  for length in @head_sizes {
-    head = start.slice(0, length) else continue
-    budget.spend(steps_per_head)
-    sizes = @sizes.get((length, crc.crc32(0, head))) else continue
+  start = original.bytes(at, min(max_size, prefix_size))
+  for length in @prefix_sizes {
+    prefix = start.slice(0, length) else continue
+    budget.spend(steps_per_prefix)
+    sizes = @sizes.get((length, crc.crc32(0, prefix))) else continue
     allowed = sizes[sizes.partition_point(it => it > max_size)..]
     var tried = 0
     while tried < allowed.size {

@@ -40,8 +40,8 @@ test "a small file gets the plain version's pieces, or runs out of work" (
 }
 
 test "a file that repeats itself gets the plain version's pieces, however long they are" {
-  // With the longer units, pieces fall on either side of a head's size, and then of a stride.
-  (unit, rounds) = each((1, 1500), (head_size / 2, 300), (1500, 30))
+  // With the longer units, pieces fall on either side of a prefix's size, and then of a stride.
+  (unit, rounds) = each((1, 1500), (prefix_size / 2, 300), (1500, 30))
   letters = noise(1, [unit, unit])
   var rng = random.new(unit)
   for _ in 0..rounds {
@@ -54,8 +54,8 @@ test "a file that repeats itself gets the plain version's pieces, however long t
   }
 }
 
-test "a piece with the right head, length and CRC-32 isn't enough" {
-  start = "x".repeat(head_size)
+test "a piece with the right prefix, length and CRC-32 isn't enough" {
+  start = "x".repeat(prefix_size)
   expect traced(start + "plumless", blocks_of(as_bytes([start + "buckeroo"]))) == :no_order
 }
 
@@ -84,7 +84,7 @@ test "pieces that start as the file does aren't each worth a read, wherever they
   seed: u8,
 ) {
   var rng = random.new(Int(seed))
-  changed_at = rng.between(head_size, 5000)
+  changed_at = rng.between(prefix_size, 5000)
   sizes = List.filled_by(600, _ => changed_at + rng.between(1, 3000))
   file = rng.bytes(changed_at + 3001)
   own_size = sizes[0] - rng.below(2)
@@ -98,7 +98,7 @@ test "pieces that start as the file does aren't each worth a read, wherever they
 test "each size that's passed over has the same price, so a work limit always means the same" {
   file = noise(1, [1000])[0]
   longer = each(0, 1, 2, 3, 7, 8, 300)
-  strays = near_copies(file, head_size, List.filled_by(50 + longer, at => 551 + at))
+  strays = near_copies(file, prefix_size, List.filled_by(50 + longer, at => 551 + at))
   blocks = blocks_of(cut(file, 600) + strays)
   steps = 2 * (64 + 2 + 128) + 128 * longer
   expect traced(file, blocks, steps) is :made_of(_)
