@@ -100,7 +100,7 @@ test "recovering the small files leaves few enough pieces for a large one" {
   expect verdicts([large] + small, contents) == [:probable] + List.filled(17, Verdict.assembled)
 }
 
-test "a doubtful file's pieces are set aside too" {
+test "a doubtful file's pieces aren't searched again as spare ones" {
   contents = noise(1, List.filled(16, 20))
   (risky, large) = (contents[..7].flatten(), contents[7..].flatten())
   expect verdicts([large], contents)[0] is :doubtful | :ambiguous

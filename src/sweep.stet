@@ -19,7 +19,7 @@ pub spec fn have_order(meetings: [Meeting], order: [BlockId]) -> Bool {
   any meeting in meetings { meeting.order is some(it) and it == order }
 }
 
-// A sweep gives up on a group that passes any of these, which is then left to `meet`'s table.
+// A sweep gives up on a group that passes any of these, which is then left to endings.stet.
 const max_half_length = 16
 const max_passed = 1 << 20
 const max_orders = 256
@@ -74,7 +74,7 @@ pub spec fn Cut.is_of(self, group: [Share]) -> Bool {
     and @beginning_length + @ending_length == group.sum(share => share.count)
 }
 
-// Returns the group's meetings, in the order that `meet`'s table has them, or none if it gave up.
+// Returns the group's meetings, in the order that endings.stet finds them, or none if it gave up.
 pub fn Sweeper.meetings(
   edit self,
   pool: Pool,

@@ -39,28 +39,28 @@ fn Backlog.noted(self) -> Map<MatchId, Outcome> { @outcomes }
 locked port Jobs = Backlog { add, next, note, noted }
 locked port Writers = cores.Crew<Int>
 
-// Searches for each entry, and writes all its matches.
+// Searches for each entry, and writes all its matches. It starts up to `writer_count` threads.
 pub fn search_and_write(
   entries: [Entry],
   blocks: [Block],
   work_limit: Size,
   pieces_folder: Path,
   output: Output,
-  max_writers: Size,
+  writer_count: Size,
 ) -> Results {
   proved require pieces.are_sorted(blocks)
   claim before post(_, _, is_final, _, _) { not is_final or schedule.search_all returned _ }
 
-  with Jobs = Backlog {}, Writers = cores.Crew<Int>.new(max(max_writers, 1)) {
+  with Jobs = Backlog {}, Writers = cores.Crew<Int>.new(max(writer_count, 1)) {
     Findings { searches, reread_problems } = cores.with_threads(
       Writers,
       () => {
         var posted = Set<Int>()
         found = schedule.search_all(entries, blocks, work_limit, pieces_folder, so_far => {
-          post(blocks, so_far, is_final: false, max_writers, edit posted)
+          post(blocks, so_far, is_final: false, writer_count, edit posted)
         })
 
-        post(blocks, found.searches, is_final: true, max_writers, edit posted)
+        post(blocks, found.searches, is_final: true, writer_count, edit posted)
         write_drafts(pieces_folder, output)
         found
       },
@@ -76,7 +76,7 @@ fn post(
   blocks: [Block],
   searches: [Search],
   is_final: Bool,
-  max_writers: Size,
+  writer_count: Size,
   edit posted: Set<Int>,
 ) {
   claim before Target.of(search, _) { is_final or search.progress != :open }
@@ -97,7 +97,7 @@ fn post(
   count = jobs.size
   jobs.sort_by_int(job => job.target.entry.size)
   Jobs.add(jobs)
-  for writer in 0..min(count, max_writers) { _ = Writers.start(writer) }
+  for writer in 0..min(count, writer_count) { _ = Writers.start(writer) }
 }
 
 fn write_drafts(pieces_folder: Path, output: Output) {

@@ -9,16 +9,17 @@ fn expect_refusal(folders: Str, out: Str, message: Str) {
   expect_no_folder(out)
 }
 
-table Shelf | path: Str {
-  kept      | "kept"
-  inner     | "kept/more"
-  other     | "other"
+// The folders that a generated run may confirm. One lies inside another.
+table Folder | path: Str {
+  kept       | "kept"
+  inner      | "kept/more"
+  other      | "other"
 }
 
-type Shelves = List<Shelf> where it.size <= 4
+type Folders = List<Folder> where it.size <= 4
 
 // A reversed copy has its file's pieces from last to first, so it's usually damaged.
-data Copied { parts: SmallFile, shelves: Shelves, reversed_on: Shelf? }
+data Copied { parts: SmallFile, folders: Folders, reversed_in: Folder? }
 type Copies = List<Copied> where it.size <= 4
 
 test "a run with a wrong confirmed file or folder doesn't start" with scenarios {
@@ -193,7 +194,7 @@ test "a folder may be given twice, or lie inside another" with scenarios {
 
 test "several folders do what one would, if their files were gathered into it" (
   copies: Copies,
-  given: Shelves,
+  given: Folders,
   strays: SmallFile,
 ) with scenarios {
   empty_folders = ["kept/more/nil", "other/nil", "gathered/nil", "pieces/nil"]
@@ -205,10 +206,10 @@ test "several folders do what one would, if their files were gathered into it" (
       lines.add(line_for("{number}", text))
 
       var gathered = Set<Text>()
-      for shelf in file.shelves {
-        contents = if file.reversed_on == shelf { reversed } else { text }
-        write_file("{shelf.path}/{number}", contents)
-        if given.has(shelf) {
+      for folder in file.folders {
+        contents = if file.reversed_in == folder { reversed } else { text }
+        write_file("{folder.path}/{number}", contents)
+        if given.has(folder) {
           write_file("gathered/{number}", contents)
           gathered.add(contents)
         }
@@ -224,7 +225,7 @@ test "several folders do what one would, if their files were gathered into it" (
       for name in ["{at}", "{at}-spare"] { write_file("pieces/{name}", part.text) }
     }
 
-    folders = given.map(shelf => "--confirmed {shelf.path} ").join("")
+    folders = given.map(folder => "--confirmed {folder.path} ").join("")
     options = "-v --leftovers --work-limit 100000 index pieces"
     result = run_command("{folders}{options} out")
     if is_refused {
