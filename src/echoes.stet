@@ -5,6 +5,7 @@
 import masks
 import parallel
 import ./excerpt { end_size }
+import ./hashing { fibonacci_64 }
 import ./rows { each_lane }
 
 const run_size = 6
@@ -157,7 +158,7 @@ simd fn Census.count_in(
 }
 
 inline fn Census.home_of(self, bytes: u64) -> Int {
-  Int((bytes *% 0x9e37_79b9_7f4a_7c15).mul_high(u64(@slots.size)))
+  Int((bytes *% fibonacci_64).mul_high(u64(@slots.size)))
 }
 
 inline fn Census.number_of(edit self, bytes: u64) -> u32 {

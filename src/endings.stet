@@ -4,6 +4,7 @@ part proofs/walk, proofs/endings
 
 import ./algebra { Polynomial, product_of }
 import ./groups { Share, share_of }
+import ./hashing { fibonacci_64 }
 import ./pieces { Block, BlockId }
 import ./pool { Direction, Pool, Shelf, Stock, halves_meet }
 import ./search { Search }
@@ -443,7 +444,7 @@ fn Endings.of(take table: Halves) -> Endings {
   Endings { table, heads, next, filters }
 }
 
-inline fn hash_of(checksum: u32) -> u64 { u64(checksum) *% 0x9e37_79b9_7f4a_7c15 }
+inline fn hash_of(checksum: u32) -> u64 { u64(checksum) *% fibonacci_64 }
 
 inline fn bucket_for(checksum: u32, bucket_count: Size) -> Int {
   claim result == bucket_of(checksum, bucket_count)

@@ -2,6 +2,7 @@
 part proofs/slots, proofs/listing, proofs/shares
 
 import masks
+import ./hashing { fibonacci_32 }
 import ./pieces { BlockId }
 import ./pool { Pool }
 import ./rows { Filter, lanes }
@@ -79,7 +80,7 @@ type Slot { size: Size, total_before: Size, shelf: u32, shelf_end: u32 }
 type Shift = Int where 0 <= it < 64
 
 // The key of a difference of sizes is the difference of their keys.
-inline fn key_of(size: Int) -> u32 { u32.wrap(size) *% 0x9e37_79b1 }
+inline fn key_of(size: Int) -> u32 { u32.wrap(size) *% fibonacci_32 }
 
 // A key's top bits are the well mixed ones, and a filter chooses its word by the bottom bits.
 inline fn mixed(key: u32) -> u32 { key.rotate_left(16) }

@@ -3,6 +3,7 @@ part proofs/pool
 
 import ./algebra { Polynomial, is_power_of_x, product_of }
 import ./counting { Counts }
+import ./hashing { fibonacci_64 }
 import ./pieces { Block, BlockId }
 import ./rows { Filter, Multiplier, lanes }
 
@@ -196,7 +197,7 @@ fn shelves_for(blocks: [Block], stock: [Stock]) -> List<Shelf> {
 pub fn Pool.largest_size(self) -> Size { @shelves.first()?.size else 0 }
 
 inline fn home_of(size: Int, table_size: Size) -> Int {
-  Int((u64.wrap(size) *% 0x9e37_79b9_7f4a_7c15).mul_high(u64(table_size)))
+  Int((u64.wrap(size) *% fibonacci_64).mul_high(u64(table_size)))
 }
 
 inline fn bit_of(size: Int) -> u64 { u64(1) << (size & 63) }

@@ -2,6 +2,7 @@
 import masks
 import cpu/simd
 import ./algebra { Polynomial, has_term, product_of, shifted, terms }
+import ./hashing { fibonacci_32 }
 
 pub const lanes = 16
 pub type Row = [u32; lanes]
@@ -198,7 +199,7 @@ pub inline fn Filter.reset(edit self, word_count: Size) {
 inline fn Filter.word_of(self, checksum: u32) -> u32 { checksum & u32(@words.size - 1) }
 
 inline fn bits_of(checksum: u32) -> u32 {
-  hash = checksum.rotate_left(16) *% 0x9e37_79b1  // The low bits have chosen the word.
+  hash = checksum.rotate_left(16) *% fibonacci_32  // The low bits have chosen the word.
   (u32(1) << Int(hash >> 27))
     | (u32(1) << Int((hash >> 22) & 31))
     | (u32(1) << Int((hash >> 17) & 31))

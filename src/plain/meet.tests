@@ -251,9 +251,12 @@ fn Endings.new(take backward: Walk, checksum: u32, length: Int) -> Endings {
   Endings { table, heads, next, filters }
 }
 
+// This is 2^64 divided by the golden ratio, which spreads keys evenly over a product's top bits.
+const hash_multiplier: u64 = 0x9e37_79b9_7f4a_7c15
+
 // Returns a checksum's bucket, and its bits in that bucket's filter.
 inline fn place_of(checksum: u32, bucket_count: Size) -> (Int, u16) {
-  hash = u64(checksum) *% 0x9e37_79b9_7f4a_7c15
+  hash = u64(checksum) *% hash_multiplier
   var bits: u16 = 0
   for shift in [28, 32, 36] { bits |= u16(1) << Int((hash >> shift) & 15) }
   (Int(hash.mul_high(u64(bucket_count))), bits)
