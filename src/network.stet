@@ -3,10 +3,13 @@ import masks
 import ./algebra { Polynomial }
 import ./pieces { BlockId }
 import ./rows
-import ./seams { Link, Seams, max_links }
+import ./seams { Link, Node, Seams, max_links }
 
 // No link costs this much.
 pub const cost_ceiling = 600
+
+// What a beginning costs besides its counts of copies.
+const base_steps_per_beginning = 16
 
 // The uses of a beginning count the copies that it has taken of each node, in bit fields. Each
 // starts so that the node's last copy sets its top bit. They're read a page at a time, and so are
@@ -88,7 +91,7 @@ pub fn Network.new(linked: Seams) -> Network {
     uses_size: u32(uses_size),
     largest_size,
     total_size: seams.total_size(nodes),
-    steps_per_beginning: 16 + words_to_count(nodes.map(node => node.stock.copies)),
+    steps_per_beginning: price_of_beginning(nodes),
     grade_shift: max(largest_size.bit_width() - 8, 0),
   }
 
@@ -110,6 +113,13 @@ pub fn Network.new(linked: Seams) -> Network {
 }
 
 fn field_width(copies: Size) -> Int { (copies - 1).bit_width() + 1 }
+
+// A beginning also costs a step for each word that its counts take in src/plain/guided.tests. This
+// file lays them out differently, but charging for its own layout would move the point where a
+// search runs out of work, and a speedup mustn't change a verdict.
+fn price_of_beginning(nodes: [Node]) -> Size {
+  base_steps_per_beginning + words_to_count(nodes.map(node => node.stock.copies))
+}
 
 // Returns how many words these numbers take, if none may straddle two.
 fn words_to_count(numbers: [Size]) -> Size {

@@ -164,17 +164,23 @@ pub fn joined_fingerprint(blocks: [Block], order: [BlockId]) -> u64 {
   fingerprint
 }
 
-// `joined_fingerprint`, for claims. It's none if that would panic.
+// Stet's lists have room for this many items. A claim's lists may be longer, so it can only pass
+// one to ordinary code once it has tested its size.
+const max_list_size = 1 << 48
+
+// `joined_fingerprint`, for claims. It's none if that would panic, or couldn't be called.
 pub spec fn fingerprint_of(blocks: [Block], order: [BlockId]) -> u64? {
   opaque
 
-  if blocks.size <= 1 << 48 and order.size <= 1 << 48 {
+  if blocks.size <= max_list_size and order.size <= max_list_size {
     some_fingerprint(blocks, order)
   } else {
     none
   }
 }
 
+// A proof knows nothing of a call that may panic, as this does for an id that's out of range. But
+// it takes an ordinary function's optional result to be none in that case, and can use any other.
 fn some_fingerprint(blocks: [Block], order: [BlockId]) -> u64? { joined_fingerprint(blocks, order) }
 
 // Returns the name of a piece for each block of an order, with a different copy for each repeat.
