@@ -1,5 +1,5 @@
 #!/usr/bin/env python3
-"""Checks what the built program, $PROGRAM, costs on backups of a gigabyte or two."""
+"""Bounds the time and memory that the built program, $PROGRAM, takes on backups of a gigabyte or two."""
 import itertools
 import os
 import random
