@@ -4,38 +4,27 @@ import datetime
 import os
 import random
 import re
-import resource
-import subprocess
 import zlib
-from pathlib import Path
+
+from harness import cut, open_file_limit, run_tests
 
 rng = random.Random(1)
 
 
-def cut(contents, next_size):
-    pieces, at = [], 0
-    while at < len(contents):
-        pieces.append(contents[at:at + next_size()])
-        at += len(pieces[-1])
-    return pieces
-
-
-def reassemble(label, files, pieces, *options):
-    """Returns each file's verdict and the report, once it has checked all that was written."""
-    folder = Path(label)
-    (folder / "pieces").mkdir(parents=True)
+def shuffle_and_check(backup, files, pieces, *options):
+    """Runs on the shuffled pieces, checks all that was written, and returns the verdicts and the report."""
+    folder = backup.folder
     pieces = rng.sample(pieces, len(pieces))
     for number, piece in enumerate(pieces):
-        (folder / f"pieces/{number}").write_bytes(piece)
-    (folder / "index").write_text(
-        "".join(f"{zlib.crc32(file):08x} {len(file)} {number}\n" for number, file in enumerate(files)))
+        backup.add_piece(number, piece)
+    for number, file in enumerate(files):
+        backup.list_file(number, file)
 
-    run = subprocess.run([os.environ["PROGRAM"], *options, "index", "pieces", "out"],
-                         cwd=folder, capture_output=True, text=True)
+    run = backup.reassemble(*options)
     verdicts = re.findall(r"^(\w+) +\d+:", run.stdout, re.MULTILINE)
     is_recovered = [verdict in ("assembled", "probable") for verdict in verdicts]
     assert len(verdicts) == len(files) and run.stderr == "", run
-    assert run.returncode == (0 if all(is_recovered) else 1), run
+    assert run.code == (0 if all(is_recovered) else 1), run
 
     for number, file in enumerate(files):
         assert (folder / f"out/recovered/{number}").exists() == is_recovered[number]
@@ -54,10 +43,10 @@ def reassemble(label, files, pieces, *options):
     return verdicts, run.stdout
 
 
-def expect_all_recovered(label, files, next_size):
-    reassemble(label, files, [piece for file in files for piece in cut(file, next_size)])
+def expect_all_recovered(backup, files, next_size):
+    shuffle_and_check(backup, files, [piece for file in files for piece in cut(file, next_size)])
     for number, file in enumerate(files):
-        assert Path(f"{label}/out/recovered/{number}").read_bytes() == file
+        assert backup.recovered(number) == file
 
 
 def ledger(year):
@@ -69,91 +58,83 @@ def ledger(year):
     return "".join(lines).encode()
 
 
-def test_photos_in_uneven_pieces():
+def test_photos_in_uneven_pieces(backup):
     files = [rng.randbytes(rng.randint(10_000, 800_000)) for _ in range(100)]
-    expect_all_recovered("photos", files, lambda: rng.randint(50_000, 300_000))
+    expect_all_recovered(backup, files, lambda: rng.randint(50_000, 300_000))
 
 
-def test_a_video_in_large_pieces():
-    expect_all_recovered("video", [rng.randbytes(20_000_000)], lambda: 6_000_000)
+def test_a_video_in_large_pieces(backup):
+    expect_all_recovered(backup, [rng.randbytes(20_000_000)], lambda: 6_000_000)
 
 
-def test_text_in_equal_pieces():
-    expect_all_recovered("ledgers", [ledger(1960 + 5 * i) for i in range(6)], lambda: 1024)
+def test_text_in_equal_pieces(backup):
+    expect_all_recovered(backup, [ledger(1960 + 5 * i) for i in range(6)], lambda: 1024)
 
 
-def test_a_file_of_many_identical_pieces():
-    verdicts, _ = reassemble("zeros", [bytes(8 * 30_000)], [bytes(8)] * 30_000)
+def test_a_file_of_many_identical_pieces(backup):
+    verdicts, _ = shuffle_and_check(backup, [bytes(8 * 30_000)], [bytes(8)] * 30_000)
     assert verdicts == ["assembled"], verdicts
 
 
-def test_the_last_line_writes_both_numbers_alike():
-    _, report = reassemble("thousand", [b"a"] * 1000, [b"a"])
+def test_the_last_line_writes_both_numbers_alike(backup):
+    _, report = shuffle_and_check(backup, [b"a"] * 1000, [b"a"])
     assert report.endswith("\nrecovered 1,000 of 1,000 files\n"), report.splitlines()[-1]
     assert report.count("it may be another file: 1,000 entries have this size and checksum\n") == 1000
 
 
-def test_fourteen_equal_pieces_are_too_many_for_the_checksum():
+def test_fourteen_equal_pieces_are_too_many_for_the_checksum(backup):
     file = rng.randbytes(14 * 512)
-    verdicts, _ = reassemble("fourteen", [file], cut(file, lambda: 512))
+    verdicts, _ = shuffle_and_check(backup, [file], cut(file, lambda: 512))
     assert verdicts == ["ambiguous"], verdicts
 
 
-def test_the_risk_is_how_often_unrelated_pieces_match():
+def test_the_risk_is_how_often_unrelated_pieces_match(backup):
     # 12! orders match by chance 10.6% of the time. That's 32 in 300, give or take 5.
     files = [rng.randbytes(12 * 512) for _ in range(300)]
-    verdicts, report = reassemble("chance", files, cut(rng.randbytes(12 * 512), lambda: 512))
+    verdicts, report = shuffle_and_check(backup, files, cut(rng.randbytes(12 * 512), lambda: 512))
     assert set(re.findall(r"risk of (.*)", report)) == {"11%"}, report
     assert set(verdicts) <= {"missing", "doubtful", "ambiguous"}, verdicts
     assert 17 <= 300 - verdicts.count("missing") <= 47, verdicts
 
 
-def test_the_report_is_the_same_on_one_core():
+def test_the_report_is_the_same_on_one_core(backup):
     files = [ledger(1950 + 3 * i)[:rng.randint(500, 15_000)] for i in range(20)]
     files += [rng.randbytes(rng.randint(1_000, 9_000)) for _ in range(15)]
     pieces = [piece for file in files for piece in cut(file, lambda: 1024) if rng.random() > 0.02]
-    verdicts, report = reassemble("cores", files, pieces, "-v")
+    verdicts, report = shuffle_and_check(backup, files, pieces, "-v")
     assert {"probable", "unfinished"} <= set(verdicts), verdicts
-
-    alone = subprocess.run([os.environ["PROGRAM"], "-v", "index", "pieces", "alone"], cwd="cores",
-                           env=os.environ | {"STET_CORES": "1"}, capture_output=True, text=True)
-    assert alone.stdout == report
+    assert backup.reassemble("-v", out="alone", cores=1).stdout == report
 
 
-def test_going_on_from_the_photos_that_were_checked():
+def test_going_on_from_the_photos_that_were_checked(backup):
     files = [rng.randbytes(rng.randint(1_000, 24_000)) for _ in range(40)]
-    verdicts, _ = reassemble("round", files, [piece for file in files for piece in cut(file, lambda: 4096)])
+    verdicts, _ = shuffle_and_check(backup, files, [piece for file in files for piece in cut(file, lambda: 4096)])
     assert {"ambiguous", "unfinished"} <= set(verdicts), verdicts
 
-    checked = Path("round/checked")
-    checked.mkdir()
+    checked = backup.folder / "checked"
     for last, out in [("out", "second"), ("second", "third")]:
-        for path in Path("round", last).glob("**/*"):
+        for path in (backup.folder / last).glob("**/*"):
             if path.is_file() and path.read_bytes() == files[int(path.name)]:
                 path.rename(checked / path.name)
-        run = subprocess.run([os.environ["PROGRAM"], "--confirmed", "checked", "--leftovers", "index", "pieces", out],
-                             cwd="round", capture_output=True, text=True)
+        run = backup.reassemble("--confirmed", "checked", "--leftovers", out=out)
 
-    assert run.returncode == 0 and run.stdout.endswith("left over   0 pieces\nrecovered 40 of 40 files\n"), run
+    assert run.code == 0 and run.stdout.endswith("left over   0 pieces\nrecovered 40 of 40 files\n"), run
     assert [(checked / str(number)).read_bytes() for number in range(40)] == files
-    assert os.listdir("round/third") == []
+    assert os.listdir(backup.folder / "third") == []
 
 
-def test_more_confirmed_folders_than_can_be_open_at_once():
+def test_more_confirmed_folders_than_can_be_open_at_once(backup):
     files = [b"photo %03d" % number for number in range(300)]
-    reassemble("shelves", files, files * 3)
+    shuffle_and_check(backup, files, files * 3)
 
     options = []
     for number in range(300):
-        Path(f"shelves/shelf-{number}").mkdir()
-        options += ["--confirmed", f"shelf-{number}"]
+        options += ["--confirmed", f"folder-{number}"]
         for held in [number, (number + 1) % 300]:
-            Path(f"shelves/shelf-{number}/{held}").write_bytes(files[held])
+            backup.confirm(held, files[held], f"folder-{number}")
 
-    run = subprocess.run([os.environ["PROGRAM"], *options, "--leftovers", "index", "pieces", "second"],
-                         cwd="shelves", capture_output=True, text=True, env=os.environ | {"STET_CORES": "4"},
-                         preexec_fn=lambda: resource.setrlimit(resource.RLIMIT_NOFILE, (256, 256)))
-    assert (run.returncode, run.stderr) == (0, ""), run
+    run = backup.reassemble(*options, "--leftovers", out="second", cores=4, limit=open_file_limit(256))
+    assert (run.code, run.stderr) == (0, ""), run
     assert [line for line in run.stdout.splitlines() if not line.startswith(" ")] == [
         *(f"confirmed   {number}: it's made of 1 piece" for number in range(300)),
         "left over   600 pieces",
@@ -161,6 +142,4 @@ def test_more_confirmed_folders_than_can_be_open_at_once():
     ], run.stdout
 
 
-for name, test in list(globals().items()):
-    if name.startswith("test_"):
-        test()
+run_tests(globals())
