@@ -16,8 +16,8 @@ pub fn print_report(
   lists_leftovers: Bool,
 ) {
   alike = Lookalikes.among(entries)
-  for entry in entries {
-    match done.outcome_of(entry) {
+  for at, entry in entries {
+    match done.outcomes[at] {
       :confirmed(confirmation) => {
         Console.print(report.confirmed_line(entry.name, confirmation.tracing, done.has_every_piece))
         if is_verbose { print_pieces(confirmation.piece_names) }

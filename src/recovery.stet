@@ -10,8 +10,8 @@ import ./writers { Searched }
 pub type Outcome = confirmed(Confirmation) | searched(Searched)
 
 pub data Recovery {
-  // Each entry's, by its name.
-  outcomes: Map<Text, Outcome>,
+  // Each entry's, in the order of the index.
+  outcomes: List<Outcome>,
   // The searches' orders refer to these, which don't have the pieces that were set aside.
   blocks: List<Block>,
   set_aside: Size,
@@ -43,7 +43,7 @@ pub fn recover(
   for problem in reread_problems { warn("couldn't reread {problem}") }
 
   Recovery {
-    outcomes: outcomes_by_name(confirmations, searched),
+    outcomes: outcomes_of(entries, confirmations, searched),
     blocks,
     set_aside,
     has_every_piece: problems.is_empty(),
@@ -51,18 +51,17 @@ pub fn recover(
   }
 }
 
-fn outcomes_by_name(
+// `searched` has the entries that aren't confirmed, in order.
+fn outcomes_of(
+  entries: [Entry],
   take confirmations: Confirmations,
   take searched: List<Searched>,
-) -> Map<Text, Outcome> {
-  var outcomes = Map<Text, Outcome>()
-  for name, confirmation in take confirmations { outcomes[name] = :confirmed(confirmation) }
-  for item in take searched {
-    name = item.search.entry.name
-    outcomes[name] = :searched(item)
-  }
-
-  outcomes
+) -> List<Outcome> {
+  searched.reverse()
+  entries.map(entry => match confirmations.swap_remove(entry.name) {
+    some(confirmation) => Outcome.confirmed(confirmation)
+    none => Outcome.searched(searched.pop() else panic("every other entry was searched for"))
+  })
 }
 
 pub fn Outcome.is_recovered(self) -> Bool {
@@ -72,26 +71,20 @@ pub fn Outcome.is_recovered(self) -> Bool {
   }
 }
 
-pub fn Recovery.outcome_of(self, entry: Entry) -> read Outcome {
-  @outcomes.get(entry.name) else panic("each entry was confirmed or searched for")
-}
-
-pub fn Recovery.recovered_count(self) -> Size {
-  @outcomes.count((_, outcome) => outcome.is_recovered())
-}
+pub fn Recovery.recovered_count(self) -> Size { @outcomes.count(outcome => outcome.is_recovered()) }
 
 // Returns whether a piece couldn't be read, or a file couldn't be written.
 pub fn Recovery.had_file_trouble(self) -> Bool {
   not @has_every_piece
     or not @could_reread
-    or @outcomes.any((_, outcome) => outcome is :searched(it) and not it.write_failures.is_empty())
+    or @outcomes.any(outcome => outcome is :searched(it) and not it.write_failures.is_empty())
 }
 
 // Returns the names of the pieces that weren't set aside, or used by a recovered file. It takes
 // the recovery so that the blocks needn't be copied.
 pub fn Recovery.leftovers(take self) -> List<Text> {
   var used = List<BlockId>()
-  for _, outcome in @outcomes {
+  for outcome in @outcomes {
     if outcome is :searched(it) and outcome.is_recovered() {
       used.extend(it.search.matches[0].order)
     }

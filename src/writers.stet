@@ -123,6 +123,7 @@ fn name_drafts(
   output: Output,
 ) -> List<Searched> {
   var searched = List<Searched>(), by_folder = Map<Text, List<MatchId>>()
+  searched.reserve(searches.size)
   for at, search in take searches {
     var write_failures = WriteFailures()
     for position in 0..search.matches.size {
