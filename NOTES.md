@@ -19,7 +19,6 @@
 - Its line ends may be mixed, and each counts once in an error's line number. So no name holds a CR.
 
 ### The pieces
-- Files may share a piece, but one file uses each loose piece at most once. A file that repeats a block needs as many copies of it.
 - Empty pieces are ignored. A pipe or an unreadable file is reported and left out, as a link is, and the verdicts are about the rest. Each line that rules contents out then says that some pieces were left out.
 - A piece is read again to be copied into a file, so a backup doesn't have to fit in memory.
 - A piece whose ends can't be read again is reported, and the run exits with 3. It isn't left out, but its text guides no search unless a copy can be read.
@@ -28,14 +27,13 @@
 - An entry that's ambiguous and also reaches its work limit is marked ambiguous, and its line says that the search is unfinished.
 - If one method would pass the work limit, a cheaper one may use the steps that are left, so that entry can end as probable.
 - A search stops at a group with more orders than its work limit allows, and doesn't go on to groups of more pieces. At the default limit, that's about 270 billion orders.
-- Text only guides a search if the pool has at most about 5,800 different text pieces, at the default limit. A higher limit allows more. UTF-16 doesn't count as text. Every piece of the file but the last has to look like text.
 - The verdicts don't depend on the number of cores, or on the speed of the machine or the program. A step is a fixed price, which is charged even where the work is shared with another file or remembered from an earlier attempt. Keeping new contents that fit is free, so no limit drops them.
 - The 1% applies to the risk before it's rounded up for the report, so an assembled file may show "1 in 100".
 
 ### Writing
 - A file that can't be written doesn't stop the others. If two entries need the same name, the one that's listed first gets it. A file is reported as not written if a folder above it can't be synced, though it may be there.
-- Files wait in OUT as `draft-N` until every search is over, and the report comes once they all have their names. A run that's killed may leave drafts, which may be incomplete.
-- If few files may be open at once, a run uses fewer threads. It needs a limit of about 10, besides any files that it inherits.
+- Files wait in OUT as `draft-N` until every search is over, and the report comes once they all have their names.
+- If few files may be open at once, a run uses fewer threads.
 
 ### Confirmed folders
 - Names are looked up from the top of each folder. So if one lies inside another, one file may confirm two entries.
